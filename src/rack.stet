@@ -1,0 +1,103 @@
+// The tablets' folders.
+//
+//   TABLET/MAP                 a whole map, which has matched its checksum
+//   TABLET/.partial/KEY/N      chunk N of an unfinished map
+//
+// KEY is different for each map and revision, so their chunks never meet. These files are the only
+// record of progress, and each appears whole or not at all.
+import codec
+import io
+import sha256 { Sha256 }
+import ./chunks
+import ./jobs { Target }
+
+pub type Rack { folder: Path }
+
+pub fn at(folder: Path) -> Rack { Rack { folder } }
+
+// What a tablet has of a map: all of it, or these chunks.
+pub type Holding = whole | chunks(Set<Int>)
+
+// The saved chunks don't add up to the map.
+pub type Damaged {}
+
+fn key(target: Target) -> Text {
+  codec.hex(sha256.sha256("{target.map}/{target.revision}/{target.size}/{target.sha256}"))
+}
+
+fn Rack.map_file(self, target: Target) -> Path { "{@folder}/{target.tablet}/{target.map}" }
+
+fn Rack.chunk_folder(self, target: Target) -> Path {
+  "{@folder}/{target.tablet}/.partial/{key(target)}"
+}
+
+pub fn Rack.inspect(self, target: Target) -> Holding {
+  if has_contents(@map_file(target), target) {
+    // An earlier run may have ended between naming the file and syncing that name.
+    io.sync_parent(@map_file(target))
+    return :whole
+  }
+
+  folder = @chunk_folder(target)
+  if not io.exists(folder) { return :chunks(Set()) }
+  :chunks(Set.of(io.list(folder).filter_map(entry => chunk_number(entry, target))))
+}
+
+fn has_contents(file: Path, target: Target) -> Bool {
+  stat = io.stat(file) else return false
+  if stat.kind is not :file or stat.size != target.size { return false }
+  var hash = Sha256.new()
+  io.open(file).read_with(piece => hash.add(piece))
+  codec.hex(hash.digest()) == target.sha256
+}
+
+// Returns none for anything but a complete chunk, such as what an interrupted save left behind.
+fn chunk_number(entry: io.Entry, target: Target) -> Int? {
+  chunk = try entry.name.to_int()
+  if entry.name != "{chunk}" or not (0 <= chunk < chunks.count(target.size)) { return none }
+  if entry.stat.size == chunks.span(target.size, chunk).length { chunk } else { none }
+}
+
+pub fn Rack.save_chunk(self, target: Target, chunk: Int, bytes: [u8]) {
+  folder = @chunk_folder(target)
+  io.make_folders(folder)
+  io.save("{folder}/{chunk}", bytes)
+}
+
+// Joins the chunks, and replaces the tablet's map with them in one step if they match the checksum.
+// If they don't, it removes them all, since there's no telling which is wrong.
+pub fn Rack.publish(self, target: Target) {
+  claim before io.rename(_, _, _) { last join_chunks returned true }
+  claim if succeeds { io.rename returned _ }
+
+  folder = @chunk_folder(target)
+  draft: Path = "{folder}/draft"
+  io.make_folders(folder)
+  if not join_chunks(folder, target, draft) {
+    io.remove_tree(folder)
+    fail Damaged {}
+  }
+
+  io.rename(draft, @map_file(target))
+}
+
+// Writes the chunks to `draft` in order, and returns whether they match the checksum.
+fn join_chunks(folder: Path, target: Target, draft: Path) -> Bool {
+  var hash = Sha256.new()
+  io.save_with(
+    draft,
+    add => for chunk in 0..chunks.count(target.size) {
+      bytes = io.read("{folder}/{chunk}") catch io.Error { reason: :missing, .. } {
+        fail Damaged {}
+      }
+
+      hash.add(bytes)
+      add(bytes)
+    },
+  )
+
+  codec.hex(hash.digest()) == target.sha256
+}
+
+// Frees the space that a finished map's chunks take.
+pub fn Rack.discard_chunks(self, target: Target) { io.remove_tree(@chunk_folder(target)) }

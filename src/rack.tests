@@ -1,0 +1,69 @@
+import system { FakeDisk }
+import ./chunks { chunk_size }
+import ./samples
+
+with Fs, Disk, FileInfo, FileControl = FakeDisk.new()
+
+fn oak(revision: Str = "r1") -> Target { samples.target("t1", "oak", 2 * chunk_size + 5, revision) }
+
+fn Rack.save_chunks(self, target: Target, numbers: [Int]) {
+  bytes = samples.bytes_of(target)
+  for chunk in numbers {
+    span = chunks.span(target.size, chunk)
+    @save_chunk(target, chunk, bytes[span.offset..span.offset + span.length])
+  }
+}
+
+test "chunks that were saved in any order become the map" {
+  rack = at("rack")
+  expect rack.inspect(oak()) == :chunks(Set())
+  rack.save_chunks(oak(), [2, 0])
+  expect rack.inspect(oak()) == :chunks(Set.of([0, 2]))
+
+  rack.save_chunks(oak(), [1])
+  expect not io.exists("rack/t1/oak")
+  rack.publish(oak())
+  rack.discard_chunks(oak())
+  expect io.read("rack/t1/oak") == samples.bytes_of(oak())
+  expect rack.inspect(oak()) == :whole
+  expect io.list_names("rack/t1/.partial").is_empty()
+}
+
+test "an empty map needs no chunks" {
+  at("rack").publish(samples.target("t1", "oak", 0))
+  expect io.read("rack/t1/oak").is_empty()
+}
+
+test "neither the chunks nor the map of one revision count toward another" {
+  rack = at("rack")
+  rack.save_chunks(oak(), [0, 1, 2])
+  rack.publish(oak())
+  expect rack.inspect(oak("r2")) == :chunks(Set())
+}
+
+test "a wrong chunk leaves the old map in place, and the download starts over" {
+  rack = at("rack")
+  rack.save_chunks(oak(), [0, 1, 2])
+  rack.publish(oak())
+
+  rack.save_chunks(oak("r2"), [1, 2])
+  rack.save_chunk(oak("r2"), 0, samples.bytes_of(oak())[..chunk_size])
+  expect rack.publish(oak("r2")) fails Damaged {}
+  expect io.read("rack/t1/oak") == samples.bytes_of(oak())
+  expect rack.inspect(oak("r2")) == :chunks(Set())
+}
+
+test "a missing chunk stops the map from appearing, and the others are kept" {
+  rack = at("rack")
+  rack.save_chunks(oak(), [0, 2])
+  expect rack.publish(oak()) fails Damaged {}
+  expect not io.exists("rack/t1/oak")
+  expect rack.inspect(oak()) == :chunks(Set.of([0, 2]))
+}
+
+test "a short chunk or a stray file isn't taken for a chunk" {
+  rack = at("rack")
+  rack.save_chunk(oak(), 0, "short")
+  for name in ["3", "-1", "02", "draft"] { io.save("{rack.chunk_folder(oak())}/{name}", "12345") }
+  expect rack.inspect(oak()) == :chunks(Set())
+}

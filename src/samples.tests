@@ -1,0 +1,23 @@
+// Maps for the tests to download.
+import codec
+import sha256
+import ./jobs { Target }
+
+// Every revision of every map has its own bytes, and no two of its chunks are alike.
+pub fn contents(map: Str, revision: Str, size: Int) -> List<u8> {
+  var bytes = List<u8>(), line = 0
+  while bytes.size < size {
+    bytes.extend("{map} {revision} {line}".pad_end(4096))
+    line += 1
+  }
+
+  bytes.truncate(size)
+  bytes
+}
+
+pub fn target(tablet: Str, map: Str, size: Int, revision: Str = "r1") -> Target {
+  checksum = codec.hex(sha256.sha256(contents(map, revision, size)))
+  Target { tablet, map, revision, size, sha256: checksum }
+}
+
+pub fn bytes_of(of: Target) -> List<u8> { contents(of.map, of.revision, of.size) }
