@@ -1,0 +1,74 @@
+// Fakes of the two services, for the tests that run the whole command.
+import json
+import server/scenarios { FakeResponse, PeerRequest, Peers, peer_address, read_file_bytes }
+import ./chunks { chunk_size }
+import ./jobs { Job, Target }
+import ./main
+import ./samples
+
+// The map service takes this long over each chunk.
+pub const chunk_time = 1s
+
+pub data ChunkRequest { map: Text, revision: Text, chunk: Int, at: Moment }
+
+// The map service has just the revisions that the job service lists.
+pub shared type Depot { pub jobs: List<Job> = [], pub requests: List<ChunkRequest> = [] }
+
+pub Depot is Peers {
+  fn respond(edit self, request: PeerRequest) -> FakeResponse {
+    match request.route {
+      ["GET", "jobs"] if request.peer == "jobs" => FakeResponse { body: job_list(@jobs) }
+      ["GET", "maps", map, revision] if request.peer == "maps" => @serve(request, map, revision)
+      else => FakeResponse { status: 400 }
+    }
+  }
+}
+
+fn job_list(listed: [Job]) -> Text {
+  crews = Map.of(listed, job => (job.crew, Int(job.weight)))
+  entries = listed.map(
+    job => json.object()
+      .put("crew", job.crew)
+      .put("tablet", job.target.tablet)
+      .put("map", job.target.map)
+      .put("revision", job.target.revision)
+      .put("size", job.target.size)
+      .put("sha256", job.target.sha256)
+      .put("emergency", job.is_emergency)
+      .finish()
+  )
+  json.object().put("crews", crews).raw_list("jobs", entries).finish()
+}
+
+fn Depot.serve(edit self, request: PeerRequest, map: Str, revision: Str) -> FakeResponse {
+  (first, last) = range_of(request) else return FakeResponse { status: 400 }
+  @requests.push(ChunkRequest { map, revision, chunk: first / chunk_size, at: request.at })
+  listed = @jobs.first_where(job => job.target.map == map and job.target.revision == revision)
+    else return FakeResponse { status: 404 }
+  FakeResponse {
+    status: 206,
+    headers: [("content-range", "bytes {first}-{last}/{listed.target.size}")],
+    binary_body: copy samples.bytes_of(listed.target)[first..last + 1],
+    delay_ms: chunk_time.ms(),
+  }
+}
+
+fn range_of(request: PeerRequest) -> (Int, Int)? {
+  header = try request.header("range")
+  (first, last) = (try header.strip_prefix("bytes=")).cut('-')
+  (try first.to_int(), try (try last).to_int())
+}
+
+// A job for the crew's one tablet, which has the crew's name. The map's last chunk is a short one.
+pub fn job(crew: Str, map: Str, chunks: Int, weight: Int = 1, revision: Str = "r1") -> Job {
+  Job { target: samples.target(crew, map, chunks * chunk_size - 7, revision), crew, weight }
+}
+
+pub fn is_on_tablet(target: Target) -> Bool {
+  read_file_bytes("rack/{target.tablet}/{target.map}") == samples.bytes_of(target)
+}
+
+pub fn with_depot(scene: fn()) {
+  variables: [Str] = ["JOBS_URL={peer_address("jobs")}", "MAPS_URL={peer_address("maps")}"]
+  scenarios.run(main.main, autostart: false, settings: variables, scene)
+}
