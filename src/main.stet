@@ -7,18 +7,21 @@ import client
 import error
 import io
 import settings
-import ./chunks
-import ./jobs { Target }
-import ./rack { Rack }
+import ./download { Download }
+import ./rack
+import ./schedule { Schedule }
 import ./services { JobService, MapService }
+import ./workers
 
 // Downloads tomorrow's site maps for the crews' tablets. Set JOBS_URL and MAPS_URL to the two
 // services' addresses.
 data Options {
   rack: cli.File,         // the folder that holds a folder for each tablet
+  parallel: Count = 4,    // how many chunks to fetch at once
   timeout: Period = 30s,  // how long a request may be silent before it counts as stalled
 }
 
+type Count = Int where it >= 1
 type Period = Duration where it > 0s, "must be longer than 0s"
 
 Options is cli.Cli { rack as "RACK" }
@@ -36,14 +39,13 @@ fn connect(timeout: Duration) -> (JobService, MapService) {
   (JobService(jobs_url, timeout), MapService(maps_url, timeout))
 }
 
-fn download(maps: MapService, tablets: Rack, target: Target) {
-  :chunks(saved) = tablets.inspect(target) else return
-  for chunk in 0..chunks.count(target.size) {
-    if not saved.has(chunk) { tablets.save_chunk(target, chunk, maps.chunk(target, chunk)) }
+fn report_line(each: Download) -> Text {
+  label = each.job.target.label()
+  match each.phase {
+    :ready => "ready      {label}"
+    :given_up(reason) => "not ready  {label}: {reason}"
+    :unchecked | :fetching => "not ready  {label}: it's unfinished"
   }
-
-  tablets.publish(target)
-  tablets.discard_chunks(target)
 }
 
 fn run(options: Options) -> u8 {
@@ -55,19 +57,11 @@ fn run(options: Options) -> u8 {
     return io.report(Ending.no_job_list.exit_code, "preload: can't get the job list: {e}")
   }
 
-  var ending = if list.refusals.is_empty() { Ending.all_ready } else { Ending.some_not_ready }
-  for job in list.jobs {
-    download(maps, rack.at(options.rack.path()), job.target) catch _ {
-      Console.print("not ready  {job.target.label()}")
-      ending = :some_not_ready
-      continue
-    }
-
-    Console.print("ready      {job.target.label()}")
-  }
-
+  downloads = workers.run(Schedule(list.jobs), maps, rack.at(options.rack.path()), options.parallel)
+  for each in downloads { Console.print(report_line(each)) }
   for refusal in list.refusals { Console.print("refused    {refusal}") }
-  ending.exit_code
+  is_all_ready = list.refusals.is_empty() and downloads.all(each => each.phase is :ready)
+  if is_all_ready { Ending.all_ready.exit_code } else { Ending.some_not_ready.exit_code }
 }
 
 fn main() -> u8 {

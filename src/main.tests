@@ -2,7 +2,7 @@
 import server/scenarios {
   Behavior, CommandResult, Peers, read_file, run_command, set_peer, set_peer_behavior, write_file,
 }
-import ./depot { Depot, is_on_tablet, job, with_depot }
+import ./depot { Depot, chunk_time, is_on_tablet, job, with_depot }
 
 with scenarios
 with Peers = Depot {}
@@ -52,6 +52,37 @@ test "a refused job is reported, and the rest are done" {
 test "a bad option or address stops it from starting" {
   with_depot(() => {
     expect run_command(each("", "rack --timeout 0s", "MAPS_URL=ftp://x rack")).exit_code == 2
+  })
+}
+
+// ## Sharing the connection
+
+test "several chunks are fetched at once, up to the limit" {
+  with_depot(() => {
+    Peers.jobs = [job("north", "oak", 4), job("south", "elm", 4)]
+    expect run_command("rack --parallel 3").exit_code == 0
+    in_flight = Peers.requests.map(request => {
+      Peers.requests.count(other => other.at <= request.at < other.at + chunk_time)
+    })
+
+    expect in_flight.max() == 3 and Peers.requests.size == 8
+  })
+}
+
+test "all along, crews have had chunks in proportion to their weights" {
+  with_depot(() => {
+    Peers.jobs = [
+      job("north", "oak", 24, weight: 6),
+      job("south", "elm", 12, weight: 3),
+      job("east", "ash", 4),
+    ]
+    expect run_command("rack").exit_code == 0
+    for tens in 1..=4 {
+      so_far = Peers.requests[..10 * tens].map(request => request.map)
+      for listed in Peers.jobs {
+        expect (so_far.count(map => map == listed.target.map) - listed.weight * tens).abs() <= 1
+      }
+    }
   })
 }
 

@@ -1,0 +1,72 @@
+// Decides which step runs next, among all the jobs.
+import ./chunks { Length }
+import ./download { Action, Download, Outcome, Step }
+import ./jobs { Job }
+import ./shares { Share }
+
+pub type Schedule {
+  downloads: List<Download> = [],  // in the job list's order
+  crews: Map<Text, Share> = Map(),
+  running: List<Step> = [],
+}
+
+// Something that the download at this position could do now.
+data Offer { position: Size, action: Action }
+
+pub fn Schedule.new(listed: [Job]) -> Schedule {
+  Schedule {
+    downloads: listed.map(job => Download(job)),
+    crews: Map.of(listed, job => (job.crew, Share { weight: job.weight })),
+  }
+}
+
+// Chooses a step, which the caller has to carry out and then pass to `finish`.
+pub fn Schedule.start_next(edit self) -> Step? {
+  offers = @offers()
+
+  // Work on the disk costs the crews nothing, so it needn't wait for a turn.
+  free = offers.first_where(offer => offer.action is not :fetch(_))
+  offer = try (free else @take_fair_turn(offers))
+  step = @downloads[offer.position].step(offer.action)
+  @running.push(step)
+  step
+}
+
+fn Schedule.offers(self) -> List<Offer> {
+  var offers = List<Offer>()
+  for position, each in @downloads {
+    if each.next_action(@running) is some(action) { offers.push(Offer { position, action }) }
+  }
+
+  offers
+}
+
+// A crew's jobs go in the order listed, so that it soon has some whole maps.
+fn Schedule.take_fair_turn(edit self, offers: [Offer]) -> Offer? {
+  var first_offers = Map<Text, Offer>()
+  for offer in offers {
+    _ = first_offers.get_or_insert(@downloads[offer.position].job.crew, offer)
+  }
+
+  names = @crews.keys()
+  wants = names.map(name => @length_of(try first_offers.get(name)))
+  var crew_shares = @crews.values()
+  turn = try shares.take_turn(edit crew_shares, wants)
+  for crew, name in names { @crews[name] = crew_shares[crew] }
+  first_offers.get(names[turn.crew]) else panic("the chosen crew made an offer")
+}
+
+fn Schedule.length_of(self, offer: Offer) -> Length? {
+  :fetch(chunk) = offer.action else return none
+  chunks.span(@downloads[offer.position].job.target.size, chunk).length
+}
+
+pub fn Schedule.finish(edit self, step: Step, outcome: Outcome) {
+  @running.retain(other => other != step)
+  edit owner = @downloads.first_where(each => each.place == step.place) else return
+  owner.finish(step, outcome)
+}
+
+pub fn Schedule.is_finished(self) -> Bool { @downloads.all(each => each.is_finished()) }
+
+pub fn Schedule.report(self) -> List<Download> { @downloads }

@@ -1,0 +1,50 @@
+import ./chunks { chunk_size }
+import ./jobs { Target }
+
+fn job(crew: Str, map: Str, size: Int = 100 * chunk_size, weight: Int = 1) -> Job {
+  Job {
+    target: Target { tablet: crew, map, revision: "r1", size, sha256: "0".repeat(64) },
+    crew,
+    weight,
+  }
+}
+
+fn success(step: Step) -> Outcome {
+  match step.action {
+    :inspect => :found_chunks(Set())
+    :fetch(_) => :saved_chunk
+    :publish => :map_ready
+  }
+}
+
+// Carries out steps until one is a fetch, and leaves that one running.
+fn Schedule.start_fetch(edit self) -> Step? {
+  loop {
+    step = try @start_next()
+    if step.action is :fetch(_) { return step }
+    @finish(step, success(step))
+  }
+}
+
+// Fetches up to this many chunks, one after another, and returns their maps' names run together.
+fn Schedule.fetch(edit self, count: Int) -> Text {
+  var maps = ""
+  for _ in 0..count {
+    step = @start_fetch() else break
+    @finish(step, :saved_chunk)
+    maps.add(step.target.map)
+  }
+
+  maps
+}
+
+test "a crew's share doesn't grow with its number of jobs" {
+  var schedule = Schedule([job("north", "a"), job("north", "b"), job("south", "c", weight: 3)])
+  maps = schedule.fetch(40)
+  expect (maps.count("a"), maps.count("b"), maps.count("c")) == (10, 0, 30)
+}
+
+test "a crew that has finished leaves the connection to the others" {
+  var schedule = Schedule([job("north", "a", 2 * chunk_size), job("south", "b", 5 * chunk_size)])
+  expect schedule.fetch(100) == "ababbbb" and schedule.is_finished()
+}
