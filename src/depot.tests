@@ -12,7 +12,11 @@ pub const chunk_time = 1s
 pub data ChunkRequest { map: Text, revision: Text, chunk: Int, at: Moment }
 
 // The map service has just the revisions that the job service lists.
-pub shared type Depot { pub jobs: List<Job> = [], pub requests: List<ChunkRequest> = [] }
+pub shared type Depot {
+  pub jobs: List<Job> = [],
+  pub requests: List<ChunkRequest> = [],
+  pub stalling: Set<(Text, Int)> = Set(),  // a map and a chunk whose reply takes an hour
+}
 
 pub Depot is Peers {
   fn respond(edit self, request: PeerRequest) -> FakeResponse {
@@ -49,7 +53,7 @@ fn Depot.serve(edit self, request: PeerRequest, map: Str, revision: Str) -> Fake
     status: 206,
     headers: [("content-range", "bytes {first}-{last}/{listed.target.size}")],
     binary_body: copy samples.bytes_of(listed.target)[first..last + 1],
-    delay_ms: chunk_time.ms(),
+    delay_ms: if @stalling.has((map, first / chunk_size)) { 1h.ms() } else { chunk_time.ms() },
   }
 }
 
@@ -57,6 +61,10 @@ fn range_of(request: PeerRequest) -> (Int, Int)? {
   header = try request.header("range")
   (first, last) = (try header.strip_prefix("bytes=")).cut('-')
   (try first.to_int(), try (try last).to_int())
+}
+
+pub fn Depot.requests_for(self, map: Str) -> List<ChunkRequest> {
+  @requests.filter(request => request.map == map)
 }
 
 // A job for the crew's one tablet, which has the crew's name. The map's last chunk is a short one.

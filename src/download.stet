@@ -1,13 +1,15 @@
 // One job's progress, and what it needs next.
 import ./chunks
 import ./jobs { Job, Target }
+import ./retries
 
 pub type Phase = unchecked | fetching | ready | given_up(reason: Text)
 
 // A job looks at what the tablet has, fetches the chunks that are missing, and publishes the map.
 pub type Action = inspect | fetch(chunk: Int) | publish
 
-pub data Step { target: Target, place: Text, action: Action }
+// `failures` is how many the job had had in a row when the step began.
+pub data Step { target: Target, place: Text, action: Action, failures: Size }
 
 pub type Outcome = found_chunks(Set<Int>) | saved_chunk | map_ready | damaged | failed(reason: Text)
 
@@ -22,6 +24,8 @@ pub type Download {
   pub readonly saved: Set<Int> = Set(),
   first_missing: Size = 0,  // Every chunk before this one is saved, so searches start here.
   damaged_copies: Size = 0,
+  failures: Size = 0,                            // in a row
+  pub readonly retry_at: MonotonicTime? = none,  // set for as long as the job is failing
 }
 
 pub fn Download.new(job: Job) -> Download { Download { job, place: job.target.place() } }
@@ -29,14 +33,19 @@ pub fn Download.new(job: Job) -> Download { Download { job, place: job.target.pl
 pub fn Download.is_finished(self) -> Bool { @phase is :ready | :given_up(_) }
 
 // `running` has the steps that are under way, for every job.
-pub fn Download.next_action(self, running: [Step]) -> Action? {
+pub fn Download.next_action(self, running: [Step], now: MonotonicTime) -> Action? {
   claim if result is some(:fetch(chunk)) {
     not @saved.has(chunk)
       and every step in running { step.place != @place or step.action != :fetch(chunk) }
   }
 
+  claim if @retry_at is some(time) and now < time { result is none }
+
   if @is_finished() { return none }
   is_idle = running.all(step => step.place != @place)
+
+  // A failing job makes one attempt at a time, which leaves the other workers to healthy jobs.
+  if @retry_at is some(time) and (now < time or not is_idle) { return none }
   if @phase is :unchecked {
     return if is_idle { :inspect } else { none }
   }
@@ -50,7 +59,7 @@ pub fn Download.next_action(self, running: [Step]) -> Action? {
 }
 
 pub fn Download.step(self, action: Action) -> Step {
-  Step { target: @job.target, place: @place, action }
+  Step { target: @job.target, place: @place, action, failures: @failures }
 }
 
 // A step may end after its job has moved on, and its outcome is then of no use.
@@ -61,7 +70,13 @@ fn Download.is_waiting_for(self, step: Step) -> Bool {
   }
 }
 
-pub fn Download.finish(edit self, step: Step, outcome: Outcome) {
+pub fn Download.finish(
+  edit self,
+  step: Step,
+  outcome: Outcome,
+  now: MonotonicTime,
+  max_attempts: Int,
+) {
   // Only the disk's own word makes a job ready, or makes it forget a chunk.
   claim if @phase is :ready {
     old @phase is :ready or (outcome is :map_ready and step.target == @job.target)
@@ -76,15 +91,30 @@ pub fn Download.finish(edit self, step: Step, outcome: Outcome) {
   }
 
   if not @is_waiting_for(step) { return }
+
+  // Steps that were already running when another failed say nothing new. Counting them would make
+  // four failures of one outage, or let good chunks hide one that always fails.
+  is_news = step.failures == @failures
+  if is_news and outcome is not :failed(_) { (@failures, @retry_at) = (0, none) }
+
   match outcome {
     :found_chunks(found) => (@phase, @saved, @first_missing) = (:fetching, found, 0)
     :saved_chunk => if step.action is :fetch(chunk) { @saved.add(chunk) }
     :map_ready => @phase = :ready
     :damaged => @start_over()
-    :failed(reason) => @phase = :given_up(reason)
+    :failed(reason) => if is_news { @count_failure(reason, now, max_attempts) }
   }
 
   while @saved.has(@first_missing) { @first_missing += 1 }
+}
+
+fn Download.count_failure(edit self, reason: Str, now: MonotonicTime, max_attempts: Int) {
+  @failures += 1
+  if @failures < max_attempts {
+    @retry_at = now + retries.wait_after(@failures)
+  } else {
+    (@phase, @retry_at) = (:given_up(reason), none)
+  }
 }
 
 fn Download.start_over(edit self) {

@@ -1,3 +1,4 @@
+import tasks
 import ./chunks { chunk_size }
 import ./samples
 
@@ -10,8 +11,8 @@ fn resumed(found: [Int]) -> Download {
 }
 
 fn Download.complete(edit self, action: Action, outcome: Outcome) {
-  expect @next_action([]) == action
-  @finish(@step(action), outcome)
+  expect @next_action([], Clock.monotonic()) == action
+  @finish(@step(action), outcome, Clock.monotonic(), max_attempts: 4)
 }
 
 test "it fetches the chunks that are missing, and then publishes" {
@@ -19,13 +20,16 @@ test "it fetches the chunks that are missing, and then publishes" {
   download.complete(:fetch(0), :saved_chunk)
   download.complete(:fetch(2), :saved_chunk)
   download.complete(:publish, :map_ready)
-  expect download.phase is :ready and download.next_action([]) is none
+  expect download.phase is :ready and download.next_action([], Clock.monotonic()) is none
 }
 
 test "chunks are fetched side by side, and publishing waits for them all" {
   download = resumed([1])
-  expect download.next_action([download.step(:fetch(0))]) == :fetch(2)
-  expect download.next_action([download.step(:fetch(0)), download.step(:fetch(2))]) is none
+  expect download.next_action([download.step(:fetch(0))], Clock.monotonic()) == :fetch(2)
+  expect download.next_action(
+    [download.step(:fetch(0)), download.step(:fetch(2))],
+    Clock.monotonic(),
+  ) is none
 }
 
 test "a damaged map gets one more try" {
@@ -40,6 +44,45 @@ test "a damaged map gets one more try" {
 test "another revision's chunk doesn't count" {
   var download = resumed([])
   other = samples.target("t1", "oak", 3 * chunk_size, "r0")
-  download.finish(Step { ..download.step(:fetch(0)), target: other }, :saved_chunk)
+  download.finish(
+    Step { ..download.step(:fetch(0)), target: other },
+    :saved_chunk,
+    Clock.monotonic(),
+    4,
+  )
   expect download.saved.is_empty()
+}
+
+fn Download.sit_out(self, wait: Duration) {
+  now = Clock.monotonic()
+  expect @next_action([], now + wait - 1ms) is none and @next_action([], now + wait) is not none
+  _ = tasks.sleep(wait)
+}
+
+test "the waits grow, start again after a success, and end in giving up" {
+  var download = resumed([])
+  for wait in [1s, 2s, 4s] {
+    download.complete(:fetch(0), :failed("down"))
+    download.sit_out(wait)
+  }
+
+  download.complete(:fetch(0), :saved_chunk)
+  for wait in [1s, 2s, 4s] {
+    download.complete(:fetch(1), :failed("down"))
+    download.sit_out(wait)
+  }
+
+  download.complete(:fetch(1), :failed("still down"))
+  expect download.phase == :given_up("still down") and download.saved == Set.of([0])
+}
+
+test "requests that were running beside a failure neither lengthen the wait nor end it" {
+  var download = resumed([])
+  steps = [0, 1, 2].map(chunk => download.step(:fetch(chunk)))
+  outcomes: [Outcome] = [:failed("down"), :failed("down"), :saved_chunk]
+  for index, step in steps { download.finish(step, outcomes[index], Clock.monotonic(), 4) }
+  expect download.saved == Set.of([2])
+
+  download.sit_out(1s)
+  expect download.next_action([download.step(:fetch(0))], Clock.monotonic()) is none
 }

@@ -19,6 +19,7 @@ data Options {
   rack: cli.File,         // the folder that holds a folder for each tablet
   parallel: Count = 4,    // how many chunks to fetch at once
   timeout: Period = 30s,  // how long a request may be silent before it counts as stalled
+  attempts: Count = 20,   // give up after this many failures in a row
 }
 
 type Count = Int where it >= 1
@@ -57,7 +58,12 @@ fn run(options: Options) -> u8 {
     return io.report(Ending.no_job_list.exit_code, "preload: can't get the job list: {e}")
   }
 
-  downloads = workers.run(Schedule(list.jobs), maps, rack.at(options.rack.path()), options.parallel)
+  downloads = workers.run(
+    Schedule(list.jobs, options.attempts),
+    maps,
+    rack.at(options.rack.path()),
+    options.parallel,
+  )
   for each in downloads { Console.print(report_line(each)) }
   for refusal in list.refusals { Console.print("refused    {refusal}") }
   is_all_ready = list.refusals.is_empty() and downloads.all(each => each.phase is :ready)

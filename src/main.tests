@@ -1,6 +1,7 @@
 // These tests run the real main against fakes of the two services, on a simulated machine.
 import server/scenarios {
-  Behavior, CommandResult, Peers, read_file, run_command, set_peer, set_peer_behavior, write_file,
+  Behavior, CommandResult, PeerResponse, Peers, read_file, run_command, set_peer, set_peer_behavior,
+  start_command, wait, write_file,
 }
 import ./depot { Depot, chunk_time, is_on_tablet, job, with_depot }
 
@@ -107,6 +108,56 @@ test "a reply that isn't the chunk never becomes a map" {
   with_depot(() => {
     Peers.jobs = [job("north", "oak", 1)]
     set_peer_behavior("maps", each(Behavior { response: :status(200) }, Behavior { body: "short" }))
-    expect run_command("rack").exit_code == 1 and read_file("rack/north/oak") is none
+    expect run_command("rack --attempts 2").exit_code == 1 and read_file("rack/north/oak") is none
+  })
+}
+
+test "a stalled chunk times out, is retried after growing waits, and holds up no other map" {
+  with_depot(() => {
+    Peers.jobs = [job("north", "oak", 3), job("south", "elm", 3)]
+    Peers.stalling.add(("oak", 1))
+    run = run_command("rack --timeout 10s --attempts 5")
+    expect run.exit_code == 1 and run.stdout.starts_with("not ready  north/oak (revision r1): ")
+    expect read_file("rack/north/oak") is none and is_on_tablet(Peers.jobs[1].target)
+
+    tries = Peers.requests_for("oak").filter(request => request.chunk == 1)
+    expect tries.size == 5 and Peers.requests.size == 10
+    for index, pause in [1s, 2s, 4s, 8s] {
+      gap = tries[index + 1].at - tries[index].at
+      expect 10s + pause - 100ms < gap < 10s + pause + 100ms
+    }
+
+    // The next run needs only the chunk that was given up on.
+    Peers.stalling = Set()
+    expect run_command("rack").exit_code == 0 and Peers.requests.size == 11
+  })
+}
+
+test "a reply that's slow but never silent isn't taken for a stall" {
+  with_depot(() => {
+    Peers.jobs = [job("north", "oak", 1)]
+    set_peer_behavior("maps", Behavior { send_duration: 1m })
+    expect run_command("rack --timeout 20s").exit_code == 0 and Peers.requests.size == 1
+  })
+}
+
+test "it rides out an outage of the map service" {
+  with_depot(() => {
+    Peers.jobs = [job("north", "oak", 6)]
+    set_peer("maps", each(PeerResponse.down, :stall, :drop, :status(503)))
+    preload = start_command("rack")
+    wait(2m)
+    set_peer("maps", :ok)
+    expect preload.wait_for_exit(2m) == 0 and is_on_tablet(Peers.jobs[0].target)
+  })
+}
+
+test "a map that doesn't match its checksum is fetched twice, and never delivered" {
+  with_depot(() => {
+    Peers.jobs = [job("north", "oak", 2)]
+    Peers.jobs[0].target.sha256 = "0".repeat(64)
+    run = run_command("rack")
+    expect run.exit_code == 1 and Peers.requests.size == 4 and read_file("rack/north/oak") is none
+    expect run.stdout == "not ready  north/oak (revision r1): its chunks don't match its checksum\n"
   })
 }

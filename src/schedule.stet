@@ -5,6 +5,7 @@ import ./jobs { Job }
 import ./shares { Share }
 
 pub type Schedule {
+  max_attempts: Int,
   downloads: List<Download> = [],  // in the job list's order
   crews: Map<Text, Share> = Map(),
   running: List<Step> = [],
@@ -13,16 +14,17 @@ pub type Schedule {
 // Something that the download at this position could do now.
 data Offer { position: Size, action: Action }
 
-pub fn Schedule.new(listed: [Job]) -> Schedule {
+pub fn Schedule.new(listed: [Job], max_attempts: Int) -> Schedule {
   Schedule {
+    max_attempts,
     downloads: listed.map(job => Download(job)),
     crews: Map.of(listed, job => (job.crew, Share { weight: job.weight })),
   }
 }
 
 // Chooses a step, which the caller has to carry out and then pass to `finish`.
-pub fn Schedule.start_next(edit self) -> Step? {
-  offers = @offers()
+pub fn Schedule.start_next(edit self, now: MonotonicTime) -> Step? {
+  offers = @offers(now)
 
   // Work on the disk costs the crews nothing, so it needn't wait for a turn.
   free = offers.first_where(offer => offer.action is not :fetch(_))
@@ -32,16 +34,17 @@ pub fn Schedule.start_next(edit self) -> Step? {
   step
 }
 
-fn Schedule.offers(self) -> List<Offer> {
+fn Schedule.offers(self, now: MonotonicTime) -> List<Offer> {
   var offers = List<Offer>()
   for position, each in @downloads {
-    if each.next_action(@running) is some(action) { offers.push(Offer { position, action }) }
+    if each.next_action(@running, now) is some(action) { offers.push(Offer { position, action }) }
   }
 
   offers
 }
 
-// A crew's jobs go in the order listed, so that it soon has some whole maps.
+// A crew's jobs go in the order listed, so that it soon has some whole maps. A request that
+// fails has still used its turn, or a crew whose requests all stall would get every worker.
 fn Schedule.take_fair_turn(edit self, offers: [Offer]) -> Offer? {
   var first_offers = Map<Text, Offer>()
   for offer in offers {
@@ -61,10 +64,15 @@ fn Schedule.length_of(self, offer: Offer) -> Length? {
   chunks.span(@downloads[offer.position].job.target.size, chunk).length
 }
 
-pub fn Schedule.finish(edit self, step: Step, outcome: Outcome) {
+pub fn Schedule.finish(edit self, step: Step, outcome: Outcome, now: MonotonicTime) {
   @running.retain(other => other != step)
   edit owner = @downloads.first_where(each => each.place == step.place) else return
-  owner.finish(step, outcome)
+  owner.finish(step, outcome, now, @max_attempts)
+}
+
+pub fn Schedule.time_to_next_retry(self, now: MonotonicTime) -> Duration {
+  waits = @downloads.filter_map(each => (try each.retry_at) - now)
+  waits.filter(wait => wait > 0s).min() else forever
 }
 
 pub fn Schedule.is_finished(self) -> Bool { @downloads.all(each => each.is_finished()) }

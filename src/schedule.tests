@@ -9,6 +9,8 @@ fn job(crew: Str, map: Str, size: Int = 100 * chunk_size, weight: Int = 1) -> Jo
   }
 }
 
+fn schedule_of(listed: [Job]) -> Schedule { Schedule(listed, max_attempts: 2) }
+
 fn success(step: Step) -> Outcome {
   match step.action {
     :inspect => :found_chunks(Set())
@@ -20,9 +22,9 @@ fn success(step: Step) -> Outcome {
 // Carries out steps until one is a fetch, and leaves that one running.
 fn Schedule.start_fetch(edit self) -> Step? {
   loop {
-    step = try @start_next()
+    step = try @start_next(Clock.monotonic())
     if step.action is :fetch(_) { return step }
-    @finish(step, success(step))
+    @finish(step, success(step), Clock.monotonic())
   }
 }
 
@@ -31,7 +33,7 @@ fn Schedule.fetch(edit self, count: Int) -> Text {
   var maps = ""
   for _ in 0..count {
     step = @start_fetch() else break
-    @finish(step, :saved_chunk)
+    @finish(step, :saved_chunk, Clock.monotonic())
     maps.add(step.target.map)
   }
 
@@ -39,12 +41,12 @@ fn Schedule.fetch(edit self, count: Int) -> Text {
 }
 
 test "a crew's share doesn't grow with its number of jobs" {
-  var schedule = Schedule([job("north", "a"), job("north", "b"), job("south", "c", weight: 3)])
+  var schedule = schedule_of([job("north", "a"), job("north", "b"), job("south", "c", weight: 3)])
   maps = schedule.fetch(40)
   expect (maps.count("a"), maps.count("b"), maps.count("c")) == (10, 0, 30)
 }
 
 test "a crew that has finished leaves the connection to the others" {
-  var schedule = Schedule([job("north", "a", 2 * chunk_size), job("south", "b", 5 * chunk_size)])
+  var schedule = schedule_of([job("north", "a", 2 * chunk_size), job("south", "b", 5 * chunk_size)])
   expect schedule.fetch(100) == "ababbbb" and schedule.is_finished()
 }

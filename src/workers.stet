@@ -1,5 +1,6 @@
 // Carries out the schedule's steps, several at a time.
 import io
+import system
 import tasks
 import ./download { Download, Outcome, Step }
 import ./jobs { Target }
@@ -10,7 +11,7 @@ import ./services { MapService }
 // Woken whenever the schedule has changed.
 const changed = tasks.Notify.new()
 
-shared port Work = Schedule { start_next, finish, is_finished, report }
+shared port Work = Schedule { start_next, finish, time_to_next_retry, is_finished, report }
 
 // Returns once every job is ready or given up on.
 pub fn run(
@@ -30,15 +31,29 @@ pub fn run(
 
 fn work(maps: MapService, tablets: Rack) {
   while not tasks.is_canceled() {
-    step = Work.start_next() else {
-      _ = changed.wait()
+    now = Clock.monotonic()
+    step = Work.start_next(now) else {
+      _ = changed.wait(Work.time_to_next_retry(now))
       continue
     }
 
-    Work.finish(step, attempt(step, maps, tablets))
+    outcome = attempt(step, maps, tablets)
+    Work.finish(step, outcome, Clock.monotonic())
     changed.wake_all()
+    if describe(outcome) is some(news) { log("{step.target.label()}: {news}") }
   }
 }
+
+fn describe(outcome: Outcome) -> Str? {
+  match outcome {
+    :found_chunks(_) | :saved_chunk => none
+    :map_ready => "ready"
+    :damaged => "its chunks don't match its checksum"
+    :failed(reason) => reason
+  }
+}
+
+fn log(message: Str) { Log.line("{system.unquoted_line(message)}") }
 
 fn attempt(step: Step, maps: MapService, tablets: Rack) -> Outcome {
   carry_out(step, maps, tablets) catch e {
