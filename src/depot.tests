@@ -1,5 +1,7 @@
 // Fakes of the two services, for the tests that run the whole command.
+import codec
 import json
+import sha256
 import server/scenarios { FakeResponse, PeerRequest, Peers, peer_address, read_file_bytes }
 import ./chunks { chunk_size }
 import ./jobs { Job, Target }
@@ -15,17 +17,26 @@ pub data ChunkRequest { map: Text, revision: Text, chunk: Int, at: Moment }
 pub shared type Depot {
   pub jobs: List<Job> = [],
   pub requests: List<ChunkRequest> = [],
+  pub lists_sent: Int = 0,
   pub stalling: Set<(Text, Int)> = Set(),  // a map and a chunk whose reply takes an hour
 }
 
 pub Depot is Peers {
   fn respond(edit self, request: PeerRequest) -> FakeResponse {
     match request.route {
-      ["GET", "jobs"] if request.peer == "jobs" => FakeResponse { body: job_list(@jobs) }
+      ["GET", "jobs"] if request.peer == "jobs" => @list(request)
       ["GET", "maps", map, revision] if request.peer == "maps" => @serve(request, map, revision)
       else => FakeResponse { status: 400 }
     }
   }
+}
+
+fn Depot.list(edit self, request: PeerRequest) -> FakeResponse {
+  body = job_list(@jobs)
+  etag = "\"{codec.hex(sha256.sha256(body))}\""
+  if request.header("if-none-match") == etag { return FakeResponse { status: 304 } }
+  @lists_sent += 1
+  FakeResponse { headers: [("etag", etag)], body }
 }
 
 fn job_list(listed: [Job]) -> Text {

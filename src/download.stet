@@ -11,14 +11,20 @@ pub type Action = inspect | fetch(chunk: Int) | publish
 // `failures` is how many the job had had in a row when the step began.
 pub data Step { target: Target, place: Text, action: Action, failures: Size }
 
-pub type Outcome = found_chunks(Set<Int>) | saved_chunk | map_ready | damaged | failed(reason: Text)
+pub type Outcome =
+  | found_chunks(Set<Int>)
+  | saved_chunk
+  | map_ready
+  | damaged
+  | failed(reason: Text)
+  | interrupted
 
 // A map that's wrong twice is probably wrong at the source, and the connection is too slow to
 // waste.
 const max_damaged_copies = 2
 
 pub type Download {
-  pub job: Job,
+  pub readonly job: Job,
   pub readonly place: Text,
   pub readonly phase: Phase = :unchecked,
   pub readonly saved: Set<Int> = Set(),
@@ -29,6 +35,11 @@ pub type Download {
 }
 
 pub fn Download.new(job: Job) -> Download { Download { job, place: job.target.place() } }
+
+// Takes in the job that a newer list has for the same place.
+pub fn Download.relist(edit self, job: Job) {
+  if job.target == @job.target { @job = job } else { self = Download(job) }
+}
 
 pub fn Download.is_finished(self) -> Bool { @phase is :ready | :given_up(_) }
 
@@ -46,6 +57,8 @@ pub fn Download.next_action(self, running: [Step], now: MonotonicTime) -> Action
 
   // A failing job makes one attempt at a time, which leaves the other workers to healthy jobs.
   if @retry_at is some(time) and (now < time or not is_idle) { return none }
+
+  // An older revision's last steps end before this one begins, so it can't be published on top.
   if @phase is :unchecked {
     return if is_idle { :inspect } else { none }
   }
@@ -63,7 +76,7 @@ pub fn Download.step(self, action: Action) -> Step {
 }
 
 // A step may end after its job has moved on, and its outcome is then of no use.
-fn Download.is_waiting_for(self, step: Step) -> Bool {
+pub fn Download.is_waiting_for(self, step: Step) -> Bool {
   step.target == @job.target and match step.action {
     :inspect => @phase is :unchecked
     :fetch(_) | :publish => @phase is :fetching
@@ -95,7 +108,7 @@ pub fn Download.finish(
   // Steps that were already running when another failed say nothing new. Counting them would make
   // four failures of one outage, or let good chunks hide one that always fails.
   is_news = step.failures == @failures
-  if is_news and outcome is not :failed(_) { (@failures, @retry_at) = (0, none) }
+  if is_news and outcome is not :failed(_) | :interrupted { (@failures, @retry_at) = (0, none) }
 
   match outcome {
     :found_chunks(found) => (@phase, @saved, @first_missing) = (:fetching, found, 0)
@@ -103,6 +116,7 @@ pub fn Download.finish(
     :map_ready => @phase = :ready
     :damaged => @start_over()
     :failed(reason) => if is_news { @count_failure(reason, now, max_attempts) }
+    :interrupted => {}
   }
 
   while @saved.has(@first_missing) { @first_missing += 1 }

@@ -7,9 +7,9 @@ import client
 import error
 import io
 import settings
+import system
 import ./download { Download }
 import ./rack
-import ./schedule { Schedule }
 import ./services { JobService, MapService }
 import ./workers
 
@@ -18,6 +18,7 @@ import ./workers
 data Options {
   rack: cli.File,         // the folder that holds a folder for each tablet
   parallel: Count = 4,    // how many chunks to fetch at once
+  poll: Period = 5s,      // how often to look for new jobs
   timeout: Period = 30s,  // how long a request may be silent before it counts as stalled
   attempts: Count = 20,   // give up after this many failures in a row
 }
@@ -54,19 +55,21 @@ fn run(options: Options) -> u8 {
     return io.report(Ending.cannot_start.exit_code, "preload: {e}")
   }
 
-  list = job_service.list() catch e {
-    return io.report(Ending.no_job_list.exit_code, "preload: can't get the job list: {e}")
+  limits = workers.Limits {
+    parallel: options.parallel,
+    poll: options.poll,
+    max_attempts: options.attempts,
   }
 
-  downloads = workers.run(
-    Schedule(list.jobs, options.attempts),
-    maps,
-    rack.at(options.rack.path()),
-    options.parallel,
-  )
-  for each in downloads { Console.print(report_line(each)) }
-  for refusal in list.refusals { Console.print("refused    {refusal}") }
-  is_all_ready = list.refusals.is_empty() and downloads.all(each => each.phase is :ready)
+  (report, no_list) = workers.run(job_service, maps, rack.at(options.rack.path()), limits)
+  for each in report.downloads { Console.print(report_line(each)) }
+  for refusal in report.refusals { Console.print("refused    {refusal}") }
+  if no_list is some(problem) {
+    reason = system.unquoted_line(problem.reason)
+    return io.report(Ending.no_job_list.exit_code, "preload: can't get the job list: {reason}")
+  }
+
+  is_all_ready = report.refusals.is_empty() and report.downloads.all(each => each.phase is :ready)
   if is_all_ready { Ending.all_ready.exit_code } else { Ending.some_not_ready.exit_code }
 }
 

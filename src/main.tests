@@ -1,7 +1,7 @@
 // These tests run the real main against fakes of the two services, on a simulated machine.
 import server/scenarios {
-  Behavior, CommandResult, PeerResponse, Peers, read_file, run_command, set_peer, set_peer_behavior,
-  start_command, wait, write_file,
+  Behavior, CommandResult, PeerResponse, Peers, checkpoint, consistently, read_file, run_command,
+  set_peer, set_peer_behavior, start_command, wait, write_file,
 }
 import ./depot { Depot, chunk_time, is_on_tablet, job, with_depot }
 
@@ -87,7 +87,68 @@ test "all along, crews have had chunks in proportion to their weights" {
   })
 }
 
+// ## A list that changes
+
+test "a list that hasn't changed isn't sent again" {
+  with_depot(() => {
+    Peers.jobs = [job("north", "oak", 12)]
+    since = checkpoint()
+    expect run_command("rack --parallel 1").exit_code == 0
+    expect since.outgoing_calls("GET /jobs").size == 4 and Peers.lists_sent == 1
+  })
+}
+
+test "a job that's listed just before the end is done too" {
+  with_depot(() => {
+    Peers.jobs = [job("north", "oak", 1)]
+    preload = start_command("rack")
+    wait(500ms)
+    Peers.jobs.push(job("south", "elm", 1))
+    expect preload.wait_for_exit(1m) == 0 and is_on_tablet(Peers.jobs[1].target)
+  })
+}
+
+test "a job that's withdrawn is dropped, even in the middle of a request" {
+  with_depot(() => {
+    Peers.jobs = [job("north", "oak", 3), job("south", "elm", 1)]
+    Peers.stalling.add(("oak", 0))
+    preload = start_command("rack --parallel 1")
+    wait(2s)
+    _ = Peers.jobs.remove(0)
+    expect preload.wait_for_exit(10s) == 0
+      and preload.stdout() == "ready      south/elm (revision r1)\n"
+  })
+}
+
+test "when a map is revised midway, the tablet has the old map until all of the new one has come" {
+  with_depot(() => {
+    (first, third) = (job("north", "oak", 8), job("north", "oak", 8, revision: "r3"))
+    Peers.jobs = [first]
+    expect run_command("rack").exit_code == 0
+
+    Peers.jobs = [job("north", "oak", 8, revision: "r2")]
+    preload = start_command("rack --parallel 1")
+    wait(3s)
+    Peers.jobs = [third]
+    expect consistently(9s, () => is_on_tablet(first.target))
+    expect preload.wait_for_exit(1m) == 0 and is_on_tablet(third.target)
+    expect preload.stdout() == "ready      north/oak (revision r3)\n"
+    expect Peers.requests.count(request => request.revision == "r3") == 8
+  })
+}
+
 // ## Services that fail
+
+test "downloads go on while the job service is down, and the dispatcher is told" {
+  with_depot(() => {
+    Peers.jobs = [job("north", "oak", 20)]
+    preload = start_command("rack --parallel 1 --attempts 2")
+    wait(1s)
+    set_peer("jobs", :down)
+    expect preload.wait_for_exit(2m) == 3 and is_on_tablet(Peers.jobs[0].target)
+    expect preload.stdout() == "ready      north/oak (revision r1)\n"
+  })
+}
 
 test "without a job list, it says so" {
   with_depot(() => {
@@ -99,8 +160,10 @@ test "without a job list, it says so" {
         Behavior { body: "<html>" },
       ),
     )
-    run = run_command("rack")
+    since = checkpoint()
+    run = run_command("rack --attempts 4")
     expect run.exit_code == 3 and run.stderr.contains("can't get the job list")
+    expect checkpoint().at - since.at >= (1s + 2s + 4s).ms()
   })
 }
 

@@ -1,12 +1,13 @@
 // Decides which step runs next, among all the jobs.
 import ./chunks { Length }
 import ./download { Action, Download, Outcome, Step }
-import ./jobs { Job }
+import ./jobs { JobList }
 import ./shares { Share }
 
 pub type Schedule {
   max_attempts: Int,
   downloads: List<Download> = [],  // in the job list's order
+  refusals: List<Text> = [],
   crews: Map<Text, Share> = Map(),
   running: List<Step> = [],
 }
@@ -14,12 +15,20 @@ pub type Schedule {
 // Something that the download at this position could do now.
 data Offer { position: Size, action: Action }
 
-pub fn Schedule.new(listed: [Job], max_attempts: Int) -> Schedule {
-  Schedule {
-    max_attempts,
-    downloads: listed.map(job => Download(job)),
-    crews: Map.of(listed, job => (job.crew, Share { weight: job.weight })),
+pub fn Schedule.new(max_attempts: Int) -> Schedule { Schedule { max_attempts } }
+
+// Jobs and crews that are still listed keep their progress and their place in the turns.
+pub fn Schedule.set_list(edit self, list: JobList) {
+  var earlier = Map<Text, Download>(), crews = Map<Text, Share>()
+  for each in take replace(edit @downloads, []) { earlier[each.place] = each }
+  for job in list.jobs {
+    var each = earlier.swap_remove(job.target.place()) else Download(job)
+    each.relist(job)
+    @downloads.push(each)
+    crews[job.crew] = Share { weight: job.weight, lead: @crews.get(job.crew)?.lead else 0 }
   }
+
+  (@crews, @refusals) = (crews, list.refusals)
 }
 
 // Chooses a step, which the caller has to carry out and then pass to `finish`.
@@ -64,6 +73,11 @@ fn Schedule.length_of(self, offer: Offer) -> Length? {
   chunks.span(@downloads[offer.position].job.target.size, chunk).length
 }
 
+// A running step is cut off once this is false.
+pub fn Schedule.is_wanted(self, step: Step) -> Bool {
+  @downloads.any(each => each.place == step.place and each.is_waiting_for(step))
+}
+
 pub fn Schedule.finish(edit self, step: Step, outcome: Outcome, now: MonotonicTime) {
   @running.retain(other => other != step)
   edit owner = @downloads.first_where(each => each.place == step.place) else return
@@ -77,4 +91,6 @@ pub fn Schedule.time_to_next_retry(self, now: MonotonicTime) -> Duration {
 
 pub fn Schedule.is_finished(self) -> Bool { @downloads.all(each => each.is_finished()) }
 
-pub fn Schedule.report(self) -> List<Download> { @downloads }
+pub data Report { downloads: List<Download>, refusals: List<Text> }
+
+pub fn Schedule.report(self) -> Report { Report { downloads: @downloads, refusals: @refusals } }

@@ -1,5 +1,5 @@
 import ./chunks { chunk_size }
-import ./jobs { Target }
+import ./jobs { Job, Target }
 
 fn job(crew: Str, map: Str, size: Int = 100 * chunk_size, weight: Int = 1) -> Job {
   Job {
@@ -9,7 +9,11 @@ fn job(crew: Str, map: Str, size: Int = 100 * chunk_size, weight: Int = 1) -> Jo
   }
 }
 
-fn schedule_of(listed: [Job]) -> Schedule { Schedule(listed, max_attempts: 2) }
+fn schedule_of(listed: [Job]) -> Schedule {
+  var schedule = Schedule(max_attempts: 2)
+  schedule.set_list(JobList { jobs: listed })
+  schedule
+}
 
 fn success(step: Step) -> Outcome {
   match step.action {
@@ -49,4 +53,37 @@ test "a crew's share doesn't grow with its number of jobs" {
 test "a crew that has finished leaves the connection to the others" {
   var schedule = schedule_of([job("north", "a", 2 * chunk_size), job("south", "b", 5 * chunk_size)])
   expect schedule.fetch(100) == "ababbbb" and schedule.is_finished()
+}
+
+test "reading the list again doesn't start the turns over" {
+  listed = [job("north", "a"), job("south", "b", weight: 3)]
+  var schedule = schedule_of(listed), maps = ""
+  for _ in 0..40 {
+    schedule.set_list(JobList { jobs: listed })
+    maps.add(schedule.fetch(1))
+  }
+
+  expect maps.count("a") == 10
+}
+
+test "a new weight takes effect at once" {
+  var schedule = schedule_of([job("north", "a"), job("south", "b")])
+  expect schedule.fetch(4) == "abab"
+  schedule.set_list(JobList { jobs: [job("north", "a", weight: 4), job("south", "b")] })
+  expect schedule.fetch(40).count("a") == 32
+}
+
+test "a new revision waits for the old one's publishing, and isn't made ready by it" {
+  first = job("north", "a", size: 1)
+  var schedule = schedule_of([first])
+  expect schedule.fetch(1) == "a"
+  publish = schedule.start_next(Clock.monotonic()) else panic("the map is whole")
+
+  schedule.set_list(JobList {
+    jobs: [Job { ..first, target: Target { ..first.target, revision: "r2" } }],
+  })
+
+  expect not schedule.is_wanted(publish) and schedule.start_next(Clock.monotonic()) is none
+  schedule.finish(publish, :map_ready, Clock.monotonic())
+  expect schedule.start_fetch()?.target.revision == "r2"
 }

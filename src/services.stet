@@ -31,15 +31,29 @@ fn failure_of(result: web.SendResult) -> RequestFailed {
   RequestFailed { reason: result.describe() }
 }
 
-pub type JobService { service: Service }
+pub type JobService {
+  service: Service,
+  etag: Text? = none,  // of the last list that was read
+}
 
 pub fn JobService.new(url: Url, timeout: Duration) -> JobService {
   JobService { service: service_at(url, timeout) }
 }
 
-pub fn JobService.list(self) -> JobList {
-  response = @service.get("/jobs", web.Request {}) catch result { fail failure_of(result) }
-  jobs.parse(response.body) catch e { fail RequestFailed { reason: "it isn't a job list: {e}" } }
+// Returns none if the list hasn't changed, so that asking often costs the connection very little.
+pub fn JobService.changed_list(edit self) -> JobList? {
+  headers: [(Str, Str)] = if @etag is some(etag) { [("if-none-match", etag)] } else { [] }
+  response = @service.get("/jobs", web.Request { headers }) catch result {
+    if result.status() == 304 and @etag is not none { return none }
+    fail failure_of(result)
+  }
+
+  list = jobs.parse(response.body) catch e {
+    fail RequestFailed { reason: "it isn't a job list: {e}" }
+  }
+
+  @etag = response.header("etag")
+  list
 }
 
 pub type MapService { service: Service }

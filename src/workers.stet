@@ -2,31 +2,74 @@
 import io
 import system
 import tasks
-import ./download { Download, Outcome, Step }
+import ./download { Outcome, Step }
 import ./jobs { Target }
 import ./rack { Rack }
-import ./schedule { Schedule }
-import ./services { MapService }
+import ./retries
+import ./schedule { Report, Schedule }
+import ./services { JobService, MapService }
 
 // Woken whenever the schedule has changed.
 const changed = tasks.Notify.new()
 
-shared port Work = Schedule { start_next, finish, time_to_next_retry, is_finished, report }
+shared port Work = Schedule {
+  set_list,
+  start_next,
+  is_wanted,
+  finish,
+  time_to_next_retry,
+  is_finished,
+  report,
+}
+
+pub data Limits { parallel: Int, poll: Duration, max_attempts: Int }
+
+// The run ended without a fresh job list, for this reason.
+pub data NoList { reason: Text }
 
 // Returns once every job is ready or given up on.
 pub fn run(
-  take schedule: Schedule,
+  take job_service: JobService,
   maps: MapService,
   tablets: Rack,
-  parallel: Int,
-) -> List<Download> {
-  with Work = take schedule {
-    _ = tasks.cancel_when(
-      () => changed.wait_until(forever, () => Work.is_finished()),
-      () => tasks.each_index(parallel, _ => work(maps, tablets)),
+  limits: Limits,
+) -> (Report, NoList?) {
+  with Work = Schedule(limits.max_attempts) {
+    no_list = tasks.cancel_when(
+      () => follow_job_list(edit job_service, limits),
+      () => tasks.each_index(limits.parallel, _ => work(maps, tablets)),
     )
-    Work.report()
+    (Work.report(), no_list)
   }
+}
+
+// The run always ends with a reading of the list, so that a late job or revision isn't missed.
+// While the service is down, work on the last list goes on.
+fn follow_job_list(edit job_service: JobService, limits: Limits) -> NoList? {
+  var failures = 0
+  while not tasks.is_canceled() {
+    changed_list = job_service.changed_list() catch failure {
+      failures += 1
+      if failures >= limits.max_attempts and Work.is_finished() {
+        return NoList { reason: failure.reason }
+      }
+
+      log("the job list: {failure.reason}")
+      _ = tasks.sleep(retries.wait_after(failures))
+      continue
+    }
+
+    failures = 0
+    if changed_list is some(list) {
+      Work.set_list(list)
+      changed.wake_all()
+    }
+
+    if Work.is_finished() { break }
+    _ = changed.wait_until(limits.poll, () => Work.is_finished())
+  }
+
+  none
 }
 
 fn work(maps: MapService, tablets: Rack) {
@@ -37,7 +80,12 @@ fn work(maps: MapService, tablets: Rack) {
       continue
     }
 
-    outcome = attempt(step, maps, tablets)
+    outcome = tasks.cancel_when(
+      () => attempt(step, maps, tablets),
+      () => {
+        _ = changed.wait_until(forever, () => not Work.is_wanted(step))
+      },
+    )
     Work.finish(step, outcome, Clock.monotonic())
     changed.wake_all()
     if describe(outcome) is some(news) { log("{step.target.label()}: {news}") }
@@ -46,7 +94,7 @@ fn work(maps: MapService, tablets: Rack) {
 
 fn describe(outcome: Outcome) -> Str? {
   match outcome {
-    :found_chunks(_) | :saved_chunk => none
+    :found_chunks(_) | :saved_chunk | :interrupted => none
     :map_ready => "ready"
     :damaged => "its chunks don't match its checksum"
     :failed(reason) => reason
@@ -63,7 +111,7 @@ fn attempt(step: Step, maps: MapService, tablets: Rack) -> Outcome {
       io.Error(failure) => :failed(failure.unquoted())
     }
 
-    outcome
+    if outcome is :failed(_) and tasks.is_canceled() { Outcome.interrupted } else { outcome }
   }
 }
 
@@ -71,7 +119,10 @@ fn carry_out(step: Step, maps: MapService, tablets: Rack) -> Outcome {
   match step.action {
     :inspect => if tablets.inspect(step.target) is :chunks(found) { return :found_chunks(found) }
     :fetch(chunk) => {
-      tablets.save_chunk(step.target, chunk, maps.chunk(step.target, chunk))
+      bytes = maps.chunk(step.target, chunk)
+
+      // A chunk that has arrived is saved, even if the step has just been cut off.
+      tasks.uncanceled(forever, () => tablets.save_chunk(step.target, chunk, bytes))
       return :saved_chunk
     }
     :publish => tablets.publish(step.target)
@@ -83,5 +134,7 @@ fn carry_out(step: Step, maps: MapService, tablets: Rack) -> Outcome {
 
 // The map is ready whether or not this works.
 fn clean_up(target: Target, tablets: Rack) {
-  tablets.discard_chunks(target) catch e { Log.line("can't remove a finished map's chunks: {e}") }
+  tasks.uncanceled(forever, () => tablets.discard_chunks(target)) catch e {
+    Log.line("can't remove a finished map's chunks: {e}")
+  }
 }
