@@ -83,6 +83,21 @@ pub fn job(crew: Str, map: Str, chunks: Int, weight: Int = 1, revision: Str = "r
   Job { target: samples.target(crew, map, chunks * chunk_size - 7, revision), crew, weight }
 }
 
+pub fn emergency(crew: Str, map: Str, chunks: Int) -> Job {
+  Job { ..job(crew, map, chunks), is_emergency: true }
+}
+
+// Whether a chunk was asked for again after its reply had been sent. Replies that were still on
+// their way at `cut_off` are let off.
+pub fn Depot.has_refetched(self, cut_off: Moment) -> Bool {
+  @requests.any(first => {
+    is_again = @requests.any(
+      later => later.at > first.at and later == ChunkRequest { ..first, at: later.at }
+    )
+    is_again and not (first.at <= cut_off < first.at + chunk_time)
+  })
+}
+
 pub fn is_on_tablet(target: Target) -> Bool {
   read_file_bytes("rack/{target.tablet}/{target.map}") == samples.bytes_of(target)
 }

@@ -30,7 +30,8 @@ pub type Download {
   pub readonly saved: Set<Int> = Set(),
   first_missing: Size = 0,  // Every chunk before this one is saved, so searches start here.
   damaged_copies: Size = 0,
-  failures: Size = 0,                            // in a row
+  paid_turns: Size = 0,  // turns that an emergency cut off, which the crew is still owed
+  failures: Size = 0,  // in a row
   pub readonly retry_at: MonotonicTime? = none,  // set for as long as the job is failing
 }
 
@@ -38,7 +39,14 @@ pub fn Download.new(job: Job) -> Download { Download { job, place: job.target.pl
 
 // Takes in the job that a newer list has for the same place.
 pub fn Download.relist(edit self, job: Job) {
-  if job.target == @job.target { @job = job } else { self = Download(job) }
+  // A failing job that becomes an emergency is tried at once. It finds its chunks on the disk.
+  is_promoted = job.is_emergency and not @job.is_emergency
+  is_failing = @retry_at is not none or @phase is :given_up(_)
+  if job.target != @job.target or (is_promoted and is_failing) {
+    self = Download(job)
+  } else {
+    @job = job
+  }
 }
 
 pub fn Download.is_finished(self) -> Bool { @phase is :ready | :given_up(_) }
@@ -69,6 +77,13 @@ pub fn Download.next_action(self, running: [Step], now: MonotonicTime) -> Action
   }
 
   if is_idle { :publish } else { none }
+}
+
+// Whether the action can begin without a turn. Work on the disk costs the connection nothing.
+pub fn Download.is_free(self, action: Action) -> Bool { action is not :fetch(_) or @paid_turns > 0 }
+
+pub fn Download.note_start(edit self, action: Action) {
+  if action is :fetch(_) and @paid_turns > 0 { @paid_turns -= 1 }
 }
 
 pub fn Download.step(self, action: Action) -> Step {
@@ -116,7 +131,7 @@ pub fn Download.finish(
     :map_ready => @phase = :ready
     :damaged => @start_over()
     :failed(reason) => if is_news { @count_failure(reason, now, max_attempts) }
-    :interrupted => {}
+    :interrupted => if step.action is :fetch(_) { @paid_turns += 1 }
   }
 
   while @saved.has(@first_missing) { @first_missing += 1 }

@@ -1,9 +1,9 @@
 // These tests run the real main against fakes of the two services, on a simulated machine.
 import server/scenarios {
-  Behavior, CommandResult, PeerResponse, Peers, checkpoint, consistently, read_file, run_command,
-  set_peer, set_peer_behavior, start_command, wait, write_file,
+  Behavior, CommandResult, PeerResponse, Peers, becomes_true, checkpoint, consistently, read_file,
+  run_command, set_peer, set_peer_behavior, start_command, wait, write_file,
 }
-import ./depot { Depot, chunk_time, is_on_tablet, job, with_depot }
+import ./depot { Depot, chunk_time, emergency, is_on_tablet, job, with_depot }
 
 with scenarios
 with Peers = Depot {}
@@ -134,6 +134,52 @@ test "when a map is revised midway, the tablet has the old map until all of the 
     expect preload.wait_for_exit(1m) == 0 and is_on_tablet(third.target)
     expect preload.stdout() == "ready      north/oak (revision r3)\n"
     expect Peers.requests.count(request => request.revision == "r3") == 8
+  })
+}
+
+// ## Emergencies
+
+test "an emergency pauses the others, which resume with the chunks that they had" {
+  with_depot(() => {
+    Peers.jobs = [job("north", "oak", 12), job("south", "elm", 12)]
+    preload = start_command("rack --poll 2500ms")
+    wait(2s)
+    Peers.jobs.push(emergency("east", "fire", 9))
+    expect preload.wait_for_exit(1m) == 0 and Peers.jobs.all(listed => is_on_tablet(listed.target))
+
+    // The four chunks that were in flight were cut off. Nothing else began until the last reply.
+    urgent = Peers.requests_for("fire")
+    expect urgent.size == 9 and urgent[3].at - Peers.requests[0].at < 2700ms
+    expect Peers.requests.all(request => {
+      request.map == "fire" or not (urgent[0].at <= request.at < urgent[8].at + chunk_time)
+    })
+
+    expect Peers.requests.size == 12 + 12 + 9 + 4 and not Peers.has_refetched(cut_off: urgent[0].at)
+  })
+}
+
+test "an emergency doesn't wait for stalled requests to time out" {
+  with_depot(() => {
+    Peers.jobs = [job("north", "oak", 2)]
+    Peers.stalling = Set.of([("oak", 0), ("oak", 1)])
+    preload = start_command("rack --parallel 2")
+    wait(1s)
+    Peers.stalling = Set()
+    Peers.jobs.push(emergency("east", "fire", 1))
+    expect becomes_true(6s, () => is_on_tablet(Peers.jobs[1].target))
+    expect preload.wait_for_exit(1m) == 0
+  })
+}
+
+test "a job that becomes an emergency keeps its chunks" {
+  with_depot(() => {
+    Peers.jobs = [job("north", "oak", 8), job("south", "elm", 8)]
+    preload = start_command("rack --parallel 2 --poll 2500ms")
+    wait(2s)
+    Peers.jobs.push(emergency("south", "elm", 8))
+    expect becomes_true(5s, () => is_on_tablet(Peers.jobs[1].target))
+    expect not is_on_tablet(Peers.jobs[0].target)
+    expect preload.wait_for_exit(1m) == 0 and Peers.requests_for("elm").size == 8
   })
 }
 

@@ -31,19 +31,56 @@ pub fn Schedule.set_list(edit self, list: JobList) {
   (@crews, @refusals) = (crews, list.refusals)
 }
 
+fn Schedule.has_emergency(self) -> Bool {
+  @downloads.any(each => each.job.is_emergency and not each.is_finished())
+}
+
+// Says whether the step is for an emergency job.
+spec fn is_urgent(step: Step, downloads: [Download]) -> Bool {
+  any each in downloads { each.job.is_emergency and each.job.target == step.target }
+}
+
+spec fn is_emergency_waiting(downloads: [Download]) -> Bool {
+  any each in downloads {
+    each.job.is_emergency and each.phase is :unchecked | :fetching
+  }
+}
+
 // Chooses a step, which the caller has to carry out and then pass to `finish`.
 pub fn Schedule.start_next(edit self, now: MonotonicTime) -> Step? {
-  offers = @offers(now)
+  claim if result is some(step) and is_emergency_waiting(old @downloads) {
+    is_urgent(step, old @downloads)
+  }
 
-  // Work on the disk costs the crews nothing, so it needn't wait for a turn.
-  free = offers.first_where(offer => offer.action is not :fetch(_))
-  offer = try (free else @take_fair_turn(offers))
-  step = @downloads[offer.position].step(offer.action)
+  claim if result is some(step) and step.action is :fetch(chunk) {
+    any each in old @downloads { each.job.target == step.target and not each.saved.has(chunk) }
+  }
+
+  offer = try @choose(@offers(now))
+  edit chosen = @downloads[offer.position]
+  step = chosen.step(offer.action)
+  chosen.note_start(offer.action)
   @running.push(step)
   step
 }
 
+// Emergencies go in the order listed, and a later one gets only the workers that an earlier one
+// can't use. Their bytes don't come out of their crews' shares.
+fn Schedule.choose(edit self, offers: [Offer]) -> Offer? {
+  if @has_emergency() {
+    return offers.first_where(offer => @downloads[offer.position].job.is_emergency)
+  }
+
+  offers.first_where(offer => @downloads[offer.position].is_free(offer.action))
+    else @take_fair_turn(offers)
+}
+
 fn Schedule.offers(self, now: MonotonicTime) -> List<Offer> {
+  claim every offer in result {
+    offer.position < @downloads.size
+      and if offer.action is :fetch(chunk) { not @downloads[offer.position].saved.has(chunk) }
+  }
+
   var offers = List<Offer>()
   for position, each in @downloads {
     if each.next_action(@running, now) is some(action) { offers.push(Offer { position, action }) }
@@ -55,17 +92,19 @@ fn Schedule.offers(self, now: MonotonicTime) -> List<Offer> {
 // A crew's jobs go in the order listed, so that it soon has some whole maps. A request that
 // fails has still used its turn, or a crew whose requests all stall would get every worker.
 fn Schedule.take_fair_turn(edit self, offers: [Offer]) -> Offer? {
-  var first_offers = Map<Text, Offer>()
-  for offer in offers {
-    _ = first_offers.get_or_insert(@downloads[offer.position].job.crew, offer)
-  }
+  claim if result is some(offer) { offers.has(offer) }
+  claim identical(@downloads, old @downloads)
 
   names = @crews.keys()
-  wants = names.map(name => @length_of(try first_offers.get(name)))
+  wants = names.map(name => @length_of(try @first_offer(offers, name)))
   var crew_shares = @crews.values()
   turn = try shares.take_turn(edit crew_shares, wants)
   for crew, name in names { @crews[name] = crew_shares[crew] }
-  first_offers.get(names[turn.crew]) else panic("the chosen crew made an offer")
+  @first_offer(offers, names[turn.crew]) else panic("the chosen crew made an offer")
+}
+
+fn Schedule.first_offer(self, offers: [Offer], crew: Str) -> Offer? {
+  offers.first_where(offer => @downloads[offer.position].job.crew == crew)
 }
 
 fn Schedule.length_of(self, offer: Offer) -> Length? {
@@ -75,7 +114,10 @@ fn Schedule.length_of(self, offer: Offer) -> Length? {
 
 // A running step is cut off once this is false.
 pub fn Schedule.is_wanted(self, step: Step) -> Bool {
-  @downloads.any(each => each.place == step.place and each.is_waiting_for(step))
+  claim if result and is_emergency_waiting(@downloads) { is_urgent(step, @downloads) }
+
+  owner = @downloads.first_where(each => each.place == step.place) else return false
+  owner.is_waiting_for(step) and (owner.job.is_emergency or not @has_emergency())
 }
 
 pub fn Schedule.finish(edit self, step: Step, outcome: Outcome, now: MonotonicTime) {

@@ -1,3 +1,4 @@
+import tasks
 import ./chunks { chunk_size }
 import ./jobs { Job, Target }
 
@@ -86,4 +87,59 @@ test "a new revision waits for the old one's publishing, and isn't made ready by
   expect not schedule.is_wanted(publish) and schedule.start_next(Clock.monotonic()) is none
   schedule.finish(publish, :map_ready, Clock.monotonic())
   expect schedule.start_fetch()?.target.revision == "r2"
+}
+
+fn emergency(map: Str, chunk_count: Int) -> Job {
+  Job { ..job("north", map, chunk_count * chunk_size), is_emergency: true }
+}
+
+test "emergencies go first, in the order listed, and cost their crew nothing" {
+  var schedule =
+    schedule_of([job("north", "a"), job("south", "b"), emergency("X", 2), emergency("Y", 3)])
+  expect schedule.fetch(9) == "XXYYYabab"
+}
+
+test "a light crew doesn't lose its turn to emergencies, however many cut in" {
+  listed = [job("north", "a"), job("south", "b", weight: 50)]
+  var schedule = schedule_of(listed)
+  for _ in 0..3 {
+    step = schedule.start_fetch() else panic("both crews are waiting")
+    expect step.target.map == "a" and step.action == :fetch(0) and schedule.is_wanted(step)
+
+    schedule.set_list(JobList { jobs: listed + [emergency("X", 1)] })
+    expect not schedule.is_wanted(step)
+    schedule.finish(step, :interrupted, Clock.monotonic())
+    expect schedule.fetch(1) == "X"
+    schedule.set_list(JobList { jobs: listed })
+  }
+
+  expect schedule.fetch(4) == "abbb"
+}
+
+test "ordinary work waits through an emergency's retries, and resumes when it's given up on" {
+  var schedule = schedule_of([job("north", "a"), emergency("X", 1)])
+  for attempt in 1..=2 {
+    step = schedule.start_fetch() else panic("the emergency is due")
+    expect step.target.map == "X" and schedule.start_fetch() is none
+    schedule.finish(step, :failed("down"), Clock.monotonic())
+    if attempt == 1 { expect schedule.start_fetch() is none }
+    _ = tasks.sleep(1s)
+  }
+
+  expect schedule.fetch(2) == "aa"
+}
+
+test "a failing job that becomes an emergency is tried at once" {
+  var schedule = schedule_of([job("north", "X", chunk_size)])
+  for _ in 0..each(1, 2) {
+    _ = tasks.sleep(1s)
+    schedule.finish(
+      schedule.start_fetch() else panic("its wait is over"),
+      :failed("down"),
+      Clock.monotonic(),
+    )
+  }
+
+  schedule.set_list(JobList { jobs: [emergency("X", 1)] })
+  expect schedule.fetch(1) == "X"
 }
