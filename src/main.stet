@@ -7,6 +7,7 @@ import client
 import error
 import io
 import settings
+import sockets
 import system
 import ./download { Download }
 import ./rack
@@ -35,6 +36,9 @@ table Ending     | exit_code: u8 {
   no_job_list    | 3
 }
 
+// After a signal, the chunks that have arrived get this long to reach the disk.
+const time_to_stop = 30s
+
 fn connect(timeout: Duration) -> (JobService, MapService) {
   jobs_url = settings.url("JOBS_URL") else fail error.bad_request("JOBS_URL isn't set")
   maps_url = settings.url("MAPS_URL") else fail error.bad_request("MAPS_URL isn't set")
@@ -55,13 +59,19 @@ fn run(options: Options) -> u8 {
     return io.report(Ending.cannot_start.exit_code, "preload: {e}")
   }
 
+  tablets = rack.at(options.rack.path())
+  _lock = tablets.lock() catch e {
+    message: LogLine = if e.reason is :busy { "another run is using this rack" } else { "{e}" }
+    return io.report(Ending.cannot_start.exit_code, "preload: {message}")
+  }
+
   limits = workers.Limits {
     parallel: options.parallel,
     poll: options.poll,
     max_attempts: options.attempts,
   }
 
-  (report, no_list) = workers.run(job_service, maps, rack.at(options.rack.path()), limits)
+  (report, no_list) = workers.run(job_service, maps, tablets, limits)
   for each in report.downloads { Console.print(report_line(each)) }
   for refusal in report.refusals { Console.print("refused    {refusal}") }
   if no_list is some(problem) {
@@ -77,5 +87,10 @@ fn main() -> u8 {
   options = cli.read<Options>("preload") catch e { return cli.report(e) }
 
   // Each failed request is reported with its map's name, so the client needn't log it too.
-  with Http = client.new_pool(quiet: true) { run(options) }
+  with Http = client.new_pool(quiet: true) {
+    (exit_code, received) =
+      sockets.until_signal([:int, :term, :hup], time_to_stop, () => run(options))
+    if received is some(signal) { Signals.exit_with_signal(signal) }
+    exit_code
+  }
 }

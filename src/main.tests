@@ -1,9 +1,12 @@
 // These tests run the real main against fakes of the two services, on a simulated machine.
+import tasks
 import server/scenarios {
-  Behavior, CommandResult, PeerResponse, Peers, becomes_true, checkpoint, consistently, read_file,
-  run_command, set_peer, set_peer_behavior, start_command, wait, write_file,
+  Behavior, CommandResult, PeerResponse, Peers, becomes_true, checkpoint, consistently, power_loss,
+  read_file, read_file_bytes, run_command, set_disk_fault, set_peer, set_peer_behavior,
+  start_command, wait, write_file,
 }
 import ./depot { Depot, chunk_time, emergency, is_on_tablet, job, with_depot }
+import ./samples
 
 with scenarios
 with Peers = Depot {}
@@ -183,7 +186,132 @@ test "a job that becomes an emergency keeps its chunks" {
   })
 }
 
-// ## Services that fail
+// ## Stopping and starting again
+
+test "after a stop, the next run fetches no completed chunk again" {
+  with_depot(() => {
+    Peers.jobs = [job("north", "oak", 8), job("south", "elm", 8)]
+    preload = start_command("rack")
+    wait(each(0ms, 500ms, 1500ms, 2500ms))
+    stopped_at = Moment.from_ms(checkpoint().at)
+    preload.signal(:term)
+    expect preload.wait_for_exit(1s) == 143 and read_file("rack/north/oak") is none
+    expect not preload.stdout().lines().any(line => line.starts_with("ready"))
+
+    expect run_command("rack").exit_code == 0
+      and Peers.jobs.all(listed => is_on_tablet(listed.target))
+    expect not Peers.has_refetched(cut_off: stopped_at)
+  })
+}
+
+test "a stop waits for the chunks that a slow disk is still saving" {
+  with_depot(() => {
+    Peers.jobs = [job("north", "oak", 4)]
+    preload = start_command("rack")
+    wait(500ms)
+    set_disk_fault(:slow(1s))
+    wait(1s)
+    preload.signal(:int)
+    expect preload.wait_for_exit(30s) == 130
+    expect preload.stdout() == "not ready  north/oak (revision r1): it's unfinished\n"
+
+    set_disk_fault(:ok)
+    expect run_command("rack").exit_code == 0 and Peers.requests.size == 4
+  })
+}
+
+test "paused transfers resume after a stop in the middle of an emergency" {
+  with_depot(() => {
+    Peers.jobs = [job("north", "oak", 12)]
+    preload = start_command("rack --poll 1500ms")
+    wait(1s)
+    Peers.jobs.push(emergency("east", "fire", 6))
+    wait(2s)
+    preload.signal(:term)
+    expect preload.wait_for_exit(1s) == 143
+
+    Peers.requests = []
+    expect run_command("rack").exit_code == 0
+      and Peers.jobs.all(listed => is_on_tablet(listed.target))
+    expect Peers.requests[..2].all(request => request.map == "fire")
+    expect Peers.requests_for("fire").map(request => request.chunk).sorted() == [4, 5]
+    expect Peers.requests_for("oak").map(request => request.chunk).sorted()
+      == [4, 5, 6, 7, 8, 9, 10, 11]
+  })
+}
+
+test "chunks from before a restart aren't mixed into a newer revision" {
+  with_depot(() => {
+    Peers.jobs = [job("north", "oak", 6)]
+    preload = start_command("rack")
+    wait(1500ms)
+    preload.signal(:term)
+    expect preload.wait_for_exit(1s) == 143
+
+    Peers.jobs = [job("north", "oak", 6, revision: "r2")]
+    expect run_command("rack").exit_code == 0 and is_on_tablet(Peers.jobs[0].target)
+    expect Peers.requests.count(request => request.revision == "r2") == 6
+  })
+}
+
+test "of two runs at once on one rack, one does the work and the other says why it can't" {
+  with_depot(() => {
+    Peers.jobs = [job("north", "oak", 2)]
+
+    // The simulation can hold a run back for some seconds, and the two have to overlap.
+    set_peer("maps", :slow(20s))
+    runs = simulate(only: [], () => tasks.map_index(2, _ => run_command("rack")))
+    expect runs.map(run => run.exit_code).sorted() == [0, 2] and Peers.requests.size == 2
+    expect runs.any(run => run.stderr == "preload: another run is using this rack\n")
+  })
+}
+
+// ## Services and disks that fail
+
+test "whatever fails, a tablet has the old map or the new one, and the next run finishes" {
+  set_time_limit(120s)
+  with_depot(() => {
+    (older, newer) = (job("north", "oak", 2), job("north", "oak", 2, revision: "r2"))
+    write_file("rack/north/oak", samples.bytes_of(older.target))
+    Peers.jobs = [newer, emergency("east", "fire", 1)]
+    run = simulate(() => run_command("rack --attempts 2"))
+    expect is_on_tablet(older.target) or is_on_tablet(newer.target)
+    expect read_file_bytes("rack/east/fire") is none or is_on_tablet(Peers.jobs[1].target)
+
+    // What was reported as ready has reached the disk.
+    power_loss()
+    for listed in Peers.jobs {
+      if run.stdout.contains("ready      {listed.target.label()}") {
+        expect is_on_tablet(listed.target)
+      }
+    }
+
+    expect run_command("rack").exit_code == 0
+      and Peers.jobs.all(listed => is_on_tablet(listed.target))
+  })
+}
+
+test "a full disk is waited out" {
+  with_depot(() => {
+    Peers.jobs = [job("north", "oak", 6)]
+    preload = start_command("rack")
+    wait(1500ms)
+    set_disk_fault(:full)
+    wait(20s)
+    set_disk_fault(:ok)
+    expect preload.wait_for_exit(1m) == 0 and is_on_tablet(Peers.jobs[0].target)
+    expect Peers.requests.count(request => request.chunk < 4) == 4
+  })
+}
+
+test "flaky services only slow it down" {
+  with_depot(() => {
+    Peers.jobs = [job("north", "oak", 6), job("south", "elm", 6), emergency("east", "fire", 3)]
+    for service in ["jobs", "maps"] { set_peer(service, :flaky(30)) }
+    expect run_command("rack").exit_code == 0
+      and Peers.jobs.all(listed => is_on_tablet(listed.target))
+  })
+}
 
 test "downloads go on while the job service is down, and the dispatcher is told" {
   with_depot(() => {

@@ -8,6 +8,7 @@
 import codec
 import io
 import sha256 { Sha256 }
+import tasks
 import ./chunks
 import ./jobs { Target }
 
@@ -20,6 +21,18 @@ pub type Holding = whole | chunks(Set<Int>)
 
 // The saved chunks don't add up to the map.
 pub type Damaged {}
+
+// Keeps other runs out of the rack until the result is dropped.
+pub fn Rack.lock(self) -> io.Lock {
+  io.make_folders(@folder)
+  io.lock("{@folder}/", 0s)
+}
+
+// Reading a large map takes a while, and neither an emergency nor a stop should have to wait for
+// it.
+fn let_others_run(file: Path) {
+  if not tasks.yield_now() { fail io.error(file, :canceled) }
+}
 
 fn key(target: Target) -> Text {
   codec.hex(sha256.sha256("{target.map}/{target.revision}/{target.size}/{target.sha256}"))
@@ -47,7 +60,11 @@ fn has_contents(file: Path, target: Target) -> Bool {
   stat = io.stat(file) else return false
   if stat.kind is not :file or stat.size != target.size { return false }
   var hash = Sha256.new()
-  io.open(file).read_with(piece => hash.add(piece))
+  io.open(file).read_with(piece => {
+    let_others_run(file)
+    hash.add(piece)
+  })
+
   codec.hex(hash.digest()) == target.sha256
 }
 
@@ -74,7 +91,7 @@ pub fn Rack.publish(self, target: Target) {
   draft: Path = "{folder}/draft"
   io.make_folders(folder)
   if not join_chunks(folder, target, draft) {
-    io.remove_tree(folder)
+    tasks.uncanceled(forever, () => io.remove_tree(folder))
     fail Damaged {}
   }
 
@@ -91,6 +108,7 @@ fn join_chunks(folder: Path, target: Target, draft: Path) -> Bool {
         fail Damaged {}
       }
 
+      let_others_run(draft)
       hash.add(bytes)
       add(bytes)
     },

@@ -27,7 +27,7 @@ pub data Limits { parallel: Int, poll: Duration, max_attempts: Int }
 // The run ended without a fresh job list, for this reason.
 pub data NoList { reason: Text }
 
-// Returns once every job is ready or given up on.
+// Returns once every job is ready or given up on, or soon after a cancel.
 pub fn run(
   take job_service: JobService,
   maps: MapService,
@@ -49,6 +49,7 @@ fn follow_job_list(edit job_service: JobService, limits: Limits) -> NoList? {
   var failures = 0
   while not tasks.is_canceled() {
     changed_list = job_service.changed_list() catch failure {
+      if tasks.is_canceled() { break }
       failures += 1
       if failures >= limits.max_attempts and Work.is_finished() {
         return NoList { reason: failure.reason }
