@@ -9,8 +9,9 @@ import io
 import settings
 import sockets
 import system
+import tasks
 import ./download { Download }
-import ./rack
+import ./rack { Rack }
 import ./services { JobService, MapService }
 import ./workers
 
@@ -54,6 +55,16 @@ fn report_line(each: Download) -> Text {
   }
 }
 
+// Withdrawn jobs and replaced revisions leave chunks behind. A failure to remove them spoils no
+// map, so it's only logged.
+fn tidy(tablets: Rack, downloads: [Download]) {
+  keep = downloads.filter(each => each.phase is not :ready).map(each => each.job.target)
+  names = tablets.tablets() catch e { return Log.line("can't remove old chunks: {e}") }
+  for name in names {
+    tablets.discard_other_chunks(name, keep) catch e { Log.line("can't remove old chunks: {e}") }
+  }
+}
+
 fn run(options: Options) -> u8 {
   (job_service, maps) = connect(options.timeout) catch e {
     return io.report(Ending.cannot_start.exit_code, "preload: {e}")
@@ -78,6 +89,9 @@ fn run(options: Options) -> u8 {
     reason = system.unquoted_line(problem.reason)
     return io.report(Ending.no_job_list.exit_code, "preload: can't get the job list: {reason}")
   }
+
+  // Without the whole of a fresh list, there's no knowing which chunks are still needed.
+  if report.refusals.is_empty() and not tasks.is_canceled() { tidy(tablets, report.downloads) }
 
   is_all_ready = report.refusals.is_empty() and report.downloads.all(each => each.phase is :ready)
   if is_all_ready { Ending.all_ready.exit_code } else { Ending.some_not_ready.exit_code }

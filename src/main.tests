@@ -1,8 +1,8 @@
 // These tests run the real main against fakes of the two services, on a simulated machine.
 import tasks
 import server/scenarios {
-  Behavior, CommandResult, PeerResponse, Peers, becomes_true, checkpoint, consistently, power_loss,
-  read_file, read_file_bytes, run_command, set_disk_fault, set_peer, set_peer_behavior,
+  Behavior, CommandResult, PeerResponse, Peers, becomes_true, checkpoint, consistently, main_host,
+  power_loss, read_file, read_file_bytes, run_command, set_disk_fault, set_peer, set_peer_behavior,
   start_command, wait, write_file,
 }
 import ./depot { Depot, chunk_time, emergency, is_on_tablet, job, with_depot }
@@ -263,6 +263,52 @@ test "of two runs at once on one rack, one does the work and the other says why 
     runs = simulate(only: [], () => tasks.map_index(2, _ => run_command("rack")))
     expect runs.map(run => run.exit_code).sorted() == [0, 2] and Peers.requests.size == 2
     expect runs.any(run => run.stderr == "preload: another run is using this rack\n")
+  })
+}
+
+// ## Leftover chunks
+
+fn count_chunk_files() -> Int {
+  main_host().edit_disk(disk => disk.files.count((path, _) => path.contains("/.partial/")))
+}
+
+// Leaves two chunks of each of two maps on the disk.
+fn stop_midway() {
+  Peers.jobs = [job("north", "oak", 3), job("south", "elm", 3)]
+  preload = start_command("rack")
+  wait(1500ms)
+  preload.signal(:term)
+  expect preload.wait_for_exit(1s) == 143 and count_chunk_files() == 4
+}
+
+test "a run removes the chunks that no listed job needs, and nothing else" {
+  with_depot(() => {
+    write_file("rack/south/last week's map", "kept")
+    stop_midway()
+    Peers.jobs = [job("north", "oak", 3, revision: "r2")]
+    expect run_command("rack").exit_code == 0 and count_chunk_files() == 0
+    expect read_file("rack/south/last week's map") == "kept"
+  })
+}
+
+test "chunks are kept when the list can't be read, or has a mistake in it" {
+  with_depot(() => {
+    stop_midway()
+    mistake = `{"crews": {}, "jobs": [{"tablet": "north"}]}`
+    set_peer_behavior("jobs", each(Behavior { response: :down }, Behavior { body: mistake }))
+    _ = run_command("rack --attempts 1")
+    expect count_chunk_files() == 4
+  })
+}
+
+test "chunks are kept when it's stopped before the list has come" {
+  with_depot(() => {
+    stop_midway()
+    set_peer("jobs", :stall)
+    preload = start_command("rack")
+    wait(1s)
+    preload.signal(:term)
+    expect preload.wait_for_exit(1s) == 143 and count_chunk_files() == 4
   })
 }
 

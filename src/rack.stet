@@ -119,3 +119,21 @@ fn join_chunks(folder: Path, target: Target, draft: Path) -> Bool {
 
 // Frees the space that a finished map's chunks take.
 pub fn Rack.discard_chunks(self, target: Target) { io.remove_tree(@chunk_folder(target)) }
+
+// Returns the folders in the rack, whether or not any job names them.
+pub fn Rack.tablets(self) -> List<Text> {
+  io.list(@folder).filter(entry => entry.stat.kind is :folder).map(entry => entry.name)
+}
+
+// Removes a tablet's chunks of every map and revision but these.
+pub fn Rack.discard_other_chunks(self, tablet: Str, keep: [Target]) {
+  partial: Path = "{@folder}/{tablet}/.partial"
+  if not io.exists(partial) { return }
+  kept =
+    keep.filter(target => target.tablet.equals_no_case_ascii(tablet)).map(target => key(target))
+  for name in io.list_names(partial) {
+    if not kept.has(name) { io.remove_tree("{partial}/{name}") }
+  }
+
+  _ = io.remove_folder_if_empty(partial)
+}
