@@ -1,0 +1,142 @@
+#!/usr/bin/env python3
+"""Runs the built program against real HTTP servers that share one slow link."""
+import hashlib
+import json
+import os
+import random
+import signal
+import subprocess
+import threading
+import time
+from http.server import BaseHTTPRequestHandler, ThreadingHTTPServer
+from pathlib import Path
+
+CHUNK = 64 << 10
+
+
+class Depot:
+    """What the two services hold, and the link that their replies take turns on."""
+
+    def __init__(self, crews, bytes_per_second=None):
+        self.crews, self.bytes_per_second = crews, bytes_per_second
+        self.jobs, self.maps = [], {}
+        self.requests = []  # (map, chunk), in the order that they came
+        self.link = threading.Lock()
+
+    def add(self, crew, name, size, emergency=False):
+        contents = self.maps[name] = random.Random(name).randbytes(size)
+        self.jobs.append({
+            "crew": crew, "tablet": f"{crew}-1", "map": name, "revision": "r1", "size": size,
+            "sha256": hashlib.sha256(contents).hexdigest(), "emergency": emergency,
+        })
+
+    def wait_for(self, condition):
+        deadline = time.monotonic() + 60
+        while not condition():
+            assert time.monotonic() < deadline, "the program made no progress"
+            time.sleep(0.005)
+
+    def check_delivered(self, rack):
+        files = {path for path in Path(rack).rglob("*") if path.is_file()}
+        assert files == {Path(rack, job["tablet"], job["map"]) for job in self.jobs}
+        assert all(path.read_bytes() == self.maps[path.name] for path in files)
+
+
+class Handler(BaseHTTPRequestHandler):
+    protocol_version = "HTTP/1.1"
+    disable_nagle_algorithm = True
+
+    def do_GET(self):
+        depot = self.server.depot
+        if self.path == "/jobs":
+            return self.reply(200, json.dumps({"crews": depot.crews, "jobs": depot.jobs}).encode())
+
+        name = self.path.split("/")[2]
+        contents = depot.maps[name]
+        first, last = map(int, self.headers["Range"].removeprefix("bytes=").split("-"))
+        depot.requests.append((name, first // CHUNK))
+        if depot.bytes_per_second:
+            with depot.link:
+                time.sleep((last + 1 - first) / depot.bytes_per_second)
+        self.reply(206, contents[first:last + 1], f"bytes {first}-{last}/{len(contents)}")
+
+    def reply(self, status, body, content_range=None):
+        self.send_response(status)
+        self.send_header("Content-Length", str(len(body)))
+        if content_range:
+            self.send_header("Content-Range", content_range)
+        self.end_headers()
+        self.wfile.write(body)
+
+    def handle(self):
+        try:
+            super().handle()
+        except ConnectionError:
+            pass  # The program hangs up on the requests that it cuts off.
+
+    def log_message(self, *_):
+        pass
+
+
+def start(depot, *arguments):
+    server = ThreadingHTTPServer(("127.0.0.1", 0), Handler)
+    server.depot = depot
+    threading.Thread(target=server.serve_forever, daemon=True).start()
+    url = f"http://127.0.0.1:{server.server_port}"
+    return subprocess.Popen(
+        [os.environ["PROGRAM"], *arguments], env={**os.environ, "JOBS_URL": url, "MAPS_URL": url},
+        stdout=subprocess.DEVNULL, stderr=subprocess.DEVNULL)
+
+
+def finish(program):
+    try:
+        return program.wait(timeout=240)
+    finally:
+        program.kill()
+
+
+def test_an_evening_with_an_emergency_and_a_restart():
+    depot = Depot({"north": 3, "south": 1}, bytes_per_second=50 * CHUNK)
+    depot.add("north", "oak", 300 * CHUNK)
+    depot.add("south", "elm", 100 * CHUNK + 1)
+    program = start(depot, "evening", "--poll", "100ms")
+    try:
+        depot.wait_for(lambda: len(depot.requests) >= 80)
+        # Four requests are in flight at once, so they can reach the server a little out of order.
+        assert abs(sum(name == "elm" for name, _ in depot.requests[:80]) - 20) <= 4
+
+        depot.add("south", "fire", 20 * CHUNK, emergency=True)
+        depot.wait_for(Path("evening/south-1/fire").exists)
+        names = [name for name, _ in depot.requests]
+        urgent = [index for index, name in enumerate(names) if name == "fire"]
+        assert len(urgent) == 20 and urgent[-1] - urgent[4] == 15, "ordinary transfers went on"
+        program.send_signal(signal.SIGTERM)
+    except BaseException:
+        program.kill()
+        raise
+    assert finish(program) == -signal.SIGTERM
+
+    saved = {(name, int(path.name)) for tablet, name in [("north-1", "oak"), ("south-1", "elm")]
+             for path in Path("evening", tablet).glob(".partial/*/[0-9]*")}
+    assert len(saved) >= 76
+
+    # A fresh record of requests, which no straggler from the first run can reach.
+    again = Depot(depot.crews)
+    again.jobs, again.maps = depot.jobs, depot.maps
+    assert finish(start(again, "evening")) == 0
+    assert not saved & set(again.requests) and len(saved) + len(again.requests) == 401
+    again.check_delivered("evening")
+
+
+def test_a_large_rack():
+    depot = Depot({f"crew{number}": number + 1 for number in range(50)})
+    depot.add("crew0", "county", 64 << 20)
+    for number in range(500):
+        depot.add(f"crew{number % 50}", f"site{number}", number * 200)
+    assert finish(start(depot, "large")) == 0
+    assert len(depot.requests) == len(set(depot.requests))
+    depot.check_delivered("large")
+
+
+test_an_evening_with_an_emergency_and_a_restart()
+test_a_large_rack()
