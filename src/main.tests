@@ -53,6 +53,16 @@ test "a refused job is reported, and the rest are done" {
   })
 }
 
+test "a refusal is logged at once, and only once" {
+  with_depot(() => {
+    Peers.jobs = [job("north", "oak", 12), job("north", "oak", 1, revision: "r2")]
+    preload = start_command("rack --parallel 1")
+    expect becomes_true(1s, () => preload.stderr().contains("refused north/oak (revision r2)"))
+    Peers.jobs.push(job("south", "elm", 1))
+    expect preload.wait_for_exit(1m) == 1 and preload.stderr().count("refused") == 1
+  })
+}
+
 test "a bad option or address stops it from starting" {
   with_depot(() => {
     expect run_command(each("", "rack --timeout 0s", "MAPS_URL=ftp://x rack")).exit_code == 2

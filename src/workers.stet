@@ -46,7 +46,7 @@ pub fn run(
 // The run always ends with a reading of the list, so that a late job or revision isn't missed.
 // While the service is down, work on the last list goes on.
 fn follow_job_list(edit job_service: JobService, limits: Limits) -> NoList? {
-  var failures = 0
+  var failures = 0, logged = Set<Text>()
   while not tasks.is_canceled() {
     changed_list = job_service.changed_list() catch failure {
       if tasks.is_canceled() { break }
@@ -62,6 +62,12 @@ fn follow_job_list(edit job_service: JobService, limits: Limits) -> NoList? {
 
     failures = 0
     if changed_list is some(list) {
+      // A refused job may be an emergency, so the dispatcher hears of it now and not just at the
+      // end.
+      for refusal in list.refusals {
+        if logged.add(refusal) { log("refused {refusal}") }
+      }
+
       Work.set_list(list)
       changed.wake_all()
     }
