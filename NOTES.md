@@ -7,8 +7,22 @@
 
 ## Rules that must always hold
 1. A map in a tablet's folder is whole, and all from one revision.
-2. A chunk that has been saved isn't fetched again, whether after an emergency, a failure, or a stop and restart. The one exception is a map whose chunks turn out not to match its checksum.
+2. A chunk that has been saved isn't fetched again, whether after an emergency, a failure, or a stop and restart. The exceptions are a map whose chunks turn out not to match its checksum, and a job that's off the list when a run ends.
 3. Crews with work waiting get bytes in proportion to their weights, and even the lightest gets its turn.
 4. While an emergency job is unfinished, no ordinary transfer runs.
 5. A stalled request can't hang the run. It times out, and is retried after growing waits.
 6. The dispatcher is never told that a map is ready when it isn't.
+
+## Other rules that a user would notice
+- Emergencies go in the order listed, and a later one gets only the requests that an earlier one can't use. Their bytes don't come out of their crews' shares.
+- An emergency cuts off ordinary requests that are in flight. Those unfinished chunks are fetched again, at no cost to their crews.
+- A crew's own jobs go in the order listed. A crew that has been idle has no share saved up, and shares start afresh in each run.
+- A failed request still uses its crew's turn. A failing job makes one request at a time until one succeeds.
+- Every kind of failure is retried alike, even a 404 or a full disk. A job that was given up on is tried again in the next run, or at once if it gets a new revision or becomes an emergency.
+- A map that fails its checksum is downloaded once more, and then given up on.
+- A tablet keeps its old revision of a map until all of the new one has come. Maps that are no longer listed are never removed.
+- A map that's already on the tablet is checked against its checksum, and not downloaded.
+- A job that leaves the list is dropped, and left out of the report. Chunks that no listed job needs are removed at the end of a run, unless it was stopped, couldn't read the list or refused a job.
+- A bad entry in the list is refused, and the rest go ahead. Of two jobs for one file, ignoring ASCII case, an emergency wins, and otherwise the first. The loser is refused unless it asks for exactly the same thing.
+- While the job service is down, work on its last list goes on.
+- A tablet's folder may be a mount point, but not a link that leads out of the rack.
