@@ -88,8 +88,6 @@ pub fn bytes_follow_weights(
   (first_a, first_b) = (shares[a], shares[b])
   var rounds = 0, bytes_a = 0, bytes_b = 0
   for wants in stretch {
-    invariant shares.size == (old shares).size
-    invariant shares[a].weight == first_a.weight and shares[b].weight == first_b.weight
     invariant bytes_a == rounds * first_a.weight + shares[a].lead - first_a.lead
     invariant bytes_b == rounds * first_b.weight + shares[b].lead - first_b.lead
 
