@@ -18,7 +18,8 @@ pub shared type Depot {
   pub jobs: List<Job> = [],
   pub requests: List<ChunkRequest> = [],
   pub lists_sent: Int = 0,
-  pub stalling: Set<(Text, Int)> = Set(),  // a map and a chunk whose reply takes an hour
+  pub stalling: Set<(Text, Int)> = Set(),     // a map and a chunk whose reply takes an hour
+  pub reissued: Map<Text, List<u8>> = Map(),  // by checksum, bytes that reuse a revision's name
 }
 
 pub Depot is Peers {
@@ -60,10 +61,11 @@ fn Depot.serve(edit self, request: PeerRequest, map: Str, revision: Str) -> Fake
   @requests.push(ChunkRequest { map, revision, chunk: first / chunk_size, at: request.at })
   listed = @jobs.first_where(job => job.target.map == map and job.target.revision == revision)
     else return FakeResponse { status: 404 }
+  bytes = @reissued.get(listed.target.sha256) else samples.bytes_of(listed.target)
   FakeResponse {
     status: 206,
     headers: [("content-range", "bytes {first}-{last}/{listed.target.size}")],
-    binary_body: copy samples.bytes_of(listed.target)[first..last + 1],
+    binary_body: copy bytes[first..last + 1],
     delay_ms: if @stalling.has((map, first / chunk_size)) { 1h.ms() } else { chunk_time.ms() },
   }
 }
@@ -72,6 +74,13 @@ fn range_of(request: PeerRequest) -> (Int, Int)? {
   header = try request.header("range")
   (first, last) = (try header.strip_prefix("bytes=")).cut('-')
   (try first.to_int(), try (try last).to_int())
+}
+
+// Gives a listed map other bytes, and keeps its revision's name.
+pub fn Depot.reissue(edit self, position: Int, bytes: [u8]) {
+  edit target = @jobs[position].target
+  (target.size, target.sha256) = (bytes.size, codec.hex(sha256.sha256(bytes)))
+  @reissued[target.sha256] = bytes
 }
 
 pub fn Depot.requests_for(self, map: Str) -> List<ChunkRequest> {

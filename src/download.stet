@@ -37,8 +37,35 @@ pub type Download {
 
 pub fn Download.new(job: Job) -> Download { Download { job, place: job.target.place() } }
 
+// It knows nothing of the tablet, and may look at once.
+pub spec fn Download.is_fresh(self) -> Bool {
+  @phase is :unchecked
+    and @saved.is_empty()
+    and @damaged_copies == 0
+    and @paid_turns == 0
+    and @failures == 0
+    and @retry_at is none
+}
+
+spec fn Download.is_failing(self) -> Bool { @retry_at is not none or @phase is :given_up(_) }
+
 // Takes in the job that a newer list has for the same place.
 pub fn Download.relist(edit self, job: Job) {
+  // The list has the last word on everything about a job, such as whether it's an emergency.
+  claim @job == job
+
+  // Nothing carries over to a map that differs in any way, even under the same revision name.
+  claim if job.target != old @job.target { @is_fresh() }
+
+  // The same map keeps all its progress, unless it's a failing job that has become an emergency.
+  claim if job.target == old @job.target {
+    if job.is_emergency and not old @job.is_emergency and (old self).is_failing() {
+      @is_fresh()
+    } else {
+      identical(self, Download { ..old self, job })
+    }
+  }
+
   // A failing job that becomes an emergency is tried at once. It finds its chunks on the disk.
   is_promoted = job.is_emergency and not @job.is_emergency
   is_failing = @retry_at is not none or @phase is :given_up(_)

@@ -150,6 +150,21 @@ test "when a map is revised midway, the tablet has the old map until all of the 
   })
 }
 
+test "a map that's reissued under the same revision name is fetched afresh, just once" {
+  with_depot(() => {
+    Peers.jobs = [job("north", "oak", 3), job("north", "elm", 4)]
+    preload = start_command("rack --parallel 1 --poll 100ms")
+
+    // By now the first copy is partly saved, or else it's ready.
+    wait(each(1500ms, 3500ms))
+    bytes = samples.contents("oak", "reissue", Peers.jobs[0].target.size + each(0, 1))
+    Peers.reissue(0, bytes)
+    Peers.requests = []
+    expect preload.wait_for_exit(1m) == 0 and read_file_bytes("rack/north/oak") == bytes
+    expect Peers.requests_for("oak").map(request => request.chunk) == [0, 1, 2]
+  })
+}
+
 // ## Emergencies
 
 test "an emergency pauses the others, which resume with the chunks that they had" {
@@ -193,6 +208,18 @@ test "a job that becomes an emergency keeps its chunks" {
     expect becomes_true(5s, () => is_on_tablet(Peers.jobs[1].target))
     expect not is_on_tablet(Peers.jobs[0].target)
     expect preload.wait_for_exit(1m) == 0 and Peers.requests_for("elm").size == 8
+  })
+}
+
+test "a job that stops being an emergency no longer keeps the others paused" {
+  with_depot(() => {
+    Peers.jobs = [job("north", "oak", 2), emergency("east", "fire", 8)]
+    preload = start_command("rack --parallel 1 --poll 1500ms")
+    wait(1s)
+    Peers.jobs[1].is_emergency = false
+    expect preload.wait_for_exit(1m) == 0
+    expect Peers.requests.map(request => request.map)
+      == ["fire", "fire", "oak", "fire", "oak", "fire", "fire", "fire", "fire", "fire"]
   })
 }
 

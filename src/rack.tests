@@ -41,6 +41,22 @@ test "neither the chunks nor the map of one revision count toward another" {
   expect rack.inspect(oak("r2")) == :chunks(Set())
 }
 
+test "chunks don't count toward a map that differs in any one way" {
+  rack = at("rack")
+  rack.save_chunks(oak(), [0, 1])
+  other = each(
+    Target { ..oak(), tablet: "t2" },
+    Target { ..oak(), map: "elm" },
+    Target { ..oak(), revision: "r2" },
+    Target { ..oak(), size: oak().size + 1 },
+    Target { ..oak(), sha256: oak("r2").sha256 },
+  )
+  expect rack.inspect(other) == :chunks(Set())
+
+  rack.discard_chunks(other)
+  expect rack.inspect(oak()) == :chunks(Set.of([0, 1]))
+}
+
 test "a wrong chunk leaves the old map in place, and the download starts over" {
   rack = at("rack")
   rack.save_chunks(oak(), [0, 1, 2])
