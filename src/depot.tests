@@ -1,7 +1,9 @@
 // Fakes of the two services, for the tests that run the whole command.
 import codec
 import json
+import net
 import sha256
+import tasks
 import server/scenarios { FakeResponse, PeerRequest, Peers, peer_address, read_file_bytes }
 import ./chunks { chunk_size }
 import ./jobs { Job, Target }
@@ -111,7 +113,25 @@ pub fn is_on_tablet(target: Target) -> Bool {
   read_file_bytes("rack/{target.tablet}/{target.map}") == samples.bytes_of(target)
 }
 
+const trickle_port = 8200
+
+// A server whose every reply comes at a byte a second, for many hours.
+pub const trickle_url = "http://127.0.0.1:{trickle_port}"
+
+fn serve_trickles() {
+  listener = net.listen("127.0.0.1", trickle_port) catch e { panic("can't listen: {e}") }
+  tasks.workers(max_tasks: 4, () => listener.next_client(), trickle)
+}
+
+fn trickle(client: net.Conn) {
+  {
+    _ = client.next()
+    client.add("HTTP/1.1 206 Partial Content\r\ncontent-length: 60000\r\n\r\n")
+    while tasks.sleep(1s) is :woke { client.add(" ") }
+  } catch _ {}  // The program has hung up.
+}
+
 pub fn with_depot(scene: fn()) {
   variables: [Str] = ["JOBS_URL={peer_address("jobs")}", "MAPS_URL={peer_address("maps")}"]
-  scenarios.run(main.main, autostart: false, settings: variables, scene)
+  scenarios.run(main.main, autostart: false, settings: variables, beside: serve_trickles, scene)
 }

@@ -1,9 +1,9 @@
 // These tests run the real main against fakes of the two services, on a simulated machine.
 import tasks
 import server/scenarios {
-  Behavior, CommandResult, PeerResponse, Peers, becomes_true, checkpoint, consistently, main_host,
-  power_loss, read_file, read_file_bytes, run_command, set_disk_fault, set_peer, set_peer_behavior,
-  start_command, wait, write_file,
+  Behavior, CommandResult, OutgoingCall, PeerResponse, Peers, becomes_true, checkpoint,
+  consistently, main_host, power_loss, read_file, read_file_bytes, run_command, set_disk_fault,
+  set_peer, set_peer_behavior, start_command, wait, write_file,
 }
 import ./depot { Depot, chunk_time, emergency, is_on_tablet, job, with_depot }
 import ./samples
@@ -459,6 +459,70 @@ test "a reply that's slow but never silent isn't taken for a stall" {
     set_peer_behavior("maps", Behavior { send_duration: 1m })
     expect run_command("rack --timeout 20s").exit_code == 0 and Peers.requests.size == 1
   })
+}
+
+test "a reply may trickle in for up to 20 times the timeout" {
+  with_depot(() => {
+    Peers.jobs = [job("north", "oak", 1)]
+    set_peer_behavior("maps", Behavior { send_duration: 195s })
+    expect run_command("rack --timeout 10s --poll 1h").exit_code == 0 and Peers.requests.size == 1
+  })
+}
+
+test "a reply that trickles in without end times out, and is retried" {
+  with_depot(() => {
+    Peers.jobs = [job("north", "oak", 1)]
+    (setting, exit_code) = each(("MAPS_URL", 1), ("JOBS_URL", 3))
+    since = checkpoint()
+    preload = start_command("{setting}={depot.trickle_url} rack --timeout 10s --attempts 2")
+    expect preload.wait_for_exit(10m) == exit_code
+
+    // Both attempts got their full time, so it wasn't a silence that ended them.
+    expect (checkpoint().at - since.at) / 1000 == 200 + 1 + 200
+  })
+}
+
+test "the job list's waits grow, and its failures are counted afresh after a good reading" {
+  with_depot(() => {
+    Peers.jobs = [job("north", "oak", 15)]
+    preload = start_command("rack --parallel 1 --poll 1h --attempts 4")
+    wait(1s)
+
+    // The list is next read once the map is ready. Three readings fail, and the fourth has a job.
+    set_peer("jobs", :status(503))
+    wait(20s)
+    Peers.jobs.push(job("south", "elm", 10))
+    set_peer("jobs", :ok)
+    wait(5s)
+
+    set_peer("jobs", :status(503))
+    since = checkpoint()
+    expect preload.wait_for_exit(5m) == 3 and is_on_tablet(Peers.jobs[1].target)
+    expect seconds_between(since.outgoing_calls("GET /jobs")) == [1, 2, 4]
+  })
+}
+
+test "a list that hasn't changed counts as a good reading" {
+  with_depot(() => {
+    Peers.jobs = [job("north", "oak", 20)]
+    set_peer("maps", :slow(5s))
+    preload = start_command("rack --parallel 1 --poll 10s")
+    for _ in 0..2 {
+      wait(500ms)
+      set_peer("jobs", :status(503))
+      since = checkpoint()
+      expect becomes_true(20s, () => since.outgoing_calls("GET /jobs").size == 3)
+      expect seconds_between(since.outgoing_calls("GET /jobs")) == [1, 2]
+      set_peer("jobs", :ok)
+      wait(5s)
+    }
+
+    expect preload.wait_for_exit(5m) == 0 and Peers.lists_sent == 1
+  })
+}
+
+fn seconds_between(calls: [OutgoingCall]) -> List<Int> {
+  List.filled_by(calls.size - 1, index => (calls[index + 1].at - calls[index].at) / 1000)
 }
 
 test "it rides out an outage of the map service" {
