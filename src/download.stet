@@ -30,8 +30,8 @@ pub type Download {
   pub readonly saved: Set<Int> = Set(),
   first_missing: Size = 0,  // Every chunk before this one is saved, so searches start here.
   damaged_copies: Size = 0,
-  paid_turns: Size = 0,  // turns that an emergency cut off, which the crew is still owed
-  failures: Size = 0,  // in a row
+  pub readonly cut_off: Set<Int> = Set(),        // chunks that were interrupted, and are still owed
+  failures: Size = 0,                            // in a row
   pub readonly retry_at: MonotonicTime? = none,  // set for as long as the job is failing
 }
 
@@ -42,7 +42,7 @@ pub spec fn Download.is_fresh(self) -> Bool {
   @phase is :unchecked
     and @saved.is_empty()
     and @damaged_copies == 0
-    and @paid_turns == 0
+    and @cut_off.is_empty()
     and @failures == 0
     and @retry_at is none
 }
@@ -107,10 +107,12 @@ pub fn Download.next_action(self, running: [Step], now: MonotonicTime) -> Action
 }
 
 // Whether the action can begin without a turn. Work on the disk costs the connection nothing.
-pub fn Download.is_free(self, action: Action) -> Bool { action is not :fetch(_) or @paid_turns > 0 }
+pub fn Download.is_free(self, action: Action) -> Bool {
+  if action is :fetch(chunk) { @cut_off.has(chunk) } else { true }
+}
 
 pub fn Download.note_start(edit self, action: Action) {
-  if action is :fetch(_) and @paid_turns > 0 { @paid_turns -= 1 }
+  if action is :fetch(chunk) { @cut_off.swap_remove(chunk) }
 }
 
 pub fn Download.step(self, action: Action) -> Step {
@@ -158,7 +160,7 @@ pub fn Download.finish(
     :map_ready => @phase = :ready
     :damaged => @start_over()
     :failed(reason) => if is_news { @count_failure(reason, now, max_attempts) }
-    :interrupted => if step.action is :fetch(_) { @paid_turns += 1 }
+    :interrupted => if step.action is :fetch(chunk) { @cut_off.add(chunk) }
   }
 
   while @saved.has(@first_missing) { @first_missing += 1 }

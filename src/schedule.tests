@@ -143,3 +143,16 @@ test "a failing job that becomes an emergency is tried at once" {
   schedule.set_list(JobList { jobs: [emergency("X", 1)] })
   expect schedule.fetch(1) == "X"
 }
+
+test "the chunk that was cut off is free, and not the retry of one that failed beside it" {
+  listed = [job("north", "a", chunk_size + 1), job("south", "b")]
+  var schedule = schedule_of(listed)
+  steps = List.filled_by(3, _ => schedule.start_fetch() else panic("both crews are waiting"))
+  expect steps.map(step => step.target.map) == ["a", "b", "a"]
+  outcomes: [Outcome] = [:failed("down"), :saved_chunk, :interrupted]
+  for index, step in steps { schedule.finish(step, outcomes[index], Clock.monotonic()) }
+
+  // North has paid one byte more than south, so its retry of a whole chunk comes second.
+  _ = tasks.sleep(1s)
+  expect schedule.fetch(4) == "baab"
+}
