@@ -1,5 +1,5 @@
 // One job's progress, and what it needs next.
-import ./chunks
+import ./chunks { chunk_size }
 import ./jobs { Job, Target }
 import ./retries
 
@@ -34,8 +34,14 @@ pub type Download {
   failures: Size = 0,                            // in a row
   pub readonly retry_at: MonotonicTime? = none,  // set for as long as the job is failing
 }
+  claim @place == @job.target.place()
+  claim every chunk in 0..@first_missing { @saved.has(chunk) }
 
-pub fn Download.new(job: Job) -> Download { Download { job, place: job.target.place() } }
+pub fn Download.new(job: Job) -> Download {
+  claim result.job == job and result.is_fresh()
+
+  Download { job, place: job.target.place() }
+}
 
 // It knows nothing of the tablet, and may look at once.
 pub spec fn Download.is_fresh(self) -> Bool {
@@ -78,11 +84,47 @@ pub fn Download.relist(edit self, job: Job) {
 
 pub fn Download.is_finished(self) -> Bool { @phase is :ready | :given_up(_) }
 
+// The chunk is part of the map, and is neither saved nor on its way.
+pub spec fn Download.needs(self, chunk: Int, running: [Step]) -> Bool {
+  0 <= chunk * chunk_size < @job.target.size
+    and not @saved.has(chunk)
+    and every step in running { step.place != @place or step.action != :fetch(chunk) }
+}
+
+pub spec fn Download.is_idle(self, running: [Step]) -> Bool {
+  every step in running { step.place != @place }
+}
+
+// A failing job has to sit out its wait, and makes one attempt at a time.
+pub spec fn Download.is_held_back(self, running: [Step], now: MonotonicTime) -> Bool {
+  @retry_at is some(time) and (now < time or not @is_idle(running))
+}
+
+// The job has a chunk to fetch, and nothing holds it back.
+pub spec fn Download.can_fetch(self, running: [Step], now: MonotonicTime) -> Bool {
+  @phase is :fetching
+    and not @is_held_back(running, now)
+    and any chunk in 0..chunks.count(@job.target.size) { @needs(chunk, running) }
+}
+
+// The job has a step of some kind to take.
+pub spec fn Download.can_act(self, running: [Step], now: MonotonicTime) -> Bool {
+  @can_fetch(running, now)
+    or (@phase is :unchecked | :fetching and @is_idle(running) and not @is_held_back(running, now))
+}
+
 // `running` has the steps that are under way, for every job.
 pub fn Download.next_action(self, running: [Step], now: MonotonicTime) -> Action? {
-  claim if result is some(:fetch(chunk)) {
-    not @saved.has(chunk)
-      and every step in running { step.place != @place or step.action != :fetch(chunk) }
+  claim (result is not none) == @can_act(running, now)
+  claim (result is some(:fetch(_))) == @can_fetch(running, now)
+  claim if result is some(:fetch(chunk)) { @needs(chunk, running) }
+  claim if result is some(:inspect) { @phase is :unchecked }
+
+  // A map is only published once all its chunks are saved, and no other step can touch its file.
+  claim if result is some(:publish) {
+    @phase is :fetching
+      and @is_idle(running)
+      and every chunk in 0..chunks.count(@job.target.size) { @saved.has(chunk) }
   }
 
   claim if @retry_at is some(time) and now < time { result is none }
@@ -121,6 +163,10 @@ pub fn Download.step(self, action: Action) -> Step {
 
 // A step may end after its job has moved on, and its outcome is then of no use.
 pub fn Download.is_waiting_for(self, step: Step) -> Bool {
+  claim result
+    == (step.target == @job.target
+      and @phase == if step.action is :inspect { Phase.unchecked } else { Phase.fetching })
+
   step.target == @job.target and match step.action {
     :inspect => @phase is :unchecked
     :fetch(_) | :publish => @phase is :fetching
@@ -145,6 +191,46 @@ pub fn Download.finish(
       and outcome is :saved_chunk
       and step.action is :fetch(chunk) {
     @saved.has(chunk)
+  }
+
+  claim @job == old @job
+  claim if not (old self).is_waiting_for(step) { identical(self, old self) }
+
+  // A chunk is only taken for saved once the disk has it, and only owed once it has been cut off.
+  claim every chunk in @saved {
+    (old @saved).has(chunk)
+      or (outcome is :found_chunks(found) and found.has(chunk))
+      or (outcome is :saved_chunk and step.action == :fetch(chunk))
+  }
+
+  claim every chunk: Int {
+    @cut_off.has(chunk)
+      == ((old @cut_off).has(chunk)
+        or ((old self).is_waiting_for(step)
+          and outcome is :interrupted
+          and step.action == :fetch(chunk)))
+  }
+
+  claim if (old self).is_waiting_for(step) {
+    match outcome {
+      :found_chunks(found) => @phase is :fetching and identical(@saved, found)
+      :map_ready => @phase is :ready
+      :damaged => @phase is :unchecked | :given_up(_)
+      :saved_chunk => @phase == old @phase
+      // An emergency or a stop is no fault of the job's.
+      :interrupted =>
+        @phase == old @phase and @failures == old @failures and @retry_at == old @retry_at
+      // Each attempt that fails leads to the next wait, until the attempts run out.
+      :failed(reason) => if step.failures != old @failures {
+        identical(@retry_at, old @retry_at) and @phase == old @phase and @failures == old @failures
+      } else if old @failures + 1 < max_attempts {
+        @failures == old @failures + 1
+          and @phase == old @phase
+          and @retry_at == now + retries.wait_after(@failures)
+      } else {
+        @phase == :given_up(reason)
+      }
+    }
   }
 
   if not @is_waiting_for(step) { return }

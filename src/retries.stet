@@ -6,6 +6,10 @@ const longest_wait = 1m
 
 // `failures` is the number in a row.
 pub fn wait_after(failures: Int) -> Duration {
+  // The waits double from a second to a minute.
+  claim if 1 <= failures <= 6 { result.ms() == 1000 << (failures - 1) }
+  claim if failures > 6 { result == 1m }
+
   backoff.delay_after(failures, first_wait, longest_wait)
 }
 
