@@ -1,6 +1,5 @@
 // Fakes of the two services, for the tests that run the whole command.
 import codec
-import json
 import net
 import sha256
 import tasks
@@ -35,27 +34,11 @@ pub Depot is Peers {
 }
 
 fn Depot.list(edit self, request: PeerRequest) -> FakeResponse {
-  body = job_list(@jobs)
+  body = samples.job_list(@jobs)
   etag = "\"{codec.hex(sha256.sha256(body))}\""
   if request.header("if-none-match") == etag { return FakeResponse { status: 304 } }
   @lists_sent += 1
   FakeResponse { headers: [("etag", etag)], body }
-}
-
-fn job_list(listed: [Job]) -> Text {
-  crews = Map.of(listed, job => (job.crew, Int(job.weight)))
-  entries = listed.map(
-    job => json.object()
-      .put("crew", job.crew)
-      .put("tablet", job.target.tablet)
-      .put("map", job.target.map)
-      .put("revision", job.target.revision)
-      .put("size", job.target.size)
-      .put("sha256", job.target.sha256)
-      .put("emergency", job.is_emergency)
-      .finish()
-  )
-  json.object().put("crews", crews).raw_list("jobs", entries).finish()
 }
 
 fn Depot.serve(edit self, request: PeerRequest, map: Str, revision: Str) -> FakeResponse {

@@ -53,7 +53,15 @@ pub spec fn Download.is_fresh(self) -> Bool {
     and @retry_at is none
 }
 
-spec fn Download.is_failing(self) -> Bool { @retry_at is not none or @phase is :given_up(_) }
+// It's for the same map as `prior`, and has all of its progress.
+pub spec fn Download.continues(self, prior: Download) -> Bool {
+  @job.target == prior.job.target and identical(self, Download { ..prior, job: @job })
+}
+
+// It's failing, and `job` makes it an emergency.
+pub spec fn Download.is_revived_by(self, job: Job) -> Bool {
+  job.is_emergency and not @job.is_emergency and (@retry_at is not none or @phase is :given_up(_))
+}
 
 // Takes in the job that a newer list has for the same place.
 pub fn Download.relist(edit self, job: Job) {
@@ -65,11 +73,7 @@ pub fn Download.relist(edit self, job: Job) {
 
   // The same map keeps all its progress, unless it's a failing job that has become an emergency.
   claim if job.target == old @job.target {
-    if job.is_emergency and not old @job.is_emergency and (old self).is_failing() {
-      @is_fresh()
-    } else {
-      identical(self, Download { ..old self, job })
-    }
+    if (old self).is_revived_by(job) { @is_fresh() } else { @continues(old self) }
   }
 
   // A failing job that becomes an emergency is tried at once. It finds its chunks on the disk.

@@ -30,8 +30,12 @@ pub fn Target.label(self) -> Text { "{@tablet}/{@map} (revision {@revision})" }
 
 pub data Job { target: Target, crew: Text, weight: Weight, is_emergency: Bool = false }
 
-// No two jobs have the same place. `refusals` says why each of the other entries was left out.
-pub data JobList { jobs: List<Job> = [], refusals: List<Text> = [] }
+// `refusals` says why each of the other entries was left out.
+pub type JobList { pub readonly jobs: List<Job> = [], pub readonly refusals: List<Text> = [] }
+  // No two jobs have the same place.
+  claim every i in 0..@jobs.size {
+    every j in 0..i { @jobs[i].target.place() != @jobs[j].target.place() }
+  }
 
 // The entries are decoded one at a time, so that a mistake in one can't hold up the rest.
 data Document is Json { crews: Map<Text, json.RawJson>, jobs: List<json.RawJson> }
@@ -53,6 +57,8 @@ pub fn parse(body: [u8]) -> JobList {
   document = json.decode<Document>(body)
   var by_place = Map<Text, Job>(), refusals = List<Text>()
   for index, entry in document.jobs {
+    invariant every place, kept in by_place { kept.target.place() == place }
+
     job = parse_job(entry, document.crews) catch refusal {
       refusals.push("job {index + 1}: {refusal.reason}")
       continue

@@ -1,7 +1,8 @@
-// Maps for the tests to download.
+// Maps for the tests to download, and lists of them.
 import codec
+import json
 import sha256
-import ./jobs { Target }
+import ./jobs { Job, Target }
 
 // Every revision of every map has its own bytes, and no two of its chunks are alike.
 pub fn contents(map: Str, revision: Str, size: Int) -> List<u8> {
@@ -21,3 +22,20 @@ pub fn target(tablet: Str, map: Str, size: Int, revision: Str = "r1") -> Target 
 }
 
 pub fn bytes_of(of: Target) -> List<u8> { contents(of.map, of.revision, of.size) }
+
+// What the job service sends.
+pub fn job_list(listed: [Job]) -> Text {
+  crews = Map.of(listed, job => (job.crew, Int(job.weight)))
+  entries = listed.map(
+    job => json.object()
+      .put("crew", job.crew)
+      .put("tablet", job.target.tablet)
+      .put("map", job.target.map)
+      .put("revision", job.target.revision)
+      .put("size", job.target.size)
+      .put("sha256", job.target.sha256)
+      .put("emergency", job.is_emergency)
+      .finish()
+  )
+  json.object().put("crews", crews).raw_list("jobs", entries).finish()
+}

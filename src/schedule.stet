@@ -11,17 +11,53 @@ pub type Schedule {
   crews: Map<Text, Share> = Map(),
   running: List<Step> = [],
 }
+  // No two jobs can write to one file, and no job is left out of the turns.
+  claim every i in 0..@downloads.size {
+    every j in 0..i { @downloads[i].place != @downloads[j].place }
+  }
+  claim every each in @downloads { @crews.has(each.job.crew) }
 
 // Something that the download at this position could do now.
 data Offer { position: Size, action: Action }
 
 pub fn Schedule.new(max_attempts: Int) -> Schedule { Schedule { max_attempts } }
 
+// A job takes over the progress of one for the very same map, and otherwise starts afresh.
+spec fn follows_on(each: Download, priors: [Download]) -> Bool {
+  (each.is_fresh() or any prior in priors { each.continues(prior) }) and every prior in priors {
+    if prior.job.target == each.job.target and not prior.is_revived_by(each.job) {
+      each.continues(prior)
+    }
+  }
+}
+
 // Jobs and crews that are still listed keep their progress and their place in the turns.
 pub fn Schedule.set_list(edit self, list: JobList) {
+  // The schedule has exactly the listed jobs.
+  claim @downloads.size == list.jobs.size
+  claim every position, job in list.jobs { @downloads[position].job == job }
+  claim @refusals == list.refusals and identical(@running, old @running)
+
+  claim every each in @downloads { follows_on(each, old @downloads) }
+  claim every crew, share in @crews {
+    share.lead == ((old @crews).get(crew)?.lead else 0)
+      and any job in list.jobs { job.crew == crew and job.weight == share.weight }
+  }
+
   var earlier = Map<Text, Download>(), crews = Map<Text, Share>()
   for each in take replace(edit @downloads, []) { earlier[each.place] = each }
-  for job in list.jobs {
+  for at, job in list.jobs {
+    invariant @downloads.size == at and every i in 0..at { @downloads[i].job == list.jobs[i] }
+    invariant every done in @downloads { follows_on(done, old @downloads) }
+    invariant every place, prior in earlier {
+      prior.place == place and any kept in old @downloads { identical(kept, prior) }
+    }
+
+    invariant every prior in old @downloads {
+      (earlier.get(prior.place) is some(kept) and identical(kept, prior))
+        or any i in 0..at { list.jobs[i].target.place() == prior.place }
+    }
+
     var each = earlier.swap_remove(job.target.place()) else Download(job)
     each.relist(job)
     @downloads.push(each)

@@ -1,6 +1,7 @@
 import tasks
 import ./chunks { chunk_size }
 import ./jobs { Job, Target }
+import ./samples
 
 fn job(crew: Str, map: Str, size: Int = 100 * chunk_size, weight: Int = 1) -> Job {
   Job {
@@ -10,9 +11,11 @@ fn job(crew: Str, map: Str, size: Int = 100 * chunk_size, weight: Int = 1) -> Jo
   }
 }
 
+fn Schedule.list(edit self, listed: [Job]) { @set_list(jobs.parse(samples.job_list(listed))) }
+
 fn schedule_of(listed: [Job]) -> Schedule {
   var schedule = Schedule(max_attempts: 2)
-  schedule.set_list(JobList { jobs: listed })
+  schedule.list(listed)
   schedule
 }
 
@@ -60,7 +63,7 @@ test "reading the list again doesn't start the turns over" {
   listed = [job("north", "a"), job("south", "b", weight: 3)]
   var schedule = schedule_of(listed), maps = ""
   for _ in 0..40 {
-    schedule.set_list(JobList { jobs: listed })
+    schedule.list(listed)
     maps.add(schedule.fetch(1))
   }
 
@@ -70,7 +73,7 @@ test "reading the list again doesn't start the turns over" {
 test "a new weight takes effect at once" {
   var schedule = schedule_of([job("north", "a"), job("south", "b")])
   expect schedule.fetch(4) == "abab"
-  schedule.set_list(JobList { jobs: [job("north", "a", weight: 4), job("south", "b")] })
+  schedule.list([job("north", "a", weight: 4), job("south", "b")])
   expect schedule.fetch(40).count("a") == 32
 }
 
@@ -80,10 +83,7 @@ test "a new revision waits for the old one's publishing, and isn't made ready by
   expect schedule.fetch(1) == "a"
   publish = schedule.start_next(Clock.monotonic()) else panic("the map is whole")
 
-  schedule.set_list(JobList {
-    jobs: [Job { ..first, target: Target { ..first.target, revision: "r2" } }],
-  })
-
+  schedule.list([Job { ..first, target: Target { ..first.target, revision: "r2" } }])
   expect not schedule.is_wanted(publish) and schedule.start_next(Clock.monotonic()) is none
   schedule.finish(publish, :map_ready, Clock.monotonic())
   expect schedule.start_fetch()?.target.revision == "r2"
@@ -106,11 +106,11 @@ test "a light crew doesn't lose its turn to emergencies, however many cut in" {
     step = schedule.start_fetch() else panic("both crews are waiting")
     expect step.target.map == "a" and step.action == :fetch(0) and schedule.is_wanted(step)
 
-    schedule.set_list(JobList { jobs: listed + [emergency("X", 1)] })
+    schedule.list(listed + [emergency("X", 1)])
     expect not schedule.is_wanted(step)
     schedule.finish(step, :interrupted, Clock.monotonic())
     expect schedule.fetch(1) == "X"
-    schedule.set_list(JobList { jobs: listed })
+    schedule.list(listed)
   }
 
   expect schedule.fetch(4) == "abbb"
@@ -140,7 +140,7 @@ test "a failing job that becomes an emergency is tried at once" {
     )
   }
 
-  schedule.set_list(JobList { jobs: [emergency("X", 1)] })
+  schedule.list([emergency("X", 1)])
   expect schedule.fetch(1) == "X"
 }
 
