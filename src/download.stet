@@ -157,7 +157,16 @@ pub fn Download.is_free(self, action: Action) -> Bool {
   if action is :fetch(chunk) { @cut_off.has(chunk) } else { true }
 }
 
+// It's `prior`, except that the action's chunk isn't owed.
+pub spec fn Download.has_started(self, action: Action, prior: Download) -> Bool {
+  identical(self, Download { ..prior, cut_off: @cut_off }) and every chunk: Int {
+    @cut_off.has(chunk) == (prior.cut_off.has(chunk) and action != :fetch(chunk))
+  }
+}
+
 pub fn Download.note_start(edit self, action: Action) {
+  claim @has_started(action, old self)
+
   if action is :fetch(chunk) { @cut_off.swap_remove(chunk) }
 }
 

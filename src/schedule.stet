@@ -82,6 +82,11 @@ spec fn is_emergency_waiting(downloads: [Download]) -> Bool {
   }
 }
 
+// No emergency keeps the job paused.
+spec fn may_run(each: Download, downloads: [Download]) -> Bool {
+  each.job.is_emergency or not is_emergency_waiting(downloads)
+}
+
 // Chooses a step, which the caller has to carry out and then pass to `finish`.
 pub fn Schedule.start_next(edit self, now: MonotonicTime) -> Step? {
   claim if result is some(step) and is_emergency_waiting(old @downloads) {
@@ -89,7 +94,33 @@ pub fn Schedule.start_next(edit self, now: MonotonicTime) -> Step? {
   }
 
   claim if result is some(step) and step.action is :fetch(chunk) {
-    any each in old @downloads { each.job.target == step.target and not each.saved.has(chunk) }
+    any each in old @downloads {
+      each.job.target == step.target and each.needs(chunk, old @running)
+    }
+  }
+
+  // A worker is only turned away if no job that may run has anything to do.
+  claim (result is not none) == any each in old @downloads {
+    may_run(each, old @downloads) and each.can_act(old @running, now)
+  }
+
+  // The step is one that its job asked for, and it isn't cut off as soon as it begins.
+  claim if result is some(step) {
+    @is_wanted(step) and any each in old @downloads {
+      each.next_action(old @running, now) == step.action and each.step(step.action) == step
+    }
+  }
+
+  claim @running == if result is some(step) { old @running + [step] } else { old @running }
+
+  // Starting a step changes no job, except that a chunk that was cut off is no longer owed.
+  claim @downloads.size == old @downloads.size
+  claim every position, prior in old @downloads {
+    if result is some(step) and step.place == prior.place {
+      @downloads[position].has_started(step.action, prior)
+    } else {
+      identical(@downloads[position], prior)
+    }
   }
 
   offer = try @choose(@offers(now))
@@ -114,7 +145,13 @@ fn Schedule.choose(edit self, offers: [Offer]) -> Offer? {
 fn Schedule.offers(self, now: MonotonicTime) -> List<Offer> {
   claim every offer in result {
     offer.position < @downloads.size
-      and if offer.action is :fetch(chunk) { not @downloads[offer.position].saved.has(chunk) }
+      and @downloads[offer.position].next_action(@running, now) == offer.action
+  }
+
+  claim every position, each in @downloads {
+    if each.can_act(@running, now) {
+      any offer in result { offer.position == position }
+    }
   }
 
   var offers = List<Offer>()
@@ -128,8 +165,13 @@ fn Schedule.offers(self, now: MonotonicTime) -> List<Offer> {
 // A crew's jobs go in the order listed, so that it soon has some whole maps. A request that
 // fails has still used its turn, or a crew whose requests all stall would get every worker.
 fn Schedule.take_fair_turn(edit self, offers: [Offer]) -> Offer? {
+  proved require every offer in offers {
+    offer.position < @downloads.size and offer.action is :fetch(_)
+  }
+
+  claim (result is none) == offers.is_empty()
   claim if result is some(offer) { offers.has(offer) }
-  claim identical(@downloads, old @downloads)
+  claim identical(self, Schedule { ..old self, crews: @crews })
 
   names = @crews.keys()
   wants = names.map(name => @length_of(try @first_offer(offers, name)))
@@ -152,22 +194,76 @@ fn Schedule.length_of(self, offer: Offer) -> Length? {
 pub fn Schedule.is_wanted(self, step: Step) -> Bool {
   claim if result and is_emergency_waiting(@downloads) { is_urgent(step, @downloads) }
 
+  // Nothing else is cut off, as long as its job is still waiting for it.
+  claim result == any each in @downloads {
+    each.place == step.place and each.is_waiting_for(step) and may_run(each, @downloads)
+  }
+
   owner = @downloads.first_where(each => each.place == step.place) else return false
   owner.is_waiting_for(step) and (owner.job.is_emergency or not @has_emergency())
 }
 
+// Only the claims use this, since they can't call a function that edits.
+fn finished(
+  take each: Download,
+  step: Step,
+  outcome: Outcome,
+  now: MonotonicTime,
+  max_attempts: Int,
+) -> Download {
+  each.finish(step, outcome, now, max_attempts)
+  each
+}
+
 pub fn Schedule.finish(edit self, step: Step, outcome: Outcome, now: MonotonicTime) {
+  claim @running == (old @running).filter(other => other != step)
+
+  // The outcome reaches the step's own job, and nothing else changes.
+  claim identical(self, Schedule { ..old self, downloads: @downloads, running: @running })
+  claim @downloads.size == old @downloads.size
+  claim every position, prior in old @downloads {
+    identical(
+      @downloads[position],
+      if prior.place == step.place {
+        finished(prior, step, outcome, now, @max_attempts)
+      } else {
+        prior
+      },
+    )
+  }
+
   @running.retain(other => other != step)
   edit owner = @downloads.first_where(each => each.place == step.place) else return
   owner.finish(step, outcome, now, @max_attempts)
 }
 
 pub fn Schedule.time_to_next_retry(self, now: MonotonicTime) -> Duration {
+  // An idle worker neither spins nor sleeps through a retry.
+  claim result > 0s
+  claim every each in @downloads {
+    if each.retry_at is some(time) and now < time { result <= time - now }
+  }
+
   waits = @downloads.filter_map(each => (try each.retry_at) - now)
   waits.filter(wait => wait > 0s).min() else forever
 }
 
-pub fn Schedule.is_finished(self) -> Bool { @downloads.all(each => each.is_finished()) }
+pub fn Schedule.is_finished(self) -> Bool {
+  claim result == every each in @downloads { each.phase is :ready | :given_up(_) }
+
+  @downloads.all(each => each.is_finished())
+}
+
+// Only the proof uses this. The schedule can't get stuck: until it's finished, a step is running, a
+// retry is coming, or a worker that asks is given a step.
+pub fn Schedule.has_way_on(take self, now: MonotonicTime) -> Bool {
+  claim result
+
+  @is_finished()
+    or not @running.is_empty()
+    or @downloads.any(each => each.retry_at is some(time) and now < time)
+    or @start_next(now) is not none
+}
 
 pub data Report { downloads: List<Download>, refusals: List<Text> }
 
