@@ -1,7 +1,9 @@
 // Decides which step runs next, among all the jobs.
-import ./chunks { Length }
+part proportions
+
+import ./chunks { Length, chunk_size }
 import ./download { Action, Download, Outcome, Step }
-import ./jobs { JobList }
+import ./jobs { JobList, Weight }
 import ./shares { Share }
 
 pub type Schedule {
@@ -10,12 +12,16 @@ pub type Schedule {
   refusals: List<Text> = [],
   crews: Map<Text, Share> = Map(),
   running: List<Step> = [],
+  rounds: ProofOnly<Rounds> = proof_only(Rounds { count: 0 }),
 }
   // No two jobs can write to one file, and no job is left out of the turns.
   claim every i in 0..@downloads.size {
     every j in 0..i { @downloads[i].place != @downloads[j].place }
   }
   claim every each in @downloads { @crews.has(each.job.crew) }
+
+// How many rounds of turns have gone by. In each, every crew earns as many bytes as its weight.
+spec data Rounds { count: Int }
 
 // Something that the download at this position could do now.
 data Offer { position: Size, action: Action }
@@ -36,7 +42,7 @@ pub fn Schedule.set_list(edit self, list: JobList) {
   // The schedule has exactly the listed jobs.
   claim @downloads.size == list.jobs.size
   claim every position, job in list.jobs { @downloads[position].job == job }
-  claim @refusals == list.refusals and identical(@running, old @running)
+  claim @refusals == list.refusals and identical(@running, old @running) and @rounds == old @rounds
 
   claim every each in @downloads { follows_on(each, old @downloads) }
   claim every crew, share in @crews {
@@ -87,6 +93,25 @@ spec fn may_run(each: Download, downloads: [Download]) -> Bool {
   each.job.is_emergency or not is_emergency_waiting(downloads)
 }
 
+// One of the crew's jobs has a chunk to fetch, and nothing but an emergency holds it back.
+spec fn Schedule.is_waiting(self, crew: Text, now: MonotonicTime) -> Bool {
+  any each in @downloads { each.job.crew == crew and each.can_fetch(@running, now) }
+}
+
+// The bytes that the step takes out of the crew's share. That's all that it fetches for the crew,
+// unless it's for an emergency, or makes up for a fetch of the same chunk that was cut off.
+spec fn Schedule.cost(self, step: Step, crew: Text) -> Int {
+  :fetch(chunk) = step.action else return 0
+  is_charged = any each in @downloads {
+    each.place == step.place
+      and each.job.crew == crew
+      and not each.job.is_emergency
+      and not each.cut_off.has(chunk)
+  }
+
+  if is_charged { min(chunk_size, step.target.size - chunk * chunk_size) } else { 0 }
+}
+
 // Chooses a step, which the caller has to carry out and then pass to `finish`.
 pub fn Schedule.start_next(edit self, now: MonotonicTime) -> Step? {
   claim if result is some(step) and is_emergency_waiting(old @downloads) {
@@ -121,6 +146,18 @@ pub fn Schedule.start_next(edit self, now: MonotonicTime) -> Step? {
     } else {
       identical(@downloads[position], prior)
     }
+  }
+
+  // Every waiting crew earns by its weight, and pays for just the bytes that it gets.
+  claim every crew, prior in old @crews {
+    @crews.get(crew) is some(share)
+      and share.weight == prior.weight
+      and if (old self).is_waiting(crew, now) {
+        share.lead
+          == prior.lead
+            - (@rounds.count - old @rounds.count) * prior.weight
+            + if result is some(step) { (old self).cost(step, crew) } else { 0 }
+      }
   }
 
   offer = try @choose(@offers(now))
@@ -171,13 +208,42 @@ fn Schedule.take_fair_turn(edit self, offers: [Offer]) -> Offer? {
 
   claim (result is none) == offers.is_empty()
   claim if result is some(offer) { offers.has(offer) }
-  claim identical(self, Schedule { ..old self, crews: @crews })
+  claim identical(self, Schedule { ..old self, crews: @crews, rounds: @rounds })
+  claim if result is none { identical(self, old self) }
+  claim if result is some(chosen) and chosen.action is :fetch(chunk) {
+    every crew, prior in old @crews {
+      @crews.get(crew) is some(share)
+        and share.weight == prior.weight
+        and if any offer in offers { @downloads[offer.position].job.crew == crew } {
+          share.lead
+            == prior.lead
+              - (@rounds.count - old @rounds.count) * prior.weight
+              + if @downloads[chosen.position].job.crew == crew {
+                min(chunk_size, @downloads[chosen.position].job.target.size - chunk * chunk_size)
+              } else {
+                0
+              }
+        }
+    }
+  }
 
   names = @crews.keys()
   wants = names.map(name => @length_of(try @first_offer(offers, name)))
+  prove every crew, name in names {
+    if any offer in offers { @downloads[offer.position].job.crew == name } {
+      wants[crew] is not none
+    }
+  }
+
   var crew_shares = @crews.values()
   turn = try shares.take_turn(edit crew_shares, wants)
-  for crew, name in names { @crews[name] = crew_shares[crew] }
+  for crew, name in names {
+    invariant every done in 0..crew { @crews.get(names[done]) == crew_shares[done] }
+
+    @crews[name] = crew_shares[crew]
+  }
+
+  @rounds = proof_only(Rounds { count: @rounds.count + turn.rounds })
   @first_offer(offers, names[turn.crew]) else panic("the chosen crew made an offer")
 }
 
@@ -186,6 +252,11 @@ fn Schedule.first_offer(self, offers: [Offer], crew: Str) -> Offer? {
 }
 
 fn Schedule.length_of(self, offer: Offer) -> Length? {
+  claim if offer.action is :fetch(chunk) {
+    result is some(length)
+      and length == min(chunk_size, @downloads[offer.position].job.target.size - chunk * chunk_size)
+  }
+
   :fetch(chunk) = offer.action else return none
   chunks.span(@downloads[offer.position].job.target.size, chunk).length
 }

@@ -156,3 +156,11 @@ test "the chunk that was cut off is free, and not the retry of one that failed b
   _ = tasks.sleep(1s)
   expect schedule.fetch(4) == "baab"
 }
+
+test "a crew is charged for the chunk that it gets, even a short last one" {
+  // North's ten maps have twenty chunks, but only ten bytes more than ten whole ones.
+  small = List.filled_by(10, number => job("north", "n{number}", chunk_size + 1))
+  var schedule = schedule_of(small + [job("south", "S")])
+  maps = schedule.fetch(31)
+  expect (maps.count("n"), maps.count("S")) == (20, 11)
+}
