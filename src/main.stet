@@ -15,6 +15,11 @@ import ./rack { Rack }
 import ./services { JobService, MapService }
 import ./workers
 
+// Nothing is renamed into a tablet's folder without being checked, and no chunk is asked for unless
+// the schedule has chosen it.
+claim never uses io.rename except [Rack.publish]
+claim never uses MapService.chunk except [workers.attempt]
+
 // Downloads tomorrow's site maps for the crews' tablets. Set JOBS_URL and MAPS_URL to the two
 // services' addresses.
 data Options {
@@ -47,6 +52,8 @@ fn connect(timeout: Duration) -> (JobService, MapService) {
 }
 
 fn report_line(each: Download) -> Text {
+  claim result.starts_with("ready") == (each.phase is :ready)
+
   label = each.job.target.label()
   match each.phase {
     :ready => "ready      {label}"
@@ -66,6 +73,15 @@ fn tidy(tablets: Rack, downloads: [Download]) {
 }
 
 fn run(options: Options) -> u8 {
+  // Success means that the list was read, and that every job on it is ready.
+  claim if result == 0 {
+    any workers.run(_, _, _, _) returned ended {
+      ended.1 is none
+        and ended.0.refusals.is_empty()
+        and every each in ended.0.downloads { each.phase is :ready }
+    }
+  }
+
   (job_service, maps) = connect(options.timeout) catch e {
     return io.report(Ending.cannot_start.exit_code, "preload: {e}")
   }

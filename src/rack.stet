@@ -45,6 +45,11 @@ fn Rack.chunk_folder(self, target: Target) -> Path {
 }
 
 pub fn Rack.inspect(self, target: Target) -> Holding {
+  claim if succeeds and result is :whole {
+    has_contents(@map_file(target), target) returned true
+      and io.sync_parent(@map_file(target)) returned _
+  }
+
   if has_contents(@map_file(target), target) {
     // An earlier run may have ended between naming the file and syncing that name.
     io.sync_parent(@map_file(target))
@@ -84,7 +89,14 @@ pub fn Rack.save_chunk(self, target: Target, chunk: Int, bytes: [u8]) {
 // Joins the chunks, and replaces the tablet's map with them in one step if they match the checksum.
 // If they don't, it removes them all, since there's no telling which is wrong.
 pub fn Rack.publish(self, target: Target) {
-  claim before io.rename(_, _, _) { last join_chunks returned true }
+  claim before io.rename(from, to, durable) {
+    last join_chunks(_, checked, joined) returned true
+      and checked == target
+      and from == joined
+      and to == @map_file(target)
+      and durable
+  }
+
   claim if succeeds { io.rename returned _ }
 
   folder = @chunk_folder(target)

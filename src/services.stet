@@ -63,6 +63,8 @@ pub fn MapService.new(url: Url, timeout: Duration) -> MapService {
 }
 
 pub fn MapService.chunk(self, target: Target, chunk: Int) -> List<u8> {
+  claim if succeeds { result.size == chunks.span(target.size, chunk).length }
+
   span = chunks.span(target.size, chunk)
   range = "{span.offset}-{span.offset + span.length - 1}"
   request = web.Request { headers: [("range", "bytes={range}")], max_body: chunks.chunk_size }

@@ -80,6 +80,12 @@ fn follow_job_list(edit job_service: JobService, limits: Limits) -> NoList? {
 }
 
 fn work(maps: MapService, tablets: Rack) {
+  // The schedule is told just what became of the step that it chose.
+  claim before attempt(step, _, _) { last Work.start_next returned chosen and chosen == step }
+  claim before Work.finish(step, outcome, _) {
+    last attempt(tried, _, _) returned ended and tried == step and identical(ended, outcome)
+  }
+
   while not tasks.is_canceled() {
     now = Clock.monotonic()
     step = Work.start_next(now) else {
@@ -111,6 +117,22 @@ fn describe(outcome: Outcome) -> Str? {
 fn log(message: Str) { Log.line("{system.unquoted_line(message)}") }
 
 fn attempt(step: Step, maps: MapService, tablets: Rack) -> Outcome {
+  // A step only succeeds on the disk's own word, about this very map and chunk.
+  claim if result is :map_ready {
+    Rack.publish(_, step.target) returned _ or Rack.inspect(_, step.target) returned :whole
+  }
+
+  claim if result is :saved_chunk {
+    step.action is :fetch(chunk) and Rack.save_chunk(_, step.target, chunk, _) returned _
+  }
+
+  // It asks for no chunk but the step's own, and only once.
+  claim before MapService.chunk(_, target, chunk) {
+    target == step.target and step.action == :fetch(chunk)
+  }
+
+  claim MapService.chunk.calls.size <= 1
+
   carry_out(step, maps, tablets) catch e {
     outcome: Outcome = match e {
       rack.Damaged(_) => :damaged
