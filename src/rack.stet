@@ -141,11 +141,17 @@ pub fn Rack.tablets(self) -> List<Text> {
 pub fn Rack.discard_other_chunks(self, tablet: Str, keep: [Target]) {
   partial: Path = "{@folder}/{tablet}/.partial"
   if not io.exists(partial) { return }
-  kept =
-    keep.filter(target => target.tablet.equals_no_case_ascii(tablet)).map(target => key(target))
+  keep_by_key = keep.group_by(target => key(target))
   for name in io.list_names(partial) {
-    if not kept.has(name) { io.remove_tree("{partial}/{name}") }
+    is_kept = keep_by_key.get(name) is some(targets)
+      and targets.any(target => @is_same_tablet(target.tablet, tablet))
+    if not is_kept { io.remove_tree("{partial}/{name}") }
   }
 
   _ = io.remove_folder_if_empty(partial)
+}
+
+// A job may name its tablet by a link to the folder.
+fn Rack.is_same_tablet(self, a: Str, b: Str) -> Bool {
+  a.equals_no_case_ascii(b) or io.is_same_file("{@folder}/{a}", "{@folder}/{b}")
 }

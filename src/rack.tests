@@ -1,3 +1,4 @@
+import file_details
 import system { FakeDisk }
 import ./chunks { chunk_size }
 import ./samples
@@ -82,4 +83,16 @@ test "a short chunk or a stray file isn't taken for a chunk" {
   rack.save_chunk(oak(), 0, "short")
   for name in ["3", "-1", "02", "draft"] { io.save("{rack.chunk_folder(oak())}/{name}", "12345") }
   expect rack.inspect(oak()) == :chunks(Set())
+}
+
+test "tidying keeps a listed job's chunks, whichever name leads to its tablet" {
+  rack = at("rack")
+  io.make_folders("rack/serial-17")
+  file_details.make_symlink("serial-17", "rack/t1")
+  withdrawn = Target { ..oak(), tablet: "t2" }
+  for target in [oak(), oak("r0"), withdrawn] { rack.save_chunks(target, [0]) }
+
+  for tablet in rack.tablets() { rack.discard_other_chunks(tablet, keep: [oak()]) }
+  expect rack.inspect(oak()) == :chunks(Set.of([0]))
+  expect rack.inspect(oak("r0")) == :chunks(Set()) and rack.inspect(withdrawn) == :chunks(Set())
 }
