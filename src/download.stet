@@ -265,6 +265,13 @@ pub fn Download.finish(
   while @saved.has(@first_missing) { @first_missing += 1 }
 }
 
+// The map was ready, and has since been removed or replaced.
+pub fn Download.lose_map(edit self) {
+  claim @phase is :given_up(_)
+
+  @phase = :given_up("it was delivered, but can't be found any more")
+}
+
 fn Download.count_failure(edit self, reason: Str, now: MonotonicTime, max_attempts: Int) {
   @failures += 1
   if @failures < max_attempts {

@@ -2,8 +2,8 @@
 import tasks
 import server/scenarios {
   Behavior, CommandResult, OutgoingCall, PeerResponse, Peers, becomes_true, checkpoint,
-  consistently, main_host, power_loss, read_file, read_file_bytes, run_command, set_disk_fault,
-  set_peer, set_peer_behavior, start_command, wait, write_file,
+  consistently, main_host, power_loss, read_file, read_file_bytes, remove_file, run_command,
+  set_disk_fault, set_peer, set_peer_behavior, start_command, wait, write_file,
 }
 import ./depot { Depot, chunk_time, emergency, is_on_tablet, job, with_depot }
 import ./samples
@@ -35,6 +35,34 @@ test "a second run fetches only a map that has been spoiled since" {
     expect run_command("rack").exit_code == 0
     expect Peers.requests.map(request => request.map) == ["elm"]
     expect is_on_tablet(Peers.jobs[1].target)
+  })
+}
+
+test "a map that's removed or cut short during the run isn't reported as ready" {
+  with_depot(() => {
+    Peers.jobs = [job("north", "oak", 1), job("south", "elm", 3)]
+    preload = start_command("rack --parallel 1")
+    expect becomes_true(2s, () => is_on_tablet(Peers.jobs[0].target))
+    if each(true, false) { remove_file("rack/north/oak") } else { write_file("rack/north/oak", "") }
+    expect preload.wait_for_exit(1m) == 1
+    expect preload.stdout().lines() == [
+      "not ready  north/oak (revision r1): it was delivered, but can't be found any more",
+      "ready      south/elm (revision r1)",
+    ]
+  })
+}
+
+test "a stop still reports the maps that are ready" {
+  with_depot(() => {
+    Peers.jobs = [job("north", "oak", 1), job("south", "elm", 3)]
+    preload = start_command("rack --parallel 1")
+    wait(1500ms)
+    preload.signal(:hup)
+    expect preload.wait_for_exit(1s) == 129
+    expect preload.stdout().lines() == [
+      "ready      north/oak (revision r1)",
+      "not ready  south/elm (revision r1): it's unfinished",
+    ]
   })
 }
 

@@ -96,3 +96,17 @@ test "tidying keeps a listed job's chunks, whichever name leads to its tablet" {
   expect rack.inspect(oak()) == :chunks(Set.of([0]))
   expect rack.inspect(oak("r0")) == :chunks(Set()) and rack.inspect(withdrawn) == :chunks(Set())
 }
+
+test "a map is lost once another job has replaced it by way of a link" {
+  rack = at("rack")
+  io.make_folders("rack/t1")
+  file_details.make_symlink("t1", "rack/alias")
+  revision = each("r1", "r2")
+  later = Target { ..oak(revision), tablet: "alias" }
+  for target in [oak(), later] {
+    rack.save_chunks(target, [0, 1, 2])
+    rack.publish(target)
+  }
+
+  expect rack.find_lost([oak(), later]) == if revision == "r1" { [] } else { [oak()] }
+}

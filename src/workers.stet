@@ -39,8 +39,28 @@ pub fn run(
       () => follow_job_list(edit job_service, limits),
       () => tasks.each_index(limits.parallel, _ => work(maps, tablets)),
     )
-    (Work.report(), no_list)
+    (final_report(tablets), no_list)
   }
+}
+
+// A map that was ready hours ago may not be now.
+fn final_report(tablets: Rack) -> Report {
+  // It can take a job's readiness away, but never grant it.
+  claim last Work.report returned reported
+    and result.refusals == reported.refusals
+    and result.downloads.size == reported.downloads.size
+    and every position, each in result.downloads {
+      if each.phase is :ready { identical(each, reported.downloads[position]) }
+    }
+
+  var report = Work.report()
+  ready = report.downloads.filter(each => each.phase is :ready).map(each => each.job.target)
+  lost = Set.of(tasks.uncanceled(forever, () => tablets.find_lost(ready)))
+  for edit each in report.downloads {
+    if lost.has(each.job.target) { each.lose_map() }
+  }
+
+  report
 }
 
 // The run always ends with a reading of the list, so that a late job or revision isn't missed.
