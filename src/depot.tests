@@ -21,6 +21,7 @@ pub shared type Depot {
   pub lists_sent: Int = 0,
   pub stalling: Set<(Text, Int)> = Set(),     // a map and a chunk whose reply takes an hour
   pub reissued: Map<Text, List<u8>> = Map(),  // by checksum, bytes that reuse a revision's name
+  pub must_not_fetch: Set<Text> = Set(),      // the headings of some chunks
 }
 
 pub Depot is Peers {
@@ -47,6 +48,7 @@ fn Depot.serve(edit self, request: PeerRequest, map: Str, revision: Str) -> Fake
   listed = @jobs.first_where(job => job.target.map == map and job.target.revision == revision)
     else return FakeResponse { status: 404 }
   bytes = @reissued.get(listed.target.sha256) else samples.bytes_of(listed.target)
+  expect not @must_not_fetch.has(samples.heading(bytes[first..]))
   FakeResponse {
     status: 206,
     headers: [("content-range", "bytes {first}-{last}/{listed.target.size}")],

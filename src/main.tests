@@ -331,6 +331,75 @@ test "of two runs at once on one rack, one does the work and the other says why 
   })
 }
 
+// ## Any evening
+
+type Slot = Int where 0 <= it < 3
+type Happening = revise(Slot) | toggle_emergency(Slot) | map_outage | stop | power_cut
+type Evening = List<Happening> where it.size <= 6
+
+// Returns the start of each chunk that's on the disk, which says what it's a chunk of.
+fn saved_chunks() -> Set<Text> {
+  main_host().edit_disk(disk => Set.of(disk.files.filter_map((path, bytes) => {
+    if path.contains("/.partial/") and path.cut_last('/').1?.to_int() is not none {
+      samples.heading(bytes)
+    } else {
+      none
+    }
+  })))
+}
+
+test "whatever happens, maps are whole, emergencies go alone and no saved chunk is fetched again" (
+  evening: Evening,
+) {
+  set_time_limit(120s)
+  with_depot(() => {
+    Peers.jobs = [job("north", "oak", 6, weight: 3), job("south", "elm", 5), job("east", "ash", 2)]
+    command = "rack --parallel 2 --poll 300ms"
+    var preload = start_command(command), revisions = Peers.jobs.map(listed => listed.target)
+    for index, happening in evening {
+      Peers.must_not_fetch.add_all(saved_chunks())
+      match happening {
+        :revise(slot) => {
+          target = Peers.jobs[slot].target
+          Peers.jobs[slot].target =
+            samples.target(target.tablet, target.map, target.size, "v{index}")
+          revisions.push(Peers.jobs[slot].target)
+        }
+        :toggle_emergency(slot) => Peers.jobs[slot].is_emergency = not Peers.jobs[slot].is_emergency
+        :map_outage => set_peer("maps", :status(503), optional: true)
+        :stop => {
+          preload.signal(:term)
+          _ = preload.wait_for_exit(1s)
+          preload = start_command(command)
+        }
+        :power_cut => {
+          power_loss()
+          preload = start_command(command)
+        }
+      }
+
+      // By now it has read the list. An emergency that outlasts the next wait has all its requests.
+      wait(400ms)
+      set_peer("maps", :ok)
+      Peers.requests = []
+      wait(1s)
+      urgent = Peers.jobs.filter(listed => listed.is_emergency).map(listed => listed.target)
+      if not urgent.all(target => is_on_tablet(target)) {
+        expect Peers.requests.all(request => urgent.any(target => target.map == request.map))
+      }
+
+      for listed in Peers.jobs {
+        expect read_file_bytes("rack/{listed.target.tablet}/{listed.target.map}") is none
+          or revisions.any(target => target.map == listed.target.map and is_on_tablet(target))
+      }
+    }
+
+    // The run may have ended before the last change to the list.
+    expect preload.wait_for_exit(1m) == 0 and run_command(command).exit_code == 0
+    expect Peers.jobs.all(listed => is_on_tablet(listed.target)) and count_chunk_files() == 0
+  })
+}
+
 // ## Leftover chunks
 
 fn count_chunk_files() -> Int {

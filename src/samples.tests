@@ -16,6 +16,9 @@ pub fn contents(map: Str, revision: Str, size: Int) -> List<u8> {
   bytes
 }
 
+// The first line of a chunk, which no other chunk has.
+pub fn heading(chunk: [u8]) -> Text { chunk.first_items(4096).trim().utf8_lossy() }
+
 pub fn target(tablet: Str, map: Str, size: Int, revision: Str = "r1") -> Target {
   checksum = codec.hex(sha256.sha256(contents(map, revision, size)))
   Target { tablet, map, revision, size, sha256: checksum }
