@@ -21,6 +21,7 @@ pub shared type Depot {
   pub lists_sent: Int = 0,
   pub stalling: Set<(Text, Int)> = Set(),     // a map and a chunk whose reply takes an hour
   pub reissued: Map<Text, List<u8>> = Map(),  // by checksum, bytes that reuse a revision's name
+  pub chunk_reply: FakeResponse? = none,      // sent in place of every chunk
   pub must_not_fetch: Set<Text> = Set(),      // the headings of some chunks
 }
 
@@ -45,6 +46,7 @@ fn Depot.list(edit self, request: PeerRequest) -> FakeResponse {
 fn Depot.serve(edit self, request: PeerRequest, map: Str, revision: Str) -> FakeResponse {
   (first, last) = range_of(request) else return FakeResponse { status: 400 }
   @requests.push(ChunkRequest { map, revision, chunk: first / chunk_size, at: request.at })
+  if @chunk_reply is some(reply) { return reply }
   listed = @jobs.first_where(job => job.target.map == map and job.target.revision == revision)
     else return FakeResponse { status: 404 }
   bytes = @reissued.get(listed.target.sha256) else samples.bytes_of(listed.target)

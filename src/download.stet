@@ -246,6 +246,13 @@ pub fn Download.finish(
     }
   }
 
+  // A good attempt ends the job's run of failures.
+  claim if (old self).is_waiting_for(step)
+      and step.failures == old @failures
+      and outcome is not :failed(_) | :interrupted {
+    @failures == 0 and @retry_at is none
+  }
+
   if not @is_waiting_for(step) { return }
 
   // Steps that were already running when another failed say nothing new. Counting them would make

@@ -1,11 +1,12 @@
 // These tests run the real main against fakes of the two services, on a simulated machine.
 import tasks
 import server/scenarios {
-  Behavior, CommandResult, OutgoingCall, PeerResponse, Peers, becomes_true, checkpoint,
-  consistently, main_host, power_loss, read_file, read_file_bytes, remove_file, run_command,
-  set_disk_fault, set_peer, set_peer_behavior, start_command, wait, write_file,
+  Behavior, CommandResult, FakeResponse, OutgoingCall, PeerResponse, Peers, becomes_true,
+  checkpoint, consistently, main_host, power_loss, read_file, read_file_bytes, remove_file,
+  run_command, set_disk_fault, set_peer, set_peer_behavior, start_command, wait, write_file,
 }
 import ./depot { Depot, chunk_time, emergency, is_on_tablet, job, with_depot }
+import ./jobs { Job }
 import ./samples
 
 with scenarios
@@ -227,6 +228,16 @@ test "an emergency doesn't wait for stalled requests to time out" {
   })
 }
 
+test "being cut off isn't a failure, and uses none of a job's attempts" {
+  with_depot(() => {
+    Peers.jobs = [job("north", "oak", 2)]
+    preload = start_command("rack --poll 500ms --attempts 1")
+    wait(200ms)
+    Peers.jobs.push(emergency("east", "fire", 1))
+    expect preload.wait_for_exit(1m) == 0 and Peers.requests_for("oak").size == 4
+  })
+}
+
 test "a job that becomes an emergency keeps its chunks" {
   with_depot(() => {
     Peers.jobs = [job("north", "oak", 8), job("south", "elm", 8)]
@@ -425,6 +436,24 @@ test "a run removes the chunks that no listed job needs, and nothing else" {
   })
 }
 
+test "a map's chunks are removed as soon as it's ready" {
+  with_depot(() => {
+    Peers.jobs = [job("north", "oak", 2), job("north", "elm", 1)]
+    preload = start_command("rack --parallel 1")
+    wait(2500ms)
+    expect is_on_tablet(Peers.jobs[0].target) and count_chunk_files() == 0
+    expect preload.wait_for_exit(1m) == 0
+  })
+}
+
+test "a 304 to the first reading isn't taken for an empty list" {
+  with_depot(() => {
+    stop_midway()
+    set_peer("jobs", :status(304))
+    expect run_command("rack --attempts 1").exit_code == 3 and count_chunk_files() == 4
+  })
+}
+
 test "chunks are kept when the list can't be read, or has a mistake in it" {
   with_depot(() => {
     stop_midway()
@@ -526,6 +555,39 @@ test "a reply that isn't the chunk never becomes a map" {
     Peers.jobs = [job("north", "oak", 1)]
     set_peer_behavior("maps", each(Behavior { response: :status(200) }, Behavior { body: "short" }))
     expect run_command("rack --attempts 2").exit_code == 1 and read_file("rack/north/oak") is none
+  })
+}
+
+test "a reply is only saved if it's a 206 for the very range of a map of the listed size" {
+  with_depot(() => {
+    Peers.jobs = [Job { target: samples.target("north", "oak", 5), crew: "north", weight: 1 }]
+    (status, range) =
+      each((200, "bytes 0-4/5"), (206, "bytes 0-4/6"), (206, "bytes 1-5/5"), (206, ""))
+    Peers.chunk_reply = FakeResponse { status, headers: [("content-range", range)], body: "oak r" }
+    run = run_command("rack --attempts 1")
+    expect run.exit_code == 1 and count_chunk_files() == 0
+    expect run.stdout
+      == "not ready  north/oak (revision r1): the reply isn't the range that was asked for\n"
+  })
+}
+
+test "a server that ignores the range isn't left to send the whole map" {
+  with_depot(() => {
+    Peers.jobs = [job("north", "oak", 2)]
+    Peers.chunk_reply = FakeResponse { binary_body: samples.bytes_of(Peers.jobs[0].target) }
+    run = run_command("rack --parallel 1 --attempts 1")
+    expect run.exit_code == 1 and run.stdout.contains("max_body")
+  })
+}
+
+test "by default, a job gets 20 attempts, with waits that level off at a minute" {
+  with_depot(() => {
+    Peers.jobs = [job("north", "oak", 1)]
+    set_peer("maps", :status(503))
+    since = checkpoint()
+    expect run_command("rack --poll 1h").exit_code == 1
+    expect seconds_between(since.outgoing_calls("GET /maps"))
+      == [1, 2, 4, 8, 16, 32] + List.filled(13, 60)
   })
 }
 
