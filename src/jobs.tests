@@ -67,3 +67,26 @@ test "of two jobs that need one file, the loser is refused" {
   expect list_of([entry("t1"), entry("t1", revision: "r2", emergency: true)]).refusals
     == ["t1/oak (revision r1): another job needs the same file"]
 }
+
+test "a job with the same revision name but another checksum or size isn't the same job" {
+  other = each(entry("t1").replace("aaaa", "bbbb"), entry("t1").replace(":5", ":6"))
+  list = list_of([entry("t1"), other])
+  expect list.jobs == list_of([entry("t1")]).jobs and list.refusals.size == 1
+}
+
+test "of two emergencies that need one file, the first wins" {
+  list = list_of([entry("t1", emergency: true), entry("t1", revision: "r2", emergency: true)])
+  expect list.refusals == ["t1/oak (revision r2): another job needs the same file"]
+}
+
+test "jobs only clash if both their tablet and their map are the same, ignoring case" {
+  expect list_of([entry("t1", map: "oak"), entry("t1", map: "OAK")]).refusals.size == 1
+  expect list_of([entry("t1", map: "1oak"), entry("t11", map: "oak")]).jobs.size == 2
+}
+
+test "a name may have 255 bytes, and a checksum has to have 64" {
+  longest = "é".repeat(127) + "x"
+  expect list_of([entry(longest, map: longest, revision: longest)]).jobs.size == 1
+  checksum = "a".repeat(each(63, 65))
+  expect list_of([entry("t1").replace("a".repeat(64), checksum)]).refusals.size == 1
+}

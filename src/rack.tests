@@ -110,3 +110,40 @@ test "a map is lost once another job has replaced it by way of a link" {
 
   expect rack.find_lost([oak(), later]) == if revision == "r1" { [] } else { [oak()] }
 }
+
+test "a map that can't be looked at counts as lost" {
+  rack = at("rack")
+  rack.save_chunks(oak(), [0, 1, 2])
+  rack.publish(oak())
+  expect rack.find_lost([oak()]).is_empty()
+
+  Fs.denied = ["rack/t1/oak"]
+  expect rack.find_lost([oak()]) == [oak()]
+}
+
+test "chunks that can't be read for now aren't taken for missing or damaged" {
+  rack = at("rack")
+  rack.save_chunks(oak(), [0, 1, 2])
+  Fs.denied = [rack.chunk_folder(oak()).display()]
+  expect rack.inspect(oak()) fails io.Error { reason: :denied, .. }
+  Fs.denied = ["{rack.chunk_folder(oak()).display()}/1"]
+  expect rack.publish(oak()) fails io.Error { reason: :denied, .. }
+
+  Fs.denied = []
+  expect rack.inspect(oak()) == :chunks(Set.of([0, 1, 2]))
+}
+
+// Cuts `work` off as soon as it lets another task run.
+fn cut_off<E>(work: fn() fails E) {
+  tasks.cancel_when(work, () => { _ = tasks.yield_now() })
+}
+
+test "joining a map and checking one can both be cut off, and that loses nothing" {
+  rack = at("rack")
+  rack.save_chunks(oak(), [0, 1, 2])
+  expect cut_off(() => rack.publish(oak())) fails io.Error { reason: :canceled, .. }
+  expect rack.inspect(oak()) == :chunks(Set.of([0, 1, 2]))
+
+  rack.publish(oak())
+  expect cut_off(() => { _ = rack.inspect(oak()) }) fails io.Error { reason: :canceled, .. }
+}

@@ -338,4 +338,9 @@ pub fn Schedule.has_way_on(take self, now: MonotonicTime) -> Bool {
 
 pub data Report { downloads: List<Download>, refusals: List<Text> }
 
-pub fn Schedule.report(self) -> Report { Report { downloads: @downloads, refusals: @refusals } }
+pub fn Schedule.report(self) -> Report {
+  // No job is left out, since a run with only ready jobs in its report counts as a success.
+  claim identical(result.downloads, @downloads) and result.refusals == @refusals
+
+  Report { downloads: @downloads, refusals: @refusals }
+}

@@ -22,6 +22,7 @@ class Depot:
         self.jobs, self.maps = [], {}
         self.requests = []  # (map, chunk), in the order that they came
         self.link = threading.Lock()
+        self.list_size = 0  # The job list is padded to this many bytes.
 
     def add(self, crew, name, size, emergency=False):
         contents = self.maps[name] = random.Random(name).randbytes(size)
@@ -49,7 +50,8 @@ class Handler(BaseHTTPRequestHandler):
     def do_GET(self):
         depot = self.server.depot
         if self.path == "/jobs":
-            return self.reply(200, json.dumps({"crews": depot.crews, "jobs": depot.jobs}).encode())
+            body = json.dumps({"crews": depot.crews, "jobs": depot.jobs}).encode()
+            return self.reply(200, body.ljust(depot.list_size))
 
         name = self.path.split("/")[2]
         contents = depot.maps[name]
@@ -138,5 +140,16 @@ def test_a_large_rack():
     depot.check_delivered("large")
 
 
+def test_the_longest_list():
+    depot = Depot({"north": 1})
+    depot.add("north", "oak", 5)
+    depot.list_size = (16 << 20) + 1
+    assert finish(start(depot, "longest", "--attempts", "1")) == 3
+    depot.list_size -= 1
+    assert finish(start(depot, "longest", "--attempts", "1")) == 0
+    depot.check_delivered("longest")
+
+
 test_an_evening_with_an_emergency_and_a_restart()
 test_a_large_rack()
+test_the_longest_list()
