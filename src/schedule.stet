@@ -311,6 +311,8 @@ pub fn Schedule.finish(edit self, step: Step, outcome: Outcome, now: MonotonicTi
 pub fn Schedule.time_to_next_retry(self, now: MonotonicTime) -> Duration {
   // An idle worker neither spins nor sleeps through a retry.
   claim result > 0s
+  claim result == forever
+    or any each in @downloads { each.retry_at is some(time) and result == time - now }
   claim every each in @downloads {
     if each.retry_at is some(time) and now < time { result <= time - now }
   }
