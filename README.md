@@ -47,12 +47,18 @@ A weight is a whole number from 1 to 10,000. `tablet`, `map` and `revision` are 
 
 ## What's proved, and what's tested
 
-Proved, of the code that makes each decision:
-- **Shares.** Over any stretch of turns in which two crews are both waiting and the weights don't change, each is granted bytes in proportion to its weight, to within 76 KB. So the lightest can't be passed over forever. That the jobs are offered to this rule correctly, and that the granted bytes arrive, is only tested.
-- **Emergencies.** While the schedule has an unfinished emergency, it starts no ordinary step, and says to cut off any that's running. Cutting them off, and getting the emergency done, are only tested.
-- **Finished chunks.** The schedule never asks for a chunk that it has on record as saved. Keeping that record as the list changes, and rebuilding it from the disk after a restart, are only tested.
-- **Retries.** A failing job offers no step before its retry time. That the waits grow, and that requests time out, is only tested.
+The proofs cover the schedule, which makes every decision, and the path from a step's result to the report. Reading the job list, HTTP, the disk, timers and cancelling are only tested.
 
-Checked at run time, for every map: its joined chunks have to match the listed checksum. It's proved that the step which publishes a map renames it into place only after that check has passed. The check itself, and the final report, are only tested.
+| Rule | Proved | Only tested |
+|-|-|-|
+| **Whole maps** | A map is renamed into place only after its checksum check has passed, and nothing else calls for a rename. Publishing starts only when every chunk is on record as saved, and no other step for that file is running. A job that's listed again with any other name, size or checksum starts afresh. | The check itself, which runs for every map. That two maps' chunks never meet on the disk, and that a power cut leaves the old map or the new one. |
+| **Finished chunks** | The schedule never asks for a chunk that it has on record as saved or on its way, and a worker asks for no chunk but the schedule's. The record lasts through failures, emergencies and new lists, until the job looks at the disk again or leaves the list. | That the disk keeps the chunks, that looking finds them all, and that tidying spares them. |
+| **Shares** | Take any stretch in which two crews keep their weights, and both have a chunk to fetch whenever a worker is free. The fetches started for each are in proportion to its weight, to within 76 KB, so neither is passed over forever for the other. That counts fetches that go on to fail. It leaves out an emergency's, and one repeat for each time that a chunk was cut off. | That the weights are read correctly, that the bytes arrive, and the order of a crew's own jobs. |
+| **Emergencies** | A job is an emergency exactly when the last list given to the schedule says so. While one is unfinished, the schedule starts no ordinary step, and says to cut off any that's running. Being cut off costs a job none of its attempts. | That the list is read in time, that steps really are cut off and aren't then taken for failures, and the order of emergencies. |
+| **Progress** | A worker that asks gets a step whenever a job that isn't paused has one to take. A step is only to be cut off for an emergency, or because its job has moved on. Until the schedule is finished, a step is running, a retry is coming or a step can start. | That idle workers wake up, and that the run ends. |
+| **Retries** | A failing job's waits double from 1 s to 1 min, and it starts no step until its wait is over, unless it gets a new map or becomes an emergency. A good attempt starts the count again, and the last allowed failure ends the job. | That silent and trickling requests time out, and all of the job list's retries. |
+| **The report** | A job is only ready if its very map was published, or passed the checksum check on the tablet. Only a ready job's line begins with "ready". The exit code is 0 only if every job is ready, none was refused, and the run didn't give up on the list. | That the run ends with a fresh list, that a map which has gone since is noticed, and that a good run does exit with 0. |
 
-The tests run the whole command against fakes of both services, with stalls, outages, revisions, signals, kills, power cuts and a failing disk. test/depot.py runs the built program against real HTTP servers on a slow link.
+The last look for each delivered map compares its size, and reads it again only if two jobs share its file. So it misses a change that keeps the size, made during the run by another program or by a job that was then withdrawn.
+
+The tests run the whole command against fakes of both services, with stalls, outages, wrong replies, revisions, signals, kills, power cuts and a failing disk. One of them generates evenings that mix revisions, emergencies, outages, stops and power cuts. test/depot.py runs the built program against real HTTP servers on a slow link.
