@@ -15,7 +15,7 @@ Ctrl-C or SIGTERM stops it cleanly, and the same command resumes.
 
 | Option | Default | Meaning |
 |-|-|-|
-| `--parallel N` | 4 | How many 64 KiB chunks to fetch at once |
+| `--parallel N` | 4 | How many 64 KiB chunks to fetch at once, up to 1,000 |
 | `--poll TIME` | 5s | How often to read the job list, and so how soon an emergency is noticed |
 | `--timeout TIME` | 30s | How long a request may be silent. A whole request may take 20 times that |
 | `--attempts N` | 20 | Give up after this many failures in a row. The waits double from 1 s to 1 min |

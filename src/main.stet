@@ -24,13 +24,17 @@ claim never uses MapService.chunk except [workers.attempt]
 // services' addresses.
 data Options {
   rack: cli.File,         // the folder that holds a folder for each tablet
-  parallel: Count = 4,    // how many chunks to fetch at once
+  parallel: Workers = 4,  // how many chunks to fetch at once
   poll: Period = 5s,      // how often to look for new jobs
   timeout: Period = 30s,  // how long a request may be silent before it counts as stalled
   attempts: Count = 20,   // give up after this many failures in a row
 }
 
 type Count = Int where it >= 1
+
+// Every worker takes memory from the start, so a mistyped number could use it all.
+type Workers = Int where 1 <= it <= 1000
+
 type Period = Duration where it > 0s, "must be longer than 0s"
 
 Options is cli.Cli { rack as "RACK" }

@@ -112,6 +112,14 @@ test "several chunks are fetched at once, up to the limit" {
   })
 }
 
+test "it can run a thousand workers, and refuses more" {
+  with_depot(() => {
+    Peers.jobs = [job("north", "oak", 2)]
+    expect run_command("rack --parallel {each(1001, 1_000_000_000)}").exit_code == 2
+    expect run_command("rack --parallel 1000").exit_code == 0 and Peers.requests.size == 2
+  })
+}
+
 test "all along, crews have had chunks in proportion to their weights" {
   with_depot(() => {
     Peers.jobs = [
