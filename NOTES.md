@@ -4,6 +4,7 @@
 - **Should the command stay up all night for emergencies?** It ends once every listed job is ready or given up on. An emergency that's listed after that needs another run.
 - **Should an emergency that keeps failing hold up the rest?** It does: ordinary transfers stay paused while it waits for a retry, until it's ready or given up on.
 - **Should tablets that need the same map share one download?** They don't. Each job fetches its own copy, out of its own crew's share.
+- **Is a map still ready if its tablet leaves the rack before the run ends?** The report says that it isn't, since the map can't be found there, and that looks the same as one that was removed.
 
 ## Rules that must always hold
 1. A map in a tablet's folder is whole, and all from one revision.

@@ -19,6 +19,7 @@ import ./workers
 // the schedule has chosen it.
 claim never uses io.rename except [Rack.publish]
 claim never uses MapService.chunk except [workers.attempt]
+claim never uses workers.attempt except [workers.work]
 
 // Downloads tomorrow's site maps for the crews' tablets. Set JOBS_URL and MAPS_URL to the two
 // services' addresses.

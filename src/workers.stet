@@ -34,6 +34,9 @@ pub fn run(
   tablets: Rack,
   limits: Limits,
 ) -> (Report, NoList?) {
+  claim last final_report returned report and identical(result.0, report)
+  claim last follow_job_list returned ending and result.1 == ending
+
   with Work = Schedule(limits.max_attempts) {
     no_list = tasks.cancel_when(
       () => follow_job_list(edit job_service, limits),
