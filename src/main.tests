@@ -53,6 +53,20 @@ test "a map that's removed or cut short during the run isn't reported as ready" 
   })
 }
 
+test "a map that's overwritten during the run isn't reported as ready, even at the same size" {
+  with_depot(() => {
+    Peers.jobs = [job("north", "oak", 1), job("south", "elm", 3)]
+    preload = start_command("rack --parallel 1")
+    expect becomes_true(2s, () => is_on_tablet(Peers.jobs[0].target))
+    write_file("rack/north/oak", samples.bytes_of(job("north", "oak", 1, revision: "r0").target))
+    is_stopped = each(false, true)
+    if is_stopped { preload.signal(:term) }
+    expect preload.wait_for_exit(1m) == if is_stopped { 143 } else { 1 }
+    expect preload.stdout().lines()[0]
+      == "not ready  north/oak (revision r1): it was delivered, but can't be found any more"
+  })
+}
+
 test "a stop still reports the maps that are ready" {
   with_depot(() => {
     Peers.jobs = [job("north", "oak", 1), job("south", "elm", 3)]
