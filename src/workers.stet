@@ -56,6 +56,11 @@ fn final_report(tablets: Rack) -> Report {
       if each.phase is :ready { identical(each, reported.downloads[position]) }
     }
 
+  // Whatever happened earlier, a map is only reported as ready if it passes its checksum now.
+  claim every each in result.downloads {
+    if each.phase is :ready { Rack.inspect(_, each.job.target) returned :whole }
+  }
+
   var report = Work.report()
   ready = report.downloads.filter(each => each.phase is :ready).map(each => each.job.target)
   lost = Set.of(tasks.uncanceled(forever, () => tablets.find_lost(ready)))
