@@ -23,7 +23,7 @@
 - A map that fails its checksum is downloaded once more, and then given up on.
 - A tablet keeps its old revision of a map until all of the new one has come. Maps that are no longer listed are never removed.
 - A map that's already on the tablet is checked against its checksum, and not downloaded.
-- A map that was delivered, and is gone or has another size when the run ends, is reported as not ready. So is one that another job replaced by a second name for its file, such as a link.
+- A map that was delivered, and is gone, changed or unreadable when the run ends, is reported as not ready. So is one that a stopped run can't check again within 5 s of the signal. The next run keeps it if it's good.
 - A job that leaves the list is dropped, and left out of the report. Chunks that no listed job needs are removed at the end of a run, unless it was stopped, couldn't read the list or refused a job.
 - A bad entry in the list is refused, and the rest go ahead. Of two jobs for one file, ignoring ASCII case, an emergency wins, and otherwise the first. The loser is refused unless it asks for exactly the same thing.
 - While the job service is down, work on its last list goes on.

@@ -7,7 +7,7 @@ Downloads tomorrow's site maps into a folder for each tablet, over one slow conn
     stet release -o out/preload
     JOBS_URL=http://127.0.0.1:8000 MAPS_URL=http://127.0.0.1:8000 out/preload rack
 
-Each map becomes the file `rack/TABLET/MAP`. Until then its chunks are in `rack/TABLET/.partial/`. Progress and failures go to standard error. Once every job is ready or given up on, it prints a line for each and exits:
+Each map becomes the file `rack/TABLET/MAP`. Until then its chunks are in `rack/TABLET/.partial/`. Progress and failures go to standard error. Once every job is ready or given up on, it checks the delivered maps again, prints a line for each job and exits:
 
     ready      north-1/oak-street.pdf (revision r7)
 
@@ -57,8 +57,6 @@ The proofs cover the schedule, which makes every decision, and the path from a s
 | **Emergencies** | A job is an emergency exactly when the last list given to the schedule says so. While one is unfinished, the schedule starts no ordinary step, and says to cut off any that's running. Being cut off costs a job none of its attempts. | That the list is read in time, that steps really are cut off and aren't then taken for failures, and the order of emergencies. |
 | **Progress** | A worker that asks gets a step whenever a job that isn't paused has one to take. A step is only to be cut off for an emergency, or because its job has moved on. Until the schedule is finished, a step is running, a retry is coming or a step can start. | That idle workers wake up, and that the run ends. |
 | **Retries** | A failing job's waits double from 1 s to 1 min, and it starts no step until its wait is over, unless it gets a new map or becomes an emergency. A good attempt starts the count again, and the last allowed failure ends the job. | That silent and trickling requests time out, and all of the job list's retries. |
-| **The report** | A job is only ready if its very map was published, or passed the checksum check on the tablet. Only a ready job's line begins with "ready". The exit code is 0 only if every job is ready, none was refused, and the run didn't give up on the list. | That the run ends with a fresh list, that a map which has gone since is noticed, that the lines are printed, and that a good run does exit with 0. |
-
-The last look for each delivered map compares its size, and reads it again only if two jobs share its file. So it misses a change that keeps the size, made during the run by another program or by a job that was then withdrawn.
+| **The report** | A job is only reported as ready if its very map passed the checksum check on the tablet once the downloads had ended. Only a ready job's line begins with "ready". The exit code is 0 only if every job is ready, none was refused, and the run didn't give up on the list. | The check itself. That the run ends with a fresh list, that a good map is reported as ready, that the lines are printed, and that a good run does exit with 0. |
 
 The tests run the whole command against fakes of both services, with stalls, outages, wrong replies, revisions, signals, kills, power cuts and a failing disk. One of them generates evenings that mix revisions, emergencies, outages, stops and power cuts. test/depot.py runs the built program against real HTTP servers on a slow link.

@@ -272,11 +272,11 @@ pub fn Download.finish(
   while @saved.has(@first_missing) { @first_missing += 1 }
 }
 
-// The map was ready, and has since been removed or replaced.
-pub fn Download.lose_map(edit self) {
+// The map was ready, and can't be vouched for now.
+pub fn Download.lose_map(edit self, problem: Str) {
   claim @phase is :given_up(_)
 
-  @phase = :given_up("it was delivered, but can't be found any more")
+  @phase = :given_up("it was delivered, but {problem}")
 }
 
 fn Download.count_failure(edit self, reason: Str, now: MonotonicTime, max_attempts: Int) {

@@ -129,31 +129,6 @@ fn join_chunks(folder: Path, target: Target, draft: Path) -> Bool {
   codec.hex(hash.digest()) == target.sha256
 }
 
-// Returns those of these delivered maps that can't be found any more. Two jobs can reach one file
-// by different names, as through a link, and the later one then replaces the earlier one's map.
-// Only such files are read again.
-pub fn Rack.find_lost(self, delivered: [Target]) -> List<Target> {
-  var lost = List<Target>(), by_file = Map<(Int, Int), List<Target>>()
-  for target in delivered {
-    found = io.stat(@map_file(target)) catch _ { none }
-    if found is some(stat) and stat.size == target.size {
-      by_file.get_or_insert((stat.device, stat.inode), []).push(target)
-    } else {
-      lost.push(target)
-    }
-  }
-
-  for _, targets in by_file {
-    if targets.size == 1 { continue }
-    for target in targets {
-      is_there = has_contents(@map_file(target), target) catch _ { false }
-      if not is_there { lost.push(target) }
-    }
-  }
-
-  lost
-}
-
 // Frees the space that a finished map's chunks take.
 pub fn Rack.discard_chunks(self, target: Target) { io.remove_tree(@chunk_folder(target)) }
 

@@ -108,17 +108,7 @@ test "a map is lost once another job has replaced it by way of a link" {
     rack.publish(target)
   }
 
-  expect rack.find_lost([oak(), later]) == if revision == "r1" { [] } else { [oak()] }
-}
-
-test "a map that can't be looked at counts as lost" {
-  rack = at("rack")
-  rack.save_chunks(oak(), [0, 1, 2])
-  rack.publish(oak())
-  expect rack.find_lost([oak()]).is_empty()
-
-  Fs.denied = ["rack/t1/oak"]
-  expect rack.find_lost([oak()]) == [oak()]
+  expect rack.inspect(later) is :whole and (rack.inspect(oak()) is :whole) == (revision == "r1")
 }
 
 test "chunks that can't be read for now aren't taken for missing or damaged" {

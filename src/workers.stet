@@ -62,13 +62,27 @@ fn final_report(tablets: Rack) -> Report {
   }
 
   var report = Work.report()
-  ready = report.downloads.filter(each => each.phase is :ready).map(each => each.job.target)
-  lost = Set.of(tasks.uncanceled(forever, () => tablets.find_lost(ready)))
   for edit each in report.downloads {
-    if lost.has(each.job.target) { each.lose_map() }
+    if each.phase is :ready and look_again(each.job.target, tablets) is some(problem) {
+      each.lose_map(problem)
+    }
   }
 
   report
+}
+
+// Says what's wrong with a delivered map, if anything. After a stop, all the maps share the five
+// seconds that cleanups get.
+fn look_again(target: Target, tablets: Rack) -> Text? {
+  holding = as_cleanup(() => tablets.inspect(target)) catch e {
+    return if e.reason is :canceled {
+      "the run was stopped before its last check"
+    } else {
+      "can't be checked any more: {e.unquoted()}"
+    }
+  }
+
+  if holding is :whole { none } else { "can't be found any more" }
 }
 
 // The run always ends with a reading of the list, so that a late job or revision isn't missed.
