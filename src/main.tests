@@ -498,6 +498,15 @@ test "a run removes the chunks that no listed job needs, and nothing else" {
   })
 }
 
+test "another program's unfinished files are left alone" {
+  with_depot(() => {
+    write_file("rack/south/.partial/survey.csv", "kept")
+    Peers.jobs = [job("north", "oak", 1)]
+    expect run_command("rack").exit_code == 0
+    expect read_file("rack/south/.partial/survey.csv") == "kept"
+  })
+}
+
 test "a map's chunks are removed as soon as it's ready" {
   with_depot(() => {
     Peers.jobs = [job("north", "oak", 2), job("north", "elm", 1)]
