@@ -507,6 +507,42 @@ test "another program's unfinished files are left alone" {
   })
 }
 
+table Folder    | path: Str {
+  top           | "rack"
+  listed        | "rack/north"
+  listed_chunks | "rack/north/.partial"
+  other         | "rack/west"
+  other_chunks  | "rack/west/.partial"
+  nested        | "rack/west/.partial/photos"
+}
+
+// Some are names that this program gives to its own files and folders.
+table Stray | file_name: Str {
+  plain     | "survey.csv"
+  hidden    | ".survey.csv.tmp"
+  number    | "0"
+  draft     | "draft"
+  checksum  | "2cf24dba5fb0a30e26e83b2ac5b9e29e1b161e5c1fa7425e73043362938b9824"
+}
+
+fn files_in_rack() -> Set<Text> {
+  main_host().edit_disk(disk => Set.of(disk.files.keys().filter(path => path.starts_with("rack/"))))
+}
+
+test "in the end, the rack has its listed maps and whatever others put there, and no more" (
+  strays: List<(Folder, Stray)>,
+) {
+  with_depot(() => {
+    paths = strays.map(((folder, stray)) => "{folder.path}/{stray.file_name}")
+    stop_midway()
+    for path in paths { write_file(path, "kept") }
+    Peers.jobs = [job("north", "oak", 1, revision: "r2")]
+    expect run_command("rack").exit_code == 0
+    expect files_in_rack() == Set.of(paths + ["rack/north/oak"])
+    expect paths.all(path => read_file(path) == "kept")
+  })
+}
+
 test "a map's chunks are removed as soon as it's ready" {
   with_depot(() => {
     Peers.jobs = [job("north", "oak", 2), job("north", "elm", 1)]
