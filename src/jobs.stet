@@ -13,7 +13,7 @@ fn is_name(text: Str) -> Bool {
 
 pub type Checksum = Text where is_checksum(it), "must be 64 lower-case hex digits"
 
-fn is_checksum(text: Str) -> Bool {
+pub fn is_checksum(text: Str) -> Bool {
   text.size == 64 and text.bytes.all(byte => byte is '0'..='9' | 'a'..='f')
 }
 

@@ -142,13 +142,19 @@ pub fn Rack.discard_other_chunks(self, tablet: Str, keep: [Target]) {
   partial: Path = "{@folder}/{tablet}/.partial"
   if not io.exists(partial) { return }
   keep_by_key = keep.group_by(target => key(target))
-  for name in io.list_names(partial) {
-    is_kept = keep_by_key.get(name) is some(targets)
+  for entry in io.list(partial) {
+    if not is_chunk_folder(entry) { continue }
+    is_kept = keep_by_key.get(entry.name) is some(targets)
       and targets.any(target => @is_same_tablet(target.tablet, tablet))
-    if not is_kept { io.remove_tree("{partial}/{name}") }
+    if not is_kept { io.remove_tree("{partial}/{entry.name}") }
   }
 
   _ = io.remove_folder_if_empty(partial)
+}
+
+// Other programs keep files in folders named .partial too.
+fn is_chunk_folder(entry: io.Entry) -> Bool {
+  entry.stat.kind is :folder and jobs.is_checksum(entry.name)
 }
 
 // A job may name its tablet by a link to the folder.
