@@ -90,3 +90,17 @@ test "a name may have 255 bytes, and a checksum has to have 64" {
   checksum = "a".repeat(each(63, 65))
   expect list_of([entry("t1").replace("a".repeat(64), checksum)]).refusals.size == 1
 }
+
+test "a job that's listed again as an emergency goes after the emergencies listed before that" {
+  list = list_of([entry("t1"), entry("t2", emergency: true), entry("t1", emergency: true)])
+  expect list.jobs.map(job => job.target.tablet) == ["t2", "t1"]
+}
+
+test "a job isn't refused if an emergency that's listed later asks for the same thing" {
+  list = list_of([
+    entry("t1"),
+    entry("t1", revision: "r2"),
+    entry("t1", revision: "r2", emergency: true),
+  ])
+  expect list.refusals == ["t1/oak (revision r1): another job needs the same file"]
+}
