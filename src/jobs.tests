@@ -104,3 +104,37 @@ test "a job isn't refused if an emergency that's listed later asks for the same 
   ])
   expect list.refusals == ["t1/oak (revision r1): another job needs the same file"]
 }
+
+data Listing { is_second_tablet: Bool, is_second_revision: Bool, is_emergency: Bool }
+
+fn Listing.tablet(self) -> Str {
+  if @is_second_tablet { "t2" } else { "t1" }
+}
+
+fn Listing.revision(self) -> Str {
+  if @is_second_revision { "r2" } else { "r1" }
+}
+
+fn Listing.label(self) -> Text { "{@tablet()}/oak (revision {@revision()})" }
+
+test "however entries clash, the winners keep their order, and just the undelivered are refused" (
+  listings: List<Listing>,
+) {
+  list = list_of(listings.map(each => {
+    entry(each.tablet(), revision: each.revision(), emergency: each.is_emergency)
+  }))
+
+  var winners = List<Listing>()
+  for position, listing in listings {
+    first = listings.find_where(other => other.tablet() == listing.tablet() and other.is_emergency)
+      else listings.find_where(other => other.tablet() == listing.tablet())
+    if first == position { winners.push(listing) }
+  }
+
+  expect list.jobs.map(job => (job.target.label(), job.is_emergency))
+    == winners.map(winner => (winner.label(), winner.is_emergency))
+
+  undelivered = listings.filter(each => winners.all(winner => winner.label() != each.label()))
+  expect Set.of(list.refusals)
+    == Set.of(undelivered.map(each => "{each.label()}: another job needs the same file"))
+}
