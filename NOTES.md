@@ -25,6 +25,6 @@
 - A map that's already on the tablet is checked against its checksum, and not downloaded.
 - A map that was delivered, and is gone, changed or unreadable when the run ends, is reported as not ready. So is one that a stopped run can't check again within 5 s of the signal. The next run keeps it if it's good.
 - A job that leaves the list is dropped, and left out of the report. Chunks that no listed job needs are removed at the end of a run, unless it was stopped, couldn't read the list or refused a job. That removes only the folders in a `.partial` whose names are 64 hex digits.
-- A bad entry in the list is refused, and the rest go ahead. Of two jobs for one file, ignoring ASCII case, an emergency wins, and otherwise the first. The loser is refused unless it asks for exactly the same thing.
+- A bad entry in the list is refused, and the rest go ahead. Of two jobs for one file, ignoring ASCII case, an emergency wins, and otherwise the first, and the winner's own entry gives its place in the order. The loser is refused unless it asks for exactly the same thing.
 - While the job service is down, work on its last list goes on.
 - A tablet's folder may be a mount point, but not a link that leads out of the rack.

@@ -55,21 +55,17 @@ type Refusal { reason: Text }
 // Fails only if the body isn't a job list at all.
 pub fn parse(body: [u8]) -> JobList {
   document = json.decode<Document>(body)
-  var by_place = Map<Text, Job>(), refusals = List<Text>()
+  var listed = List<Job>(), refusals = List<Text>()
   for index, entry in document.jobs {
-    invariant every place, kept in by_place { kept.target.place() == place }
-
     job = parse_job(entry, document.crews) catch refusal {
       refusals.push("job {index + 1}: {refusal.reason}")
       continue
     }
 
-    if add_job(edit by_place, job) is some(loser) {
-      refusals.push("{loser.label()}: another job needs the same file")
-    }
+    listed.push(job)
   }
 
-  JobList { jobs: by_place.values(), refusals }
+  without_clashes(listed, refusals)
 }
 
 fn parse_job(raw: json.RawJson, crews: Map<Text, json.RawJson>) -> Job {
@@ -90,10 +86,34 @@ fn bad_weight() -> Refusal {
   Refusal { reason: "its crew's weight must be a whole number from 1 to {max_weight}" }
 }
 
-// Of two jobs for one place, an emergency wins, and otherwise the first does. Returns the loser's
-// target, unless the winner delivers it anyway.
-fn add_job(edit by_place: Map<Text, Job>, job: Job) -> Target? {
-  edit kept = by_place.get_or_insert(job.target.place(), job)
-  loser = if job.is_emergency and not kept.is_emergency { replace(edit kept, job) } else { job }
-  if loser.target == kept.target { none } else { loser.target }
+// Keeps one job for each place, at its own position in the list. The others are refused, unless
+// that one delivers their map anyway.
+fn without_clashes(listed: [Job], take refusals: List<Text>) -> JobList {
+  winners = winning_positions(listed)
+  var kept = List<Job>()
+  for position, job in listed {
+    invariant every each in kept {
+      winners.get(each.target.place()) is some(earlier) and earlier < position
+    }
+
+    winner = winners.get(job.target.place()) else panic("every place has a winner")
+    if winner == position {
+      kept.push(job)
+    } else if job.target != listed[winner].target {
+      refusals.push("{job.target.label()}: another job needs the same file")
+    }
+  }
+
+  JobList { jobs: kept, refusals }
+}
+
+// Of two jobs for one place, an emergency wins, and otherwise the first does.
+fn winning_positions(listed: [Job]) -> Map<Text, Size> {
+  var winners = Map<Text, Size>()
+  for position, job in listed {
+    edit winner = winners.get_or_insert(job.target.place(), position)
+    if job.is_emergency and not listed[winner].is_emergency { winner = position }
+  }
+
+  winners
 }
