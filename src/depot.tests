@@ -19,10 +19,11 @@ pub shared type Depot {
   pub jobs: List<Job> = [],
   pub requests: List<ChunkRequest> = [],
   pub lists_sent: Int = 0,
-  pub stalling: Set<(Text, Int)> = Set(),     // a map and a chunk whose reply takes an hour
-  pub reissued: Map<Text, List<u8>> = Map(),  // by checksum, bytes that reuse a revision's name
-  pub chunk_reply: FakeResponse? = none,      // sent in place of every chunk
-  pub must_not_fetch: Set<Text> = Set(),      // the headings of some chunks
+  pub stalling: Set<(Text, Int)> = Set(),      // a map and a chunk whose reply takes an hour
+  pub failing_once: Set<(Text, Int)> = Set(),  // a map and a chunk whose next reply is a 503
+  pub reissued: Map<Text, List<u8>> = Map(),   // by checksum, bytes that reuse a revision's name
+  pub chunk_reply: FakeResponse? = none,       // sent in place of every chunk
+  pub must_not_fetch: Set<Text> = Set(),       // the headings of some chunks
 }
 
 pub Depot is Peers {
@@ -47,6 +48,7 @@ fn Depot.serve(edit self, request: PeerRequest, map: Str, revision: Str) -> Fake
   (first, last) = range_of(request) else return FakeResponse { status: 400 }
   @requests.push(ChunkRequest { map, revision, chunk: first / chunk_size, at: request.at })
   if @chunk_reply is some(reply) { return reply }
+  if @failing_once.swap_remove((map, first / chunk_size)) { return FakeResponse { status: 503 } }
   listed = @jobs.first_where(job => job.target.map == map and job.target.revision == revision)
     else return FakeResponse { status: 404 }
   bytes = @reissued.get(listed.target.sha256) else samples.bytes_of(listed.target)

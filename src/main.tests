@@ -191,6 +191,18 @@ test "all along, crews have had chunks in proportion to their weights" {
   })
 }
 
+test "crews keep their shares when one chunk in ten fails" {
+  with_depot(() => {
+    Peers.jobs = [job("north", "oak", 60, weight: 9), job("south", "elm", 30)]
+    for map in ["oak", "elm"] {
+      for chunk in 9..60 by 10 { Peers.failing_once.add((map, chunk)) }
+    }
+
+    expect run_command("rack").exit_code == 0
+    expect Peers.requests[..50].count(request => request.map == "elm") == 5
+  })
+}
+
 // ## A list that changes
 
 test "a list that hasn't changed isn't sent again" {
