@@ -164,3 +164,59 @@ test "a crew is charged for the chunk that it gets, even a short last one" {
   maps = schedule.fetch(31)
   expect (maps.count("n"), maps.count("S")) == (20, 11)
 }
+
+// Some of a crew's requests succeed, and then a few in a row are lost.
+data Spell { good: Good, lost: Lost }
+
+type Good = Int where 1 <= it <= 30
+type Lost = Int where 1 <= it <= 7
+type Parallel = Int where 1 <= it <= 16
+
+data Customer { weight: Weight, spells: List<Spell> }
+
+// The crew's spells repeat for as long as it makes requests.
+fn Customer.outcome_of(self, request: Int) -> Outcome {
+  is_lost =
+    @spells.flat_map(spell => List.filled(spell.good, false) + List.filled(spell.lost, true))
+  if not is_lost.is_empty() and is_lost[request % is_lost.size] {
+    :failed("lost")
+  } else {
+    :saved_chunk
+  }
+}
+
+test "while they have chunks to fetch, crews keep their shares through any scattered failures" (
+  north: Customer,
+  south: Customer,
+  parallel: Parallel,
+) {
+  crews = [north, south]
+  listed = List.filled_by(2, crew => job("{crew}", "oak", 500 * chunk_size, crews[crew].weight))
+  var schedule = Schedule(max_attempts: 1000), now = Clock.monotonic()
+  schedule.list(listed)
+  for _ in listed {
+    look = schedule.start_next(now) else panic("each job looks at its tablet")
+    schedule.finish(look, success(look), now)
+  }
+
+  var running = Deque<Step>(), started = [0, 0], ended = [0, 0]
+  for _ in 0..200 {
+    while running.size < parallel {
+      step = schedule.start_next(now) else break
+      running.push_back(step)
+      started[if step.target == listed[0].target { 0 } else { 1 }] += 1
+    }
+
+    due_to_north = F64(started.sum() * north.weight) / F64(north.weight + south.weight)
+    expect (F64(started[0]) - due_to_north).abs() < 1.5
+
+    now = now + 250ms
+    oldest = running.pop_front() else continue
+    crew = if oldest.target == listed[0].target { 0 } else { 1 }
+    schedule.finish(oldest, crews[crew].outcome_of(ended[crew]), now)
+    ended[crew] += 1
+  }
+
+  // It didn't keep the shares by leaving the connection idle.
+  expect ended.sum() == 200
+}
