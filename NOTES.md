@@ -2,7 +2,7 @@
 
 ## Open questions about the spec
 - **Should the command stay up all night for emergencies?** It ends once every listed job is ready or given up on. An emergency that's listed after that needs another run.
-- **Should an emergency that keeps failing hold up the rest?** It does: ordinary transfers stay paused while it waits for a retry, until it's ready or given up on.
+- **Should an emergency that keeps failing hold up the rest?** It does: ordinary transfers stay paused while it waits for a retry, until it's ready or given up on. A mistyped emergency that only gets 404s leaves the connection idle for about 14 minutes. The alternative is to let the rest run during its waits.
 - **Should tablets that need the same map share one download?** They don't. Each job fetches its own copy, out of its own crew's share.
 - **Is a map still ready if its tablet leaves the rack before the run ends?** The report says that it isn't, since the map can't be found there, and that looks the same as one that was removed.
 
@@ -18,7 +18,7 @@
 - Emergencies go in the order listed, and a later one gets only the requests that an earlier one can't use. Their bytes don't come out of their crews' shares.
 - An emergency cuts off ordinary requests that are in flight. Those unfinished chunks are fetched again, at no cost to their crews.
 - A crew's own jobs go in the order listed. A crew that has been idle has no share saved up, and shares start afresh in each run.
-- A failed request still uses its crew's turn. A failing job makes one request at a time until one succeeds.
+- A failed request still uses its crew's turn. Only the chunk that failed waits for its retry. But after eight failures in a row, a job tries only its first missing chunk until that succeeds.
 - Every kind of failure is retried alike, even a 404 or a full disk. A job that was given up on is tried again in the next run, or at once if it gets a new revision or becomes an emergency.
 - A map that fails its checksum is downloaded once more, and then given up on.
 - A tablet keeps its old revision of a map until all of the new one has come. Maps that are no longer listed are never removed.

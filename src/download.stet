@@ -8,8 +8,10 @@ pub type Phase = unchecked | fetching | ready | given_up(reason: Text)
 // A job looks at what the tablet has, fetches the chunks that are missing, and publishes the map.
 pub type Action = inspect | fetch(chunk: Int) | publish
 
-// `failures` is how many the job had had in a row when the step began.
-pub data Step { target: Target, place: Text, action: Action, failures: Size }
+pub data Step { target: Target, place: Text, action: Action }
+
+// An action has failed this many times in a row, and isn't to be tried again before this time.
+pub data Setback { failures: Size, retry_at: MonotonicTime }
 
 pub type Outcome =
   | found_chunks(Set<Int>)
@@ -23,19 +25,23 @@ pub type Outcome =
 // waste.
 const max_damaged_copies = 2
 
+// Fewer failures in a row than this are taken for lost requests, which mustn't cost a crew its
+// share. One break in the connection loses every request that's in flight.
+const failures_in_an_outage = 8
+
 pub type Download {
   pub readonly job: Job,
   pub readonly place: Text,
   pub readonly phase: Phase = :unchecked,
   pub readonly saved: Set<Int> = Set(),
-  first_missing: Size = 0,  // Every chunk before this one is saved, so searches start here.
+  first_missing: Size = 0,
   damaged_copies: Size = 0,
-  pub readonly cut_off: Set<Int> = Set(),        // chunks that were interrupted, and are still owed
-  failures: Size = 0,                            // in a row
-  pub readonly retry_at: MonotonicTime? = none,  // set for as long as the job is failing
+  pub readonly cut_off: Set<Int> = Set(),  // chunks that were interrupted, and are still owed
+  pub readonly setbacks: Map<Action, Setback> = Map(),
+  failures: Size = 0,  // in a row, of any of its steps
 }
   claim @place == @job.target.place()
-  claim every chunk in 0..@first_missing { @saved.has(chunk) }
+  claim not @saved.has(@first_missing) and every chunk in 0..@first_missing { @saved.has(chunk) }
 
 pub fn Download.new(job: Job) -> Download {
   claim result.job == job and result.is_fresh()
@@ -50,7 +56,7 @@ pub spec fn Download.is_fresh(self) -> Bool {
     and @damaged_copies == 0
     and @cut_off.is_empty()
     and @failures == 0
-    and @retry_at is none
+    and @setbacks.is_empty()
 }
 
 // It's for the same map as `prior`, and has all of its progress.
@@ -60,7 +66,9 @@ pub spec fn Download.continues(self, prior: Download) -> Bool {
 
 // It's failing, and `job` makes it an emergency.
 pub spec fn Download.is_revived_by(self, job: Job) -> Bool {
-  job.is_emergency and not @job.is_emergency and (@retry_at is not none or @phase is :given_up(_))
+  job.is_emergency
+    and not @job.is_emergency
+    and (not @setbacks.is_empty() or @phase is :given_up(_))
 }
 
 // Takes in the job that a newer list has for the same place.
@@ -78,7 +86,7 @@ pub fn Download.relist(edit self, job: Job) {
 
   // A failing job that becomes an emergency is tried at once. It finds its chunks on the disk.
   is_promoted = job.is_emergency and not @job.is_emergency
-  is_failing = @retry_at is not none or @phase is :given_up(_)
+  is_failing = not @setbacks.is_empty() or @phase is :given_up(_)
   if job.target != @job.target or (is_promoted and is_failing) {
     self = Download(job)
   } else {
@@ -99,22 +107,39 @@ pub spec fn Download.is_idle(self, running: [Step]) -> Bool {
   every step in running { step.place != @place }
 }
 
-// A failing job has to sit out its wait, and makes one attempt at a time.
-pub spec fn Download.is_held_back(self, running: [Step], now: MonotonicTime) -> Bool {
-  @retry_at is some(time) and (now < time or not @is_idle(running))
+// An action that failed has to sit out its wait.
+pub fn Download.is_due(self, action: Action, now: MonotonicTime) -> Bool {
+  claim result == not (@setbacks.get(action) is some(setback) and now < setback.retry_at)
+
+  setback = @setbacks.get(action) else return true
+  setback.retry_at <= now
+}
+
+pub spec fn Download.has_chunks_before(self, end: Int) -> Bool {
+  every chunk in 0..end { @saved.has(chunk) }
+}
+
+// After eight failures in a row, a job tries nothing but its first missing chunk.
+pub spec fn Download.may_fetch(self, chunk: Int, running: [Step], now: MonotonicTime) -> Bool {
+  @needs(chunk, running)
+    and @is_due(:fetch(chunk), now)
+    and (@failures < 8 or (@is_idle(running) and @has_chunks_before(chunk)))
 }
 
 // The job has a chunk to fetch, and nothing holds it back.
 pub spec fn Download.can_fetch(self, running: [Step], now: MonotonicTime) -> Bool {
   @phase is :fetching
-    and not @is_held_back(running, now)
-    and any chunk in 0..chunks.count(@job.target.size) { @needs(chunk, running) }
+    and any chunk in 0..chunks.count(@job.target.size) { @may_fetch(chunk, running, now) }
 }
 
 // The job has a step of some kind to take.
 pub spec fn Download.can_act(self, running: [Step], now: MonotonicTime) -> Bool {
   @can_fetch(running, now)
-    or (@phase is :unchecked | :fetching and @is_idle(running) and not @is_held_back(running, now))
+    or (@is_idle(running) and match @phase {
+      :unchecked => @is_due(:inspect, now)
+      :fetching => @has_chunks_before(chunks.count(@job.target.size)) and @is_due(:publish, now)
+      :ready | :given_up(_) => false
+    })
 }
 
 // `running` has the steps that are under way, for every job.
@@ -131,25 +156,31 @@ pub fn Download.next_action(self, running: [Step], now: MonotonicTime) -> Action
       and every chunk in 0..chunks.count(@job.target.size) { @saved.has(chunk) }
   }
 
-  claim if @retry_at is some(time) and now < time { result is none }
+  claim if result is some(action) { @is_due(action, now) }
 
   if @is_finished() { return none }
-  is_idle = running.all(step => step.place != @place)
-
-  // A failing job makes one attempt at a time, which leaves the other workers to healthy jobs.
-  if @retry_at is some(time) and (now < time or not is_idle) { return none }
-
-  // An older revision's last steps end before this one begins, so it can't be published on top.
-  if @phase is :unchecked {
-    return if is_idle { :inspect } else { none }
+  if @sole_action() is some(action) {
+    is_idle = running.all(step => step.place != @place)
+    return if is_idle and @is_due(action, now) { action } else { none }
   }
 
   for chunk in @first_missing..chunks.count(@job.target.size) {
+    if @saved.has(chunk) or not @is_due(:fetch(chunk), now) { continue }
     is_running = running.any(step => step.place == @place and step.action == :fetch(chunk))
-    if not @saved.has(chunk) and not is_running { return :fetch(chunk) }
+    if not is_running { return :fetch(chunk) }
   }
 
-  if is_idle { :publish } else { none }
+  none
+}
+
+// Returns the next action if it's one that no other step for the file may run beside.
+fn Download.sole_action(self) -> Action? {
+  // An older revision's last steps end before this one begins, so it can't be published on top.
+  if @phase is :unchecked { return :inspect }
+  if @first_missing >= chunks.count(@job.target.size) { return :publish }
+
+  // Trying one chunk is enough to see when an outage ends, and leaves the workers to healthy jobs.
+  if @failures >= failures_in_an_outage { :fetch(@first_missing) } else { none }
 }
 
 // Whether the action can begin without a turn. Work on the disk costs the connection nothing.
@@ -171,7 +202,7 @@ pub fn Download.note_start(edit self, action: Action) {
 }
 
 pub fn Download.step(self, action: Action) -> Step {
-  Step { target: @job.target, place: @place, action, failures: @failures }
+  Step { target: @job.target, place: @place, action }
 }
 
 // A step may end after its job has moved on, and its outcome is then of no use.
@@ -184,6 +215,10 @@ pub fn Download.is_waiting_for(self, step: Step) -> Bool {
     :inspect => @phase is :unchecked
     :fetch(_) | :publish => @phase is :fetching
   }
+}
+
+spec fn Download.failures_of(self, action: Action) -> Int {
+  if @setbacks.get(action) is some(setback) { setback.failures } else { 0 }
 }
 
 pub fn Download.finish(
@@ -232,40 +267,42 @@ pub fn Download.finish(
       :saved_chunk => @phase == old @phase
       // An emergency or a stop is no fault of the job's.
       :interrupted =>
-        @phase == old @phase and @failures == old @failures and @retry_at == old @retry_at
+        @phase == old @phase and @failures == old @failures and identical(@setbacks, old @setbacks)
       // Each attempt that fails leads to the next wait, until the attempts run out.
-      :failed(reason) => if step.failures != old @failures {
-        identical(@retry_at, old @retry_at) and @phase == old @phase and @failures == old @failures
-      } else if old @failures + 1 < max_attempts {
-        @failures == old @failures + 1
-          and @phase == old @phase
-          and @retry_at == now + retries.wait_after(@failures)
+      :failed(reason) => if (old self).failures_of(step.action) + 1 < max_attempts {
+        @phase == old @phase
+          and @failures == old @failures + 1
+          and @setbacks.get(step.action) is some(setback)
+          and setback.failures == (old self).failures_of(step.action) + 1
+          and setback.retry_at == now + retries.wait_after(setback.failures)
       } else {
         @phase == :given_up(reason)
       }
     }
   }
 
-  // A good attempt ends the job's run of failures.
-  claim if (old self).is_waiting_for(step)
-      and step.failures == old @failures
-      and outcome is not :failed(_) | :interrupted {
-    @failures == 0 and @retry_at is none
+  // A good attempt ends its own run of failures, and the job's.
+  claim if (old self).is_waiting_for(step) and outcome is not :failed(_) | :interrupted {
+    @failures == 0 and not @setbacks.has(step.action)
+  }
+
+  // A chunk that fails makes no other wait, and good chunks can't hide one that always fails.
+  claim @phase is :given_up(_) or every other: Action {
+    other == step.action or @setbacks.get(other) == (old @setbacks).get(other)
   }
 
   if not @is_waiting_for(step) { return }
-
-  // Steps that were already running when another failed say nothing new. Counting them would make
-  // four failures of one outage, or let good chunks hide one that always fails.
-  is_news = step.failures == @failures
-  if is_news and outcome is not :failed(_) | :interrupted { (@failures, @retry_at) = (0, none) }
+  if outcome is not :failed(_) | :interrupted {
+    @failures = 0
+    _ = @setbacks.swap_remove(step.action)
+  }
 
   match outcome {
     :found_chunks(found) => (@phase, @saved, @first_missing) = (:fetching, found, 0)
     :saved_chunk => if step.action is :fetch(chunk) { @saved.add(chunk) }
     :map_ready => @phase = :ready
     :damaged => @start_over()
-    :failed(reason) => if is_news { @count_failure(reason, now, max_attempts) }
+    :failed(reason) => @count_failure(step.action, reason, now, max_attempts)
     :interrupted => if step.action is :fetch(chunk) { @cut_off.add(chunk) }
   }
 
@@ -279,12 +316,19 @@ pub fn Download.lose_map(edit self, problem: Str) {
   @phase = :given_up("it was delivered, but {problem}")
 }
 
-fn Download.count_failure(edit self, reason: Str, now: MonotonicTime, max_attempts: Int) {
+fn Download.count_failure(
+  edit self,
+  action: Action,
+  reason: Str,
+  now: MonotonicTime,
+  max_attempts: Int,
+) {
   @failures += 1
-  if @failures < max_attempts {
-    @retry_at = now + retries.wait_after(@failures)
+  failures = (@setbacks.get(action)?.failures else 0) + 1
+  if failures < max_attempts {
+    @setbacks[action] = Setback { failures, retry_at: now + retries.wait_after(failures) }
   } else {
-    (@phase, @retry_at) = (:given_up(reason), none)
+    (@phase, @setbacks) = (:given_up(reason), Map())
   }
 }
 

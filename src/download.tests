@@ -53,9 +53,9 @@ test "another revision's chunk doesn't count" {
   expect download.saved.is_empty()
 }
 
-fn Download.sit_out(self, wait: Duration) {
-  now = Clock.monotonic()
-  expect @next_action([], now + wait - 1ms) is none and @next_action([], now + wait) is not none
+fn Download.sit_out(self, chunk: Int, wait: Duration) {
+  end = Clock.monotonic() + wait
+  expect @next_action([], end - 1ms) != :fetch(chunk) and @next_action([], end) == :fetch(chunk)
   _ = tasks.sleep(wait)
 }
 
@@ -63,13 +63,13 @@ test "the waits grow, start again after a success, and end in giving up" {
   var download = resumed([])
   for wait in [1s, 2s, 4s] {
     download.complete(:fetch(0), :failed("down"))
-    download.sit_out(wait)
+    download.sit_out(0, wait)
   }
 
   download.complete(:fetch(0), :saved_chunk)
   for wait in [1s, 2s, 4s] {
     download.complete(:fetch(1), :failed("down"))
-    download.sit_out(wait)
+    download.sit_out(1, wait)
   }
 
   download.complete(:fetch(1), :failed("still down"))
@@ -83,6 +83,39 @@ test "requests that were running beside a failure neither lengthen the wait nor 
   for index, step in steps { download.finish(step, outcomes[index], Clock.monotonic(), 4) }
   expect download.saved == Set.of([2])
 
-  download.sit_out(1s)
-  expect download.next_action([download.step(:fetch(0))], Clock.monotonic()) is none
+  expect download.next_action([], Clock.monotonic()) is none
+  download.sit_out(0, 1s)
+  expect download.next_action([download.step(:fetch(0))], Clock.monotonic()) == :fetch(1)
+}
+
+test "other chunks go on while one waits, and don't hide that it keeps failing" {
+  var download = resumed([])
+  for (other, wait) in [(1, 1s), (2, 2s)] {
+    download.complete(:fetch(0), :failed("down"))
+    download.complete(:fetch(other), :saved_chunk)
+    download.sit_out(0, wait)
+  }
+}
+
+test "after eight failures in a row, a job tries only its first missing chunk until that works" {
+  var download =
+    Download(Job { target: samples.target("t1", "oak", 12 * chunk_size), crew: "north", weight: 1 })
+  download.complete(:inspect, :found_chunks(Set.of([0])))
+  for chunk in 1..=8 { download.complete(:fetch(chunk), :failed("down")) }
+  expect download.next_action([], Clock.monotonic()) is none
+
+  download.sit_out(1, 1s)
+  expect download.next_action([download.step(:fetch(each(1, 9)))], Clock.monotonic()) is none
+  download.complete(:fetch(1), :saved_chunk)
+  expect download.next_action([download.step(:fetch(2))], Clock.monotonic()) == :fetch(3)
+}
+
+test "looking and publishing wait after a failure too" {
+  var download = resumed([0, 1, 2])
+  for (action, outcome) in [(Action.publish, Outcome.damaged), (:inspect, :found_chunks(Set()))] {
+    download.complete(action, :failed("the disk is busy"))
+    expect download.next_action([], Clock.monotonic() + 999ms) is none
+    _ = tasks.sleep(1s)
+    download.complete(action, outcome)
+  }
 }

@@ -28,7 +28,7 @@ data Options {
   parallel: Workers = 4,  // how many chunks to fetch at once
   poll: Period = 5s,      // how often to look for new jobs
   timeout: Period = 30s,  // how long a request may be silent before it counts as stalled
-  attempts: Count = 20,   // give up after this many failures in a row
+  attempts: Count = 20,   // give up once one request has failed this many times in a row
 }
 
 type Count = Int where it >= 1

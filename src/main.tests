@@ -710,6 +710,16 @@ test "by default, a job gets 20 attempts, with waits that level off at a minute"
   })
 }
 
+test "an outage costs a large map only a few more requests than a small one" {
+  with_depot(() => {
+    Peers.jobs = [job("north", "oak", 40)]
+    Peers.chunk_reply = FakeResponse { status: 503 }
+    expect run_command("rack --parallel 1 --poll 1h").exit_code == 1
+    expect Peers.requests.map(request => request.chunk)
+      == [0, 1, 2, 3, 4, 5, 6, 7] + List.filled(19, 0)
+  })
+}
+
 test "a stalled chunk times out, is retried after growing waits, and holds up no other map" {
   with_depot(() => {
     Peers.jobs = [job("north", "oak", 3), job("south", "elm", 3)]

@@ -311,14 +311,24 @@ pub fn Schedule.finish(edit self, step: Step, outcome: Outcome, now: MonotonicTi
 pub fn Schedule.time_to_next_retry(self, now: MonotonicTime) -> Duration {
   // An idle worker neither spins nor sleeps through a retry.
   claim result > 0s
-  claim result == forever
-    or any each in @downloads { each.retry_at is some(time) and result == time - now }
-  claim every each in @downloads {
-    if each.retry_at is some(time) and now < time { result <= time - now }
+  claim result == forever or any each in @downloads {
+    any _, setback in each.setbacks { result == setback.retry_at - now }
   }
 
-  waits = @downloads.filter_map(each => (try each.retry_at) - now)
-  waits.filter(wait => wait > 0s).min() else forever
+  claim every each in @downloads {
+    every _, setback in each.setbacks {
+      if now < setback.retry_at { result <= setback.retry_at - now }
+    }
+  }
+
+  var soonest = forever
+  for each in @downloads {
+    for _, setback in each.setbacks {
+      if now < setback.retry_at { soonest = min(soonest, setback.retry_at - now) }
+    }
+  }
+
+  soonest
 }
 
 pub fn Schedule.is_finished(self) -> Bool {
@@ -334,7 +344,7 @@ pub fn Schedule.has_way_on(take self, now: MonotonicTime) -> Bool {
 
   @is_finished()
     or not @running.is_empty()
-    or @downloads.any(each => each.retry_at is some(time) and now < time)
+    or @downloads.any(each => each.setbacks.any((_, setback) => now < setback.retry_at))
     or @start_next(now) is not none
 }
 
