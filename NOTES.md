@@ -3,6 +3,9 @@
 ## Open questions about the spec
 - **Should the command stay up all night for emergencies?** It ends once every listed job is ready or given up on. An emergency that's listed after that needs another run.
 - **Should an emergency that keeps failing hold up the rest?** It does: ordinary transfers stay paused while it waits for a retry, until it's ready or given up on. A mistyped emergency that only gets 404s leaves the connection idle for about 14 minutes. The alternative is to let the rest run during its waits.
+- **Should a crew get back the share that it lost in an outage?** It doesn't. While all its chunks are waiting for retries, or its jobs are backing off after eight failures in a row, the others have the connection. The alternative is to let it catch up afterward, which would keep them waiting.
+- **Should stalled requests be able to take up every worker?** They can, until they time out. A crew with many maps that all stall slows the others to a crawl until those maps are given up on. The alternative is to keep some workers for jobs that aren't failing.
+- **Is an empty or shortened job list to be believed?** It is, at once. If the job service sends an empty list by mistake, the run removes every saved chunk and exits with 0. The alternative is to keep unlisted chunks for a day or two.
 - **Should tablets that need the same map share one download?** They don't. Each job fetches its own copy, out of its own crew's share.
 - **Is a map still ready if its tablet leaves the rack before the run ends?** The report says that it isn't, since the map can't be found there, and that looks the same as one that was removed.
 
@@ -25,6 +28,7 @@
 - A map that's already on the tablet is checked against its checksum, and not downloaded.
 - A map that was delivered, and is gone, changed or unreadable when the run ends, is reported as not ready. So is one that a stopped run can't check again within 5 s of the signal. The next run keeps it if it's good.
 - A job that leaves the list is dropped, and left out of the report. Chunks that no listed job needs are removed at the end of a run, unless it was stopped, couldn't read the list or refused a job. That removes only the folders in a `.partial` whose names are 64 hex digits.
+- A list that isn't JSON in UTF-8, or that names a crew twice, counts as a failed reading.
 - A bad entry in the list is refused, and the rest go ahead. Of two jobs for one file, ignoring ASCII case, an emergency wins, and otherwise the first, and the winner's own entry gives its place in the order. The loser is refused unless it asks for exactly the same thing.
 - While the job service is down, work on its last list goes on.
 - A tablet's folder may be a mount point, but not a link that leads out of the rack.

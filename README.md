@@ -26,6 +26,7 @@ Ctrl-C or SIGTERM stops it cleanly, and the same command resumes.
 | 1 | A job was given up on or refused |
 | 2 | It couldn't start: a bad option or address, or a rack that's unusable or in use by another run |
 | 3 | The job list couldn't be read, at the start or for the last check at the end |
+| 101 | The report couldn't be written, or the program hit a bug |
 
 ## The two services
 
@@ -41,7 +42,7 @@ Ctrl-C or SIGTERM stops it cleanly, and the same command resumes.
 }
 ```
 
-A weight is a whole number from 1 to 10,000. `tablet`, `map` and `revision` are names of 1 to 255 bytes, with no slash, backslash, ASCII control character or leading dot. `sha256` is the whole map's checksum, in lower case. `emergency` may be left out.
+A weight is a whole number from 1 to 10,000. `tablet`, `map` and `revision` are names of 1 to 255 bytes, with no slash, backslash, ASCII control character or leading dot. A `map` or `revision` can't be fetched if a server could decode it again as a dot segment or a forbidden byte, as it could `%2e`, or any name with `%00`, `%C0` or `%C1` in it. `sha256` is the whole map's checksum, in lower case. `emergency` may be left out.
 
 **`GET $MAPS_URL/maps/MAP/REVISION`**, with `Range: bytes=FIRST-LAST`, serves one chunk. The reply has to be a 206 with exactly those bytes and `Content-Range: bytes FIRST-LAST/SIZE`, as an ordinary static file server's is.
 
@@ -53,10 +54,10 @@ The proofs cover the schedule, which makes every decision, and the path from a s
 |-|-|-|
 | **Whole maps** | A map is renamed into place only after its checksum check has passed. Publishing starts only when every chunk is on record as saved, and no other step for that file is running. A job that's listed again with any other name, size or checksum starts afresh. | The check itself, which runs for every map. That nothing else writes to a map's file, that two maps' chunks never meet on the disk, and that a power cut leaves the old map or the new one. |
 | **Finished chunks** | The schedule never asks for a chunk that it has on record as saved or on its way, and a worker asks for no chunk but the schedule's. The record lasts through failures, emergencies and new lists, until the job looks at the disk again or leaves the list. | That the disk keeps the chunks, that looking finds them all, and that tidying spares them. |
-| **Shares** | Take any stretch in which two crews keep their weights, and whenever a worker asks for a step, both have a chunk to fetch that isn't held back. A chunk is only held back by its own wait for a retry, or by eight failures in a row of its job. The fetches started for each are in proportion to its weight, to within 76 KB, so neither is passed over forever for the other. That counts fetches that go on to fail. It leaves out an emergency's, and one repeat for each time that a chunk was cut off. | That the weights are read correctly, that the bytes arrive, and the order of a crew's own jobs. |
+| **Shares** | Take any stretch in which two crews keep their weights, and whenever a worker asks for a step, both have a chunk to fetch that isn't held back. A chunk is only held back by its own wait for a retry, or by eight failures in a row of its job. The fetches started for each are in proportion to its weight, to within 76 KB, so neither is passed over forever for the other. That counts fetches that go on to fail. It leaves out an emergency's, and one repeat for each time that a chunk was cut off. | That the weights are read correctly, that the bytes arrive, that scattered failures leave a crew with chunks to fetch, and the order of a crew's own jobs. |
 | **Emergencies** | A job is an emergency exactly when the last list given to the schedule says so. While one is unfinished, the schedule starts no ordinary step, and says to cut off any that's running. Being cut off costs a job none of its attempts. | That the list is read in time, that steps really are cut off and aren't then taken for failures, and the order of emergencies. |
 | **Progress** | A worker that asks gets a step whenever a job that isn't paused has one to take. A step is only to be cut off for an emergency, or because its job has moved on. Until the schedule is finished, a step is running, a retry is coming or a step can start. | That idle workers wake up, and that the run ends. |
 | **Retries** | A failing step's waits double from 1 s to 1 min, and it isn't started again until its wait is over, unless its job gets a new map or becomes an emergency. Other steps' failures and successes don't change its count, and its last allowed failure ends the job. | That silent and trickling requests time out, and all of the job list's retries. |
-| **The report** | A job is only reported as ready if its very map passed the checksum check on the tablet once the downloads had ended. Only a ready job's line begins with "ready". The exit code is 0 only if every job is ready, none was refused, and the run didn't give up on the list. | The check itself. That the run ends with a fresh list, that a good map is reported as ready, that the lines are printed, and that a good run does exit with 0. |
+| **The report** | A job is only reported as ready if its very map passed the checksum check on the tablet as the report was made. Only a ready job's line begins with "ready". The exit code is 0 only if every job is ready, none was refused, and the run didn't give up on the list. | The check itself. That the run ends with a fresh list, that a good map is reported as ready, that the lines are printed, and that a good run does exit with 0. |
 
 The tests run the whole command against fakes of both services, with stalls, outages, wrong replies, revisions, signals, kills, power cuts and a failing disk. One of them generates evenings that mix revisions, emergencies, outages, stops and power cuts. test/depot.py runs the built program against real HTTP servers on a slow link.
