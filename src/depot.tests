@@ -24,7 +24,11 @@ pub shared type Depot {
   pub reissued: Map<Text, List<u8>> = Map(),   // by checksum, bytes that reuse a revision's name
   pub chunk_reply: FakeResponse? = none,       // sent in place of every chunk
   pub must_not_fetch: Set<Text> = Set(),       // the headings of some chunks
+  pub link: Link? = none,                      // if there is one, the replies take turns on it
 }
+
+// A connection that carries one chunk at a time.
+pub data Link { chunk_time: Duration, free_at: Moment = Moment.epoch() }
 
 pub Depot is Peers {
   fn respond(edit self, request: PeerRequest) -> FakeResponse {
@@ -51,13 +55,32 @@ fn Depot.serve(edit self, request: PeerRequest, map: Str, revision: Str) -> Fake
   if @failing_once.swap_remove((map, first / chunk_size)) { return FakeResponse { status: 503 } }
   listed = @jobs.first_where(job => job.target.map == map and job.target.revision == revision)
     else return FakeResponse { status: 404 }
-  bytes = @reissued.get(listed.target.sha256) else samples.bytes_of(listed.target)
-  expect not @must_not_fetch.has(samples.heading(bytes[first..]))
+  bytes = if @reissued.get(listed.target.sha256) is some(whole) {
+    copy whole[first..last + 1]
+  } else {
+    samples.contents(map, revision, last + 1 - first, first / chunk_size)
+  }
+
+  expect not @must_not_fetch.has(samples.heading(bytes))
+  delay = if @stalling.has((map, first / chunk_size)) { 1h } else { @time_to_send(request.at) }
   FakeResponse {
     status: 206,
     headers: [("content-range", "bytes {first}-{last}/{listed.target.size}")],
-    binary_body: copy bytes[first..last + 1],
-    delay_ms: if @stalling.has((map, first / chunk_size)) { 1h.ms() } else { chunk_time.ms() },
+    binary_body: bytes,
+    delay_ms: delay.ms(),
+  }
+}
+
+fn Depot.time_to_send(edit self, now: Moment) -> Duration {
+  edit link = @link else return chunk_time
+  link.free_at = max(link.free_at, now) + link.chunk_time
+  link.free_at - now
+}
+
+// No request for these listed maps gets an answer.
+pub fn Depot.stall(edit self, maps: [Text]) {
+  for listed in @jobs.filter(listed => maps.has(listed.target.map)) {
+    for chunk in 0..chunks.count(listed.target.size) { @stalling.add((listed.target.map, chunk)) }
   }
 }
 

@@ -1,11 +1,12 @@
 // These tests run the real main against fakes of the two services, on a simulated machine.
 import tasks
 import server/scenarios {
-  Behavior, CommandResult, FakeResponse, OutgoingCall, PeerResponse, Peers, becomes_true,
-  checkpoint, consistently, main_host, power_loss, read_file, read_file_bytes, remove_file,
-  run_command, set_disk_fault, set_peer, set_peer_behavior, start_command, wait, write_file,
+  Behavior, CommandResult, FakeResponse, HostProcess, OutgoingCall, PeerResponse, Peers,
+  becomes_true, checkpoint, consistently, main_host, power_loss, read_file, read_file_bytes,
+  remove_file, run_command, set_disk_fault, set_peer, set_peer_behavior, start_command, wait,
+  write_file,
 }
-import ./depot { Depot, chunk_time, emergency, is_on_tablet, job, with_depot }
+import ./depot { Depot, Link, chunk_time, emergency, is_on_tablet, job, with_depot }
 import ./jobs { Job }
 import ./samples
 
@@ -200,6 +201,76 @@ test "crews keep their shares when one chunk in ten fails" {
 
     expect run_command("rack").exit_code == 0
     expect Peers.requests[..50].count(request => request.map == "elm") == 5
+  })
+}
+
+// ## Maps that stall
+
+// Starts a run with four workers, on a link of 20 chunks a second.
+fn start_on_link(listed: [Job], stalling: [Text], options: Str = "") -> HostProcess {
+  (Peers.jobs, Peers.link) = (listed, Link { chunk_time: 50ms })
+  Peers.stall(stalling)
+  start_command("rack --timeout 3s {options}")
+}
+
+test "three crews with two stalling maps each hold up a fourth for six timeouts at most" {
+  with_depot(() => {
+    stalling = ["a1", "a2", "b1", "b2", "c1", "c2"].map(map => job(map[..1], map, 40))
+    healthy = job("d", "oak", 40)
+    _ = start_on_link(stalling + [healthy], stalling.map(listed => listed.target.map))
+    wait(21s)
+    expect is_on_tablet(healthy.target)
+  })
+}
+
+test "a heavy crew's eight stalling maps hold up a light crew for eight timeouts at most" {
+  with_depot(() => {
+    stalling = List.filled_by(8, number => job("a", "a{number}", 40, weight: 10))
+    healthy = job("d", "oak", 40)
+    _ = start_on_link(stalling + [healthy], stalling.map(listed => listed.target.map))
+    wait(27s)
+    expect is_on_tablet(healthy.target)
+  })
+}
+
+test "a crew's healthy map passes its stalled one, which finishes once its server recovers" {
+  with_depot(() => {
+    preload = start_on_link([job("north", "oak", 40), job("north", "elm", 40)], ["oak"])
+    wait(6s)
+    expect is_on_tablet(Peers.jobs[1].target)
+
+    wait(4s)
+    Peers.stalling = Set()
+    expect preload.wait_for_exit(1m) == 0 and is_on_tablet(Peers.jobs[0].target)
+    expect preload.stdout()
+      == "ready      north/oak (revision r1)\nready      north/elm (revision r1)\n"
+  })
+}
+
+test "a healthy emergency passes a stalled one, which still pauses ordinary work" {
+  with_depot(() => {
+    listed = [
+      emergency("east", "fire", 40),
+      emergency("west", "flood", 40),
+      job("north", "oak", 40),
+    ]
+    preload = start_on_link(listed, ["fire"], "--attempts 3")
+    wait(6s)
+    expect is_on_tablet(listed[1].target)
+
+    expect preload.wait_for_exit(1m) == 1 and is_on_tablet(listed[2].target)
+    tries = Peers.requests_for("fire").filter(request => request.chunk == 0)
+    expect tries.size == 3 and Peers.requests_for("oak")[0].at - tries[2].at > 2900ms
+  })
+}
+
+test "a stalled map that's alone still gets every worker" {
+  with_depot(() => {
+    _ = start_on_link([job("north", "oak", 40)], ["oak"])
+    wait(2900ms)
+    expect Peers.requests.size == 4
+    wait(200ms)
+    expect Peers.requests.size == 8
   })
 }
 

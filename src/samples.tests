@@ -2,13 +2,19 @@
 import codec
 import json
 import sha256
+import ./chunks { chunk_size }
 import ./jobs { Job, Target }
 
+const line_size = 4096
+
 // Every revision of every map has its own bytes, and no two of its chunks are alike.
-pub fn contents(map: Str, revision: Str, size: Int) -> List<u8> {
-  var bytes = List<u8>(), line = 0
+pub fn contents(map: Str, revision: Str, size: Int, first_chunk: Int = 0) -> List<u8> {
+  padding = " ".repeat(line_size)
+  var bytes = List<u8>(), line = first_chunk * chunk_size / line_size
   while bytes.size < size {
-    bytes.extend("{map} {revision} {line}".pad_end(4096))
+    label = "{map} {revision} {line}"
+    bytes.extend(label)
+    bytes.extend(padding[label.size..])
     line += 1
   }
 
@@ -17,7 +23,7 @@ pub fn contents(map: Str, revision: Str, size: Int) -> List<u8> {
 }
 
 // The first line of a chunk, which no other chunk has.
-pub fn heading(chunk: [u8]) -> Text { chunk.first_items(4096).trim().utf8_lossy() }
+pub fn heading(chunk: [u8]) -> Text { chunk.first_items(line_size).trim().utf8_lossy() }
 
 pub fn target(tablet: Str, map: Str, size: Int, revision: Str = "r1") -> Target {
   checksum = codec.hex(sha256.sha256(contents(map, revision, size)))
