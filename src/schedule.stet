@@ -3,8 +3,9 @@ part proportions
 
 import ./chunks { Length, chunk_size }
 import ./download { Action, Download, Outcome, Step }
-import ./jobs { JobList, Weight }
+import ./jobs { JobList, Target, Weight }
 import ./shares { Share }
+import ./stalls { Stalls }
 
 pub type Schedule {
   max_attempts: Int,
@@ -12,6 +13,7 @@ pub type Schedule {
   refusals: List<Text> = [],
   crews: Map<Text, Share> = Map(),
   running: List<Step> = [],
+  stalls: Stalls = Stalls(),
   rounds: ProofOnly<Rounds> = proof_only(Rounds { count: 0 }),
 }
   // No two jobs can write to one file, and no job is left out of the turns.
@@ -71,6 +73,7 @@ pub fn Schedule.set_list(edit self, list: JobList) {
   }
 
   (@crews, @refusals) = (crews, list.refusals)
+  @stalls.note_list(list.jobs)
 }
 
 fn Schedule.has_emergency(self) -> Bool {
@@ -164,6 +167,7 @@ pub fn Schedule.start_next(edit self, now: MonotonicTime) -> Step? {
   edit chosen = @downloads[offer.position]
   step = chosen.step(offer.action)
   chosen.note_start(offer.action)
+  if step.action is :fetch(chunk) { @stalls.note_request(step.target, chunk) }
   @running.push(step)
   step
 }
@@ -272,6 +276,13 @@ pub fn Schedule.is_wanted(self, step: Step) -> Bool {
 
   owner = @downloads.first_where(each => each.place == step.place) else return false
   owner.is_waiting_for(step) and (owner.job.is_emergency or not @has_emergency())
+}
+
+// A fetch says how its request went before it finishes, since saving the chunk may be slow or fail.
+pub fn Schedule.note_arrival(edit self, target: Target) { @stalls.note_arrival(target) }
+
+pub fn Schedule.note_timeout(edit self, target: Target, chunk: Int) {
+  @stalls.note_timeout(target, chunk)
 }
 
 // Only the claims use this, since they can't call a function that edits.

@@ -4,7 +4,7 @@ import ./chunks
 import ./jobs { JobList, Target }
 
 // A request went wrong, and may go right another time.
-pub data RequestFailed { reason: Text }
+pub data RequestFailed { reason: Text, is_timeout: Bool = false }
 
 RequestFailed is Shown {
   fn text(self) -> Text { @reason }
@@ -28,7 +28,17 @@ fn Service.get(self, path: Url, request: web.Request) -> web.Response {
 }
 
 fn failure_of(result: web.SendResult) -> RequestFailed {
-  RequestFailed { reason: result.describe() }
+  RequestFailed { reason: result.describe(), is_timeout: is_timeout(result) }
+}
+
+// Time can run out while connecting, while waiting for the reply, or in the middle of it.
+fn is_timeout(result: web.SendResult) -> Bool {
+  match result {
+    :timed_out => true
+    :not_sent(cause) => cause is :timed_out
+    :truncated(_, cause) => cause is :timed_out | :stalled | :out_of_time
+    :response(_) | :too_large(_, _) | :invalid(_) | :lost(_) | :canceled(_) => false
+  }
 }
 
 pub type JobService {

@@ -16,6 +16,8 @@ shared port Work = Schedule {
   set_list,
   start_next,
   is_wanted,
+  note_arrival,
+  note_timeout,
   finish,
   time_to_next_retry,
   is_finished,
@@ -190,7 +192,12 @@ fn carry_out(step: Step, maps: MapService, tablets: Rack) -> Outcome {
   match step.action {
     :inspect => if tablets.inspect(step.target) is :chunks(found) { return :found_chunks(found) }
     :fetch(chunk) => {
-      bytes = maps.chunk(step.target, chunk)
+      bytes = maps.chunk(step.target, chunk) catch failure {
+        if failure.is_timeout { Work.note_timeout(step.target, chunk) }
+        fail failure
+      }
+
+      Work.note_arrival(step.target)
 
       // A chunk that has arrived is saved, even if the step has just been cut off.
       tasks.uncanceled(forever, () => tablets.save_chunk(step.target, chunk, bytes))

@@ -1,0 +1,42 @@
+import ./samples
+
+fn oak(revision: Str = "r1") -> Target { samples.target("t1", "oak", 1, revision) }
+
+fn job_for(target: Target) -> Job { Job { target, crew: "north", weight: 1 } }
+
+fn stalled_oak() -> Stalls {
+  var stalls = Stalls()
+  stalls.note_request(oak(), 0)
+  stalls.note_timeout(oak(), 0)
+  stalls
+}
+
+test "a timeout only stalls a map if none of its chunks has come since that request was sent" {
+  var stalls = Stalls()
+  for chunk in 0..2 { stalls.note_request(oak(), chunk) }
+  stalls.note_arrival(oak())
+  stalls.note_request(oak(), 2)
+  stalls.note_timeout(oak(), 0)
+  expect stalls.maps.is_empty()
+
+  stalls.note_timeout(oak(), 2)
+  expect stalls.maps == Set.of([oak()])
+}
+
+test "a map is stalled until one of its own chunks arrives" {
+  var stalls = stalled_oak()
+  for other in [oak("r0"), Target { ..oak(), tablet: "t2" }] { stalls.note_arrival(other) }
+  expect stalls.maps.has(oak())
+  stalls.note_arrival(oak())
+  expect stalls.maps.is_empty()
+}
+
+test "of the changes to the list, only a new revision ends a stall" {
+  var stalls = stalled_oak()
+  stalls.note_list([])
+  stalls.note_list([Job { ..job_for(oak()), is_emergency: true }])
+  expect stalls.maps.has(oak())
+
+  for revision in ["r2", "r1"] { stalls.note_list([job_for(oak(revision))]) }
+  expect stalls.maps.is_empty()
+}
