@@ -274,6 +274,45 @@ test "a stalled map that's alone still gets every worker" {
   })
 }
 
+table Crew | weight: Int {
+  light    | 1
+  middling | 2
+  heavy    | 10
+}
+
+data Order { crew: Crew, is_stalling: Bool, is_emergency: Bool }
+
+type Orders = List<Order> where it.size <= 6
+type Parallel = Int where 2 <= it <= 5
+
+test "each stalling map holds up the rest for one timeout at most, and finishes if it recovers" (
+  orders: Orders,
+  parallel: Parallel,
+) {
+  set_time_limit(120s)
+  with_depot(() => {
+    var listed = List<Job>(), stalling = List<Text>()
+    for number, order in orders {
+      ordinary = job(order.crew.name, "map{number}", 10, order.crew.weight)
+      listed.push(Job { ..ordinary, is_emergency: order.is_emergency })
+      if order.is_stalling { stalling.push(ordinary.target.map) }
+    }
+
+    preload = start_on_link(listed, stalling, "--parallel {parallel}")
+
+    // A healthy map takes half a second of the link.
+    wait(3s * stalling.size + 500ms * (orders.size - stalling.size) + 400ms)
+    is_paused = orders.any(order => order.is_stalling and order.is_emergency)
+    for number, order in orders {
+      is_due = not order.is_stalling and (order.is_emergency or not is_paused)
+      expect is_on_tablet(listed[number].target) == is_due
+    }
+
+    Peers.stalling = Set()
+    expect preload.wait_for_exit(1m) == 0 and listed.all(each => is_on_tablet(each.target))
+  })
+}
+
 // ## A list that changes
 
 test "a list that hasn't changed isn't sent again" {

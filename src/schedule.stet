@@ -8,6 +8,7 @@ import ./shares { Share }
 import ./stalls { Stalls }
 
 pub type Schedule {
+  parallel: Int,
   max_attempts: Int,
   downloads: List<Download> = [],  // in the job list's order
   refusals: List<Text> = [],
@@ -28,7 +29,9 @@ spec data Rounds { count: Int }
 // Something that the download at this position could do now.
 data Offer { position: Size, action: Action }
 
-pub fn Schedule.new(max_attempts: Int) -> Schedule { Schedule { max_attempts } }
+pub fn Schedule.new(parallel: Int, max_attempts: Int) -> Schedule {
+  Schedule { parallel, max_attempts }
+}
 
 // A job takes over the progress of one for the very same map, and otherwise starts afresh.
 spec fn follows_on(each: Download, priors: [Download]) -> Bool {
@@ -96,6 +99,19 @@ spec fn may_run(each: Download, downloads: [Download]) -> Bool {
   each.job.is_emergency or not is_emergency_waiting(downloads)
 }
 
+// A map that's neither stalled nor paused could use a worker, for a chunk or on the disk.
+spec fn Schedule.is_healthy_map_waiting(self, now: MonotonicTime) -> Bool {
+  any each in @downloads {
+    not @stalls.maps.has(each.job.target)
+      and may_run(each, @downloads)
+      and each.can_act(@running, now)
+  }
+}
+
+spec fn Schedule.stalled_workers(self) -> Int {
+  @running.count(step => @stalls.maps.has(step.target))
+}
+
 // One of the crew's jobs has a chunk to fetch, and nothing but an emergency holds it back.
 spec fn Schedule.is_waiting(self, crew: Text, now: MonotonicTime) -> Bool {
   any each in @downloads { each.job.crew == crew and each.can_fetch(@running, now) }
@@ -130,6 +146,24 @@ pub fn Schedule.start_next(edit self, now: MonotonicTime) -> Step? {
   // A worker is only turned away if no job that may run has anything to do.
   claim (result is not none) == any each in old @downloads {
     may_run(each, old @downloads) and each.can_act(old @running, now)
+  }
+
+  // While a healthy map is waiting, stalled maps aren't given more than half of the workers.
+  claim if result is some(step)
+      and @stalls.maps.has(step.target)
+      and (old self).is_healthy_map_waiting(now) {
+    @stalled_workers() <= max(@parallel / 2, 1)
+  }
+
+  // They never take the last of two or more workers from it.
+  claim if result is not none and @parallel >= 2 and (old self).is_healthy_map_waiting(now) {
+    @stalled_workers() < @parallel or @stalled_workers() == (old self).stalled_workers()
+  }
+
+  // Starting a step makes no map stalled or healthy, and the request is noted if it's a fetch.
+  claim identical(@stalls.maps, old @stalls.maps)
+  claim if result is some(step) and step.action is :fetch(chunk) {
+    @stalls.is_unanswered(step.target, chunk)
   }
 
   // The step is one that its job asked for, and it isn't cut off as soon as it begins.

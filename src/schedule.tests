@@ -14,7 +14,7 @@ fn job(crew: Str, map: Str, size: Int = 100 * chunk_size, weight: Int = 1) -> Jo
 fn Schedule.list(edit self, listed: [Job]) { @set_list(jobs.parse(samples.job_list(listed))) }
 
 fn schedule_of(listed: [Job]) -> Schedule {
-  var schedule = Schedule(max_attempts: 2)
+  var schedule = Schedule(parallel: 4, max_attempts: 2)
   schedule.list(listed)
   schedule
 }
@@ -192,7 +192,7 @@ test "while they have chunks to fetch, crews keep their shares through any scatt
 ) {
   crews = [north, south]
   listed = List.filled_by(2, crew => job("{crew}", "oak", 500 * chunk_size, crews[crew].weight))
-  var schedule = Schedule(max_attempts: 1000), now = Clock.monotonic()
+  var schedule = Schedule(parallel, max_attempts: 1000), now = Clock.monotonic()
   schedule.list(listed)
   for _ in listed {
     look = schedule.start_next(now) else panic("each job looks at its tablet")

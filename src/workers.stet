@@ -39,7 +39,7 @@ pub fn run(
   claim last final_report returned report and identical(result.0, report)
   claim last follow_job_list returned ending and result.1 == ending
 
-  with Work = Schedule(limits.max_attempts) {
+  with Work = Schedule(limits.parallel, limits.max_attempts) {
     no_list = tasks.cancel_when(
       () => follow_job_list(edit job_service, limits),
       () => tasks.each_index(limits.parallel, _ => work(maps, tablets)),
