@@ -4,7 +4,6 @@
 - **Should the command stay up all night for emergencies?** It ends once every listed job is ready or given up on. An emergency that's listed after that needs another run.
 - **Should an emergency that keeps failing hold up the rest?** It does: ordinary transfers stay paused while it waits for a retry, until it's ready or given up on. A mistyped emergency that only gets 404s leaves the connection idle for about 14 minutes. The alternative is to let the rest run during its waits.
 - **Should a crew get back the share that it lost in an outage?** It doesn't. While all its chunks are waiting for retries, or its jobs are backing off after eight failures in a row, the others have the connection. The alternative is to let it catch up afterward, which would keep them waiting.
-- **Should stalled requests be able to take up every worker?** They can, until they time out. A crew with many maps that all stall slows the others to a crawl until those maps are given up on. The alternative is to keep some workers for jobs that aren't failing.
 - **Is an empty or shortened job list to be believed?** It is, at once. If the job service sends an empty list by mistake, the run removes every saved chunk and exits with 0. The alternative is to keep unlisted chunks for a day or two.
 - **Should tablets that need the same map share one download?** They don't. Each job fetches its own copy, out of its own crew's share.
 - **Is a map still ready if its tablet leaves the rack before the run ends?** The report says that it isn't, since the map can't be found there, and that looks the same as one that was removed.
@@ -12,16 +11,21 @@
 ## Rules that must always hold
 1. A map in a tablet's folder is whole, and all from one revision.
 2. A chunk that has been saved isn't fetched again, whether after an emergency, a failure, or a stop and restart. The exceptions are a map whose chunks turn out not to match its checksum, and a job that's off the list when a run ends.
-3. Crews with work waiting get bytes in proportion to their weights, and even the lightest gets its turn.
+3. Crews with work waiting get bytes in proportion to their weights, and even the lightest gets its turn. That holds through scattered failures, stalls among them, but gives way to the limit on stalled maps.
 4. While an emergency job is unfinished, no ordinary transfer runs.
 5. A stalled request can't hang the run. It times out, and is retried after growing waits.
 6. The dispatcher is never told that a map is ready when it isn't.
+7. Stalled maps never take the last of two or more workers from a healthy map that could use it.
 
 ## Other rules that a user would notice
 - Emergencies go in the order listed, and a later one gets only the requests that an earlier one can't use. Their bytes don't come out of their crews' shares.
 - An emergency cuts off ordinary requests that are in flight. Those unfinished chunks are fetched again, at no cost to their crews.
 - A crew's own jobs go in the order listed. A crew that has been idle has no share saved up, and shares start afresh in each run.
 - A failed request still uses its crew's turn. Only the chunk that failed waits for its retry. But after eight failures in a row, a job tries only its first missing chunk until that succeeds.
+- The limit on stalled maps, which README.md gives, holds between crews whatever their weights, among one crew's maps and among emergencies. The listed order gives way to it, and a crew doesn't get back the share that it loses this way. It cuts off no request that has started.
+- That limit also holds while a healthy map only needs a worker to look at its tablet or to publish. Paused maps don't count as waiting, so a stalled emergency may use every worker.
+- A request times out if it's silent for `--timeout` at any point, or trickles for 20 times that. No other failure stalls a map.
+- A map stays stalled if it becomes an emergency, or leaves the list and comes back. Each tablet's copy stalls by itself, and no map is stalled when a run starts.
 - Every kind of failure is retried alike, even a 404 or a full disk. A job that was given up on is tried again in the next run, or at once if it gets a new revision or becomes an emergency.
 - A map that fails its checksum is downloaded once more, and then given up on.
 - A tablet keeps its old revision of a map until all of the new one has come. Maps that are no longer listed are never removed.

@@ -13,6 +13,8 @@ Each map becomes the file `rack/TABLET/MAP`. Until then its chunks are in `rack/
 
 Ctrl-C or SIGTERM stops it cleanly, and the same command resumes.
 
+A map is *stalled* once one of its requests times out, and none of its chunks has arrived since that request was sent. It stays so until a chunk arrives, or it gets a new revision. While a healthy map is waiting, stalled maps together are given no more than half of `--parallel`, rounded down but at least one. Otherwise they may use every worker. So with two or more workers, each stalling map holds up the rest for one timeout at most.
+
 | Option | Default | Meaning |
 |-|-|-|
 | `--parallel N` | 4 | How many 64 KiB chunks to fetch at once, up to 1,000 |

@@ -112,9 +112,18 @@ spec fn Schedule.stalled_workers(self) -> Int {
   @running.count(step => @stalls.maps.has(step.target))
 }
 
+// The map is stalled, and has to leave the next worker to a healthy one.
+spec fn Schedule.gives_way(self, each: Download, now: MonotonicTime) -> Bool {
+  @stalls.maps.has(each.job.target)
+    and @stalled_workers() >= max(@parallel / 2, 1)
+    and @is_healthy_map_waiting(now)
+}
+
 // One of the crew's jobs has a chunk to fetch, and nothing but an emergency holds it back.
 spec fn Schedule.is_waiting(self, crew: Text, now: MonotonicTime) -> Bool {
-  any each in @downloads { each.job.crew == crew and each.can_fetch(@running, now) }
+  any each in @downloads {
+    each.job.crew == crew and each.can_fetch(@running, now) and not @gives_way(each, now)
+  }
 }
 
 // The bytes that the step takes out of the crew's share. That's all that it fetches for the crew,
@@ -197,7 +206,7 @@ pub fn Schedule.start_next(edit self, now: MonotonicTime) -> Step? {
       }
   }
 
-  offer = try @choose(@offers(now))
+  offer = try @choose(@allowed_offers(now))
   edit chosen = @downloads[offer.position]
   step = chosen.step(offer.action)
   chosen.note_start(offer.action)
@@ -215,6 +224,31 @@ fn Schedule.choose(edit self, offers: [Offer]) -> Offer? {
 
   offers.first_where(offer => @downloads[offer.position].is_free(offer.action))
     else @take_fair_turn(offers)
+}
+
+// A stalled request keeps its worker for a whole timeout, so taking turns isn't enough to stop a
+// few stalled maps from holding them all. This comes before weights, the listed order and chunks
+// that are owed. A crew that's passed over saves nothing up, just as if it were idle.
+fn Schedule.allowed_offers(self, now: MonotonicTime) -> List<Offer> {
+  claim every offer in result {
+    offer.position < @downloads.size
+      and @downloads[offer.position].next_action(@running, now) == offer.action
+      and not @gives_way(@downloads[offer.position], now)
+  }
+
+  claim every position, each in @downloads {
+    if each.can_act(@running, now) and not @gives_way(each, now) {
+      any offer in result { offer.position == position }
+    }
+  }
+
+  offers = @offers(now)
+  if @running.count(step => @stalls.maps.has(step.target)) < max(@parallel / 2, 1) { return offers }
+
+  healthy = offers.filter(offer => not @stalls.maps.has(@downloads[offer.position].job.target))
+  is_paused =
+    @has_emergency() and not healthy.any(offer => @downloads[offer.position].job.is_emergency)
+  if healthy.is_empty() or is_paused { offers } else { healthy }
 }
 
 fn Schedule.offers(self, now: MonotonicTime) -> List<Offer> {
@@ -238,7 +272,7 @@ fn Schedule.offers(self, now: MonotonicTime) -> List<Offer> {
 }
 
 // A crew's jobs go in the order listed, so that it soon has some whole maps. A request that
-// fails has still used its turn, or a crew whose requests all stall would get every worker.
+// fails has still used its turn, or a crew whose requests all fail would get every turn.
 fn Schedule.take_fair_turn(edit self, offers: [Offer]) -> Offer? {
   proved require every offer in offers {
     offer.position < @downloads.size and offer.action is :fetch(_)

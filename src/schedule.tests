@@ -220,3 +220,83 @@ test "while they have chunks to fetch, crews keep their shares through any scatt
   // It didn't keep the shares by leaving the connection idle.
   expect ended.sum() == 200
 }
+
+// ## Stalled maps
+
+fn Schedule.time_out(edit self, step: Step) {
+  :fetch(chunk) = step.action else panic("only a request can time out")
+  @note_timeout(step.target, chunk)
+  @finish(step, :failed("no answer"), Clock.monotonic())
+}
+
+// Each of these maps has had one request time out.
+fn stalled_schedule(parallel: Int, stalled: [Job]) -> Schedule {
+  var schedule = Schedule(parallel, max_attempts: 20)
+  for listed in stalled {
+    schedule.list([listed])
+    schedule.time_out(schedule.start_fetch() else panic("it's the only job"))
+  }
+
+  schedule
+}
+
+// Gives every free worker a fetch, and returns their maps' names run together.
+fn Schedule.fill(edit self) -> Text {
+  var maps = ""
+  while @running.size < @parallel { maps.add((@start_fetch() else break).target.map) }
+  maps
+}
+
+test "stalled maps together get half of the workers, rounded down, but at least one" {
+  (parallel, expected) =
+    each((1, "a"), (2, "ac"), (3, "acc"), (4, "aacc"), (5, "aaccc"), (7, "aaacccc"))
+  stalled = [job("north", "a"), job("north", "b")]
+  var schedule = stalled_schedule(parallel, stalled)
+  schedule.list(stalled + [job("north", "c")])
+  expect schedule.fill() == expected
+}
+
+test "a stalled emergency gets every worker, since paused maps can't use any" {
+  var schedule = stalled_schedule(4, [emergency("X", 9)])
+  schedule.list([job("south", "b"), emergency("X", 9)])
+  expect schedule.fill() == "XXXX"
+}
+
+test "a stalled map that becomes an emergency is still stalled, but a new revision isn't" {
+  var schedule = stalled_schedule(4, [job("north", "X", 9 * chunk_size)])
+  (revision, expected) = each(("r1", "XXYY"), ("r2", "XXXX"))
+  var urgent = emergency("X", 9)
+  urgent.target.revision = revision
+  schedule.list([urgent, emergency("Y", 9)])
+  expect schedule.fill() == expected
+}
+
+test "a healthy emergency isn't kept from publishing by a stalled one" {
+  var schedule = stalled_schedule(2, [emergency("X", 9)])
+  schedule.list([emergency("X", 9), emergency("Y", 1)])
+  expect schedule.fill() == "XY"
+  schedule.finish(schedule.running[1], :saved_chunk, Clock.monotonic())
+  expect schedule.start_next(Clock.monotonic())?.action == :publish
+}
+
+test "a stalled map's chunks that were cut off wait like its others" {
+  stalled = job("north", "a")
+  var schedule = stalled_schedule(4, [stalled])
+  expect schedule.fill() == "aaaa"
+  for step in copy schedule.running { schedule.finish(step, :interrupted, Clock.monotonic()) }
+  schedule.list([stalled, job("south", "b")])
+  expect schedule.fill() == "aabb"
+}
+
+test "a crew doesn't get back the share that it lost while it was stalled" {
+  stalled = job("north", "a")
+  var schedule = stalled_schedule(2, [stalled])
+  expect schedule.fill() == "aa"
+  schedule.list([stalled, job("south", "b")])
+  schedule.time_out(schedule.running[1])
+  expect schedule.fetch(20) == "b".repeat(20)
+
+  // South has yet to earn its last chunk, and then north wins the tie.
+  schedule.note_arrival(stalled.target)
+  expect schedule.fetch(10) == "aababababa"
+}
