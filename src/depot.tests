@@ -19,12 +19,13 @@ pub shared type Depot {
   pub jobs: List<Job> = [],
   pub requests: List<ChunkRequest> = [],
   pub lists_sent: Int = 0,
-  pub stalling: Set<(Text, Int)> = Set(),      // a map and a chunk whose reply takes an hour
-  pub failing_once: Set<(Text, Int)> = Set(),  // a map and a chunk whose next reply is a 503
-  pub reissued: Map<Text, List<u8>> = Map(),   // by checksum, bytes that reuse a revision's name
-  pub chunk_reply: FakeResponse? = none,       // sent in place of every chunk
-  pub must_not_fetch: Set<Text> = Set(),       // the headings of some chunks
-  pub link: Link? = none,                      // if there is one, the replies take turns on it
+  pub stalling: Set<(Text, Int)> = Set(),       // a map and a chunk whose reply takes an hour
+  pub failing_once: Set<(Text, Int)> = Set(),   // a map and a chunk whose next reply is a 503
+  pub stalling_once: Set<(Text, Int)> = Set(),  // a map and a chunk whose next reply takes an hour
+  pub reissued: Map<Text, List<u8>> = Map(),    // by checksum, bytes that reuse a revision's name
+  pub chunk_reply: FakeResponse? = none,        // sent in place of every chunk
+  pub must_not_fetch: Set<Text> = Set(),        // the headings of some chunks
+  pub link: Link? = none,                       // if there is one, the replies take turns on it
 }
 
 // A connection that carries one chunk at a time.
@@ -62,7 +63,9 @@ fn Depot.serve(edit self, request: PeerRequest, map: Str, revision: Str) -> Fake
   }
 
   expect not @must_not_fetch.has(samples.heading(bytes))
-  delay = if @stalling.has((map, first / chunk_size)) { 1h } else { @time_to_send(request.at) }
+  is_stalling = @stalling.has((map, first / chunk_size))
+    or @stalling_once.swap_remove((map, first / chunk_size))
+  delay = if is_stalling { 1h } else { @time_to_send(request.at) }
   FakeResponse {
     status: 206,
     headers: [("content-range", "bytes {first}-{last}/{listed.target.size}")],

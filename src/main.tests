@@ -192,13 +192,15 @@ test "all along, crews have had chunks in proportion to their weights" {
   })
 }
 
-test "crews keep their shares when one chunk in ten fails" {
+test "crews keep their shares when one chunk in ten fails or stalls" {
   with_depot(() => {
     Peers.jobs = [job("north", "oak", 60, weight: 9), job("south", "elm", 30)]
+    var lost = Set<(Text, Int)>()
     for map in ["oak", "elm"] {
-      for chunk in 9..60 by 10 { Peers.failing_once.add((map, chunk)) }
+      for chunk in 9..60 by 10 { lost.add((map, chunk)) }
     }
 
+    if each(true, false) { Peers.failing_once = lost } else { Peers.stalling_once = lost }
     expect run_command("rack").exit_code == 0
     expect Peers.requests[..50].count(request => request.map == "elm") == 5
   })
@@ -271,6 +273,30 @@ test "a stalled map that's alone still gets every worker" {
     expect Peers.requests.size == 4
     wait(200ms)
     expect Peers.requests.size == 8
+  })
+}
+
+test "a map whose requests fail without timing out keeps its place in the order" {
+  with_depot(() => {
+    Peers.jobs = [job("north", "oak", 8), job("north", "elm", 8)]
+    for chunk in 0..4 { Peers.failing_once.add(("oak", chunk)) }
+    expect run_command("rack").exit_code == 0
+    expect Peers.requests[..8].all(request => request.map == "oak")
+  })
+}
+
+test "a stalled map gets its place back when a chunk arrives, even if that can't be saved" {
+  with_depot(() => {
+    Peers.jobs = [job("north", "oak", 20), job("north", "elm", 20)]
+    for chunk in 0..4 { Peers.stalling_once.add(("oak", chunk)) }
+    _ = start_command("rack --timeout 3s")
+    wait(3500ms)
+    expect Peers.requests[4..].map(request => request.map).sorted() == ["elm", "elm", "oak", "oak"]
+
+    // By 4.5 s the second four have been answered, and one more has been sent for each.
+    if each(false, true) { set_disk_fault(:full) }
+    wait(1s)
+    expect Peers.requests[8..].count(request => request.map == "oak") > 2
   })
 }
 

@@ -23,6 +23,7 @@ class Depot:
         self.requests = []  # (map, chunk), in the order that they came
         self.link = threading.Lock()
         self.list_size = 0  # The job list is padded to this many bytes.
+        self.stalling = {}  # by map, how many bytes of a chunk are sent before the silence
 
     def add(self, crew, name, size, emergency=False):
         contents = self.maps[name] = random.Random(name).randbytes(size)
@@ -57,6 +58,8 @@ class Handler(BaseHTTPRequestHandler):
         contents = depot.maps[name]
         first, last = map(int, self.headers["Range"].removeprefix("bytes=").split("-"))
         depot.requests.append((name, first // CHUNK))
+        if name in depot.stalling:
+            return self.stall(depot.stalling[name])
         if depot.bytes_per_second:
             with depot.link:
                 time.sleep((last + 1 - first) / depot.bytes_per_second)
@@ -69,6 +72,14 @@ class Handler(BaseHTTPRequestHandler):
             self.send_header("Content-Range", content_range)
         self.end_headers()
         self.wfile.write(body)
+
+    def stall(self, bytes_sent):
+        if bytes_sent is not None:
+            self.send_response(206)
+            self.send_header("Content-Length", str(CHUNK))
+            self.end_headers()
+            self.wfile.write(bytes(bytes_sent))
+        self.rfile.read()  # This ends when the program hangs up.
 
     def handle(self):
         try:
@@ -130,6 +141,26 @@ def test_an_evening_with_an_emergency_and_a_restart():
     again.check_delivered("evening")
 
 
+def test_maps_that_stall_before_or_during_their_replies():
+    depot = Depot({"north": 1}, bytes_per_second=50 * CHUNK)
+    depot.stalling = {"silent": None, "no-body": 0, "half-body": CHUNK // 2}
+    for name in [*depot.stalling, "oak"]:
+        depot.add("north", name, 40 * CHUNK)
+    program = start(depot, "stalls", "--timeout", "2s")
+    try:
+        # If they weren't taken for stalled, each would have eight requests or more before oak's.
+        depot.wait_for(Path("stalls/north-1/oak").exists)
+        names = [name for name, _ in depot.requests]
+        assert names[:names.index("oak")].count("half-body") <= 2, names
+        assert names.index("oak") <= 14, names
+        depot.stalling = {}
+    except BaseException:
+        program.kill()
+        raise
+    assert finish(program) == 0
+    depot.check_delivered("stalls")
+
+
 def test_a_large_rack():
     depot = Depot({f"crew{number}": number + 1 for number in range(50)})
     depot.add("crew0", "county", 64 << 20)
@@ -151,5 +182,6 @@ def test_the_longest_list():
 
 
 test_an_evening_with_an_emergency_and_a_restart()
+test_maps_that_stall_before_or_during_their_replies()
 test_a_large_rack()
 test_the_longest_list()
