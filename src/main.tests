@@ -2,7 +2,7 @@
 import tasks
 import server/scenarios {
   Behavior, CommandResult, FakeResponse, HostProcess, OutgoingCall, PeerResponse, Peers,
-  becomes_true, checkpoint, consistently, main_host, power_loss, read_file, read_file_bytes,
+  becomes_true, checkpoint, consistently, day, main_host, power_loss, read_file, read_file_bytes,
   remove_file, run_command, set_disk_fault, set_peer, set_peer_behavior, start_command, wait,
   write_file,
 }
@@ -643,6 +643,63 @@ test "a run removes the chunks that no listed job needs, and nothing else" {
     Peers.jobs = [job("north", "oak", 3, revision: "r2")]
     expect run_command("rack").exit_code == 0 and count_chunk_files() == 0
     expect read_file("rack/south/last week's map") == "kept"
+  })
+}
+
+test "a list that's empty by mistake costs no chunks, and the dispatcher is told" {
+  with_depot(() => {
+    oak = job("north", "oak", 100)
+    Peers.jobs = [oak]
+    for chunk in 50..100 { Peers.stalling.add(("oak", chunk)) }
+    preload = start_command("rack")
+    wait(20s)
+    expect count_chunk_files() == 50
+
+    (Peers.jobs, Peers.stalling) = ([], Set())
+    expect preload.wait_for_exit(10s) == 0 and preload.stdout() == ""
+    expect count_chunk_files() == 50
+    expect preload.stderr() == "preload: the job list is empty\n"
+
+    wait(day)
+    (Peers.jobs, Peers.requests) = ([oak], [])
+    expect run_command("rack").exit_code == 0 and is_on_tablet(oak.target)
+    expect Peers.requests.map(request => request.chunk).sorted()
+      == List.filled_by(50, index => 50 + index)
+  })
+}
+
+// Has a run save this many more of a map's chunks, and stops it before it can tidy.
+fn save_chunks(listed: Job, count: Int) {
+  Peers.jobs = [listed]
+  preload = start_command("rack --parallel 1")
+  wait(chunk_time * count + 500ms)
+  preload.signal(:term)
+  expect preload.wait_for_exit(1s) == 143
+}
+
+fn count_chunks_of(listed: Job) -> Int {
+  saved_chunks()
+    .count(heading => heading.starts_with("{listed.target.map} {listed.target.revision} "))
+}
+
+test "an unlisted job's chunks go a week after the last was saved, and a listed job's stay" {
+  with_depot(() => {
+    (a, b) = (job("north", "a", 3), job("north", "b", 3))
+    (c, d) = (job("south", "c", 3), job("south", "d", 3))
+    save_chunks(d, 2)
+    wait(22 * day)
+    save_chunks(a, 2)
+    save_chunks(c, 1)
+    wait(2 * day)
+    save_chunks(b, 2)
+    wait(5 * day)
+    save_chunks(c, 1)
+    wait(day)
+
+    Peers.jobs = [d]
+    set_peer("maps", :status(500))
+    expect run_command("rack --attempts 2").exit_code == 1
+    expect [a, b, c, d].map(listed => count_chunks_of(listed)) == [0, 2, 2, 2]
   })
 }
 
