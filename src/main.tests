@@ -2,9 +2,9 @@
 import tasks
 import server/scenarios {
   Behavior, CommandResult, FakeResponse, HostProcess, OutgoingCall, PeerResponse, Peers,
-  becomes_true, checkpoint, consistently, day, main_host, power_loss, read_file, read_file_bytes,
-  remove_file, run_command, set_disk_fault, set_peer, set_peer_behavior, start_command, wait,
-  write_file,
+  becomes_true, checkpoint, consistently, day, main_host, move_clock, power_loss, read_file,
+  read_file_bytes, remove_file, run_command, set_disk_fault, set_peer, set_peer_behavior,
+  start_command, wait, write_file,
 }
 import ./depot { Depot, Link, chunk_time, emergency, is_on_tablet, job, with_depot }
 import ./jobs { Job }
@@ -700,6 +700,50 @@ test "an unlisted job's chunks go a week after the last was saved, and a listed 
     set_peer("maps", :status(500))
     expect run_command("rack --attempts 2").exit_code == 1
     expect [a, b, c, d].map(listed => count_chunks_of(listed)) == [0, 2, 2, 2]
+  })
+}
+
+table Gap        | hours: Int {
+  hour           | 1
+  three_days     | 72
+  almost_a_week  | 167
+  week           | 168
+  clock_set_back | -240
+}
+
+// Each night, a run may save one more chunk of a map. Later, a run ends on a list of at most one.
+data Night { saved: Slot?, gap: Gap, listed: Slot? }
+
+type Nights = List<Night> where it.size <= 6
+
+test "whatever the lists leave out, chunks last for a week after their map's latest, and no longer" (
+  nights: Nights,
+) {
+  set_time_limit(120s)
+  with_depot(() => {
+    maps = [job("north", "oak", 8), job("north", "oak", 8, revision: "r2"), job("south", "elm", 8)]
+    var hour = 0, hours_saved = List.filled(maps.size, List<Int>())
+    for night in nights {
+      if night.saved is some(slot) {
+        save_chunks(maps[slot], 1)
+        hours_saved[slot].push(hour)
+      }
+
+      move_clock(1h * night.gap.hours)
+      hour += night.gap.hours
+      Peers.jobs = if night.listed is some(slot) { [maps[slot]] } else { [] }
+      Peers.chunk_reply = FakeResponse { status: 500 }
+      expect run_command("rack --attempts 1").exit_code == Peers.jobs.size
+      Peers.chunk_reply = none
+
+      for slot, listed in maps {
+        is_old = hours_saved[slot].all(saved => hour - saved >= 7 * 24)
+        if is_old and night.listed != slot { hours_saved[slot].clear() }
+        expect count_chunks_of(listed) == hours_saved[slot].size
+      }
+
+      Peers.must_not_fetch = saved_chunks()
+    }
   })
 }
 
