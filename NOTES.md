@@ -4,18 +4,18 @@
 - **Should the command stay up all night for emergencies?** It ends once every listed job is ready or given up on. An emergency that's listed after that needs another run.
 - **Should an emergency that keeps failing hold up the rest?** It does: ordinary transfers stay paused while it waits for a retry, until it's ready or given up on. A mistyped emergency that only gets 404s leaves the connection idle for about 14 minutes. The alternative is to let the rest run during its waits.
 - **Should a crew get back the share that it lost in an outage?** It doesn't. While all its chunks are waiting for retries, or its jobs are backing off after eight failures in a row, the others have the connection. The alternative is to let it catch up afterward, which would keep them waiting.
-- **Is an empty or shortened job list to be believed?** It is, at once. If the job service sends an empty list by mistake, the run removes every saved chunk and exits with 0. The alternative is to keep unlisted chunks for a day or two.
 - **Should tablets that need the same map share one download?** They don't. Each job fetches its own copy, out of its own crew's share.
 - **Is a map still ready if its tablet leaves the rack before the run ends?** The report says that it isn't, since the map can't be found there, and that looks the same as one that was removed.
 
 ## Rules that must always hold
 1. A map in a tablet's folder is whole, and all from one revision.
-2. A chunk that has been saved isn't fetched again, whether after an emergency, a failure, or a stop and restart. The exceptions are a map whose chunks turn out not to match its checksum, and a job that's off the list when a run ends.
+2. A chunk that has been saved isn't fetched again, whether after an emergency, a failure, or a stop and restart. The exceptions are a map whose chunks turn out not to match its checksum, and chunks that have expired.
 3. Crews with work waiting get bytes in proportion to their weights, and even the lightest gets its turn. That holds through scattered failures, stalls among them, but gives way to the limit on stalled maps.
 4. While an emergency job is unfinished, no ordinary transfer runs.
 5. A stalled request can't hang the run. It times out, and is retried after growing waits.
 6. The dispatcher is never told that a map is ready when it isn't.
 7. Stalled maps never take the last of two or more workers from a healthy map that could use it.
+8. A chunk saved in the last 7 days isn't fetched again just because its job was off the list.
 
 ## Other rules that a user would notice
 - Emergencies go in the order listed, and a later one gets only the requests that an earlier one can't use. Their bytes don't come out of their crews' shares.
@@ -31,7 +31,10 @@
 - A tablet keeps its old revision of a map until all of the new one has come. Maps that are no longer listed are never removed.
 - A map that's already on the tablet is checked against its checksum, and not downloaded.
 - A map that was delivered, and is gone, changed or unreadable when the run ends, is reported as not ready. So is one that a stopped run can't check again within 5 s of the signal. The next run keeps it if it's good.
-- A job that leaves the list is dropped, and left out of the report. Chunks that no listed job needs are removed at the end of a run, unless it was stopped, couldn't read the list or refused a job. That removes only the folders in a `.partial` whose names are 64 hex digits.
+- A job that leaves the list is dropped, and left out of the report.
+- The chunks of an unlisted job or a replaced revision expire together, 7 days after the last of them was saved. That goes by the chunk files' modification times, and a time in the future counts as recent. A listed job's chunks never expire, and a finished map's go at once.
+- Expired chunks are removed at the end of a run, unless it was stopped, couldn't read the list or refused a job. That removes only the folders in a `.partial` whose names are 64 hex digits. Nothing else limits the space that kept chunks take.
+- A list whose entries are all refused isn't called empty, and a stopped run says nothing of an empty list.
 - A list that isn't JSON in UTF-8, or that names a crew twice, counts as a failed reading.
 - A bad entry in the list is refused, and the rest go ahead. Of two jobs for one file, ignoring ASCII case, an emergency wins, and otherwise the first, and the winner's own entry gives its place in the order. The loser is refused unless it asks for exactly the same thing.
 - While the job service is down, work on its last list goes on.

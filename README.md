@@ -13,6 +13,8 @@ Each map becomes the file `rack/TABLET/MAP`. Until then its chunks are in `rack/
 
 Ctrl-C or SIGTERM stops it cleanly, and the same command resumes.
 
+In case the job list is wrong, the chunks of a job that has left it are kept until 7 days after the last of them was saved. A run that ends on a list with no entries writes `preload: the job list is empty` to standard error, and exits with 0.
+
 A map is *stalled* once one of its requests times out, and none of its chunks has arrived since that request was sent. It stays so until a chunk arrives, or it gets a new revision. While a healthy map is waiting, stalled maps together are given no more than half of `--parallel`, rounded down but at least one. Otherwise they may use every worker. So with two or more workers, each stalling map holds up the rest for one timeout at most.
 
 | Option | Default | Meaning |

@@ -21,6 +21,13 @@ claim never uses io.rename except [Rack.publish]
 claim never uses MapService.chunk except [workers.attempt]
 claim never uses workers.attempt except [workers.work]
 
+// Chunks are only removed if their map is damaged or finished, or they have expired.
+claim never uses io.remove_tree except [
+  Rack.publish,
+  Rack.discard_chunks,
+  Rack.discard_expired_chunks,
+]
+
 // Downloads tomorrow's site maps for the crews' tablets. Set JOBS_URL and MAPS_URL to the two
 // services' addresses.
 data Options {
@@ -67,13 +74,21 @@ fn report_line(each: Download) -> Text {
   }
 }
 
-// Withdrawn jobs and replaced revisions leave chunks behind. A failure to remove them spoils no
-// map, so it's only logged.
+// Withdrawn jobs and replaced revisions leave chunks behind, and so may a finished map if the disk
+// was failing then. A failure to remove them spoils no map, so it's only logged.
 fn tidy(tablets: Rack, downloads: [Download]) {
+  for each in downloads {
+    if each.phase is :ready {
+      tablets.discard_chunks(each.job.target) catch e { Log.line("can't remove old chunks: {e}") }
+    }
+  }
+
   keep = downloads.filter(each => each.phase is not :ready).map(each => each.job.target)
   names = tablets.tablets() catch e { return Log.line("can't remove old chunks: {e}") }
   for name in names {
-    tablets.discard_other_chunks(name, keep) catch e { Log.line("can't remove old chunks: {e}") }
+    tablets.discard_expired_chunks(name, keep, Clock.now()) catch e {
+      Log.line("can't remove old chunks: {e}")
+    }
   }
 }
 
@@ -112,7 +127,10 @@ fn run(options: Options) -> u8 {
   }
 
   // Without the whole of a fresh list, there's no knowing which chunks are still needed.
-  if report.refusals.is_empty() and not tasks.is_canceled() { tidy(tablets, report.downloads) }
+  if report.refusals.is_empty() and not tasks.is_canceled() {
+    if report.downloads.is_empty() { Log.line("preload: the job list is empty") }
+    tidy(tablets, report.downloads)
+  }
 
   is_all_ready = report.refusals.is_empty() and report.downloads.all(each => each.phase is :ready)
   if is_all_ready { Ending.all_ready.exit_code } else { Ending.some_not_ready.exit_code }

@@ -122,8 +122,10 @@ test "a stop still reports the maps that are ready" {
   })
 }
 
-test "an empty list is nothing to do" {
-  with_depot(() => { expect run_command("rack") == CommandResult {} })
+test "an empty list is nothing to do, and it says so" {
+  with_depot(() => {
+    expect run_command("rack") == CommandResult { stderr: "preload: the job list is empty\n" }
+  })
 }
 
 test "a refused job is reported, and the rest are done" {
@@ -617,7 +619,10 @@ test "whatever happens, maps are whole, emergencies go alone and no saved chunk 
 
     // The run may have ended before the last change to the list.
     expect preload.wait_for_exit(1m) == 0 and run_command(command).exit_code == 0
-    expect Peers.jobs.all(listed => is_on_tablet(listed.target)) and count_chunk_files() == 0
+    expect Peers.jobs.all(listed => is_on_tablet(listed.target) and count_chunks_of(listed) == 0)
+
+    wait(8 * day)
+    expect run_command(command).exit_code == 0 and count_chunk_files() == 0
   })
 }
 
@@ -627,19 +632,20 @@ fn count_chunk_files() -> Int {
   main_host().edit_disk(disk => disk.files.count((path, _) => path.contains("/.partial/")))
 }
 
-// Leaves two chunks of each of two maps on the disk.
-fn stop_midway() {
+// Leaves two chunks of each of two maps on the disk, until they're old enough to be tidied away.
+fn leave_old_chunks() {
   Peers.jobs = [job("north", "oak", 3), job("south", "elm", 3)]
   preload = start_command("rack")
   wait(1500ms)
   preload.signal(:term)
   expect preload.wait_for_exit(1s) == 143 and count_chunk_files() == 4
+  wait(8 * day)
 }
 
-test "a run removes the chunks that no listed job needs, and nothing else" {
+test "a run removes the old chunks that no listed job needs, and nothing else" {
   with_depot(() => {
     write_file("rack/south/last week's map", "kept")
-    stop_midway()
+    leave_old_chunks()
     Peers.jobs = [job("north", "oak", 3, revision: "r2")]
     expect run_command("rack").exit_code == 0 and count_chunk_files() == 0
     expect read_file("rack/south/last week's map") == "kept"
@@ -783,7 +789,7 @@ test "in the end, the rack has its listed maps and whatever others put there, an
 ) {
   with_depot(() => {
     paths = strays.map(((folder, stray)) => "{folder.path}/{stray.file_name}")
-    stop_midway()
+    leave_old_chunks()
     for path in paths { write_file(path, "kept") }
     Peers.jobs = [job("north", "oak", 1, revision: "r2")]
     expect run_command("rack").exit_code == 0
@@ -802,9 +808,31 @@ test "a map's chunks are removed as soon as it's ready" {
   })
 }
 
+test "a finished map's chunks that couldn't be removed at first go when the run ends" {
+  with_depot(() => {
+    Peers.jobs = [job("north", "oak", 2), job("north", "elm", 2)]
+    preload = start_command("rack --parallel 1")
+    wait(1500ms)
+    [chunk_file] = files_in_rack().keys() else panic("one chunk has come")
+    wait(1s)
+    expect is_on_tablet(Peers.jobs[0].target)
+
+    write_file(chunk_file, "left behind")
+    expect preload.wait_for_exit(1m) == 0 and count_chunk_files() == 0
+  })
+}
+
+test "a finished map doesn't take another tablet's chunks of it along" {
+  with_depot(() => {
+    save_chunks(job("north", "oak", 3), 2)
+    Peers.jobs = [job(each("south", "North"), "oak", 3)]
+    expect run_command("rack").exit_code == 0 and count_chunk_files() == 2
+  })
+}
+
 test "a 304 to the first reading isn't taken for an empty list" {
   with_depot(() => {
-    stop_midway()
+    leave_old_chunks()
     set_peer("jobs", :status(304))
     expect run_command("rack --attempts 1").exit_code == 3 and count_chunk_files() == 4
   })
@@ -812,22 +840,23 @@ test "a 304 to the first reading isn't taken for an empty list" {
 
 test "chunks are kept when the list can't be read, or has a mistake in it" {
   with_depot(() => {
-    stop_midway()
+    leave_old_chunks()
     mistake = `{"crews": {}, "jobs": [{"tablet": "north"}]}`
     set_peer_behavior("jobs", each(Behavior { response: :down }, Behavior { body: mistake }))
-    _ = run_command("rack --attempts 1")
+    expect not run_command("rack --attempts 1").stderr.contains("the job list is empty")
     expect count_chunk_files() == 4
   })
 }
 
 test "chunks are kept when it's stopped before the list has come" {
   with_depot(() => {
-    stop_midway()
+    leave_old_chunks()
     set_peer("jobs", :stall)
     preload = start_command("rack")
     wait(1s)
     preload.signal(:term)
     expect preload.wait_for_exit(1s) == 143 and count_chunk_files() == 4
+    expect not preload.stderr().contains("the job list is empty")
   })
 }
 

@@ -4,10 +4,12 @@
 //   TABLET/.partial/KEY/N      chunk N of an unfinished map
 //
 // KEY is different for each map and revision, so their chunks never meet. These files are the only
-// record of progress, and each appears whole or not at all.
+// record of progress, and each appears whole or not at all. A chunk's modification time says when
+// it was saved.
 import codec
 import io
 import sha256 { Sha256 }
+import system { FileTime }
 import tasks
 import ./chunks
 import ./jobs { Target }
@@ -137,8 +139,15 @@ pub fn Rack.tablets(self) -> List<Text> {
   io.list(@folder).filter(entry => entry.stat.kind is :folder).map(entry => entry.name)
 }
 
-// Removes a tablet's chunks of every map and revision but these.
-pub fn Rack.discard_other_chunks(self, tablet: Str, keep: [Target]) {
+// A job may be off the list by mistake, so its chunks are kept this long after the last was saved.
+const time_to_keep = 7 * 24h
+
+// Removes a tablet's chunks of every map and revision but these, once they have expired.
+pub fn Rack.discard_expired_chunks(self, tablet: Str, keep: [Target], now: Moment) {
+  claim before io.remove_tree(removed, _) {
+    last has_expired(checked, time) returned true and checked == removed and time == now
+  }
+
   partial: Path = "{@folder}/{tablet}/.partial"
   if not io.exists(partial) { return }
   keep_by_key = keep.group_by(target => key(target))
@@ -146,10 +155,17 @@ pub fn Rack.discard_other_chunks(self, tablet: Str, keep: [Target]) {
     if not is_chunk_folder(entry) { continue }
     is_kept = keep_by_key.get(entry.name) is some(targets)
       and targets.any(target => @is_same_tablet(target.tablet, tablet))
-    if not is_kept { io.remove_tree("{partial}/{entry.name}") }
+    folder: Path = "{partial}/{entry.name}"
+    if not is_kept and has_expired(folder, now) { io.remove_tree(folder) }
   }
 
   _ = io.remove_folder_if_empty(partial)
+}
+
+// Only the chunks' own times count, since a draft or a failed save changes the folder's.
+fn has_expired(folder: Path, now: Moment) -> Bool {
+  oldest_kept = FileTime.of(now - time_to_keep)
+  io.list(folder).all(entry => entry.name.to_int() is none or entry.stat.modified < oldest_kept)
 }
 
 // Other programs keep files in folders named .partial too.

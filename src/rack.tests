@@ -92,9 +92,40 @@ test "tidying keeps a listed job's chunks, whichever name leads to its tablet" {
   withdrawn = Target { ..oak(), tablet: "t2" }
   for target in [oak(), oak("r0"), withdrawn] { rack.save_chunks(target, [0]) }
 
-  for tablet in rack.tablets() { rack.discard_other_chunks(tablet, keep: [oak()]) }
+  next_month = Clock.now() + 30 * 24h
+  for tablet in rack.tablets() { rack.discard_expired_chunks(tablet, [oak()], next_month) }
   expect rack.inspect(oak()) == :chunks(Set.of([0]))
   expect rack.inspect(oak("r0")) == :chunks(Set()) and rack.inspect(withdrawn) == :chunks(Set())
+}
+
+fn Rack.set_time(self, name: Str, time: FileTime) {
+  file_details.set_times("{@chunk_folder(oak())}/{name}", time, time)
+}
+
+test "chunks expire just after seven days, and never while one's time is in the future" {
+  rack = at("rack")
+  rack.save_chunks(oak(), [0, 1, 2])
+  now = Clock.now()
+  for name in ["0", "2"] { rack.set_time(name, FileTime.from_seconds(-1)) }
+  (time, is_kept) = each(
+    (FileTime.of(now - 168h - 1ms), false),
+    (FileTime.of(now - 168h), true),
+    (FileTime.of(now + 1s), true),
+    (FileTime.of(now + 100 * 365 * 24h), true),
+  )
+  rack.set_time("1", time)
+
+  rack.discard_expired_chunks("t1", [], now)
+  expect rack.inspect(oak()) == :chunks(if is_kept { Set.of([0, 1, 2]) } else { Set() })
+}
+
+test "a recent draft or failed save doesn't keep old chunks" {
+  rack = at("rack")
+  rack.save_chunks(oak(), [0])
+  rack.set_time("0", FileTime.of(Clock.now() - 8 * 24h))
+  io.save("{rack.chunk_folder(oak())}/{each("draft", ".1.tmp")}", "12345")
+  rack.discard_expired_chunks("t1", [], Clock.now())
+  expect not io.exists("rack/t1/.partial")
 }
 
 test "a map is lost once another job has replaced it by way of a link" {
