@@ -24,6 +24,7 @@ pub shared type Depot {
   pub stalling_once: Set<(Text, Int)> = Set(),  // a map and a chunk whose next reply takes an hour
   pub reissued: Map<Text, List<u8>> = Map(),    // by checksum, bytes that reuse a revision's name
   pub chunk_reply: FakeResponse? = none,        // sent in place of every chunk
+  pub corrupt: Set<(Text, Int)> = Set(),        // a map and a chunk whose last byte is always wrong
   pub must_not_fetch: Set<Text> = Set(),        // the headings of some chunks
   pub link: Link? = none,                       // if there is one, the replies take turns on it
 }
@@ -56,13 +57,14 @@ fn Depot.serve(edit self, request: PeerRequest, map: Str, revision: Str) -> Fake
   if @failing_once.swap_remove((map, first / chunk_size)) { return FakeResponse { status: 503 } }
   listed = @jobs.first_where(job => job.target.map == map and job.target.revision == revision)
     else return FakeResponse { status: 404 }
-  bytes = if @reissued.get(listed.target.sha256) is some(whole) {
+  var bytes = if @reissued.get(listed.target.sha256) is some(whole) {
     copy whole[first..last + 1]
   } else {
     samples.contents(map, revision, last + 1 - first, first / chunk_size)
   }
 
   expect not @must_not_fetch.has(samples.heading(bytes))
+  if @corrupt.has((map, first / chunk_size)) { bytes[last - first] ^= 1 }
   is_stalling = @stalling.has((map, first / chunk_size))
     or @stalling_once.swap_remove((map, first / chunk_size))
   delay = if is_stalling { 1h } else { @time_to_send(request.at) }

@@ -7,7 +7,7 @@ import server/scenarios {
   start_command, wait, write_file,
 }
 import ./depot { Depot, Link, chunk_time, emergency, is_on_tablet, job, with_depot }
-import ./jobs { Job }
+import ./jobs { Job, Target }
 import ./samples
 
 with scenarios
@@ -1097,5 +1097,50 @@ test "a map that doesn't match its checksum is fetched twice, and never delivere
     run = run_command("rack")
     expect run.exit_code == 1 and Peers.requests.size == 4 and read_file("rack/north/oak") is none
     expect run.stdout == "not ready  north/oak (revision r1): its chunks don't match its checksum\n"
+  })
+}
+
+// ## Large maps
+
+fn large_job() -> Job {
+  Job { target: samples.target("north", "county", 5 << 20), crew: "north", weight: 1 }
+}
+
+fn write_with_last_byte_wrong(target: Target) {
+  var bytes = samples.bytes_of(target)
+  bytes[target.size - 1] ^= 1
+  write_file("rack/{target.tablet}/{target.map}", bytes)
+}
+
+test "a large map that's served with one wrong byte is fetched twice, and never delivered" {
+  with_depot(() => {
+    Peers.jobs = [large_job()]
+    Peers.corrupt.add(("county", 79))
+    preload = start_command("rack")
+    expect consistently(45s, () => not files_in_rack().has("rack/north/county"))
+    expect preload.exit_code() == 1 and Peers.requests.size == 2 * 80
+    expect preload.stdout()
+      == "not ready  north/county (revision r1): its chunks don't match its checksum\n"
+  })
+}
+
+test "a large map whose last byte is wrong is replaced, and isn't ready if that happens again" {
+  with_depot(() => {
+    county = large_job()
+    write_with_last_byte_wrong(county.target)
+    Peers.jobs = [county, job("north", "elm", 40)]
+    preload = start_command("rack")
+    wait(25s)
+    expect is_on_tablet(county.target) and Peers.requests_for("county").size == 80
+
+    is_spoiled = each(false, true)
+    if is_spoiled { write_with_last_byte_wrong(county.target) }
+    expect preload.wait_for_exit(1m) == if is_spoiled { 1 } else { 0 }
+    expect preload.stdout().lines()[0]
+      == if is_spoiled {
+        "not ready  north/county (revision r1): it was delivered, but can't be found any more"
+      } else {
+        "ready      north/county (revision r1)"
+      }
   })
 }
