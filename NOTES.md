@@ -16,6 +16,7 @@
 6. The dispatcher is never told that a map is ready when it isn't.
 7. Stalled maps never take the last of two or more workers from a healthy map that could use it.
 8. A chunk saved in the last 7 days isn't fetched again just because its job was off the list.
+9. A map of any size is only ready if all of it matches its checksum.
 
 ## Other rules that a user would notice
 - Emergencies go in the order listed, and a later one gets only the requests that an earlier one can't use. Their bytes don't come out of their crews' shares.

@@ -63,15 +63,47 @@ pub fn Rack.inspect(self, target: Target) -> Holding {
   :chunks(Set.of(io.list(folder).filter_map(entry => chunk_number(entry, target))))
 }
 
+// These bytes are the whole map, going by its size and its checksum.
+spec fn is_map(bytes: [u8], target: Target) -> Bool {
+  bytes.size == target.size and codec.hex_of(sha256.sha256_of(bytes)) == target.sha256
+}
+
 fn has_contents(file: Path, target: Target) -> Bool {
+  // Whatever its size, the whole file has to match, as long as nothing changes it meanwhile.
+  claim never uses files except [files.read]
+  claim every contents: List<u8> {
+    if succeeds and result and io.holds(file.display(), contents) { is_map(contents, target) }
+  }
+
   stat = io.stat(file) else return false
   if stat.kind is not :file or stat.size != target.size { return false }
-  var hash = Sha256.new()
-  io.open(file).read_with(piece => {
-    let_others_run(file)
-    hash.add(piece)
-  })
 
+  // The file may have been replaced since.
+  opened = io.open(file)
+  if opened.size() != target.size { return false }
+
+  var hash = Sha256.new(), offset = 0
+  var buffer = List.filled(min(target.size, chunks.chunk_size), u8(0))
+  spec var hashed: [u8] = []
+  while offset < target.size {
+    invariant hash.has_input(hashed) and hashed.size == offset and offset <= target.size
+    invariant every contents: List<u8> {
+      if io.holds(file.display(), contents) {
+        contents.size == target.size and hashed == contents[..offset]
+      }
+    }
+
+    length = opened.read_at(offset, edit buffer[..min(buffer.size, target.size - offset)])
+    if length == 0 { return false }
+    let_others_run(file)
+    spec prior = hash
+    hash.add(buffer[..length])
+    proof hash.add_appends_input(prior, hashed, buffer[..length])
+    spec hashed = hashed + buffer[..length]
+    offset += length
+  }
+
+  proof hash.digest_matches_spec(hashed)
   codec.hex(hash.digest()) == target.sha256
 }
 
@@ -112,23 +144,44 @@ pub fn Rack.publish(self, target: Target) {
   io.rename(draft, @map_file(target))
 }
 
+// The chunks that have been read so far, end to end.
+spec fn bytes_read() -> [u8] { read_chunk.calls.flat_map(call => call.result else []) }
+
 // Writes the chunks to `draft` in order, and returns whether they match the checksum.
 fn join_chunks(folder: Path, target: Target, draft: Path) -> Bool {
+  claim if succeeds { result == is_map(bytes_read(), target) }
+
   var hash = Sha256.new()
-  io.save_with(
-    draft,
-    add => for chunk in 0..chunks.count(target.size) {
-      bytes = io.read("{folder}/{chunk}") catch io.Error { reason: :missing, .. } {
-        fail Damaged {}
-      }
-
-      let_others_run(draft)
-      hash.add(bytes)
-      add(bytes)
-    },
-  )
-
+  io.save_with(draft, add => add_chunks(folder, target, edit hash, add))
+  proof hash.digest_matches_spec(bytes_read())
   codec.hex(hash.digest()) == target.sha256
+}
+
+fn add_chunks(folder: Path, target: Target, edit hash: Sha256, add: fn([u8]) fails io.Error) {
+  proved require hash.has_input([])
+  claim if succeeds {
+    hash.has_input(bytes_read()) and bytes_read().size == target.size
+  } except [add]
+
+  for chunk in 0..chunks.count(target.size) {
+    invariant hash.has_input(bytes_read())
+    invariant bytes_read().size == min(chunk * chunks.chunk_size, target.size)
+
+    spec earlier = bytes_read()
+    bytes = read_chunk(folder, target, chunk)
+    let_others_run(folder)
+    spec prior = hash
+    hash.add(bytes)
+    proof hash.add_appends_input(prior, earlier, bytes)
+    add(bytes)
+  }
+}
+
+// A file of the wrong length is no more a chunk than a missing one is.
+fn read_chunk(folder: Path, target: Target, chunk: Int) -> List<u8> {
+  bytes = io.read("{folder}/{chunk}") catch io.Error { reason: :missing, .. } { fail Damaged {} }
+  if bytes.size != chunks.span(target.size, chunk).length { fail Damaged {} }
+  bytes
 }
 
 // Frees the space that a finished map's chunks take.

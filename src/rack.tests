@@ -70,9 +70,10 @@ test "a wrong chunk leaves the old map in place, and the download starts over" {
   expect rack.inspect(oak("r2")) == :chunks(Set())
 }
 
-test "a missing chunk stops the map from appearing, and the others are kept" {
+test "a missing or short chunk stops the map from appearing, and the others are kept" {
   rack = at("rack")
   rack.save_chunks(oak(), [0, 2])
+  if each(false, true) { rack.save_chunk(oak(), 1, "short") }
   expect rack.publish(oak()) fails Damaged {}
   expect not io.exists("rack/t1/oak")
   expect rack.inspect(oak()) == :chunks(Set.of([0, 2]))
