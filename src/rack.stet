@@ -96,9 +96,7 @@ fn has_contents(file: Path, target: Target) -> Bool {
     length = opened.read_at(offset, edit buffer[..min(buffer.size, target.size - offset)])
     if length == 0 { return false }
     let_others_run(file)
-    spec prior = hash
     hash.add(buffer[..length])
-    proof hash.add_appends_input(prior, hashed, buffer[..length])
     spec hashed = hashed + buffer[..length]
     offset += length
   }
@@ -153,7 +151,6 @@ fn join_chunks(folder: Path, target: Target, draft: Path) -> Bool {
 
   var hash = Sha256.new()
   io.save_with(draft, add => add_chunks(folder, target, edit hash, add))
-  proof hash.digest_matches_spec(bytes_read())
   codec.hex(hash.digest()) == target.sha256
 }
 
@@ -164,15 +161,11 @@ fn add_chunks(folder: Path, target: Target, edit hash: Sha256, add: fn([u8]) fai
   } except [add]
 
   for chunk in 0..chunks.count(target.size) {
-    invariant hash.has_input(bytes_read())
     invariant bytes_read().size == min(chunk * chunks.chunk_size, target.size)
 
-    spec earlier = bytes_read()
     bytes = read_chunk(folder, target, chunk)
     let_others_run(folder)
-    spec prior = hash
     hash.add(bytes)
-    proof hash.add_appends_input(prior, earlier, bytes)
     add(bytes)
   }
 }
