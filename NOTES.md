@@ -1,11 +1,7 @@
 # Notes
 
 ## Open questions about the spec
-- **Should the command stay up all night for emergencies?** It ends once every listed job is ready or given up on. An emergency that's listed after that needs another run.
-- **Should an emergency that keeps failing hold up the rest?** It does: ordinary transfers stay paused while it waits for a retry, until it's ready or given up on. A mistyped emergency that only gets 404s leaves the connection idle for about 14 minutes. The alternative is to let the rest run during its waits.
-- **Should a crew get back the share that it lost in an outage?** It doesn't. While all its chunks are waiting for retries, or its jobs are backing off after eight failures in a row, the others have the connection. The alternative is to let it catch up afterward, which would keep them waiting.
-- **Should tablets that need the same map share one download?** They don't. Each job fetches its own copy, out of its own crew's share.
-- **Is a map still ready if its tablet leaves the rack before the run ends?** The report says that it isn't, since the map can't be found there, and that looks the same as one that was removed.
+- **If several tablets need one stalling map, is that one stalled map or several?** Several, since each tablet downloads its own copy. Each copy can hold up the rest for one timeout. The alternative is to count them all as stalled once one is.
 
 ## Rules that must always hold
 1. A map in a tablet's folder is whole, and all from one revision.
@@ -19,19 +15,23 @@
 9. A map of any size is only ready if all of it matches its checksum.
 
 ## Other rules that a user would notice
+- A run ends when its list is done. An emergency that's listed after that needs another run.
+- Each tablet downloads its own copy of a map, out of its own crew's share.
+- A failing emergency keeps ordinary work paused until it's ready or given up on, even while it waits for a retry.
 - Emergencies go in the order listed, and a later one gets only the requests that an earlier one can't use. Their bytes don't come out of their crews' shares.
 - An emergency cuts off ordinary requests that are in flight. Those unfinished chunks are fetched again, at no cost to their crews.
 - A crew's own jobs go in the order listed. A crew that has been idle has no share saved up, and shares start afresh in each run.
+- A crew doesn't get back a share that it lost in an outage.
 - A failed request still uses its crew's turn. Only the chunk that failed waits for its retry. But after eight failures in a row, a job tries only its first missing chunk until that succeeds.
 - The limit on stalled maps, which README.md gives, holds between crews whatever their weights, among one crew's maps and among emergencies. The listed order gives way to it, and a crew doesn't get back the share that it loses this way. It cuts off no request that has started.
 - That limit also holds while a healthy map only needs a worker to look at its tablet or to publish. Paused maps don't count as waiting, so a stalled emergency may use every worker.
 - A request times out if it's silent for `--timeout` at any point, or trickles for 20 times that. No other failure stalls a map.
-- A map stays stalled if it becomes an emergency, or leaves the list and comes back. Each tablet's copy stalls by itself, and no map is stalled when a run starts.
+- A map stays stalled if it becomes an emergency, or leaves the list and comes back. No map is stalled when a run starts.
 - Every kind of failure is retried alike, even a 404 or a full disk. A job that was given up on is tried again in the next run, or at once if it gets a new revision or becomes an emergency.
 - A map that fails its checksum is downloaded once more, and then given up on.
 - A tablet keeps its old revision of a map until all of the new one has come. Maps that are no longer listed are never removed.
 - A map that's already on the tablet is checked against its checksum, and not downloaded.
-- A map that was delivered, and is gone, changed or unreadable when the run ends, is reported as not ready. So is one that a stopped run can't check again within 5 s of the signal. The next run keeps it if it's good.
+- A map that was delivered, and is gone, changed or unreadable when the run ends, is reported as not ready. So is one whose tablet has left the rack, and one that a stopped run can't check again within 5 s of the signal. The next run keeps it if it's good.
 - A job that leaves the list is dropped, and left out of the report.
 - The chunks of an unlisted job or a replaced revision expire together, 7 days after the last of them was saved. That goes by the chunk files' modification times, and a time in the future counts as recent. A listed job's chunks never expire, and a finished map's go at once.
 - Expired chunks are removed at the end of a run, unless it was stopped, couldn't read the list or refused a job. That removes only the folders in a `.partial` whose names are 64 hex digits. Nothing else limits the space that kept chunks take.
