@@ -318,6 +318,17 @@ test "each stalling map holds up the rest for one timeout at most, and finishes 
   parallel: Parallel,
 ) {
   set_time_limit(120s)
+  check_hold_ups(orders, parallel)
+}
+
+test "one stalling map costs several healthy ones a single timeout between them" {
+  healthy = Order { crew: :light, is_stalling: false, is_emergency: false }
+  var orders = List.filled(each(3, 5), healthy)
+  orders.insert(1, Order { ..healthy, crew: :middling, is_stalling: true })
+  check_hold_ups(orders, each(2..=5))
+}
+
+fn check_hold_ups(orders: [Order], parallel: Int) {
   with_depot(() => {
     var listed = List<Job>(), stalling = List<Text>()
     for number, order in orders {
@@ -328,8 +339,10 @@ test "each stalling map holds up the rest for one timeout at most, and finishes 
 
     preload = start_on_link(listed, stalling, "--parallel {parallel}")
 
-    // A healthy map takes half a second of the link.
-    wait(3s * stalling.size + 500ms * (orders.size - stalling.size) + 400ms)
+    // A healthy map takes half a second of the link. If the healthy maps are left just one worker,
+    // the link is also idle while that saves each chunk and publishes.
+    map_time = if parallel == 2 and not stalling.is_empty() { 740ms } else { 500ms }
+    wait(3s * stalling.size + map_time * (orders.size - stalling.size) + 400ms)
     is_paused = orders.any(order => order.is_stalling and order.is_emergency)
     for number, order in orders {
       is_due = not order.is_stalling and (order.is_emergency or not is_paused)
