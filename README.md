@@ -15,7 +15,7 @@ Ctrl-C or SIGTERM stops it cleanly, and the same command resumes.
 
 In case the job list is wrong, the chunks of a job that has left it are kept until 7 days after the last of them was saved. A run that ends on a list with no entries writes `preload: the job list is empty` to standard error, and exits with 0.
 
-A map is *stalled* once one of its requests times out, and none of its chunks has arrived since that request was sent. It stays so until a chunk arrives, or it gets a new revision. While a healthy map is waiting, stalled maps together are given no more than half of `--parallel`, rounded down but at least one. Otherwise they may use every worker. So with two or more workers, each stalling map holds up the rest for one timeout at most.
+A map is *stalled* once one of its requests times out, and none of its chunks has arrived since that request was sent. It stays so until a chunk arrives, or it gets a new revision. While a healthy map is waiting, stalled maps together are given no more than half of `--parallel`, rounded down but at least one. Otherwise they may use every worker. So with two or more workers, each stalling map holds up the maps that are waiting for one timeout at most. A map that only comes to need a worker later, because it's newly listed or its retry is due, may have to wait for a stalled request to time out.
 
 | Option | Default | Meaning |
 |-|-|-|
@@ -59,7 +59,7 @@ The proofs cover the schedule, which makes every decision, the checksum checks, 
 | **Whole maps** | A map is renamed into place only if the chunks that were just read for it, end to end, have its size and SHA-256, however large it is. Publishing starts only when every chunk is on record as saved, and no other step for that file is running. A job that's listed again with any other name, size or checksum starts afresh. | That those same bytes are what's written, that nothing else writes to a map's file, that two maps' chunks never meet on the disk, and that a power cut leaves the old map or the new one. |
 | **Finished chunks** | The schedule never asks for a chunk that it has on record as saved or on its way, and a worker asks for no chunk but the schedule's. The record lasts through failures, emergencies and new lists, until the job looks at the disk again or leaves the list. | That the disk keeps the chunks, and that looking finds them all. That tidying spares a listed job's chunks, and an unlisted job's for 7 days. |
 | **Shares** | Take any stretch in which two crews keep their weights, and whenever a worker asks for a step, both have a chunk to fetch that isn't held back. A chunk is only held back by its own wait for a retry, by eight failures in a row of its job, or because its map is stalled, stalled maps have their half, and a healthy map is waiting. The fetches started for each are in proportion to its weight, to within 76 KB, so neither is passed over forever for the other. That counts fetches that go on to fail. It leaves out an emergency's, and one repeat for each time that a chunk was cut off. | That the weights are read correctly, that the bytes arrive, that scattered failures and stalls leave a crew with chunks to fetch, and the order of a crew's own jobs. |
-| **Stalled maps** | While a map that's neither stalled nor paused has a step to take, the schedule starts no step that would give stalled maps more than half of the workers (rounded down, but at least one), or the last of two or more. A timeout that's reported to it stalls a map just if no chunk has been reported since the request, and a chunk that's reported ends the stall. | That timeouts and chunks are reported, and other failures aren't taken for timeouts. That a new revision ends a stall, that each stalling map costs the rest one timeout at most, and that a crew doesn't get back the share that it loses. |
+| **Stalled maps** | While a map that's neither stalled nor paused has a step to take, the schedule starts no step that would give stalled maps more than half of the workers (rounded down, but at least one), or the last of two or more. In the record of stalls, a timeout stalls a map just if none of its chunks has been noted since the request, and noting a chunk ends the stall. | That timeouts and chunks reach that record, and other failures aren't taken for timeouts. That a new list ends a stall just if it has a new revision, that each stalling map costs the rest one timeout at most, and that a crew doesn't get back the share that it loses. |
 | **Emergencies** | A job is an emergency exactly when the last list given to the schedule says so. While one is unfinished, the schedule starts no ordinary step, and says to cut off any that's running. Being cut off costs a job none of its attempts. | That the list is read in time, that steps really are cut off and aren't then taken for failures, and the order of emergencies. |
 | **Progress** | A worker that asks gets a step whenever a job that isn't paused has one to take. A step is only to be cut off for an emergency, or because its job has moved on. Until the schedule is finished, a step is running, a retry is coming or a step can start. | That idle workers wake up, and that the run ends. |
 | **Retries** | A failing step's waits double from 1 s to 1 min, and it isn't started again until its wait is over, unless its job gets a new map or becomes an emergency. Other steps' failures and successes don't change its count, and its last allowed failure ends the job. | That silent and trickling requests time out, and all of the job list's retries. |
