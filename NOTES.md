@@ -1,11 +1,11 @@
 # Notes
 
 ## Open questions about the spec
-- **If several tablets need one stalling map, is that one stalled map or several?** Several, since each tablet downloads its own copy. Each copy can hold up the rest for one timeout. The alternative is to count them all as stalled once one is.
+- **Is a saved chunk fetched again if the only tablet that has it can't be read?** Yes, if another tablet needs the map, since trouble with one tablet mustn't keep a map from another. A job whose own tablet has the chunk waits and tries again, as before. The alternative is to hold up the twins until that tablet's attempts run out.
 
 ## Rules that must always hold
 1. A map in a tablet's folder is whole, and all from one revision.
-2. A chunk that has been saved isn't fetched again, whether after an emergency, a failure, or a stop and restart. The exceptions are a map whose chunks turn out not to match its checksum, and chunks that have expired.
+2. A chunk that has been saved isn't fetched again, whether after an emergency, a failure, or a stop and restart. The exceptions are a map whose chunks turn out not to match its checksum, chunks that have expired, and chunks that are gone or are on another tablet that can't be read.
 3. Crews with work waiting get bytes in proportion to their weights, and even the lightest gets its turn. That holds through scattered failures, stalls among them, but gives way to the limit on stalled maps.
 4. While an emergency job is unfinished, no ordinary transfer runs.
 5. A stalled request can't hang the run. It times out, and is retried after growing waits.
@@ -13,10 +13,18 @@
 7. Stalled maps never take the last of two or more workers from a healthy map that could use it.
 8. A chunk saved in the last 7 days isn't fetched again just because its job was off the list.
 9. A map of any size is only ready if all of it matches its checksum.
+10. A good chunk that's in the rack, or on its way, isn't fetched again for another tablet.
+11. Trouble with one tablet never keeps a map from another.
 
 ## Other rules that a user would notice
 - A run ends when its list is done. An emergency that's listed after that needs another run.
-- Each tablet downloads its own copy of a map, out of its own crew's share.
+- Jobs are twins if their `map`, `revision`, `size` and `sha256` are all the same. Twins share one download, with one count of failures, waits, attempts, stalls and tries at the checksum.
+- If any tablet in the rack, listed or not, has a file with the map's name, size and checksum, a job gets a copy of its own and requests nothing. A source that's wrong, unreadable or gone is passed over, and left as it is.
+- A download uses its map's chunks wherever in the rack they were saved. A tablet that's put in the rack after a download has begun may not be searched.
+- Each chunk is charged to the crew whose turn fetched it, and is free to the others. More tablets earn a crew no more turns, and copying costs none.
+- While one twin is an unfinished emergency, the download is an emergency in the place of the first such twin, and its requests aren't cut off. Copying for an ordinary twin waits until no emergency is unfinished.
+- If a download is given up on, so is each twin that lacks the map, even one that's listed later. A new emergency twin revives a failing download at once, for all of them.
+- A tablet that's full or can't be written to fails alone, with attempts of its own.
 - A failing emergency keeps ordinary work paused until it's ready or given up on, even while it waits for a retry.
 - Emergencies go in the order listed, and a later one gets only the requests that an earlier one can't use. Their bytes don't come out of their crews' shares.
 - An emergency cuts off ordinary requests that are in flight. Those unfinished chunks are fetched again, at no cost to their crews.
@@ -28,13 +36,14 @@
 - A request times out if it's silent for `--timeout` at any point, or trickles for 20 times that. No other failure stalls a map.
 - A map stays stalled if it becomes an emergency, or leaves the list and comes back. No map is stalled when a run starts.
 - Every kind of failure is retried alike, even a 404 or a full disk. A job that was given up on is tried again in the next run, or at once if it gets a new revision or becomes an emergency.
-- A map that fails its checksum is downloaded once more, and then given up on.
+- A map that fails its checksum is downloaded once more, using no chunk from before, and then given up on.
 - A tablet keeps its old revision of a map until all of the new one has come. Maps that are no longer listed are never removed.
 - A map that's already on the tablet is checked against its checksum, and not downloaded.
 - A map that was delivered, and is gone, changed or unreadable when the run ends, is reported as not ready. So is one whose tablet has left the rack, and one that a stopped run can't check again within 5 s of the signal. The next run keeps it if it's good.
 - A job that leaves the list is dropped, and left out of the report.
-- The chunks of an unlisted job or a replaced revision expire together, 7 days after the last of them was saved. That goes by the chunk files' modification times, and a time in the future counts as recent. A listed job's chunks never expire, and a finished map's go at once.
+- Once no twin is listed, all of a map's chunks in the rack expire together, 7 days after the last of them was saved. That goes by the chunk files' modification times, and a time in the future counts as recent. They never expire while a listed twin lacks the map, and they go once every listed twin is ready.
 - Expired chunks are removed at the end of a run, unless it was stopped, couldn't read the list or refused a job. That removes only the folders in a `.partial` whose names are 64 hex digits. Nothing else limits the space that kept chunks take.
+- A run that put any map on a tablet ends by saying how many bytes it downloaded and delivered, even if it was stopped.
 - A list whose entries are all refused isn't called empty, and a stopped run says nothing of an empty list.
 - A list that isn't JSON in UTF-8, or that names a crew twice, counts as a failed reading.
 - A bad entry in the list is refused, and the rest go ahead. Of two jobs for one file, ignoring ASCII case, an emergency wins, and otherwise the first, and the winner's own entry gives its place in the order. The loser is refused unless it asks for exactly the same thing.
