@@ -13,6 +13,7 @@ import tasks
 import ./download { Download }
 import ./rack { Rack }
 import ./services { JobService, MapService }
+import ./traffic { Totals, Traffic }
 import ./workers
 
 // Nothing is renamed into a tablet's folder without being checked, and no chunk is asked for unless
@@ -140,9 +141,10 @@ fn main() -> u8 {
   options = cli.read<Options>("preload") catch e { return cli.report(e) }
 
   // Each failed request is reported with its map's name, so the client needn't log it too.
-  with Http = client.new_pool(quiet: true) {
+  with Http = client.new_pool(quiet: true), Traffic = Totals() {
     (exit_code, received) =
       sockets.until_signal([:int, :term, :hup], time_to_stop, () => run(options))
+    if Traffic.summary() is some(summary) { Log.line("preload: {summary}") }
     if received is some(signal) { Signals.exit_with_signal(signal) }
     exit_code
   }

@@ -155,6 +155,49 @@ test "a bad option or address stops it from starting" {
   })
 }
 
+// ## The totals
+
+fn totals(downloaded: Int, delivered: Int) -> Text {
+  "preload: downloaded {downloaded} bytes, delivered {delivered} bytes\n"
+}
+
+test "a run ends with its totals only if it put a map on a tablet, even an empty one" {
+  with_depot(() => {
+    size = each(0, 100_000)
+    Peers.jobs = [Job { target: samples.target("north", "oak", size), crew: "north", weight: 1 }]
+    expect run_command("rack").stderr.ends_with(totals(size, size))
+    expect not run_command("rack").stderr.contains("downloaded")
+  })
+}
+
+test "a run that's stopped or loses the job list gives its totals too" {
+  with_depot(() => {
+    Peers.jobs = [job("north", "oak", 1), job("north", "elm", 3)]
+    (oak, elm) = (Peers.jobs[0].target.size, Peers.jobs[1].target.size)
+    preload = start_command("rack --parallel 1 --attempts 1")
+    wait(2500ms)
+    if each(true, false) {
+      preload.signal(:term)
+      expect preload.wait_for_exit(1s) == 143
+      expect preload.stderr().ends_with(totals(oak + 65_536, oak))
+    } else {
+      set_peer("jobs", :down)
+      expect preload.wait_for_exit(1m) == 3
+      expect preload.stderr().ends_with(totals(oak + elm, oak + elm))
+    }
+  })
+}
+
+test "the totals count chunks that were of no use, but not requests that failed" {
+  with_depot(() => {
+    Peers.jobs = [job("north", "oak", 1), job("south", "elm", 2)]
+    (oak, elm) = (Peers.jobs[0].target.size, Peers.jobs[1].target.size)
+    Peers.failing_once.add(("oak", 0))
+    Peers.corrupt.add(("elm", 1))
+    expect run_command("rack").stderr.ends_with(totals(oak + 2 * elm, oak))
+  })
+}
+
 // ## Sharing the connection
 
 test "several chunks are fetched at once, up to the limit" {

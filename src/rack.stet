@@ -139,7 +139,8 @@ pub fn Rack.publish(self, target: Target) {
     fail Damaged {}
   }
 
-  io.rename(draft, @map_file(target))
+  // If this were cut off, the tablet could have the map without the run knowing.
+  tasks.uncanceled(forever, () => io.rename(draft, @map_file(target)))
 }
 
 // The chunks that have been read so far, end to end.

@@ -8,6 +8,7 @@ import ./rack { Rack }
 import ./retries
 import ./schedule { Report, Schedule }
 import ./services { JobService, MapService }
+import ./traffic { Traffic }
 
 // Woken whenever the schedule has changed.
 const changed = tasks.Notify.new()
@@ -198,12 +199,16 @@ fn carry_out(step: Step, maps: MapService, tablets: Rack) -> Outcome {
       }
 
       Work.note_arrival(step.target)
+      Traffic.note_chunk(bytes.size)
 
       // A chunk that has arrived is saved, even if the step has just been cut off.
       tasks.uncanceled(forever, () => tablets.save_chunk(step.target, chunk, bytes))
       return :saved_chunk
     }
-    :publish => tablets.publish(step.target)
+    :publish => {
+      tablets.publish(step.target)
+      Traffic.note_delivery(step.target.size)
+    }
   }
 
   clean_up(step.target, tablets)
