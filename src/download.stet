@@ -1,6 +1,6 @@
 // One job's progress, and what it needs next.
 import ./chunks { chunk_size }
-import ./jobs { Job, Target }
+import ./jobs { Edition, Job, Target }
 import ./retries
 
 pub type Phase = unchecked | fetching | ready | given_up(reason: Text)
@@ -8,7 +8,7 @@ pub type Phase = unchecked | fetching | ready | given_up(reason: Text)
 // A job looks at what the tablet has, fetches the chunks that are missing, and publishes the map.
 pub type Action = inspect | fetch(chunk: Int) | publish
 
-pub data Step { target: Target, place: Text, action: Action }
+pub data Step { target: Target, edition: Edition, place: Text, action: Action }
 
 // An action has failed this many times in a row, and isn't to be tried again before this time.
 pub data Setback { failures: Size, retry_at: MonotonicTime }
@@ -31,6 +31,7 @@ const failures_in_an_outage = 8
 
 pub type Download {
   pub readonly job: Job,
+  pub readonly edition: Edition,
   pub readonly place: Text,
   pub readonly phase: Phase = :unchecked,
   pub readonly saved: Set<Int> = Set(),
@@ -40,13 +41,13 @@ pub type Download {
   pub readonly setbacks: Map<Action, Setback> = Map(),
   failures: Size = 0,  // in a row, of any of its steps
 }
-  claim @place == @job.target.place()
+  claim @edition == @job.target.edition() and @place == @job.target.place()
   claim not @saved.has(@first_missing) and every chunk in 0..@first_missing { @saved.has(chunk) }
 
 pub fn Download.new(job: Job) -> Download {
   claim result.job == job and result.is_fresh()
 
-  Download { job, place: job.target.place() }
+  Download { job, edition: job.target.edition(), place: job.target.place() }
 }
 
 // It knows nothing of the tablet, and may look at once.
@@ -202,7 +203,7 @@ pub fn Download.note_start(edit self, action: Action) {
 }
 
 pub fn Download.step(self, action: Action) -> Step {
-  Step { target: @job.target, place: @place, action }
+  Step { target: @job.target, edition: @edition, place: @place, action }
 }
 
 // A step may end after its job has moved on, and its outcome is then of no use.

@@ -20,8 +20,15 @@ pub fn is_checksum(text: Str) -> Bool {
 pub const max_weight = 10_000
 pub type Weight = Int where 1 <= it <= max_weight
 
+// One revision of one map. Jobs for the same edition are twins, whatever their tablets and crews.
+pub data Edition { map: Name, revision: Name, size: Size, sha256: Checksum }
+
 // One revision of one map, on one tablet.
 pub data Target { tablet: Name, map: Name, revision: Name, size: Size, sha256: Checksum }
+
+pub fn Target.edition(self) -> Edition {
+  Edition { map: @map, revision: @revision, size: @size, sha256: @sha256 }
+}
 
 // Names the file that the map ends up in. Case is ignored, as it is on many tablets' disks.
 pub fn Target.place(self) -> Text { "{@tablet}/{@map}".lower_ascii() }

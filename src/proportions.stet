@@ -4,8 +4,8 @@ part of schedule
 // Everything that can be done to a schedule.
 pub type Event =
   | start(now: MonotonicTime)
-  | arrival(Target)
-  | timeout(Target, chunk: Int)
+  | arrival(Edition)
+  | timeout(Edition, chunk: Int)
   | finish(step: Step, outcome: Outcome, now: MonotonicTime)
   | set_list(JobList)
 
@@ -58,8 +58,8 @@ pub fn steps_follow_weights(
         spec bytes_a += prior.cost(step, a.name)
         spec bytes_b += prior.cost(step, b.name)
       }
-      :arrival(target) => schedule.note_arrival(target)
-      :timeout(target, chunk) => schedule.note_timeout(target, chunk)
+      :arrival(edition) => schedule.note_arrival(edition)
+      :timeout(edition, chunk) => schedule.note_timeout(edition, chunk)
       :finish(step, outcome, now) => schedule.finish(step, outcome, now)
       :set_list(list) => schedule.set_list(list)
     }

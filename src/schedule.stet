@@ -3,7 +3,7 @@ part proportions
 
 import ./chunks { Length, chunk_size }
 import ./download { Action, Download, Outcome, Step }
-import ./jobs { JobList, Target, Weight }
+import ./jobs { Edition, JobList, Weight }
 import ./shares { Share }
 import ./stalls { Stalls }
 
@@ -102,19 +102,17 @@ spec fn may_run(each: Download, downloads: [Download]) -> Bool {
 // A map that's neither stalled nor paused could use a worker, for a chunk or on the disk.
 spec fn Schedule.is_healthy_map_waiting(self, now: MonotonicTime) -> Bool {
   any each in @downloads {
-    not @stalls.maps.has(each.job.target)
-      and may_run(each, @downloads)
-      and each.can_act(@running, now)
+    not @stalls.maps.has(each.edition) and may_run(each, @downloads) and each.can_act(@running, now)
   }
 }
 
 spec fn Schedule.stalled_workers(self) -> Int {
-  @running.count(step => @stalls.maps.has(step.target))
+  @running.count(step => @stalls.maps.has(step.edition))
 }
 
 // The map is stalled, and has to leave the next worker to a healthy one.
 spec fn Schedule.gives_way(self, each: Download, now: MonotonicTime) -> Bool {
-  @stalls.maps.has(each.job.target)
+  @stalls.maps.has(each.edition)
     and @stalled_workers() >= max(@parallel / 2, 1)
     and @is_healthy_map_waiting(now)
 }
@@ -159,7 +157,7 @@ pub fn Schedule.start_next(edit self, now: MonotonicTime) -> Step? {
 
   // While a healthy map is waiting, stalled maps aren't given more than half of the workers.
   claim if result is some(step)
-      and @stalls.maps.has(step.target)
+      and @stalls.maps.has(step.edition)
       and (old self).is_healthy_map_waiting(now) {
     @stalled_workers() <= max(@parallel / 2, 1)
   }
@@ -172,7 +170,7 @@ pub fn Schedule.start_next(edit self, now: MonotonicTime) -> Step? {
   // Starting a step makes no map stalled or healthy, and the request is noted if it's a fetch.
   claim identical(@stalls.maps, old @stalls.maps)
   claim if result is some(step) and step.action is :fetch(chunk) {
-    @stalls.is_unanswered(step.target, chunk)
+    @stalls.is_unanswered(step.edition, chunk)
   }
 
   // The step is one that its job asked for, and it isn't cut off as soon as it begins.
@@ -210,7 +208,7 @@ pub fn Schedule.start_next(edit self, now: MonotonicTime) -> Step? {
   edit chosen = @downloads[offer.position]
   step = chosen.step(offer.action)
   chosen.note_start(offer.action)
-  if step.action is :fetch(chunk) { @stalls.note_request(step.target, chunk) }
+  if step.action is :fetch(chunk) { @stalls.note_request(step.edition, chunk) }
   @running.push(step)
   step
 }
@@ -243,9 +241,11 @@ fn Schedule.allowed_offers(self, now: MonotonicTime) -> List<Offer> {
   }
 
   offers = @offers(now)
-  if @running.count(step => @stalls.maps.has(step.target)) < max(@parallel / 2, 1) { return offers }
+  if @running.count(step => @stalls.maps.has(step.edition)) < max(@parallel / 2, 1) {
+    return offers
+  }
 
-  healthy = offers.filter(offer => not @stalls.maps.has(@downloads[offer.position].job.target))
+  healthy = offers.filter(offer => not @stalls.maps.has(@downloads[offer.position].edition))
   is_paused =
     @has_emergency() and not healthy.any(offer => @downloads[offer.position].job.is_emergency)
   if healthy.is_empty() or is_paused { offers } else { healthy }
@@ -347,10 +347,10 @@ pub fn Schedule.is_wanted(self, step: Step) -> Bool {
 }
 
 // A fetch says how its request went before it finishes, since saving the chunk may be slow or fail.
-pub fn Schedule.note_arrival(edit self, target: Target) { @stalls.note_arrival(target) }
+pub fn Schedule.note_arrival(edit self, edition: Edition) { @stalls.note_arrival(edition) }
 
-pub fn Schedule.note_timeout(edit self, target: Target, chunk: Int) {
-  @stalls.note_timeout(target, chunk)
+pub fn Schedule.note_timeout(edit self, edition: Edition, chunk: Int) {
+  @stalls.note_timeout(edition, chunk)
 }
 
 // Only the claims use this, since they can't call a function that edits.

@@ -225,7 +225,7 @@ test "while they have chunks to fetch, crews keep their shares through any scatt
 
 fn Schedule.time_out(edit self, step: Step) {
   :fetch(chunk) = step.action else panic("only a request can time out")
-  @note_timeout(step.target, chunk)
+  @note_timeout(step.edition, chunk)
   @finish(step, :failed("no answer"), Clock.monotonic())
 }
 
@@ -297,6 +297,6 @@ test "a crew doesn't get back the share that it lost while it was stalled" {
   expect schedule.fetch(20) == "b".repeat(20)
 
   // South has yet to earn its last chunk, and then north wins the tie.
-  schedule.note_arrival(stalled.target)
+  schedule.note_arrival(stalled.target.edition())
   expect schedule.fetch(10) == "aababababa"
 }

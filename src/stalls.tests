@@ -1,11 +1,14 @@
 import ./samples
 
-fn oak(revision: Str = "r1") -> Target { samples.target("t1", "oak", 1, revision) }
+fn oak(revision: Str = "r1") -> Edition { job_on("t1", revision).target.edition() }
 
-fn job_for(target: Target) -> Job { Job { target, crew: "north", weight: 1 } }
+fn job_on(tablet: Str, revision: Str = "r1") -> Job {
+  Job { target: samples.target(tablet, "oak", 1, revision), crew: "north", weight: 1 }
+}
 
 fn stalled_oak() -> Stalls {
   var stalls = Stalls()
+  stalls.note_list([job_on("t1")])
   stalls.note_request(oak(), 0)
   stalls.note_timeout(oak(), 0)
   stalls
@@ -25,7 +28,7 @@ test "a timeout only stalls a map if none of its chunks has come since that requ
 
 test "a map is stalled until one of its own chunks arrives" {
   var stalls = stalled_oak()
-  for other in [oak("r0"), Target { ..oak(), tablet: "t2" }] { stalls.note_arrival(other) }
+  for other in [oak("r0"), Edition { ..oak(), map: "elm" }] { stalls.note_arrival(other) }
   expect stalls.maps.has(oak())
   stalls.note_arrival(oak())
   expect stalls.maps.is_empty()
@@ -34,9 +37,16 @@ test "a map is stalled until one of its own chunks arrives" {
 test "of the changes to the list, only a new revision ends a stall" {
   var stalls = stalled_oak()
   stalls.note_list([])
-  stalls.note_list([Job { ..job_for(oak()), is_emergency: true }])
+  stalls.note_list([Job { ..job_on("t1"), is_emergency: true }])
   expect stalls.maps.has(oak())
 
-  for revision in ["r2", "r1"] { stalls.note_list([job_for(oak(revision))]) }
+  for revision in ["r2", "r1"] { stalls.note_list([job_on("t1", revision)]) }
   expect stalls.maps.is_empty()
+}
+
+test "a new revision for one tablet doesn't end the stall of another's" {
+  var stalls = stalled_oak()
+  stalls.note_list([job_on("t2", "r2")])
+  stalls.note_list([job_on("t1", "r2"), job_on("t3")])
+  expect stalls.maps.has(oak())
 }

@@ -194,11 +194,11 @@ fn carry_out(step: Step, maps: MapService, tablets: Rack) -> Outcome {
     :inspect => if tablets.inspect(step.target) is :chunks(found) { return :found_chunks(found) }
     :fetch(chunk) => {
       bytes = maps.chunk(step.target, chunk) catch failure {
-        if failure.is_timeout { Work.note_timeout(step.target, chunk) }
+        if failure.is_timeout { Work.note_timeout(step.edition, chunk) }
         fail failure
       }
 
-      Work.note_arrival(step.target)
+      Work.note_arrival(step.edition)
       Traffic.note_chunk(bytes.size)
 
       // A chunk that has arrived is saved, even if the step has just been cut off.
