@@ -3,7 +3,9 @@ import codec
 import net
 import sha256
 import tasks
-import server/scenarios { FakeResponse, PeerRequest, Peers, peer_address, read_file_bytes }
+import server/scenarios {
+  FakeResponse, PeerRequest, Peers, main_host, peer_address, read_file_bytes,
+}
 import ./chunks { chunk_size }
 import ./jobs { Job, Target }
 import ./main
@@ -128,6 +130,10 @@ pub fn Depot.has_refetched(self, cut_off: Moment) -> Bool {
 
 pub fn is_on_tablet(target: Target) -> Bool {
   read_file_bytes("rack/{target.tablet}/{target.map}") == samples.bytes_of(target)
+}
+
+pub fn count_chunk_files() -> Int {
+  main_host().edit_disk(disk => disk.files.count((path, _) => path.contains("/.partial/")))
 }
 
 const trickle_port = 8200

@@ -23,11 +23,7 @@ claim never uses MapService.chunk except [workers.attempt]
 claim never uses workers.attempt except [workers.work]
 
 // Chunks are only removed if their map is damaged or finished, or they have expired.
-claim never uses io.remove_tree except [
-  Rack.publish,
-  Rack.discard_chunks,
-  Rack.discard_expired_chunks,
-]
+claim never uses io.remove_tree except [Rack.publish, Rack.discard_chunks, rack.discard_if_expired]
 
 // Downloads tomorrow's site maps for the crews' tablets. Set JOBS_URL and MAPS_URL to the two
 // services' addresses.
@@ -75,22 +71,18 @@ fn report_line(each: Download) -> Text {
   }
 }
 
-// Withdrawn jobs and replaced revisions leave chunks behind, and so may a finished map if the disk
-// was failing then. A failure to remove them spoils no map, so it's only logged.
-fn tidy(tablets: Rack, downloads: [Download]) {
-  for each in downloads {
-    if each.phase is :ready {
-      tablets.discard_chunks(each.job.target) catch e { Log.line("can't remove old chunks: {e}") }
-    }
+// Withdrawn jobs and replaced revisions leave chunks behind. So may a finished map, if the disk was
+// failing then, or the last twin that lacked it left the list.
+fn tidy(tablets: Rack, downloads: [Download], is_list_whole: Bool) {
+  listed = Set.of(downloads.map(each => each.edition))
+  lacked = Set.of(downloads.filter(each => each.phase is not :ready).map(each => each.edition))
+  leftovers = tablets.leftovers() catch e { return Log.line("can't remove old chunks: {e}") }
+  for edition in listed.difference(lacked) {
+    if leftovers.has(edition) { tablets.discard_chunks(edition) }
   }
 
-  keep = downloads.filter(each => each.phase is not :ready).map(each => each.job.target)
-  names = tablets.tablets() catch e { return Log.line("can't remove old chunks: {e}") }
-  for name in names {
-    tablets.discard_expired_chunks(name, keep, Clock.now()) catch e {
-      Log.line("can't remove old chunks: {e}")
-    }
-  }
+  // Without the whole of a fresh list, there's no knowing which other chunks are still needed.
+  if is_list_whole { leftovers.discard_expired(listed.keys(), Clock.now()) }
 }
 
 fn run(options: Options) -> u8 {
@@ -122,15 +114,13 @@ fn run(options: Options) -> u8 {
   (report, no_list) = workers.run(job_service, maps, tablets, limits)
   for each in report.downloads { Console.print(report_line(each)) }
   for refusal in report.refusals { Console.print("refused    {refusal}") }
+
+  is_list_whole = no_list is none and report.refusals.is_empty() and not tasks.is_canceled()
+  if is_list_whole and report.downloads.is_empty() { Log.line("preload: the job list is empty") }
+  as_cleanup(() => tidy(tablets, report.downloads, is_list_whole))
   if no_list is some(problem) {
     reason = system.unquoted_line(problem.reason)
     return io.report(Ending.no_job_list.exit_code, "preload: can't get the job list: {reason}")
-  }
-
-  // Without the whole of a fresh list, there's no knowing which chunks are still needed.
-  if report.refusals.is_empty() and not tasks.is_canceled() {
-    if report.downloads.is_empty() { Log.line("preload: the job list is empty") }
-    tidy(tablets, report.downloads)
   }
 
   is_all_ready = report.refusals.is_empty() and report.downloads.all(each => each.phase is :ready)

@@ -6,7 +6,9 @@ import server/scenarios {
   read_file_bytes, remove_file, run_command, set_disk_fault, set_peer, set_peer_behavior,
   start_command, wait, write_file,
 }
-import ./depot { Depot, Link, chunk_time, emergency, is_on_tablet, job, with_depot }
+import ./depot {
+  Depot, Link, chunk_time, count_chunk_files, emergency, is_on_tablet, job, with_depot,
+}
 import ./jobs { Job, Target }
 import ./samples
 
@@ -684,10 +686,6 @@ test "whatever happens, maps are whole, emergencies go alone and no saved chunk 
 
 // ## Leftover chunks
 
-fn count_chunk_files() -> Int {
-  main_host().edit_disk(disk => disk.files.count((path, _) => path.contains("/.partial/")))
-}
-
 // Leaves two chunks of each of two maps on the disk, until they're old enough to be tidied away.
 fn leave_old_chunks() {
   Peers.jobs = [job("north", "oak", 3), job("south", "elm", 3)]
@@ -878,11 +876,11 @@ test "a finished map's chunks that couldn't be removed at first go when the run 
   })
 }
 
-test "a finished map doesn't take another tablet's chunks of it along" {
+test "a finished map takes an unlisted twin's chunks along" {
   with_depot(() => {
     save_chunks(job("north", "oak", 3), 2)
     Peers.jobs = [job(each("south", "North"), "oak", 3)]
-    expect run_command("rack").exit_code == 0 and count_chunk_files() == 2
+    expect run_command("rack").exit_code == 0 and count_chunk_files() == 0
   })
 }
 

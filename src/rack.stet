@@ -12,7 +12,7 @@ import sha256 { Sha256 }
 import system { FileTime }
 import tasks
 import ./chunks
-import ./jobs { Target }
+import ./jobs { Edition, Target }
 
 pub type Rack { folder: Path }
 
@@ -36,14 +36,22 @@ fn let_others_run(file: Path) {
   if not tasks.yield_now() { fail io.error(file, :canceled) }
 }
 
-fn key(target: Target) -> Text {
-  codec.hex(sha256.sha256("{target.map}/{target.revision}/{target.size}/{target.sha256}"))
+fn key(edition: Edition) -> Text {
+  codec.hex(sha256.sha256("{edition.map}/{edition.revision}/{edition.size}/{edition.sha256}"))
 }
 
 fn Rack.map_file(self, target: Target) -> Path { "{@folder}/{target.tablet}/{target.map}" }
 
-fn Rack.chunk_folder(self, target: Target) -> Path {
-  "{@folder}/{target.tablet}/.partial/{key(target)}"
+fn Rack.partial_folder(self, tablet: Str) -> Path { "{@folder}/{tablet}/.partial" }
+
+fn Rack.chunk_folder(self, tablet: Str, edition: Edition) -> Path {
+  "{@partial_folder(tablet)}/{key(edition)}"
+}
+
+// Returns every name in the rack that may lead to a tablet, whether or not any job has it. None is
+// looked up here, so that one broken tablet can't hide the rest.
+fn Rack.tablets(self) -> List<Text> {
+  io.list_names(@folder).filter(name => not name.starts_with("."))
 }
 
 pub fn Rack.inspect(self, target: Target) -> Holding {
@@ -58,7 +66,7 @@ pub fn Rack.inspect(self, target: Target) -> Holding {
     return :whole
   }
 
-  folder = @chunk_folder(target)
+  folder = @chunk_folder(target.tablet, target.edition())
   if not io.exists(folder) { return :chunks(Set()) }
   :chunks(Set.of(io.list(folder).filter_map(entry => chunk_number(entry, target))))
 }
@@ -113,7 +121,7 @@ fn chunk_number(entry: io.Entry, target: Target) -> Int? {
 }
 
 pub fn Rack.save_chunk(self, target: Target, chunk: Int, bytes: [u8]) {
-  folder = @chunk_folder(target)
+  folder = @chunk_folder(target.tablet, target.edition())
   io.make_folders(folder)
   io.save("{folder}/{chunk}", bytes)
 }
@@ -131,7 +139,7 @@ pub fn Rack.publish(self, target: Target) {
 
   claim if succeeds { io.rename returned _ }
 
-  folder = @chunk_folder(target)
+  folder = @chunk_folder(target.tablet, target.edition())
   draft: Path = "{folder}/draft"
   io.make_folders(folder)
   if not join_chunks(folder, target, draft) {
@@ -178,41 +186,48 @@ fn read_chunk(folder: Path, target: Target, chunk: Int) -> List<u8> {
   bytes
 }
 
-// Frees the space that a finished map's chunks take.
-pub fn Rack.discard_chunks(self, target: Target) { io.remove_tree(@chunk_folder(target)) }
-
-// Returns the folders in the rack, whether or not any job names them.
-pub fn Rack.tablets(self) -> List<Text> {
-  io.list(@folder).filter(entry => entry.stat.kind is :folder).map(entry => entry.name)
+// Removes the map's chunks from all over the rack. A failure spoils no map, so it's only logged.
+pub fn Rack.discard_chunks(self, edition: Edition) {
+  names = @tablets() catch e { return log_leftover(e) }
+  for tablet in names {
+    folder = @chunk_folder(tablet, edition)
+    if io.exists(folder) catch _ { false } {
+      io.remove_tree(folder) catch e { log_leftover(e) }
+    }
+  }
 }
 
-// A job may be off the list by mistake, so its chunks are kept this long after the last was saved.
-const time_to_keep = 7 * 24h
+fn log_leftover(error: io.Error) { Log.line("can't remove old chunks: {error}") }
 
-// Removes a tablet's chunks of every map and revision but these, once they have expired.
-pub fn Rack.discard_expired_chunks(self, tablet: Str, keep: [Target], now: Moment) {
-  claim before io.remove_tree(removed, _) {
-    last has_expired(checked, time) returned true and checked == removed and time == now
+// What's in the rack's .partial folders as a run ends.
+pub type Leftovers { partial_folders: List<Path> = [], by_key: Map<Text, List<Path>> = Map() }
+
+pub fn Rack.leftovers(self) -> Leftovers {
+  var found = Leftovers {}
+  for tablet in @tablets() {
+    if @is_tablet(tablet) {
+      found.add(@partial_folder(tablet)) catch e { log_leftover(e) }
+    }
   }
 
-  partial: Path = "{@folder}/{tablet}/.partial"
+  found
+}
+
+// A link that leads out of the rack isn't one.
+fn Rack.is_tablet(self, name: Str) -> Bool {
+  stat = io.stat("{@folder}/{name}") catch _ { return false }
+  stat?.kind is some(:folder)
+}
+
+fn Leftovers.add(edit self, partial: Path) {
   if not io.exists(partial) { return }
-  keep_by_key = keep.group_by(target => key(target))
   for entry in io.list(partial) {
-    if not is_chunk_folder(entry) { continue }
-    is_kept = keep_by_key.get(entry.name) is some(targets)
-      and targets.any(target => @is_same_tablet(target.tablet, tablet))
-    folder: Path = "{partial}/{entry.name}"
-    if not is_kept and has_expired(folder, now) { io.remove_tree(folder) }
+    if is_chunk_folder(entry) {
+      @by_key.get_or_insert(entry.name, []).push("{partial}/{entry.name}")
+    }
   }
 
-  _ = io.remove_folder_if_empty(partial)
-}
-
-// Only the chunks' own times count, since a draft or a failed save changes the folder's.
-fn has_expired(folder: Path, now: Moment) -> Bool {
-  oldest_kept = FileTime.of(now - time_to_keep)
-  io.list(folder).all(entry => entry.name.to_int() is none or entry.stat.modified < oldest_kept)
+  @partial_folders.push(partial)
 }
 
 // Other programs keep files in folders named .partial too.
@@ -220,7 +235,44 @@ fn is_chunk_folder(entry: io.Entry) -> Bool {
   entry.stat.kind is :folder and jobs.is_checksum(entry.name)
 }
 
-// A job may name its tablet by a link to the folder.
-fn Rack.is_same_tablet(self, a: Str, b: Str) -> Bool {
-  a.equals_no_case_ascii(b) or io.is_same_file("{@folder}/{a}", "{@folder}/{b}")
+pub fn Leftovers.has(self, edition: Edition) -> Bool { @by_key.has(key(edition)) }
+
+// A job may be off the list by mistake, so its chunks are kept this long after the last was saved.
+const time_to_keep = 7 * 24h
+
+// Removes the chunks of every map and revision but these, once they have expired.
+pub fn Leftovers.discard_expired(self, listed: [Edition], now: Moment) {
+  keep = Set.of(listed.map(edition => key(edition)))
+  for name, folders in @by_key {
+    if not keep.has(name) {
+      discard_if_expired(folders, now) catch e { log_leftover(e) }
+    }
+  }
+
+  for partial in @partial_folders {
+    _ = io.remove_folder_if_empty(partial) catch e {
+      log_leftover(e)
+      continue
+    }
+  }
+}
+
+// One map's chunks expire together, whichever tablets they're on.
+fn discard_if_expired(folders: [Path], now: Moment) {
+  claim before io.remove_tree(removed, _) {
+    last has_expired(checked, time) returned true and checked.has(removed) and time == now
+  }
+
+  if not has_expired(folders, now) { return }
+  for folder in folders {
+    io.remove_tree(folder) catch e { log_leftover(e) }
+  }
+}
+
+// Only the chunks' own times count, since a draft or a failed save changes a folder's.
+fn has_expired(folders: [Path], now: Moment) -> Bool {
+  oldest_kept = FileTime.of(now - time_to_keep)
+  folders.all(folder => {
+    io.list(folder).all(entry => entry.name.to_int() is none or entry.stat.modified < oldest_kept)
+  })
 }

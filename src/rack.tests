@@ -24,7 +24,7 @@ test "chunks that were saved in any order become the map" {
   rack.save_chunks(oak(), [1])
   expect not io.exists("rack/t1/oak")
   rack.publish(oak())
-  rack.discard_chunks(oak())
+  rack.discard_chunks(oak().edition())
   expect io.read("rack/t1/oak") == samples.bytes_of(oak())
   expect rack.inspect(oak()) == :whole
   expect io.list_names("rack/t1/.partial").is_empty()
@@ -46,7 +46,6 @@ test "chunks don't count toward a map that differs in any one way" {
   rack = at("rack")
   rack.save_chunks(oak(), [0, 1])
   other = each(
-    Target { ..oak(), tablet: "t2" },
     Target { ..oak(), map: "elm" },
     Target { ..oak(), revision: "r2" },
     Target { ..oak(), size: oak().size + 1 },
@@ -54,7 +53,7 @@ test "chunks don't count toward a map that differs in any one way" {
   )
   expect rack.inspect(other) == :chunks(Set())
 
-  rack.discard_chunks(other)
+  rack.discard_chunks(other.edition())
   expect rack.inspect(oak()) == :chunks(Set.of([0, 1]))
 }
 
@@ -82,7 +81,7 @@ test "a missing or short chunk stops the map from appearing, and the others are 
 test "a short chunk or a stray file isn't taken for a chunk" {
   rack = at("rack")
   rack.save_chunk(oak(), 0, "short")
-  for name in ["3", "-1", "02", "draft"] { io.save("{rack.chunk_folder(oak())}/{name}", "12345") }
+  for name in ["3", "-1", "02", "draft"] { io.save("{rack.oak_folder()}/{name}", "12345") }
   expect rack.inspect(oak()) == :chunks(Set())
 }
 
@@ -90,17 +89,19 @@ test "tidying keeps a listed job's chunks, whichever name leads to its tablet" {
   rack = at("rack")
   io.make_folders("rack/serial-17")
   file_details.make_symlink("serial-17", "rack/t1")
-  withdrawn = Target { ..oak(), tablet: "t2" }
+  withdrawn = Target { ..oak(), tablet: "t2", map: "elm" }
   for target in [oak(), oak("r0"), withdrawn] { rack.save_chunks(target, [0]) }
 
   next_month = Clock.now() + 30 * 24h
-  for tablet in rack.tablets() { rack.discard_expired_chunks(tablet, [oak()], next_month) }
+  rack.leftovers().discard_expired([oak().edition()], next_month)
   expect rack.inspect(oak()) == :chunks(Set.of([0]))
   expect rack.inspect(oak("r0")) == :chunks(Set()) and rack.inspect(withdrawn) == :chunks(Set())
 }
 
+fn Rack.oak_folder(self) -> Path { @chunk_folder("t1", oak().edition()) }
+
 fn Rack.set_time(self, name: Str, time: FileTime) {
-  file_details.set_times("{@chunk_folder(oak())}/{name}", time, time)
+  file_details.set_times("{@oak_folder()}/{name}", time, time)
 }
 
 test "chunks expire just after seven days, and never while one's time is in the future" {
@@ -116,16 +117,27 @@ test "chunks expire just after seven days, and never while one's time is in the 
   )
   rack.set_time("1", time)
 
-  rack.discard_expired_chunks("t1", [], now)
+  rack.leftovers().discard_expired([], now)
   expect rack.inspect(oak()) == :chunks(if is_kept { Set.of([0, 1, 2]) } else { Set() })
+}
+
+test "a map's chunks on several tablets are kept until the latest of them expires" {
+  rack = at("rack")
+  for tablet in ["t1", "t2"] { rack.save_chunks(Target { ..oak(), tablet }, [0]) }
+  rack.set_time("0", FileTime.of(Clock.now() - 30 * 24h))
+  rack.leftovers().discard_expired([], Clock.now() + 6 * 24h)
+  expect io.exists("{rack.oak_folder()}/0")
+
+  rack.leftovers().discard_expired([], Clock.now() + 8 * 24h)
+  expect ["t1", "t2"].all(tablet => io.list_names("rack/{tablet}").is_empty())
 }
 
 test "a recent draft or failed save doesn't keep old chunks" {
   rack = at("rack")
   rack.save_chunks(oak(), [0])
   rack.set_time("0", FileTime.of(Clock.now() - 8 * 24h))
-  io.save("{rack.chunk_folder(oak())}/{each("draft", ".1.tmp")}", "12345")
-  rack.discard_expired_chunks("t1", [], Clock.now())
+  io.save("{rack.oak_folder()}/{each("draft", ".1.tmp")}", "12345")
+  rack.leftovers().discard_expired([], Clock.now())
   expect not io.exists("rack/t1/.partial")
 }
 
@@ -146,9 +158,9 @@ test "a map is lost once another job has replaced it by way of a link" {
 test "chunks that can't be read for now aren't taken for missing or damaged" {
   rack = at("rack")
   rack.save_chunks(oak(), [0, 1, 2])
-  Fs.denied = [rack.chunk_folder(oak()).display()]
+  Fs.denied = [rack.oak_folder().display()]
   expect rack.inspect(oak()) fails io.Error { reason: :denied, .. }
-  Fs.denied = ["{rack.chunk_folder(oak()).display()}/1"]
+  Fs.denied = ["{rack.oak_folder().display()}/1"]
   expect rack.publish(oak()) fails io.Error { reason: :denied, .. }
 
   Fs.denied = []

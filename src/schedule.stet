@@ -346,6 +346,13 @@ pub fn Schedule.is_wanted(self, step: Step) -> Bool {
   owner.is_waiting_for(step) and (owner.job.is_emergency or not @has_emergency())
 }
 
+// Says whether no listed job but the step's own still lacks its map.
+pub fn Schedule.are_twins_ready(self, step: Step) -> Bool {
+  @downloads.all(each => {
+    each.edition != step.edition or each.job.target == step.target or each.phase is :ready
+  })
+}
+
 // A fetch says how its request went before it finishes, since saving the chunk may be slow or fail.
 pub fn Schedule.note_arrival(edit self, edition: Edition) { @stalls.note_arrival(edition) }
 

@@ -17,6 +17,7 @@ shared port Work = Schedule {
   set_list,
   start_next,
   is_wanted,
+  are_twins_ready,
   note_arrival,
   note_timeout,
   finish,
@@ -211,13 +212,9 @@ fn carry_out(step: Step, maps: MapService, tablets: Rack) -> Outcome {
     }
   }
 
-  clean_up(step.target, tablets)
-  :map_ready
-}
-
-// The map is ready whether or not this works.
-fn clean_up(target: Target, tablets: Rack) {
-  tasks.uncanceled(forever, () => tablets.discard_chunks(target)) catch e {
-    Log.line("can't remove a finished map's chunks: {e}")
+  if Work.are_twins_ready(step) {
+    tasks.uncanceled(forever, () => tablets.discard_chunks(step.edition))
   }
+
+  :map_ready
 }
