@@ -1,12 +1,13 @@
 // One job's progress, and what it needs next.
 import ./chunks { chunk_size }
 import ./jobs { Edition, Job, Target }
+import ./rack { Shelf, Stock }
 import ./retries
 
 pub type Phase = unchecked | fetching | ready | given_up(reason: Text)
 
 // A job looks at what the tablet has, fetches the chunks that are missing, and publishes the map.
-pub type Action = inspect | fetch(chunk: Int) | publish
+pub type Action = inspect | fetch(chunk: Int) | publish(List<Shelf>)
 
 pub data Step { target: Target, edition: Edition, place: Text, action: Action }
 
@@ -14,10 +15,11 @@ pub data Step { target: Target, edition: Edition, place: Text, action: Action }
 pub data Setback { failures: Size, retry_at: MonotonicTime }
 
 pub type Outcome =
-  | found_chunks(Set<Int>)
-  | saved_chunk
+  | found_chunks(Stock)
+  | saved_chunk(Shelf)
   | map_ready
   | damaged
+  | lost_chunks(Set<Int>)
   | failed(reason: Text)
   | interrupted
 
@@ -35,8 +37,10 @@ pub type Download {
   pub readonly place: Text,
   pub readonly phase: Phase = :unchecked,
   pub readonly saved: Set<Int> = Set(),
+  shelves: List<Shelf> = [],  // where the saved chunks are
   first_missing: Size = 0,
   damaged_copies: Size = 0,
+  losses: Size = 0,                        // how often saved chunks have gone missing
   pub readonly cut_off: Set<Int> = Set(),  // chunks that were interrupted, and are still owed
   pub readonly setbacks: Map<Action, Setback> = Map(),
   failures: Size = 0,  // in a row, of any of its steps
@@ -138,7 +142,8 @@ pub spec fn Download.can_act(self, running: [Step], now: MonotonicTime) -> Bool 
   @can_fetch(running, now)
     or (@is_idle(running) and match @phase {
       :unchecked => @is_due(:inspect, now)
-      :fetching => @has_chunks_before(chunks.count(@job.target.size)) and @is_due(:publish, now)
+      :fetching =>
+        @has_chunks_before(chunks.count(@job.target.size)) and @is_due(:publish(@shelves), now)
       :ready | :given_up(_) => false
     })
 }
@@ -151,7 +156,7 @@ pub fn Download.next_action(self, running: [Step], now: MonotonicTime) -> Action
   claim if result is some(:inspect) { @phase is :unchecked }
 
   // A map is only published once all its chunks are saved, and no other step can touch its file.
-  claim if result is some(:publish) {
+  claim if result is some(:publish(_)) {
     @phase is :fetching
       and @is_idle(running)
       and every chunk in 0..chunks.count(@job.target.size) { @saved.has(chunk) }
@@ -178,7 +183,7 @@ pub fn Download.next_action(self, running: [Step], now: MonotonicTime) -> Action
 fn Download.sole_action(self) -> Action? {
   // An older revision's last steps end before this one begins, so it can't be published on top.
   if @phase is :unchecked { return :inspect }
-  if @first_missing >= chunks.count(@job.target.size) { return :publish }
+  if @first_missing >= chunks.count(@job.target.size) { return :publish(@shelves) }
 
   // Trying one chunk is enough to see when an outage ends, and leaves the workers to healthy jobs.
   if @failures >= failures_in_an_outage { :fetch(@first_missing) } else { none }
@@ -214,7 +219,7 @@ pub fn Download.is_waiting_for(self, step: Step) -> Bool {
 
   step.target == @job.target and match step.action {
     :inspect => @phase is :unchecked
-    :fetch(_) | :publish => @phase is :fetching
+    :fetch(_) | :publish(_) => @phase is :fetching
   }
 }
 
@@ -234,10 +239,10 @@ pub fn Download.finish(
     old @phase is :ready or (outcome is :map_ready and step.target == @job.target)
   }
 
-  claim outcome is :found_chunks(_) or @saved.has_all(old @saved)
+  claim outcome is :found_chunks(_) | :damaged | :lost_chunks(_) or @saved.has_all(old @saved)
   claim if old @phase is :fetching
       and step.target == @job.target
-      and outcome is :saved_chunk
+      and outcome is :saved_chunk(_)
       and step.action is :fetch(chunk) {
     @saved.has(chunk)
   }
@@ -248,8 +253,8 @@ pub fn Download.finish(
   // A chunk is only taken for saved once the disk has it, and only owed once it has been cut off.
   claim every chunk in @saved {
     (old @saved).has(chunk)
-      or (outcome is :found_chunks(found) and found.has(chunk))
-      or (outcome is :saved_chunk and step.action == :fetch(chunk))
+      or (outcome is :found_chunks(found) and found.chunks.has(chunk))
+      or (outcome is :saved_chunk(_) and step.action == :fetch(chunk))
   }
 
   claim every chunk: Int {
@@ -262,10 +267,11 @@ pub fn Download.finish(
 
   claim if (old self).is_waiting_for(step) {
     match outcome {
-      :found_chunks(found) => @phase is :fetching and identical(@saved, found)
+      :found_chunks(found) => @phase is :fetching and identical(@saved, found.chunks)
       :map_ready => @phase is :ready
-      :damaged => @phase is :unchecked | :given_up(_)
-      :saved_chunk => @phase == old @phase
+      :damaged => @saved.is_empty() and @shelves.is_empty()
+      :lost_chunks(lost) => @saved == (old @saved).difference(lost)
+      :saved_chunk(_) => @phase == old @phase
       // An emergency or a stop is no fault of the job's.
       :interrupted =>
         @phase == old @phase and @failures == old @failures and identical(@setbacks, old @setbacks)
@@ -299,8 +305,13 @@ pub fn Download.finish(
   }
 
   match outcome {
-    :found_chunks(found) => (@phase, @saved, @first_missing) = (:fetching, found, 0)
-    :saved_chunk => if step.action is :fetch(chunk) { @saved.add(chunk) }
+    :found_chunks(found) =>
+      (@phase, @saved, @shelves, @first_missing) = (:fetching, found.chunks, found.shelves, 0)
+    :saved_chunk(shelf) => if step.action is :fetch(chunk) {
+      @saved.add(chunk)
+      @shelves.push_unique(shelf)
+    }
+    :lost_chunks(lost) => @forget(lost, max_attempts)
     :map_ready => @phase = :ready
     :damaged => @start_over()
     :failed(reason) => @count_failure(step.action, reason, now, max_attempts)
@@ -333,11 +344,19 @@ fn Download.count_failure(
   }
 }
 
+// It doesn't look for chunks again, since a tablet may not have let go of its wrong ones.
 fn Download.start_over(edit self) {
+  (@saved, @shelves, @first_missing) = (Set(), [], 0)
   @damaged_copies += 1
-  @phase = if @damaged_copies < max_damaged_copies {
-    :unchecked
-  } else {
-    :given_up("its chunks don't match its checksum")
+  if @damaged_copies >= max_damaged_copies {
+    @phase = :given_up("its chunks don't match its checksum")
   }
+}
+
+// A tablet that leaves with some chunks doesn't use up a try at the checksum. But a disk that keeps
+// losing them mustn't keep the run going forever.
+fn Download.forget(edit self, lost: Set<Int>, max_attempts: Int) {
+  (@saved, @first_missing) = (@saved.difference(lost), 0)
+  @losses += 1
+  if @losses > max_attempts { @phase = :given_up("its saved chunks keep going missing") }
 }

@@ -23,7 +23,7 @@ claim never uses MapService.chunk except [workers.attempt]
 claim never uses workers.attempt except [workers.work]
 
 // Chunks are only removed if their map is damaged or finished, or they have expired.
-claim never uses io.remove_tree except [Rack.publish, Rack.discard_chunks, rack.discard_if_expired]
+claim never uses io.remove_tree except [Rack.discard_chunks, rack.discard_if_expired]
 
 // Downloads tomorrow's site maps for the crews' tablets. Set JOBS_URL and MAPS_URL to the two
 // services' addresses.

@@ -1,7 +1,10 @@
 // The tablets' folders.
 //
 //   TABLET/MAP                 a whole map, which has matched its checksum
-//   TABLET/.partial/KEY/N      chunk N of an unfinished map
+//   .partial/KEY/N             chunk N of an unfinished map
+//   TABLET/.partial/KEY/N      the same, if the rack's own folder couldn't take it, or from the days
+//                              when each tablet had its own download
+//   TABLET/.partial/KEY/draft  a map that's being written
 //
 // KEY is different for each map and revision, so their chunks never meet. These files are the only
 // record of progress, and each appears whole or not at all. A chunk's modification time says when
@@ -18,11 +21,17 @@ pub type Rack { folder: Path }
 
 pub fn at(folder: Path) -> Rack { Rack { folder } }
 
-// What a tablet has of a map: all of it, or these chunks.
-pub type Holding = whole | chunks(Set<Int>)
+// Where a chunk is kept: in the rack's own folder, or on a tablet.
+pub type Shelf = rack | tablet(Text)
+
+// The chunks of a map that are in the rack, and the shelves that have them.
+pub data Stock { chunks: Set<Int> = Set(), shelves: List<Shelf> = [] }
 
 // The saved chunks don't add up to the map.
 pub type Damaged {}
+
+// These chunks were saved, but are gone, or are on another tablet that can't be read.
+pub data Lost { chunks: Set<Int> }
 
 // Keeps other runs out of the rack until the result is dropped.
 pub fn Rack.lock(self) -> io.Lock {
@@ -42,10 +51,15 @@ fn key(edition: Edition) -> Text {
 
 fn Rack.map_file(self, target: Target) -> Path { "{@folder}/{target.tablet}/{target.map}" }
 
-fn Rack.partial_folder(self, tablet: Str) -> Path { "{@folder}/{tablet}/.partial" }
+fn Rack.partial_folder(self, shelf: Shelf) -> Path {
+  match shelf {
+    :rack => "{@folder}/.partial"
+    :tablet(name) => "{@folder}/{name}/.partial"
+  }
+}
 
-fn Rack.chunk_folder(self, tablet: Str, edition: Edition) -> Path {
-  "{@partial_folder(tablet)}/{key(edition)}"
+fn Rack.chunk_folder(self, shelf: Shelf, edition: Edition) -> Path {
+  "{@partial_folder(shelf)}/{key(edition)}"
 }
 
 // Returns every name in the rack that may lead to a tablet, whether or not any job has it. None is
@@ -54,21 +68,53 @@ fn Rack.tablets(self) -> List<Text> {
   io.list_names(@folder).filter(name => not name.starts_with("."))
 }
 
-pub fn Rack.inspect(self, target: Target) -> Holding {
-  claim if succeeds and result is :whole {
+fn Rack.shelves(self) -> List<Shelf> {
+  var shelves: List<Shelf> = [:rack]
+  for name in @tablets() { shelves.push(:tablet(name)) }
+  shelves
+}
+
+// A job waits out trouble with the rack or with its own tablet, and passes over any other's.
+fn is_own(shelf: Shelf, target: Target) -> Bool {
+  match shelf {
+    :rack => true
+    :tablet(name) => name == target.tablet
+  }
+}
+
+pub fn Rack.has_map(self, target: Target) -> Bool {
+  claim if succeeds and result {
     has_contents(@map_file(target), target) returned true
       and io.sync_parent(@map_file(target)) returned _
   }
 
-  if has_contents(@map_file(target), target) {
-    // An earlier run may have ended between naming the file and syncing that name.
-    io.sync_parent(@map_file(target))
-    return :whole
+  if not has_contents(@map_file(target), target) { return false }
+
+  // An earlier run may have ended between naming the file and syncing that name.
+  io.sync_parent(@map_file(target))
+  true
+}
+
+pub fn Rack.find_chunks(self, target: Target) -> Stock {
+  edition = target.edition()
+  name = key(edition)
+  var stock = Stock {}
+  for shelf in @shelves() {
+    found = list_chunks("{@partial_folder(shelf)}/{name}", edition) catch e {
+      if is_own(shelf, target) or tasks.is_canceled() { fail e }
+      continue
+    }
+
+    stock.chunks.extend(found)
+    if not found.is_empty() { stock.shelves.push(shelf) }
   }
 
-  folder = @chunk_folder(target.tablet, target.edition())
-  if not io.exists(folder) { return :chunks(Set()) }
-  :chunks(Set.of(io.list(folder).filter_map(entry => chunk_number(entry, target))))
+  stock
+}
+
+fn list_chunks(folder: Path, edition: Edition) -> List<Int> {
+  if not io.exists(folder) { return [] }
+  io.list(folder).filter_map(entry => chunk_number(entry, edition))
 }
 
 // These bytes are the whole map, going by its size and its checksum.
@@ -114,23 +160,23 @@ fn has_contents(file: Path, target: Target) -> Bool {
 }
 
 // Returns none for anything but a complete chunk, such as what an interrupted save left behind.
-fn chunk_number(entry: io.Entry, target: Target) -> Int? {
+fn chunk_number(entry: io.Entry, edition: Edition) -> Int? {
   chunk = try entry.name.to_int()
-  if entry.name != "{chunk}" or not (0 <= chunk < chunks.count(target.size)) { return none }
-  if entry.stat.size == chunks.span(target.size, chunk).length { chunk } else { none }
+  if entry.name != "{chunk}" or not (0 <= chunk < chunks.count(edition.size)) { return none }
+  if entry.stat.size == chunks.span(edition.size, chunk).length { chunk } else { none }
 }
 
-pub fn Rack.save_chunk(self, target: Target, chunk: Int, bytes: [u8]) {
-  folder = @chunk_folder(target.tablet, target.edition())
+pub fn Rack.save_chunk(self, shelf: Shelf, edition: Edition, chunk: Int, bytes: [u8]) {
+  folder = @chunk_folder(shelf, edition)
   io.make_folders(folder)
   io.save("{folder}/{chunk}", bytes)
 }
 
 // Joins the chunks, and replaces the tablet's map with them in one step if they match the checksum.
 // If they don't, it removes them all, since there's no telling which is wrong.
-pub fn Rack.publish(self, target: Target) {
+pub fn Rack.publish(self, target: Target, shelves: [Shelf]) {
   claim before io.rename(from, to, durable) {
-    last join_chunks(_, checked, joined) returned true
+    last Rack.join_chunks(_, checked, _, joined) returned true
       and checked == target
       and from == joined
       and to == @map_file(target)
@@ -139,11 +185,16 @@ pub fn Rack.publish(self, target: Target) {
 
   claim if succeeds { io.rename returned _ }
 
-  folder = @chunk_folder(target.tablet, target.edition())
+  // The draft has to be on the tablet's own disk, to be renamed into place.
+  folder = @chunk_folder(:tablet(target.tablet), target.edition())
   draft: Path = "{folder}/draft"
   io.make_folders(folder)
-  if not join_chunks(folder, target, draft) {
-    tasks.uncanceled(forever, () => io.remove_tree(folder))
+  is_right = @join_chunks(target, shelves, draft) catch Missing(missing) {
+    fail Lost { chunks: @missing_chunks(target, shelves, missing.chunk) }
+  }
+
+  if not is_right {
+    tasks.uncanceled(forever, () => @discard_chunks(target.edition()))
     fail Damaged {}
   }
 
@@ -152,18 +203,24 @@ pub fn Rack.publish(self, target: Target) {
 }
 
 // The chunks that have been read so far, end to end.
-spec fn bytes_read() -> [u8] { read_chunk.calls.flat_map(call => call.result else []) }
+spec fn bytes_read() -> [u8] { Rack.read_chunk.calls.flat_map(call => call.result else []) }
 
 // Writes the chunks to `draft` in order, and returns whether they match the checksum.
-fn join_chunks(folder: Path, target: Target, draft: Path) -> Bool {
+fn Rack.join_chunks(self, target: Target, shelves: [Shelf], draft: Path) -> Bool {
   claim if succeeds { result == is_map(bytes_read(), target) }
 
   var hash = Sha256.new()
-  io.save_with(draft, add => add_chunks(folder, target, edit hash, add))
+  io.save_with(draft, add => @add_chunks(target, shelves, edit hash, add))
   codec.hex(hash.digest()) == target.sha256
 }
 
-fn add_chunks(folder: Path, target: Target, edit hash: Sha256, add: fn([u8]) fails io.Error) {
+fn Rack.add_chunks(
+  self,
+  target: Target,
+  shelves: [Shelf],
+  edit hash: Sha256,
+  add: fn([u8]) fails io.Error,
+) {
   proved require hash.has_input([])
   claim if succeeds {
     hash.has_input(bytes_read()) and bytes_read().size == target.size
@@ -172,25 +229,54 @@ fn add_chunks(folder: Path, target: Target, edit hash: Sha256, add: fn([u8]) fai
   for chunk in 0..chunks.count(target.size) {
     invariant bytes_read().size == min(chunk * chunks.chunk_size, target.size)
 
-    bytes = read_chunk(folder, target, chunk)
-    let_others_run(folder)
+    bytes = @read_chunk(target, shelves, chunk)
+    let_others_run(@folder)
     hash.add(bytes)
     add(bytes)
   }
 }
 
+type Missing { chunk: Int }
+
 // A file of the wrong length is no more a chunk than a missing one is.
-fn read_chunk(folder: Path, target: Target, chunk: Int) -> List<u8> {
-  bytes = io.read("{folder}/{chunk}") catch io.Error { reason: :missing, .. } { fail Damaged {} }
-  if bytes.size != chunks.span(target.size, chunk).length { fail Damaged {} }
-  bytes
+fn Rack.read_chunk(self, target: Target, shelves: [Shelf], chunk: Int) -> List<u8> {
+  claim if succeeds { result.size == chunks.span(target.size, chunk).length }
+
+  var trouble: io.Error? = none
+  for shelf in shelves {
+    bytes = io.read("{@chunk_folder(shelf, target.edition())}/{chunk}") catch e {
+      if is_own(shelf, target) and e.reason is not :missing { trouble = e }
+      continue
+    }
+
+    if bytes.size == chunks.span(target.size, chunk).length { return bytes }
+  }
+
+  if trouble is some(error) { fail error }
+  fail Missing { chunk }
+}
+
+// A tablet that's taken out of the rack may take many chunks with it.
+fn Rack.missing_chunks(self, target: Target, shelves: [Shelf], first: Int) -> Set<Int> {
+  var missing = Set.of([first])
+  for chunk in first + 1..chunks.count(target.size) {
+    _ = @read_chunk(target, shelves, chunk) catch Missing(_) {
+      missing.add(chunk)
+      continue
+    }
+
+    let_others_run(@folder)
+  }
+
+  missing
 }
 
 // Removes the map's chunks from all over the rack. A failure spoils no map, so it's only logged.
 pub fn Rack.discard_chunks(self, edition: Edition) {
-  names = @tablets() catch e { return log_leftover(e) }
-  for tablet in names {
-    folder = @chunk_folder(tablet, edition)
+  shelves = @shelves() catch e { return log_leftover(e) }
+  name = key(edition)
+  for shelf in shelves {
+    folder: Path = "{@partial_folder(shelf)}/{name}"
     if io.exists(folder) catch _ { false } {
       io.remove_tree(folder) catch e { log_leftover(e) }
     }
@@ -204,10 +290,9 @@ pub type Leftovers { partial_folders: List<Path> = [], by_key: Map<Text, List<Pa
 
 pub fn Rack.leftovers(self) -> Leftovers {
   var found = Leftovers {}
-  for tablet in @tablets() {
-    if @is_tablet(tablet) {
-      found.add(@partial_folder(tablet)) catch e { log_leftover(e) }
-    }
+  for shelf in @shelves() {
+    if shelf is :tablet(name) and not @is_tablet(name) { continue }
+    found.add(@partial_folder(shelf)) catch e { log_leftover(e) }
   }
 
   found

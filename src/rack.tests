@@ -7,39 +7,44 @@ with Fs, Disk, FileInfo, FileControl = FakeDisk.new()
 
 fn oak(revision: Str = "r1") -> Target { samples.target("t1", "oak", 2 * chunk_size + 5, revision) }
 
-fn Rack.save_chunks(self, target: Target, numbers: [Int]) {
+fn Rack.save_chunks(self, target: Target, numbers: [Int], shelf: Shelf = :rack) {
   bytes = samples.bytes_of(target)
   for chunk in numbers {
     span = chunks.span(target.size, chunk)
-    @save_chunk(target, chunk, bytes[span.offset..span.offset + span.length])
+    @save_chunk(shelf, target.edition(), chunk, bytes[span.offset..span.offset + span.length])
   }
 }
 
+fn Rack.found(self, target: Target) -> Set<Int> { @find_chunks(target).chunks }
+
+fn Rack.join(self, target: Target) { @publish(target, @shelves()) }
+
 test "chunks that were saved in any order become the map" {
   rack = at("rack")
-  expect rack.inspect(oak()) == :chunks(Set())
+  io.make_folders("rack")
+  expect not rack.has_map(oak()) and rack.found(oak()) == Set()
   rack.save_chunks(oak(), [2, 0])
-  expect rack.inspect(oak()) == :chunks(Set.of([0, 2]))
+  expect rack.found(oak()) == Set.of([0, 2])
 
   rack.save_chunks(oak(), [1])
   expect not io.exists("rack/t1/oak")
-  rack.publish(oak())
+  rack.join(oak())
   rack.discard_chunks(oak().edition())
   expect io.read("rack/t1/oak") == samples.bytes_of(oak())
-  expect rack.inspect(oak()) == :whole
-  expect io.list_names("rack/t1/.partial").is_empty()
+  expect rack.has_map(oak())
+  expect io.list_names("rack/.partial").is_empty() and io.list_names("rack/t1/.partial").is_empty()
 }
 
 test "an empty map needs no chunks" {
-  at("rack").publish(samples.target("t1", "oak", 0))
+  at("rack").publish(samples.target("t1", "oak", 0), [])
   expect io.read("rack/t1/oak").is_empty()
 }
 
 test "neither the chunks nor the map of one revision count toward another" {
   rack = at("rack")
   rack.save_chunks(oak(), [0, 1, 2])
-  rack.publish(oak())
-  expect rack.inspect(oak("r2")) == :chunks(Set())
+  rack.join(oak())
+  expect not rack.has_map(oak("r2")) and rack.found(oak("r2")) == Set()
 }
 
 test "chunks don't count toward a map that differs in any one way" {
@@ -51,38 +56,38 @@ test "chunks don't count toward a map that differs in any one way" {
     Target { ..oak(), size: oak().size + 1 },
     Target { ..oak(), sha256: oak("r2").sha256 },
   )
-  expect rack.inspect(other) == :chunks(Set())
+  expect rack.found(other) == Set()
 
   rack.discard_chunks(other.edition())
-  expect rack.inspect(oak()) == :chunks(Set.of([0, 1]))
+  expect rack.found(oak()) == Set.of([0, 1])
 }
 
 test "a wrong chunk leaves the old map in place, and the download starts over" {
   rack = at("rack")
   rack.save_chunks(oak(), [0, 1, 2])
-  rack.publish(oak())
+  rack.join(oak())
 
   rack.save_chunks(oak("r2"), [1, 2])
-  rack.save_chunk(oak("r2"), 0, samples.bytes_of(oak())[..chunk_size])
-  expect rack.publish(oak("r2")) fails Damaged {}
+  rack.save_chunk(:rack, oak("r2").edition(), 0, samples.bytes_of(oak())[..chunk_size])
+  expect rack.join(oak("r2")) fails Damaged {}
   expect io.read("rack/t1/oak") == samples.bytes_of(oak())
-  expect rack.inspect(oak("r2")) == :chunks(Set())
+  expect rack.found(oak("r2")) == Set()
 }
 
 test "a missing or short chunk stops the map from appearing, and the others are kept" {
   rack = at("rack")
   rack.save_chunks(oak(), [0, 2])
-  if each(false, true) { rack.save_chunk(oak(), 1, "short") }
-  expect rack.publish(oak()) fails Damaged {}
+  if each(false, true) { rack.save_chunk(:rack, oak().edition(), 1, "short") }
+  expect rack.join(oak()) fails Lost { chunks: Set.of([1]) }
   expect not io.exists("rack/t1/oak")
-  expect rack.inspect(oak()) == :chunks(Set.of([0, 2]))
+  expect rack.found(oak()) == Set.of([0, 2])
 }
 
 test "a short chunk or a stray file isn't taken for a chunk" {
   rack = at("rack")
-  rack.save_chunk(oak(), 0, "short")
+  rack.save_chunk(:rack, oak().edition(), 0, "short")
   for name in ["3", "-1", "02", "draft"] { io.save("{rack.oak_folder()}/{name}", "12345") }
-  expect rack.inspect(oak()) == :chunks(Set())
+  expect rack.found(oak()) == Set()
 }
 
 test "tidying keeps a listed job's chunks, whichever name leads to its tablet" {
@@ -90,15 +95,17 @@ test "tidying keeps a listed job's chunks, whichever name leads to its tablet" {
   io.make_folders("rack/serial-17")
   file_details.make_symlink("serial-17", "rack/t1")
   withdrawn = Target { ..oak(), tablet: "t2", map: "elm" }
-  for target in [oak(), oak("r0"), withdrawn] { rack.save_chunks(target, [0]) }
+  for target in [oak(), oak("r0"), withdrawn] {
+    rack.save_chunks(target, [0], :tablet(target.tablet))
+  }
 
   next_month = Clock.now() + 30 * 24h
   rack.leftovers().discard_expired([oak().edition()], next_month)
-  expect rack.inspect(oak()) == :chunks(Set.of([0]))
-  expect rack.inspect(oak("r0")) == :chunks(Set()) and rack.inspect(withdrawn) == :chunks(Set())
+  expect rack.found(oak()) == Set.of([0])
+  expect rack.found(oak("r0")) == Set() and rack.found(withdrawn) == Set()
 }
 
-fn Rack.oak_folder(self) -> Path { @chunk_folder("t1", oak().edition()) }
+fn Rack.oak_folder(self) -> Path { @chunk_folder(:rack, oak().edition()) }
 
 fn Rack.set_time(self, name: Str, time: FileTime) {
   file_details.set_times("{@oak_folder()}/{name}", time, time)
@@ -118,18 +125,18 @@ test "chunks expire just after seven days, and never while one's time is in the 
   rack.set_time("1", time)
 
   rack.leftovers().discard_expired([], now)
-  expect rack.inspect(oak()) == :chunks(if is_kept { Set.of([0, 1, 2]) } else { Set() })
+  expect rack.found(oak()) == if is_kept { Set.of([0, 1, 2]) } else { Set() }
 }
 
-test "a map's chunks on several tablets are kept until the latest of them expires" {
+test "a map's chunks on several shelves are kept until the latest of them expires" {
   rack = at("rack")
-  for tablet in ["t1", "t2"] { rack.save_chunks(Target { ..oak(), tablet }, [0]) }
+  for shelf in [Shelf.rack, :tablet("t2")] { rack.save_chunks(oak(), [0], shelf) }
   rack.set_time("0", FileTime.of(Clock.now() - 30 * 24h))
   rack.leftovers().discard_expired([], Clock.now() + 6 * 24h)
   expect io.exists("{rack.oak_folder()}/0")
 
   rack.leftovers().discard_expired([], Clock.now() + 8 * 24h)
-  expect ["t1", "t2"].all(tablet => io.list_names("rack/{tablet}").is_empty())
+  expect io.list_names("rack") == ["t2"] and io.list_names("rack/t2").is_empty()
 }
 
 test "a recent draft or failed save doesn't keep old chunks" {
@@ -138,7 +145,7 @@ test "a recent draft or failed save doesn't keep old chunks" {
   rack.set_time("0", FileTime.of(Clock.now() - 8 * 24h))
   io.save("{rack.oak_folder()}/{each("draft", ".1.tmp")}", "12345")
   rack.leftovers().discard_expired([], Clock.now())
-  expect not io.exists("rack/t1/.partial")
+  expect not io.exists("rack/.partial")
 }
 
 test "a map is lost once another job has replaced it by way of a link" {
@@ -149,22 +156,40 @@ test "a map is lost once another job has replaced it by way of a link" {
   later = Target { ..oak(revision), tablet: "alias" }
   for target in [oak(), later] {
     rack.save_chunks(target, [0, 1, 2])
-    rack.publish(target)
+    rack.join(target)
   }
 
-  expect rack.inspect(later) is :whole and (rack.inspect(oak()) is :whole) == (revision == "r1")
+  expect rack.has_map(later) and rack.has_map(oak()) == (revision == "r1")
 }
 
 test "chunks that can't be read for now aren't taken for missing or damaged" {
   rack = at("rack")
-  rack.save_chunks(oak(), [0, 1, 2])
-  Fs.denied = [rack.oak_folder().display()]
-  expect rack.inspect(oak()) fails io.Error { reason: :denied, .. }
-  Fs.denied = ["{rack.oak_folder().display()}/1"]
-  expect rack.publish(oak()) fails io.Error { reason: :denied, .. }
+  shelf = each(Shelf.rack, :tablet("t1"))
+  rack.save_chunks(oak(), [0, 1, 2], shelf)
+  folder = rack.chunk_folder(shelf, oak().edition()).display()
+  Fs.denied = [folder]
+  expect rack.found(oak()) fails io.Error { reason: :denied, .. }
+  Fs.denied = ["{folder}/1"]
+  expect rack.join(oak()) fails io.Error { reason: :denied, .. }
 
   Fs.denied = []
-  expect rack.inspect(oak()) == :chunks(Set.of([0, 1, 2]))
+  expect rack.found(oak()) == Set.of([0, 1, 2])
+}
+
+test "each chunk comes from any shelf that has it, and only those that none can give are lost" {
+  rack = at("rack")
+  rack.save_chunks(oak(), [0, 1, 2], :tablet("t2"))
+  rack.save_chunks(oak(), [1], :tablet("t3"))
+  shelves = rack.find_chunks(oak()).shelves
+  expect shelves == [:tablet("t2"), :tablet("t3")]
+
+  if each(false, true) { io.remove_tree("rack/t2") } else { Fs.denied = ["rack/t2"] }
+  expect rack.publish(oak(), shelves) fails Lost { chunks: Set.of([0, 2]) }
+  expect rack.found(oak()) == Set.of([1])
+
+  rack.save_chunks(oak(), [0, 2])
+  rack.publish(oak(), shelves + [:rack])
+  expect rack.has_map(oak())
 }
 
 // Cuts `work` off as soon as it lets another task run.
@@ -175,9 +200,9 @@ fn cut_off<E>(work: fn() fails E) {
 test "joining a map and checking one can both be cut off, and that loses nothing" {
   rack = at("rack")
   rack.save_chunks(oak(), [0, 1, 2])
-  expect cut_off(() => rack.publish(oak())) fails io.Error { reason: :canceled, .. }
-  expect rack.inspect(oak()) == :chunks(Set.of([0, 1, 2]))
+  expect cut_off(() => rack.join(oak())) fails io.Error { reason: :canceled, .. }
+  expect rack.found(oak()) == Set.of([0, 1, 2])
 
-  rack.publish(oak())
-  expect cut_off(() => { _ = rack.inspect(oak()) }) fails io.Error { reason: :canceled, .. }
+  rack.join(oak())
+  expect cut_off(() => { _ = rack.has_map(oak()) }) fails io.Error { reason: :canceled, .. }
 }

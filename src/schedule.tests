@@ -1,6 +1,7 @@
 import tasks
 import ./chunks { chunk_size }
 import ./jobs { Job, Target }
+import ./rack { Stock }
 import ./samples
 
 fn job(crew: Str, map: Str, size: Int = 100 * chunk_size, weight: Int = 1) -> Job {
@@ -21,9 +22,9 @@ fn schedule_of(listed: [Job]) -> Schedule {
 
 fn success(step: Step) -> Outcome {
   match step.action {
-    :inspect => :found_chunks(Set())
-    :fetch(_) => :saved_chunk
-    :publish => :map_ready
+    :inspect => :found_chunks(Stock {})
+    :fetch(_) => :saved_chunk(:rack)
+    :publish(_) => :map_ready
   }
 }
 
@@ -41,7 +42,7 @@ fn Schedule.fetch(edit self, count: Int) -> Text {
   var maps = ""
   for _ in 0..count {
     step = @start_fetch() else break
-    @finish(step, :saved_chunk, Clock.monotonic())
+    @finish(step, :saved_chunk(:rack), Clock.monotonic())
     maps.add(step.target.map)
   }
 
@@ -149,7 +150,7 @@ test "the chunk that was cut off is free, and not the retry of one that failed b
   var schedule = schedule_of(listed)
   steps = List.filled_by(3, _ => schedule.start_fetch() else panic("both crews are waiting"))
   expect steps.map(step => step.target.map) == ["a", "b", "a"]
-  outcomes: [Outcome] = [:failed("down"), :saved_chunk, :interrupted]
+  outcomes: [Outcome] = [:failed("down"), :saved_chunk(:rack), :interrupted]
   for index, step in steps { schedule.finish(step, outcomes[index], Clock.monotonic()) }
 
   // North has paid one byte more than south, so its retry of a whole chunk comes second.
@@ -181,7 +182,7 @@ fn Customer.outcome_of(self, request: Int) -> Outcome {
   if not is_lost.is_empty() and is_lost[request % is_lost.size] {
     :failed("lost")
   } else {
-    :saved_chunk
+    :saved_chunk(:rack)
   }
 }
 
@@ -275,8 +276,8 @@ test "a healthy emergency isn't kept from publishing by a stalled one" {
   var schedule = stalled_schedule(2, [emergency("X", 9)])
   schedule.list([emergency("X", 9), emergency("Y", 1)])
   expect schedule.fill() == "XY"
-  schedule.finish(schedule.running[1], :saved_chunk, Clock.monotonic())
-  expect schedule.start_next(Clock.monotonic())?.action == :publish
+  schedule.finish(schedule.running[1], :saved_chunk(:rack), Clock.monotonic())
+  expect schedule.start_next(Clock.monotonic())?.action == :publish([:rack])
 }
 
 test "a stalled map's chunks that were cut off wait like its others" {

@@ -1,7 +1,11 @@
 // These tests run the whole command, on racks in which several tablets need the same map.
 import codec
+import file_details
+import io
 import sha256
-import server/scenarios { FakeResponse, HostProcess, Peers, day, start_command, wait, write_file }
+import server/scenarios {
+  FakeResponse, HostProcess, Peers, day, main_host, start_command, wait, write_file,
+}
 import ./chunks { chunk_size }
 import ./depot { Depot, Link, count_chunk_files, is_on_tablet, with_depot }
 import ./jobs { Job, Target }
@@ -32,18 +36,70 @@ fn start(listed: [Job], options: Str = "") -> HostProcess {
   start_command("rack {options}")
 }
 
-// Saves chunks on a job's tablet, just as the program did when each tablet had its own download.
+// Where the program kept a job's chunks when each tablet had its own download.
+fn old_folder(target: Target) -> Path {
+  key = codec.hex(sha256.sha256("{target.map}/{target.revision}/{target.size}/{target.sha256}"))
+  "rack/{target.tablet}/.partial/{key}"
+}
+
 fn leave_chunks(listed: Job, first: Int, last: Int, wrong: Int? = none) {
   target = listed.target
-  key = codec.hex(sha256.sha256("{target.map}/{target.revision}/{target.size}/{target.sha256}"))
   for chunk in first..=last {
     var bytes = samples.contents(target.map, target.revision, chunk_size, chunk)
     if wrong == chunk { bytes[100] ^= 1 }
-    write_file("rack/{target.tablet}/.partial/{key}/{chunk}", bytes)
+    write_file("{old_folder(target).display()}/{chunk}", bytes)
   }
 }
 
+fn requested(map: Str) -> List<Int> { Peers.requests_for(map).map(request => request.chunk) }
+
+fn are_on_tablets(listed: [Job]) -> Bool { listed.all(each => is_on_tablet(each.target)) }
+
+fn deny(path: Str) { main_host().edit_disk(disk => disk.denied.push(path)) }
+
+// ## Using what the rack has
+
+test "an unlisted tablet that won't let go of a wrong chunk doesn't spoil the second try" {
+  with_depot(() => {
+    oak = twins("oak", 3, [1, 2])
+    leave_chunks(oak[0], 0, 1, wrong: 1)
+    file_details.chmod(old_folder(oak[0].target), 0o555)
+    expect start([oak[1]]).wait_for_exit(1m) == 0 and is_on_tablet(oak[1].target)
+    expect requested("oak").sorted() == [0, 1, 2, 2] and count_chunk_files() == 2
+  })
+}
+
+test "only the chunks that a tablet takes away or can't give are fetched again" {
+  with_depot(() => {
+    oak = twins("oak", 60, [1, 2, 3])
+    leave_chunks(oak[0], 0, 19)
+    leave_chunks(oak[1], 10, 29)
+    preload = start([oak[2]], "--attempts 1")
+    wait(500ms)
+    if each(true, false) { io.remove_tree("rack/t1") } else { deny("rack/t1") }
+    expect preload.wait_for_exit(1m) == 0 and is_on_tablet(oak[2].target)
+    expect requested("oak").sorted() == numbers(0, 9) + numbers(30, 59)
+  })
+}
+
 // ## Failures
+
+test "if the rack's own folder can't take chunks, they're kept on the tablet" {
+  with_depot(() => {
+    oak = twins("oak", 40, [1])
+    io.make_folders("rack/t1")
+    file_details.chmod("rack", 0o555)
+    preload = start(oak)
+    wait(1s)
+    preload.signal(:term)
+    expect preload.wait_for_exit(1s) == 143 and count_chunk_files() > 15
+
+    saved = count_chunk_files()
+    Peers.requests = []
+    expect start(oak).wait_for_exit(1m) == 0 and are_on_tablets(oak)
+    expect requested("oak").size == 40 - saved and count_chunk_files() == 0
+  })
+}
 
 test "a map that stalls for twelve tablets holds up a healthy one for a single timeout" {
   with_depot(() => {

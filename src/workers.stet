@@ -4,7 +4,7 @@ import system
 import tasks
 import ./download { Outcome, Step }
 import ./jobs { Target }
-import ./rack { Rack }
+import ./rack { Rack, Shelf }
 import ./retries
 import ./schedule { Report, Schedule }
 import ./services { JobService, MapService }
@@ -62,7 +62,7 @@ fn final_report(tablets: Rack) -> Report {
 
   // Whatever happened earlier, a map is only reported as ready if it passes its checksum now.
   claim every each in result.downloads {
-    if each.phase is :ready { Rack.inspect(_, each.job.target) returned :whole }
+    if each.phase is :ready { Rack.has_map(_, each.job.target) returned true }
   }
 
   var report = Work.report()
@@ -78,7 +78,7 @@ fn final_report(tablets: Rack) -> Report {
 // Says what's wrong with a delivered map, if anything. After a stop, all the maps share the five
 // seconds that cleanups get.
 fn look_again(target: Target, tablets: Rack) -> Text? {
-  holding = as_cleanup(() => tablets.inspect(target)) catch e {
+  is_there = as_cleanup(() => tablets.has_map(target)) catch e {
     return if e.reason is :canceled {
       "the run was stopped before its last check"
     } else {
@@ -86,7 +86,7 @@ fn look_again(target: Target, tablets: Rack) -> Text? {
     }
   }
 
-  if holding is :whole { none } else { "can't be found any more" }
+  if is_there { none } else { "can't be found any more" }
 }
 
 // The run always ends with a reading of the list, so that a late job or revision isn't missed.
@@ -153,9 +153,10 @@ fn work(maps: MapService, tablets: Rack) {
 
 fn describe(outcome: Outcome) -> Str? {
   match outcome {
-    :found_chunks(_) | :saved_chunk | :interrupted => none
+    :found_chunks(_) | :saved_chunk(_) | :interrupted => none
     :map_ready => "ready"
     :damaged => "its chunks don't match its checksum"
+    :lost_chunks(_) => "some of its saved chunks can't be found any more"
     :failed(reason) => reason
   }
 }
@@ -165,11 +166,11 @@ fn log(message: Str) { Log.line("{system.unquoted_line(message)}") }
 fn attempt(step: Step, maps: MapService, tablets: Rack) -> Outcome {
   // A step only succeeds on the disk's own word, about this very map and chunk.
   claim if result is :map_ready {
-    Rack.publish(_, step.target) returned _ or Rack.inspect(_, step.target) returned :whole
+    Rack.publish(_, step.target, _) returned _ or Rack.has_map(_, step.target) returned true
   }
 
-  claim if result is :saved_chunk {
-    step.action is :fetch(chunk) and Rack.save_chunk(_, step.target, chunk, _) returned _
+  claim if result is :saved_chunk(shelf) {
+    step.action is :fetch(chunk) and Rack.save_chunk(_, shelf, step.edition, chunk, _) returned _
   }
 
   // It asks for no chunk but the step's own, and only once.
@@ -182,17 +183,21 @@ fn attempt(step: Step, maps: MapService, tablets: Rack) -> Outcome {
   carry_out(step, maps, tablets) catch e {
     outcome: Outcome = match e {
       rack.Damaged(_) => :damaged
+      rack.Lost(lost) => :lost_chunks(lost.chunks)
       services.RequestFailed(failure) => :failed(failure.reason)
       io.Error(failure) => :failed(failure.unquoted())
     }
 
-    if outcome is :failed(_) and tasks.is_canceled() { Outcome.interrupted } else { outcome }
+    // Once a step is cut off, files and servers can seem to fail when nothing is wrong with them.
+    if outcome is not :damaged and tasks.is_canceled() { Outcome.interrupted } else { outcome }
   }
 }
 
 fn carry_out(step: Step, maps: MapService, tablets: Rack) -> Outcome {
   match step.action {
-    :inspect => if tablets.inspect(step.target) is :chunks(found) { return :found_chunks(found) }
+    :inspect => if not tablets.has_map(step.target) {
+      return :found_chunks(tablets.find_chunks(step.target))
+    }
     :fetch(chunk) => {
       bytes = maps.chunk(step.target, chunk) catch failure {
         if failure.is_timeout { Work.note_timeout(step.edition, chunk) }
@@ -203,11 +208,10 @@ fn carry_out(step: Step, maps: MapService, tablets: Rack) -> Outcome {
       Traffic.note_chunk(bytes.size)
 
       // A chunk that has arrived is saved, even if the step has just been cut off.
-      tasks.uncanceled(forever, () => tablets.save_chunk(step.target, chunk, bytes))
-      return :saved_chunk
+      return :saved_chunk(tasks.uncanceled(forever, () => save_chunk(step, chunk, bytes, tablets)))
     }
-    :publish => {
-      tablets.publish(step.target)
+    :publish(shelves) => {
+      tablets.publish(step.target, shelves)
       Traffic.note_delivery(step.target.size)
     }
   }
@@ -217,4 +221,15 @@ fn carry_out(step: Step, maps: MapService, tablets: Rack) -> Outcome {
   }
 
   :map_ready
+}
+
+// Chunks go in the rack's own folder, where no tablet can run out of room for them or take them
+// away. But that folder may be too small, or be nothing but a place to mount the tablets.
+fn save_chunk(step: Step, chunk: Int, bytes: [u8], tablets: Rack) -> Shelf {
+  tablets.save_chunk(:rack, step.edition, chunk, bytes) catch _ {
+    tablets.save_chunk(:tablet(step.target.tablet), step.edition, chunk, bytes)
+    return :tablet(step.target.tablet)
+  }
+
+  :rack
 }

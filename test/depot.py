@@ -91,6 +91,10 @@ class Handler(BaseHTTPRequestHandler):
         pass
 
 
+def key(job):
+    return hashlib.sha256("{map}/{revision}/{size}/{sha256}".format(**job).encode()).hexdigest()
+
+
 def start(depot, *arguments):
     server = ThreadingHTTPServer(("127.0.0.1", 0), Handler)
     server.depot = depot
@@ -129,8 +133,8 @@ def test_an_evening_with_an_emergency_and_a_restart():
         raise
     assert finish(program) == -signal.SIGTERM
 
-    saved = {(name, int(path.name)) for tablet, name in [("north-1", "oak"), ("south-1", "elm")]
-             for path in Path("evening", tablet).glob(".partial/*/[0-9]*")}
+    saved = {(job["map"], int(path.name)) for job in depot.jobs
+             for path in Path("evening/.partial", key(job)).glob("[0-9]*")}
     assert len(saved) >= 76
 
     # A fresh record of requests, which no straggler from the first run can reach.
