@@ -10,7 +10,7 @@ import settings
 import sockets
 import system
 import tasks
-import ./download { Download }
+import ./delivery { Delivery }
 import ./rack { Rack }
 import ./services { JobService, MapService }
 import ./traffic { Totals, Traffic }
@@ -60,22 +60,22 @@ fn connect(timeout: Duration) -> (JobService, MapService) {
   (JobService(jobs_url, timeout), MapService(maps_url, timeout))
 }
 
-fn report_line(each: Download) -> Text {
+fn report_line(each: Delivery) -> Text {
   claim result.starts_with("ready") == (each.phase is :ready)
 
   label = each.job.target.label()
   match each.phase {
     :ready => "ready      {label}"
     :given_up(reason) => "not ready  {label}: {reason}"
-    :unchecked | :fetching => "not ready  {label}: it's unfinished"
+    :unchecked | :lacking => "not ready  {label}: it's unfinished"
   }
 }
 
 // Withdrawn jobs and replaced revisions leave chunks behind. So may a finished map, if the disk was
 // failing then, or the last twin that lacked it left the list.
-fn tidy(tablets: Rack, downloads: [Download], is_list_whole: Bool) {
-  listed = Set.of(downloads.map(each => each.edition))
-  lacked = Set.of(downloads.filter(each => each.phase is not :ready).map(each => each.edition))
+fn tidy(tablets: Rack, deliveries: [Delivery], is_list_whole: Bool) {
+  listed = Set.of(deliveries.map(each => each.edition))
+  lacked = Set.of(deliveries.filter(each => each.phase is not :ready).map(each => each.edition))
   leftovers = tablets.leftovers() catch e { return Log.line("can't remove old chunks: {e}") }
   for edition in listed.difference(lacked) {
     if leftovers.has(edition) { tablets.discard_chunks(edition) }
@@ -91,7 +91,7 @@ fn run(options: Options) -> u8 {
     any workers.run(_, _, _, _) returned ended {
       ended.1 is none
         and ended.0.refusals.is_empty()
-        and every each in ended.0.downloads { each.phase is :ready }
+        and every each in ended.0.deliveries { each.phase is :ready }
     }
   }
 
@@ -112,18 +112,18 @@ fn run(options: Options) -> u8 {
   }
 
   (report, no_list) = workers.run(job_service, maps, tablets, limits)
-  for each in report.downloads { Console.print(report_line(each)) }
+  for each in report.deliveries { Console.print(report_line(each)) }
   for refusal in report.refusals { Console.print("refused    {refusal}") }
 
   is_list_whole = no_list is none and report.refusals.is_empty() and not tasks.is_canceled()
-  if is_list_whole and report.downloads.is_empty() { Log.line("preload: the job list is empty") }
-  as_cleanup(() => tidy(tablets, report.downloads, is_list_whole))
+  if is_list_whole and report.deliveries.is_empty() { Log.line("preload: the job list is empty") }
+  as_cleanup(() => tidy(tablets, report.deliveries, is_list_whole))
   if no_list is some(problem) {
     reason = system.unquoted_line(problem.reason)
     return io.report(Ending.no_job_list.exit_code, "preload: can't get the job list: {reason}")
   }
 
-  is_all_ready = report.refusals.is_empty() and report.downloads.all(each => each.phase is :ready)
+  is_all_ready = report.refusals.is_empty() and report.deliveries.all(each => each.phase is :ready)
   if is_all_ready { Ending.all_ready.exit_code } else { Ending.some_not_ready.exit_code }
 }
 

@@ -2,15 +2,18 @@
 part proportions
 
 import ./chunks { Length, chunk_size }
-import ./download { Action, Download, Outcome, Step }
-import ./jobs { Edition, JobList, Weight }
+import ./delivery { Delivery }
+import ./download { Download }
+import ./jobs { Edition, Job, JobList, Weight }
 import ./shares { Share }
 import ./stalls { Stalls }
+import ./steps { Action, Outcome, Step }
 
 pub type Schedule {
   parallel: Int,
   max_attempts: Int,
-  downloads: List<Download> = [],  // in the job list's order
+  deliveries: List<Delivery> = [],  // in the job list's order
+  downloads: Map<Edition, Download> = Map(),
   refusals: List<Text> = [],
   crews: Map<Text, Share> = Map(),
   running: List<Step> = [],
@@ -18,15 +21,19 @@ pub type Schedule {
   rounds: ProofOnly<Rounds> = proof_only(Rounds { count: 0 }),
 }
   // No two jobs can write to one file, and no job is left out of the turns.
-  claim every i in 0..@downloads.size {
-    every j in 0..i { @downloads[i].place != @downloads[j].place }
+  claim every i in 0..@deliveries.size {
+    every j in 0..i { @deliveries[i].place != @deliveries[j].place }
   }
-  claim every each in @downloads { @crews.has(each.job.crew) }
+  claim every each in @deliveries { @crews.has(each.job.crew) }
+
+  // Twins have one download between them.
+  claim every each in @deliveries { @downloads.has(each.edition) }
+  claim every edition, download in @downloads { download.edition == edition }
 
 // How many rounds of turns have gone by. In each, every crew earns as many bytes as its weight.
 spec data Rounds { count: Int }
 
-// Something that the download at this position could do now.
+// Something that the job at this position could do now.
 data Offer { position: Size, action: Action }
 
 pub fn Schedule.new(parallel: Int, max_attempts: Int) -> Schedule {
@@ -34,7 +41,7 @@ pub fn Schedule.new(parallel: Int, max_attempts: Int) -> Schedule {
 }
 
 // A job takes over the progress of one for the very same map, and otherwise starts afresh.
-spec fn follows_on(each: Download, priors: [Download]) -> Bool {
+spec fn follows_on(each: Delivery, priors: [Delivery]) -> Bool {
   (each.is_fresh() or any prior in priors { each.continues(prior) }) and every prior in priors {
     if prior.job.target == each.job.target and not prior.is_revived_by(each.job) {
       each.continues(prior)
@@ -42,36 +49,62 @@ spec fn follows_on(each: Download, priors: [Download]) -> Bool {
   }
 }
 
-// Jobs and crews that are still listed keep their progress and their place in the turns.
+// The list has an emergency for this map that the last one didn't.
+spec fn has_new_emergency(edition: Edition, listed: [Job], priors: [Delivery]) -> Bool {
+  any job in listed {
+    job.is_emergency
+      and job.target.edition() == edition
+      and every prior in priors { prior.job.target != job.target or not prior.job.is_emergency }
+  }
+}
+
+// Jobs, downloads and crews that are still listed keep their progress and their place in the turns.
 pub fn Schedule.set_list(edit self, list: JobList) {
   // The schedule has exactly the listed jobs.
-  claim @downloads.size == list.jobs.size
-  claim every position, job in list.jobs { @downloads[position].job == job }
+  claim @deliveries.size == list.jobs.size
+  claim every position, job in list.jobs { @deliveries[position].job == job }
   claim @refusals == list.refusals and identical(@running, old @running) and @rounds == old @rounds
 
-  claim every each in @downloads { follows_on(each, old @downloads) }
+  claim every each in @deliveries { follows_on(each, old @deliveries) }
+
+  // A download lasts as it stands while any twin is listed, unless a new emergency revives it.
+  claim every edition, download in @downloads {
+    if (old @downloads).get(edition) is some(prior) {
+      if has_new_emergency(edition, list.jobs, old @deliveries) {
+        download.is_revival_of(prior)
+      } else {
+        identical(download, prior)
+      }
+    } else {
+      download.is_fresh()
+    }
+  }
+
   claim every crew, share in @crews {
     share.lead == ((old @crews).get(crew)?.lead else 0)
       and any job in list.jobs { job.crew == crew and job.weight == share.weight }
   }
 
-  var earlier = Map<Text, Download>(), crews = Map<Text, Share>()
-  for each in take replace(edit @downloads, []) { earlier[each.place] = each }
+  revived = new_emergencies(list.jobs, @deliveries)
+  @downloads = carry_over(replace(edit @downloads, Map()), list.jobs, revived)
+
+  var earlier = Map<Text, Delivery>(), crews = Map<Text, Share>()
+  for each in take replace(edit @deliveries, []) { earlier[each.place] = each }
   for at, job in list.jobs {
-    invariant @downloads.size == at and every i in 0..at { @downloads[i].job == list.jobs[i] }
-    invariant every done in @downloads { follows_on(done, old @downloads) }
+    invariant @deliveries.size == at and every i in 0..at { @deliveries[i].job == list.jobs[i] }
+    invariant every done in @deliveries { follows_on(done, old @deliveries) }
     invariant every place, prior in earlier {
-      prior.place == place and any kept in old @downloads { identical(kept, prior) }
+      prior.place == place and any kept in old @deliveries { identical(kept, prior) }
     }
 
-    invariant every prior in old @downloads {
+    invariant every prior in old @deliveries {
       (earlier.get(prior.place) is some(kept) and identical(kept, prior))
         or any i in 0..at { list.jobs[i].target.place() == prior.place }
     }
 
-    var each = earlier.swap_remove(job.target.place()) else Download(job)
+    var each = earlier.swap_remove(job.target.place()) else Delivery(job)
     each.relist(job)
-    @downloads.push(each)
+    @deliveries.push(each)
     crews[job.crew] = Share { weight: job.weight, lead: @crews.get(job.crew)?.lead else 0 }
   }
 
@@ -79,30 +112,85 @@ pub fn Schedule.set_list(edit self, list: JobList) {
   @stalls.note_list(list.jobs)
 }
 
+fn new_emergencies(listed: [Job], priors: [Delivery]) -> Set<Edition> {
+  claim every edition: Edition {
+    result.has(edition) == has_new_emergency(edition, listed, priors)
+  }
+
+  known = Set.of(priors.filter(prior => prior.job.is_emergency).map(prior => prior.job.target))
+  added = listed.filter(job => job.is_emergency and not known.has(job.target))
+  Set.of(added.map(job => job.target.edition()))
+}
+
+// Returns a download for each listed map.
+fn carry_over(
+  take earlier: Map<Edition, Download>,
+  listed: [Job],
+  revived: Set<Edition>,
+) -> Map<Edition, Download> {
+  var downloads = Map<Edition, Download>()
+  for job in listed {
+    edition = job.target.edition()
+    if downloads.has(edition) { continue }
+    var download = earlier.swap_remove(edition) else Download(edition)
+    if revived.has(edition) { download.revive() }
+    downloads[edition] = download
+  }
+
+  downloads
+}
+
+fn Schedule.download_of(self, each: Delivery) -> read Download {
+  @downloads.get(each.edition) else panic("every job has a download")
+}
+
 fn Schedule.has_emergency(self) -> Bool {
-  @downloads.any(each => each.job.is_emergency and not each.is_finished())
+  claim result == @is_emergency_waiting()
+
+  @deliveries.any(each => each.job.is_emergency and not each.is_finished(@download_of(each)))
 }
 
-// Says whether the step is for an emergency job.
-spec fn is_urgent(step: Step, downloads: [Download]) -> Bool {
-  any each in downloads { each.job.is_emergency and each.job.target == step.target }
+// The job is neither ready nor given up on, for its own tablet's sake or along with its download.
+spec fn Schedule.is_unfinished(self, each: Delivery) -> Bool {
+  each.phase is :unchecked
+    or (each.phase is :lacking and @downloads.get(each.edition)?.phase is not some(:given_up(_)))
 }
 
-spec fn is_emergency_waiting(downloads: [Download]) -> Bool {
-  any each in downloads {
-    each.job.is_emergency and each.phase is :unchecked | :fetching
+// The step is an unfinished emergency's own, or fetches a chunk of its map.
+spec fn Schedule.is_urgent(self, step: Step) -> Bool {
+  any each in @deliveries {
+    each.job.is_emergency
+      and each.phase is :unchecked | :lacking
+      and if step.action is :fetch(_) {
+        each.edition == step.edition
+      } else {
+        each.job.target == step.target
+      }
   }
 }
 
+spec fn Schedule.is_emergency_waiting(self) -> Bool {
+  any each in @deliveries { each.job.is_emergency and @is_unfinished(each) }
+}
+
 // No emergency keeps the job paused.
-spec fn may_run(each: Download, downloads: [Download]) -> Bool {
-  each.job.is_emergency or not is_emergency_waiting(downloads)
+spec fn Schedule.may_run(self, each: Delivery) -> Bool {
+  each.job.is_emergency or not @is_emergency_waiting()
+}
+
+spec fn Schedule.can_act(self, each: Delivery, now: MonotonicTime) -> Bool {
+  @downloads.get(each.edition) is some(download) and each.can_act(download, @running, now)
+}
+
+spec fn Schedule.asks_for(self, each: Delivery, action: Action, now: MonotonicTime) -> Bool {
+  @downloads.get(each.edition) is some(download)
+    and each.next_action(download, @running, now) == action
 }
 
 // A map that's neither stalled nor paused could use a worker, for a chunk or on the disk.
 spec fn Schedule.is_healthy_map_waiting(self, now: MonotonicTime) -> Bool {
-  any each in @downloads {
-    not @stalls.maps.has(each.edition) and may_run(each, @downloads) and each.can_act(@running, now)
+  any each in @deliveries {
+    not @stalls.maps.has(each.edition) and @may_run(each) and @can_act(each, now)
   }
 }
 
@@ -111,7 +199,7 @@ spec fn Schedule.stalled_workers(self) -> Int {
 }
 
 // The map is stalled, and has to leave the next worker to a healthy one.
-spec fn Schedule.gives_way(self, each: Download, now: MonotonicTime) -> Bool {
+spec fn Schedule.gives_way(self, each: Delivery, now: MonotonicTime) -> Bool {
   @stalls.maps.has(each.edition)
     and @stalled_workers() >= max(@parallel / 2, 1)
     and @is_healthy_map_waiting(now)
@@ -119,20 +207,25 @@ spec fn Schedule.gives_way(self, each: Download, now: MonotonicTime) -> Bool {
 
 // One of the crew's jobs has a chunk to fetch, and nothing but an emergency holds it back.
 spec fn Schedule.is_waiting(self, crew: Text, now: MonotonicTime) -> Bool {
-  any each in @downloads {
-    each.job.crew == crew and each.can_fetch(@running, now) and not @gives_way(each, now)
+  any each in @deliveries {
+    each.job.crew == crew
+      and @downloads.get(each.edition) is some(download)
+      and each.can_fetch(download, @running, now)
+      and not @gives_way(each, now)
   }
 }
 
-// The bytes that the step takes out of the crew's share. That's all that it fetches for the crew,
-// unless it's for an emergency, or makes up for a fetch of the same chunk that was cut off.
+// The bytes that the step takes out of the crew's share. That's all that it fetches in the crew's
+// own turn, unless it's for an emergency, or makes up for a fetch of the same chunk that was cut
+// off.
 spec fn Schedule.cost(self, step: Step, crew: Text) -> Int {
   :fetch(chunk) = step.action else return 0
-  is_charged = any each in @downloads {
+  is_charged = any each in @deliveries {
     each.place == step.place
       and each.job.crew == crew
       and not each.job.is_emergency
-      and not each.cut_off.has(chunk)
+      and @downloads.get(each.edition) is some(download)
+      and not download.cut_off.has(chunk)
   }
 
   if is_charged { min(chunk_size, step.target.size - chunk * chunk_size) } else { 0 }
@@ -140,20 +233,18 @@ spec fn Schedule.cost(self, step: Step, crew: Text) -> Int {
 
 // Chooses a step, which the caller has to carry out and then pass to `finish`.
 pub fn Schedule.start_next(edit self, now: MonotonicTime) -> Step? {
-  claim if result is some(step) and is_emergency_waiting(old @downloads) {
-    is_urgent(step, old @downloads)
-  }
+  claim if result is some(step) and (old self).is_emergency_waiting() { (old self).is_urgent(step) }
 
+  // No chunk is asked for that's saved or on its way, for whichever tablet.
   claim if result is some(step) and step.action is :fetch(chunk) {
-    any each in old @downloads {
-      each.job.target == step.target and each.needs(chunk, old @running)
-    }
+    step.edition == step.target.edition()
+      and (old @downloads).get(step.edition) is some(download)
+      and download.needs(chunk, old @running)
   }
 
   // A worker is only turned away if no job that may run has anything to do.
-  claim (result is not none) == any each in old @downloads {
-    may_run(each, old @downloads) and each.can_act(old @running, now)
-  }
+  claim (result is not none)
+    == any each in old @deliveries { (old self).may_run(each) and (old self).can_act(each, now) }
 
   // While a healthy map is waiting, stalled maps aren't given more than half of the workers.
   claim if result is some(step)
@@ -175,21 +266,23 @@ pub fn Schedule.start_next(edit self, now: MonotonicTime) -> Step? {
 
   // The step is one that its job asked for, and it isn't cut off as soon as it begins.
   claim if result is some(step) {
-    @is_wanted(step) and any each in old @downloads {
-      each.next_action(old @running, now) == step.action and each.step(step.action) == step
+    @is_wanted(step) and any each in old @deliveries {
+      (old self).asks_for(each, step.action, now) and each.step(step.action) == step
     }
   }
 
   claim @running == if result is some(step) { old @running + [step] } else { old @running }
 
-  // Starting a step changes no job, except that a chunk that was cut off is no longer owed.
-  claim @downloads.size == old @downloads.size
-  claim every position, prior in old @downloads {
-    if result is some(step) and step.place == prior.place {
-      @downloads[position].has_started(step.action, prior)
-    } else {
-      identical(@downloads[position], prior)
-    }
+  // Starting a step changes no job or download, except that a chunk that was cut off is no longer
+  // owed.
+  claim identical(@deliveries, old @deliveries)
+  claim every edition, prior in old @downloads {
+    @downloads.get(edition) is some(download)
+      and if result is some(step) and step.edition == edition {
+        download.has_started(step.action, prior)
+      } else {
+        identical(download, prior)
+      }
   }
 
   // Every waiting crew earns by its weight, and pays for just the bytes that it gets.
@@ -205,9 +298,9 @@ pub fn Schedule.start_next(edit self, now: MonotonicTime) -> Step? {
   }
 
   offer = try @choose(@allowed_offers(now))
-  edit chosen = @downloads[offer.position]
-  step = chosen.step(offer.action)
-  chosen.note_start(offer.action)
+  step = @deliveries[offer.position].step(offer.action)
+  edit download = @downloads.get(step.edition) else panic("every job has a download")
+  download.note_start(offer.action)
   if step.action is :fetch(chunk) { @stalls.note_request(step.edition, chunk) }
   @running.push(step)
   step
@@ -217,10 +310,10 @@ pub fn Schedule.start_next(edit self, now: MonotonicTime) -> Step? {
 // can't use. Their bytes don't come out of their crews' shares.
 fn Schedule.choose(edit self, offers: [Offer]) -> Offer? {
   if @has_emergency() {
-    return offers.first_where(offer => @downloads[offer.position].job.is_emergency)
+    return offers.first_where(offer => @deliveries[offer.position].job.is_emergency)
   }
 
-  offers.first_where(offer => @downloads[offer.position].is_free(offer.action))
+  offers.first_where(offer => @download_of(@deliveries[offer.position]).is_free(offer.action))
     else @take_fair_turn(offers)
 }
 
@@ -229,13 +322,13 @@ fn Schedule.choose(edit self, offers: [Offer]) -> Offer? {
 // that are owed. A crew that's passed over saves nothing up, just as if it were idle.
 fn Schedule.allowed_offers(self, now: MonotonicTime) -> List<Offer> {
   claim every offer in result {
-    offer.position < @downloads.size
-      and @downloads[offer.position].next_action(@running, now) == offer.action
-      and not @gives_way(@downloads[offer.position], now)
+    offer.position < @deliveries.size
+      and @asks_for(@deliveries[offer.position], offer.action, now)
+      and not @gives_way(@deliveries[offer.position], now)
   }
 
-  claim every position, each in @downloads {
-    if each.can_act(@running, now) and not @gives_way(each, now) {
+  claim every position, each in @deliveries {
+    if @can_act(each, now) and not @gives_way(each, now) {
       any offer in result { offer.position == position }
     }
   }
@@ -245,27 +338,28 @@ fn Schedule.allowed_offers(self, now: MonotonicTime) -> List<Offer> {
     return offers
   }
 
-  healthy = offers.filter(offer => not @stalls.maps.has(@downloads[offer.position].edition))
+  healthy = offers.filter(offer => not @stalls.maps.has(@deliveries[offer.position].edition))
   is_paused =
-    @has_emergency() and not healthy.any(offer => @downloads[offer.position].job.is_emergency)
+    @has_emergency() and not healthy.any(offer => @deliveries[offer.position].job.is_emergency)
   if healthy.is_empty() or is_paused { offers } else { healthy }
 }
 
 fn Schedule.offers(self, now: MonotonicTime) -> List<Offer> {
   claim every offer in result {
-    offer.position < @downloads.size
-      and @downloads[offer.position].next_action(@running, now) == offer.action
+    offer.position < @deliveries.size and @asks_for(@deliveries[offer.position], offer.action, now)
   }
 
-  claim every position, each in @downloads {
-    if each.can_act(@running, now) {
+  claim every position, each in @deliveries {
+    if @can_act(each, now) {
       any offer in result { offer.position == position }
     }
   }
 
   var offers = List<Offer>()
-  for position, each in @downloads {
-    if each.next_action(@running, now) is some(action) { offers.push(Offer { position, action }) }
+  for position, each in @deliveries {
+    if each.phase is :ready { continue }
+    action = each.next_action(@download_of(each), @running, now) else continue
+    offers.push(Offer { position, action })
   }
 
   offers
@@ -275,7 +369,7 @@ fn Schedule.offers(self, now: MonotonicTime) -> List<Offer> {
 // fails has still used its turn, or a crew whose requests all fail would get every turn.
 fn Schedule.take_fair_turn(edit self, offers: [Offer]) -> Offer? {
   proved require every offer in offers {
-    offer.position < @downloads.size and offer.action is :fetch(_)
+    offer.position < @deliveries.size and offer.action is :fetch(_)
   }
 
   claim (result is none) == offers.is_empty()
@@ -286,12 +380,12 @@ fn Schedule.take_fair_turn(edit self, offers: [Offer]) -> Offer? {
     every crew, prior in old @crews {
       @crews.get(crew) is some(share)
         and share.weight == prior.weight
-        and if any offer in offers { @downloads[offer.position].job.crew == crew } {
+        and if any offer in offers { @deliveries[offer.position].job.crew == crew } {
           share.lead
             == prior.lead
               - (@rounds.count - old @rounds.count) * prior.weight
-              + if @downloads[chosen.position].job.crew == crew {
-                min(chunk_size, @downloads[chosen.position].job.target.size - chunk * chunk_size)
+              + if @deliveries[chosen.position].job.crew == crew {
+                min(chunk_size, @deliveries[chosen.position].job.target.size - chunk * chunk_size)
               } else {
                 0
               }
@@ -302,7 +396,7 @@ fn Schedule.take_fair_turn(edit self, offers: [Offer]) -> Offer? {
   names = @crews.keys()
   wants = names.map(name => @length_of(try @first_offer(offers, name)))
   prove every crew, name in names {
-    if any offer in offers { @downloads[offer.position].job.crew == name } {
+    if any offer in offers { @deliveries[offer.position].job.crew == name } {
       wants[crew] is not none
     }
   }
@@ -320,37 +414,58 @@ fn Schedule.take_fair_turn(edit self, offers: [Offer]) -> Offer? {
 }
 
 fn Schedule.first_offer(self, offers: [Offer], crew: Str) -> Offer? {
-  offers.first_where(offer => @downloads[offer.position].job.crew == crew)
+  offers.first_where(offer => @deliveries[offer.position].job.crew == crew)
 }
 
 fn Schedule.length_of(self, offer: Offer) -> Length? {
   claim if offer.action is :fetch(chunk) {
     result is some(length)
-      and length == min(chunk_size, @downloads[offer.position].job.target.size - chunk * chunk_size)
+      and length
+        == min(chunk_size, @deliveries[offer.position].job.target.size - chunk * chunk_size)
   }
 
   :fetch(chunk) = offer.action else return none
-  chunks.span(@downloads[offer.position].job.target.size, chunk).length
+  chunks.span(@deliveries[offer.position].job.target.size, chunk).length
 }
 
 // A running step is cut off once this is false.
 pub fn Schedule.is_wanted(self, step: Step) -> Bool {
-  claim if result and is_emergency_waiting(@downloads) { is_urgent(step, @downloads) }
+  claim if result and @is_emergency_waiting() { @is_urgent(step) }
 
-  // Nothing else is cut off, as long as its job is still waiting for it.
-  claim result == any each in @downloads {
-    each.place == step.place and each.is_waiting_for(step) and may_run(each, @downloads)
+  // Nothing else is cut off, as long as some job still has a use for it.
+  claim result == any each in @deliveries {
+    each.edition == step.edition
+      and @downloads.get(step.edition) is some(download)
+      and each.has_use_for(step, download)
+      and @may_run(each)
   }
 
-  owner = @downloads.first_where(each => each.place == step.place) else return false
-  owner.is_waiting_for(step) and (owner.job.is_emergency or not @has_emergency())
+  download = @downloads.get(step.edition) else return false
+  is_paused = @has_emergency()
+  @deliveries.any(each => {
+    each.edition == step.edition
+      and each.has_use_for(step, download)
+      and (each.job.is_emergency or not is_paused)
+  })
 }
 
 // Says whether no listed job but the step's own still lacks its map.
 pub fn Schedule.are_twins_ready(self, step: Step) -> Bool {
-  @downloads.all(each => {
+  claim result == every each in @deliveries {
+    if each.job.target.edition() == step.edition and each.job.target != step.target {
+      each.phase is :ready
+    }
+  }
+
+  @deliveries.all(each => {
     each.edition != step.edition or each.job.target == step.target or each.phase is :ready
   })
+}
+
+pub fn Schedule.tablets_waiting_for(self, edition: Edition) -> List<Text> {
+  @deliveries
+    .filter(each => each.edition == edition and each.phase is :unchecked | :lacking)
+    .map(each => each.job.target.tablet)
 }
 
 // A fetch says how its request went before it finishes, since saving the chunk may be slow or fail.
@@ -360,56 +475,103 @@ pub fn Schedule.note_timeout(edit self, edition: Edition, chunk: Int) {
   @stalls.note_timeout(edition, chunk)
 }
 
-// Only the claims use this, since they can't call a function that edits.
-fn finished(
-  take each: Download,
+// Only the claims use these two, since they can't call a function that edits.
+fn finished_delivery(
+  take each: Delivery,
+  step: Step,
+  outcome: Outcome,
+  now: MonotonicTime,
+  max_attempts: Int,
+) -> Delivery {
+  each.finish(step, outcome, now, max_attempts)
+  each
+}
+
+fn finished_download(
+  take download: Download,
   step: Step,
   outcome: Outcome,
   now: MonotonicTime,
   max_attempts: Int,
 ) -> Download {
-  each.finish(step, outcome, now, max_attempts)
-  each
+  download.finish(step, outcome, now, max_attempts)
+  download
 }
 
 pub fn Schedule.finish(edit self, step: Step, outcome: Outcome, now: MonotonicTime) {
   claim @running == (old @running).filter(other => other != step)
 
-  // The outcome reaches the step's own job, and nothing else changes.
-  claim identical(self, Schedule { ..old self, downloads: @downloads, running: @running })
-  claim @downloads.size == old @downloads.size
-  claim every position, prior in old @downloads {
+  // The outcome reaches the step's own job and download, and nothing else changes.
+  claim identical(self, Schedule {
+    ..old self,
+    deliveries: @deliveries,
+    downloads: @downloads,
+    running: @running,
+  })
+
+  claim @deliveries.size == old @deliveries.size
+  claim every position, prior in old @deliveries {
     identical(
-      @downloads[position],
+      @deliveries[position],
       if prior.place == step.place {
-        finished(prior, step, outcome, now, @max_attempts)
+        finished_delivery(prior, step, outcome, now, @max_attempts)
       } else {
         prior
       },
     )
   }
 
+  claim every edition, prior in old @downloads {
+    @downloads.get(edition) is some(download)
+      and identical(
+        download,
+        if edition == step.edition {
+          finished_download(prior, step, outcome, now, @max_attempts)
+        } else {
+          prior
+        },
+      )
+  }
+
   @running.retain(other => other != step)
-  edit owner = @downloads.first_where(each => each.place == step.place) else return
+  if edit @downloads.get(step.edition) is some(download) {
+    download.finish(step, outcome, now, @max_attempts)
+  }
+
+  edit owner = @deliveries.first_where(each => each.place == step.place) else return
   owner.finish(step, outcome, now, @max_attempts)
 }
 
 pub fn Schedule.time_to_next_retry(self, now: MonotonicTime) -> Duration {
   // An idle worker neither spins nor sleeps through a retry.
   claim result > 0s
-  claim result == forever or any each in @downloads {
-    any _, setback in each.setbacks { result == setback.retry_at - now }
+  claim result == forever
+    or (any each in @deliveries {
+      each.setback is some(setback) and result == setback.retry_at - now
+    })
+    or any _, download in @downloads {
+      any _, setback in download.setbacks { result == setback.retry_at - now }
+    }
+
+  claim every each in @deliveries {
+    if each.setback is some(setback) and now < setback.retry_at { result <= setback.retry_at - now }
   }
 
-  claim every each in @downloads {
-    every _, setback in each.setbacks {
+  claim every _, download in @downloads {
+    every _, setback in download.setbacks {
       if now < setback.retry_at { result <= setback.retry_at - now }
     }
   }
 
   var soonest = forever
-  for each in @downloads {
-    for _, setback in each.setbacks {
+  for each in @deliveries {
+    if each.setback is some(setback) and now < setback.retry_at {
+      soonest = min(soonest, setback.retry_at - now)
+    }
+  }
+
+  for _, download in @downloads {
+    for _, setback in download.setbacks {
       if now < setback.retry_at { soonest = min(soonest, setback.retry_at - now) }
     }
   }
@@ -418,9 +580,9 @@ pub fn Schedule.time_to_next_retry(self, now: MonotonicTime) -> Duration {
 }
 
 pub fn Schedule.is_finished(self) -> Bool {
-  claim result == every each in @downloads { each.phase is :ready | :given_up(_) }
+  claim result == every each in @deliveries { not @is_unfinished(each) }
 
-  @downloads.all(each => each.is_finished())
+  @deliveries.all(each => each.phase is :ready or each.is_finished(@download_of(each)))
 }
 
 // Only the proof uses this. The schedule can't get stuck: until it's finished, a step is running, a
@@ -430,15 +592,25 @@ pub fn Schedule.has_way_on(take self, now: MonotonicTime) -> Bool {
 
   @is_finished()
     or not @running.is_empty()
-    or @downloads.any(each => each.setbacks.any((_, setback) => now < setback.retry_at))
+    or @deliveries.any(each => each.setback is some(setback) and now < setback.retry_at)
+    or @downloads.any(
+      (_, download) => download.setbacks.any((_, setback) => now < setback.retry_at)
+    )
     or @start_next(now) is not none
 }
 
-pub data Report { downloads: List<Download>, refusals: List<Text> }
+pub data Report { deliveries: List<Delivery>, refusals: List<Text> }
 
 pub fn Schedule.report(self) -> Report {
   // No job is left out, since a run with only ready jobs in its report counts as a success.
-  claim identical(result.downloads, @downloads) and result.refusals == @refusals
+  claim result.deliveries.size == @deliveries.size and result.refusals == @refusals
+  claim every position, each in @deliveries {
+    @downloads.get(each.edition) is some(download)
+      and identical(result.deliveries[position], each.settled(download))
+  }
 
-  Report { downloads: @downloads, refusals: @refusals }
+  Report {
+    deliveries: @deliveries.map(each => each.settled(@download_of(each))),
+    refusals: @refusals,
+  }
 }

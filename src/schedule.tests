@@ -22,7 +22,8 @@ fn schedule_of(listed: [Job]) -> Schedule {
 
 fn success(step: Step) -> Outcome {
   match step.action {
-    :inspect => :found_chunks(Stock {})
+    :inspect => :map_missing
+    :search => :found_chunks(Stock {})
     :fetch(_) => :saved_chunk(:rack)
     :publish(_) => :map_ready
   }
@@ -192,11 +193,12 @@ test "while they have chunks to fetch, crews keep their shares through any scatt
   parallel: Parallel,
 ) {
   crews = [north, south]
-  listed = List.filled_by(2, crew => job("{crew}", "oak", 500 * chunk_size, crews[crew].weight))
+  listed =
+    List.filled_by(2, crew => job("{crew}", "map{crew}", 500 * chunk_size, crews[crew].weight))
   var schedule = Schedule(parallel, max_attempts: 1000), now = Clock.monotonic()
   schedule.list(listed)
-  for _ in listed {
-    look = schedule.start_next(now) else panic("each job looks at its tablet")
+  for _ in 0..2 * listed.size {
+    look = schedule.start_next(now) else panic("each job looks at its tablet and at the rack")
     schedule.finish(look, success(look), now)
   }
 

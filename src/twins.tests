@@ -57,7 +57,43 @@ fn are_on_tablets(listed: [Job]) -> Bool { listed.all(each => is_on_tablet(each.
 
 fn deny(path: Str) { main_host().edit_disk(disk => disk.denied.push(path)) }
 
+fn ready_lines(listed: [Job]) -> Text {
+  listed.map(each => "ready      {each.target.label()}\n").join("")
+}
+
 // ## Using what the rack has
+
+test "twelve tablets share one download, and each gets a file of its own" {
+  with_depot(() => {
+    oak = twins("oak", 64, numbers(1, 6)) + twins("oak", 64, numbers(7, 12), "b")
+    preload = start(oak)
+    expect preload.wait_for_exit(1m) == 0 and preload.stdout() == ready_lines(oak)
+    expect requested("oak").sorted() == numbers(0, 63) and count_chunk_files() == 0
+    expect preload.stderr()
+      .ends_with("preload: downloaded 4194304 bytes, delivered 50331648 bytes\n")
+
+    again = start(oak)
+    expect again.wait_for_exit(1m) == 0 and not again.stderr().contains("downloaded")
+
+    io.open_to_write("rack/t1/oak").write_at(100, "!")
+    expect not is_on_tablet(oak[0].target) and are_on_tablets(oak[1..])
+  })
+}
+
+test "chunks that were saved on different tablets add up, however old, listed or not" {
+  with_depot(() => {
+    oak = twins("oak", 100, [1, 2, 3])
+    wrong: Int? = each(none, 50)
+    leave_chunks(oak[0], 0, 39)
+    wait(9 * day)
+    leave_chunks(oak[1], 30, 59, wrong)
+    wait(day)
+
+    expect start([oak[0], oak[2]]).wait_for_exit(1m) == 0 and are_on_tablets([oak[0], oak[2]])
+    expect requested("oak")[..40].sorted() == numbers(60, 99) and count_chunk_files() == 0
+    expect requested("oak")[40..].sorted() == if wrong is none { [] } else { numbers(0, 99) }
+  })
+}
 
 test "an unlisted tablet that won't let go of a wrong chunk doesn't spoil the second try" {
   with_depot(() => {

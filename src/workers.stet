@@ -2,12 +2,12 @@
 import io
 import system
 import tasks
-import ./download { Outcome, Step }
 import ./jobs { Target }
 import ./rack { Rack, Shelf }
 import ./retries
 import ./schedule { Report, Schedule }
 import ./services { JobService, MapService }
+import ./steps { Outcome, Step }
 import ./traffic { Traffic }
 
 // Woken whenever the schedule has changed.
@@ -18,6 +18,7 @@ shared port Work = Schedule {
   start_next,
   is_wanted,
   are_twins_ready,
+  tablets_waiting_for,
   note_arrival,
   note_timeout,
   finish,
@@ -55,18 +56,18 @@ fn final_report(tablets: Rack) -> Report {
   // It can take a job's readiness away, but never grant it.
   claim last Work.report returned reported
     and result.refusals == reported.refusals
-    and result.downloads.size == reported.downloads.size
-    and every position, each in result.downloads {
-      if each.phase is :ready { identical(each, reported.downloads[position]) }
+    and result.deliveries.size == reported.deliveries.size
+    and every position, each in result.deliveries {
+      if each.phase is :ready { identical(each, reported.deliveries[position]) }
     }
 
   // Whatever happened earlier, a map is only reported as ready if it passes its checksum now.
-  claim every each in result.downloads {
+  claim every each in result.deliveries {
     if each.phase is :ready { Rack.has_map(_, each.job.target) returned true }
   }
 
   var report = Work.report()
-  for edit each in report.downloads {
+  for edit each in report.deliveries {
     if each.phase is :ready and look_again(each.job.target, tablets) is some(problem) {
       each.lose_map(problem)
     }
@@ -153,7 +154,7 @@ fn work(maps: MapService, tablets: Rack) {
 
 fn describe(outcome: Outcome) -> Str? {
   match outcome {
-    :found_chunks(_) | :saved_chunk(_) | :interrupted => none
+    :map_missing | :found_chunks(_) | :saved_chunk(_) | :interrupted => none
     :map_ready => "ready"
     :damaged => "its chunks don't match its checksum"
     :lost_chunks(_) => "some of its saved chunks can't be found any more"
@@ -195,9 +196,8 @@ fn attempt(step: Step, maps: MapService, tablets: Rack) -> Outcome {
 
 fn carry_out(step: Step, maps: MapService, tablets: Rack) -> Outcome {
   match step.action {
-    :inspect => if not tablets.has_map(step.target) {
-      return :found_chunks(tablets.find_chunks(step.target))
-    }
+    :inspect => if not tablets.has_map(step.target) { return :map_missing }
+    :search => return :found_chunks(tablets.find_chunks(step.target))
     :fetch(chunk) => {
       bytes = maps.chunk(step.target, chunk) catch failure {
         if failure.is_timeout { Work.note_timeout(step.edition, chunk) }
@@ -226,9 +226,13 @@ fn carry_out(step: Step, maps: MapService, tablets: Rack) -> Outcome {
 // Chunks go in the rack's own folder, where no tablet can run out of room for them or take them
 // away. But that folder may be too small, or be nothing but a place to mount the tablets.
 fn save_chunk(step: Step, chunk: Int, bytes: [u8], tablets: Rack) -> Shelf {
-  tablets.save_chunk(:rack, step.edition, chunk, bytes) catch _ {
-    tablets.save_chunk(:tablet(step.target.tablet), step.edition, chunk, bytes)
-    return :tablet(step.target.tablet)
+  tablets.save_chunk(:rack, step.edition, chunk, bytes) catch failure {
+    for name in Work.tablets_waiting_for(step.edition) {
+      tablets.save_chunk(:tablet(name), step.edition, chunk, bytes) catch _ { continue }
+      return :tablet(name)
+    }
+
+    fail failure
   }
 
   :rack
