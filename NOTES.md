@@ -26,7 +26,7 @@
 - If a download is given up on, so is each twin that lacks the map, even one that's listed later. A new emergency twin revives a failing download at once, for all of them.
 - A tablet that's full or can't be written to fails alone, with attempts of its own.
 - A failing emergency keeps ordinary work paused until it's ready or given up on, even while it waits for a retry.
-- Emergencies go in the order listed, and a later one gets only the requests that an earlier one can't use. Their bytes don't come out of their crews' shares.
+- Emergencies go in the order listed, and a later one gets only the requests that an earlier one can't use. Their bytes don't come out of their crews' shares. A later one's work on the disk, such as copying, doesn't wait for an earlier one's download.
 - An emergency cuts off ordinary requests that are in flight. Those unfinished chunks are fetched again, at no cost to their crews.
 - A crew's own jobs go in the order listed. A crew that has been idle has no share saved up, and shares start afresh in each run.
 - A crew doesn't get back a share that it lost in an outage.

@@ -136,6 +136,17 @@ pub fn count_chunk_files() -> Int {
   main_host().edit_disk(disk => disk.files.count((path, _) => path.contains("/.partial/")))
 }
 
+// Returns the start of each chunk that's on the disk, which says what it's a chunk of.
+pub fn saved_chunks() -> Set<Text> {
+  main_host().edit_disk(disk => Set.of(disk.files.filter_map((path, bytes) => {
+    if path.contains("/.partial/") and path.cut_last('/').1?.to_int() is not none {
+      samples.heading(bytes)
+    } else {
+      none
+    }
+  })))
+}
+
 const trickle_port = 8200
 
 // A server whose every reply comes at a byte a second, for many hours.

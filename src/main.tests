@@ -7,7 +7,8 @@ import server/scenarios {
   start_command, wait, write_file,
 }
 import ./depot {
-  Depot, Link, chunk_time, count_chunk_files, emergency, is_on_tablet, job, with_depot,
+  Depot, Link, chunk_time, count_chunk_files, emergency, is_on_tablet, job, saved_chunks,
+  with_depot,
 }
 import ./jobs { Job, Target }
 import ./samples
@@ -617,17 +618,6 @@ test "of two runs at once on one rack, one does the work and the other says why 
 type Slot = Int where 0 <= it < 3
 type Happening = revise(Slot) | toggle_emergency(Slot) | map_outage | stop | power_cut
 type Evening = List<Happening> where it.size <= 6
-
-// Returns the start of each chunk that's on the disk, which says what it's a chunk of.
-fn saved_chunks() -> Set<Text> {
-  main_host().edit_disk(disk => Set.of(disk.files.filter_map((path, bytes) => {
-    if path.contains("/.partial/") and path.cut_last('/').1?.to_int() is not none {
-      samples.heading(bytes)
-    } else {
-      none
-    }
-  })))
-}
 
 test "whatever happens, maps are whole, emergencies go alone and no saved chunk is fetched again" (
   evening: Evening,

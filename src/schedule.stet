@@ -306,11 +306,13 @@ pub fn Schedule.start_next(edit self, now: MonotonicTime) -> Step? {
   step
 }
 
-// Emergencies go in the order listed, and a later one gets only the workers that an earlier one
-// can't use. Their bytes don't come out of their crews' shares.
+// Emergencies go in the order listed, and a later one gets only the requests that an earlier one
+// can't use. Their bytes don't come out of their crews' shares. Work on the disk comes first, so
+// that a map that's in the rack doesn't wait for another to be downloaded.
 fn Schedule.choose(edit self, offers: [Offer]) -> Offer? {
   if @has_emergency() {
-    return offers.first_where(offer => @deliveries[offer.position].job.is_emergency)
+    urgent = offers.filter(offer => @deliveries[offer.position].job.is_emergency)
+    return urgent.first_where(offer => offer.action is not :fetch(_)) else urgent.first()
   }
 
   offers.first_where(offer => @download_of(@deliveries[offer.position]).is_free(offer.action))

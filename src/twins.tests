@@ -4,10 +4,11 @@ import file_details
 import io
 import sha256
 import server/scenarios {
-  FakeResponse, HostProcess, Peers, day, main_host, start_command, wait, write_file,
+  FakeResponse, HostProcess, Peers, becomes_true, checkpoint, day, main_host, read_file_bytes,
+  start_command, wait, write_file,
 }
 import ./chunks { chunk_size }
-import ./depot { Depot, Link, count_chunk_files, is_on_tablet, with_depot }
+import ./depot { Depot, Link, count_chunk_files, is_on_tablet, saved_chunks, with_depot }
 import ./jobs { Job, Target }
 import ./samples
 
@@ -118,7 +119,200 @@ test "only the chunks that a tablet takes away or can't give are fetched again" 
   })
 }
 
+// ## Shares
+
+// Runs these jobs, and counts each map's share of the first 160 requests.
+fn first_requests(listed: [Job]) -> Map<Text, Int> {
+  preload = start(listed)
+  wait(9s)
+  preload.signal(:term)
+  expect preload.wait_for_exit(1s) == 143
+
+  var counts = Map<Text, Int>()
+  for request in Peers.requests[..160] { counts.increment(request.map) }
+  counts
+}
+
+test "a map that two crews are working on comes at their combined share" {
+  with_depot(() => {
+    counts = first_requests(
+      twins("S", 400, [1, 2, 3], "a", 3)
+        + twins("S", 400, [4, 5, 6], "b")
+        + twins("P", 400, [7], "c", 4)
+    )
+    expect (counts["S"] - 80).abs() <= 3 and (counts["P"] - 80).abs() <= 3
+  })
+}
+
+test "a crew's turns go to its own jobs in order, and more tablets earn it no more" {
+  with_depot(() => {
+    counts = first_requests(
+      twins("P", 400, [1], "a", 3)
+        + twins("S", 400, [1], "a", 3)
+        + twins("S", 400, numbers(2, 7), "b")
+    )
+    expect (counts["P"] - 120).abs() <= 3 and (counts["S"] - 40).abs() <= 3
+  })
+}
+
+// ## Emergencies
+
+fn urgent(listed: Job) -> Job { Job { ..listed, is_emergency: true } }
+
+test "an emergency twin speeds up the download without cutting it off, and gets the map first" {
+  with_depot(() => {
+    oak = twins("oak", 60, [1, 2])
+    preload = start([oak[0]] + twins("elm", 400, [3], "b"), "--poll 100ms")
+    expect becomes_true(3s, () => requested("oak").size >= 22)
+    Peers.jobs.push(urgent(oak[1]))
+    wait(150ms)
+
+    noticed = Peers.requests.size
+    expect becomes_true(3s, () => is_on_tablet(oak[1].target))
+    expect requested("oak").sorted() == numbers(0, 59)
+    last = Peers.requests.find_last_where(request => request.map == "oak") else panic("it has some")
+    expect Peers.requests[noticed..last].all(request => request.map == "oak")
+
+    expect preload.wait_for_exit(1m) == 0 and are_on_tablets(Peers.jobs)
+    expect preload.stderr().lines()[..2]
+      == ["t2/oak (revision r1): ready", "t1/oak (revision r1): ready"]
+  })
+}
+
+test "a shared emergency has its first twin's place, and ordinary copies wait for every emergency" {
+  with_depot(() => {
+    (oak, elm) = (twins("oak", 20, [1, 2, 3]), twins("elm", 20, [4]))
+    preload = start([oak[0], urgent(oak[1]), urgent(elm[0]), urgent(oak[2])])
+    wait(1500ms)
+    expect are_on_tablets(oak[1..]) and not is_on_tablet(oak[0].target)
+    expect Peers.requests[..20].all(request => request.map == "oak")
+    expect preload.wait_for_exit(1m) == 0 and are_on_tablets(oak + elm)
+  })
+}
+
+test "an emergency whose tablet is failing pauses ordinary work until it's given up on" {
+  with_depot(() => {
+    oak = twins("oak", 4, [1, 2])
+    write_file("rack/t1", "not a folder")
+    preload = start([urgent(oak[0]), oak[1]] + twins("elm", 1, [3]), "--attempts 3")
+    wait(3s)
+    expect Peers.requests.size == 4 and not is_on_tablet(oak[1].target)
+    expect preload.wait_for_exit(1s) == 1 and are_on_tablets(Peers.jobs[1..])
+    expect Peers.requests.size == 5
+  })
+}
+
 // ## Failures
+
+test "twins count their failed requests together, and are all given up on with the reason" {
+  with_depot(() => {
+    Peers.chunk_reply = FakeResponse { status: 500 }
+    preload = start(twins("oak", 1, numbers(1, 12)), "--attempts 3")
+    expect preload.wait_for_exit(1m) == 1 and Peers.requests.size == 3
+    lines = preload.stdout().lines()
+    expect lines.size == 12
+    expect lines.all(line => line.starts_with("not ready") and line.ends_with("answered 500"))
+  })
+}
+
+test "twins have two tries at the checksum between them" {
+  with_depot(() => {
+    Peers.corrupt.add(("oak", 1))
+    preload = start(twins("oak", 3, numbers(1, 5)))
+    expect preload.wait_for_exit(1m) == 1 and Peers.requests.size == 6 and count_chunk_files() == 0
+    expect preload.stdout().count("its chunks don't match its checksum") == 5
+  })
+}
+
+test "a later twin joins a download that was given up on, and only an emergency revives it" {
+  with_depot(() => {
+    (oak, elm) = (twins("oak", 3, [1, 2]), twins("elm", 100, [3], "b"))
+    Peers.failing_once.add(("oak", 2))
+    preload = start([oak[0]] + elm, "--attempts 1 --poll 1s --parallel 1")
+    wait(2s)
+
+    is_emergency = each(false, true)
+    Peers.jobs.push(Job { ..oak[1], is_emergency })
+    exit_code = preload.wait_for_exit(1m)
+    if is_emergency {
+      expect exit_code == 0 and are_on_tablets(oak) and requested("oak") == [0, 1, 2, 2]
+    } else {
+      expect exit_code == 1 and requested("oak") == [0, 1, 2]
+      expect preload.stdout().count("answered 503") == 2
+    }
+  })
+}
+
+test "each new emergency twin ends a retry's wait, and cuts off no request" {
+  with_depot(() => {
+    oak = twins("oak", 2, [1, 2])
+    Peers.stalling.add(("oak", 1))
+    Peers.failing_once.add(("oak", 0))
+    _ = start([Job { ..oak[0], is_emergency: each(false, true) }], "--poll 100ms")
+    wait(300ms)
+    expect requested("oak").sorted() == [0, 1]
+
+    Peers.jobs.push(urgent(oak[1]))
+    wait(200ms)
+    expect requested("oak").sorted() == [0, 0, 1]
+  })
+}
+
+type Trouble = plain_file | unwritable | unreadable | pulled_out
+
+test "a tablet in trouble fails alone, wherever it is in the list" {
+  with_depot(() => {
+    oak = twins("oak", 40, each([1, 2, 3], [2, 3, 1]))
+    trouble = each(Trouble.all)
+    if trouble is :plain_file { write_file("rack/t1", "") } else { io.make_folders("rack/t1") }
+    preload = start(oak, "--attempts 2")
+
+    // Half of the chunks have arrived by now.
+    wait(1s)
+    match trouble {
+      :plain_file => {}
+      :unwritable => file_details.chmod("rack/t1", 0o555)
+      :unreadable => deny("rack/t1")
+      :pulled_out => {
+        io.remove_tree("rack/t1")
+        write_file("rack/t1", "")
+      }
+    }
+
+    expect preload.wait_for_exit(1m) == 1 and requested("oak").sorted() == numbers(0, 39)
+    others = oak.filter(listed => listed.target.tablet != "t1")
+    expect are_on_tablets(others) and preload.stdout().contains(ready_lines(others))
+    expect preload.stdout().contains("not ready  t1/oak")
+      and preload.stderr().count("t1/oak (") == 2
+  })
+}
+
+test "a full tablet uses up only its own attempts" {
+  with_depot(() => {
+    oak = twins("oak", 40, [1, 2, 3])
+    preload = start([urgent(oak[0]), oak[1], oak[2]], "--attempts 2")
+
+    // The fake has just one disk. It has room for the chunks and no map, while t1 has its turn.
+    main_host().edit_disk(disk => { disk.free_bytes = 60 * chunk_size })
+    expect becomes_true(5s, () => preload.stderr().count("t1/oak (") == 2)
+    main_host().edit_disk(disk => { disk.free_bytes = 1000 * chunk_size })
+
+    expect preload.wait_for_exit(1m) == 1 and requested("oak").sorted() == numbers(0, 39)
+    expect preload.stdout().starts_with("not ready  t1/oak")
+      and preload.stdout().ends_with(ready_lines(oak[1..]))
+  })
+}
+
+test "if neither the rack's folder nor the first tablet can take chunks, the next tablet does" {
+  with_depot(() => {
+    oak = twins("oak", 8, [1, 2, 3])
+    for tablet in ["t1", "t2", "t3"] { io.make_folders("rack/{tablet}") }
+    file_details.chmod("rack/t1", 0o555)
+    file_details.chmod("rack", 0o555)
+    expect start(oak, "--attempts 1").wait_for_exit(1m) == 1 and are_on_tablets(oak[1..])
+    expect requested("oak").sorted() == numbers(0, 7)
+  })
+}
 
 test "if the rack's own folder can't take chunks, they're kept on the tablet" {
   with_depot(() => {
@@ -148,6 +342,46 @@ test "a map that stalls for twelve tablets holds up a healthy one for a single t
 }
 
 // ## Changes to the list
+
+test "a twin's new revision costs the other no chunk, even across a stop" {
+  with_depot(() => {
+    oak = twins("oak", 100, [1, 2])
+    preload = start(oak, "--poll 100ms")
+    wait(2550ms)
+    Peers.jobs[0].target = samples.target("t1", "oak", 100 * chunk_size, "r2")
+    wait(500ms)
+    preload.signal(:term)
+    expect preload.wait_for_exit(1s) == 143
+
+    Peers.must_not_fetch = saved_chunks()
+    expect Peers.must_not_fetch.count(heading => heading.starts_with("oak r1")) >= 50
+    expect start(Peers.jobs).wait_for_exit(1m) == 0 and are_on_tablets(Peers.jobs)
+  })
+}
+
+test "a request goes on when the twin whose turn it was leaves the list" {
+  with_depot(() => {
+    oak = twins("oak", 40, [1, 2])
+    preload = start([oak[0]], "--poll 100ms")
+    wait(1s)
+    Peers.jobs = [oak[1]]
+    expect preload.wait_for_exit(1m) == 0 and preload.stdout() == ready_lines(oak[1..])
+    expect requested("oak").sorted() == numbers(0, 39)
+  })
+}
+
+test "jobs whose checksums differ aren't twins" {
+  with_depot(() => {
+    var oak = twins("oak", 10, [1, 2])
+    oak[1].target.sha256 = "0".repeat(64)
+    preload = start(oak)
+    expect preload.wait_for_exit(1m) == 1 and is_on_tablet(oak[0].target)
+    expect read_file_bytes("rack/t2/oak") is none
+    expect preload.stdout()
+      == ready_lines(oak[..1])
+        + "not ready  t2/oak (revision r1): its chunks don't match its checksum\n"
+  })
+}
 
 test "an unlisted tablet's chunks never expire while a listed twin lacks the map" {
   with_depot(() => {
