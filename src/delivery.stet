@@ -127,7 +127,7 @@ pub fn Delivery.next_action(
   claim if result is some(:inspect) { @phase is :unchecked }
 
   // Twins search and publish one at a time, so that wrong chunks only count against them once.
-  claim if result is some(:search | :publish(_)) {
+  claim if result is some(:search(_) | :publish(_)) {
     result == download.disk_work()
       and @phase is :lacking
       and @is_idle(running)
@@ -160,7 +160,7 @@ pub fn Delivery.is_waiting_for(self, step: Step) -> Bool {
 
   step.target == @job.target and match step.action {
     :inspect => @phase is :unchecked
-    :search | :publish(_) => @phase is :lacking
+    :search(_) | :publish(_) => @phase is :lacking
     :fetch(_) => false
   }
 }

@@ -18,7 +18,7 @@ fn lone(chunk_count: Int = 3) -> Lone {
 fn resumed(found: [Int], chunk_count: Int = 3) -> Lone {
   var job = lone(chunk_count)
   job.complete(:inspect, :map_missing)
-  job.complete(:search, :found_chunks(Stock { chunks: Set.of(found), shelves: [:rack] }))
+  job.complete(:search([]), :found_chunks(Stock { chunks: Set.of(found), shelves: [:rack] }))
   job
 }
 
@@ -44,7 +44,7 @@ test "it fetches the chunks that are missing, and then publishes" {
   var job = resumed([1])
   job.complete(:fetch(0), :saved_chunk(:rack))
   job.complete(:fetch(2), :saved_chunk(:rack))
-  job.complete(:publish([:rack]), :map_ready)
+  job.complete(:publish(:chunks([:rack])), :map_ready)
   expect job.phase() is :ready and job.next_action([], Clock.monotonic()) is none
 }
 
@@ -56,21 +56,21 @@ test "chunks are fetched side by side, and publishing waits for them all" {
 
 test "a damaged map gets one more try, which uses no chunk or shelf from before" {
   var job = resumed([0, 1, 2])
-  job.complete(:publish([:rack]), :damaged)
+  job.complete(:publish(:chunks([:rack])), :damaged)
   for chunk in 0..3 { job.complete(:fetch(chunk), :saved_chunk(:tablet("t1"))) }
 
-  job.complete(:publish([:tablet("t1")]), :damaged)
+  job.complete(:publish(:chunks([:tablet("t1")])), :damaged)
   expect job.phase() is :given_up(_)
 }
 
 test "lost chunks are fetched again, and no others, until that has happened too often" {
   var job = resumed([0, 1, 2])
   for _ in 0..4 {
-    job.complete(:publish([:rack]), :lost_chunks(Set.of([0, 2])))
+    job.complete(:publish(:chunks([:rack])), :lost_chunks(Set.of([0, 2])))
     for chunk in [0, 2] { job.complete(:fetch(chunk), :saved_chunk(:rack)) }
   }
 
-  job.complete(:publish([:rack]), :lost_chunks(Set.of([1])))
+  job.complete(:publish(:chunks([:rack])), :lost_chunks(Set.of([1])))
   expect job.phase() == :given_up("its saved chunks keep going missing")
 }
 
@@ -144,8 +144,8 @@ test "looking, searching and publishing wait after a failure too" {
   found = Outcome.found_chunks(Stock { chunks: Set.of([0, 1, 2]), shelves: [:rack] })
   for (action, outcome) in [
     (Action.inspect, Outcome.map_missing),
-    (Action.search, found),
-    (:publish([:rack]), :map_ready),
+    (Action.search([]), found),
+    (:publish(:chunks([:rack])), :map_ready),
   ] {
     job.complete(action, :failed("the disk is busy"))
     expect job.next_action([], Clock.monotonic() + 999ms) is none

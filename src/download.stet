@@ -4,7 +4,8 @@ import ./jobs { Edition }
 import ./rack { Shelf }
 import ./steps { Action, Outcome, Setback, Step, is_due, next_setback }
 
-pub type Phase = unsearched | fetching | given_up(reason: Text)
+// It's `copying` as soon as any tablet is known to have the map.
+pub type Phase = unsearched | fetching | copying(tablet: Text) | given_up(reason: Text)
 
 // A map that's wrong twice is probably wrong at the source, and the connection is too slow to
 // waste.
@@ -18,7 +19,8 @@ pub type Download {
   pub readonly edition: Edition,
   pub readonly phase: Phase = :unsearched,
   pub readonly saved: Set<Int> = Set(),
-  shelves: List<Shelf> = [],  // where the saved chunks are
+  shelves: List<Shelf> = [],     // where the saved chunks are
+  passed_over: List<Text> = [],  // tablets whose file couldn't be copied
   first_missing: Size = 0,
   damaged_copies: Size = 0,
   losses: Size = 0,  // how often saved chunks have gone missing
@@ -124,7 +126,8 @@ pub fn Download.next_chunk(self, running: [Step], now: MonotonicTime) -> Int? {
 }
 
 pub spec fn Download.has_disk_work(self) -> Bool {
-  @phase is :unsearched or (@phase is :fetching and @has_chunks_before(chunks.count(@edition.size)))
+  @phase is :unsearched | :copying(_)
+    or (@phase is :fetching and @has_chunks_before(chunks.count(@edition.size)))
 }
 
 // What a twin that lacks the map has to do on the disk, once it's the only one at work.
@@ -132,12 +135,13 @@ pub fn Download.disk_work(self) -> Action? {
   claim (result is not none) == @has_disk_work()
   claim result is not some(:inspect | :fetch(_))
 
-  // A map is only published once all its chunks are saved.
-  claim if result is some(:publish(_)) { @has_chunks_before(chunks.count(@edition.size)) }
+  // A map is only published from its chunks once they're all saved.
+  claim if result is some(:publish(:chunks(_))) { @has_chunks_before(chunks.count(@edition.size)) }
 
   match @phase {
-    :unsearched => :search
-    :fetching if @first_missing >= chunks.count(@edition.size) => :publish(@shelves)
+    :unsearched => :search(@passed_over)
+    :copying(tablet) => :publish(:tablet(tablet))
+    :fetching if @first_missing >= chunks.count(@edition.size) => :publish(:chunks(@shelves))
     :fetching | :given_up(_) => none
   }
 }
@@ -162,15 +166,14 @@ pub fn Download.note_start(edit self, action: Action) {
 
 // A step may end after the download has moved on, and its outcome is then of no use.
 pub fn Download.is_waiting_for(self, step: Step) -> Bool {
-  claim result
-    == (step.edition == @edition
-      and step.action is not :inspect
-      and @phase == if step.action is :search { Phase.unsearched } else { Phase.fetching })
+  claim if result { step.edition == @edition }
+  claim if step.action is :fetch(_) { result == (step.edition == @edition and @phase is :fetching) }
 
   step.edition == @edition and match step.action {
     :inspect => false
-    :search => @phase is :unsearched
-    :fetch(_) | :publish(_) => @phase is :fetching
+    :search(_) => @phase is :unsearched
+    :fetch(_) | :publish(:chunks(_)) => @phase is :fetching
+    :publish(:tablet(tablet)) => @phase == :copying(tablet)
   }
 }
 
@@ -182,7 +185,13 @@ pub fn Download.finish(
   max_attempts: Int,
 ) {
   claim @edition == old @edition
-  claim if not (old self).is_waiting_for(step) { identical(self, old self) }
+
+  // Once one twin has the map, the others copy it, however the download stood.
+  claim if outcome is :map_ready and step.edition == @edition {
+    @phase == :copying(step.target.tablet)
+  } else if not (old self).is_waiting_for(step) {
+    identical(self, old self)
+  }
 
   // Trouble with a tablet costs the twins' download nothing.
   claim if outcome is :failed(_) and step.action is not :fetch(_) { identical(self, old self) }
@@ -231,13 +240,25 @@ pub fn Download.finish(
           @phase == :given_up(reason)
         }
       }
-      :map_missing | :map_ready => identical(self, old self)
+      :found_copy(tablet) => @phase == :copying(tablet)
+      // A file that can't be copied is passed over, and uses up no try at the checksum.
+      :bad_copy => if old @phase is :copying(tablet) {
+        @phase is :unsearched
+          and @passed_over.has(tablet)
+          and @damaged_copies == old @damaged_copies
+      }
+      :map_missing | :map_ready => true
     }
   }
 
   // A chunk that fails makes no other wait, and good chunks can't hide one that always fails.
   claim @phase is :given_up(_) or every other: Int {
     step.action == :fetch(other) or @setbacks.get(other) == (old @setbacks).get(other)
+  }
+
+  if outcome is :map_ready and step.edition == @edition {
+    @phase = :copying(step.target.tablet)
+    @passed_over.retain(tablet => tablet != step.target.tablet)
   }
 
   if not @is_waiting_for(step) { return }
@@ -249,6 +270,11 @@ pub fn Download.finish(
       @shelves.push_unique(shelf)
       @failures = 0
       _ = @setbacks.swap_remove(chunk)
+    }
+    :found_copy(tablet) => @phase = :copying(tablet)
+    :bad_copy => if @phase is :copying(tablet) {
+      @passed_over.push(tablet)
+      @phase = :unsearched
     }
     :damaged => @start_over()
     :lost_chunks(lost) => @forget(lost, max_attempts)

@@ -27,6 +27,12 @@ pub type Shelf = rack | tablet(Text)
 // The chunks of a map that are in the rack, and the shelves that have them.
 pub data Stock { chunks: Set<Int> = Set(), shelves: List<Shelf> = [] }
 
+// What a map is made from: the chunks on these shelves, or another tablet's file.
+pub type Source = chunks(List<Shelf>) | tablet(Text)
+
+// The file that was to be copied is wrong, unreadable or gone.
+pub type BadCopy {}
+
 // The saved chunks don't add up to the map.
 pub type Damaged {}
 
@@ -49,7 +55,9 @@ fn key(edition: Edition) -> Text {
   codec.hex(sha256.sha256("{edition.map}/{edition.revision}/{edition.size}/{edition.sha256}"))
 }
 
-fn Rack.map_file(self, target: Target) -> Path { "{@folder}/{target.tablet}/{target.map}" }
+fn Rack.file_on(self, tablet: Str, map: Str) -> Path { "{@folder}/{tablet}/{map}" }
+
+fn Rack.map_file(self, target: Target) -> Path { @file_on(target.tablet, target.map) }
 
 fn Rack.partial_folder(self, shelf: Shelf) -> Path {
   match shelf {
@@ -93,6 +101,23 @@ pub fn Rack.has_map(self, target: Target) -> Bool {
   // An earlier run may have ended between naming the file and syncing that name.
   io.sync_parent(@map_file(target))
   true
+}
+
+// Returns another tablet that has a file with the map's name, size and checksum.
+pub fn Rack.find_copy(self, target: Target, passed_over: [Text]) -> Text? {
+  claim never uses files except [files.read]
+
+  for tablet in @tablets() {
+    if tablet == target.tablet or passed_over.has(tablet) { continue }
+    is_right = has_contents(@file_on(tablet, target.map), target) catch e {
+      if tasks.is_canceled() { fail e }
+      continue
+    }
+
+    if is_right { return tablet }
+  }
+
+  none
 }
 
 pub fn Rack.find_chunks(self, target: Target) -> Stock {
@@ -172,9 +197,10 @@ pub fn Rack.save_chunk(self, shelf: Shelf, edition: Edition, chunk: Int, bytes: 
   io.save("{folder}/{chunk}", bytes)
 }
 
-// Joins the chunks, and replaces the tablet's map with them in one step if they match the checksum.
-// If they don't, it removes them all, since there's no telling which is wrong.
-pub fn Rack.publish(self, target: Target, shelves: [Shelf]) {
+// Writes a new file from the source, and replaces the tablet's map with it in one step if it
+// matches the checksum. If saved chunks don't match, it removes them all, since there's no telling
+// which is wrong. Another tablet's file is left as it is.
+pub fn Rack.publish(self, target: Target, source: Source) {
   claim before io.rename(from, to, durable) {
     last Rack.join_chunks(_, checked, _, joined) returned true
       and checked == target
@@ -189,8 +215,14 @@ pub fn Rack.publish(self, target: Target, shelves: [Shelf]) {
   folder = @chunk_folder(:tablet(target.tablet), target.edition())
   draft: Path = "{folder}/draft"
   io.make_folders(folder)
-  is_right = @join_chunks(target, shelves, draft) catch Missing(missing) {
-    fail Lost { chunks: @missing_chunks(target, shelves, missing.chunk) }
+  is_right = @join_chunks(target, source, draft) catch Missing(missing) {
+    if source is :tablet(_) { fail BadCopy {} }
+    fail Lost { chunks: @missing_chunks(target, source, missing.chunk) }
+  }
+
+  if not is_right and source is :tablet(_) {
+    io.remove(draft)
+    fail BadCopy {}
   }
 
   if not is_right {
@@ -206,18 +238,18 @@ pub fn Rack.publish(self, target: Target, shelves: [Shelf]) {
 spec fn bytes_read() -> [u8] { Rack.read_chunk.calls.flat_map(call => call.result else []) }
 
 // Writes the chunks to `draft` in order, and returns whether they match the checksum.
-fn Rack.join_chunks(self, target: Target, shelves: [Shelf], draft: Path) -> Bool {
+fn Rack.join_chunks(self, target: Target, source: Source, draft: Path) -> Bool {
   claim if succeeds { result == is_map(bytes_read(), target) }
 
   var hash = Sha256.new()
-  io.save_with(draft, add => @add_chunks(target, shelves, edit hash, add))
+  io.save_with(draft, add => @add_chunks(target, source, edit hash, add))
   codec.hex(hash.digest()) == target.sha256
 }
 
 fn Rack.add_chunks(
   self,
   target: Target,
-  shelves: [Shelf],
+  source: Source,
   edit hash: Sha256,
   add: fn([u8]) fails io.Error,
 ) {
@@ -229,7 +261,7 @@ fn Rack.add_chunks(
   for chunk in 0..chunks.count(target.size) {
     invariant bytes_read().size == min(chunk * chunks.chunk_size, target.size)
 
-    bytes = @read_chunk(target, shelves, chunk)
+    bytes = @read_chunk(target, source, chunk)
     let_others_run(@folder)
     hash.add(bytes)
     add(bytes)
@@ -238,9 +270,30 @@ fn Rack.add_chunks(
 
 type Missing { chunk: Int }
 
-// A file of the wrong length is no more a chunk than a missing one is.
-fn Rack.read_chunk(self, target: Target, shelves: [Shelf], chunk: Int) -> List<u8> {
+fn Rack.read_chunk(self, target: Target, source: Source, chunk: Int) -> List<u8> {
   claim if succeeds { result.size == chunks.span(target.size, chunk).length }
+
+  span = chunks.span(target.size, chunk)
+  bytes = match source {
+    :chunks(shelves) => @read_from_shelves(target, shelves, chunk, span.length)
+    :tablet(name) => io.open(@file_on(name, target.map))
+        .read_exact(span.offset, span.length) catch _ {
+      none
+    }
+  }
+
+  bytes else fail Missing { chunk }
+}
+
+// A file of the wrong length is no more a chunk than a missing one is.
+fn Rack.read_from_shelves(
+  self,
+  target: Target,
+  shelves: [Shelf],
+  chunk: Int,
+  length: Int,
+) -> List<u8>? {
+  claim if succeeds and result is some(bytes) { bytes.size == length }
 
   var trouble: io.Error? = none
   for shelf in shelves {
@@ -249,18 +302,18 @@ fn Rack.read_chunk(self, target: Target, shelves: [Shelf], chunk: Int) -> List<u
       continue
     }
 
-    if bytes.size == chunks.span(target.size, chunk).length { return bytes }
+    if bytes.size == length { return bytes }
   }
 
   if trouble is some(error) { fail error }
-  fail Missing { chunk }
+  none
 }
 
 // A tablet that's taken out of the rack may take many chunks with it.
-fn Rack.missing_chunks(self, target: Target, shelves: [Shelf], first: Int) -> Set<Int> {
+fn Rack.missing_chunks(self, target: Target, source: Source, first: Int) -> Set<Int> {
   var missing = Set.of([first])
   for chunk in first + 1..chunks.count(target.size) {
-    _ = @read_chunk(target, shelves, chunk) catch Missing(_) {
+    _ = @read_chunk(target, source, chunk) catch Missing(_) {
       missing.add(chunk)
       continue
     }

@@ -17,7 +17,7 @@ fn Rack.save_chunks(self, target: Target, numbers: [Int], shelf: Shelf = :rack) 
 
 fn Rack.found(self, target: Target) -> Set<Int> { @find_chunks(target).chunks }
 
-fn Rack.join(self, target: Target) { @publish(target, @shelves()) }
+fn Rack.join(self, target: Target) { @publish(target, :chunks(@shelves())) }
 
 test "chunks that were saved in any order become the map" {
   rack = at("rack")
@@ -36,7 +36,7 @@ test "chunks that were saved in any order become the map" {
 }
 
 test "an empty map needs no chunks" {
-  at("rack").publish(samples.target("t1", "oak", 0), [])
+  at("rack").publish(samples.target("t1", "oak", 0), :chunks([]))
   expect io.read("rack/t1/oak").is_empty()
 }
 
@@ -184,12 +184,40 @@ test "each chunk comes from any shelf that has it, and only those that none can 
   expect shelves == [:tablet("t2"), :tablet("t3")]
 
   if each(false, true) { io.remove_tree("rack/t2") } else { Fs.denied = ["rack/t2"] }
-  expect rack.publish(oak(), shelves) fails Lost { chunks: Set.of([0, 2]) }
+  expect rack.publish(oak(), :chunks(shelves)) fails Lost { chunks: Set.of([0, 2]) }
   expect rack.found(oak()) == Set.of([1])
 
   rack.save_chunks(oak(), [0, 2])
-  rack.publish(oak(), shelves + [:rack])
+  rack.publish(oak(), :chunks(shelves + [:rack]))
   expect rack.has_map(oak())
+}
+
+test "a file that's wrong, short, unreadable or gone isn't copied, and is left as it is" {
+  rack = at("rack")
+  var bytes = samples.bytes_of(oak())
+  trouble = each("wrong", "short", "unreadable", "gone")
+  if trouble == "wrong" { bytes[oak().size - 1] ^= 1 }
+  if trouble == "short" { bytes.truncate(oak().size - 1) }
+  io.make_folders("rack/t2")
+  if trouble != "gone" { io.save("rack/t2/oak", bytes) }
+  if trouble == "unreadable" { Fs.denied = ["rack/t2/oak"] }
+  rack.save_chunks(oak(), [1])
+
+  expect rack.find_copy(oak(), []) is none
+  expect rack.publish(oak(), :tablet("t2")) fails BadCopy {}
+  expect not Fs.files.any((path, _) => path.starts_with("rack/t1/"))
+  expect rack.found(oak()) == Set.of([1])
+    and (trouble == "gone" or Fs.files["rack/t2/oak"] == bytes)
+}
+
+test "a search that's cut off doesn't say that there's no copy" {
+  io.make_folders("rack/t2")
+  io.save("rack/t2/oak", samples.bytes_of(oak()))
+  expect at("rack").find_copy(oak(), []) == "t2" and at("rack").find_copy(oak(), ["t2"]) is none
+  expect cut_off(() => { _ = at("rack").find_copy(oak(), []) }) fails io.Error {
+    reason: :canceled,
+    ..,
+  }
 }
 
 // Cuts `work` off as soon as it lets another task run.

@@ -23,7 +23,7 @@ fn schedule_of(listed: [Job]) -> Schedule {
 fn success(step: Step) -> Outcome {
   match step.action {
     :inspect => :map_missing
-    :search => :found_chunks(Stock {})
+    :search(_) => :found_chunks(Stock {})
     :fetch(_) => :saved_chunk(:rack)
     :publish(_) => :map_ready
   }
@@ -279,7 +279,7 @@ test "a healthy emergency isn't kept from publishing by a stalled one" {
   schedule.list([emergency("X", 9), emergency("Y", 1)])
   expect schedule.fill() == "XY"
   schedule.finish(schedule.running[1], :saved_chunk(:rack), Clock.monotonic())
-  expect schedule.start_next(Clock.monotonic())?.action == :publish([:rack])
+  expect schedule.start_next(Clock.monotonic())?.action == :publish(:chunks([:rack]))
 }
 
 test "a stalled map's chunks that were cut off wait like its others" {

@@ -1,11 +1,11 @@
 // The pieces of work that the schedule hands out, and how they can end.
 import ./jobs { Edition, Target }
-import ./rack { Shelf, Stock }
+import ./rack { Shelf, Source, Stock }
 import ./retries
 
-// A job looks at its own tablet. If that lacks the map, one twin searches the rack, they all fetch
-// the chunks that are missing, and each publishes the map on its tablet.
-pub type Action = inspect | search | fetch(chunk: Int) | publish(List<Shelf>)
+// A job looks at its own tablet. If that lacks the map, one twin searches the rack. Unless another
+// tablet has it, they all fetch the chunks that are missing. Then each publishes it on its tablet.
+pub type Action = inspect | search(passed_over: List<Text>) | fetch(chunk: Int) | publish(Source)
 
 // A fetch belongs to the twins' download, and `target` only says whose turn it was. Any other step
 // is that job's own.
@@ -13,10 +13,12 @@ pub data Step { target: Target, edition: Edition, place: Text, action: Action }
 
 pub type Outcome =
   | map_missing
+  | found_copy(tablet: Text)
   | found_chunks(Stock)
   | saved_chunk(Shelf)
   | map_ready
   | damaged
+  | bad_copy
   | lost_chunks(Set<Int>)
   | failed(reason: Text)
   | interrupted

@@ -81,6 +81,58 @@ test "twelve tablets share one download, and each gets a file of its own" {
   })
 }
 
+fn put_map(listed: Job, is_right: Bool = true) -> List<u8> {
+  var bytes = samples.bytes_of(listed.target)
+  if not is_right { bytes[bytes.size / 2] ^= 1 }
+  write_file("rack/{listed.target.tablet}/{listed.target.map}", bytes)
+  bytes
+}
+
+test "an emergency gets a copy of the one right file among twelve, and otherwise downloads" {
+  with_depot(() => {
+    oak = twins("oak", 64, numbers(1, 13))
+    right = each("t7", "none")
+    files = oak[..12].map(listed => put_map(listed, listed.target.tablet == right))
+    preload = start([urgent(oak[12])])
+    expect preload.wait_for_exit(1m) == 0 and is_on_tablet(oak[12].target)
+    for index, bytes in files { expect read_file_bytes("rack/t{index + 1}/oak") == bytes }
+
+    expect requested("oak").sorted() == if right == "t7" { [] } else { numbers(0, 63) }
+    downloaded = if right == "t7" { 0 } else { 4194304 }
+    expect preload.stderr().ends_with("downloaded {downloaded} bytes, delivered 4194304 bytes\n")
+  })
+}
+
+test "a later twin copies the map, and downloads it only if no tablet can give it any more" {
+  with_depot(() => {
+    oak = twins("oak", 4, [1, 2, 3])
+    Peers.stalling.add(("elm", 0))
+    _ = start(oak[..2] + twins("elm", 1, [4]), "--poll 100ms --attempts 1")
+    wait(1s)
+    expect are_on_tablets(oak[..2]) and count_chunk_files() == 0
+
+    (is_t1_spoiled, is_t2_denied) = (each(false, true), each(false, true))
+    if is_t1_spoiled { _ = put_map(oak[0], is_right: false) }
+    if is_t2_denied { deny("rack/t2") }
+    Peers.jobs.push(oak[2])
+    wait(1s)
+    expect is_on_tablet(oak[2].target) and count_chunk_files() == 0
+    expect requested("oak").size == if is_t1_spoiled and is_t2_denied { 8 } else { 4 }
+  })
+}
+
+test "a twin that arrives with the map supplies those that were given up on" {
+  with_depot(() => {
+    oak = twins("oak", 1, [1, 2])
+    Peers.failing_once.add(("oak", 0))
+    preload = start([oak[0]] + twins("elm", 40, [3]), "--poll 100ms --attempts 1")
+    wait(1s)
+    _ = put_map(oak[1])
+    Peers.jobs.push(oak[1])
+    expect preload.wait_for_exit(1m) == 0 and are_on_tablets(oak) and requested("oak") == [0]
+  })
+}
+
 test "chunks that were saved on different tablets add up, however old, listed or not" {
   with_depot(() => {
     oak = twins("oak", 100, [1, 2, 3])

@@ -154,9 +154,10 @@ fn work(maps: MapService, tablets: Rack) {
 
 fn describe(outcome: Outcome) -> Str? {
   match outcome {
-    :map_missing | :found_chunks(_) | :saved_chunk(_) | :interrupted => none
+    :map_missing | :found_copy(_) | :found_chunks(_) | :saved_chunk(_) | :interrupted => none
     :map_ready => "ready"
     :damaged => "its chunks don't match its checksum"
+    :bad_copy => "another tablet's file couldn't be copied"
     :lost_chunks(_) => "some of its saved chunks can't be found any more"
     :failed(reason) => reason
   }
@@ -184,6 +185,7 @@ fn attempt(step: Step, maps: MapService, tablets: Rack) -> Outcome {
   carry_out(step, maps, tablets) catch e {
     outcome: Outcome = match e {
       rack.Damaged(_) => :damaged
+      rack.BadCopy(_) => :bad_copy
       rack.Lost(lost) => :lost_chunks(lost.chunks)
       services.RequestFailed(failure) => :failed(failure.reason)
       io.Error(failure) => :failed(failure.unquoted())
@@ -197,7 +199,10 @@ fn attempt(step: Step, maps: MapService, tablets: Rack) -> Outcome {
 fn carry_out(step: Step, maps: MapService, tablets: Rack) -> Outcome {
   match step.action {
     :inspect => if not tablets.has_map(step.target) { return :map_missing }
-    :search => return :found_chunks(tablets.find_chunks(step.target))
+    :search(passed_over) => {
+      if tablets.find_copy(step.target, passed_over) is some(tablet) { return :found_copy(tablet) }
+      return :found_chunks(tablets.find_chunks(step.target))
+    }
     :fetch(chunk) => {
       bytes = maps.chunk(step.target, chunk) catch failure {
         if failure.is_timeout { Work.note_timeout(step.edition, chunk) }
@@ -210,8 +215,8 @@ fn carry_out(step: Step, maps: MapService, tablets: Rack) -> Outcome {
       // A chunk that has arrived is saved, even if the step has just been cut off.
       return :saved_chunk(tasks.uncanceled(forever, () => save_chunk(step, chunk, bytes, tablets)))
     }
-    :publish(shelves) => {
-      tablets.publish(step.target, shelves)
+    :publish(source) => {
+      tablets.publish(step.target, source)
       Traffic.note_delivery(step.target.size)
     }
   }
