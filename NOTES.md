@@ -2,6 +2,7 @@
 
 ## Open questions about the spec
 - **Is a saved chunk fetched again if the only tablet that has it can't be read?** Yes, if another tablet needs the map, since trouble with one tablet mustn't keep a map from another. A job whose own tablet has the chunk waits and tries again, as before. The alternative is to hold up the twins until that tablet's attempts run out.
+- **When has a download begun, for a tablet that's put in the rack late?** With its first request, so a map that's still waiting for its turn is copied from such a tablet. The crew isn't given back the turn in which that's noticed, and chunks on that tablet aren't used.
 
 ## Rules that must always hold
 1. A map in a tablet's folder is whole, and all from one revision.
@@ -20,7 +21,7 @@
 - A run ends when its list is done. An emergency that's listed after that needs another run.
 - Jobs are twins if their `map`, `revision`, `size` and `sha256` are all the same. Twins share one download, with one count of failures, waits, attempts, stalls and tries at the checksum.
 - If any tablet in the rack, listed or not, has a file with the map's name, size and checksum, a job gets a copy of its own and requests nothing. A source that's wrong, unreadable or gone is passed over, and left as it is.
-- A download uses its map's chunks wherever in the rack they were saved. A tablet that's put in the rack after a download has begun may not be searched.
+- A download uses its map's chunks wherever in the rack they were saved. The rack is searched as soon as a job may run, and for whole maps once more before the download's first request.
 - Each chunk is charged to the crew whose turn fetched it, and is free to the others. More tablets earn a crew no more turns, and copying costs none.
 - While one twin is an unfinished emergency, the download is an emergency in the place of the first such twin, and its requests aren't cut off. Copying for an ordinary twin waits until no emergency is unfinished.
 - If a download is given up on, so is each twin that lacks the map, even one that's listed later. A new emergency twin revives a failing download at once, for all of them.

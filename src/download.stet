@@ -21,6 +21,8 @@ pub type Download {
   pub readonly saved: Set<Int> = Set(),
   shelves: List<Shelf> = [],     // where the saved chunks are
   passed_over: List<Text> = [],  // tablets whose file couldn't be copied
+  pub readonly lookalikes: List<Text> = [],
+  pub readonly has_begun: Bool = false,  // A request has been answered, or has failed.
   first_missing: Size = 0,
   damaged_copies: Size = 0,
   losses: Size = 0,  // how often saved chunks have gone missing
@@ -241,6 +243,7 @@ pub fn Download.finish(
         }
       }
       :found_copy(tablet) => @phase == :copying(tablet)
+      :new_lookalike => @phase is :unsearched
       // A file that can't be copied is passed over, and uses up no try at the checksum.
       :bad_copy => if old @phase is :copying(tablet) {
         @phase is :unsearched
@@ -262,9 +265,13 @@ pub fn Download.finish(
   }
 
   if not @is_waiting_for(step) { return }
+  if step.action is :fetch(_) and outcome is :saved_chunk(_) | :failed(_) { @has_begun = true }
   match outcome {
-    :found_chunks(found) =>
-      (@phase, @saved, @shelves, @first_missing) = (:fetching, found.chunks, found.shelves, 0)
+    :found_chunks(found) => {
+      (@phase, @saved, @first_missing) = (:fetching, found.chunks, 0)
+      (@shelves, @lookalikes) = (found.shelves, found.lookalikes)
+    }
+    :new_lookalike => @phase = :unsearched
     :saved_chunk(shelf) => if step.action is :fetch(chunk) {
       @saved.add(chunk)
       @shelves.push_unique(shelf)

@@ -24,8 +24,12 @@ pub fn at(folder: Path) -> Rack { Rack { folder } }
 // Where a chunk is kept: in the rack's own folder, or on a tablet.
 pub type Shelf = rack | tablet(Text)
 
-// The chunks of a map that are in the rack, and the shelves that have them.
-pub data Stock { chunks: Set<Int> = Set(), shelves: List<Shelf> = [] }
+// What the rack has of a map that no tablet can give whole.
+pub data Stock {
+  chunks: Set<Int> = Set(),
+  shelves: List<Shelf> = [],    // that have those chunks
+  lookalikes: List<Text> = [],  // tablets whose file of that name and size is no use
+}
 
 // What a map is made from: the chunks on these shelves, or another tablet's file.
 pub type Source = chunks(List<Shelf>) | tablet(Text)
@@ -103,12 +107,20 @@ pub fn Rack.has_map(self, target: Target) -> Bool {
   true
 }
 
-// Returns another tablet that has a file with the map's name, size and checksum.
-pub fn Rack.find_copy(self, target: Target, passed_over: [Text]) -> Text? {
+// Returns the tablets that have a file with the map's name and size. It's quick, as it reads none.
+pub fn Rack.lookalikes(self, edition: Edition) -> List<Text> {
+  @tablets().filter(tablet => {
+    stat = io.stat(@file_on(tablet, edition.map)) catch _ { return false }
+    stat?.size == edition.size
+  })
+}
+
+// Returns the first of these other tablets whose file has the map's checksum too.
+pub fn Rack.find_copy(self, target: Target, among: [Text]) -> Text? {
   claim never uses files except [files.read]
 
-  for tablet in @tablets() {
-    if tablet == target.tablet or passed_over.has(tablet) { continue }
+  for tablet in among {
+    if tablet == target.tablet { continue }
     is_right = has_contents(@file_on(tablet, target.map), target) catch e {
       if tasks.is_canceled() { fail e }
       continue

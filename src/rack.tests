@@ -203,7 +203,7 @@ test "a file that's wrong, short, unreadable or gone isn't copied, and is left a
   if trouble == "unreadable" { Fs.denied = ["rack/t2/oak"] }
   rack.save_chunks(oak(), [1])
 
-  expect rack.find_copy(oak(), []) is none
+  expect rack.find_copy(oak(), ["t2"]) is none
   expect rack.publish(oak(), :tablet("t2")) fails BadCopy {}
   expect not Fs.files.any((path, _) => path.starts_with("rack/t1/"))
   expect rack.found(oak()) == Set.of([1])
@@ -213,8 +213,8 @@ test "a file that's wrong, short, unreadable or gone isn't copied, and is left a
 test "a search that's cut off doesn't say that there's no copy" {
   io.make_folders("rack/t2")
   io.save("rack/t2/oak", samples.bytes_of(oak()))
-  expect at("rack").find_copy(oak(), []) == "t2" and at("rack").find_copy(oak(), ["t2"]) is none
-  expect cut_off(() => { _ = at("rack").find_copy(oak(), []) }) fails io.Error {
+  expect at("rack").find_copy(oak(), ["t2"]) == "t2"
+  expect cut_off(() => { _ = at("rack").find_copy(oak(), ["t2"]) }) fails io.Error {
     reason: :canceled,
     ..,
   }

@@ -470,6 +470,12 @@ pub fn Schedule.tablets_waiting_for(self, edition: Edition) -> List<Text> {
     .map(each => each.job.target.tablet)
 }
 
+// Returns what the search found, unless the download has begun since.
+pub fn Schedule.known_lookalikes(self, edition: Edition) -> List<Text>? {
+  download = try @downloads.get(edition)
+  if download.has_begun { none } else { download.lookalikes }
+}
+
 // A fetch says how its request went before it finishes, since saving the chunk may be slow or fail.
 pub fn Schedule.note_arrival(edit self, edition: Edition) { @stalls.note_arrival(edition) }
 

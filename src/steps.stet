@@ -15,6 +15,7 @@ pub type Outcome =
   | map_missing
   | found_copy(tablet: Text)
   | found_chunks(Stock)
+  | new_lookalike
   | saved_chunk(Shelf)
   | map_ready
   | damaged

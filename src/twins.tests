@@ -121,6 +121,19 @@ test "a later twin copies the map, and downloads it only if no tablet can give i
   })
 }
 
+test "a tablet that's put in the rack while a download waits for its first turn is searched too" {
+  with_depot(() => {
+    oak = twins("oak", 4, [1, 2, 3])
+    _ = put_map(oak[0], is_right: false)
+    preload = start(twins("elm", 40, [1]) + oak[..2], "--attempts 1")
+    wait(1s)
+    is_right = each(true, false)
+    _ = put_map(oak[2], is_right)
+    expect preload.wait_for_exit(1m) == 0 and are_on_tablets(oak[..2])
+    expect requested("oak").sorted() == if is_right { [] } else { [0, 1, 2, 3] }
+  })
+}
+
 test "a twin that arrives with the map supplies those that were given up on" {
   with_depot(() => {
     oak = twins("oak", 1, [1, 2])

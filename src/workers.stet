@@ -2,8 +2,8 @@
 import io
 import system
 import tasks
-import ./jobs { Target }
-import ./rack { Rack, Shelf }
+import ./jobs { Edition, Target }
+import ./rack { Rack, Shelf, Stock }
 import ./retries
 import ./schedule { Report, Schedule }
 import ./services { JobService, MapService }
@@ -19,6 +19,7 @@ shared port Work = Schedule {
   is_wanted,
   are_twins_ready,
   tablets_waiting_for,
+  known_lookalikes,
   note_arrival,
   note_timeout,
   finish,
@@ -154,7 +155,8 @@ fn work(maps: MapService, tablets: Rack) {
 
 fn describe(outcome: Outcome) -> Str? {
   match outcome {
-    :map_missing | :found_copy(_) | :found_chunks(_) | :saved_chunk(_) | :interrupted => none
+    :map_missing | :found_copy(_) | :found_chunks(_) | :new_lookalike => none
+    :saved_chunk(_) | :interrupted => none
     :map_ready => "ready"
     :damaged => "its chunks don't match its checksum"
     :bad_copy => "another tablet's file couldn't be copied"
@@ -199,11 +201,9 @@ fn attempt(step: Step, maps: MapService, tablets: Rack) -> Outcome {
 fn carry_out(step: Step, maps: MapService, tablets: Rack) -> Outcome {
   match step.action {
     :inspect => if not tablets.has_map(step.target) { return :map_missing }
-    :search(passed_over) => {
-      if tablets.find_copy(step.target, passed_over) is some(tablet) { return :found_copy(tablet) }
-      return :found_chunks(tablets.find_chunks(step.target))
-    }
+    :search(passed_over) => return search(step, passed_over, tablets)
     :fetch(chunk) => {
+      if has_new_lookalike(step.edition, tablets) { return :new_lookalike }
       bytes = maps.chunk(step.target, chunk) catch failure {
         if failure.is_timeout { Work.note_timeout(step.edition, chunk) }
         fail failure
@@ -226,6 +226,19 @@ fn carry_out(step: Step, maps: MapService, tablets: Rack) -> Outcome {
   }
 
   :map_ready
+}
+
+fn search(step: Step, passed_over: [Text], tablets: Rack) -> Outcome {
+  lookalikes = tablets.lookalikes(step.edition)
+  untried = lookalikes.filter(tablet => not passed_over.has(tablet))
+  if tablets.find_copy(step.target, untried) is some(tablet) { return :found_copy(tablet) }
+  :found_chunks(Stock { ..tablets.find_chunks(step.target), lookalikes })
+}
+
+// A download may wait hours for its first turn, while tablets are put in the rack.
+fn has_new_lookalike(edition: Edition, tablets: Rack) -> Bool {
+  known = Work.known_lookalikes(edition) else return false
+  tablets.lookalikes(edition).any(tablet => not known.has(tablet))
 }
 
 // Chunks go in the rack's own folder, where no tablet can run out of room for them or take them
