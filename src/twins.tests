@@ -4,8 +4,8 @@ import file_details
 import io
 import sha256
 import server/scenarios {
-  FakeResponse, HostProcess, Peers, becomes_true, checkpoint, day, main_host, read_file_bytes,
-  start_command, wait, write_file,
+  FakeResponse, HostProcess, Peers, becomes_true, checkpoint, day, main_host, power_loss,
+  run_command, read_file_bytes, start_command, wait, write_file,
 }
 import ./chunks { chunk_size }
 import ./depot { Depot, Link, count_chunk_files, is_on_tablet, saved_chunks, with_depot }
@@ -472,5 +472,131 @@ test "no chunk is left if the last twin that lacks the map leaves the list, even
     wait(5s)
     preload.signal(:term)
     expect preload.wait_for_exit(1s) == 143 and count_chunk_files() == 0
+  })
+}
+
+// ## Any rack
+
+type Chunk = Int where 0 <= it < 4
+type Holding = nothing | right_map | wrong_map | chunks(Chunk, Chunk)
+type Listing = unlisted | crew_a | crew_b | emergency
+type Health = good | unwritable | unreadable
+
+data Tablet { holding: Holding, listing: Listing, health: Health }
+
+type Tablets = List<Tablet> where it.size <= 5
+type Parallel = Int where 1 <= it <= 5
+
+test "whatever the tablets hold, just what's missing is fetched, once, and only bad ones go without" (
+  rack: Tablets,
+  parallel: Parallel,
+) {
+  set_time_limit(120s)
+  with_depot(() => {
+    oak = twins("oak", 4, numbers(0, rack.size - 1))
+    var listed = List<Job>(), missing = Set.of(numbers(0, 3)), is_needed = false
+    var expected = List<Bool>(), delivered = 0
+    for index, tablet in rack {
+      folder: Path = "rack/t{index}"
+      io.make_folders(folder)
+      is_readable = tablet.health is not :unreadable
+      match tablet.holding {
+        :nothing => {}
+        :right_map => {
+          _ = put_map(oak[index])
+          if is_readable { missing = Set() }
+        }
+        :wrong_map => _ = put_map(oak[index], is_right: false)
+        :chunks(first, last) => {
+          leave_chunks(oak[index], first, last)
+          if is_readable { missing.retain(chunk => not (first <= chunk <= last)) }
+        }
+      }
+
+      if tablet.health is :unwritable { file_details.chmod(folder, 0o555) }
+      if not is_readable { deny("rack/t{index}") }
+      if tablet.listing is :unlisted { continue }
+
+      crew = if tablet.listing is :crew_a { "a" } else { "b" }
+      listed.push(Job { ..oak[index], crew, is_emergency: tablet.listing is :emergency })
+      has_map = is_readable and tablet.holding is :right_map
+      is_needed = is_needed or (is_readable and not has_map)
+      expected.push(has_map or tablet.health is :good)
+      if not has_map and tablet.health is :good { delivered += 4 * chunk_size }
+    }
+
+    preload = start(listed, "--attempts 2 --parallel {parallel}")
+    expect preload.wait_for_exit(1m) == if expected.has(false) { 1 } else { 0 }
+    expect preload.stdout().lines().map(line => line.starts_with("ready")) == expected
+    for index, is_ready in expected { expect not is_ready or is_on_tablet(listed[index].target) }
+    expect requested("oak").sorted() == if is_needed { missing.keys().sorted() } else { [] }
+
+    totals = "downloaded {Peers.requests.size * chunk_size} bytes, delivered {delivered} bytes"
+    expect preload.stderr().contains(totals) == (delivered > 0)
+  })
+}
+
+type Slot = Int where 0 <= it < 3
+type Happening = toggle_listed(Slot) | toggle_emergency(Slot) | revise(Slot) | stop | power_cut
+type Evening = List<Happening> where it.size <= 6
+
+test "however twins come and go, no saved chunk is fetched again, and none outlasts its use" (
+  evening: Evening,
+) {
+  set_time_limit(120s)
+  with_depot(() => {
+    var all = twins("oak", 6, [0, 1]) + twins("oak", 6, [2], "b"), is_listed = [true, true, false]
+    Peers.jobs = all[..2]
+    command = "rack --parallel 2 --poll 100ms"
+    var preload = start_command(command)
+    for happening in evening {
+      wait(700ms)
+      match happening {
+        :toggle_listed(slot) => is_listed[slot] = not is_listed[slot]
+        :toggle_emergency(slot) => all[slot].is_emergency = not all[slot].is_emergency
+        :revise(slot) => {
+          revision = if all[slot].target.revision == "r1" { "r2" } else { "r1" }
+          all[slot].target = samples.target("t{slot}", "oak", 6 * chunk_size, revision)
+        }
+        :stop => {
+          preload.signal(:term)
+          _ = preload.wait_for_exit(1s)
+          preload = start_command(command)
+        }
+        :power_cut => {
+          power_loss()
+          preload = start_command(command)
+        }
+      }
+
+      Peers.jobs = [0, 1, 2].filter(slot => is_listed[slot]).map(slot => all[slot])
+      Peers.must_not_fetch = saved_chunks()
+    }
+
+    // The run may have ended before the last change to the list.
+    expect preload.wait_for_exit(1m) == 0 and run_command(command).exit_code == 0
+    expect are_on_tablets(Peers.jobs) and saved_chunks().all(heading => {
+      not Peers.jobs.any(listed => heading.starts_with("oak {listed.target.revision} "))
+    })
+  })
+}
+
+test "whatever fails, each twin has the whole map or none, and the next run finishes" {
+  set_time_limit(120s)
+  with_depot(() => {
+    oak = twins("oak", 2, [1, 2, 3])
+    leave_chunks(oak[2], 0, 0)
+    Peers.jobs = [oak[0], urgent(oak[1])]
+    run = simulate(() => run_command("rack --attempts 2"))
+
+    power_loss()
+    for listed in Peers.jobs {
+      is_absent = read_file_bytes("rack/{listed.target.tablet}/oak") is none
+      expect is_on_tablet(listed.target)
+        or (is_absent and not run.stdout.contains(ready_lines([listed])))
+    }
+
+    expect run_command("rack").exit_code == 0 and are_on_tablets(Peers.jobs)
+    expect count_chunk_files() == 0
   })
 }

@@ -32,6 +32,9 @@ class Depot:
             "sha256": hashlib.sha256(contents).hexdigest(), "emergency": emergency,
         })
 
+    def add_twins(self, tablets):
+        self.jobs += [{**self.jobs[-1], "tablet": tablet} for tablet in tablets]
+
     def wait_for(self, condition):
         deadline = time.monotonic() + 60
         while not condition():
@@ -175,6 +178,19 @@ def test_a_large_rack():
     depot.check_delivered("large")
 
 
+def test_a_large_map_for_many_tablets():
+    depot = Depot({"north": 1})
+    depot.add("north", "county", 16 << 20)
+    depot.add_twins(f"t{number}" for number in range(11))
+    assert finish(start(depot, "twins")) == 0
+    assert sorted(depot.requests) == [("county", chunk) for chunk in range(256)]
+
+    depot.add_twins(["late"])
+    assert finish(start(depot, "twins")) == 0 and len(depot.requests) == 256
+    depot.check_delivered("twins")
+    assert len({path.stat().st_ino for path in Path("twins").glob("*/county")}) == 13
+
+
 def test_the_longest_list():
     depot = Depot({"north": 1})
     depot.add("north", "oak", 5)
@@ -188,4 +204,5 @@ def test_the_longest_list():
 test_an_evening_with_an_emergency_and_a_restart()
 test_maps_that_stall_before_or_during_their_replies()
 test_a_large_rack()
+test_a_large_map_for_many_tablets()
 test_the_longest_list()
