@@ -336,6 +336,12 @@ fn Rack.missing_chunks(self, target: Target, source: Source, first: Int) -> Set<
   missing
 }
 
+pub fn Rack.has_own_chunks(self, target: Target) -> Bool {
+  [Shelf.rack, :tablet(target.tablet)].any(shelf => {
+    io.exists(@chunk_folder(shelf, target.edition())) catch _ { false }
+  })
+}
+
 // Removes the map's chunks from all over the rack. A failure spoils no map, so it's only logged.
 pub fn Rack.discard_chunks(self, edition: Edition) {
   shelves = @shelves() catch e { return log_leftover(e) }

@@ -459,6 +459,20 @@ test "an unlisted tablet's chunks never expire while a listed twin lacks the map
   })
 }
 
+test "a map that's found on its tablet loses its chunks, at once if they're that tablet's" {
+  with_depot(() => {
+    oak = twins("oak", 3, [1, 2])
+    holder = each(0, 1)
+    _ = put_map(oak[0])
+    leave_chunks(oak[holder], 0, 1)
+    Peers.stalling_once.add(("elm", 0))
+    preload = start([oak[0]] + twins("elm", 1, [3]))
+    wait(1s)
+    if holder == 0 { expect count_chunk_files() == 0 }
+    expect preload.wait_for_exit(1m) == 0 and count_chunk_files() == 0
+  })
+}
+
 test "no chunk is left if the last twin that lacks the map leaves the list, even after a stop" {
   with_depot(() => {
     (oak, elm) = (twins("oak", 3, [1, 2]), twins("elm", 1, [3], "b"))

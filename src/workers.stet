@@ -221,7 +221,9 @@ fn carry_out(step: Step, maps: MapService, tablets: Rack) -> Outcome {
     }
   }
 
-  if Work.are_twins_ready(step) {
+  // A map that was there already seldom has chunks, and any on other tablets go when the run ends.
+  has_chunks = step.action is :publish(_) or tablets.has_own_chunks(step.target)
+  if has_chunks and Work.are_twins_ready(step) {
     tasks.uncanceled(forever, () => tablets.discard_chunks(step.edition))
   }
 
