@@ -127,9 +127,40 @@ pub fn Download.next_chunk(self, running: [Step], now: MonotonicTime) -> Int? {
   none
 }
 
+// Returns `forever` if no chunk is waiting for its retry.
+pub fn Download.time_to_next_retry(self, now: MonotonicTime) -> Duration {
+  claim result > 0s
+  claim result == forever or any _, setback in @setbacks { result == setback.retry_at - now }
+  claim every _, setback in @setbacks {
+    if now < setback.retry_at { result <= setback.retry_at - now }
+  }
+
+  var soonest = forever
+  for _, setback in @setbacks {
+    if now < setback.retry_at { soonest = min(soonest, setback.retry_at - now) }
+  }
+
+  soonest
+}
+
 pub spec fn Download.has_disk_work(self) -> Bool {
   @phase is :unsearched | :copying(_)
     or (@phase is :fetching and @has_chunks_before(chunks.count(@edition.size)))
+}
+
+// With nothing running and no retry to wait for, a download that's alive has something to do.
+pub proof fn is_never_stuck(download: Download, running: [Step], now: MonotonicTime) {
+  claim if running.is_empty()
+      and download.phase is not :given_up(_)
+      and every _, setback in download.setbacks { setback.retry_at <= now } {
+    download.has_disk_work() or download.can_fetch(running, now)
+  }
+
+  prove if running.is_empty()
+      and download.first_missing < chunks.count(download.edition.size)
+      and is_due(download.setbacks.get(download.first_missing), now) {
+    download.may_fetch(download.first_missing, running, now)
+  }
 }
 
 // What a twin that lacks the map has to do on the disk, once it's the only one at work.
@@ -229,7 +260,8 @@ pub fn Download.finish(
         and @shelves.is_empty()
         and @damaged_copies == old @damaged_copies + 1
         and if @damaged_copies < 2 { @phase == old @phase } else { @phase is :given_up(_) }
-      :lost_chunks(lost) => every chunk in old @saved { @saved.has(chunk) != lost.has(chunk) }
+      :lost_chunks(lost) => @damaged_copies == old @damaged_copies
+        and every chunk in old @saved { @saved.has(chunk) != lost.has(chunk) }
       // An emergency or a stop is no fault of the download's.
       :interrupted =>
         @phase == old @phase and @failures == old @failures and identical(@setbacks, old @setbacks)
@@ -323,6 +355,7 @@ fn Download.start_over(edit self) {
 // losing them mustn't keep the run going forever.
 fn Download.forget(edit self, lost: Set<Int>, max_attempts: Int) {
   (@saved, @first_missing) = (@saved.difference(lost), 0)
+  while @saved.has(@first_missing) { @first_missing += 1 }
   @losses += 1
   if @losses > max_attempts { @phase = :given_up("its saved chunks keep going missing") }
 }

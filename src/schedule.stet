@@ -3,7 +3,7 @@ part proportions
 
 import ./chunks { Length, chunk_size }
 import ./delivery { Delivery }
-import ./download { Download }
+import ./download { Download, is_never_stuck }
 import ./jobs { Edition, Job, JobList, Weight }
 import ./shares { Share }
 import ./stalls { Stalls }
@@ -58,6 +58,12 @@ spec fn has_new_emergency(edition: Edition, listed: [Job], priors: [Delivery]) -
   }
 }
 
+// A download lasts as it stands while any twin is listed, unless a new emergency revives it.
+spec fn is_carried_over(download: Download, prior: Download?, is_revived: Bool) -> Bool {
+  earlier = prior else return download.is_fresh()
+  if is_revived { download.is_revival_of(earlier) } else { identical(download, earlier) }
+}
+
 // Jobs, downloads and crews that are still listed keep their progress and their place in the turns.
 pub fn Schedule.set_list(edit self, list: JobList) {
   // The schedule has exactly the listed jobs.
@@ -66,18 +72,12 @@ pub fn Schedule.set_list(edit self, list: JobList) {
   claim @refusals == list.refusals and identical(@running, old @running) and @rounds == old @rounds
 
   claim every each in @deliveries { follows_on(each, old @deliveries) }
-
-  // A download lasts as it stands while any twin is listed, unless a new emergency revives it.
   claim every edition, download in @downloads {
-    if (old @downloads).get(edition) is some(prior) {
-      if has_new_emergency(edition, list.jobs, old @deliveries) {
-        download.is_revival_of(prior)
-      } else {
-        identical(download, prior)
-      }
-    } else {
-      download.is_fresh()
-    }
+    is_carried_over(
+      download,
+      (old @downloads).get(edition),
+      has_new_emergency(edition, list.jobs, old @deliveries),
+    )
   }
 
   claim every crew, share in @crews {
@@ -128,8 +128,25 @@ fn carry_over(
   listed: [Job],
   revived: Set<Edition>,
 ) -> Map<Edition, Download> {
+  proved require every edition, prior in earlier { prior.edition == edition }
+  claim every job in listed { result.has(job.target.edition()) }
+  claim every edition, download in result {
+    download.edition == edition
+      and is_carried_over(download, (old earlier).get(edition), revived.has(edition))
+  }
+
   var downloads = Map<Edition, Download>()
-  for job in listed {
+  for at, job in listed {
+    invariant every i in 0..at { downloads.has(listed[i].target.edition()) }
+    invariant every edition, download in downloads {
+      download.edition == edition
+        and is_carried_over(download, (old earlier).get(edition), revived.has(edition))
+    }
+
+    invariant every edition: Edition {
+      downloads.has(edition) or identical(earlier.get(edition), (old earlier).get(edition))
+    }
+
     edition = job.target.edition()
     if downloads.has(edition) { continue }
     var download = earlier.swap_remove(edition) else Download(edition)
@@ -578,12 +595,7 @@ pub fn Schedule.time_to_next_retry(self, now: MonotonicTime) -> Duration {
     }
   }
 
-  for _, download in @downloads {
-    for _, setback in download.setbacks {
-      if now < setback.retry_at { soonest = min(soonest, setback.retry_at - now) }
-    }
-  }
-
+  for _, download in @downloads { soonest = min(soonest, download.time_to_next_retry(now)) }
   soonest
 }
 
@@ -598,13 +610,28 @@ pub fn Schedule.is_finished(self) -> Bool {
 pub fn Schedule.has_way_on(take self, now: MonotonicTime) -> Bool {
   claim result
 
-  @is_finished()
-    or not @running.is_empty()
-    or @deliveries.any(each => each.setback is some(setback) and now < setback.retry_at)
-    or @downloads.any(
-      (_, download) => download.setbacks.any((_, setback) => now < setback.retry_at)
-    )
-    or @start_next(now) is not none
+  if @is_finished() or not @running.is_empty() { return true }
+  if @deliveries.any(each => each.setback is some(setback) and now < setback.retry_at) {
+    return true
+  }
+
+  if @downloads.any(
+    (_, download) => download.setbacks.any((_, setback) => now < setback.retry_at)
+  ) {
+    return true
+  }
+
+  prove every _, download in @downloads {
+    download.phase is :given_up(_) or download.has_disk_work() or download.can_fetch(@running, now)
+  } by {
+    is_never_stuck(download, @running, now)
+  }
+
+  prove every each in @deliveries {
+    if @is_unfinished(each) { @can_act(each, now) }
+  }
+
+  @start_next(now) is not none
 }
 
 pub data Report { deliveries: List<Delivery>, refusals: List<Text> }

@@ -221,13 +221,21 @@ fn carry_out(step: Step, maps: MapService, tablets: Rack) -> Outcome {
     }
   }
 
+  clean_up(step, tablets)
+  :map_ready
+}
+
+fn clean_up(step: Step, tablets: Rack) {
+  // No twin loses a chunk because another has got the map.
+  claim before Rack.discard_chunks(_, edition) {
+    last Work.are_twins_ready(asked) returned true and asked == step and edition == step.edition
+  }
+
   // A map that was there already seldom has chunks, and any on other tablets go when the run ends.
   has_chunks = step.action is :publish(_) or tablets.has_own_chunks(step.target)
   if has_chunks and Work.are_twins_ready(step) {
     tasks.uncanceled(forever, () => tablets.discard_chunks(step.edition))
   }
-
-  :map_ready
 }
 
 fn search(step: Step, passed_over: [Text], tablets: Rack) -> Outcome {
