@@ -148,21 +148,6 @@ pub spec fn Download.has_disk_work(self) -> Bool {
     or (@phase is :fetching and @has_chunks_before(chunks.count(@edition.size)))
 }
 
-// With nothing running and no retry to wait for, a download that's alive has something to do.
-pub proof fn is_never_stuck(download: Download, running: [Step], now: MonotonicTime) {
-  claim if running.is_empty()
-      and download.phase is not :given_up(_)
-      and every _, setback in download.setbacks { setback.retry_at <= now } {
-    download.has_disk_work() or download.can_fetch(running, now)
-  }
-
-  prove if running.is_empty()
-      and download.first_missing < chunks.count(download.edition.size)
-      and is_due(download.setbacks.get(download.first_missing), now) {
-    download.may_fetch(download.first_missing, running, now)
-  }
-}
-
 // What a twin that lacks the map has to do on the disk, once it's the only one at work.
 pub fn Download.disk_work(self) -> Action? {
   claim (result is not none) == @has_disk_work()

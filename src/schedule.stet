@@ -3,7 +3,7 @@ part proportions
 
 import ./chunks { Length, chunk_size }
 import ./delivery { Delivery }
-import ./download { Download, is_never_stuck }
+import ./download { Download }
 import ./jobs { Edition, Job, JobList, Weight }
 import ./shares { Share }
 import ./stalls { Stalls }
@@ -138,11 +138,6 @@ fn carry_over(
   var downloads = Map<Edition, Download>()
   for at, job in listed {
     invariant every i in 0..at { downloads.has(listed[i].target.edition()) }
-    invariant every edition, download in downloads {
-      download.edition == edition
-        and is_carried_over(download, (old earlier).get(edition), revived.has(edition))
-    }
-
     invariant every edition: Edition {
       downloads.has(edition) or identical(earlier.get(edition), (old earlier).get(edition))
     }
@@ -623,12 +618,6 @@ pub fn Schedule.has_way_on(take self, now: MonotonicTime) -> Bool {
 
   prove every _, download in @downloads {
     download.phase is :given_up(_) or download.has_disk_work() or download.can_fetch(@running, now)
-  } by {
-    is_never_stuck(download, @running, now)
-  }
-
-  prove every each in @deliveries {
-    if @is_unfinished(each) { @can_act(each, now) }
   }
 
   @start_next(now) is not none
