@@ -22,7 +22,7 @@ pub type Download {
   shelves: List<Shelf> = [],     // where the saved chunks are
   passed_over: List<Text> = [],  // tablets whose file couldn't be copied
   pub readonly lookalikes: List<Text> = [],
-  pub readonly has_begun: Bool = false,  // A request has been answered, or has failed.
+  pub readonly has_begun: Bool = false,  // It's too late to search again.
   first_missing: Size = 0,
   damaged_copies: Size = 0,
   losses: Size = 0,  // how often saved chunks have gone missing
@@ -184,8 +184,14 @@ pub fn Download.note_start(edit self, action: Action) {
 
 // A step may end after the download has moved on, and its outcome is then of no use.
 pub fn Download.is_waiting_for(self, step: Step) -> Bool {
-  claim if result { step.edition == @edition }
-  claim if step.action is :fetch(_) { result == (step.edition == @edition and @phase is :fetching) }
+  claim result
+    == (step.edition == @edition
+      and step.action is not :inspect
+      and @phase == match step.action {
+        :search(_) => Phase.unsearched
+        :publish(:tablet(tablet)) => Phase.copying(tablet)
+        else => Phase.fetching
+      })
 
   step.edition == @edition and match step.action {
     :inspect => false
@@ -329,7 +335,7 @@ fn Download.count_failure(
 
 // It doesn't look for chunks again, since a tablet may not have let go of its wrong ones.
 fn Download.start_over(edit self) {
-  (@saved, @shelves, @first_missing) = (Set(), [], 0)
+  (@saved, @shelves, @first_missing, @has_begun) = (Set(), [], 0, true)
   @damaged_copies += 1
   if @damaged_copies >= max_damaged_copies {
     @phase = :given_up("its chunks don't match its checksum")

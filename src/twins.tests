@@ -406,6 +406,19 @@ test "a map that stalls for twelve tablets holds up a healthy one for a single t
   })
 }
 
+test "if a chunk can't be saved anywhere, the reason is the tablet's, and it counts as downloaded" {
+  with_depot(() => {
+    (oak, elm) = (twins("oak", 1, [1]), twins("elm", 1, [2]))
+    for tablet in ["t1", "t2"] { io.make_folders("rack/{tablet}") }
+    file_details.chmod("rack/t1", 0o555)
+    file_details.chmod("rack", 0o555)
+    preload = start(oak + elm, "--attempts 2")
+    expect preload.wait_for_exit(1m) == 1
+    expect preload.stdout().starts_with("not ready  t1/oak (revision r1): rack/t1/")
+    expect preload.stderr().ends_with("downloaded {3 * chunk_size} bytes, delivered 65536 bytes\n")
+  })
+}
+
 // ## Changes to the list
 
 test "a twin's new revision costs the other no chunk, even across a stop" {

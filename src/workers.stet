@@ -254,14 +254,21 @@ fn has_new_lookalike(edition: Edition, tablets: Rack) -> Bool {
 // Chunks go in the rack's own folder, where no tablet can run out of room for them or take them
 // away. But that folder may be too small, or be nothing but a place to mount the tablets.
 fn save_chunk(step: Step, chunk: Int, bytes: [u8], tablets: Rack) -> Shelf {
-  tablets.save_chunk(:rack, step.edition, chunk, bytes) catch failure {
-    for name in Work.tablets_waiting_for(step.edition) {
-      tablets.save_chunk(:tablet(name), step.edition, chunk, bytes) catch _ { continue }
-      return :tablet(name)
-    }
-
-    fail failure
+  var trouble = {
+    tablets.save_chunk(:rack, step.edition, chunk, bytes)
+    return :rack
+  } catch e {
+    e
   }
 
-  :rack
+  for name in Work.tablets_waiting_for(step.edition) {
+    tablets.save_chunk(:tablet(name), step.edition, chunk, bytes) catch e {
+      trouble = e
+      continue
+    }
+
+    return :tablet(name)
+  }
+
+  fail trouble
 }
