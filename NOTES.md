@@ -3,6 +3,7 @@
 ## Open questions about the spec
 - **Is a saved chunk fetched again if the only tablet that has it can't be read?** Yes, if another tablet needs the map, since trouble with one tablet mustn't keep a map from another. A job whose own tablet has the chunk waits and tries again, as before. The alternative is to hold up the twins until that tablet's attempts run out.
 - **When has a download begun, for a tablet that's put in the rack late?** With its first request, so a map that's still waiting for its turn is copied from such a tablet. The crew isn't given back the turn in which that's noticed, and chunks on that tablet aren't used.
+- **Does a tablet whose mount has hung count as trouble with one tablet?** It isn't handled. A call on it never returns, and holds up the whole run. That was always so of a listed tablet, but unlisted ones are now searched too.
 
 ## Rules that must always hold
 1. A map in a tablet's folder is whole, and all from one revision.
@@ -22,18 +23,20 @@
 - Jobs are twins if their `map`, `revision`, `size` and `sha256` are all the same. Twins share one download, with one count of failures, waits, attempts, stalls and tries at the checksum.
 - If any tablet in the rack, listed or not, has a file with the map's name, size and checksum, a job gets a copy of its own and requests nothing. A source that's wrong, unreadable or gone is passed over, and left as it is.
 - A download uses its map's chunks wherever in the rack they were saved. The rack is searched as soon as a job may run, and for whole maps once more before the download's first request.
+- Chunks are saved in the rack's own folder, or failing that on the first waiting twin's tablet that takes them. A chunk that can't be saved anywhere counts as a failed request.
+- Saved chunks that have gone missing are fetched again, without using a try at the checksum. A download is given up on if that happens more than `--attempts` times.
 - Each chunk is charged to the crew whose turn fetched it, and is free to the others. More tablets earn a crew no more turns, and copying costs none.
 - While one twin is an unfinished emergency, the download is an emergency in the place of the first such twin, and its requests aren't cut off. Copying for an ordinary twin waits until no emergency is unfinished.
-- If a download is given up on, so is each twin that lacks the map, even one that's listed later. A new emergency twin revives a failing download at once, for all of them.
+- If a download is given up on, so is each twin that lacks the map, even one that's listed later. A new emergency twin revives a failing download at once, for all of them. A later twin whose tablet has the map supplies them too.
 - A tablet that's full or can't be written to fails alone, with attempts of its own.
 - A failing emergency keeps ordinary work paused until it's ready or given up on, even while it waits for a retry.
 - Emergencies go in the order listed, and a later one gets only the requests that an earlier one can't use. Their bytes don't come out of their crews' shares. A later one's work on the disk, such as copying, doesn't wait for an earlier one's download.
 - An emergency cuts off ordinary requests that are in flight. Those unfinished chunks are fetched again, at no cost to their crews.
 - A crew's own jobs go in the order listed. A crew that has been idle has no share saved up, and shares start afresh in each run.
 - A crew doesn't get back a share that it lost in an outage.
-- A failed request still uses its crew's turn. Only the chunk that failed waits for its retry. But after eight failures in a row, a job tries only its first missing chunk until that succeeds.
+- A failed request still uses its crew's turn. Only the chunk that failed waits for its retry. But after eight failures in a row, a download tries only its first missing chunk until that succeeds.
 - The limit on stalled maps, which README.md gives, holds between crews whatever their weights, among one crew's maps and among emergencies. The listed order gives way to it, and a crew doesn't get back the share that it loses this way. It cuts off no request that has started.
-- That limit also holds while a healthy map only needs a worker to look at its tablet or to publish. Paused maps don't count as waiting, so a stalled emergency may use every worker.
+- That limit also holds while a healthy map only needs a worker for work on the disk. Paused maps don't count as waiting, so a stalled emergency may use every worker.
 - A request times out if it's silent for `--timeout` at any point, or trickles for 20 times that. No other failure stalls a map.
 - A map stays stalled if it becomes an emergency, or leaves the list and comes back. No map is stalled when a run starts.
 - Every kind of failure is retried alike, even a 404 or a full disk. A job that was given up on is tried again in the next run, or at once if it gets a new revision or becomes an emergency.
@@ -42,7 +45,7 @@
 - A map that's already on the tablet is checked against its checksum, and not downloaded.
 - A map that was delivered, and is gone, changed or unreadable when the run ends, is reported as not ready. So is one whose tablet has left the rack, and one that a stopped run can't check again within 5 s of the signal. The next run keeps it if it's good.
 - A job that leaves the list is dropped, and left out of the report.
-- Once no twin is listed, all of a map's chunks in the rack expire together, 7 days after the last of them was saved. That goes by the chunk files' modification times, and a time in the future counts as recent. They never expire while a listed twin lacks the map, and they go once every listed twin is ready.
+- Once no twin is listed, all of a map's chunks in the rack expire together, 7 days after the last of them was saved. That goes by the chunk files' modification times, and a time in the future counts as recent. They never expire while a listed twin lacks the map, and they go once every listed twin is ready. That waits for the end of the run if the last twin that lacked the map left the list, or if the map was already there and the chunks are on other tablets.
 - Expired chunks are removed at the end of a run, unless it was stopped, couldn't read the list or refused a job. That removes only the folders in a `.partial` whose names are 64 hex digits. Nothing else limits the space that kept chunks take.
 - A run that put any map on a tablet ends by saying how many bytes it downloaded and delivered, even if it was stopped.
 - A list whose entries are all refused isn't called empty, and a stopped run says nothing of an empty list.

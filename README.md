@@ -1,28 +1,32 @@
 # Crew tablet map preloader
 
-Downloads tomorrow's site maps into a folder for each tablet, over one slow connection. Crews share the connection by weight, an emergency job pauses the rest, and finished chunks are kept through pauses, failures and restarts.
+Downloads tomorrow's site maps into a folder for each tablet, over one slow connection. Each map is downloaded once, however many tablets need it. Crews share the connection by weight, an emergency job pauses the rest, and finished chunks are kept through pauses, failures and restarts.
 
 ## Running it
 
     stet release -o out/preload
     JOBS_URL=http://127.0.0.1:8000 MAPS_URL=http://127.0.0.1:8000 out/preload rack
 
-Each map becomes the file `rack/TABLET/MAP`. Until then its chunks are in `rack/TABLET/.partial/`. Progress and failures go to standard error. Once every job is ready or given up on, it checks the delivered maps again, prints a line for each job and exits:
+Each map becomes the file `rack/TABLET/MAP`. Until then its chunks are in `rack/.partial/`, or in a tablet's `.partial/` if the rack's own folder can't take them. Progress and failures go to standard error. Once every job is ready or given up on, it checks the delivered maps again, prints a line for each job and exits:
 
     ready      north-1/oak-street.pdf (revision r7)
 
-Ctrl-C or SIGTERM stops it cleanly, and the same command resumes.
+Ctrl-C or SIGTERM stops it cleanly, and the same command resumes. A run that put any map on a tablet ends with this on standard error, even if it was stopped. It counts every chunk that arrived whole, and every file that it put on a tablet:
 
-In case the job list is wrong, the chunks of a job that has left it are kept until 7 days after the last of them was saved. A run that ends on a list with no entries writes `preload: the job list is empty` to standard error, and exits with 0.
+    preload: downloaded 4194304 bytes, delivered 50331648 bytes
 
-A map is *stalled* once one of its requests times out, and none of its chunks has arrived since that request was sent. It stays so until a chunk arrives, or it gets a new revision. While a healthy map is waiting, stalled maps together are given no more than half of `--parallel`, rounded down but at least one. Otherwise they may use every worker. So with two or more workers, each stalling map holds up the maps that are waiting for one timeout at most. A map that only comes to need a worker later, because it's newly listed or its retry is due, may have to wait for a stalled request to time out.
+Jobs are *twins* if their `map`, `revision`, `size` and `sha256` are all the same. If any tablet in the rack, listed or not, has a file with the map's name, size and checksum, they get copies of it. Otherwise they share one download, which uses any of the map's chunks that are in the rack. Each chunk is charged to the crew whose turn fetched it. The download is an emergency while any twin is an unfinished one, and its failures are counted once. A tablet that can't be written to fails alone.
+
+In case the job list is wrong, a map's chunks are kept until 7 days after the last of them was saved, even with no twin listed. They go sooner once every listed twin is ready. A run that ends on a list with no entries writes `preload: the job list is empty` to standard error, and exits with 0.
+
+A map is *stalled* once one of its requests times out, and none of its chunks has arrived since that request was sent. Twins are one map. It stays stalled until a chunk arrives, or it gets a new revision and no twin is left on the old one. While a healthy map is waiting, stalled maps together are given no more than half of `--parallel`, rounded down but at least one. Otherwise they may use every worker. So with two or more workers, each stalling map holds up the maps that are waiting for one timeout at most. A map that only comes to need a worker later, because it's newly listed or its retry is due, may have to wait for a stalled request to time out.
 
 | Option | Default | Meaning |
 |-|-|-|
 | `--parallel N` | 4 | How many 64 KiB chunks to fetch at once, up to 1,000 |
 | `--poll TIME` | 5s | How often to read the job list, and so how soon an emergency is noticed |
 | `--timeout TIME` | 30s | How long a request may be silent. A whole request may take 20 times that |
-| `--attempts N` | 20 | Give up on a map once one of its chunks, or a step on the disk, has failed this many times in a row, and likewise on the job list. The waits double from 1 s to 1 min |
+| `--attempts N` | 20 | Give up on a download once one of its chunks has failed this many times in a row, and likewise on a job's work on the disk, and on the job list. The waits double from 1 s to 1 min |
 
 | Exit code | Meaning |
 |-|-|
@@ -56,13 +60,14 @@ The proofs cover the schedule, which makes every decision, the checksum checks, 
 
 | Rule | Proved | Only tested |
 |-|-|-|
-| **Whole maps** | A map is renamed into place only if the chunks that were just read for it, end to end, have its size and SHA-256, however large it is. Publishing starts only when every chunk is on record as saved, and no other step for that file is running. A job that's listed again with any other name, size or checksum starts afresh. | That those same bytes are what's written, that nothing else writes to a map's file, that two maps' chunks never meet on the disk, and that a power cut leaves the old map or the new one. |
-| **Finished chunks** | The schedule never asks for a chunk that it has on record as saved or on its way, and a worker asks for no chunk but the schedule's. The record lasts through failures, emergencies and new lists, until the job looks at the disk again or leaves the list. | That the disk keeps the chunks, and that looking finds them all. That tidying spares a listed job's chunks, and an unlisted job's for 7 days. |
-| **Shares** | Take any stretch in which two crews keep their weights, and whenever a worker asks for a step, both have a chunk to fetch that isn't held back. A chunk is only held back by its own wait for a retry, by eight failures in a row of its job, or because its map is stalled, stalled maps have their half, and a healthy map is waiting. The fetches started for each are in proportion to its weight, to within 76 KB, so neither is passed over forever for the other. That counts fetches that go on to fail. It leaves out an emergency's, and one repeat for each time that a chunk was cut off. | That the weights are read correctly, that the bytes arrive, that scattered failures and stalls leave a crew with chunks to fetch, and the order of a crew's own jobs. |
+| **Whole maps** | A map is renamed into place only if the bytes that were just read for it, from chunks or from another tablet, have its size and SHA-256, however large it is. Publishing starts only when no other step for that file or that map is running, and from chunks only when all are on record as saved. A job that's listed again with any other name, size or checksum starts afresh. | That those same bytes are what's written, that nothing else writes to a map's file, that two maps' chunks never meet on the disk, and that a power cut leaves the old map or the new one. |
+| **Finished chunks** | The schedule never asks for a chunk that it has on record as saved or on its way for any twin, and a worker asks for no chunk but the schedule's. The record lasts through failures, emergencies and new lists, until the rack is searched again, chunks turn out to be wrong or gone, or the last twin leaves the list. | That the disk keeps the chunks, and that a search finds them all. That tidying spares the chunks that a listed twin needs, and an unlisted map's for 7 days. |
+| **Twins** | Twins have one download, which a new list leaves as it stands unless it has a new emergency twin. A failure of a job's own work on the disk changes neither the download nor another job, and a failed request uses none of a job's own attempts. A download has two tries at the checksum, unless it's revived, and the second starts with no chunk on record. Once one twin is ready, the download turns to copying from it. A job that gets its map only clears away the chunks if the schedule has just said that every other twin is ready. | That a search finds a tablet's copy, that a bad source is passed over and left as it is, that each tablet's file is its own, that a tablet's trouble is taken for its own, and that the second try reads no old chunk. The totals on standard error. |
+| **Shares** | Take any stretch in which two crews keep their weights, and whenever a worker asks for a step, both have a chunk to fetch that isn't held back. A chunk is only held back by its own wait for a retry, by eight failures in a row of its download, while its job is about to look at its own tablet, or because its map is stalled, stalled maps have their half, and a healthy map is waiting. The fetches started in each one's turns are in proportion to its weight, to within 76 KB, so neither is passed over forever for the other. That counts fetches that go on to fail. It leaves out an emergency's, and one repeat for each time that a chunk was cut off. | That the weights are read correctly, that the bytes arrive, that scattered failures and stalls leave a crew with chunks to fetch, and the order of a crew's own jobs. |
 | **Stalled maps** | While a map that's neither stalled nor paused has a step to take, the schedule starts no step that would give stalled maps more than half of the workers (rounded down, but at least one), or the last of two or more. In the record of stalls, a timeout stalls a map just if none of its chunks has been noted since the request, and noting a chunk ends the stall. | That timeouts and chunks reach that record, and other failures aren't taken for timeouts. That a new list ends a stall just if it has a new revision, that each stalling map costs the rest one timeout at most, and that a crew doesn't get back the share that it loses. |
-| **Emergencies** | A job is an emergency exactly when the last list given to the schedule says so. While one is unfinished, the schedule starts no ordinary step, and says to cut off any that's running. Being cut off costs a job none of its attempts. | That the list is read in time, that steps really are cut off and aren't then taken for failures, and the order of emergencies. |
-| **Progress** | A worker that asks gets a step whenever a job that isn't paused has one to take. A step is only to be cut off for an emergency, or because its job has moved on. Until the schedule is finished, a step is running, a retry is coming or a step can start. | That idle workers wake up, and that the run ends. |
-| **Retries** | A failing step's waits double from 1 s to 1 min, and it isn't started again until its wait is over, unless its job gets a new map or becomes an emergency. Other steps' failures and successes don't change its count, and its last allowed failure ends the job. | That silent and trickling requests time out, and all of the job list's retries. |
+| **Emergencies** | A job is an emergency exactly when the last list given to the schedule says so. While one is unfinished, the schedule starts nothing but an emergency's own steps and fetches of its map, and says to cut off anything else that's running. Being cut off costs a job none of its attempts. | That the list is read in time, that steps really are cut off and aren't then taken for failures, and the order of emergencies. |
+| **Progress** | A worker that asks gets a step whenever a job that isn't paused has one to take. A step is only to be cut off for an emergency, or because no job has a use for it any more. Until the schedule is finished, a step is running, a retry is coming or a step can start. | That idle workers wake up, and that the run ends. |
+| **Retries** | A failing step's waits double from 1 s to 1 min, and it isn't started again until its wait is over, unless its job gets a new map, or there's a new emergency for it. Each chunk has a count that other chunks don't change, and its last allowed failure ends the download. Each job has one count for its work on the disk, which likewise ends the job. | That silent and trickling requests time out, and all of the job list's retries. |
 | **The report** | A job is only reported as ready if its very map passed the checksum check on the tablet as the report was made. A file of any size only passes if all of it has the map's size and SHA-256, as long as nothing changes it while it's being read. Only a ready job's line begins with "ready". The exit code is 0 only if every job is ready, none was refused, and the run didn't give up on the list. | That the run ends with a fresh list, that a good map is reported as ready, that the lines are printed, and that a good run does exit with 0. |
 
-The tests run the whole command against fakes of both services, with stalls, outages, wrong replies, revisions, signals, kills, power cuts and a failing disk. One of them generates evenings that mix revisions, emergencies, outages, stops and power cuts. test/depot.py runs the built program against real HTTP servers on a slow link.
+The tests run the whole command against fakes of both services, with stalls, outages, wrong replies, revisions, signals, kills, power cuts and a failing disk. One of them generates evenings that mix revisions, emergencies, outages, stops and power cuts. Others generate racks of twins, with copies, old chunks and broken tablets, and lists in which twins come and go. test/depot.py runs the built program against real HTTP servers on a slow link.
