@@ -1,9 +1,8 @@
 # Notes
 
 ## Open questions about the spec
-- **Is a saved chunk fetched again if the only tablet that has it can't be read?** Yes, if another tablet needs the map, since trouble with one tablet mustn't keep a map from another. A job whose own tablet has the chunk waits and tries again, as before. The alternative is to hold up the twins until that tablet's attempts run out.
-- **When has a download begun, for a tablet that's put in the rack late?** With its first request, so a map that's still waiting for its turn is copied from such a tablet. The crew isn't given back the turn in which that's noticed, and chunks on that tablet aren't used.
-- **Does a tablet whose mount has hung count as trouble with one tablet?** It isn't handled. A call on it never returns, and holds up the whole run. That was always so of a listed tablet, but unlisted ones are now searched too.
+- **Does `--prune` take off a map that another tablet is waiting for?** Yes, but rule 10 forbids downloading it again, so it's first saved as chunks. If they can't be saved anywhere, the rule outranks the ticket: the file stays, as `not removed`, to be copied from, and the next `--prune` takes it off.
+- **Is a tablet cleared if its folder is a link?** No, and standard error says so. The link may lead to a tablet that has no job, or to the rack's own files. The alternative is to trust every link that stays inside the rack.
 
 ## Rules that must always hold
 1. A map in a tablet's folder is whole, and all from one revision.
@@ -16,13 +15,16 @@
 8. A chunk saved in the last 7 days isn't fetched again just because its job was off the list.
 9. A map of any size is only ready if all of it matches its checksum.
 10. A good chunk that's in the rack, or on its way, isn't fetched again for another tablet.
-11. Trouble with one tablet never keeps a map from another.
+11. Trouble with one tablet never keeps a map from another. The exception is a mount that has hung.
+12. Clearing never takes off a map that the list names for that tablet, and takes nothing off a tablet that has no job.
+13. A file that can't be taken off keeps no map from any tablet.
 
 ## Other rules that a user would notice
 - A run ends when its list is done. An emergency that's listed after that needs another run.
 - Jobs are twins if their `map`, `revision`, `size` and `sha256` are all the same. Twins share one download, with one count of failures, waits, attempts, stalls and tries at the checksum.
 - If any tablet in the rack, listed or not, has a file with the map's name, size and checksum, a job gets a copy of its own and requests nothing. A source that's wrong, unreadable or gone is passed over, and left as it is.
-- A download uses its map's chunks wherever in the rack they were saved. The rack is searched as soon as a job may run, and for whole maps once more before the download's first request.
+- A download uses its map's chunks wherever in the rack they were saved. The rack is searched as soon as a job may run, and for whole maps once more before the download's first request, which is when it begins. The crew isn't given back the turn in which a late tablet's copy is noticed, and chunks on that tablet aren't used.
+- A chunk that's only on an unreadable tablet is fetched again for another tablet. A job whose own tablet has the chunk waits and tries again.
 - Chunks are saved in the rack's own folder, or failing that on the first waiting twin's tablet that takes them. A chunk that can't be saved anywhere counts as a failed request.
 - Saved chunks that have gone missing are fetched again, without using a try at the checksum. A download is given up on if that happens more than `--attempts` times.
 - Each chunk is charged to the crew whose turn fetched it, and is free to the others. More tablets earn a crew no more turns, and copying costs none.
@@ -41,7 +43,7 @@
 - A map stays stalled if it becomes an emergency, or leaves the list and comes back. No map is stalled when a run starts.
 - Every kind of failure is retried alike, even a 404 or a full disk. A job that was given up on is tried again in the next run, or at once if it gets a new revision or becomes an emergency.
 - A map that fails its checksum is downloaded once more, using no chunk from before, and then given up on.
-- A tablet keeps its old revision of a map until all of the new one has come. Maps that are no longer listed are never removed.
+- A tablet keeps its old revision of a map until all of the new one has come. Maps that are no longer listed are only removed by `--prune`.
 - A map that's already on the tablet is checked against its checksum, and not downloaded.
 - A map that was delivered, and is gone, changed or unreadable when the run ends, is reported as not ready. So is one whose tablet has left the rack, and one that a stopped run can't check again within 5 s of the signal. The next run keeps it if it's good.
 - A job that leaves the list is dropped, and left out of the report.
@@ -53,3 +55,8 @@
 - A bad entry in the list is refused, and the rest go ahead. Of two jobs for one file, ignoring ASCII case, an emergency wins, and otherwise the first, and the winner's own entry gives its place in the order. The loser is refused unless it asks for exactly the same thing.
 - While the job service is down, work on its last list goes on.
 - A tablet's folder may be a mount point, but not a link that leads out of the rack.
+- `--prune` clears every tablet on the first list before any ordinary job begins. While an emergency is unfinished, only the emergencies' tablets are cleared, and the rest wait.
+- A tablet whose turn to be cleared comes after the list has changed also keeps what the latest list names for it.
+- Clearing spares a file that a listed map's name leads to under another spelling, as through a link, or on a disk that ignores the case of accented letters.
+- A tablet whose folder can't be listed gets `TABLET: not cleared: REASON` on standard error, and its jobs go on. That tablet, or one that isn't in the rack yet, is tried again whenever one of its jobs looks for its map or is about to be given it.
+- A stop ends the clearing where it is. A file that was removed just before a power cut may come back.

@@ -21,6 +21,8 @@ In case the job list is wrong, a map's chunks are kept until 7 days after the la
 
 A map is *stalled* once one of its requests times out, and none of its chunks has arrived since that request was sent. Twins are one map. It stays stalled until a chunk arrives, or it gets a new revision and no twin is left on the old one. While a healthy map is waiting, stalled maps together are given no more than half of `--parallel`, rounded down but at least one. Otherwise they may use every worker. So with two or more workers, each stalling map holds up the maps that are waiting for one timeout at most. A map that only comes to need a worker later, because it's newly listed or its retry is due, may have to wait for a stalled request to time out.
 
+A tablet whose mount has hung isn't handled. A call on it never returns, and holds up the whole run, even if that tablet has no job.
+
 | Option | Default | Meaning |
 |-|-|-|
 | `--parallel N` | 4 | How many 64 KiB chunks to fetch at once, up to 1,000 |
