@@ -19,6 +19,7 @@ pub data ChunkRequest { map: Text, revision: Text, chunk: Int, at: Moment }
 // The map service has just the revisions that the job service lists.
 pub shared type Depot {
   pub jobs: List<Job> = [],
+  pub crewless: List<Job> = [],  // entries whose crew is left off the list
   pub requests: List<ChunkRequest> = [],
   pub lists_sent: Int = 0,
   pub stalling: Set<(Text, Int)> = Set(),       // a map and a chunk whose reply takes an hour
@@ -45,7 +46,7 @@ pub Depot is Peers {
 }
 
 fn Depot.list(edit self, request: PeerRequest) -> FakeResponse {
-  body = samples.job_list(@jobs)
+  body = samples.job_list(@jobs, @crewless)
   etag = "\"{codec.hex(sha256.sha256(body))}\""
   if request.header("if-none-match") == etag { return FakeResponse { status: 304 } }
   @lists_sent += 1

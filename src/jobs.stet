@@ -31,7 +31,9 @@ pub fn Target.edition(self) -> Edition {
 }
 
 // Names the file that the map ends up in. Case is ignored, as it is on many tablets' disks.
-pub fn Target.place(self) -> Text { "{@tablet}/{@map}".lower_ascii() }
+pub fn Target.place(self) -> Text { place_of(@tablet, @map) }
+
+pub fn place_of(tablet: Str, name: Str) -> Text { "{tablet}/{name}".lower_ascii() }
 
 pub fn Target.label(self) -> Text { "{@tablet}/{@map} (revision {@revision})" }
 

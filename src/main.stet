@@ -33,6 +33,7 @@ data Options {
   poll: Period = 5s,      // how often to look for new jobs
   timeout: Period = 30s,  // how long a request may be silent before it counts as stalled
   attempts: Count = 20,   // give up once one request has failed this many times in a row
+  prune: Bool,            // clear the files that no job names off each tablet that has a job
 }
 
 type Count = Int where it >= 1
@@ -109,6 +110,7 @@ fn run(options: Options) -> u8 {
     parallel: options.parallel,
     poll: options.poll,
     max_attempts: options.attempts,
+    is_pruning: options.prune,
   }
 
   (report, no_list) = workers.run(job_service, maps, tablets, limits)

@@ -9,7 +9,10 @@
 // KEY is different for each map and revision, so their chunks never meet. These files are the only
 // record of progress, and each appears whole or not at all. A chunk's modification time says when
 // it was saved.
+part clearing
+
 import codec
+import file_details
 import io
 import sha256 { Sha256 }
 import system { FileTime }

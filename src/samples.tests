@@ -33,9 +33,9 @@ pub fn target(tablet: Str, map: Str, size: Int, revision: Str = "r1") -> Target 
 pub fn bytes_of(of: Target) -> List<u8> { contents(of.map, of.revision, of.size) }
 
 // What the job service sends.
-pub fn job_list(listed: [Job]) -> Text {
+pub fn job_list(listed: [Job], crewless: [Job] = []) -> Text {
   crews = Map.of(listed, job => (job.crew, Int(job.weight)))
-  entries = listed.map(
+  entries = (listed + crewless).map(
     job => json.object()
       .put("crew", job.crew)
       .put("tablet", job.target.tablet)

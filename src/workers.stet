@@ -3,6 +3,7 @@ import io
 import system
 import tasks
 import ./jobs { Edition, Target }
+import ./pruning { Plan }
 import ./rack { Rack, Shelf, Stock }
 import ./retries
 import ./schedule { Report, Schedule }
@@ -28,7 +29,7 @@ shared port Work = Schedule {
   report,
 }
 
-pub data Limits { parallel: Int, poll: Duration, max_attempts: Int }
+pub data Limits { parallel: Int, poll: Duration, max_attempts: Int, is_pruning: Bool }
 
 // The run ended without a fresh job list, for this reason.
 pub data NoList { reason: Text }
@@ -45,7 +46,7 @@ pub fn run(
 
   with Work = Schedule(limits.parallel, limits.max_attempts) {
     no_list = tasks.cancel_when(
-      () => follow_job_list(edit job_service, limits),
+      () => follow_job_list(edit job_service, tablets, limits),
       () => tasks.each_index(limits.parallel, _ => work(maps, tablets)),
     )
     (final_report(tablets), no_list)
@@ -93,8 +94,8 @@ fn look_again(target: Target, tablets: Rack) -> Text? {
 
 // The run always ends with a reading of the list, so that a late job or revision isn't missed.
 // While the service is down, work on the last list goes on.
-fn follow_job_list(edit job_service: JobService, limits: Limits) -> NoList? {
-  var failures = 0, logged = Set<Text>()
+fn follow_job_list(edit job_service: JobService, tablets: Rack, limits: Limits) -> NoList? {
+  var failures = 0, logged = Set<Text>(), plan = Plan(limits.is_pruning)
   while not tasks.is_canceled() {
     changed_list = job_service.changed_list() catch failure {
       if tasks.is_canceled() { break }
@@ -116,6 +117,11 @@ fn follow_job_list(edit job_service: JobService, limits: Limits) -> NoList? {
         if logged.add(refusal) { log("refused {refusal}") }
       }
 
+      if not plan.note_list(list) {
+        log("preload: nothing was pruned, because a job was refused")
+      }
+
+      tablets.clear(plan.take_uncleared(), plan.first) catch _ { break }
       Work.set_list(list)
       changed.wake_all()
     }

@@ -1,0 +1,181 @@
+// These tests run the whole command with --prune, on racks that have old files on their tablets.
+import file_details
+import io
+import server/scenarios {
+  CommandResult, FakeResponse, PeerResponse, Peers, becomes_true, day, main_host, read_file,
+  run_command, set_peer, start_command, wait, write_file,
+}
+import ./depot { Depot, is_on_tablet, with_depot }
+import ./jobs { Job }
+import ./samples
+
+with scenarios
+with Peers = Depot {}
+
+fn job(tablet: Str, map: Str, revision: Str = "r1") -> Job {
+  depot.job(tablet, map, 3, 1, revision)
+}
+
+fn put_map(listed: Job) {
+  write_file("rack/{listed.target.tablet}/{listed.target.map}", samples.bytes_of(listed.target))
+}
+
+// Leaves these files in the rack. They're a month old afterward, as is all that was there before.
+fn leave(paths: [Str]) {
+  for path in paths { write_file("rack/{path}", "old") }
+  wait(30 * day)
+}
+
+fn are_left(paths: [Str]) -> Bool { paths.all(path => read_file("rack/{path}") == "old") }
+
+fn names_on(tablet: Str) -> List<Text> {
+  io.list_names("rack/{tablet}").filter(name => name != ".partial")
+}
+
+fn requested() -> List<Text> { Peers.requests.map(request => request.map) }
+
+// ## What goes and what stays
+
+test "a tablet's unlisted files go before it gets a map, and only with --prune" {
+  with_depot(() => {
+    Peers.jobs = [job("t1", "oak.pdf"), job("t1", "fir.pdf")]
+    put_map(Peers.jobs[0])
+    leave(["t1/elm.pdf", "t1/ash.pdf"])
+
+    is_pruning = each(true, false)
+    run = run_command(if is_pruning { "rack --prune" } else { "rack" })
+    expect run.exit_code == 0 and Peers.jobs.all(listed => is_on_tablet(listed.target))
+    expect run.stdout
+      == "ready      t1/oak.pdf (revision r1)\nready      t1/fir.pdf (revision r1)\n"
+    expect requested() == ["fir.pdf", "fir.pdf", "fir.pdf"]
+    if is_pruning {
+      expect names_on("t1") == ["fir.pdf", "oak.pdf"]
+      expect run.stderr.lines()[..2] == ["t1/ash.pdf: removed", "t1/elm.pdf: removed"]
+      expect run.stderr.contains("t1/fir.pdf (revision r1): ready")
+    } else {
+      expect names_on("t1") == ["ash.pdf", "elm.pdf", "fir.pdf", "oak.pdf"]
+      expect not run.stderr.contains("removed")
+    }
+  })
+}
+
+test "a tablet that needs no map is cleared too, but for its folders, links and dot files" {
+  with_depot(() => {
+    Peers.jobs = [job("t1", "oak.pdf")]
+    put_map(Peers.jobs[0])
+    leave(["t1/elm.pdf", "t1/.settings", "t1/photos/pole.jpg"])
+    file_details.make_symlink("photos/pole.jpg", "rack/t1/latest")
+    io.make_folders("rack/t1/empty")
+
+    (stdout, stderr) =
+      ("ready      t1/oak.pdf (revision r1)\n", "t1/oak.pdf (revision r1): ready\n")
+    expect run_command("rack --prune")
+      == CommandResult { stdout, stderr: "t1/elm.pdf: removed\n{stderr}" }
+    expect run_command("rack --prune") == CommandResult { stdout, stderr }
+    expect names_on("t1") == [".settings", "empty", "latest", "oak.pdf", "photos"]
+    expect are_left(["t1/photos/pole.jpg"]) and Peers.requests.is_empty()
+  })
+}
+
+test "a tablet with no job is left alone, and so is the rack's own folder" {
+  with_depot(() => {
+    leave(["t1/elm.pdf", "t2/elm.pdf", "T1/elm.pdf", "roster.txt"])
+    expect run_command("rack --prune")
+      == CommandResult { stderr: "preload: the job list is empty\n" }
+    expect names_on("t1") == ["elm.pdf"]
+
+    Peers.jobs = [job("t1", "oak.pdf")]
+    expect run_command("rack --prune").exit_code == 0 and names_on("t1") == ["oak.pdf"]
+    expect are_left(["t2/elm.pdf", "T1/elm.pdf", "roster.txt"])
+  })
+}
+
+test "a listed map's older revision stays, however its name is capitalized" {
+  with_depot(() => {
+    name = each("oak.pdf", "OAK.PDF")
+    leave(["t1/elm.pdf", "t1/{name}"])
+    Peers.jobs = [job("t1", "oak.pdf", "r2")]
+    Peers.chunk_reply = FakeResponse { status: 500 }
+    run = run_command("rack --prune --attempts 1")
+    expect run.exit_code == 1 and run.stdout.starts_with("not ready  t1/oak.pdf")
+    expect names_on("t1") == [name] and are_left(["t1/{name}"])
+  })
+}
+
+test "a file with an odd name goes too, and gets just one line" {
+  with_depot(() => {
+    Peers.jobs = [job("t1", "oak.pdf")]
+    leave(["t1/a\nb", "t1/c\\d é"])
+    run = run_command("rack --prune")
+    expect run.exit_code == 0 and names_on("t1") == ["oak.pdf"]
+    expect run.stderr.lines()[..2] == [`t1/a\x0ab: removed`, `t1/c\d é: removed`]
+  })
+}
+
+test "a file that can't be taken off stays, and the rest go on" {
+  with_depot(() => {
+    Peers.jobs = [job("t1", "oak.pdf")]
+    leave(["t1/ash.pdf", "t1/elm.pdf", "t1/yew.pdf"])
+
+    // The disk refuses to look it up, or to remove it.
+    if each(true, false) {
+      main_host().edit_disk(disk => disk.denied.push("rack/t1/elm.pdf"))
+    } else {
+      main_host().edit_disk(disk => { disk.failing_changes = [2] })
+    }
+
+    run = run_command("rack --prune")
+    expect run.exit_code == 0 and is_on_tablet(Peers.jobs[0].target)
+    expect names_on("t1") == ["elm.pdf", "oak.pdf"]
+    [ash, elm, yew, ..] = run.stderr.lines() else panic("it has three lines")
+    expect ash == "t1/ash.pdf: removed" and yew == "t1/yew.pdf: removed"
+    expect elm.starts_with("t1/elm.pdf: not removed: ")
+  })
+}
+
+// ## Which list it goes by
+
+const called_off = "preload: nothing was pruned, because a job was refused\n"
+
+test "a refused entry calls it off, even if a later list is mended" {
+  with_depot(() => {
+    Peers.jobs = [job("t1", "oak.pdf")]
+    Peers.crewless = [job("t2", "fir.pdf")]
+    leave(["t1/elm.pdf"])
+    (is_pruning, is_mended) = (each(true, false), each(false, true))
+    preload = start_command(if is_pruning { "rack --prune" } else { "rack" })
+    wait(500ms)
+    if is_mended { Peers.crewless = [] }
+    expect preload.wait_for_exit(1m) == if is_mended { 0 } else { 1 }
+    expect names_on("t1") == ["elm.pdf", "oak.pdf"] and is_on_tablet(Peers.jobs[0].target)
+    expect preload.stderr().count(called_off) == if is_pruning { 1 } else { 0 }
+  })
+}
+
+test "nothing is removed until a list can be read" {
+  with_depot(() => {
+    Peers.jobs = [job("t1", "oak.pdf")]
+    leave(["t1/elm.pdf"])
+    set_peer("jobs", :down)
+    expect run_command("rack --prune --attempts 2").exit_code == 3
+
+    preload = start_command("rack --prune")
+    wait(5s)
+    expect names_on("t1") == ["elm.pdf"]
+    set_peer("jobs", :ok)
+    expect preload.wait_for_exit(1m) == 0 and names_on("t1") == ["oak.pdf"]
+  })
+}
+
+test "a later list removes nothing" {
+  with_depot(() => {
+    Peers.jobs = [job("t1", "oak.pdf"), job("t1", "fir.pdf")]
+    put_map(Peers.jobs[0])
+    leave(["t2/elm.pdf"])
+    preload = start_command("rack --prune --poll 100ms")
+    expect becomes_true(1s, () => not Peers.requests.is_empty())
+    Peers.jobs = [job("t1", "fir.pdf"), job("t2", "yew.pdf")]
+    expect preload.wait_for_exit(1m) == 0 and not preload.stderr().contains("removed")
+    expect names_on("t1") == ["fir.pdf", "oak.pdf"] and names_on("t2") == ["elm.pdf", "yew.pdf"]
+  })
+}
