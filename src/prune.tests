@@ -127,7 +127,7 @@ test "a file that can't be taken off stays, and the rest go on" {
     run = run_command("rack --prune")
     expect run.exit_code == 0 and is_on_tablet(Peers.jobs[0].target)
     expect names_on("t1") == ["elm.pdf", "oak.pdf"]
-    [ash, elm, yew, ..] = run.stderr.lines() else panic("it has three lines")
+    [ash, elm, yew] = run.stderr.lines()[..3].sorted() else panic("it has three lines")
     expect ash == "t1/ash.pdf: removed" and yew == "t1/yew.pdf: removed"
     expect elm.starts_with("t1/elm.pdf: not removed: ")
   })
@@ -177,5 +177,59 @@ test "a later list removes nothing" {
     Peers.jobs = [job("t1", "fir.pdf"), job("t2", "yew.pdf")]
     expect preload.wait_for_exit(1m) == 0 and not preload.stderr().contains("removed")
     expect names_on("t1") == ["fir.pdf", "oak.pdf"] and names_on("t2") == ["elm.pdf", "yew.pdf"]
+  })
+}
+
+// ## One file under two names
+
+test "a tablet whose folder is a link isn't cleared, wherever it leads" {
+  with_depot(() => {
+    Peers.jobs = [job("t1", "oak.pdf")]
+    leave(["t2/elm.pdf", "roster.txt"])
+    file_details.make_symlink(if each(true, false) { "t2" } else { "." }, "rack/t1")
+    run = run_command("rack --prune")
+    expect run.exit_code == 0 and are_left(["t2/elm.pdf", "roster.txt"])
+    expect run.stderr.starts_with("t1: not cleared: its folder is a link\n")
+  })
+}
+
+test "a tablet that's listed under two names keeps the maps of both" {
+  with_depot(() => {
+    Peers.jobs = [job("t1", "oak.pdf"), job("spare", "fir.pdf")]
+    put_map(job("t1", "fir.pdf"))
+    leave(["t1/elm.pdf"])
+    file_details.make_symlink("t1", "rack/spare")
+    if each(false, true) {
+      file_details.make_hard_link("rack/t1/fir.pdf", "rack/backup")
+    }
+
+    expect run_command("rack --prune").exit_code == 0 and names_on("t1") == ["fir.pdf", "oak.pdf"]
+    expect not requested().has("fir.pdf")
+  })
+}
+
+test "a file stays if a listed map is a link to it, but not if it's only a hard link to one" {
+  with_depot(() => {
+    Peers.jobs = [job("t1", "oak.pdf")]
+    write_file("rack/t1/oak-r1.pdf", samples.bytes_of(Peers.jobs[0].target))
+    is_hard = each(false, true)
+    if is_hard {
+      file_details.make_hard_link("rack/t1/oak-r1.pdf", "rack/t1/oak.pdf")
+    } else {
+      file_details.make_symlink("oak-r1.pdf", "rack/t1/oak.pdf")
+    }
+
+    expect run_command("rack --prune").exit_code == 0 and Peers.requests.is_empty()
+    expect names_on("t1") == if is_hard { ["oak.pdf"] } else { ["oak-r1.pdf", "oak.pdf"] }
+  })
+}
+
+test "a listed map stays on a disk that spells its name another way" {
+  with_depot(() => {
+    main_host().edit_disk(disk => { disk.ignores_case = true })
+    Peers.jobs = [job("t1", "érable.pdf")]
+    write_file("rack/t1/Érable.pdf", samples.bytes_of(Peers.jobs[0].target))
+    expect run_command("rack --prune").exit_code == 0 and Peers.requests.is_empty()
+    expect names_on("t1") == ["Érable.pdf"]
   })
 }
