@@ -19,7 +19,7 @@ Jobs are *twins* if their `map`, `revision`, `size` and `sha256` are all the sam
 
 In case the job list is wrong, a map's chunks are kept until 7 days after the last of them was saved, even with no twin listed. They go sooner once every listed twin is ready. A run that ends on a list with no entries writes `preload: the job list is empty` to standard error, and exits with 0.
 
-With `--prune`, each tablet that has a job on the run's first list is cleared before it's given any map. It loses every plain file, directly in its folder, that no job on that list names for it, ignoring ASCII case. Folders, links and names that begin with a dot stay. Standard error gets `TABLET/FILE: removed` or `TABLET/FILE: not removed: REASON` for each, and neither changes the report or the exit code. If that list has a refused entry, nothing is cleared.
+With `--prune`, each tablet that has a job on the run's first list is cleared before it's given any map. It loses every plain file, directly in its folder, that no job on that list names for it, ignoring ASCII case. Folders, links and names that begin with a dot stay. Standard error gets `TABLET/FILE: removed` or `TABLET/FILE: not removed: REASON` for each, and neither changes the report or the exit code. If that list has a refused entry, nothing is cleared. A file that's the very map that another tablet is waiting for is saved as chunks before it goes, so that it isn't downloaded again. If there's nowhere to save them, the file stays.
 
 A map is *stalled* once one of its requests times out, and none of its chunks has arrived since that request was sent. Twins are one map. It stays stalled until a chunk arrives, or it gets a new revision and no twin is left on the old one. While a healthy map is waiting, stalled maps together are given no more than half of `--parallel`, rounded down but at least one. Otherwise they may use every worker. So with two or more workers, each stalling map holds up the maps that are waiting for one timeout at most. A map that only comes to need a worker later, because it's newly listed or its retry is due, may have to wait for a stalled request to time out.
 

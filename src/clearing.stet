@@ -2,7 +2,9 @@
 part of rack
 
 // A plain file, directly in a tablet's folder.
-data OldFile { tablet: Text, name: Text, id: FileId }
+data OldFile { tablet: Text, name: Text, size: Int, id: FileId }
+
+fn OldFile.name_and_size(self) -> (Text, Int) { (@name.lower_ascii(), @size) }
 
 // It's the same under any of a file's names.
 data FileId { device: Int, inode: Int }
@@ -21,8 +23,14 @@ pub fn Rack.clear(self, tablets: [Text], listed: [Target]) {
   if unnamed.is_empty() { return }
   in_use = @files_behind(listed)
   old_files = unnamed.filter(file => not in_use.has(file.id))
-  for file in old_files {
-    @take_off(file) catch e { log_trouble("{file.tablet}/{file.name}: not removed", e) }
+  by_name = listed.group_by(target => (target.map.lower_ascii(), Int(target.size)))
+
+  // The files that may have to be set aside go last, when there's the most room for that.
+  var secured = Set<Edition>()
+  for file in old_files.sorted_by(file => by_name.has(file.name_and_size())) {
+    @take_off(file, by_name.get(file.name_and_size()) else [], edit secured) catch e {
+      log_trouble("{file.tablet}/{file.name}: not removed", e)
+    }
   }
 
   // One sync does for all of a tablet's files.
@@ -50,7 +58,8 @@ fn Rack.unnamed_files(self, tablet: Str, places: Set<Text>) -> List<OldFile> {
     }
 
     if found is some(file) and file.kind is :file {
-      files.push(OldFile { tablet, name, id: FileId { device: file.device, inode: file.inode } })
+      id = FileId { device: file.device, inode: file.inode }
+      files.push(OldFile { tablet, name, size: file.size, id })
     }
   }
 
@@ -80,12 +89,78 @@ fn Rack.file_behind(self, target: Target) -> FileId? {
   FileId { device: stat.device, inode: stat.inode }
 }
 
-fn Rack.take_off(self, file: OldFile) {
-  let_others_run(@folder)
+// `lookalikes` are the listed maps with the file's name and size. None of them may have to be
+// downloaded because the file has gone. `secured` has the maps that are known to be safe from that.
+fn Rack.take_off(self, file: OldFile, lookalikes: [Target], edit secured: Set<Edition>) {
+  path = @file_on(file.tablet, file.name)
+  var safe = List<Edition>(), added = List<Path>()
+  {
+    for edition, twins in lookalikes.group_by(target => target.edition()) {
+      if secured.has(edition) { continue }
+      if not twins.any(twin => is_copy(@map_file(twin), twin)) {
+        if not is_copy(path, twins[0]) { continue }
+        @set_aside(path, twins, edit added)
+      }
 
-  // If this were cut off, the file could go without a word.
-  tasks.uncanceled(forever, () => io.remove(@file_on(file.tablet, file.name), durable: false))
+      safe.push(edition)
+    }
+
+    // If the removal were cut off, the file could go without a word.
+    let_others_run(path)
+    tasks.uncanceled(forever, () => io.remove(path, durable: false))
+  } catch e {
+    // The file is still there to be copied, and the copy may need the room.
+    take_back(added)
+    fail e
+  }
+
+  secured.extend(safe)
   log("{file.tablet}/{file.name}: removed")
+}
+
+// A file that can't be read is of no use as a source.
+fn is_copy(file: Path, target: Target) -> Bool {
+  has_contents(file, target) catch _ { false }
+}
+
+// Saves the file as the map's chunks, wherever a download would, for the twins' search to find.
+// `added` gets the chunks that weren't there before.
+fn Rack.set_aside(self, file: Path, twins: [Target], edit added: List<Path>) {
+  var shelves: List<Shelf> = [:rack], trouble: io.Error? = none
+  for twin in twins { shelves.push(:tablet(twin.tablet)) }
+  for shelf in shelves {
+    var written = List<Path>()
+    @save_as_chunks(file, shelf, twins[0].edition(), edit written) catch e {
+      take_back(written)
+      trouble = e
+      continue
+    }
+
+    return added.append(written)
+  }
+
+  error = trouble else panic("there's at least one shelf")
+  fail io.Error { ..error, path: "another tablet needs it, and it can't be saved in {error.path}" }
+}
+
+fn Rack.save_as_chunks(self, file: Path, shelf: Shelf, edition: Edition, edit added: List<Path>) {
+  folder = @chunk_folder(shelf, edition)
+  had = Set.of(list_chunks(folder, edition))
+  opened = io.open(file)
+  for chunk in 0..chunks.count(edition.size) {
+    let_others_run(file)
+    span = chunks.span(edition.size, chunk)
+    bytes = opened.read_exact(span.offset, span.length) else fail opened.error(:changed)
+    if not had.has(chunk) { added.push("{folder}/{chunk}") }
+    @save_chunk(shelf, edition, chunk, bytes)
+  }
+}
+
+// Any chunk that stays is a good one, and goes when its map is finished.
+fn take_back(added: [Path]) {
+  for chunk in added {
+    io.remove(chunk, durable: false) catch _ {}
+  }
 }
 
 // Once the work is cut off, files can seem to fail when nothing is wrong with them.

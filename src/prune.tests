@@ -2,10 +2,11 @@
 import file_details
 import io
 import server/scenarios {
-  CommandResult, FakeResponse, PeerResponse, Peers, becomes_true, day, main_host, read_file,
-  run_command, set_peer, start_command, wait, write_file,
+  CommandResult, FakeResponse, PeerResponse, Peers, becomes_true, day, main_host, power_loss,
+  read_file, run_command, set_peer, start_command, wait, write_file,
 }
-import ./depot { Depot, is_on_tablet, with_depot }
+import ./chunks { chunk_size }
+import ./depot { Depot, count_chunk_files, is_on_tablet, saved_chunks, with_depot }
 import ./jobs { Job }
 import ./samples
 
@@ -231,5 +232,87 @@ test "a listed map stays on a disk that spells its name another way" {
     write_file("rack/t1/Érable.pdf", samples.bytes_of(Peers.jobs[0].target))
     expect run_command("rack --prune").exit_code == 0 and Peers.requests.is_empty()
     expect names_on("t1") == ["Érable.pdf"]
+  })
+}
+
+// ## Old files that another tablet needs
+
+fn are_delivered() -> Bool { Peers.jobs.all(listed => is_on_tablet(listed.target)) }
+
+test "two tablets swap their maps with no download, and each is cleared before it gets one" {
+  with_depot(() => {
+    put_map(job("t1", "elm.pdf"))
+    put_map(job("t2", "oak.pdf"))
+    Peers.jobs = [job("t1", "oak.pdf"), job("t2", "elm.pdf")]
+
+    // The rack's own folder may be nothing but a place to mount the tablets.
+    if each(false, true) { file_details.chmod("rack", 0o555) }
+    run = run_command("rack --prune")
+    expect run.exit_code == 0 and are_delivered() and Peers.requests.is_empty()
+    expect run.stderr.starts_with("t1/elm.pdf: removed\nt2/oak.pdf: removed\n")
+    expect names_on("t1") == ["oak.pdf"] and names_on("t2") == ["elm.pdf"]
+    expect count_chunk_files() == 0
+  })
+}
+
+test "a map that was taken off one tablet waits for another, even through a power cut" {
+  with_depot(() => {
+    put_map(job("t1", "elm.pdf"))
+    write_file("rack/t2", "not a folder")
+    Peers.jobs = [job("t1", "oak.pdf"), job("t2", "elm.pdf")]
+    expect run_command("rack --prune --attempts 1").exit_code == 1 and names_on("t1") == ["oak.pdf"]
+
+    power_loss()
+    io.remove("rack/t2")
+    expect run_command("rack").exit_code == 0 and are_delivered() and names_on("t1") == ["oak.pdf"]
+    expect not requested().has("elm.pdf")
+  })
+}
+
+test "a file isn't set aside if it's another revision, or if a listed tablet has the map" {
+  with_depot(() => {
+    revision = each("r0", "r1")
+    put_map(job("t1", "elm.pdf", revision))
+    if revision == "r1" { put_map(job("t2", "elm.pdf")) }
+    Peers.jobs = [job("t1", "oak.pdf"), job("t2", "elm.pdf")]
+    Peers.chunk_reply = FakeResponse { status: 500 }
+
+    // Setting it aside would fail.
+    main_host().edit_disk(disk => { disk.free_bytes = 0 })
+    expect run_command("rack --prune --attempts 1").stderr.starts_with("t1/elm.pdf: removed\n")
+    expect names_on("t1").is_empty()
+  })
+}
+
+test "a needed map that can't be set aside stays to be copied, and goes in the next run" {
+  with_depot(() => {
+    Peers.jobs = [job("t1", "oak.pdf"), job("t2", "elm.pdf")]
+    put_map(Peers.jobs[0])
+    put_map(job("t1", "elm.pdf"))
+    leave(["t1/yew.pdf"])
+    main_host().edit_disk(disk => { disk.free_bytes = 2 * chunk_size })
+    preload = start_command("rack --prune")
+    wait(500ms)
+    expect preload.stderr()
+      .starts_with("t1/yew.pdf: removed\nt1/elm.pdf: not removed: another tablet needs it")
+    expect saved_chunks().is_empty()
+
+    main_host().edit_disk(disk => { disk.free_bytes = 100 * chunk_size })
+    expect preload.wait_for_exit(1m) == 0 and are_delivered() and Peers.requests.is_empty()
+    expect names_on("t1") == ["elm.pdf", "oak.pdf"]
+    expect run_command("rack --prune").exit_code == 0 and names_on("t1") == ["oak.pdf"]
+  })
+}
+
+test "a needed map that can't be taken off is copied, and leaves no chunks in the copy's way" {
+  with_depot(() => {
+    Peers.jobs = [job("t1", "oak.pdf"), job("t2", "elm.pdf")]
+    put_map(Peers.jobs[0])
+    put_map(job("t1", "elm.pdf"))
+    file_details.chmod("rack/t1", 0o555)
+    main_host().edit_disk(disk => { disk.free_bytes = 4 * chunk_size })
+    run = run_command("rack --prune --attempts 1")
+    expect run.exit_code == 0 and are_delivered() and Peers.requests.is_empty()
+    expect run.stderr.starts_with("t1/elm.pdf: not removed: rack/t1/elm.pdf: access is denied\n")
   })
 }
