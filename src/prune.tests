@@ -2,8 +2,8 @@
 import file_details
 import io
 import server/scenarios {
-  CommandResult, FakeResponse, PeerResponse, Peers, becomes_true, day, main_host, power_loss,
-  read_file, run_command, set_peer, start_command, wait, write_file,
+  CommandResult, FakeResponse, HostProcess, Peers, becomes_true, day, main_host, power_loss,
+  read_file, run_command, set_disk_fault, set_peer, start_command, wait, write_file,
 }
 import ./chunks { chunk_size }
 import ./depot { Depot, count_chunk_files, is_on_tablet, saved_chunks, with_depot }
@@ -314,5 +314,76 @@ test "a needed map that can't be taken off is copied, and leaves no chunks in th
     run = run_command("rack --prune --attempts 1")
     expect run.exit_code == 0 and are_delivered() and Peers.requests.is_empty()
     expect run.stderr.starts_with("t1/elm.pdf: not removed: rack/t1/elm.pdf: access is denied\n")
+  })
+}
+
+// ## Emergencies and stops
+
+fn urgent(listed: Job) -> Job { Job { ..listed, is_emergency: true } }
+
+test "an emergency's tablet is cleared first, and the others wait until it's done" {
+  with_depot(() => {
+    Peers.jobs = [job("t1", "oak.pdf"), urgent(job("t2", "fire.pdf"))]
+    leave(["t1/ash.pdf", "t2/ash.pdf"])
+    preload = start_command("rack --prune --poll 100ms")
+    wait(500ms)
+    expect names_on("t1") == ["ash.pdf"] and names_on("t2").is_empty()
+
+    // The first list still counts.
+    if each(false, true) { _ = Peers.jobs.remove(0) }
+    expect preload.wait_for_exit(1m) == 0 and are_delivered()
+    expect preload.stderr().lines()[..3]
+      == ["t2/ash.pdf: removed", "t2/fire.pdf (revision r1): ready", "t1/ash.pdf: removed"]
+  })
+}
+
+test "a tablet that has had to wait loses nothing that has been listed meanwhile" {
+  with_depot(() => {
+    Peers.jobs = [job("t1", "oak.pdf"), urgent(job("t2", "fire.pdf"))]
+    put_map(job("t1", "elm.pdf"))
+    put_map(job("t1", "yew.pdf"))
+    preload = start_command("rack --prune --poll 100ms")
+    wait(500ms)
+    Peers.jobs += [job("t1", "elm.pdf"), job("t3", "yew.pdf")]
+    expect preload.wait_for_exit(1m) == 0 and are_delivered()
+    expect Set.of(requested()) == Set.of(["fire.pdf", "oak.pdf"])
+    expect preload.stderr().count("removed") == 1 and names_on("t1") == ["elm.pdf", "oak.pdf"]
+  })
+}
+
+// Starts a run that takes many seconds to set t2's elm.pdf aside for t3.
+fn start_slow_clearing() -> HostProcess {
+  Peers.jobs = [job("t1", "oak.pdf"), job("t2", "fir.pdf"), depot.job("t3", "elm.pdf", 100)]
+  put_map(depot.job("t2", "elm.pdf", 100))
+  set_disk_fault(:slow(50ms))
+  preload = start_command("rack --prune --poll 100ms")
+  wait(1s)
+  expect not saved_chunks().is_empty() and Peers.requests.is_empty()
+  preload
+}
+
+test "an emergency cuts off the clearing of other tablets, even if its job had begun that" {
+  with_depot(() => {
+    preload = start_slow_clearing()
+    if each(true, false) {
+      Peers.jobs[0].is_emergency = true
+    } else {
+      Peers.jobs.insert(0, urgent(job("t4", "fire.pdf")))
+    }
+
+    expect becomes_true(4s, () => is_on_tablet(Peers.jobs[0].target))
+    expect names_on("t2") == ["elm.pdf"]
+    expect preload.wait_for_exit(2m) == 0 and are_delivered() and names_on("t2") == ["fir.pdf"]
+    expect not requested().has("elm.pdf") and preload.stderr().count("removed") == 1
+  })
+}
+
+test "a stop ends the clearing at once, and the next run finishes it" {
+  with_depot(() => {
+    preload = start_slow_clearing()
+    preload.signal(:term)
+    expect preload.wait_for_exit(1s) == 143 and preload.stderr() == ""
+    expect run_command("rack --prune").exit_code == 0 and are_delivered()
+    expect names_on("t2") == ["fir.pdf"] and not requested().has("elm.pdf")
   })
 }

@@ -1,11 +1,9 @@
-// Decides which tablets --prune has yet to clear. It goes by the first job list of the run.
+// Decides which tablets --prune clears, and when. It goes by the first job list of the run.
 import ./jobs { JobList, Target }
 
-pub type Plan {
-  is_waiting_for_list: Bool,
-  pub readonly first: List<Target> = [],
-  pub readonly uncleared: List<Text> = [],
-}
+pub type Plan { is_waiting_for_list: Bool, first: List<Target> = [], uncleared: Set<Text> = Set() }
+
+pub shared port Pruning = Plan { note_list, is_done, due, first_targets, note_cleared }
 
 pub fn Plan.new(is_pruning: Bool) -> Plan { Plan { is_waiting_for_list: is_pruning } }
 
@@ -15,8 +13,25 @@ pub fn Plan.note_list(edit self, list: JobList) -> Bool {
   @is_waiting_for_list = false
   if not list.refusals.is_empty() { return false }
   @first = list.jobs.map(job => job.target)
-  @uncleared = Set.of(@first.map(target => Text(target.tablet))).keys()
+  @uncleared = Set.of(@first.map(target => Text(target.tablet)))
   true
 }
 
-pub fn Plan.take_uncleared(edit self) -> List<Text> { replace(edit @uncleared, []) }
+pub fn Plan.is_done(self) -> Bool { @uncleared.is_empty() }
+
+// Returns the tablets to clear before a job goes on with its `own`. That's all of them, so that no
+// file goes while it's being copied. But emergencies only wait for their tablets, which are
+// `urgent`.
+pub fn Plan.due(self, own: Text?, urgent: Set<Text>) -> List<Text> {
+  @uncleared.keys().filter(tablet => own == tablet or not is_paused(tablet, urgent))
+}
+
+pub fn is_paused(tablet: Text, urgent: Set<Text>) -> Bool {
+  not urgent.is_empty() and not urgent.has(tablet)
+}
+
+pub fn Plan.first_targets(self) -> List<Target> { @first }
+
+pub fn Plan.note_cleared(edit self, tablets: [Text]) {
+  for tablet in tablets { @uncleared.swap_remove(tablet) }
+}

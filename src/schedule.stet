@@ -4,7 +4,7 @@ part proportions
 import ./chunks { Length, chunk_size }
 import ./delivery { Delivery }
 import ./download { Download }
-import ./jobs { Edition, Job, JobList, Weight }
+import ./jobs { Edition, Job, JobList, Target, Weight }
 import ./shares { Share }
 import ./stalls { Stalls }
 import ./steps { Action, Outcome, Step }
@@ -481,6 +481,15 @@ pub fn Schedule.tablets_waiting_for(self, edition: Edition) -> List<Text> {
     .filter(each => each.edition == edition and each.phase is :unchecked | :lacking)
     .map(each => each.job.target.tablet)
 }
+
+// The tablets that have an unfinished emergency.
+pub fn Schedule.urgent_tablets(self) -> Set<Text> {
+  urgent =
+    @deliveries.filter(each => each.job.is_emergency and not each.is_finished(@download_of(each)))
+  Set.of(urgent.map(each => Text(each.job.target.tablet)))
+}
+
+pub fn Schedule.targets(self) -> List<Target> { @deliveries.map(each => each.job.target) }
 
 // Returns what the search found, unless the download has begun since.
 pub fn Schedule.known_lookalikes(self, edition: Edition) -> List<Text>? {

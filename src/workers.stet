@@ -1,9 +1,10 @@
 // Carries out the schedule's steps, several at a time.
 import io
+import semaphore { Semaphore }
 import system
 import tasks
 import ./jobs { Edition, Target }
-import ./pruning { Plan }
+import ./pruning { Plan, Pruning }
 import ./rack { Rack, Shelf, Stock }
 import ./retries
 import ./schedule { Report, Schedule }
@@ -20,6 +21,8 @@ shared port Work = Schedule {
   is_wanted,
   are_twins_ready,
   tablets_waiting_for,
+  urgent_tablets,
+  targets,
   known_lookalikes,
   note_arrival,
   note_timeout,
@@ -28,6 +31,9 @@ shared port Work = Schedule {
   is_finished,
   report,
 }
+
+// One worker at a time clears tablets.
+shared port Clearing = Semaphore
 
 pub data Limits { parallel: Int, poll: Duration, max_attempts: Int, is_pruning: Bool }
 
@@ -44,11 +50,16 @@ pub fn run(
   claim last final_report returned report and identical(result.0, report)
   claim last follow_job_list returned ending and result.1 == ending
 
-  with Work = Schedule(limits.parallel, limits.max_attempts) {
+  with Work = Schedule(limits.parallel, limits.max_attempts),
+      Pruning = Plan(limits.is_pruning),
+      Clearing = Semaphore(1) {
     no_list = tasks.cancel_when(
-      () => follow_job_list(edit job_service, tablets, limits),
+      () => follow_job_list(edit job_service, limits),
       () => tasks.each_index(limits.parallel, _ => work(maps, tablets)),
     )
+
+    // A tablet's jobs may have left the list while an emergency kept it from being cleared.
+    _ = make_room(none, tablets)
     (final_report(tablets), no_list)
   }
 }
@@ -94,8 +105,8 @@ fn look_again(target: Target, tablets: Rack) -> Text? {
 
 // The run always ends with a reading of the list, so that a late job or revision isn't missed.
 // While the service is down, work on the last list goes on.
-fn follow_job_list(edit job_service: JobService, tablets: Rack, limits: Limits) -> NoList? {
-  var failures = 0, logged = Set<Text>(), plan = Plan(limits.is_pruning)
+fn follow_job_list(edit job_service: JobService, limits: Limits) -> NoList? {
+  var failures = 0, logged = Set<Text>()
   while not tasks.is_canceled() {
     changed_list = job_service.changed_list() catch failure {
       if tasks.is_canceled() { break }
@@ -117,11 +128,10 @@ fn follow_job_list(edit job_service: JobService, tablets: Rack, limits: Limits) 
         if logged.add(refusal) { log("refused {refusal}") }
       }
 
-      if not plan.note_list(list) {
+      if not Pruning.note_list(list) {
         log("preload: nothing was pruned, because a job was refused")
       }
 
-      tablets.clear(plan.take_uncleared(), plan.first) catch _ { break }
       Work.set_list(list)
       changed.wake_all()
     }
@@ -205,6 +215,9 @@ fn attempt(step: Step, maps: MapService, tablets: Rack) -> Outcome {
 }
 
 fn carry_out(step: Step, maps: MapService, tablets: Rack) -> Outcome {
+  // A job doesn't even look at its tablet before that's cleared, or what it found might then go.
+  if step.action is :inspect and not make_room(step.target.tablet, tablets) { return :interrupted }
+
   match step.action {
     :inspect => if not tablets.has_map(step.target) { return :map_missing }
     :search(passed_over) => return search(step, passed_over, tablets)
@@ -229,6 +242,34 @@ fn carry_out(step: Step, maps: MapService, tablets: Rack) -> Outcome {
 
   clean_up(step, tablets)
   :map_ready
+}
+
+// Clears the tablets that are due for it. Returns false if that was cut off.
+fn make_room(own: Text?, tablets: Rack) -> Bool {
+  if Pruning.is_done() or Pruning.due(own, Work.urgent_tablets()).is_empty() { return true }
+  semaphore.with_permit(Clearing, () => clear_due_tablets(own, tablets)) catch _ { return false }
+  true
+}
+
+fn clear_due_tablets(own: Text?, tablets: Rack) {
+  // Another worker may have seen to them during the wait.
+  due = Pruning.due(own, Work.urgent_tablets())
+  if due.is_empty() { return }
+
+  // This may have been put off for a while, so what the list wants by now is spared too.
+  listed = Pruning.first_targets() + Work.targets()
+
+  // The step isn't cut off if its own job becomes an emergency, but the other tablets have to wait.
+  tasks.cancel_when(
+    () => tablets.clear(due, listed),
+    () => {
+      _ = changed.wait_until(forever, () => {
+        urgent = Work.urgent_tablets()
+        due.any(tablet => pruning.is_paused(tablet, urgent))
+      })
+    },
+  )
+  Pruning.note_cleared(due)
 }
 
 fn clean_up(step: Step, tablets: Rack) {
