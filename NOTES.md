@@ -58,5 +58,5 @@
 - `--prune` clears every tablet on the first list before any ordinary job begins. While an emergency is unfinished, only the emergencies' tablets are cleared, and the rest wait.
 - A tablet whose turn to be cleared comes after the list has changed also keeps what the latest list names for it.
 - Clearing spares a file that a listed map's name leads to under another spelling, as through a link, or on a disk that ignores the case of accented letters.
-- A tablet whose folder can't be listed gets `TABLET: not cleared: REASON` on standard error, and its jobs go on. That tablet, or one that isn't in the rack yet, is tried again whenever one of its jobs looks for its map or is about to be given it.
+- A tablet whose folder can't be listed gets `TABLET: not cleared: REASON` on standard error, and its jobs go on. That tablet, or one whose folder is missing, is tried again whenever one of its jobs looks for its map or is about to be given it, until it has been given one. No tablet is cleared twice in a run, even if its folder was only an empty mount point at first.
 - A stop ends the clearing where it is. A file that was removed just before a power cut may come back.

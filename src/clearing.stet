@@ -9,20 +9,29 @@ fn OldFile.name_and_size(self) -> (Text, Int) { (@name.lower_ascii(), @size) }
 // It's the same under any of a file's names.
 data FileId { device: Int, inode: Int }
 
-// Fails only if it's cut off. Any other trouble is logged, and keeps no job from going on.
-pub fn Rack.clear(self, tablets: [Text], listed: [Target]) {
+// Returns the tablets that are missing or can't be listed. It only fails if it's cut off. Any other
+// trouble is logged, and keeps no job from going on.
+pub fn Rack.clear(self, tablets: [Text], listed: [Target]) -> Set<Text> {
   places = Set.of(listed.map(target => target.place()))
-  var unnamed = List<OldFile>()
+  var unnamed = List<OldFile>(), missed = Set<Text>()
   for tablet in tablets {
-    unnamed.append(@unnamed_files(tablet, places) catch e {
+    found = @unnamed_files(tablet, places) catch e {
       log_trouble("{tablet}: not cleared", e)
-      continue
-    })
+      none
+    }
+
+    if found is some(files) { unnamed.extend(files) } else { missed.add(tablet) }
   }
 
-  if unnamed.is_empty() { return }
-  in_use = @files_behind(listed)
-  old_files = unnamed.filter(file => not in_use.has(file.id))
+  if not unnamed.is_empty() {
+    in_use = @files_behind(listed)
+    @take_all_off(unnamed.filter(file => not in_use.has(file.id)), listed)
+  }
+
+  missed
+}
+
+fn Rack.take_all_off(self, old_files: [OldFile], listed: [Target]) {
   by_name = listed.group_by(target => (target.map.lower_ascii(), Int(target.size)))
 
   // The files that may have to be set aside go last, when there's the most room for that.
@@ -39,13 +48,18 @@ pub fn Rack.clear(self, tablets: [Text], listed: [Target]) {
   }
 }
 
-fn Rack.unnamed_files(self, tablet: Str, places: Set<Text>) -> List<OldFile> {
+// Returns none if the tablet isn't in the rack.
+fn Rack.unnamed_files(self, tablet: Str, places: Set<Text>) -> List<OldFile>? {
   folder: Path = "{@folder}/{tablet}"
   kind = file_details.metadata(folder, follow: false)?.kind
 
   // It may lead to a tablet that has no job.
-  if kind is some(:link) { log("{tablet}: not cleared: its folder is a link") }
-  if kind is not some(:folder) { return [] }
+  if kind is some(:link) {
+    log("{tablet}: not cleared: its folder is a link")
+    return []
+  }
+
+  if kind is not some(:folder) { return none }
 
   // Each name is looked up by itself, so that one broken file can't hide the rest.
   var files = List<OldFile>()
@@ -100,6 +114,7 @@ fn Rack.take_off(self, file: OldFile, lookalikes: [Target], edit secured: Set<Ed
       if not twins.any(twin => is_copy(@map_file(twin), twin)) {
         if not is_copy(path, twins[0]) { continue }
         @set_aside(path, twins, edit added)
+        Pruning.note_set_aside(edition)
       }
 
       safe.push(edition)

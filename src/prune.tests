@@ -387,3 +387,60 @@ test "a stop ends the clearing at once, and the next run finishes it" {
     expect names_on("t2") == ["fir.pdf"] and not requested().has("elm.pdf")
   })
 }
+
+// ## Tablets in trouble
+
+test "a tablet that's put in the rack late, or can't be read at first, is cleared before its map" {
+  with_depot(() => {
+    Peers.jobs = [job("t1", "oak.pdf")]
+    is_missing = each(true, false)
+    if not is_missing { main_host().edit_disk(disk => disk.denied.push("rack/t1")) }
+    preload = start_command("rack --prune")
+    wait(500ms)
+    main_host().edit_disk(disk => disk.denied.clear())
+    write_file("rack/t1/elm.pdf", "old")
+    expect preload.wait_for_exit(1m) == 0 and names_on("t1") == ["oak.pdf"]
+    expect preload.stderr().contains("t1/elm.pdf: removed\nt1/oak.pdf (revision r1): ready\n")
+  })
+}
+
+test "a tablet that can't be cleared holds up no other, and costs its own job no attempt" {
+  with_depot(() => {
+    Peers.jobs = [job("t1", "oak.pdf"), job("t2", "fir.pdf")]
+    put_map(Peers.jobs[0])
+    leave(["t1/elm.pdf", "t2/elm.pdf"])
+    is_listable = each(true, false)
+    file_details.chmod("rack/t1", if is_listable { 0o555 } else { 0o333 })
+    run = run_command("rack --prune --attempts 1")
+    expect are_delivered() and are_left(["t1/elm.pdf"]) and names_on("t2") == ["fir.pdf"]
+    expect run.stderr.starts_with(
+      if is_listable { "t1/elm.pdf: not removed: " } else { "t1: not cleared: " }
+    )
+
+    plain = run_command("rack --attempts 1")
+    expect (run.exit_code, run.stdout) == (plain.exit_code, plain.stdout)
+  })
+}
+
+test "a late tablet's old map still spares a download that's waiting for its first turn" {
+  with_depot(() => {
+    Peers.jobs = [job("t1", "oak.pdf"), Job { ..job("t2", "elm.pdf"), crew: "t1" }]
+    preload = start_command("rack --prune --parallel 1")
+    wait(500ms)
+    put_map(job("t1", "elm.pdf"))
+    expect preload.wait_for_exit(1m) == 0 and are_delivered() and names_on("t1") == ["oak.pdf"]
+    expect not requested().has("elm.pdf")
+  })
+}
+
+test "a map that this run put on a new tablet stays, even if it's only on the list for a while" {
+  with_depot(() => {
+    Peers.jobs = [depot.job("t1", "oak.pdf", 8)]
+    preload = start_command("rack --prune --parallel 1 --poll 100ms")
+    wait(500ms)
+    Peers.jobs.push(urgent(job("t1", "fire.pdf")))
+    expect becomes_true(5s, () => is_on_tablet(Peers.jobs[1].target))
+    _ = Peers.jobs.pop()
+    expect preload.wait_for_exit(1m) == 0 and names_on("t1") == ["fire.pdf", "oak.pdf"]
+  })
+}

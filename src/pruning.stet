@@ -1,9 +1,24 @@
 // Decides which tablets --prune clears, and when. It goes by the first job list of the run.
-import ./jobs { JobList, Target }
+import ./jobs { Edition, JobList, Target }
 
-pub type Plan { is_waiting_for_list: Bool, first: List<Target> = [], uncleared: Set<Text> = Set() }
+pub type Plan {
+  is_waiting_for_list: Bool,
+  first: List<Target> = [],
+  uncleared: Set<Text> = Set(),
+  missed: Set<Text> = Set(),  // tablets that couldn't be listed, and are left to their own jobs
+  set_aside: Set<Edition> = Set(),  // maps that have been saved as chunks since their last search
+}
 
-pub shared port Pruning = Plan { note_list, is_done, due, first_targets, note_cleared }
+pub shared port Pruning = Plan {
+  note_list,
+  is_done,
+  due,
+  first_targets,
+  note_cleared,
+  note_set_aside,
+  note_search,
+  needs_search,
+}
 
 pub fn Plan.new(is_pruning: Bool) -> Plan { Plan { is_waiting_for_list: is_pruning } }
 
@@ -23,7 +38,9 @@ pub fn Plan.is_done(self) -> Bool { @uncleared.is_empty() }
 // file goes while it's being copied. But emergencies only wait for their tablets, which are
 // `urgent`.
 pub fn Plan.due(self, own: Text?, urgent: Set<Text>) -> List<Text> {
-  @uncleared.keys().filter(tablet => own == tablet or not is_paused(tablet, urgent))
+  @uncleared.keys().filter(tablet => {
+    own == tablet or not (@missed.has(tablet) or is_paused(tablet, urgent))
+  })
 }
 
 pub fn is_paused(tablet: Text, urgent: Set<Text>) -> Bool {
@@ -32,6 +49,14 @@ pub fn is_paused(tablet: Text, urgent: Set<Text>) -> Bool {
 
 pub fn Plan.first_targets(self) -> List<Target> { @first }
 
-pub fn Plan.note_cleared(edit self, tablets: [Text]) {
-  for tablet in tablets { @uncleared.swap_remove(tablet) }
+pub fn Plan.note_cleared(edit self, tablets: [Text], missed: Set<Text>) {
+  for tablet in tablets {
+    if missed.has(tablet) { @missed.add(tablet) } else { @uncleared.swap_remove(tablet) }
+  }
 }
+
+pub fn Plan.note_set_aside(edit self, edition: Edition) { @set_aside.add(edition) }
+
+pub fn Plan.note_search(edit self, edition: Edition) { @set_aside.swap_remove(edition) }
+
+pub fn Plan.needs_search(self, edition: Edition) -> Bool { @set_aside.has(edition) }

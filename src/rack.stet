@@ -19,6 +19,7 @@ import system { FileTime }
 import tasks
 import ./chunks
 import ./jobs { Edition, Target }
+import ./pruning { Pruning }
 
 pub type Rack { folder: Path }
 

@@ -216,7 +216,9 @@ fn attempt(step: Step, maps: MapService, tablets: Rack) -> Outcome {
 
 fn carry_out(step: Step, maps: MapService, tablets: Rack) -> Outcome {
   // A job doesn't even look at its tablet before that's cleared, or what it found might then go.
-  if step.action is :inspect and not make_room(step.target.tablet, tablets) { return :interrupted }
+  // And a tablet that was missing then may be here by the time that its map is.
+  needs_room = step.action is :inspect | :publish(_)
+  if needs_room and not make_room(step.target.tablet, tablets) { return :interrupted }
 
   match step.action {
     :inspect => if not tablets.has_map(step.target) { return :map_missing }
@@ -237,6 +239,9 @@ fn carry_out(step: Step, maps: MapService, tablets: Rack) -> Outcome {
     :publish(source) => {
       tablets.publish(step.target, source)
       Traffic.note_delivery(step.target.size)
+
+      // If the tablet has been missed until now, it's too late to clear it.
+      Pruning.note_cleared([step.target.tablet], Set())
     }
   }
 
@@ -260,7 +265,7 @@ fn clear_due_tablets(own: Text?, tablets: Rack) {
   listed = Pruning.first_targets() + Work.targets()
 
   // The step isn't cut off if its own job becomes an emergency, but the other tablets have to wait.
-  tasks.cancel_when(
+  missed = tasks.cancel_when(
     () => tablets.clear(due, listed),
     () => {
       _ = changed.wait_until(forever, () => {
@@ -269,7 +274,7 @@ fn clear_due_tablets(own: Text?, tablets: Rack) {
       })
     },
   )
-  Pruning.note_cleared(due)
+  Pruning.note_cleared(due, missed)
 }
 
 fn clean_up(step: Step, tablets: Rack) {
@@ -286,16 +291,18 @@ fn clean_up(step: Step, tablets: Rack) {
 }
 
 fn search(step: Step, passed_over: [Text], tablets: Rack) -> Outcome {
+  Pruning.note_search(step.edition)
   lookalikes = tablets.lookalikes(step.edition)
   untried = lookalikes.filter(tablet => not passed_over.has(tablet))
   if tablets.find_copy(step.target, untried) is some(tablet) { return :found_copy(tablet) }
   :found_chunks(Stock { ..tablets.find_chunks(step.target), lookalikes })
 }
 
-// A download may wait hours for its first turn, while tablets are put in the rack.
+// A download may wait hours for its first turn, while tablets are put in the rack. Clearing one
+// of them may have turned its file into chunks.
 fn has_new_lookalike(edition: Edition, tablets: Rack) -> Bool {
   known = Work.known_lookalikes(edition) else return false
-  tablets.lookalikes(edition).any(tablet => not known.has(tablet))
+  Pruning.needs_search(edition) or tablets.lookalikes(edition).any(tablet => not known.has(tablet))
 }
 
 // Chunks go in the rack's own folder, where no tablet can run out of room for them or take them
