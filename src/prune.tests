@@ -444,3 +444,104 @@ test "a map that this run put on a new tablet stays, even if it's only on the li
     expect preload.wait_for_exit(1m) == 0 and names_on("t1") == ["fire.pdf", "oak.pdf"]
   })
 }
+
+// ## Any rack
+
+type Holding = nothing | right_map | old_revision | old_in_capitals
+type Listing = unlisted | ordinary | emergency
+
+data Slot { holding: Holding, listing: Listing }
+
+// What a tablet has and needs of two maps.
+data Tablet { elm: Slot, oak: Slot, is_writable: Bool }
+
+type Tablets = List<Tablet> where it.size <= 4
+type Parallel = Int where 1 <= it <= 5
+
+test "whatever the tablets hold, just the unnamed files go, and no map in the rack is downloaded" (
+  rack: Tablets,
+  parallel: Parallel,
+) {
+  set_time_limit(120s)
+  with_depot(() => {
+    var expected = List<List<Text>>(), removed = List<Text>(), is_all_ready = true
+    var in_rack = Set<Text>(), lacked = Set<Text>()
+    for index, tablet in rack {
+      io.make_folders("rack/t{index}")
+      has_job = tablet.elm.listing is not :unlisted or tablet.oak.listing is not :unlisted
+      var names = Set<Text>()
+      for (map, slot) in [("elm", tablet.elm), ("oak", tablet.oak)] {
+        listed = Job { ..job("t{index}", map), is_emergency: slot.listing is :emergency }
+        if slot.holding is not :nothing {
+          name = if slot.holding is :old_in_capitals { map.upper_ascii() } else { copy map }
+          put_map(job("t{index}", name, if slot.holding is :right_map { "r1" } else { "r0" }))
+          goes = has_job and slot.listing is :unlisted and tablet.is_writable
+          if goes { removed.push("t{index}/{name}: removed") } else { names.add(name) }
+        }
+
+        if slot.holding is :right_map { in_rack.add(map) }
+        if slot.listing is :unlisted { continue }
+        Peers.jobs.push(listed)
+        if slot.holding is :right_map { continue }
+        lacked.add(map)
+        if tablet.is_writable { names.add(map) } else { is_all_ready = false }
+      }
+
+      expected.push(names.keys().sorted())
+      if not tablet.is_writable { file_details.chmod("rack/t{index}", 0o555) }
+    }
+
+    run = run_command("rack --prune --attempts 2 --parallel {parallel}")
+    expect run.exit_code == if is_all_ready { 0 } else { 1 }
+    for index, names in expected { expect names_on("t{index}") == names }
+    expect requested().sorted()
+      == lacked.difference(in_rack).keys().sorted().flat_map(map => { List.filled(3, map) })
+
+    lines = run.stderr.lines().map(line => copy line)
+    expect lines.filter(line => line.ends_with(": removed")).sorted() == removed.sorted()
+    for position, line in lines {
+      if not line.ends_with(": removed") { continue }
+      expect not lines[..position].any(earlier => {
+        earlier.starts_with(line[..3]) and earlier.ends_with(": ready")
+      })
+    }
+  })
+}
+
+// t1 has to give elm.pdf to t2, and t3 has no job.
+fn set_up_handover() {
+  Peers.jobs = [depot.job("t1", "oak.pdf", 1), depot.job("t2", "elm.pdf", 2)]
+  put_map(Peers.jobs[0])
+  put_map(depot.job("t1", "elm.pdf", 2))
+  leave(["t1/ash.pdf", "t2/ash.pdf", "t3/ash.pdf"])
+}
+
+fn finish_handover() {
+  expect is_on_tablet(Peers.jobs[0].target)
+  expect run_command("rack --prune").exit_code == 0 and are_delivered()
+  expect names_on("t1") == ["oak.pdf"] and names_on("t2") == ["elm.pdf"]
+  expect are_left(["t3/ash.pdf"]) and count_chunk_files() == 0
+}
+
+test "whatever fails, no listed map or jobless tablet is touched, and the next run finishes" {
+  set_time_limit(120s)
+  with_depot(() => {
+    set_up_handover()
+    _ = simulate(() => run_command("rack --prune --attempts 2"))
+    power_loss()
+    finish_handover()
+  })
+}
+
+test "whenever the power is cut, a map that's changing tablets isn't downloaded" {
+  with_depot(() => {
+    set_up_handover()
+    set_disk_fault(:slow(100ms))
+    _ = start_command("rack --prune")
+    wait(150ms + 100ms * each(0..20))
+    power_loss()
+    set_disk_fault(:ok)
+    finish_handover()
+    expect Peers.requests.is_empty()
+  })
+}

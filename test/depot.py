@@ -191,6 +191,28 @@ def test_a_large_map_for_many_tablets():
     assert len({path.stat().st_ino for path in Path("twins").glob("*/county")}) == 13
 
 
+def test_pruning_a_full_rack():
+    depot = Depot({f"crew{number}": 1 for number in range(20)})
+    for crew in depot.crews:
+        depot.add(crew, f"site-{crew}", 1 << 20)
+    # Each tablet has the next one's map, and many that nobody needs.
+    for job, other in zip(depot.jobs, depot.jobs[1:] + depot.jobs[:1]):
+        tablet = Path("pruned", job["tablet"])
+        tablet.mkdir(parents=True)
+        (tablet / other["map"]).write_bytes(depot.maps[other["map"]])
+        for number in range(500):
+            (tablet / f"old{number}").touch()
+    (tablet / os.fsdecode(b"not-utf8-\xff")).touch()
+    Path("outside").touch()
+    (tablet / "link").symlink_to(Path("outside").resolve())
+    os.mkfifo(tablet / "pipe")
+
+    assert finish(start(depot, "pruned", "--prune")) == 0 and not depot.requests
+    assert (tablet / "pipe").is_fifo() and (tablet / "link").exists()
+    (tablet / "link").unlink()
+    depot.check_delivered("pruned")
+
+
 def test_the_longest_list():
     depot = Depot({"north": 1})
     depot.add("north", "oak", 5)
@@ -205,4 +227,5 @@ test_an_evening_with_an_emergency_and_a_restart()
 test_maps_that_stall_before_or_during_their_replies()
 test_a_large_rack()
 test_a_large_map_for_many_tablets()
+test_pruning_a_full_rack()
 test_the_longest_list()
