@@ -19,7 +19,7 @@ Jobs are *twins* if their `map`, `revision`, `size` and `sha256` are all the sam
 
 In case the job list is wrong, a map's chunks are kept until 7 days after the last of them was saved, even with no twin listed. They go sooner once every listed twin is ready. A run that ends on a list with no entries writes `preload: the job list is empty` to standard error, and exits with 0.
 
-With `--prune`, each tablet that has a job on the run's first list is cleared before it's given any map. It loses every plain file, directly in its folder, that no job on that list names for it, ignoring ASCII case. Folders, links and names that begin with a dot stay. Standard error gets `TABLET/FILE: removed` or `TABLET/FILE: not removed: REASON` for each, and neither changes the report or the exit code. If that list has a refused entry, nothing is cleared. A file that's the very map that another tablet is waiting for is saved as chunks before it goes, so that it isn't downloaded again. If there's nowhere to save them, the file stays.
+With `--prune`, each tablet that has a job on the run's first list is cleared before it's given any map. It loses every plain file, directly in its folder, that no job on that list names for it, ignoring ASCII case. Folders, links and names that begin with a dot stay. Standard error gets `TABLET/FILE: removed` or `TABLET/FILE: not removed: REASON` for each, and neither changes the report or the exit code. If that list has a refused entry, nothing is cleared. Nor is a tablet whose folder is a link. A file that's the very map that another tablet is waiting for is saved as chunks before it goes, so that it isn't downloaded again. If there's nowhere to save them, the file stays.
 
 A map is *stalled* once one of its requests times out, and none of its chunks has arrived since that request was sent. Twins are one map. It stays stalled until a chunk arrives, or it gets a new revision and no twin is left on the old one. While a healthy map is waiting, stalled maps together are given no more than half of `--parallel`, rounded down but at least one. Otherwise they may use every worker. So with two or more workers, each stalling map holds up the maps that are waiting for one timeout at most. A map that only comes to need a worker later, because it's newly listed or its retry is due, may have to wait for a stalled request to time out.
 
@@ -61,13 +61,14 @@ A weight is a whole number from 1 to 10,000. `tablet`, `map` and `revision` are 
 
 ## What's proved, and what's tested
 
-The proofs cover the schedule, which makes every decision, the checksum checks, and the path from a step's result to the report. Reading the job list, HTTP, the rest of the work on the disk, timers and cancelling are only tested.
+The proofs cover the schedule, which chooses every step, the checksum checks, the choice of files to prune, and the path from a step's result to the report. Reading the job list, HTTP, the rest of the work on the disk, timers and cancelling are only tested.
 
 | Rule | Proved | Only tested |
 |-|-|-|
 | **Whole maps** | A map is renamed into place only if the bytes that were just read for it, from chunks or from another tablet, have its size and SHA-256, however large it is. Publishing starts only when no other step for that file or that map is running, and from chunks only when all are on record as saved. A job that's listed again with any other name, size or checksum starts afresh. | That those same bytes are what's written, that nothing else writes to a map's file, that two maps' chunks never meet on the disk, and that a power cut leaves the old map or the new one. |
 | **Finished chunks** | The schedule never asks for a chunk that it has on record as saved or on its way for any twin, and a worker asks for no chunk but the schedule's. The record lasts through failures, emergencies and new lists, until the rack is searched again, chunks turn out to be wrong or gone, or the last twin leaves the list. | That the disk keeps the chunks, and that a search finds them all. That tidying spares the chunks that a listed twin needs, and an unlisted map's for 7 days. |
 | **Twins** | Twins have one download, which a new list leaves as it stands unless it has a new emergency twin. A failure of a job's own work on the disk changes neither the download nor another job, and a failed request uses none of a job's own attempts. A download has two tries at the checksum, unless it's revived, and the second starts with no chunk on record. Once one twin is ready, the download turns to copying from it. A job that gets its map only clears away the chunks if the schedule has just said that every other twin is ready. | That a search finds a tablet's copy, that a bad source is passed over and left as it is, that each tablet's file is its own, that a tablet's trouble is taken for its own, and that the second try reads no old chunk. The totals on standard error. |
+| **Pruning** | Only a tablet with a job on the first list is due to be cleared, and none is if that list has a refused entry or there's no `--prune`. Clearing only picks files on the tablets that it's given, and none whose name begins with a dot, or that the first list names for that tablet, ignoring ASCII case. A job tries to clear its tablet, if that's due, before it publishes a map there. While there's an emergency, the tablets that are due are just the emergencies' and the asking job's. | That the option and the first list reach those decisions. That the picked files are what's removed, that every other plain file is picked, and that folders, links and a listed map under another name stay. That a file that can't be taken off holds up no job, that a map that another tablet needs isn't downloaded again, and that an emergency cuts the clearing off. |
 | **Shares** | Take any stretch in which two crews keep their weights, and whenever a worker asks for a step, both have a chunk to fetch that isn't held back. A chunk is only held back by its own wait for a retry, by eight failures in a row of its download, while its job is about to look at its own tablet, or because its map is stalled, stalled maps have their half, and a healthy map is waiting. The fetches started in each one's turns are in proportion to its weight, to within 76 KB, so neither is passed over forever for the other. That counts fetches that go on to fail. It leaves out an emergency's, and one repeat for each time that a chunk was cut off. | That the weights are read correctly, that the bytes arrive, that scattered failures and stalls leave a crew with chunks to fetch, and the order of a crew's own jobs. |
 | **Stalled maps** | While a map that's neither stalled nor paused has a step to take, the schedule starts no step that would give stalled maps more than half of the workers (rounded down, but at least one), or the last of two or more. In the record of stalls, a timeout stalls a map just if none of its chunks has been noted since the request, and noting a chunk ends the stall. | That timeouts and chunks reach that record, and other failures aren't taken for timeouts. That a new list ends a stall just if it has a new revision, that each stalling map costs the rest one timeout at most, and that a crew doesn't get back the share that it loses. |
 | **Emergencies** | A job is an emergency exactly when the last list given to the schedule says so. While one is unfinished, the schedule starts nothing but an emergency's own steps and fetches of its map, and says to cut off anything else that's running. Being cut off costs a job none of its attempts. | That the list is read in time, that steps really are cut off and aren't then taken for failures, and the order of emergencies. |
@@ -75,4 +76,4 @@ The proofs cover the schedule, which makes every decision, the checksum checks, 
 | **Retries** | A failing step's waits double from 1 s to 1 min, and it isn't started again until its wait is over, unless its job gets a new map, or there's a new emergency for it. Each chunk has a count that other chunks don't change, and its last allowed failure ends the download. Each job has one count for its work on the disk, which likewise ends the job. | That silent and trickling requests time out, and all of the job list's retries. |
 | **The report** | A job is only reported as ready if its very map passed the checksum check on the tablet as the report was made. A file of any size only passes if all of it has the map's size and SHA-256, as long as nothing changes it while it's being read. Only a ready job's line begins with "ready". The exit code is 0 only if every job is ready, none was refused, and the run didn't give up on the list. | That the run ends with a fresh list, that a good map is reported as ready, that the lines are printed, and that a good run does exit with 0. |
 
-The tests run the whole command against fakes of both services, with stalls, outages, wrong replies, revisions, signals, kills, power cuts and a failing disk. One of them generates evenings that mix revisions, emergencies, outages, stops and power cuts. Others generate racks of twins, with copies, old chunks and broken tablets, and lists in which twins come and go. test/depot.py runs the built program against real HTTP servers on a slow link.
+The tests run the whole command against fakes of both services, with stalls, outages, wrong replies, revisions, signals, kills, power cuts and a failing disk. One of them generates evenings that mix revisions, emergencies, outages, stops and power cuts. Others generate racks to prune, racks of twins, with copies, old chunks and broken tablets, and lists in which twins come and go. test/depot.py runs the built program against real HTTP servers on a slow link.

@@ -12,6 +12,15 @@ data FileId { device: Int, inode: Int }
 // Returns the tablets that are missing or can't be listed. It only fails if it's cut off. Any other
 // trouble is logged, and keeps no job from going on.
 pub fn Rack.clear(self, tablets: [Text], listed: [Target]) -> Set<Text> {
+  // It takes nothing off any other tablet, nor any map that's listed for this one.
+  claim before Rack.take_off(_, file, _, _) {
+    tablets.has(file.tablet)
+      and not file.name.starts_with(".")
+      and every target in listed { target.place() != jobs.place_of(file.tablet, file.name) }
+  }
+
+  claim never uses io.remove except [Rack.take_off]
+
   places = Set.of(listed.map(target => target.place()))
   var unnamed = List<OldFile>(), missed = Set<Text>()
   for tablet in tablets {
@@ -32,6 +41,8 @@ pub fn Rack.clear(self, tablets: [Text], listed: [Target]) -> Set<Text> {
 }
 
 fn Rack.take_all_off(self, old_files: [OldFile], listed: [Target]) {
+  claim before Rack.take_off(_, file, _, _) { old_files.has(file) }
+
   by_name = listed.group_by(target => (target.map.lower_ascii(), Int(target.size)))
 
   // The files that may have to be set aside go last, when there's the most room for that.
@@ -50,6 +61,15 @@ fn Rack.take_all_off(self, old_files: [OldFile], listed: [Target]) {
 
 // Returns none if the tablet isn't in the rack.
 fn Rack.unnamed_files(self, tablet: Str, places: Set<Text>) -> List<OldFile>? {
+  claim never uses files except [files.read]
+  claim if succeeds and result is some(files) {
+    every file in files {
+      file.tablet == tablet
+        and not file.name.starts_with(".")
+        and not places.has(jobs.place_of(tablet, file.name))
+    }
+  }
+
   folder: Path = "{@folder}/{tablet}"
   kind = file_details.metadata(folder, follow: false)?.kind
 

@@ -25,6 +25,11 @@ claim never uses workers.attempt except [workers.work]
 // Chunks are only removed if their map is damaged or finished, or they have expired.
 claim never uses io.remove_tree except [Rack.discard_chunks, rack.discard_if_expired]
 
+// Apart from drafts, a single file is only removed for the tablets that --prune has found due.
+claim never uses io.remove except [Rack.publish, Rack.take_off]
+claim never uses Rack.take_off except [Rack.clear]
+claim never uses Rack.clear except [workers.clear_due_tablets]
+
 // Downloads tomorrow's site maps for the crews' tablets. Set JOBS_URL and MAPS_URL to the two
 // services' addresses.
 data Options {

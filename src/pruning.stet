@@ -8,6 +8,11 @@ pub type Plan {
   missed: Set<Text> = Set(),  // tablets that couldn't be listed, and are left to their own jobs
   set_aside: Set<Edition> = Set(),  // maps that have been saved as chunks since their last search
 }
+  // Only a tablet with a job on the first list is ever due to be cleared.
+  claim every tablet in @uncleared {
+    any target in @first { target.tablet == tablet }
+  }
+  claim if @is_waiting_for_list { @uncleared.is_empty() }
 
 pub shared port Pruning = Plan {
   note_list,
@@ -20,10 +25,25 @@ pub shared port Pruning = Plan {
   needs_search,
 }
 
-pub fn Plan.new(is_pruning: Bool) -> Plan { Plan { is_waiting_for_list: is_pruning } }
+pub fn Plan.new(is_pruning: Bool) -> Plan {
+  claim result.is_waiting_for_list == is_pruning and result.uncleared.is_empty()
+
+  Plan { is_waiting_for_list: is_pruning }
+}
 
 // Returns false if this list calls the pruning off. A refused entry may name any map on any tablet.
 pub fn Plan.note_list(edit self, list: JobList) -> Bool {
+  claim not @is_waiting_for_list
+  claim result == (list.refusals.is_empty() or not old @is_waiting_for_list)
+  claim if not old @is_waiting_for_list {
+    identical(self, old self)
+  } else if list.refusals.is_empty() {
+    @first == list.jobs.map(job => job.target)
+      and every job in list.jobs { @uncleared.has(job.target.tablet) }
+  } else {
+    @uncleared.is_empty()
+  }
+
   if not @is_waiting_for_list { return true }
   @is_waiting_for_list = false
   if not list.refusals.is_empty() { return false }
@@ -38,6 +58,12 @@ pub fn Plan.is_done(self) -> Bool { @uncleared.is_empty() }
 // file goes while it's being copied. But emergencies only wait for their tablets, which are
 // `urgent`.
 pub fn Plan.due(self, own: Text?, urgent: Set<Text>) -> List<Text> {
+  claim every tablet in result { @uncleared.has(tablet) }
+  claim if own is some(tablet) and @uncleared.has(tablet) { result.has(tablet) }
+
+  // While there's an emergency, it waits for no tablet that doesn't have one.
+  claim every tablet in result { own == tablet or urgent.is_empty() or urgent.has(tablet) }
+
   @uncleared.keys().filter(tablet => {
     own == tablet or not (@missed.has(tablet) or is_paused(tablet, urgent))
   })
@@ -50,6 +76,9 @@ pub fn is_paused(tablet: Text, urgent: Set<Text>) -> Bool {
 pub fn Plan.first_targets(self) -> List<Target> { @first }
 
 pub fn Plan.note_cleared(edit self, tablets: [Text], missed: Set<Text>) {
+  claim @first == old @first and @is_waiting_for_list == old @is_waiting_for_list
+  claim (old @uncleared).has_all(@uncleared)
+
   for tablet in tablets {
     if missed.has(tablet) { @missed.add(tablet) } else { @uncleared.swap_remove(tablet) }
   }

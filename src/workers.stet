@@ -215,6 +215,10 @@ fn attempt(step: Step, maps: MapService, tablets: Rack) -> Outcome {
 }
 
 fn carry_out(step: Step, maps: MapService, tablets: Rack) -> Outcome {
+  claim before Rack.publish(_, target, _) {
+    last make_room(own, _) returned true and own == target.tablet
+  }
+
   // A job doesn't even look at its tablet before that's cleared, or what it found might then go.
   // And a tablet that was missing then may be here by the time that its map is.
   needs_room = step.action is :inspect | :publish(_)
@@ -257,6 +261,13 @@ fn make_room(own: Text?, tablets: Rack) -> Bool {
 }
 
 fn clear_due_tablets(own: Text?, tablets: Rack) {
+  claim before Rack.clear(_, cleared, spared) {
+    last Pruning.due returned chosen
+      and cleared == chosen
+      and last Pruning.first_targets returned first
+      and every target in first { spared.has(target) }
+  }
+
   // Another worker may have seen to them during the wait.
   due = Pruning.due(own, Work.urgent_tablets())
   if due.is_empty() { return }
