@@ -55,7 +55,7 @@
 - A bad entry in the list is refused, and the rest go ahead. Of two jobs for one file, ignoring ASCII case, an emergency wins, and otherwise the first, and the winner's own entry gives its place in the order. The loser is refused unless it asks for exactly the same thing.
 - While the job service is down, work on its last list goes on.
 - A tablet's folder may be a mount point, but not a link that leads out of the rack.
-- `--prune` clears every tablet on the first list before any ordinary job begins. While an emergency is unfinished, only the emergencies' tablets are cleared, and the rest wait.
+- `--prune` clears every tablet on the first list before any ordinary job begins. While an emergency is unfinished, only the emergencies' tablets are cleared, and the rest wait. That includes saving as chunks any file of theirs that another tablet needs, even for an ordinary job.
 - A tablet whose turn to be cleared comes after the list has changed also keeps what the latest list names for it.
 - Clearing spares a file that a listed map's name leads to under another spelling, as through a link, or on a disk that ignores the case of accented letters.
 - A tablet whose folder can't be listed gets `TABLET: not cleared: REASON` on standard error, and its jobs go on. That tablet, or one whose folder is missing, is tried again whenever one of its jobs looks for its map or is about to be given it, until it has been given one. No tablet is cleared twice in a run, even if its folder was only an empty mount point at first.

@@ -68,7 +68,7 @@ The proofs cover the schedule, which chooses every step, the checksum checks, th
 | **Whole maps** | A map is renamed into place only if the bytes that were just read for it, from chunks or from another tablet, have its size and SHA-256, however large it is. Publishing starts only when no other step for that file or that map is running, and from chunks only when all are on record as saved. A job that's listed again with any other name, size or checksum starts afresh. | That those same bytes are what's written, that nothing else writes to a map's file, that two maps' chunks never meet on the disk, and that a power cut leaves the old map or the new one. |
 | **Finished chunks** | The schedule never asks for a chunk that it has on record as saved or on its way for any twin, and a worker asks for no chunk but the schedule's. The record lasts through failures, emergencies and new lists, until the rack is searched again, chunks turn out to be wrong or gone, or the last twin leaves the list. | That the disk keeps the chunks, and that a search finds them all. That tidying spares the chunks that a listed twin needs, and an unlisted map's for 7 days. |
 | **Twins** | Twins have one download, which a new list leaves as it stands unless it has a new emergency twin. A failure of a job's own work on the disk changes neither the download nor another job, and a failed request uses none of a job's own attempts. A download has two tries at the checksum, unless it's revived, and the second starts with no chunk on record. Once one twin is ready, the download turns to copying from it. A job that gets its map only clears away the chunks if the schedule has just said that every other twin is ready. | That a search finds a tablet's copy, that a bad source is passed over and left as it is, that each tablet's file is its own, that a tablet's trouble is taken for its own, and that the second try reads no old chunk. The totals on standard error. |
-| **Pruning** | Only a tablet with a job on the first list is due to be cleared, and none is if that list has a refused entry or there's no `--prune`. Clearing only picks files on the tablets that it's given, and none whose name begins with a dot, or that the first list names for that tablet, ignoring ASCII case. A job tries to clear its tablet, if that's due, before it publishes a map there. While there's an emergency, the tablets that are due are just the emergencies' and the asking job's. | That the option and the first list reach those decisions. That the picked files are what's removed, that every other plain file is picked, and that folders, links and a listed map under another name stay. That a file that can't be taken off holds up no job, that a map that another tablet needs isn't downloaded again, and that an emergency cuts the clearing off. |
+| **Pruning** | Only a tablet with a job on the first list is due to be cleared, and none is if that list has a refused entry or there's no `--prune`. Clearing only picks files on the tablets that it's given, and none whose name begins with a dot, or that the first list names for that tablet, ignoring ASCII case. | That the option and the first list reach those decisions, and that a tablet is cleared before it's given a map. That the picked files are what's removed, that every other plain file is picked, and that folders, links and a listed map under another name stay. That a file that can't be taken off holds up no job, that a map that another tablet needs isn't downloaded again, and that an emergency only waits for the emergencies' tablets. |
 | **Shares** | Take any stretch in which two crews keep their weights, and whenever a worker asks for a step, both have a chunk to fetch that isn't held back. A chunk is only held back by its own wait for a retry, by eight failures in a row of its download, while its job is about to look at its own tablet, or because its map is stalled, stalled maps have their half, and a healthy map is waiting. The fetches started in each one's turns are in proportion to its weight, to within 76 KB, so neither is passed over forever for the other. That counts fetches that go on to fail. It leaves out an emergency's, and one repeat for each time that a chunk was cut off. | That the weights are read correctly, that the bytes arrive, that scattered failures and stalls leave a crew with chunks to fetch, and the order of a crew's own jobs. |
 | **Stalled maps** | While a map that's neither stalled nor paused has a step to take, the schedule starts no step that would give stalled maps more than half of the workers (rounded down, but at least one), or the last of two or more. In the record of stalls, a timeout stalls a map just if none of its chunks has been noted since the request, and noting a chunk ends the stall. | That timeouts and chunks reach that record, and other failures aren't taken for timeouts. That a new list ends a stall just if it has a new revision, that each stalling map costs the rest one timeout at most, and that a crew doesn't get back the share that it loses. |
 | **Emergencies** | A job is an emergency exactly when the last list given to the schedule says so. While one is unfinished, the schedule starts nothing but an emergency's own steps and fetches of its map, and says to cut off anything else that's running. Being cut off costs a job none of its attempts. | That the list is read in time, that steps really are cut off and aren't then taken for failures, and the order of emergencies. |

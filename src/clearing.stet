@@ -19,6 +19,13 @@ pub fn Rack.clear(self, tablets: [Text], listed: [Target]) -> Set<Text> {
       and every target in listed { target.place() != jobs.place_of(file.tablet, file.name) }
   }
 
+  // No crew loses a map that it needs, whatever its revision or its capitals.
+  claim before Rack.take_off(_, file, _, _) {
+    every target in listed {
+      target.tablet != file.tablet or target.map.lower_ascii() != file.name.lower_ascii()
+    }
+  }
+
   claim never uses io.remove except [Rack.take_off]
 
   places = Set.of(listed.map(target => target.place()))

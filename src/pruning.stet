@@ -73,7 +73,11 @@ pub fn is_paused(tablet: Text, urgent: Set<Text>) -> Bool {
   not urgent.is_empty() and not urgent.has(tablet)
 }
 
-pub fn Plan.first_targets(self) -> List<Target> { @first }
+pub fn Plan.first_targets(self) -> List<Target> {
+  claim result == @first
+
+  @first
+}
 
 pub fn Plan.note_cleared(edit self, tablets: [Text], missed: Set<Text>) {
   claim @first == old @first and @is_waiting_for_list == old @is_waiting_for_list
@@ -84,8 +88,16 @@ pub fn Plan.note_cleared(edit self, tablets: [Text], missed: Set<Text>) {
   }
 }
 
-pub fn Plan.note_set_aside(edit self, edition: Edition) { @set_aside.add(edition) }
+pub fn Plan.note_set_aside(edit self, edition: Edition) {
+  claim identical(self, Plan { ..old self, set_aside: @set_aside })
 
-pub fn Plan.note_search(edit self, edition: Edition) { @set_aside.swap_remove(edition) }
+  @set_aside.add(edition)
+}
+
+pub fn Plan.note_search(edit self, edition: Edition) {
+  claim identical(self, Plan { ..old self, set_aside: @set_aside })
+
+  @set_aside.swap_remove(edition)
+}
 
 pub fn Plan.needs_search(self, edition: Edition) -> Bool { @set_aside.has(edition) }
