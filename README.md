@@ -61,19 +61,49 @@ A weight is a whole number from 1 to 10,000. `tablet`, `map` and `revision` are 
 
 ## What's proved, and what's tested
 
-The proofs cover the schedule, which chooses every step, the checksum checks, the choice of files to prune, and the path from a step's result to the report. Reading the job list, HTTP, the rest of the work on the disk, timers and cancelling are only tested.
+Most of the proofs are about the *schedule*, which keeps a record of progress and chooses each *step*: fetching a chunk, or work on the disk, such as searching the rack or putting a map on a tablet. The rest cover the checksum checks, the choice of files to prune, and the report.
 
-| Rule | Proved | Only tested |
-|-|-|-|
-| **Whole maps** | A map is renamed into place only if the bytes that were just read for it, from chunks or from another tablet, have its size and SHA-256, however large it is. Publishing starts only when no other step for that file or that map is running, and from chunks only when all are on record as saved. A job that's listed again with any other name, size or checksum starts afresh. | That those same bytes are what's written, that nothing else writes to a map's file, that two maps' chunks never meet on the disk, and that a power cut leaves the old map or the new one. |
-| **Finished chunks** | The schedule never asks for a chunk that it has on record as saved or on its way for any twin, and a worker asks for no chunk but the schedule's. The record lasts through failures, emergencies and new lists, until the rack is searched again, chunks turn out to be wrong or gone, or the last twin leaves the list. | That the disk keeps the chunks, and that a search finds them all. That tidying spares the chunks that a listed twin needs, and an unlisted map's for 7 days. |
-| **Twins** | Twins have one download, which a new list leaves as it stands unless it has a new emergency twin. A failure of a job's own work on the disk changes neither the download nor another job, and a failed request uses none of a job's own attempts. A download has two tries at the checksum, unless it's revived, and the second starts with no chunk on record. Once one twin is ready, the download turns to copying from it. A job that gets its map only clears away the chunks if the schedule has just said that every other twin is ready. | That a search finds a tablet's copy, that a bad source is passed over and left as it is, that each tablet's file is its own, that a tablet's trouble is taken for its own, and that the second try reads no old chunk. The totals on standard error. |
-| **Pruning** | Only a tablet with a job on the first list is due to be cleared, and none is if that list has a refused entry or there's no `--prune`. Clearing only picks files on the tablets that it's given, and none whose name begins with a dot, or that the first list names for that tablet, ignoring ASCII case. | That the option and the first list reach those decisions, and that a tablet is cleared before it's given a map. That the picked files are what's removed, that every other plain file is picked, and that folders, links and a listed map under another name stay. That a file that can't be taken off holds up no job, that a map that another tablet needs isn't downloaded again, and that an emergency only waits for the emergencies' tablets. |
-| **Shares** | Take any stretch in which two crews keep their weights, and whenever a worker asks for a step, both have a chunk to fetch that isn't held back. A chunk is only held back by its own wait for a retry, by eight failures in a row of its download, while its job is about to look at its own tablet, or because its map is stalled, stalled maps have their half, and a healthy map is waiting. The fetches started in each one's turns are in proportion to its weight, to within 76 KB, so neither is passed over forever for the other. That counts fetches that go on to fail. It leaves out an emergency's, and one repeat for each time that a chunk was cut off. | That the weights are read correctly, that the bytes arrive, that scattered failures and stalls leave a crew with chunks to fetch, and the order of a crew's own jobs. |
-| **Stalled maps** | While a map that's neither stalled nor paused has a step to take, the schedule starts no step that would give stalled maps more than half of the workers (rounded down, but at least one), or the last of two or more. In the record of stalls, a timeout stalls a map just if none of its chunks has been noted since the request, and noting a chunk ends the stall. | That timeouts and chunks reach that record, and other failures aren't taken for timeouts. That a new list ends a stall just if it has a new revision, that each stalling map costs the rest one timeout at most, and that a crew doesn't get back the share that it loses. |
-| **Emergencies** | A job is an emergency exactly when the last list given to the schedule says so. While one is unfinished, the schedule starts nothing but an emergency's own steps and fetches of its map, and says to cut off anything else that's running. Being cut off costs a job none of its attempts. | That the list is read in time, that steps really are cut off and aren't then taken for failures, and the order of emergencies. |
-| **Progress** | A worker that asks gets a step whenever a job that isn't paused has one to take. A step is only to be cut off for an emergency, or because no job has a use for it any more. Until the schedule is finished, a step is running, a retry is coming or a step can start. | That idle workers wake up, and that the run ends. |
-| **Retries** | A failing step's waits double from 1 s to 1 min, and it isn't started again until its wait is over, unless its job gets a new map, or there's a new emergency for it. Each chunk has a count that other chunks don't change, and its last allowed failure ends the download. Each job has one count for its work on the disk, which likewise ends the job. | That silent and trickling requests time out, and all of the job list's retries. |
-| **The report** | A job is only reported as ready if its very map passed the checksum check on the tablet as the report was made. A file of any size only passes if all of it has the map's size and SHA-256, as long as nothing changes it while it's being read. Only a ready job's line begins with "ready". The exit code is 0 only if every job is ready, none was refused, and the run didn't give up on the list. | That the run ends with a fresh list, that a good map is reported as ready, that the lines are printed, and that a good run does exit with 0. |
+Every rule below also relies on things that are only tested: reading the job list, passing it and the options on, finding a job's file from its tablet's and map's names, HTTP, the rest of the work on the disk, timers, and cutting steps off.
+
+**Whole maps**
+- Proved: A map is only put in place if the bytes that were just read for it have its size and SHA-256, however large it is. That only starts when no other step is at work on that file or map, and from chunks only when all are on record as saved. A job that's listed again with another name, revision, size or checksum starts afresh.
+- Only tested: Those same bytes are what's written, nothing else writes to a map's file, and two maps' chunks never meet on the disk. A power cut leaves the old map or the new one.
+
+**Finished chunks**
+- Proved: No chunk is asked for that's on record as saved or on its way, for any twin. The record lasts through failures, emergencies and new lists, until the rack is searched again, chunks turn out to be wrong or gone, or the last twin leaves the list.
+- Only tested: The disk keeps the chunks, and a search finds them all. Tidying spares the chunks that a listed twin needs, and an unlisted map's for 7 days.
+
+**Twins**
+- Proved: Twins have one download, which a new list leaves as it stands unless it has a new emergency twin. A job's own failure on the disk changes neither the download nor another job, and a failed request uses none of a job's own attempts. Once one twin is ready, the others turn to copying from it, and it only clears away the chunks if they're all ready too. Chunks that fail the checksum are all dropped from the record.
+- Only tested: A download gets just two tries at the checksum, and the second reads no old chunk. A search finds a tablet's copy, and a bad one is passed over and left as it is. Each tablet's file is its own, and its trouble isn't blamed on the download. The totals on standard error are right.
+
+**Pruning**
+- Proved: Only tablets with a job on the first list are picked for clearing, and none is if that list has a refused entry or there's no `--prune`. Only files on those tablets are picked, and never one whose name begins with a dot, or that the first list names for that tablet, ignoring ASCII case.
+- Only tested: The picked files are what's removed, and every other plain file is picked. Folders, links and a listed map under another name on its tablet stay. A tablet is cleared before it's given a map, and an emergency only waits for the emergencies' tablets. A file that can't be taken off holds up no job, and one that another tablet needs isn't downloaded again.
+
+**Shares**
+- Proved: As long as two crews keep their weights and both have a chunk to fetch, each one's requests are in proportion to its weight, to within 76 KB. So neither is passed over forever. That counts requests that go on to fail, but not an emergency's, or the repeat of one that was cut off. A crew's chunk doesn't count as one to fetch while it's held back: by its wait for a retry, by eight failures in a row of its download, by the limit on stalled maps, or because its job is about to look at its tablet.
+- Only tested: The bytes arrive, scattered failures and stalls leave a crew with chunks to fetch, and a crew's own jobs go in order.
+
+**Stalled maps**
+- Proved: While a map that's neither stalled nor paused has a step to take, no step starts that would give stalled maps more than half of the workers (rounded down, but at least one), or the last of two or more. A timeout on record stalls a map just if none of its chunks has been recorded since the request, and recording one ends the stall.
+- Only tested: Timeouts and chunks reach that record, and other failures aren't taken for timeouts. A new list ends a stall just if it has a new revision. Each stalling map costs the rest one timeout at most, and a crew doesn't get back the share that it loses.
+
+**Emergencies**
+- Proved: A job is an emergency exactly when the latest list says so. While one is unfinished, the schedule starts nothing but an emergency's own steps and fetches of its map, and says to cut off anything else. Being cut off costs a job none of its attempts.
+- Only tested: The list is read in time, a step that's cut off isn't taken for a failure, and emergencies go in order.
+
+**Progress**
+- Proved: A worker that asks gets a step whenever a job that isn't paused has one to take. The schedule only says to cut off a step for an emergency, or because no job needs it any more. Until every job is finished, a step is running, a retry is coming or a step can start.
+- Only tested: Idle workers wake up, and the run ends.
+
+**Retries**
+- Proved: A failing step's waits double from 1 s to 1 min. It isn't started again until its wait is over, unless its job gets a new map, or there's a new emergency for it. Each chunk has its own count of failures, and its last allowed failure ends the download. Each job has one count for its work on the disk, which likewise ends the job.
+- Only tested: Silent and trickling requests time out, and the job list is retried.
+
+**The report**
+- Proved: A job is only reported as ready if its file passed the checksum check as the report was made. A file only passes if all of it has the map's size and SHA-256, as long as nothing changes it while it's being read. Only a ready job's line begins with "ready". The run only chooses exit code 0 if every job is ready and none was refused.
+- Only tested: The run ends with a fresh list, or else chooses exit code 3. A good map is reported as ready, and a good run chooses 0. The lines are printed, and the program exits with the chosen code.
+- Not checked at all: That the folder holding a ready map is really a tablet. The run makes the folder if it's missing.
 
 The tests run the whole command against fakes of both services, with stalls, outages, wrong replies, revisions, signals, kills, power cuts and a failing disk. One of them generates evenings that mix revisions, emergencies, outages, stops and power cuts. Others generate racks to prune, racks of twins, with copies, old chunks and broken tablets, and lists in which twins come and go. test/depot.py runs the built program against real HTTP servers on a slow link.
