@@ -61,3 +61,52 @@ In a scratch copy I made these six slips together, and all 169 claims were still
 - Pruning takes the finished emergencies' tablets for the urgent ones.
 
 README.md already called the last one only tested, and now says so of the rest.
+
+## 2027-01-06, at 6677abb
+
+A second review, of what the first didn't try. The code is the same, so the bugs above are still open, and the numbers go on from theirs.
+
+I ran the released program against real HTTP servers on loopback. These went as documented: a map of over 4 GiB with a stop and restart, `nohup`, a suspended run, a full standard error, huge option values, addresses with a path or a query, chunked and HTTP/1.0 job lists, odd ETags, and a rack reached through a link or inside another. So did 150 generated evenings, each with about 40 changes to the list, stops or kills, and half of them with `--prune`. Figures are from single runs.
+
+### Bugs, worst first
+
+7. **A map server that limits requests at once starves a crew, and then both maps are given up on.**
+   - Input: two crews of weight 1 each need a 2,000-chunk map, with the default options. The link carries two chunks a second, with 50 ms of delay. The server takes three requests at once, and answers any more with 503.
+   - Right: about equal shares, and both maps ready. The server has every chunk and is never down, and SPEC.md gives waiting crews bytes by weight.
+   - Seen: one crew got 1,748 chunks. The other got 115, and none in the last ten minutes. After 935 s and 15,473 requests, both were `not ready … answered 503`, with exit 1. Limits of one and two starved a crew too. With a limit of four, the shares were 960 and 958, from 1,923 requests.
+   - Each retry follows the documented rules, so mending this may change one. Setting `--parallel` to the server's limit avoids it.
+
+8. **A late tablet's own copy of its map is ignored.**
+   - Input: one crew has a 60-chunk `elm` for t1, and then a 40-chunk `oak` for t2, which isn't in the rack. After 10 requests for `elm`, put t2 in the rack, with the right `oak` on it.
+   - Right: `oak` is ready with no request. NOTES.md says that a map that's already on the tablet isn't downloaded, and that the rack is searched again before the first request. That works if the late copy is on an unlisted t3.
+   - Seen: all 40 chunks are downloaded, with or without a twin for t4. If the server no longer has `oak`, both twins end as `not ready … answered 404`, with exit 1, while t2 holds the right map.
+
+9. **One broken tablet keeps a different map from a healthy one.**
+   - Input: the rack's own folder is read-only, and so is t2. t1 is empty, with room for 140 chunks. One crew has `oak` for t1 and t2, and then `elm` for t1, of 40 chunks each.
+   - Right: only t2's job fails, by rule 11. Without that job, t1 gets both maps.
+   - Seen: `not ready  t1/elm (revision r1): …/draft: the disk is full`. t1 is left with 80 chunks beside its whole `oak`. The next run fails in the same way, even with `--prune`.
+   - This was on the simulated disk. Only t1 could be written to, so the one count of free space was t1's.
+
+10. **A copy is missed if it replaces an old revision of the same size.**
+    - Input: one crew has a 60-chunk `elm` for t1, and then r2 of a 40-chunk `oak` for t2. An unlisted t3 has r1 of `oak`, of the same size. After 10 requests for `elm`, replace t3's file with r2.
+    - Right: t2 gets a copy, since the rack has r2 before the download's first request.
+    - Seen: all 40 chunks are downloaded.
+
+11. **Chunks that `--prune` has just saved are downloaded anyway.**
+    - Input: one crew has a 200-chunk `oak` for t1, and another has a 20-chunk `fir` for t2, which isn't in the rack. Run with `--prune`. After 10 requests, put t2 in the rack, with the right `oak` on it.
+    - Right: no more requests for `oak` once its chunks are saved, by rule 2. README.md says that the file is saved "so that it isn't downloaded again".
+    - Seen: `t2/oak: removed`, and all 200 chunks are in `rack/.partial` after 35 requests for `oak`. The other 165 are then requested too.
+
+Two smaller slips: `preload rack/.` exits with 2 and calls the path invalid, though `.` and `rack/` work. And bug 6 also happens within one tablet, if the link is written as `../t1/oak-r1`.
+
+### For the owner to decide
+
+I tried each of these. None is clearly against the rules, and each could hurt a user.
+
+- **An emergency that's listed during the last check is missed, with exit 0.** With a 250 MiB map on 40 tablets, the run went on for 11 s after its last reading of the list. Slower disks would make that longer, and nothing tells the dispatcher that the run has stopped listening.
+- **Making a job an emergency doesn't bring back a map that was deleted during the run.** Ordinary work goes on, and the job ends as not ready, even if another tablet has a copy.
+- **After the job service has been down, an emergency can wait a minute.** One that was listed at the end of a 70 s outage got its first request 58 s later, with the default `--poll` of 5 s.
+- **If two crews list the same map for the same tablet, only the first one's weight counts.** With weights of 1 and 9, against a third crew's 1, their map got 56 of the first 110 requests.
+- **A half-written map can stay hidden on a tablet.** After a kill during a delivery, and a new revision, the next `--prune` run left 96 MiB of the old one in `t1/.partial`. By NOTES.md it stays until the old chunks expire.
+- **If `rack/.partial` is a link out of the rack, as to a larger disk, nothing is downloaded.** The job ends with `access is denied`, and the tablet isn't used for the chunks instead.
+- **`--parallel 1000` wastes the connection under a hard limit of 1,024 open files.** Chunks arrive and can't be saved, so a 3,000-chunk map took 4,492 requests. Standard error says why. `--parallel 400` was fine.
