@@ -1,8 +1,7 @@
 # Notes
 
 ## Open questions about the spec
-- **Does `--prune` take off a map that another tablet is waiting for?** Yes, but rule 10 forbids downloading it again, so it's first saved as chunks. If they can't be saved anywhere, the rule outranks the ticket: the file stays, as `not removed`, to be copied from, and the next `--prune` takes it off.
-- **Is a tablet cleared if its folder is a link?** No, and standard error says so. The link may lead to a tablet that has no job, or to the rack's own files. The alternative is to trust every link that stays inside the rack.
+None.
 
 ## Rules that must always hold
 1. A map in a tablet's folder is whole, and all from one revision.
