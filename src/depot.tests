@@ -4,7 +4,7 @@ import net
 import sha256
 import tasks
 import server/scenarios {
-  FakeResponse, PeerRequest, Peers, main_host, peer_address, read_file_bytes,
+  FakeResponse, PeerRequest, Peers, main_host, peer_address, read_file_bytes, write_file,
 }
 import ./chunks { chunk_size }
 import ./jobs { Job, Target }
@@ -114,6 +114,11 @@ pub fn job(crew: Str, map: Str, chunks: Int, weight: Int = 1, revision: Str = "r
   Job { target: samples.target(crew, map, chunks * chunk_size - 7, revision), crew, weight }
 }
 
+// The same, where one crew has all the tablets.
+pub fn job_on(tablet: Str, map: Str, chunks: Int = 3, revision: Str = "r1") -> Job {
+  Job { ..job(tablet, map, chunks, 1, revision), crew: "north" }
+}
+
 pub fn emergency(crew: Str, map: Str, chunks: Int) -> Job {
   Job { ..job(crew, map, chunks), is_emergency: true }
 }
@@ -131,6 +136,10 @@ pub fn Depot.has_refetched(self, cut_off: Moment) -> Bool {
 
 pub fn is_on_tablet(target: Target) -> Bool {
   read_file_bytes("rack/{target.tablet}/{target.map}") == samples.bytes_of(target)
+}
+
+pub fn put_on_tablet(target: Target) {
+  write_file("rack/{target.tablet}/{target.map}", samples.bytes_of(target))
 }
 
 pub fn count_chunk_files() -> Int {
