@@ -1,6 +1,9 @@
 // These tests run the whole command, while tablets are taken out of the rack.
 import io
-import server/scenarios { HostProcess, Peers, becomes_true, run_command, start_command, wait }
+import server/scenarios {
+  HostProcess, Peers, becomes_true, run_command, set_disk_fault, set_peer, start_command, wait,
+  write_file,
+}
 import ./depot { Depot, chunk_time, is_on_tablet, job_on, with_depot }
 
 with scenarios
@@ -47,5 +50,80 @@ test "a tablet that comes back before its attempts run out gets its map" {
     put_back("t1")
     expect preload.wait_for_exit(1m) == 0 and Peers.requests.size == 40
     expect Peers.jobs.all(listed => is_on_tablet(listed.target))
+  })
+}
+
+// ## Any evening
+
+// The job list is late, so the run has started before any job looks at its tablet.
+type Stage = before_the_run | before_the_list | downloading | delivered
+
+data Stay { arrives: Stage?, leaves: Stage?, is_listed_late: Bool }
+
+type Stays = List<Stay> where it.size <= 3
+
+test "whenever tablets leave, just those are reported as not ready, and none is made again" (
+  stays: Stays,
+  are_chunks_on_tablets: Bool,
+  is_pruning: Bool,
+) {
+  set_time_limit(120s)
+  with_depot(() => {
+    // t9 stays, and keeps the run going.
+    Peers.jobs = [job_on("t9", "oak"), job_on("t9", "elm", 4)]
+    if are_chunks_on_tablets { write_file("rack/.partial", "not a folder") }
+    var gone = Set<Text>()
+    move_tablets(stays, :before_the_run, edit gone)
+    set_peer("jobs", :down)
+    preload = start_command(
+      "rack --parallel 1 --attempts 2 --poll 100ms {if is_pruning { "--prune" } else { "" }}"
+    )
+    for (stage, pause) in [
+      (Stage.before_the_list, 500ms),
+      (Stage.downloading, 2s),
+      (Stage.delivered, 3s),
+    ] {
+      wait(pause)
+      move_tablets(stays, stage, edit gone)
+      set_peer("jobs", :ok)
+    }
+
+    expect preload.wait_for_exit(1m) == if gone.is_empty() { 0 } else { 1 }
+    for listed in Peers.jobs {
+      is_here = not gone.has(listed.target.tablet)
+      expect preload.stdout().contains("ready      {listed.target.label()}") == is_here
+      expect io.exists("rack/{listed.target.tablet}") == is_here
+    }
+  })
+}
+
+fn move_tablets(stays: [Stay], stage: Stage, edit gone: Set<Text>) {
+  for index, stay in stays {
+    tablet = "t{index}"
+    if stay.leaves == stage and io.exists("rack/{tablet}") {
+      take_out(tablet)
+      gone.add(tablet)
+    }
+
+    if stay.arrives == stage { io.make_folders("rack/{tablet}") }
+    if stage == if stay.is_listed_late { Stage.delivered } else { Stage.before_the_run } {
+      Peers.jobs.insert(0, job_on(tablet, "oak"))
+    }
+  }
+}
+
+test "a tablet that leaves while the other maps get their last check isn't reported as ready" {
+  with_depot(() => {
+    Peers.jobs = List.filled_by(8, number => job_on("t{number}", "oak", 1))
+    Peers.jobs.push(job_on("t9", "elm", 1))
+    Peers.stall(["elm"])
+    preload = start_command("rack --poll 100ms")
+    wait(5s)
+    set_disk_fault(:slow(1s))
+    _ = Peers.jobs.pop()
+    wait(4s)
+    take_out("t0")
+    expect preload.wait_for_exit(1m) == 1 and preload.stdout().count("not ready") == 1
+    expect preload.stdout().starts_with("not ready  t0/oak")
   })
 }
