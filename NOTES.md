@@ -17,6 +17,7 @@ None.
 11. Trouble with one tablet never keeps a map from another. The exception is a mount that has hung.
 12. Clearing never takes off a map that the list names for that tablet, and takes nothing off a tablet that has no job.
 13. A file that can't be taken off keeps no map from any tablet.
+14. A map is never reported as ready for a tablet whose folder has left the rack.
 
 ## Other rules that a user would notice
 - A run ends when its list is done. An emergency that's listed after that needs another run.

@@ -23,6 +23,8 @@ With `--prune`, each tablet that has a job on the run's first list is cleared be
 
 A map is *stalled* once one of its requests times out, and none of its chunks has arrived since that request was sent. Twins are one map. It stays stalled until a chunk arrives, or it gets a new revision and no twin is left on the old one. While a healthy map is waiting, stalled maps together are given no more than half of `--parallel`, rounded down but at least one. Otherwise they may use every worker. So with two or more workers, each stalling map holds up the maps that are waiting for one timeout at most. A map that only comes to need a worker later, because it's newly listed or its retry is due, may have to wait for a stalled request to time out.
 
+Once a run has seen or made a tablet's folder, it never makes it again. While the folder is missing, its jobs fail and are retried, like those of a tablet that can't be written to. The run looks at the rack whenever it reads the job list. This has two limits. A tablet that the run never saw, such as one that left before it began, gets a new folder and is reported as ready. And a mount point that's left empty looks like a tablet with no maps, so a map that's delivered after the tablet has gone is written there, and is reported as ready.
+
 A tablet whose mount has hung isn't handled. A call on it never returns, and holds up the whole run, even if that tablet has no job.
 
 | Option | Default | Meaning |
@@ -103,7 +105,7 @@ Every rule below also relies on things that are only tested: reading the job lis
 
 **The report**
 - Proved: A job is only reported as ready if its file passed the checksum check as the report was made. A file only passes if all of it has the map's size and SHA-256, as long as nothing changes it while it's being read. Only a ready job's line begins with "ready". The run only chooses exit code 0 if every job is ready and none was refused.
-- Only tested: The run ends with a fresh list, or else chooses exit code 3. A good map is reported as ready, and a good run chooses 0. The lines are printed, and the program exits with the chosen code.
-- Not checked at all: That the folder holding a ready map is really a tablet. The run makes the folder if it's missing.
+- Only tested: The run ends with a fresh list, or else chooses exit code 3. A good map is reported as ready, and a good run chooses 0. A tablet that has left isn't given a new folder or reported as ready. The lines are printed, and the program exits with the chosen code.
+- Not checked at all: That the folder holding a ready map is really a tablet. It may be an empty mount point, or one that the run made for a tablet that it never saw.
 
 The tests run the whole command against fakes of both services, with stalls, outages, wrong replies, revisions, signals, kills, power cuts and a failing disk. One of them generates evenings that mix revisions, emergencies, outages, stops and power cuts. Others generate racks to prune, racks of twins, with copies, old chunks and broken tablets, and lists in which twins come and go. test/depot.py runs the built program against real HTTP servers on a slow link.

@@ -22,6 +22,9 @@ claim never uses io.rename except [Rack.publish]
 claim never uses MapService.chunk except [workers.attempt]
 claim never uses workers.attempt except [workers.work]
 
+// Only one function can make a tablet's folder.
+claim never uses io.make_folders except [Rack.lock, Rack.make_chunk_folder]
+
 // Chunks are only removed if their map is damaged or finished, or they have expired.
 claim never uses io.remove_tree except [Rack.discard_chunks, rack.discard_if_expired]
 

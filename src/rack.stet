@@ -20,6 +20,7 @@ import tasks
 import ./chunks
 import ./jobs { Edition, Target }
 import ./pruning { Pruning }
+import ./sightings { Sightings }
 
 pub type Rack { folder: Path }
 
@@ -78,10 +79,60 @@ fn Rack.chunk_folder(self, shelf: Shelf, edition: Edition) -> Path {
   "{@partial_folder(shelf)}/{key(edition)}"
 }
 
-// Returns every name in the rack that may lead to a tablet, whether or not any job has it. None is
-// looked up here, so that one broken tablet can't hide the rest.
+// Returns every name in the rack that may lead to a tablet, whether or not any job has it. One
+// broken tablet can't hide the rest.
 fn Rack.tablets(self) -> List<Text> {
-  io.list_names(@folder).filter(name => not name.starts_with("."))
+  names = io.list_names(@folder).filter(name => not name.starts_with("."))
+  for name in names { @note_tablet(name) }
+  names
+}
+
+// If the rack can't be listed, the jobs' own steps say so.
+pub fn Rack.note_tablets(self) {
+  _ = @tablets() catch _ { return }
+}
+
+// A name that can't be looked up may be a tablet's too.
+pub fn Rack.note_tablet(self, name: Str) {
+  if Sightings.has(name) { return }
+  stat = io.stat("{@folder}/{name}") catch _ {
+    if not tasks.is_canceled() { Sightings.note(name) }
+    return
+  }
+
+  if stat?.kind is some(:folder) { Sightings.note(name) }
+}
+
+pub fn Rack.is_known_missing(self, tablet: Str) -> Bool {
+  not (io.exists("{@folder}/{tablet}") catch _ { true })
+}
+
+// A new folder in place of a tablet that has left would get the map that its crew is waiting for.
+fn Rack.make_chunk_folder(self, shelf: Shelf, edition: Edition) -> Path {
+  folder = @chunk_folder(shelf, edition)
+  :tablet(name) = shelf else {
+    io.make_folders(folder)
+    return folder
+  }
+
+  if not Sightings.has(name) {
+    io.make_folders("{@folder}/{name}")
+    Sightings.note(name)
+  }
+
+  make_one_folder(@partial_folder(shelf)) catch io.Error { reason: :missing, .. } {
+    fail io.error("{@folder}/{name}", :missing)
+  }
+
+  make_one_folder(folder)
+  folder
+}
+
+// Like `io.make_folders`, but it fails if the folder above is missing.
+fn make_one_folder(folder: Path) {
+  file_details.make_folder(folder, 0o777) catch io.Error { reason: :exists, .. } {
+    io.sync_parent(folder)
+  }
 }
 
 fn Rack.shelves(self) -> List<Shelf> {
@@ -208,8 +259,7 @@ fn chunk_number(entry: io.Entry, edition: Edition) -> Int? {
 }
 
 pub fn Rack.save_chunk(self, shelf: Shelf, edition: Edition, chunk: Int, bytes: [u8]) {
-  folder = @chunk_folder(shelf, edition)
-  io.make_folders(folder)
+  folder = @make_chunk_folder(shelf, edition)
   io.save("{folder}/{chunk}", bytes)
 }
 
@@ -228,9 +278,8 @@ pub fn Rack.publish(self, target: Target, source: Source) {
   claim if succeeds { io.rename returned _ }
 
   // The draft has to be on the tablet's own disk, to be renamed into place.
-  folder = @chunk_folder(:tablet(target.tablet), target.edition())
+  folder = @make_chunk_folder(:tablet(target.tablet), target.edition())
   draft: Path = "{folder}/draft"
-  io.make_folders(folder)
   is_right = @join_chunks(target, source, draft) catch Missing(missing) {
     if source is :tablet(_) { fail BadCopy {} }
     fail Lost { chunks: @missing_chunks(target, source, missing.chunk) }

@@ -54,7 +54,7 @@ pub fn run(
       Pruning = Plan(limits.is_pruning),
       Clearing = Semaphore(1) {
     no_list = tasks.cancel_when(
-      () => follow_job_list(edit job_service, limits),
+      () => follow_job_list(edit job_service, tablets, limits),
       () => tasks.each_index(limits.parallel, _ => work(maps, tablets)),
     )
 
@@ -63,6 +63,8 @@ pub fn run(
     (final_report(tablets), no_list)
   }
 }
+
+const not_found = "can't be found any more"
 
 // A map that was ready hours ago may not be now.
 fn final_report(tablets: Rack) -> Report {
@@ -86,6 +88,13 @@ fn final_report(tablets: Rack) -> Report {
     }
   }
 
+  // Reading all those maps takes long enough for a tablet to leave.
+  names = Set.of(report.deliveries.map(each => each.job.target.tablet))
+  gone = names.filter(name => as_cleanup(() => tablets.is_known_missing(name)))
+  for edit each in report.deliveries {
+    if each.phase is :ready and gone.has(each.job.target.tablet) { each.lose_map(not_found) }
+  }
+
   report
 }
 
@@ -100,14 +109,15 @@ fn look_again(target: Target, tablets: Rack) -> Text? {
     }
   }
 
-  if is_there { none } else { "can't be found any more" }
+  if is_there { none } else { not_found }
 }
 
 // The run always ends with a reading of the list, so that a late job or revision isn't missed.
 // While the service is down, work on the last list goes on.
-fn follow_job_list(edit job_service: JobService, limits: Limits) -> NoList? {
+fn follow_job_list(edit job_service: JobService, tablets: Rack, limits: Limits) -> NoList? {
   var failures = 0, logged = Set<Text>()
   while not tasks.is_canceled() {
+    tablets.note_tablets()
     changed_list = job_service.changed_list() catch failure {
       if tasks.is_canceled() { break }
       failures += 1
@@ -218,6 +228,8 @@ fn carry_out(step: Step, maps: MapService, tablets: Rack) -> Outcome {
   claim before Rack.publish(_, target, _) {
     last make_room(own, _) returned true and own == target.tablet
   }
+
+  if step.action is :inspect { tablets.note_tablet(step.target.tablet) }
 
   // A job doesn't even look at its tablet before that's cleared, or what it found might then go.
   // And a tablet that was missing then may be here by the time that its map is.
