@@ -30,10 +30,19 @@ pub shared type Depot {
   pub corrupt: Set<(Text, Int)> = Set(),        // a map and a chunk whose last byte is always wrong
   pub must_not_fetch: Set<Text> = Set(),        // the headings of some chunks
   pub link: Link? = none,                       // if there is one, the replies take turns on it
+  pub statuses: Map<(Text, Text), Int> = Map(),  // a map and a revision, and the only answer to them
+  pub capacity: Capacity? = none,
+  pub served: List<Served> = [],
 }
 
 // A connection that carries one chunk at a time.
-pub data Link { chunk_time: Duration, free_at: Moment = Moment.epoch() }
+pub data Link { chunk_time: Duration, delay: Duration = 0s, free_at: Moment = Moment.epoch() }
+
+// The map service takes this many requests at once, and answers any more with this status.
+pub data Capacity { requests: Int, status: Int = 503 }
+
+// A request that the map service took. `at_once` counts it and the others that it was serving.
+pub data Served { map: Text, until: Moment, at_once: Int }
 
 pub Depot is Peers {
   fn respond(edit self, request: PeerRequest) -> FakeResponse {
@@ -57,6 +66,12 @@ fn Depot.serve(edit self, request: PeerRequest, map: Str, revision: Str) -> Fake
   (first, last) = range_of(request) else return FakeResponse { status: 400 }
   @requests.push(ChunkRequest { map, revision, chunk: first / chunk_size, at: request.at })
   if @chunk_reply is some(reply) { return reply }
+  if @statuses.get((map, revision)) is some(status) { return @refusal(status) }
+  at_once = 1 + @served.count(other => other.until > request.at)
+  if @capacity is some(capacity) and at_once > capacity.requests {
+    return @refusal(capacity.status)
+  }
+
   if @failing_once.swap_remove((map, first / chunk_size)) { return FakeResponse { status: 503 } }
   listed = @jobs.first_where(job => job.target.map == map and job.target.revision == revision)
     else return FakeResponse { status: 404 }
@@ -71,6 +86,7 @@ fn Depot.serve(edit self, request: PeerRequest, map: Str, revision: Str) -> Fake
   is_stalling = @stalling.has((map, first / chunk_size))
     or @stalling_once.swap_remove((map, first / chunk_size))
   delay = if is_stalling { 1h } else { @time_to_send(request.at) }
+  @served.push(Served { map, until: request.at + delay, at_once })
   FakeResponse {
     status: 206,
     headers: [("content-range", "bytes {first}-{last}/{listed.target.size}")],
@@ -79,9 +95,13 @@ fn Depot.serve(edit self, request: PeerRequest, map: Str, revision: Str) -> Fake
   }
 }
 
+fn Depot.refusal(self, status: Int) -> FakeResponse {
+  FakeResponse { status, delay_ms: (@link?.delay else 0s).ms() }
+}
+
 fn Depot.time_to_send(edit self, now: Moment) -> Duration {
   edit link = @link else return chunk_time
-  link.free_at = max(link.free_at, now) + link.chunk_time
+  link.free_at = max(link.free_at, now + link.delay) + link.chunk_time
   link.free_at - now
 }
 

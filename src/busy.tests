@@ -1,0 +1,55 @@
+// These tests run the whole command, against a map service that only takes a few requests at once.
+import server/scenarios { HostProcess, Peers, becomes_true, start_command }
+import ./depot { Capacity, Depot, Link, is_on_tablet, job, with_depot }
+import ./jobs { Job }
+
+with scenarios
+with Peers = Depot {}
+
+// Starts a run on a link of eight chunks a second.
+fn start(listed: [Job], options: Str) -> HostProcess {
+  (Peers.jobs, Peers.link) = (listed, Link { chunk_time: 125ms, delay: 20ms })
+  start_command("rack {options}")
+}
+
+fn are_delivered() -> Bool { Peers.jobs.all(listed => is_on_tablet(listed.target)) }
+
+fn share_of(map: Str, first: Int) -> Int { Peers.served[..first].count(each => each.map == map) }
+
+test "a busy server costs two crews no map and no share, and is pressed less" {
+  set_time_limit(120s)
+  with_depot(() => {
+    (requests, status, weight) =
+      each((3, 503, 1), (2, 503, 1), (1, 503, 1), (3, 429, 1), (3, 503, 3))
+    Peers.capacity = Capacity { requests, status }
+    preload = start([job("north", "oak", 200, weight), job("south", "elm", 200)], "--attempts 5")
+    expect preload.wait_for_exit(5m) == 0 and are_delivered() and Peers.requests.size <= 600
+    expect (share_of("oak", 200) - 200 * weight / (weight + 1)).abs() <= 10
+  })
+}
+
+test "once the server takes more, the run returns to --parallel" {
+  with_depot(() => {
+    Peers.capacity = Capacity { requests: each(1, 3) }
+    preload = start([job("north", "oak", 200), job("south", "elm", 200)], "--attempts 5")
+    expect becomes_true(1m, () => Peers.served.size >= 50)
+    Peers.capacity = none
+    expect preload.wait_for_exit(5m) == 0 and are_delivered()
+    expect Peers.served[70..390].all(each => each.at_once == 4)
+  })
+}
+
+test "a map that's refused even when it's alone is given up on, and costs another nothing" {
+  with_depot(() => {
+    oak = Job { ..job("north", "oak", 3), is_emergency: each(false, true) }
+    Peers.statuses[("oak", "r1")] = 503
+    preload = start([oak, job("south", "elm", 200)], "--attempts 3")
+    expect preload.wait_for_exit(5m) == 1 and Peers.requests_for("elm").size == 200
+    expect preload.stdout().lines()
+      == ["not ready  north/oak (revision r1): answered 503", "ready      south/elm (revision r1)"]
+
+    // It had its waits of one second and two, and didn't have to wait for the other map's end.
+    tries = Peers.requests_for("oak")
+    expect 3s <= tries[tries.size - 1].at - tries[0].at < 6s
+  })
+}
