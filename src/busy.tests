@@ -53,3 +53,49 @@ test "a map that's refused even when it's alone is given up on, and costs anothe
     expect 3s <= tries[tries.size - 1].at - tries[0].at < 6s
   })
 }
+
+// ## Any server
+
+type Few = Int where 1 <= it <= 6
+type Parallel = Int where 1 <= it <= 40
+
+// A crew needs 24 chunks in all, as one map or as several.
+data Crew { weight: Few, has_small_maps: Bool }
+
+type Crews = List<Crew> where 2 <= it.size <= 3
+
+test "however few requests the server takes, bytes arrive by weight and no attempt is used" (
+  crews: Crews,
+  requests: Few,
+  parallel: Parallel,
+  is_429: Bool,
+) {
+  set_time_limit(120s)
+  with_depot(() => {
+    var listed = List<Job>()
+    for index, crew in crews {
+      maps = if crew.has_small_maps { 8 } else { 1 }
+      for map in 0..maps {
+        listed.push(job("t{index}", "{index}-{map}", 24 / maps, crew.weight))
+      }
+    }
+
+    Peers.capacity = Capacity { requests, status: if is_429 { 429 } else { 503 } }
+    preload = start(listed, "--attempts 1 --parallel {parallel}")
+    expect preload.wait_for_exit(1m) == 0 and are_delivered()
+    expect Peers.served.size == 24 * crews.size
+    expect Peers.requests.size <= Peers.served.size * 3 / 2 + parallel
+
+    // Until one of them has all its chunks, no crew is more than two ahead of its share or behind.
+    var had = List.filled(crews.size, 0)
+    weights = crews.sum(crew => crew.weight)
+    for each in Peers.served {
+      had[each.map[..1].to_int() else panic("it begins with its crew's number")] += 1
+      for index, crew in crews {
+        expect (had[index] * weights - had.sum() * crew.weight).abs() <= 2 * weights
+      }
+
+      if had.has(24) { break }
+    }
+  })
+}
