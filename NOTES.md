@@ -18,6 +18,7 @@ None.
 12. Clearing never takes off a map that the list names for that tablet, and takes nothing off a tablet that has no job.
 13. A file that can't be taken off keeps no map from any tablet.
 14. A map is never reported as ready for a tablet whose folder has left the rack.
+15. Crews get their bytes by weight, however few requests the server takes at once.
 
 ## Other rules that a user would notice
 - A run ends when its list is done. An emergency that's listed after that needs another run.
@@ -36,6 +37,9 @@ None.
 - An emergency cuts off ordinary requests that are in flight. Those unfinished chunks are fetched again, at no cost to their crews.
 - A crew's own jobs go in the order listed. A crew that has been idle has no share saved up, and shares start afresh in each run.
 - A crew doesn't get back a share that it lost in an outage.
+- Turns go to the crews that have searched the rack, so the first to do that may get up to `--parallel` chunks ahead of the rest, even on a busy server.
+- A 503 or 429 that a busy server excuses isn't a failure, and isn't logged. `Retry-After` is ignored. The same answers from the job service always count as failures.
+- While the server is busy, the limit on stalled maps is half of the requests that it's sent at once, but at least one.
 - A failed request still uses its crew's turn. Only the chunk that failed waits for its retry. But after eight failures in a row, a download tries only its first missing chunk until that succeeds.
 - The limit on stalled maps, which README.md gives, holds between crews whatever their weights, among one crew's maps and among emergencies. The listed order gives way to it, and a crew doesn't get back the share that it loses this way. It cuts off no request that has started.
 - That limit also holds while a healthy map only needs a worker for work on the disk. Paused maps don't count as waiting, so a stalled emergency may use every worker.

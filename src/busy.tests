@@ -1,6 +1,6 @@
 // These tests run the whole command, against a map service that only takes a few requests at once.
-import server/scenarios { HostProcess, Peers, becomes_true, start_command }
-import ./depot { Capacity, Depot, Link, is_on_tablet, job, with_depot }
+import server/scenarios { HostProcess, Peers, becomes_true, start_command, wait }
+import ./depot { Capacity, Depot, Link, emergency, is_on_tablet, job, with_depot }
 import ./jobs { Job }
 
 with scenarios
@@ -54,6 +54,52 @@ test "a map that's refused even when it's alone is given up on, and costs anothe
   })
 }
 
+test "a map that's always refused is pressed once for each of its attempts, after growing waits" {
+  with_depot(() => {
+    Peers.statuses[("oak", "r1")] = each(503, 429)
+    expect start([job("north", "oak", 3)], "--attempts 4").wait_for_exit(1m) == 1
+
+    // The first three had company.
+    tries = Peers.requests[3..].filter(request => request.chunk == 0)
+    expect tries.map(request => (request.at - Peers.requests[0].at).seconds()) == [0, 1, 3, 7]
+
+    // After eight failures in a row, only the first chunk is tried.
+    expect Peers.requests.size == 3 + 8 + 1
+  })
+}
+
+test "any other failure uses an attempt, even in company" {
+  with_depot(() => {
+    Peers.capacity = Capacity { requests: 3, status: each(500, 502, 404) }
+    expect start([job("north", "oak", 8)], "--attempts 1").wait_for_exit(1m) == 1
+  })
+}
+
+test "an emergency goes ahead of the chunks that a busy server has left waiting" {
+  with_depot(() => {
+    Peers.capacity = Capacity { requests: 2 }
+    preload = start([job("north", "oak", 40)], "--parallel 30 --poll 500ms --attempts 2")
+    wait(200ms)
+    Peers.jobs.push(emergency("east", "fire", 8))
+    wait(3s)
+    expect is_on_tablet(Peers.jobs[1].target) and not is_on_tablet(Peers.jobs[0].target)
+    expect preload.wait_for_exit(1m) == 0 and are_delivered()
+  })
+}
+
+test "a stalled map leaves a healthy one a place at a busy server" {
+  with_depot(() => {
+    Peers.jobs = [job("north", "oak", 40, weight: 10), job("south", "elm", 40)]
+    Peers.stall(["oak"])
+    Peers.capacity = Capacity { requests: each(2, 3), hung_up_after: 2990ms }
+    _ = start(Peers.jobs, "--timeout 3s")
+
+    // The link takes five seconds over the healthy map, and less than seven with one place.
+    wait(3s * 2 + 7s)
+    expect is_on_tablet(Peers.jobs[1].target)
+  })
+}
+
 // ## Any server
 
 type Few = Int where 1 <= it <= 6
@@ -86,16 +132,22 @@ test "however few requests the server takes, bytes arrive by weight and no attem
     expect Peers.served.size == 24 * crews.size
     expect Peers.requests.size <= Peers.served.size * 3 / 2 + parallel
 
+    // A crew isn't waiting until it has searched the rack, so one with many maps may miss the first
+    // turns, as it does on any server.
+    head_start = if crews.any(crew => crew.has_small_maps) { parallel } else { 0 }
+
     // Until one of them has all its chunks, no crew is more than two ahead of its share or behind.
-    var had = List.filled(crews.size, 0)
+    var had = List.filled(crews.size, 0), left = List.filled(crews.size, 24)
     weights = crews.sum(crew => crew.weight)
-    for each in Peers.served {
-      had[each.map[..1].to_int() else panic("it begins with its crew's number")] += 1
+    for position, each in Peers.served {
+      number = each.map[..1].to_int() else panic("it begins with its crew's number")
+      left[number] -= 1
+      if position >= head_start { had[number] += 1 }
       for index, crew in crews {
         expect (had[index] * weights - had.sum() * crew.weight).abs() <= 2 * weights
       }
 
-      if had.has(24) { break }
+      if left.has(0) { break }
     }
   })
 }

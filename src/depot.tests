@@ -23,14 +23,16 @@ pub shared type Depot {
   pub requests: List<ChunkRequest> = [],
   pub lists_sent: Int = 0,
   pub stalling: Set<(Text, Int)> = Set(),       // a map and a chunk whose reply takes an hour
-  pub failing_once: Set<(Text, Int)> = Set(),   // a map and a chunk whose next reply is a 503
+  pub failing_once: Set<(Text, Int)> = Set(),   // a map and a chunk whose next reply fails
   pub stalling_once: Set<(Text, Int)> = Set(),  // a map and a chunk whose next reply takes an hour
   pub reissued: Map<Text, List<u8>> = Map(),    // by checksum, bytes that reuse a revision's name
   pub chunk_reply: FakeResponse? = none,        // sent in place of every chunk
   pub corrupt: Set<(Text, Int)> = Set(),        // a map and a chunk whose last byte is always wrong
   pub must_not_fetch: Set<Text> = Set(),        // the headings of some chunks
   pub link: Link? = none,                       // if there is one, the replies take turns on it
-  pub statuses: Map<(Text, Text), Int> = Map(),  // a map and a revision, and the only answer to them
+  // a map and a revision, and the only answer to them
+  pub statuses: Map<(Text, Text), Int> = Map(),
+  pub failure_status: Int = 503,  // of `failing_once`
   pub capacity: Capacity? = none,
   pub served: List<Served> = [],
 }
@@ -38,8 +40,9 @@ pub shared type Depot {
 // A connection that carries one chunk at a time.
 pub data Link { chunk_time: Duration, delay: Duration = 0s, free_at: Moment = Moment.epoch() }
 
-// The map service takes this many requests at once, and answers any more with this status.
-pub data Capacity { requests: Int, status: Int = 503 }
+// The map service takes this many requests at once, and answers any more with this status. A
+// request keeps its place until it's answered, or the program has hung up.
+pub data Capacity { requests: Int, status: Int = 503, hung_up_after: Duration = 30s }
 
 // A request that the map service took. `at_once` counts it and the others that it was serving.
 pub data Served { map: Text, until: Moment, at_once: Int }
@@ -72,7 +75,10 @@ fn Depot.serve(edit self, request: PeerRequest, map: Str, revision: Str) -> Fake
     return @refusal(capacity.status)
   }
 
-  if @failing_once.swap_remove((map, first / chunk_size)) { return FakeResponse { status: 503 } }
+  if @failing_once.swap_remove((map, first / chunk_size)) {
+    return FakeResponse { status: @failure_status }
+  }
+
   listed = @jobs.first_where(job => job.target.map == map and job.target.revision == revision)
     else return FakeResponse { status: 404 }
   var bytes = if @reissued.get(listed.target.sha256) is some(whole) {
@@ -86,7 +92,8 @@ fn Depot.serve(edit self, request: PeerRequest, map: Str, revision: Str) -> Fake
   is_stalling = @stalling.has((map, first / chunk_size))
     or @stalling_once.swap_remove((map, first / chunk_size))
   delay = if is_stalling { 1h } else { @time_to_send(request.at) }
-  @served.push(Served { map, until: request.at + delay, at_once })
+  until = request.at + min(delay, @capacity?.hung_up_after else delay)
+  @served.push(Served { map, until, at_once })
   FakeResponse {
     status: 206,
     headers: [("content-range", "bytes {first}-{last}/{listed.target.size}")],

@@ -164,9 +164,9 @@ pub fn Download.disk_work(self) -> Action? {
   }
 }
 
-// Whether the action can begin without a turn. Work on the disk costs the connection nothing.
-pub fn Download.is_free(self, action: Action) -> Bool {
-  if action is :fetch(chunk) { @cut_off.has(chunk) } else { true }
+// The action fetches a chunk that has had its turn already.
+pub fn Download.is_owed(self, action: Action) -> Bool {
+  action is :fetch(chunk) and @cut_off.has(chunk)
 }
 
 // It's `prior`, except that the action's chunk isn't owed.
@@ -253,7 +253,7 @@ pub fn Download.finish(
         and if @damaged_copies < 2 { @phase == old @phase } else { @phase is :given_up(_) }
       :lost_chunks(lost) => @damaged_copies == old @damaged_copies
         and every chunk in old @saved { @saved.has(chunk) != lost.has(chunk) }
-      // An emergency or a stop is no fault of the download's.
+      // An emergency, a stop or a busy server is no fault of the download's.
       :interrupted =>
         @phase == old @phase and @failures == old @failures and identical(@setbacks, old @setbacks)
       :failed(reason) => if step.action is :fetch(chunk) {

@@ -6,6 +6,7 @@ pub type Event =
   | start(now: MonotonicTime)
   | arrival(Edition)
   | timeout(Edition, chunk: Int)
+  | busy
   | finish(step: Step, outcome: Outcome, now: MonotonicTime)
   | set_list(JobList)
 
@@ -23,8 +24,9 @@ spec fn Crew.total(self, schedule: Schedule) -> Int {
 
 // Take any stretch of events, however long, in which two crews stay listed with the same weights,
 // and both are waiting whenever a worker asks for a step. Steps may fail or be cut off, emergencies
-// may cut in, and other crews may come and go. Each of the two gets its weight times the same
-// number of rounds, to within 76 KB, not counting the fetches that `cost` says are free.
+// may cut in, the server may be busy, and other crews may come and go. Each of the two gets its
+// weight times the same number of rounds, to within 76 KB, not counting the fetches that `cost`
+// says are free.
 pub fn steps_follow_weights(
   take schedule: Schedule,
   stretch: [Event],
@@ -60,6 +62,7 @@ pub fn steps_follow_weights(
       }
       :arrival(edition) => schedule.note_arrival(edition)
       :timeout(edition, chunk) => schedule.note_timeout(edition, chunk)
+      :busy => _ = schedule.note_busy()
       :finish(step, outcome, now) => schedule.finish(step, outcome, now)
       :set_list(list) => schedule.set_list(list)
     }

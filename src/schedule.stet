@@ -8,9 +8,10 @@ import ./jobs { Edition, Job, JobList, Target, Weight }
 import ./shares { Share }
 import ./stalls { Stalls }
 import ./steps { Action, Outcome, Step }
+import ./throttle { Request, Throttle }
 
 pub type Schedule {
-  parallel: Int,
+  throttle: Throttle,
   max_attempts: Int,
   deliveries: List<Delivery> = [],  // in the job list's order
   downloads: Map<Edition, Download> = Map(),
@@ -37,7 +38,9 @@ spec data Rounds { count: Int }
 data Offer { position: Size, action: Action }
 
 pub fn Schedule.new(parallel: Int, max_attempts: Int) -> Schedule {
-  Schedule { parallel, max_attempts }
+  require parallel >= 1
+
+  Schedule { throttle: Throttle(parallel), max_attempts }
 }
 
 // A job takes over the progress of one for the very same map, and otherwise starts afresh.
@@ -190,8 +193,13 @@ spec fn Schedule.may_run(self, each: Delivery) -> Bool {
   each.job.is_emergency or not @is_emergency_waiting()
 }
 
+fn Schedule.requests_in_flight(self) -> Int { @running.count(step => step.action is :fetch(_)) }
+
+// A busy server holds up no work on the disk.
 spec fn Schedule.can_act(self, each: Delivery, now: MonotonicTime) -> Bool {
-  @downloads.get(each.edition) is some(download) and each.can_act(download, @running, now)
+  @downloads.get(each.edition) is some(download)
+    and (each.can_use_disk(download, @running, now)
+      or (each.can_fetch(download, @running, now) and @requests_in_flight() < @throttle.limit))
 }
 
 spec fn Schedule.asks_for(self, each: Delivery, action: Action, now: MonotonicTime) -> Bool {
@@ -213,11 +221,12 @@ spec fn Schedule.stalled_workers(self) -> Int {
 // The map is stalled, and has to leave the next worker to a healthy one.
 spec fn Schedule.gives_way(self, each: Delivery, now: MonotonicTime) -> Bool {
   @stalls.maps.has(each.edition)
-    and @stalled_workers() >= max(@parallel / 2, 1)
+    and @stalled_workers() >= max(@throttle.limit / 2, 1)
     and @is_healthy_map_waiting(now)
 }
 
-// One of the crew's jobs has a chunk to fetch, and nothing but an emergency holds it back.
+// One of the crew's jobs has a chunk to fetch, and nothing but an emergency or a busy server holds
+// it back.
 spec fn Schedule.is_waiting(self, crew: Text, now: MonotonicTime) -> Bool {
   any each in @deliveries {
     each.job.crew == crew
@@ -229,7 +238,7 @@ spec fn Schedule.is_waiting(self, crew: Text, now: MonotonicTime) -> Bool {
 
 // The bytes that the step takes out of the crew's share. That's all that it fetches in the crew's
 // own turn, unless it's for an emergency, or makes up for a fetch of the same chunk that was cut
-// off.
+// off or found the server busy.
 spec fn Schedule.cost(self, step: Step, crew: Text) -> Int {
   :fetch(chunk) = step.action else return 0
   is_charged = any each in @deliveries {
@@ -258,16 +267,28 @@ pub fn Schedule.start_next(edit self, now: MonotonicTime) -> Step? {
   claim (result is not none)
     == any each in old @deliveries { (old self).may_run(each) and (old self).can_act(each, now) }
 
-  // While a healthy map is waiting, stalled maps aren't given more than half of the workers.
+  // The server is sent no more than the limit, and a request that has company is known to have.
+  claim if result is some(step) and step.action is :fetch(_) {
+    @requests_in_flight() <= @throttle.limit and @throttle.is_crowded == (@requests_in_flight() > 1)
+  } else {
+    identical(@throttle, old @throttle)
+  }
+
+  claim @throttle.limit == old @throttle.limit and @throttle.parallel == old @throttle.parallel
+
+  // While a healthy map is waiting, stalled maps aren't given more than half of the workers, or of
+  // a busy server's places.
   claim if result is some(step)
       and @stalls.maps.has(step.edition)
       and (old self).is_healthy_map_waiting(now) {
-    @stalled_workers() <= max(@parallel / 2, 1)
+    @stalled_workers() <= max(@throttle.limit / 2, 1)
   }
 
   // They never take the last of two or more workers from it.
-  claim if result is not none and @parallel >= 2 and (old self).is_healthy_map_waiting(now) {
-    @stalled_workers() < @parallel or @stalled_workers() == (old self).stalled_workers()
+  claim if result is not none
+      and @throttle.parallel >= 2
+      and (old self).is_healthy_map_waiting(now) {
+    @stalled_workers() < @throttle.parallel or @stalled_workers() == (old self).stalled_workers()
   }
 
   // Starting a step makes no map stalled or healthy, and the request is noted if it's a fetch.
@@ -313,7 +334,11 @@ pub fn Schedule.start_next(edit self, now: MonotonicTime) -> Step? {
   step = @deliveries[offer.position].step(offer.action)
   edit download = @downloads.get(step.edition) else panic("every job has a download")
   download.note_start(offer.action)
-  if step.action is :fetch(chunk) { @stalls.note_request(step.edition, chunk) }
+  if step.action is :fetch(chunk) {
+    @stalls.note_request(step.edition, chunk)
+    @throttle.note_request(Request { edition: step.edition, chunk }, @requests_in_flight())
+  }
+
   @running.push(step)
   step
 }
@@ -327,8 +352,26 @@ fn Schedule.choose(edit self, offers: [Offer]) -> Offer? {
     return urgent.first_where(offer => offer.action is not :fetch(_)) else urgent.first()
   }
 
-  offers.first_where(offer => @download_of(@deliveries[offer.position]).is_free(offer.action))
+  offers.first_where(offer => offer.action is not :fetch(_))
+    else @first_owed(offers)
     else @take_fair_turn(offers)
+}
+
+// Chunks that have had their turns go in the order of those, since a busy server may leave many.
+fn Schedule.first_owed(self, offers: [Offer]) -> Offer? {
+  claim if result is some(offer) {
+    offers.has(offer) and @download_of(@deliveries[offer.position]).is_owed(offer.action)
+  } else {
+    every offer in offers {
+      not @download_of(@deliveries[offer.position]).is_owed(offer.action)
+    }
+  }
+
+  owed = offers.filter(offer => @download_of(@deliveries[offer.position]).is_owed(offer.action))
+  owed.min_by(offer => {
+    :fetch(chunk) = offer.action else panic("only a chunk can be owed")
+    @throttle.place_in_line(Request { edition: @deliveries[offer.position].edition, chunk })
+  })
 }
 
 // A stalled request keeps its worker for a whole timeout, so taking turns isn't enough to stop a
@@ -338,6 +381,7 @@ fn Schedule.allowed_offers(self, now: MonotonicTime) -> List<Offer> {
   claim every offer in result {
     offer.position < @deliveries.size
       and @asks_for(@deliveries[offer.position], offer.action, now)
+      and @can_act(@deliveries[offer.position], now)
       and not @gives_way(@deliveries[offer.position], now)
   }
 
@@ -348,7 +392,7 @@ fn Schedule.allowed_offers(self, now: MonotonicTime) -> List<Offer> {
   }
 
   offers = @offers(now)
-  if @running.count(step => @stalls.maps.has(step.edition)) < max(@parallel / 2, 1) {
+  if @running.count(step => @stalls.maps.has(step.edition)) < max(@throttle.limit / 2, 1) {
     return offers
   }
 
@@ -360,7 +404,9 @@ fn Schedule.allowed_offers(self, now: MonotonicTime) -> List<Offer> {
 
 fn Schedule.offers(self, now: MonotonicTime) -> List<Offer> {
   claim every offer in result {
-    offer.position < @deliveries.size and @asks_for(@deliveries[offer.position], offer.action, now)
+    offer.position < @deliveries.size
+      and @asks_for(@deliveries[offer.position], offer.action, now)
+      and @can_act(@deliveries[offer.position], now)
   }
 
   claim every position, each in @deliveries {
@@ -369,11 +415,12 @@ fn Schedule.offers(self, now: MonotonicTime) -> List<Offer> {
     }
   }
 
+  has_room = @requests_in_flight() < @throttle.limit
   var offers = List<Offer>()
   for position, each in @deliveries {
     if each.phase is :ready { continue }
     action = each.next_action(@download_of(each), @running, now) else continue
-    offers.push(Offer { position, action })
+    if has_room or action is not :fetch(_) { offers.push(Offer { position, action }) }
   }
 
   offers
@@ -498,11 +545,18 @@ pub fn Schedule.known_lookalikes(self, edition: Edition) -> List<Text>? {
 }
 
 // A fetch says how its request went before it finishes, since saving the chunk may be slow or fail.
-pub fn Schedule.note_arrival(edit self, edition: Edition) { @stalls.note_arrival(edition) }
+pub fn Schedule.note_arrival(edit self, edition: Edition) {
+  @stalls.note_arrival(edition)
+  @throttle.note_arrival()
+}
 
 pub fn Schedule.note_timeout(edit self, edition: Edition, chunk: Int) {
   @stalls.note_timeout(edition, chunk)
+  @throttle.note_timeout()
 }
+
+// Returns true if the fetch is to end as if it had been cut off, and false if it has failed.
+pub fn Schedule.note_busy(edit self) -> Bool { @throttle.note_busy(@requests_in_flight() - 1) }
 
 // Only the claims use these two, since they can't call a function that edits.
 fn finished_delivery(
@@ -536,7 +590,10 @@ pub fn Schedule.finish(edit self, step: Step, outcome: Outcome, now: MonotonicTi
     deliveries: @deliveries,
     downloads: @downloads,
     running: @running,
+    throttle: @throttle,
   })
+
+  claim @throttle.limit == old @throttle.limit and @throttle.is_crowded == old @throttle.is_crowded
 
   claim @deliveries.size == old @deliveries.size
   claim every position, prior in old @deliveries {
@@ -563,6 +620,10 @@ pub fn Schedule.finish(edit self, step: Step, outcome: Outcome, now: MonotonicTi
   }
 
   @running.retain(other => other != step)
+  if step.action is :fetch(chunk) and outcome is not :interrupted {
+    @throttle.note_end(Request { edition: step.edition, chunk })
+  }
+
   if edit @downloads.get(step.edition) is some(download) {
     download.finish(step, outcome, now, @max_attempts)
   }

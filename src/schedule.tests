@@ -224,6 +224,29 @@ test "while they have chunks to fetch, crews keep their shares through any scatt
   expect ended.sum() == 200
 }
 
+test "chunks that found the server busy go in the order of their turns, however they came back" {
+  var schedule = Schedule(parallel: 12, max_attempts: 1)
+  schedule.list([job("north", "a"), job("south", "b", weight: 2)])
+  turns = schedule.fill()
+  expect turns.count("a") == 4
+  for step in schedule.running.reversed() {
+    expect schedule.note_busy()
+    schedule.finish(step, :interrupted, Clock.monotonic())
+  }
+
+  expect schedule.fetch(24) == turns + turns
+}
+
+test "a busy server holds up no work on the disk" {
+  var schedule = schedule_of([job("north", "a")])
+  expect schedule.fill() == "aaaa" and schedule.note_busy()
+  schedule.finish(schedule.running[3], :interrupted, Clock.monotonic())
+  expect schedule.start_next(Clock.monotonic()) is none
+
+  schedule.list([job("north", "a"), job("south", "b")])
+  expect schedule.start_next(Clock.monotonic())?.action == :inspect
+}
+
 // ## Stalled maps
 
 fn Schedule.time_out(edit self, step: Step) {
@@ -246,7 +269,7 @@ fn stalled_schedule(parallel: Int, stalled: [Job]) -> Schedule {
 // Gives every free worker a fetch, and returns their maps' names run together.
 fn Schedule.fill(edit self) -> Text {
   var maps = ""
-  while @running.size < @parallel { maps.add((@start_fetch() else break).target.map) }
+  while @running.size < @throttle.parallel { maps.add((@start_fetch() else break).target.map) }
   maps
 }
 

@@ -4,7 +4,7 @@ import ./chunks
 import ./jobs { JobList, Target }
 
 // A request went wrong, and may go right another time.
-pub data RequestFailed { reason: Text, is_timeout: Bool = false }
+pub data RequestFailed { reason: Text, is_timeout: Bool = false, is_busy: Bool = false }
 
 RequestFailed is Shown {
   fn text(self) -> Text { @reason }
@@ -28,7 +28,8 @@ fn Service.get(self, path: Url, request: web.Request) -> web.Response {
 }
 
 fn failure_of(result: web.SendResult) -> RequestFailed {
-  RequestFailed { reason: result.describe(), is_timeout: is_timeout(result) }
+  is_busy = result.status() is some(429 | 503)
+  RequestFailed { reason: result.describe(), is_timeout: is_timeout(result), is_busy }
 }
 
 // Time can run out while connecting, while waiting for the reply, or in the middle of it.

@@ -22,7 +22,7 @@ pub type Outcome =
   | bad_copy
   | lost_chunks(Set<Int>)
   | failed(reason: Text)
-  | interrupted
+  | interrupted  // It was cut off, or the server was busy with the run's other requests.
 
 // Something has failed this many times in a row, and isn't to be tried again before this time.
 pub data Setback { failures: Size, retry_at: MonotonicTime }

@@ -138,6 +138,7 @@ test "a twin that arrives with the map supplies those that were given up on" {
   with_depot(() => {
     oak = twins("oak", 1, [1, 2])
     Peers.failing_once.add(("oak", 0))
+    Peers.failure_status = 500
     preload = start([oak[0]] + twins("elm", 40, [3]), "--poll 100ms --attempts 1")
     wait(1s)
     _ = put_map(oak[1])
@@ -313,6 +314,7 @@ test "each new emergency twin ends a retry's wait, and cuts off no request" {
     oak = twins("oak", 2, [1, 2])
     Peers.stalling.add(("oak", 1))
     Peers.failing_once.add(("oak", 0))
+    Peers.failure_status = 500
     _ = start([Job { ..oak[0], is_emergency: each(false, true) }], "--poll 100ms")
     wait(300ms)
     expect requested("oak").sorted() == [0, 1]

@@ -26,6 +26,7 @@ shared port Work = Schedule {
   known_lookalikes,
   note_arrival,
   note_timeout,
+  note_busy,
   finish,
   time_to_next_retry,
   is_finished,
@@ -243,6 +244,7 @@ fn carry_out(step: Step, maps: MapService, tablets: Rack) -> Outcome {
       if has_new_lookalike(step.edition, tablets) { return :new_lookalike }
       bytes = maps.chunk(step.target, chunk) catch failure {
         if failure.is_timeout { Work.note_timeout(step.edition, chunk) }
+        if failure.is_busy and Work.note_busy() { return :interrupted }
         fail failure
       }
 
