@@ -169,6 +169,14 @@ pub fn put_on_tablet(target: Target) {
   write_file("rack/{target.tablet}/{target.map}", samples.bytes_of(target))
 }
 
+// Puts all of a map's chunks in the rack's own folder, with the right lengths and the wrong bytes.
+pub fn leave_wrong_chunks(target: Target) {
+  key = codec.hex(sha256.sha256("{target.map}/{target.revision}/{target.size}/{target.sha256}"))
+  for chunk in 0..chunks.count(target.size) {
+    write_file("rack/.partial/{key}/{chunk}", "x".repeat(chunks.span(target.size, chunk).length))
+  }
+}
+
 pub fn count_chunk_files() -> Int {
   main_host().edit_disk(disk => disk.files.count((path, _) => path.contains("/.partial/")))
 }
