@@ -24,7 +24,7 @@ None.
 - A run ends when its list is done. An emergency that's listed after that needs another run.
 - Jobs are twins if their `map`, `revision`, `size` and `sha256` are all the same. Twins share one download, with one count of failures, waits, attempts, stalls and tries at the checksum.
 - If any tablet in the rack, listed or not, has a file with the map's name, size and checksum, a job gets a copy of its own and requests nothing. A source that's wrong, unreadable or gone is passed over, and left as it is.
-- A download uses its map's chunks wherever in the rack they were saved. The rack is searched as soon as a job may run, and for whole maps once more before the download's first request, which is when it begins. The crew isn't given back the turn in which a late tablet's copy is noticed, and chunks on that tablet aren't used.
+- A download uses its map's chunks wherever in the rack they were saved. The rack is searched as soon as a job may run, and for whole maps once more just before the download's first request, which is when it begins. A second try at the checksum begins in the same way. That look reads each file of the map's name and size that's new, or whose inode or times have changed, on any tablet. The crew isn't given back the turn in which a late copy is noticed, and a late tablet's chunks aren't used.
 - A chunk that's only on an unreadable tablet is fetched again for another tablet. A job whose own tablet has the chunk waits and tries again.
 - Chunks are saved in the rack's own folder, or failing that on the first waiting twin's tablet that takes them. A chunk that can't be saved anywhere counts as a failed request.
 - Saved chunks that have gone missing are fetched again, without using a try at the checksum. A download is given up on if that happens more than `--attempts` times.

@@ -15,7 +15,7 @@ Ctrl-C or SIGTERM stops it cleanly, and the same command resumes. A run that put
 
     preload: downloaded 4194304 bytes, delivered 50331648 bytes
 
-Jobs are *twins* if their `map`, `revision`, `size` and `sha256` are all the same. If any tablet in the rack, listed or not, has a file with the map's name, size and checksum, they get copies of it. Otherwise they share one download, which uses any of the map's chunks that are in the rack. Each chunk is charged to the crew whose turn fetched it. The download is an emergency while any twin is an unfinished one, and its failures are counted once. A tablet that can't be written to fails alone.
+Jobs are *twins* if their `map`, `revision`, `size` and `sha256` are all the same. If any tablet in the rack, listed or not, has a file with the map's name, size and checksum, they get copies of it. That includes one that only comes just before the first request. Otherwise they share one download, which uses any of the map's chunks that are in the rack. Each chunk is charged to the crew whose turn fetched it. The download is an emergency while any twin is an unfinished one, and its failures are counted once. A tablet that can't be written to fails alone.
 
 In case the job list is wrong, a map's chunks are kept until 7 days after the last of them was saved, even with no twin listed. They go sooner once every listed twin is ready. A run that ends on a list with no entries writes `preload: the job list is empty` to standard error, and exits with 0.
 
@@ -79,7 +79,7 @@ Every rule below also relies on things that are only tested: reading the job lis
 
 **Twins**
 - Proved: Twins have one download, which a new list leaves as it stands unless it has a new emergency twin. A job's own failure on the disk changes neither the download nor another job, and a failed request uses none of a job's own attempts. Once one twin is ready, the others turn to copying from it, and it only clears away the chunks if they're all ready too. Chunks that fail the checksum are all dropped from the record.
-- Only tested: A download gets just two tries at the checksum, and the second reads no old chunk. A search finds a tablet's copy, and a bad one is passed over and left as it is. Each tablet's file is its own, and its trouble isn't blamed on the download. The totals on standard error are right.
+- Only tested: A download gets just two tries at the checksum, and the second reads no old chunk. A search finds a tablet's copy, even one that comes late, and a bad one is passed over and left as it is. Each tablet's file is its own, and its trouble isn't blamed on the download. The totals on standard error are right.
 
 **Pruning**
 - Proved: Only tablets with a job on the first list are picked for clearing, and none is if that list has a refused entry or there's no `--prune`. Only files on those tablets are picked, and never one whose name begins with a dot, or that the first list names for that tablet, ignoring ASCII case.

@@ -141,7 +141,7 @@ fn Rack.take_off(self, file: OldFile, lookalikes: [Target], edit secured: Set<Ed
       if not twins.any(twin => is_copy(@map_file(twin), twin)) {
         if not is_copy(path, twins[0]) { continue }
         @set_aside(path, twins, edit added)
-        Pruning.note_set_aside(edition)
+        Searches.note_set_aside(edition)
       }
 
       safe.push(edition)

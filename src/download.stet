@@ -19,10 +19,9 @@ pub type Download {
   pub readonly edition: Edition,
   pub readonly phase: Phase = :unsearched,
   pub readonly saved: Set<Int> = Set(),
-  shelves: List<Shelf> = [],     // where the saved chunks are
-  passed_over: List<Text> = [],  // tablets whose file couldn't be copied
-  pub readonly lookalikes: List<Text> = [],
-  pub readonly has_begun: Bool = false,  // It's too late to search again.
+  shelves: List<Shelf> = [],             // where the saved chunks are
+  passed_over: List<Text> = [],          // tablets whose file couldn't be copied
+  pub readonly has_begun: Bool = false,  // It's too late to look for a copy.
   first_missing: Size = 0,
   damaged_copies: Size = 0,
   losses: Size = 0,  // how often saved chunks have gone missing
@@ -240,7 +239,8 @@ pub fn Download.finish(
 
   claim if (old self).is_waiting_for(step) {
     match outcome {
-      :found_chunks(found) => @phase is :fetching and identical(@saved, found.chunks)
+      :found_chunks(found) =>
+        @phase is :fetching and identical(@saved, found.chunks) and not @has_begun
       // A good attempt ends its own run of failures, and the download's.
       :saved_chunk(_) => @phase == old @phase
         and if step.action is :fetch(chunk) {
@@ -249,6 +249,7 @@ pub fn Download.finish(
       // The second try at the checksum has nothing from the first, and there's no third.
       :damaged => @saved.is_empty()
         and @shelves.is_empty()
+        and not @has_begun
         and @damaged_copies == old @damaged_copies + 1
         and if @damaged_copies < 2 { @phase == old @phase } else { @phase is :given_up(_) }
       :lost_chunks(lost) => @damaged_copies == old @damaged_copies
@@ -266,7 +267,7 @@ pub fn Download.finish(
         }
       }
       :found_copy(tablet) => @phase == :copying(tablet)
-      :new_lookalike => @phase is :unsearched
+      :new_chunks => @phase is :unsearched
       // A file that can't be copied is passed over, and uses up no try at the checksum.
       :bad_copy => if old @phase is :copying(tablet) {
         @phase is :unsearched
@@ -292,9 +293,9 @@ pub fn Download.finish(
   match outcome {
     :found_chunks(found) => {
       (@phase, @saved, @first_missing) = (:fetching, found.chunks, 0)
-      (@shelves, @lookalikes) = (found.shelves, found.lookalikes)
+      (@shelves, @passed_over, @has_begun) = (found.shelves, [], false)
     }
-    :new_lookalike => @phase = :unsearched
+    :new_chunks => @phase = :unsearched
     :saved_chunk(shelf) => if step.action is :fetch(chunk) {
       @saved.add(chunk)
       @shelves.push_unique(shelf)
@@ -335,7 +336,7 @@ fn Download.count_failure(
 
 // It doesn't look for chunks again, since a tablet may not have let go of its wrong ones.
 fn Download.start_over(edit self) {
-  (@saved, @shelves, @first_missing, @has_begun) = (Set(), [], 0, true)
+  (@saved, @shelves, @first_missing, @has_begun) = (Set(), [], 0, false)
   @damaged_copies += 1
   if @damaged_copies >= max_damaged_copies {
     @phase = :given_up("its chunks don't match its checksum")

@@ -1,12 +1,11 @@
 // Decides which tablets --prune clears, and when. It goes by the first job list of the run.
-import ./jobs { Edition, JobList, Target }
+import ./jobs { JobList, Target }
 
 pub type Plan {
   is_waiting_for_list: Bool,
   first: List<Target> = [],
   uncleared: Set<Text> = Set(),
   missed: Set<Text> = Set(),  // tablets that couldn't be listed, and are left to their own jobs
-  set_aside: Set<Edition> = Set(),  // maps that have been saved as chunks since their last search
 }
   // Only a tablet with a job on the first list is ever due to be cleared.
   claim every tablet in @uncleared {
@@ -14,16 +13,7 @@ pub type Plan {
   }
   claim if @is_waiting_for_list { @uncleared.is_empty() }
 
-pub shared port Pruning = Plan {
-  note_list,
-  is_done,
-  due,
-  first_targets,
-  note_cleared,
-  note_set_aside,
-  note_search,
-  needs_search,
-}
+pub shared port Pruning = Plan { note_list, is_done, due, first_targets, note_cleared }
 
 pub fn Plan.new(is_pruning: Bool) -> Plan {
   claim result.is_waiting_for_list == is_pruning and result.uncleared.is_empty()
@@ -87,17 +77,3 @@ pub fn Plan.note_cleared(edit self, tablets: [Text], missed: Set<Text>) {
     if missed.has(tablet) { @missed.add(tablet) } else { @uncleared.swap_remove(tablet) }
   }
 }
-
-pub fn Plan.note_set_aside(edit self, edition: Edition) {
-  claim identical(self, Plan { ..old self, set_aside: @set_aside })
-
-  @set_aside.add(edition)
-}
-
-pub fn Plan.note_search(edit self, edition: Edition) {
-  claim identical(self, Plan { ..old self, set_aside: @set_aside })
-
-  @set_aside.swap_remove(edition)
-}
-
-pub fn Plan.needs_search(self, edition: Edition) -> Bool { @set_aside.has(edition) }

@@ -19,7 +19,7 @@ import system { FileTime }
 import tasks
 import ./chunks
 import ./jobs { Edition, Target }
-import ./pruning { Pruning }
+import ./searches { Searches }
 import ./sightings { Sightings }
 
 pub type Rack { folder: Path }
@@ -32,9 +32,11 @@ pub type Shelf = rack | tablet(Text)
 // What the rack has of a map that no tablet can give whole.
 pub data Stock {
   chunks: Set<Int> = Set(),
-  shelves: List<Shelf> = [],    // that have those chunks
-  lookalikes: List<Text> = [],  // tablets whose file of that name and size is no use
+  shelves: List<Shelf> = [],  // that have those chunks
 }
+
+// A file with a map's name and size. It's another one once it has been replaced or written to.
+pub data Lookalike { tablet: Text, inode: Int, modified: FileTime, changed: FileTime }
 
 // What a map is made from: the chunks on these shelves, or another tablet's file.
 pub type Source = chunks(List<Shelf>) | tablet(Text)
@@ -162,20 +164,22 @@ pub fn Rack.has_map(self, target: Target) -> Bool {
   true
 }
 
-// Returns the tablets that have a file with the map's name and size. It's quick, as it reads none.
-pub fn Rack.lookalikes(self, edition: Edition) -> List<Text> {
-  @tablets().filter(tablet => {
-    stat = io.stat(@file_on(tablet, edition.map)) catch _ { return false }
-    stat?.size == edition.size
+// It's quick, as it reads none of them.
+pub fn Rack.lookalikes(self, edition: Edition) -> List<Lookalike> {
+  @tablets().filter_map(tablet => {
+    found = file_details.metadata(@file_on(tablet, edition.map), follow: true) catch _ { none }
+    file = try found
+    if file.size != edition.size { return none }
+    Lookalike { tablet, inode: file.inode, modified: file.modified, changed: file.changed }
   })
 }
 
-// Returns the first of these other tablets whose file has the map's checksum too.
+// Returns the first of these tablets whose file has the map's checksum too. That may be the job's
+// own, if the file has come since the job looked.
 pub fn Rack.find_copy(self, target: Target, among: [Text]) -> Text? {
   claim never uses files except [files.read]
 
   for tablet in among {
-    if tablet == target.tablet { continue }
     is_right = has_contents(@file_on(tablet, target.map), target) catch e {
       if tasks.is_canceled() { fail e }
       continue
@@ -397,6 +401,7 @@ pub fn Rack.has_own_chunks(self, target: Target) -> Bool {
 
 // Removes the map's chunks from all over the rack. A failure spoils no map, so it's only logged.
 pub fn Rack.discard_chunks(self, edition: Edition) {
+  Searches.forget_chunks(edition)
   shelves = @shelves() catch e { return log_leftover(e) }
   name = key(edition)
   for shelf in shelves {

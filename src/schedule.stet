@@ -538,10 +538,8 @@ pub fn Schedule.urgent_tablets(self) -> Set<Text> {
 
 pub fn Schedule.targets(self) -> List<Target> { @deliveries.map(each => each.job.target) }
 
-// Returns what the search found, unless the download has begun since.
-pub fn Schedule.known_lookalikes(self, edition: Edition) -> List<Text>? {
-  download = try @downloads.get(edition)
-  if download.has_begun { none } else { download.lookalikes }
+pub fn Schedule.is_yet_to_begin(self, edition: Edition) -> Bool {
+  @downloads.get(edition) is some(download) and not download.has_begun
 }
 
 // A fetch says how its request went before it finishes, since saving the chunk may be slow or fail.

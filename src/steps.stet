@@ -15,7 +15,7 @@ pub type Outcome =
   | map_missing
   | found_copy(tablet: Text)
   | found_chunks(Stock)
-  | new_lookalike
+  | new_chunks  // Some have been set aside since the search.
   | saved_chunk(Shelf)
   | map_ready
   | damaged

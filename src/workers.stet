@@ -5,9 +5,10 @@ import system
 import tasks
 import ./jobs { Edition, Target }
 import ./pruning { Plan, Pruning }
-import ./rack { Rack, Shelf, Stock }
+import ./rack { Rack, Shelf }
 import ./retries
 import ./schedule { Report, Schedule }
+import ./searches { Searches }
 import ./services { JobService, MapService }
 import ./steps { Outcome, Step }
 import ./traffic { Traffic }
@@ -23,7 +24,7 @@ shared port Work = Schedule {
   tablets_waiting_for,
   urgent_tablets,
   targets,
-  known_lookalikes,
+  is_yet_to_begin,
   note_arrival,
   note_timeout,
   note_busy,
@@ -35,6 +36,9 @@ shared port Work = Schedule {
 
 // One worker at a time clears tablets.
 shared port Clearing = Semaphore
+
+// One worker at a time reads the files that have come late, so that each is read once.
+shared port Looking = Semaphore
 
 pub data Limits { parallel: Int, poll: Duration, max_attempts: Int, is_pruning: Bool }
 
@@ -53,7 +57,8 @@ pub fn run(
 
   with Work = Schedule(limits.parallel, limits.max_attempts),
       Pruning = Plan(limits.is_pruning),
-      Clearing = Semaphore(1) {
+      Clearing = Semaphore(1),
+      Looking = Semaphore(1) {
     no_list = tasks.cancel_when(
       () => follow_job_list(edit job_service, tablets, limits),
       () => tasks.each_index(limits.parallel, _ => work(maps, tablets)),
@@ -182,7 +187,7 @@ fn work(maps: MapService, tablets: Rack) {
 
 fn describe(outcome: Outcome) -> Str? {
   match outcome {
-    :map_missing | :found_copy(_) | :found_chunks(_) | :new_lookalike => none
+    :map_missing | :found_copy(_) | :found_chunks(_) | :new_chunks => none
     :saved_chunk(_) | :interrupted => none
     :map_ready => "ready"
     :damaged => "its chunks don't match its checksum"
@@ -241,7 +246,10 @@ fn carry_out(step: Step, maps: MapService, tablets: Rack) -> Outcome {
     :inspect => if not tablets.has_map(step.target) { return :map_missing }
     :search(passed_over) => return search(step, passed_over, tablets)
     :fetch(chunk) => {
-      if has_new_lookalike(step.edition, tablets) { return :new_lookalike }
+      if Work.is_yet_to_begin(step.edition) and last_look(step, tablets) is some(news) {
+        return news
+      }
+
       bytes = maps.chunk(step.target, chunk) catch failure {
         if failure.is_timeout { Work.note_timeout(step.edition, chunk) }
         if failure.is_busy and Work.note_busy() { return :interrupted }
@@ -255,8 +263,11 @@ fn carry_out(step: Step, maps: MapService, tablets: Rack) -> Outcome {
       return :saved_chunk(tasks.uncanceled(forever, () => save_chunk(step, chunk, bytes, tablets)))
     }
     :publish(source) => {
-      tablets.publish(step.target, source)
-      Traffic.note_delivery(step.target.size)
+      // A copy that came late may be on this very tablet.
+      if source is :chunks(_) or not tablets.has_map(step.target) {
+        tablets.publish(step.target, source)
+        Traffic.note_delivery(step.target.size)
+      }
 
       // If the tablet has been missed until now, it's too late to clear it.
       Pruning.note_cleared([step.target.tablet], Set())
@@ -316,18 +327,38 @@ fn clean_up(step: Step, tablets: Rack) {
 }
 
 fn search(step: Step, passed_over: [Text], tablets: Rack) -> Outcome {
-  Pruning.note_search(step.edition)
+  Searches.forget_chunks(step.edition)
   lookalikes = tablets.lookalikes(step.edition)
-  untried = lookalikes.filter(tablet => not passed_over.has(tablet))
+  untried = lookalikes.map(file => file.tablet).filter(tablet => not passed_over.has(tablet))
   if tablets.find_copy(step.target, untried) is some(tablet) { return :found_copy(tablet) }
-  :found_chunks(Stock { ..tablets.find_chunks(step.target), lookalikes })
+  Searches.rule_out(step.edition, lookalikes)
+  :found_chunks(tablets.find_chunks(step.target))
 }
 
 // A download may wait hours for its first turn, while tablets are put in the rack. Clearing one
 // of them may have turned its file into chunks.
-fn has_new_lookalike(edition: Edition, tablets: Rack) -> Bool {
-  known = Work.known_lookalikes(edition) else return false
-  Pruning.needs_search(edition) or tablets.lookalikes(edition).any(tablet => not known.has(tablet))
+fn last_look(step: Step, tablets: Rack) -> Outcome? {
+  if not Searches.untried(step.edition, tablets.lookalikes(step.edition)).is_empty() {
+    found = semaphore.with_permit(
+      Looking,
+      () => find_late_copy(step, tablets),
+    ) catch tasks.CancelReason(_) {
+      return :interrupted
+    }
+
+    if found is some(tablet) { return :found_copy(tablet) }
+  }
+
+  if Searches.has_new_chunks(step.edition) { :new_chunks } else { none }
+}
+
+// A wrong file doesn't lead to another search, or one that kept changing would stop the download.
+fn find_late_copy(step: Step, tablets: Rack) -> Text? {
+  lookalikes = tablets.lookalikes(step.edition)
+  untried = Searches.untried(step.edition, lookalikes)
+  found = tablets.find_copy(step.target, untried.map(file => file.tablet))
+  if found is none { Searches.rule_out(step.edition, lookalikes) }
+  found
 }
 
 // Chunks go in the rack's own folder, where no tablet can run out of room for them or take them
