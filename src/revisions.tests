@@ -1,7 +1,9 @@
 // These tests run the whole command, while one tablet's old revision is the map that another needs.
 import file_details
 import io
-import server/scenarios { Peers, becomes_true, run_command, start_command }
+import server/scenarios {
+  Peers, becomes_true, power_loss, run_command, set_disk_fault, start_command, wait,
+}
 import ./depot { Depot, count_chunk_files, is_on_tablet, job_on, put_on_tablet, with_depot }
 import ./jobs { Job }
 
@@ -57,5 +59,59 @@ test "if the old revision can't be kept anywhere, the new one still replaces it"
     run = run_command("rack --attempts 1")
     expect run.exit_code == 1 and run.stdout.starts_with("ready      t1/oak (revision r2)\n")
     expect is_on_tablet(Peers.jobs[0].target)
+  })
+}
+
+// ## Any rack
+
+// Two of them have the same size.
+table Revision | chunks: Int {
+  r1           | 3
+  r2           | 3
+  r3           | 1
+}
+
+data Tablet { has: Revision?, needs: Revision?, is_emergency: Bool }
+
+type Tablets = List<Tablet> where 2 <= it.size <= 4
+type Parallel = Int where 1 <= it <= 4
+type Tenths = Int where 0 <= it <= 20
+type Ending = stop(Tenths) | power_cut(Tenths)
+
+test "whichever revisions the tablets have and need, none that was in the rack is requested" (
+  rack: Tablets,
+  parallel: Parallel,
+  is_pruning: Bool,
+  is_rack_writable: Bool,
+  early_end: Ending?,
+) {
+  set_time_limit(120s)
+  with_depot(() => {
+    for index, tablet in rack {
+      io.make_folders("rack/t{index}")
+      if tablet.has is some(had) {
+        put_on_tablet(job_on("t{index}", "oak", had.chunks, had.name).target)
+        Peers.statuses[("oak", had.name)] = 404
+      }
+
+      needed = tablet.needs else continue
+      listed = job_on("t{index}", "oak", needed.chunks, needed.name)
+      Peers.jobs.push(Job { ..listed, is_emergency: tablet.is_emergency })
+    }
+
+    if not is_rack_writable { file_details.chmod("rack", 0o555) }
+    command = "rack --attempts 1 --parallel {parallel} {if is_pruning { "--prune" } else { "" }}"
+    if early_end is some(:stop(tenths) | :power_cut(tenths)) {
+      set_disk_fault(:slow(20ms))
+      preload = start_command(command)
+      wait(100ms * tenths)
+      if early_end is some(:stop(_)) { preload.signal(:term) } else { power_loss() }
+      _ = preload.wait_for_exit(1m)
+      set_disk_fault(:ok)
+    }
+
+    expect run_command(command).exit_code == 0 and are_delivered()
+    expect requested().all(revision => not Peers.statuses.has(("oak", revision)))
+    expect depot.saved_chunks().is_empty()
   })
 }
