@@ -48,6 +48,7 @@ None.
 - Every kind of failure is retried alike, even a 404 or a full disk. A job that was given up on is tried again in the next run, or at once if it gets a new revision or becomes an emergency.
 - A map that fails its checksum is downloaded once more, using no chunk from before, and then given up on.
 - A tablet keeps its old revision of a map until all of the new one has come. Maps that are no longer listed are only removed by `--prune`.
+- An old revision that another listed job needs is saved where that job's download would save chunks, and not on the tablet that's giving it up. An emergency's delivery waits for that, but not its requests. If it can't be saved, standard error gets `TABLET/MAP: the old revision isn't kept: REASON`.
 - A map that's already on the tablet is checked against its checksum, and not downloaded.
 - A map that was delivered, and is gone, changed or unreadable when the run ends, is reported as not ready. So is one whose tablet has left the rack, and one that a stopped run can't check again within 5 s of the signal. The next run keeps it if it's good.
 - A job that leaves the list is dropped, and left out of the report.

@@ -21,6 +21,8 @@ In case the job list is wrong, a map's chunks are kept until 7 days after the la
 
 With `--prune`, each tablet that has a job on the run's first list is cleared before it's given any map. It loses every plain file, directly in its folder, that no job on that list names for it, ignoring ASCII case. Folders, links and names that begin with a dot stay. Standard error gets `TABLET/FILE: removed` or `TABLET/FILE: not removed: REASON` for each, and neither changes the report or the exit code. If that list has a refused entry, nothing is cleared. Nor is a tablet whose folder is a link. A file that's the very map that another tablet is waiting for is saved as chunks before it goes, so that it isn't downloaded again. If there's nowhere to save them, the file stays.
 
+Before a new revision replaces a file that's the very map that another tablet is waiting for, that file is saved as chunks too, with or without `--prune`. That's done once the new revision has come. If there's nowhere to save them, it's replaced all the same.
+
 A map is *stalled* once one of its requests times out, and none of its chunks has arrived since that request was sent. Twins are one map. It stays stalled until a chunk arrives, or it gets a new revision and no twin is left on the old one. While a healthy map is waiting, stalled maps together are given no more than half of `--parallel`, rounded down but at least one. Otherwise they may use every worker. So with two or more workers, each stalling map holds up the maps that are waiting for one timeout at most. A map that only comes to need a worker later, because it's newly listed or its retry is due, may have to wait for a stalled request to time out.
 
 If the map server answers 503 or 429 to a request that overlapped another, the run takes it to be busy. That costs no attempt and no share, since the chunk keeps its place in line. The run then acts as if `--parallel` were the number of requests still in flight, or one, though work on the disk goes on. From the eighth chunk after that, each one that arrives raises the number by one, as any timeout does, until it's back at `--parallel`. Those answers only count as failures for a request that was alone. The limit of this rule is that the run can't tell why it was refused. If other clients fill the server, or requests that the run has hung up on, lone requests fail and use attempts. And a map that's always refused slows the rest to one request at a time whenever it's tried, so that they may wait for a stalled request to time out.
@@ -79,7 +81,7 @@ Every rule below also relies on things that are only tested: reading the job lis
 
 **Twins**
 - Proved: Twins have one download, which a new list leaves as it stands unless it has a new emergency twin. A job's own failure on the disk changes neither the download nor another job, and a failed request uses none of a job's own attempts. Once one twin is ready, the others turn to copying from it, and it only clears away the chunks if they're all ready too. Chunks that fail the checksum are all dropped from the record.
-- Only tested: A download gets just two tries at the checksum, and the second reads no old chunk. A search finds a tablet's copy, even one that comes late, and a bad one is passed over and left as it is. Each tablet's file is its own, and its trouble isn't blamed on the download. The totals on standard error are right.
+- Only tested: A download gets just two tries at the checksum, and the second reads no old chunk. A search finds a tablet's copy, even one that comes late, and a bad one is passed over and left as it is. An old revision that another tablet needs is saved before it's replaced. Each tablet's file is its own, and its trouble isn't blamed on the download. The totals on standard error are right.
 
 **Pruning**
 - Proved: Only tablets with a job on the first list are picked for clearing, and none is if that list has a refused entry or there's no `--prune`. Only files on those tablets are picked, and never one whose name begins with a dot, or that the first list names for that tablet, ignoring ASCII case.

@@ -1,4 +1,5 @@
-// Takes the files that no job names off the tablets, for --prune.
+// Takes the files that no job names off the tablets, for --prune, and sees to it that a file
+// doesn't take another tablet's map with it when it's taken off or replaced.
 part of rack
 
 // A plain file, directly in a tablet's folder.
@@ -137,14 +138,7 @@ fn Rack.take_off(self, file: OldFile, lookalikes: [Target], edit secured: Set<Ed
   var safe = List<Edition>(), added = List<Path>()
   {
     for edition, twins in lookalikes.group_by(target => target.edition()) {
-      if secured.has(edition) { continue }
-      if not twins.any(twin => is_copy(@map_file(twin), twin)) {
-        if not is_copy(path, twins[0]) { continue }
-        @set_aside(path, twins, edit added)
-        Searches.note_set_aside(edition)
-      }
-
-      safe.push(edition)
+      if not secured.has(edition) and @secure(path, twins, edit added) { safe.push(edition) }
     }
 
     // If the removal were cut off, the file could go without a word.
@@ -160,6 +154,45 @@ fn Rack.take_off(self, file: OldFile, lookalikes: [Target], edit secured: Set<Ed
   log("{file.tablet}/{file.name}: removed")
 }
 
+// The job's old file is about to be replaced. It goes even if it can't be set aside, so this only
+// fails if it's cut off.
+fn Rack.secure_old_revision(self, target: Target, others: [Target]) {
+  path = @map_file(target)
+  for _, twins in others.group_by(other => other.edition()) {
+    var added = List<Path>()
+    _ = @secure(path, twins, edit added) catch e {
+      log_trouble("{target.tablet}/{target.map}: the old revision isn't kept", e)
+      continue
+    }
+  }
+
+  // A file that was being read may seem wrong once the work is cut off.
+  let_others_run(path)
+}
+
+// Returns whether the file is the twins' map. If so, they can now get it without that file.
+fn Rack.secure(self, file: Path, twins: [Target], edit added: List<Path>) -> Bool {
+  if not is_copy(file, twins[0]) { return false }
+  if not (@has_good_chunks(twins) or twins.any(twin => is_copy(@map_file(twin), twin))) {
+    @set_aside(file, twins, edit added)
+    Searches.note_set_aside(twins[0].edition())
+  }
+
+  true
+}
+
+// An earlier file may have been set aside for these twins.
+fn Rack.has_good_chunks(self, twins: [Target]) -> Bool {
+  var hash = Sha256.new()
+  @add_chunks(twins[0], :chunks(shelves_for(twins)), edit hash, _ => {}) catch _ { return false }
+  codec.hex(hash.digest()) == twins[0].sha256
+}
+
+// Where a download would save its chunks, in order.
+fn shelves_for(twins: [Target]) -> List<Shelf> {
+  [Shelf.rack] + twins.map(twin => Shelf.tablet(twin.tablet))
+}
+
 // A file that can't be read is of no use as a source.
 fn is_copy(file: Path, target: Target) -> Bool {
   has_contents(file, target) catch _ { false }
@@ -168,9 +201,8 @@ fn is_copy(file: Path, target: Target) -> Bool {
 // Saves the file as the map's chunks, wherever a download would, for the twins' search to find.
 // `added` gets the chunks that weren't there before.
 fn Rack.set_aside(self, file: Path, twins: [Target], edit added: List<Path>) {
-  var shelves: List<Shelf> = [:rack], trouble: io.Error? = none
-  for twin in twins { shelves.push(:tablet(twin.tablet)) }
-  for shelf in shelves {
+  var trouble: io.Error? = none
+  for shelf in shelves_for(twins) {
     var written = List<Path>()
     @save_as_chunks(file, shelf, twins[0].edition(), edit written) catch e {
       take_back(written)

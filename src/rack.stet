@@ -269,8 +269,9 @@ pub fn Rack.save_chunk(self, shelf: Shelf, edition: Edition, chunk: Int, bytes: 
 
 // Writes a new file from the source, and replaces the tablet's map with it in one step if it
 // matches the checksum. If saved chunks don't match, it removes them all, since there's no telling
-// which is wrong. Another tablet's file is left as it is.
-pub fn Rack.publish(self, target: Target, source: Source) {
+// which is wrong. Another tablet's file is left as it is. `others` are the listed jobs whose map
+// the old file may be.
+pub fn Rack.publish(self, target: Target, source: Source, others: [Target] = []) {
   claim before io.rename(from, to, durable) {
     last Rack.join_chunks(_, checked, _, joined) returned true
       and checked == target
@@ -279,6 +280,7 @@ pub fn Rack.publish(self, target: Target, source: Source) {
       and durable
   }
 
+  claim before io.rename(_, _, _) { Rack.secure_old_revision(_, target, others) returned _ }
   claim if succeeds { io.rename returned _ }
 
   // The draft has to be on the tablet's own disk, to be renamed into place.
@@ -297,6 +299,12 @@ pub fn Rack.publish(self, target: Target, source: Source) {
   if not is_right {
     tasks.uncanceled(forever, () => @discard_chunks(target.edition()))
     fail Damaged {}
+  }
+
+  // The new map has taken its room first.
+  @secure_old_revision(target, others) catch e {
+    tasks.uncanceled(forever, () => io.remove(draft))
+    fail e
   }
 
   // If this were cut off, the tablet could have the map without the run knowing.

@@ -2,8 +2,9 @@
 import file_details
 import io
 import server/scenarios {
-  Peers, becomes_true, power_loss, run_command, set_disk_fault, start_command, wait,
+  Peers, becomes_true, main_host, power_loss, run_command, set_disk_fault, start_command, wait,
 }
+import ./chunks { chunk_size }
 import ./depot { Depot, count_chunk_files, is_on_tablet, job_on, put_on_tablet, with_depot }
 import ./jobs { Job }
 
@@ -59,6 +60,35 @@ test "if the old revision can't be kept anywhere, the new one still replaces it"
     run = run_command("rack --attempts 1")
     expect run.exit_code == 1 and run.stdout.starts_with("ready      t1/oak (revision r2)\n")
     expect is_on_tablet(Peers.jobs[0].target)
+  })
+}
+
+test "the emergency's requests don't wait for the old revision to be saved, and a stop doesn't" {
+  with_depot(() => {
+    set_up(300)
+    set_disk_fault(:slow(20ms))
+    preload = start_command("rack {each("", "--prune")}")
+    wait(1s)
+    expect requested() == ["r2", "r2", "r2"]
+
+    wait(2s)
+    expect depot.saved_chunks().any(heading => heading.starts_with("oak r1"))
+    preload.signal(:term)
+    expect preload.wait_for_exit(1s) == 143 and is_on_tablet(job_on("t1", "oak", 300).target)
+    expect count_chunk_files() == depot.saved_chunks().size
+
+    set_disk_fault(:ok)
+    expect run_command("rack").exit_code == 0 and are_delivered() and Peers.requests.size == 3
+  })
+}
+
+test "the new revision gets the room that there isn't for both" {
+  with_depot(() => {
+    set_up(20)
+    main_host().edit_disk(disk => { disk.free_bytes = 7 * chunk_size })
+    run = run_command("rack --attempts 1")
+    expect run.stdout.starts_with("ready      t1/oak (revision r2)\n") and count_chunk_files() == 0
+    expect run.stderr.starts_with("t1/oak: the old revision isn't kept: another tablet needs it")
   })
 }
 

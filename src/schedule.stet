@@ -538,6 +538,15 @@ pub fn Schedule.urgent_tablets(self) -> Set<Text> {
 
 pub fn Schedule.targets(self) -> List<Target> { @deliveries.map(each => each.job.target) }
 
+// The jobs for other contents under the same name.
+pub fn Schedule.other_revisions(self, target: Target) -> List<Target> {
+  @deliveries
+    .filter(each => {
+      each.edition.map.equals_no_case_ascii(target.map) and each.edition.sha256 != target.sha256
+    })
+    .map(each => each.job.target)
+}
+
 pub fn Schedule.is_yet_to_begin(self, edition: Edition) -> Bool {
   @downloads.get(edition) is some(download) and not download.has_begun
 }

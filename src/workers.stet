@@ -24,6 +24,7 @@ shared port Work = Schedule {
   tablets_waiting_for,
   urgent_tablets,
   targets,
+  other_revisions,
   is_yet_to_begin,
   note_arrival,
   note_timeout,
@@ -202,7 +203,7 @@ fn log(message: Str) { Log.line("{system.unquoted_line(message)}") }
 fn attempt(step: Step, maps: MapService, tablets: Rack) -> Outcome {
   // A step only succeeds on the disk's own word, about this very map and chunk.
   claim if result is :map_ready {
-    Rack.publish(_, step.target, _) returned _ or Rack.has_map(_, step.target) returned true
+    Rack.publish(_, step.target, _, _) returned _ or Rack.has_map(_, step.target) returned true
   }
 
   claim if result is :saved_chunk(shelf) {
@@ -231,7 +232,7 @@ fn attempt(step: Step, maps: MapService, tablets: Rack) -> Outcome {
 }
 
 fn carry_out(step: Step, maps: MapService, tablets: Rack) -> Outcome {
-  claim before Rack.publish(_, target, _) {
+  claim before Rack.publish(_, target, _, _) {
     last make_room(own, _) returned true and own == target.tablet
   }
 
@@ -265,7 +266,7 @@ fn carry_out(step: Step, maps: MapService, tablets: Rack) -> Outcome {
     :publish(source) => {
       // A copy that came late may be on this very tablet.
       if source is :chunks(_) or not tablets.has_map(step.target) {
-        tablets.publish(step.target, source)
+        tablets.publish(step.target, source, Work.other_revisions(step.target))
         Traffic.note_delivery(step.target.size)
       }
 
@@ -335,8 +336,8 @@ fn search(step: Step, passed_over: [Text], tablets: Rack) -> Outcome {
   :found_chunks(tablets.find_chunks(step.target))
 }
 
-// A download may wait hours for its first turn, while tablets are put in the rack. Clearing one
-// of them may have turned its file into chunks.
+// A download may wait hours for its first turn, while tablets are put in the rack. One of them
+// may have had its file turned into chunks since, so that comes last.
 fn last_look(step: Step, tablets: Rack) -> Outcome? {
   if not Searches.untried(step.edition, tablets.lookalikes(step.edition)).is_empty() {
     found = semaphore.with_permit(
