@@ -2,10 +2,12 @@
 import file_details
 import io
 import server/scenarios {
-  Peers, becomes_true, day, main_host, run_command, start_command, wait, write_file,
+  Peers, becomes_true, day, main_host, move_clock, run_command, start_command, wait, write_file,
 }
+import system { FileTime }
+import ./chunks { chunk_size }
 import ./depot { Depot, is_on_tablet, job_on, put_on_tablet, with_depot }
-import ./jobs { Job }
+import ./jobs { Job, Target }
 
 with scenarios
 with Peers = Depot {}
@@ -92,5 +94,97 @@ test "a recent file goes for good if the rack's own folder can't take it" {
     set_up_old_and_new()
     file_details.chmod("rack", 0o555)
     expect deliver(Peers.jobs) == 64 and traces_of("oak").is_empty() and traces_of("elm").is_empty()
+  })
+}
+
+// ## Any nights
+
+table Gap       | hours: Int {
+  hour          | 1
+  three_days    | 72
+  almost_a_week | 167
+  week          | 168
+}
+
+// Each night lists fir for both tablets, so that they're cleared, and may list oak for either.
+data Night { gap: Gap, for_t0: Bool, for_t1: Bool, revision: Revision }
+
+type Revision = r1 | renamed  // The second has the same bytes.
+type Nights = List<Night> where it.size <= 6
+
+test "whatever the lists leave out, a cleared map lasts for a week after it came, once, and no longer" (
+  nights: Nights,
+) {
+  set_time_limit(120s)
+  with_depot(() => {
+    // When each tablet's file, and the one that's kept, were modified.
+    var hour = 0, on_tablets: [Int?; 2] = [none, none], kept: Int? = none
+    for night in nights {
+      move_clock(1h * night.gap.hours + 1m)
+      hour += night.gap.hours
+      is_in_rack = kept is not none or on_tablets.any(each => each is not none)
+      var listed: List<Job> = [job_on("t0", "fir", 1), job_on("t1", "fir", 1)]
+      for index, is_listed in [night.for_t0, night.for_t1] {
+        if is_listed {
+          var oak = job_on("t{index}", "oak", 2)
+          if is_in_rack { oak.target.revision = night.revision.name }
+          listed.push(oak)
+          on_tablets[index] = on_tablets[index] else hour
+        } else if on_tablets[index].take() is some(modified) and hour - modified < 168 {
+          kept = max(kept else modified, modified)
+        }
+      }
+
+      (Peers.jobs, Peers.requests) = (listed, [])
+      expect run_command("rack --prune --attempts 1").exit_code == 0
+      expect Peers.requests_for("oak").size == if is_in_rack or listed.size == 2 { 0 } else { 2 }
+      if kept is some(modified) and hour - modified >= 168 { kept = none }
+      expect traces_of("oak").count(path => path.starts_with("rack/.partial/"))
+        == if kept is none { 0 } else { 1 }
+      expect traces_of("oak").count(path => path.starts_with("rack/t")) == listed.size - 2
+    }
+  })
+}
+
+// ## Room
+
+type Chunks = Int where 1 <= it <= 4
+type Sizes = List<Chunks> where it.size <= 4
+
+test "however many files are kept, the listed maps only need the room that they would without them" (
+  unlisted: Sizes,
+  wanted: Sizes,
+  is_kept_earlier: Bool,
+  is_on_t1: Bool,
+) {
+  set_time_limit(120s)
+  with_depot(() => {
+    for index, size in unlisted { put_on_tablet(job_on("t1", "old{index}", size).target) }
+    fir = job_on("t1", "fir", 1)
+    put_on_tablet(fir.target)
+    var listed: List<Job> = [fir]
+    for index, size in wanted { listed.push(job_on("t2", "new{index}", size)) }
+    if is_kept_earlier { expect deliver([fir]) == 0 }
+
+    // t1 may have maps for t2, which are too old to be kept and have to be saved as chunks.
+    if is_on_t1 {
+      for each in listed[1..] {
+        put_on_tablet(Target { ..each.target, tablet: "t1" })
+        long_ago = FileTime.from_seconds(0)
+        file_details.set_times("rack/t1/{each.target.map}", long_ago, long_ago)
+      }
+    }
+
+    // The tablets share the rack's disk. It's full, unless it's too small for each map and its
+    // chunks.
+    room = 2 * wanted.sum() * chunk_size
+    main_host().edit_disk(disk => {
+      held = disk.files.values().sum(bytes => bytes.size) - fir.target.size
+      disk.free_bytes = max(room - held, 0)
+    })
+
+    options = if is_kept_earlier and not is_on_t1 { "" } else { "--prune" }
+    expect deliver(listed, options) == if is_on_t1 { 0 } else { wanted.sum() }
+    expect io.list_names("rack/t1").filter(name => name != ".partial") == ["fir"]
   })
 }
