@@ -19,11 +19,12 @@ None.
 13. A file that can't be taken off keeps no map from any tablet.
 14. A map is never reported as ready for a tablet whose folder has left the rack.
 15. Crews get their bytes by weight, however few requests the server takes at once.
+16. Keeping an unlisted file never costs a tablet a listed map.
 
 ## Other rules that a user would notice
 - A run ends when its list is done. An emergency that's listed after that needs another run.
 - Jobs are twins if their `map`, `revision`, `size` and `sha256` are all the same. Twins share one download, with one count of failures, waits, attempts, stalls and tries at the checksum.
-- If any tablet in the rack, listed or not, has a file with the map's name, size and checksum, a job gets a copy of its own and requests nothing. A source that's wrong, unreadable or gone is passed over, and left as it is.
+- If any tablet in the rack, listed or not, has a file with the map's name, size and checksum, or `--prune` has kept one, a job gets a copy of its own and requests nothing. A source that's wrong, unreadable or gone is passed over, and left as it is.
 - A download uses its map's chunks wherever in the rack they were saved. The rack is searched as soon as a job may run, and for whole maps once more just before the download's first request, which is when it begins. A second try at the checksum begins in the same way. That look reads each file of the map's name and size that's new, or whose inode or times have changed, on any tablet. The crew isn't given back the turn in which a late copy is noticed, and a late tablet's chunks aren't used.
 - A chunk that's only on an unreadable tablet is fetched again for another tablet. A job whose own tablet has the chunk waits and tries again.
 - Chunks are saved in the rack's own folder, or failing that on the first waiting twin's tablet that takes them. A chunk that can't be saved anywhere counts as a failed request.
@@ -53,7 +54,7 @@ None.
 - A map that was delivered, and is gone, changed or unreadable when the run ends, is reported as not ready. So is one whose tablet has left the rack, and one that a stopped run can't check again within 5 s of the signal. The next run keeps it if it's good.
 - A job that leaves the list is dropped, and left out of the report.
 - Once no twin is listed, all of a map's chunks in the rack expire together, 7 days after the last of them was saved. That goes by the chunk files' modification times, and a time in the future counts as recent. They never expire while a listed twin lacks the map, and they go once every listed twin is ready. That waits for the end of the run if the last twin that lacked the map left the list, or if the map was already there and the chunks are on other tablets.
-- Expired chunks are removed at the end of a run, unless it was stopped, couldn't read the list or refused a job. That removes only the folders in a `.partial` whose names are 64 hex digits. Nothing else limits the space that kept chunks take.
+- Expired chunks are removed at the end of a run, unless it was stopped, couldn't read the list or refused a job. That removes only the folders in a `.partial`, and the files in `.partial/cleared`, whose names are 64 hex digits. Nothing else limits the space that kept chunks take.
 - A run that put any map on a tablet ends by saying how many bytes it downloaded and delivered, even if it was stopped.
 - A list whose entries are all refused isn't called empty, and a stopped run says nothing of an empty list.
 - A list that isn't JSON in UTF-8, or that names a crew twice, counts as a failed reading.
@@ -64,4 +65,8 @@ None.
 - A tablet whose turn to be cleared comes after the list has changed also keeps what the latest list names for it.
 - Clearing spares a file that a listed map's name leads to under another spelling, as through a link, or on a disk that ignores the case of accented letters.
 - A tablet whose folder can't be listed gets `TABLET: not cleared: REASON` on standard error, and its jobs go on. That tablet, or one whose folder is missing, is tried again whenever one of its jobs looks for its map or is about to be given it, until it has been given one. No tablet is cleared twice in a run, even if its folder was only an empty mount point at first.
+- A recent file is kept before it leaves its tablet, so an emergency also waits while those on its own tablet are read and kept. Standard error says only that it was removed. An empty or unreadable file isn't kept, and one that can't be taken off isn't either.
+- A kept file serves any revision with its size and checksum, and its name is compared ignoring ASCII case. It's checked before it's used, and a damaged one costs no try at the checksum.
+- A kept file expires by the latest modification time among the tablets that had it, and a time in the future counts as recent. It stays after it has been delivered, and never expires while a listed job lacks its map. Until it's removed, it's used even if it has expired.
+- Kept files make way, with or without `--prune`, and at no cost in attempts, when the rack's own folder is full, or a tablet with the same device number is. One goes first, and then twice as many each time. They don't make way for other kept files.
 - A stop ends the clearing where it is. A file that was removed just before a power cut may come back.

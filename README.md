@@ -21,6 +21,8 @@ In case the job list is wrong, a map's chunks are kept until 7 days after the la
 
 With `--prune`, each tablet that has a job on the run's first list is cleared before it's given any map. It loses every plain file, directly in its folder, that no job on that list names for it, ignoring ASCII case. Folders, links and names that begin with a dot stay. Standard error gets `TABLET/FILE: removed` or `TABLET/FILE: not removed: REASON` for each, and neither changes the report or the exit code. If that list has a refused entry, nothing is cleared. Nor is a tablet whose folder is a link. A file that's the very map that another tablet is waiting for is saved as chunks before it goes, so that it isn't downloaded again. If there's nowhere to save them, the file stays.
 
+A cleared file that was modified in the last 7 days is kept in `rack/.partial/cleared/`, once however many tablets had it. Any job with its name, size and checksum gets it with no request, in any run. It expires 7 days after that modification, and is then removed as expired chunks are. If the rack's own folder can't take it, it's treated like an older file. Whenever their disk is too full for a listed map or its chunks, the kept files that no listed job needs go, oldest first.
+
 Before a new revision replaces a file that's the very map that another tablet is waiting for, that file is saved as chunks too, with or without `--prune`. That's done once the new revision has come. If there's nowhere to save them, it's replaced all the same.
 
 A map is *stalled* once one of its requests times out, and none of its chunks has arrived since that request was sent. Twins are one map. It stays stalled until a chunk arrives, or it gets a new revision and no twin is left on the old one. While a healthy map is waiting, stalled maps together are given no more than half of `--parallel`, rounded down but at least one. Otherwise they may use every worker. So with two or more workers, each stalling map holds up the maps that are waiting for one timeout at most. A map that only comes to need a worker later, because it's newly listed or its retry is due, may have to wait for a stalled request to time out.

@@ -3,7 +3,7 @@
 part of rack
 
 // A plain file, directly in a tablet's folder.
-data OldFile { tablet: Text, name: Text, size: Int, id: FileId }
+data OldFile { tablet: Text, name: Text, size: Int, id: FileId, links: Int, modified: FileTime }
 
 fn OldFile.name_and_size(self) -> (Text, Int) { (@name.lower_ascii(), @size) }
 
@@ -101,7 +101,14 @@ fn Rack.unnamed_files(self, tablet: Str, places: Set<Text>) -> List<OldFile>? {
 
     if found is some(file) and file.kind is :file {
       id = FileId { device: file.device, inode: file.inode }
-      files.push(OldFile { tablet, name, size: file.size, id })
+      files.push(OldFile {
+        tablet,
+        name,
+        size: file.size,
+        id,
+        links: file.links,
+        modified: file.modified,
+      })
     }
   }
 
@@ -137,6 +144,13 @@ fn Rack.take_off(self, file: OldFile, lookalikes: [Target], edit secured: Set<Ed
   path = @file_on(file.tablet, file.name)
   var safe = List<Edition>(), added = List<Path>()
   {
+    // An empty map needs no request anyway.
+    if file.size > 0 and is_recent(file.modified, Clock.now()) {
+      @keep(file, edit added) catch _ {
+        tasks.uncanceled(forever, () => take_back(replace(edit added, [])))
+      }
+    }
+
     for edition, twins in lookalikes.group_by(target => target.edition()) {
       if not secured.has(edition) and @secure(path, twins, edit added) { safe.push(edition) }
     }
@@ -173,7 +187,10 @@ fn Rack.secure_old_revision(self, target: Target, others: [Target]) {
 // Returns whether the file is the twins' map. If so, they can now get it without that file.
 fn Rack.secure(self, file: Path, twins: [Target], edit added: List<Path>) -> Bool {
   if not is_copy(file, twins[0]) { return false }
-  if not (@has_good_chunks(twins) or twins.any(twin => is_copy(@map_file(twin), twin))) {
+  is_elsewhere = is_copy(@whole_file(:rack, twins[0].edition()), twins[0])
+    or @has_good_chunks(twins)
+    or twins.any(twin => is_copy(@map_file(twin), twin))
+  if not is_elsewhere {
     @set_aside(file, twins, edit added)
     Searches.note_set_aside(twins[0].edition())
   }
@@ -230,10 +247,10 @@ fn Rack.save_as_chunks(self, file: Path, shelf: Shelf, edition: Edition, edit ad
   }
 }
 
-// Any chunk that stays is a good one, and goes when its map is finished.
+// Any chunk that stays is a good one, and goes when its map is finished. A kept file expires.
 fn take_back(added: [Path]) {
-  for chunk in added {
-    io.remove(chunk, durable: false) catch _ {}
+  for file in added {
+    io.remove(file, durable: false) catch _ {}
   }
 }
 

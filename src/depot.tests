@@ -1,10 +1,13 @@
 // Fakes of the two services, for the tests that run the whole command.
 import codec
+import file_details
 import net
 import sha256
+import system { FileTime }
 import tasks
 import server/scenarios {
-  FakeResponse, PeerRequest, Peers, main_host, peer_address, read_file_bytes, write_file,
+  FakeResponse, PeerRequest, Peers, checkpoint, main_host, peer_address, read_file_bytes,
+  write_file,
 }
 import ./chunks { chunk_size }
 import ./jobs { Job, Target }
@@ -167,6 +170,11 @@ pub fn is_on_tablet(target: Target) -> Bool {
 
 pub fn put_on_tablet(target: Target) {
   write_file("rack/{target.tablet}/{target.map}", samples.bytes_of(target))
+}
+
+pub fn set_age(target: Target, age: Duration) {
+  time = FileTime.of(Moment.from_ms(checkpoint().at) - age)
+  file_details.set_times("rack/{target.tablet}/{target.map}", time, time)
 }
 
 // Puts all of a map's chunks in the rack's own folder, with the right lengths and the wrong bytes.

@@ -4,8 +4,8 @@ import ./jobs { Edition }
 import ./rack { Shelf }
 import ./steps { Action, Outcome, Setback, Step, is_due, next_setback }
 
-// It's `copying` as soon as any tablet is known to have the map.
-pub type Phase = unsearched | fetching | copying(tablet: Text) | given_up(reason: Text)
+// It's `copying` as soon as the rack is known to have the whole map.
+pub type Phase = unsearched | fetching | copying(Shelf) | given_up(reason: Text)
 
 // A map that's wrong twice is probably wrong at the source, and the connection is too slow to
 // waste.
@@ -20,7 +20,7 @@ pub type Download {
   pub readonly phase: Phase = :unsearched,
   pub readonly saved: Set<Int> = Set(),
   shelves: List<Shelf> = [],             // where the saved chunks are
-  passed_over: List<Text> = [],          // tablets whose file couldn't be copied
+  passed_over: List<Shelf> = [],         // shelves whose file couldn't be copied
   pub readonly has_begun: Bool = false,  // It's too late to look for a copy.
   first_missing: Size = 0,
   damaged_copies: Size = 0,
@@ -157,7 +157,7 @@ pub fn Download.disk_work(self) -> Action? {
 
   match @phase {
     :unsearched => :search(@passed_over)
-    :copying(tablet) => :publish(:tablet(tablet))
+    :copying(shelf) => :publish(:file(shelf))
     :fetching if @first_missing >= chunks.count(@edition.size) => :publish(:chunks(@shelves))
     :fetching | :given_up(_) => none
   }
@@ -188,7 +188,7 @@ pub fn Download.is_waiting_for(self, step: Step) -> Bool {
       and step.action is not :inspect
       and @phase == match step.action {
         :search(_) => Phase.unsearched
-        :publish(:tablet(tablet)) => Phase.copying(tablet)
+        :publish(:file(shelf)) => Phase.copying(shelf)
         else => Phase.fetching
       })
 
@@ -196,7 +196,7 @@ pub fn Download.is_waiting_for(self, step: Step) -> Bool {
     :inspect => false
     :search(_) => @phase is :unsearched
     :fetch(_) | :publish(:chunks(_)) => @phase is :fetching
-    :publish(:tablet(tablet)) => @phase == :copying(tablet)
+    :publish(:file(shelf)) => @phase == :copying(shelf)
   }
 }
 
@@ -211,7 +211,7 @@ pub fn Download.finish(
 
   // Once one twin has the map, the others copy it, however the download stood.
   claim if outcome is :map_ready and step.edition == @edition {
-    @phase == :copying(step.target.tablet)
+    @phase == :copying(:tablet(step.target.tablet))
   } else if not (old self).is_waiting_for(step) {
     identical(self, old self)
   }
@@ -266,13 +266,11 @@ pub fn Download.finish(
           @phase == :given_up(reason)
         }
       }
-      :found_copy(tablet) => @phase == :copying(tablet)
+      :found_copy(shelf) => @phase == :copying(shelf)
       :new_chunks => @phase is :unsearched
       // A file that can't be copied is passed over, and uses up no try at the checksum.
-      :bad_copy => if old @phase is :copying(tablet) {
-        @phase is :unsearched
-          and @passed_over.has(tablet)
-          and @damaged_copies == old @damaged_copies
+      :bad_copy => if old @phase is :copying(shelf) {
+        @phase is :unsearched and @passed_over.has(shelf) and @damaged_copies == old @damaged_copies
       }
       :map_missing | :map_ready => true
     }
@@ -284,8 +282,8 @@ pub fn Download.finish(
   }
 
   if outcome is :map_ready and step.edition == @edition {
-    @phase = :copying(step.target.tablet)
-    @passed_over.retain(tablet => tablet != step.target.tablet)
+    @phase = :copying(:tablet(step.target.tablet))
+    @passed_over.retain(shelf => shelf != :tablet(step.target.tablet))
   }
 
   if not @is_waiting_for(step) { return }
@@ -302,9 +300,9 @@ pub fn Download.finish(
       @failures = 0
       _ = @setbacks.swap_remove(chunk)
     }
-    :found_copy(tablet) => @phase = :copying(tablet)
-    :bad_copy => if @phase is :copying(tablet) {
-      @passed_over.push(tablet)
+    :found_copy(shelf) => @phase = :copying(shelf)
+    :bad_copy => if @phase is :copying(shelf) {
+      @passed_over.push(shelf)
       @phase = :unsearched
     }
     :damaged => @start_over()

@@ -2,11 +2,11 @@
 import file_details
 import io
 import server/scenarios {
-  Peers, becomes_true, day, main_host, move_clock, run_command, start_command, wait, write_file,
+  Peers, becomes_true, day, main_host, move_clock, power_loss, run_command, set_disk_fault,
+  start_command, wait, write_file,
 }
-import system { FileTime }
 import ./chunks { chunk_size }
-import ./depot { Depot, is_on_tablet, job_on, put_on_tablet, with_depot }
+import ./depot { Depot, is_on_tablet, job_on, put_on_tablet, set_age, with_depot }
 import ./jobs { Job, Target }
 
 with scenarios
@@ -35,7 +35,7 @@ fn deliver(listed: [Job], options: Str = "--prune") -> Int {
 // Delivers oak and fir to t1, and then leaves oak off the list.
 fn drop_oak() {
   io.make_folders("rack/t1")
-  if each(false, true) { main_host().edit_disk(disk => disk.mount("rack/t1")) }
+  if each(false, true) { mount("t1") }
   expect deliver([job_on("t1", "oak", 64), job_on("t1", "fir")]) == 67
   Peers.jobs = [job_on("t1", "fir")]
   expect run_command("rack --prune").stderr.starts_with("t1/oak: removed\n")
@@ -97,6 +97,108 @@ test "a recent file goes for good if the rack's own folder can't take it" {
   })
 }
 
+fn put_map(listed: Job, age: Duration = day) {
+  put_on_tablet(listed.target)
+  set_age(listed.target, age)
+}
+
+fn mount(tablet: Str) { main_host().edit_disk(disk => disk.mount("rack/{tablet}")) }
+
+test "a file that several tablets had is kept once, until the latest of them expires" {
+  with_depot(() => {
+    latest = each("t1", "t2", "t3")
+    tablets: [Str] = ["t1", "t2", "t3"]
+    for tablet in tablets {
+      put_map(job_on(tablet, "oak"), if tablet == latest { day } else { 6 * day })
+    }
+
+    mount("t2")
+    listed = tablets.map(tablet => job_on(tablet, "fir"))
+    for (pause, copies) in [(0s, 1), (5 * day, 1), (day + 1m, 0)] {
+      wait(pause)
+      _ = deliver(listed)
+      expect traces_of("oak").size == copies
+    }
+  })
+}
+
+test "a damaged file is replaced when the map is cleared again" {
+  with_depot(() => {
+    drop_oak()
+    oak = job_on("t1", "oak", 64)
+    write_file(traces_of("oak")[0], "x".repeat(oak.target.size))
+    put_map(oak)
+    expect deliver(Peers.jobs) == 0 and deliver([oak]) == 0
+  })
+}
+
+test "a kept file doesn't expire while a listed job lacks its map, or if the list has a mistake" {
+  with_depot(() => {
+    drop_oak()
+    wait(30 * day)
+    write_file("rack/t2", "not a folder")
+    oak = job_on("t2", "oak", 64)
+    if each(true, false) {
+      Peers.jobs.push(oak)
+    } else {
+      Peers.crewless = [Job { ..oak, crew: "x" }]
+    }
+
+    expect run_command("rack --attempts 1").exit_code == 1
+
+    io.remove("rack/t2")
+    Peers.crewless = []
+    expect deliver([oak], "") == 0 and traces_of("oak") == ["rack/t2/oak"]
+  })
+}
+
+test "a stop doesn't wait for a file to be kept, and leaves it on its tablet" {
+  with_depot(() => {
+    oak = job_on("t1", "oak", 100)
+    put_map(oak)
+    mount("t1")
+    Peers.jobs = [job_on("t1", "fir")]
+    preload = start_command("rack --prune")
+    while traces_of("oak") == ["rack/t1/oak"] { wait(1ms) }
+    preload.signal(:term)
+    expect preload.wait_for_exit(1s) == 143 and traces_of("oak") == ["rack/t1/oak"]
+  })
+}
+
+// t1 has to give a recent oak to t2, and may be on a disk of its own.
+fn set_up_handover() {
+  Peers.jobs = [job_on("t1", "fir", 1), job_on("t2", "oak", 2)]
+  put_map(Peers.jobs[0])
+  put_map(job_on("t1", "oak", 2))
+  if each(false, true) { mount("t1") }
+}
+
+test "whenever the power is cut, a recent file that has left its tablet has been kept" {
+  with_depot(() => {
+    set_up_handover()
+    both = copy Peers.jobs
+    Peers.jobs.truncate(1)
+    set_disk_fault(:slow(100ms))
+    _ = start_command("rack --prune")
+    wait(150ms + 100ms * each(0..15))
+    power_loss()
+    set_disk_fault(:ok)
+    expect deliver(both) == 0
+  })
+}
+
+test "whatever fails while a recent file changes tablets, the next run finishes" {
+  set_time_limit(120s)
+  with_depot(() => {
+    set_up_handover()
+    _ = simulate(() => run_command("rack --prune --attempts 2"))
+    power_loss()
+    expect is_on_tablet(Peers.jobs[0].target)
+    _ = deliver(Peers.jobs)
+    expect not io.exists("rack/t1/oak")
+  })
+}
+
 // ## Any nights
 
 table Gap       | hours: Int {
@@ -148,6 +250,45 @@ test "whatever the lists leave out, a cleared map lasts for a week after it came
 
 // ## Room
 
+// Keeps three files of three chunks, of which ash is the oldest and yew the latest.
+fn keep_three(free_chunks: Int) {
+  put_map(job_on("t1", "fir"))
+  put_map(job_on("t1", "elm"), 2 * day)
+  put_map(job_on("t1", "ash"), 3 * day)
+  put_map(job_on("t1", "yew"))
+  expect deliver([job_on("t1", "fir")]) == 0
+  main_host().edit_disk(disk => { disk.free_bytes = free_chunks * chunk_size })
+}
+
+fn kept_maps() -> List<Text> {
+  ["ash", "elm", "yew"]
+    .filter(map => traces_of(map).any(path => path.contains("/cleared/")))
+    .map(map => Text(map))
+}
+
+test "the oldest kept file makes way for a listed map, unless a listed job needs it" {
+  with_depot(() => {
+    keep_three(free_chunks: 3)
+    is_ash_listed = each(false, true)
+    write_file("rack/t2", "not a folder")
+    Peers.jobs = [job_on("t1", "oak")]
+    if is_ash_listed { Peers.jobs.push(job_on("t2", "ash")) }
+    expect run_command("rack --attempts 1").stdout.starts_with("ready      t1/oak")
+    expect Peers.requests.size == 3
+      and kept_maps() == [if is_ash_listed { "ash" } else { "elm" }, "yew"]
+  })
+}
+
+test "no kept file goes for the sake of a full tablet on another disk" {
+  with_depot(() => {
+    keep_three(free_chunks: 3)
+    mount("t1")
+    Peers.jobs = [job_on("t1", "oak")]
+    expect run_command("rack --attempts 1").stdout.ends_with("the disk is full\n")
+    expect kept_maps() == ["ash", "elm", "yew"]
+  })
+}
+
 type Chunks = Int where 1 <= it <= 4
 type Sizes = List<Chunks> where it.size <= 4
 
@@ -170,8 +311,7 @@ test "however many files are kept, the listed maps only need the room that they 
     if is_on_t1 {
       for each in listed[1..] {
         put_on_tablet(Target { ..each.target, tablet: "t1" })
-        long_ago = FileTime.from_seconds(0)
-        file_details.set_times("rack/t1/{each.target.map}", long_ago, long_ago)
+        set_age(Target { ..each.target, tablet: "t1" }, 30 * day)
       }
     }
 

@@ -23,13 +23,14 @@ claim never uses MapService.chunk except [workers.attempt]
 claim never uses workers.attempt except [workers.work]
 
 // Only one function can make a tablet's folder.
-claim never uses io.make_folders except [Rack.lock, Rack.make_chunk_folder]
+claim never uses io.make_folders except [Rack.lock, Rack.make_chunk_folder, Rack.make_kept_folder]
 
 // Chunks are only removed if their map is damaged or finished, or they have expired.
 claim never uses io.remove_tree except [Rack.discard_chunks, rack.discard_if_expired]
 
-// Apart from drafts, a single file is only removed for the tablets that --prune has found due.
-claim never uses io.remove except [Rack.publish, Rack.take_off]
+// Apart from drafts and kept files, a single file is only removed for the tablets that --prune has
+// found due.
+claim never uses io.remove except [Rack.publish, Rack.take_off, Rack.remove_kept]
 claim never uses Rack.take_off except [Rack.clear]
 claim never uses Rack.clear except [workers.clear_due_tablets]
 
@@ -91,7 +92,9 @@ fn tidy(tablets: Rack, deliveries: [Delivery], is_list_whole: Bool) {
   }
 
   // Without the whole of a fresh list, there's no knowing which other chunks are still needed.
-  if is_list_whole { leftovers.discard_expired(listed.keys(), Clock.now()) }
+  if not is_list_whole { return }
+  tablets.discard_expired_files(lacked.keys(), Clock.now())
+  leftovers.discard_expired(listed.keys(), Clock.now())
 }
 
 fn run(options: Options) -> u8 {

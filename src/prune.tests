@@ -17,8 +17,10 @@ fn job(tablet: Str, map: Str, revision: Str = "r1") -> Job {
   depot.job(tablet, map, 3, 1, revision)
 }
 
-fn put_map(listed: Job) {
-  write_file("rack/{listed.target.tablet}/{listed.target.map}", samples.bytes_of(listed.target))
+// kept.tests has the files that are recent enough to be kept.
+fn put_map(listed: Job, age: Duration = 30 * day) {
+  depot.put_on_tablet(listed.target)
+  depot.set_age(listed.target, age)
 }
 
 // Leaves these files in the rack. They're a month old afterward, as is all that was there before.
@@ -257,7 +259,7 @@ test "two tablets swap their maps with no download, and each is cleared before i
 
 test "a map that was taken off one tablet waits for another, even through a power cut" {
   with_depot(() => {
-    put_map(job("t1", "elm.pdf"))
+    put_map(job("t1", "elm.pdf"), each(day, 30 * day))
     write_file("rack/t2", "not a folder")
     Peers.jobs = [job("t1", "oak.pdf"), job("t2", "elm.pdf")]
     expect run_command("rack --prune --attempts 1").exit_code == 1 and names_on("t1") == ["oak.pdf"]
@@ -308,7 +310,7 @@ test "a needed map that can't be taken off is copied, and leaves no chunks in th
   with_depot(() => {
     Peers.jobs = [job("t1", "oak.pdf"), job("t2", "elm.pdf")]
     put_map(Peers.jobs[0])
-    put_map(job("t1", "elm.pdf"))
+    put_map(job("t1", "elm.pdf"), each(day, 30 * day))
     file_details.chmod("rack/t1", 0o555)
     main_host().edit_disk(disk => { disk.free_bytes = 4 * chunk_size })
     run = run_command("rack --prune --attempts 1")
@@ -427,7 +429,7 @@ test "a late tablet's old map still spares a download that's waiting for its fir
     Peers.jobs = [job("t1", "oak.pdf"), Job { ..job("t2", "elm.pdf"), crew: "t1" }]
     preload = start_command("rack --prune --parallel 1")
     wait(500ms)
-    put_map(job("t1", "elm.pdf"))
+    put_map(job("t1", "elm.pdf"), each(day, 30 * day))
     expect preload.wait_for_exit(1m) == 0 and are_delivered() and names_on("t1") == ["oak.pdf"]
     expect not requested().has("elm.pdf")
   })
@@ -450,7 +452,7 @@ test "a map that this run put on a new tablet stays, even if it's only on the li
 type Holding = nothing | right_map | old_revision | old_in_capitals
 type Listing = unlisted | ordinary | emergency
 
-data Slot { holding: Holding, listing: Listing }
+data Slot { holding: Holding, listing: Listing, is_recent: Bool }
 
 // What a tablet has and needs of two maps.
 data Tablet { elm: Slot, oak: Slot, is_writable: Bool }
@@ -474,7 +476,8 @@ test "whatever the tablets hold, just the unnamed files go, and no map in the ra
         listed = Job { ..job("t{index}", map), is_emergency: slot.listing is :emergency }
         if slot.holding is not :nothing {
           name = if slot.holding is :old_in_capitals { map.upper_ascii() } else { copy map }
-          put_map(job("t{index}", name, if slot.holding is :right_map { "r1" } else { "r0" }))
+          revision = if slot.holding is :right_map { "r1" } else { "r0" }
+          put_map(job("t{index}", name, revision), if slot.is_recent { day } else { 30 * day })
           goes = has_job and slot.listing is :unlisted and tablet.is_writable
           if goes { removed.push("t{index}/{name}: removed") } else { names.add(name) }
         }

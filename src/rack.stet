@@ -5,11 +5,12 @@
 //   TABLET/.partial/KEY/N      the same, if the rack's own folder couldn't take it, or from the days
 //                              when each tablet had its own download
 //   TABLET/.partial/KEY/draft  a map that's being written
+//   .partial/cleared/NAME      a recent file that --prune took off, with its modification time
 //
 // KEY is different for each map and revision, so their chunks never meet. These files are the only
 // record of progress, and each appears whole or not at all. A chunk's modification time says when
 // it was saved.
-part clearing
+part clearing, keeping
 
 import codec
 import file_details
@@ -19,6 +20,7 @@ import system { FileTime }
 import tasks
 import ./chunks
 import ./jobs { Edition, Target }
+import ./needs { Needs }
 import ./searches { Searches }
 import ./sightings { Sightings }
 
@@ -26,7 +28,7 @@ pub type Rack { folder: Path }
 
 pub fn at(folder: Path) -> Rack { Rack { folder } }
 
-// Where a chunk is kept: in the rack's own folder, or on a tablet.
+// Where a chunk or a whole map is kept: in the rack's own folder, or on a tablet.
 pub type Shelf = rack | tablet(Text)
 
 // What the rack has of a map that no tablet can give whole.
@@ -36,10 +38,10 @@ pub data Stock {
 }
 
 // A file with a map's name and size. It's another one once it has been replaced or written to.
-pub data Lookalike { tablet: Text, inode: Int, modified: FileTime, changed: FileTime }
+pub data Lookalike { shelf: Shelf, inode: Int, modified: FileTime, changed: FileTime }
 
-// What a map is made from: the chunks on these shelves, or another tablet's file.
-pub type Source = chunks(List<Shelf>) | tablet(Text)
+// What a map is made from: the chunks on these shelves, or the whole file on this one.
+pub type Source = chunks(List<Shelf>) | file(Shelf)
 
 // The file that was to be copied is wrong, unreadable or gone.
 pub type BadCopy {}
@@ -69,6 +71,13 @@ fn key(edition: Edition) -> Text {
 fn Rack.file_on(self, tablet: Str, map: Str) -> Path { "{@folder}/{tablet}/{map}" }
 
 fn Rack.map_file(self, target: Target) -> Path { @file_on(target.tablet, target.map) }
+
+fn Rack.whole_file(self, shelf: Shelf, edition: Edition) -> Path {
+  match shelf {
+    :rack => "{@kept_folder()}/{kept_name_of(edition)}"
+    :tablet(name) => @file_on(name, edition.map)
+  }
+}
 
 fn Rack.partial_folder(self, shelf: Shelf) -> Path {
   match shelf {
@@ -166,26 +175,26 @@ pub fn Rack.has_map(self, target: Target) -> Bool {
 
 // It's quick, as it reads none of them.
 pub fn Rack.lookalikes(self, edition: Edition) -> List<Lookalike> {
-  @tablets().filter_map(tablet => {
-    found = file_details.metadata(@file_on(tablet, edition.map), follow: true) catch _ { none }
+  @shelves().filter_map(shelf => {
+    found = file_details.metadata(@whole_file(shelf, edition), follow: true) catch _ { none }
     file = try found
     if file.size != edition.size { return none }
-    Lookalike { tablet, inode: file.inode, modified: file.modified, changed: file.changed }
+    Lookalike { shelf, inode: file.inode, modified: file.modified, changed: file.changed }
   })
 }
 
-// Returns the first of these tablets whose file has the map's checksum too. That may be the job's
+// Returns the first of these shelves whose file has the map's checksum too. That may be the job's
 // own, if the file has come since the job looked.
-pub fn Rack.find_copy(self, target: Target, among: [Text]) -> Text? {
+pub fn Rack.find_copy(self, target: Target, among: [Shelf]) -> Shelf? {
   claim never uses files except [files.read]
 
-  for tablet in among {
-    is_right = has_contents(@file_on(tablet, target.map), target) catch e {
+  for shelf in among {
+    is_right = has_contents(@whole_file(shelf, target.edition()), target) catch e {
       if tasks.is_canceled() { fail e }
       continue
     }
 
-    if is_right { return tablet }
+    if is_right { return shelf }
   }
 
   none
@@ -263,8 +272,7 @@ fn chunk_number(entry: io.Entry, edition: Edition) -> Int? {
 }
 
 pub fn Rack.save_chunk(self, shelf: Shelf, edition: Edition, chunk: Int, bytes: [u8]) {
-  folder = @make_chunk_folder(shelf, edition)
-  io.save("{folder}/{chunk}", bytes)
+  @with_room(shelf, () => io.save("{@make_chunk_folder(shelf, edition)}/{chunk}", bytes))
 }
 
 // Writes a new file from the source, and replaces the tablet's map with it in one step if it
@@ -287,11 +295,11 @@ pub fn Rack.publish(self, target: Target, source: Source, others: [Target] = [])
   folder = @make_chunk_folder(:tablet(target.tablet), target.edition())
   draft: Path = "{folder}/draft"
   is_right = @join_chunks(target, source, draft) catch Missing(missing) {
-    if source is :tablet(_) { fail BadCopy {} }
+    if source is :file(_) { fail BadCopy {} }
     fail Lost { chunks: @missing_chunks(target, source, missing.chunk) }
   }
 
-  if not is_right and source is :tablet(_) {
+  if not is_right and source is :file(_) {
     io.remove(draft)
     fail BadCopy {}
   }
@@ -353,7 +361,7 @@ fn Rack.read_chunk(self, target: Target, source: Source, chunk: Int) -> List<u8>
   span = chunks.span(target.size, chunk)
   bytes = match source {
     :chunks(shelves) => @read_from_shelves(target, shelves, chunk, span.length)
-    :tablet(name) => io.open(@file_on(name, target.map))
+    :file(shelf) => io.open(@whole_file(shelf, target.edition()))
         .read_exact(span.offset, span.length) catch _ {
       none
     }
@@ -460,7 +468,12 @@ fn is_chunk_folder(entry: io.Entry) -> Bool {
 pub fn Leftovers.has(self, edition: Edition) -> Bool { @by_key.has(key(edition)) }
 
 // A job may be off the list by mistake, so its chunks are kept this long after the last was saved.
+// So is a cleared file, after it was modified.
 const time_to_keep = 7 * 24h
+
+fn is_recent(modified: FileTime, now: Moment) -> Bool {
+  modified >= FileTime.of(now - time_to_keep)
+}
 
 // Removes the chunks of every map and revision but these, once they have expired.
 pub fn Leftovers.discard_expired(self, listed: [Edition], now: Moment) {
@@ -493,8 +506,8 @@ fn discard_if_expired(folders: [Path], now: Moment) {
 
 // Only the chunks' own times count, since a draft or a failed save changes a folder's.
 fn has_expired(folders: [Path], now: Moment) -> Bool {
-  oldest_kept = FileTime.of(now - time_to_keep)
   folders.all(folder => {
-    io.list(folder).all(entry => entry.name.to_int() is none or entry.stat.modified < oldest_kept)
+    io.list(folder)
+      .all(entry => entry.name.to_int() is none or not is_recent(entry.stat.modified, now))
   })
 }

@@ -4,6 +4,13 @@ import ./chunks { chunk_size }
 import ./samples
 
 with Fs, Disk, FileInfo, FileControl = FakeDisk.new()
+with Needs = NoNeeds {}
+
+type NoNeeds {}
+
+NoNeeds is Needs {
+  fn lacked(self) -> List<Edition> { [] }
+}
 
 fn oak(revision: Str = "r1") -> Target { samples.target("t1", "oak", 2 * chunk_size + 5, revision) }
 
@@ -203,8 +210,8 @@ test "a file that's wrong, short, unreadable or gone isn't copied, and is left a
   if trouble == "unreadable" { Fs.denied = ["rack/t2/oak"] }
   rack.save_chunks(oak(), [1])
 
-  expect rack.find_copy(oak(), ["t2"]) is none
-  expect rack.publish(oak(), :tablet("t2")) fails BadCopy {}
+  expect rack.find_copy(oak(), [:tablet("t2")]) is none
+  expect rack.publish(oak(), :file(:tablet("t2"))) fails BadCopy {}
   expect not Fs.files.any((path, _) => path.starts_with("rack/t1/"))
   expect rack.found(oak()) == Set.of([1])
     and (trouble == "gone" or Fs.files["rack/t2/oak"] == bytes)
@@ -213,8 +220,8 @@ test "a file that's wrong, short, unreadable or gone isn't copied, and is left a
 test "a search that's cut off doesn't say that there's no copy" {
   io.make_folders("rack/t2")
   io.save("rack/t2/oak", samples.bytes_of(oak()))
-  expect at("rack").find_copy(oak(), ["t2"]) == "t2"
-  expect cut_off(() => { _ = at("rack").find_copy(oak(), ["t2"]) }) fails io.Error {
+  expect at("rack").find_copy(oak(), [:tablet("t2")]) == :tablet("t2")
+  expect cut_off(() => { _ = at("rack").find_copy(oak(), [:tablet("t2")]) }) fails io.Error {
     reason: :canceled,
     ..,
   }

@@ -3,9 +3,9 @@ import ./jobs { Edition, Target }
 import ./rack { Shelf, Source, Stock }
 import ./retries
 
-// A job looks at its own tablet. If that lacks the map, one twin searches the rack. Unless another
-// tablet has it, they all fetch the chunks that are missing. Then each publishes it on its tablet.
-pub type Action = inspect | search(passed_over: List<Text>) | fetch(chunk: Int) | publish(Source)
+// A job looks at its own tablet. If that lacks the map, one twin searches the rack. Unless that
+// has it whole, they all fetch the chunks that are missing. Then each publishes it on its tablet.
+pub type Action = inspect | search(passed_over: List<Shelf>) | fetch(chunk: Int) | publish(Source)
 
 // A fetch belongs to the twins' download, and `target` only says whose turn it was. Any other step
 // is that job's own.
@@ -13,7 +13,7 @@ pub data Step { target: Target, edition: Edition, place: Text, action: Action }
 
 pub type Outcome =
   | map_missing
-  | found_copy(tablet: Text)
+  | found_copy(Shelf)
   | found_chunks(Stock)
   | new_chunks  // Some have been set aside since the search.
   | saved_chunk(Shelf)

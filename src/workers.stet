@@ -4,6 +4,7 @@ import semaphore { Semaphore }
 import system
 import tasks
 import ./jobs { Edition, Target }
+import ./needs { Needs }
 import ./pruning { Plan, Pruning }
 import ./rack { Rack, Shelf }
 import ./retries
@@ -24,6 +25,7 @@ shared port Work = Schedule {
   tablets_waiting_for,
   urgent_tablets,
   targets,
+  lacked,
   other_revisions,
   is_yet_to_begin,
   note_arrival,
@@ -33,6 +35,12 @@ shared port Work = Schedule {
   time_to_next_retry,
   is_finished,
   report,
+}
+
+type ListedNeeds {}
+
+ListedNeeds is Needs {
+  fn lacked(self) -> List<Edition> { Work.lacked() }
 }
 
 // One worker at a time clears tablets.
@@ -57,6 +65,7 @@ pub fn run(
   claim last follow_job_list returned ending and result.1 == ending
 
   with Work = Schedule(limits.parallel, limits.max_attempts),
+      Needs = ListedNeeds {},
       Pruning = Plan(limits.is_pruning),
       Clearing = Semaphore(1),
       Looking = Semaphore(1) {
@@ -266,7 +275,10 @@ fn carry_out(step: Step, maps: MapService, tablets: Rack) -> Outcome {
     :publish(source) => {
       // A copy that came late may be on this very tablet.
       if source is :chunks(_) or not tablets.has_map(step.target) {
-        tablets.publish(step.target, source, Work.other_revisions(step.target))
+        tablets.with_room(:tablet(step.target.tablet), () => {
+          tablets.publish(step.target, source, Work.other_revisions(step.target))
+        })
+
         Traffic.note_delivery(step.target.size)
       }
 
@@ -327,11 +339,11 @@ fn clean_up(step: Step, tablets: Rack) {
   }
 }
 
-fn search(step: Step, passed_over: [Text], tablets: Rack) -> Outcome {
+fn search(step: Step, passed_over: [Shelf], tablets: Rack) -> Outcome {
   Searches.forget_chunks(step.edition)
   lookalikes = tablets.lookalikes(step.edition)
-  untried = lookalikes.map(file => file.tablet).filter(tablet => not passed_over.has(tablet))
-  if tablets.find_copy(step.target, untried) is some(tablet) { return :found_copy(tablet) }
+  untried = lookalikes.map(file => file.shelf).filter(shelf => not passed_over.has(shelf))
+  if tablets.find_copy(step.target, untried) is some(shelf) { return :found_copy(shelf) }
   Searches.rule_out(step.edition, lookalikes)
   :found_chunks(tablets.find_chunks(step.target))
 }
@@ -347,17 +359,17 @@ fn last_look(step: Step, tablets: Rack) -> Outcome? {
       return :interrupted
     }
 
-    if found is some(tablet) { return :found_copy(tablet) }
+    if found is some(shelf) { return :found_copy(shelf) }
   }
 
   if Searches.has_new_chunks(step.edition) { :new_chunks } else { none }
 }
 
 // A wrong file doesn't lead to another search, or one that kept changing would stop the download.
-fn find_late_copy(step: Step, tablets: Rack) -> Text? {
+fn find_late_copy(step: Step, tablets: Rack) -> Shelf? {
   lookalikes = tablets.lookalikes(step.edition)
   untried = Searches.untried(step.edition, lookalikes)
-  found = tablets.find_copy(step.target, untried.map(file => file.tablet))
+  found = tablets.find_copy(step.target, untried.map(file => file.shelf))
   if found is none { Searches.rule_out(step.edition, lookalikes) }
   found
 }

@@ -200,6 +200,7 @@ def test_pruning_a_full_rack():
         tablet = Path("pruned", job["tablet"])
         tablet.mkdir(parents=True)
         (tablet / other["map"]).write_bytes(depot.maps[other["map"]])
+        os.utime(tablet / other["map"], (0, 0))
         for number in range(500):
             (tablet / f"old{number}").touch()
     (tablet / os.fsdecode(b"not-utf8-\xff")).touch()
