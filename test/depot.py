@@ -24,6 +24,8 @@ class Depot:
         self.link = threading.Lock()
         self.list_size = 0  # The job list is padded to this many bytes.
         self.stalling = {}  # by map, how many bytes of a chunk are sent before the silence
+        self.places = threading.Semaphore(1000)  # Any more requests at once are answered with 503.
+        self.served = []  # the map of each chunk that has been sent
 
     def add(self, crew, name, size, emergency=False):
         contents = self.maps[name] = random.Random(name).randbytes(size)
@@ -63,9 +65,13 @@ class Handler(BaseHTTPRequestHandler):
         depot.requests.append((name, first // CHUNK))
         if name in depot.stalling:
             return self.stall(depot.stalling[name])
+        if not depot.places.acquire(blocking=False):
+            return self.reply(503, b"")
         if depot.bytes_per_second:
             with depot.link:
                 time.sleep((last + 1 - first) / depot.bytes_per_second)
+        depot.served.append(name)
+        depot.places.release()
         self.reply(206, contents[first:last + 1], f"bytes {first}-{last}/{len(contents)}")
 
     def reply(self, status, body, content_range=None):
@@ -168,6 +174,16 @@ def test_maps_that_stall_before_or_during_their_replies():
     depot.check_delivered("stalls")
 
 
+def test_a_busy_server(places):
+    depot = Depot({"north": 3, "south": 1}, bytes_per_second=100 * CHUNK)
+    depot.places = threading.Semaphore(places)
+    depot.add("north", "oak", 200 * CHUNK)
+    depot.add("south", "elm", 200 * CHUNK)
+    assert finish(start(depot, f"busy{places}", "--attempts", "1")) == 0
+    assert len(depot.requests) <= 600 and 140 <= depot.served[:200].count("oak") <= 160
+    depot.check_delivered(f"busy{places}")
+
+
 def test_a_large_rack():
     depot = Depot({f"crew{number}": number + 1 for number in range(50)})
     depot.add("crew0", "county", 64 << 20)
@@ -214,6 +230,36 @@ def test_pruning_a_full_rack():
     depot.check_delivered("pruned")
 
 
+def test_a_wrong_list_and_a_new_revision():
+    depot = Depot({"north": 1})
+    for name, size in [("fir", 5), ("county", 32 << 20)]:
+        depot.add("north", name, size)
+        depot.add_twins(["t1", "t2"])
+    right_list = depot.jobs
+    assert finish(start(depot, "wrong", "--prune")) == 0
+
+    # A file that has another name is kept by copying, as one on another disk is.
+    os.link("wrong/north-1/county", "other-name")
+    depot.jobs, depot.requests = right_list[:3], []
+    assert finish(start(depot, "wrong", "--prune")) == 0
+    [kept] = Path("wrong/.partial/cleared").iterdir()
+    assert not list(Path("wrong").glob("*/county")) and not kept.samefile("other-name")
+
+    depot.jobs = right_list[:4]
+    assert finish(start(depot, "wrong", "--prune")) == 0 and not depot.requests
+    os.utime(kept, (0, 0))
+    assert finish(start(depot, "wrong")) == 0
+    depot.check_delivered("wrong")
+
+    # north-1 now has the only copy, which t1 needs.
+    old = depot.maps["county"]
+    depot.jobs = [right_list[4]]
+    depot.add("north", "county", 5, emergency=True)
+    depot.jobs[-1]["revision"] = "r2"
+    assert finish(start(depot, "wrong")) == 0 and depot.requests == [("county", 0)]
+    assert Path("wrong/t1/county").read_bytes() == old
+
+
 def test_the_longest_list():
     depot = Depot({"north": 1})
     depot.add("north", "oak", 5)
@@ -226,7 +272,10 @@ def test_the_longest_list():
 
 test_an_evening_with_an_emergency_and_a_restart()
 test_maps_that_stall_before_or_during_their_replies()
+test_a_busy_server(places=1)
+test_a_busy_server(places=3)
 test_a_large_rack()
 test_a_large_map_for_many_tablets()
 test_pruning_a_full_rack()
+test_a_wrong_list_and_a_new_revision()
 test_the_longest_list()
