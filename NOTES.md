@@ -38,7 +38,7 @@ None.
 - An emergency cuts off ordinary requests that are in flight. Those unfinished chunks are fetched again, at no cost to their crews.
 - A crew's own jobs go in the order listed. A crew that has been idle has no share saved up, and shares start afresh in each run.
 - A crew doesn't get back a share that it lost in an outage.
-- Turns go to the crews that have searched the rack, so the first to do that may get up to `--parallel` chunks ahead of the rest, even on a busy server.
+- Turns go to the crews that have searched the rack, so the first to do that may get up to `--parallel` chunks ahead of the rest. So the requests that are in flight when the server is first found busy don't keep their places in line if they're refused.
 - A 503 or 429 that a busy server excuses isn't a failure, and isn't logged. `Retry-After` is ignored. The same answers from the job service always count as failures.
 - While the server is busy, the limit on stalled maps is half of the requests that it's sent at once, but at least one.
 - A failed request still uses its crew's turn. Only the chunk that failed waits for its retry. But after eight failures in a row, a download tries only its first missing chunk until that succeeds.

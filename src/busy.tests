@@ -132,17 +132,15 @@ test "however few requests the server takes, bytes arrive by weight and no attem
     expect Peers.served.size == 24 * crews.size
     expect Peers.requests.size <= Peers.served.size * 3 / 2 + parallel
 
-    // A crew isn't waiting until it has searched the rack, so one with many maps may miss the first
-    // turns, as it does on any server.
-    head_start = if crews.any(crew => crew.has_small_maps) { parallel } else { 0 }
-
     // Until one of them has all its chunks, no crew is more than two ahead of its share or behind.
+    // The first requests that the server takes go to whichever crews have searched the rack by
+    // then.
     var had = List.filled(crews.size, 0), left = List.filled(crews.size, 24)
     weights = crews.sum(crew => crew.weight)
     for position, each in Peers.served {
       number = each.map[..1].to_int() else panic("it begins with its crew's number")
       left[number] -= 1
-      if position >= head_start { had[number] += 1 }
+      if position >= requests { had[number] += 1 }
       for index, crew in crews {
         expect (had[index] * weights - had.sum() * crew.weight).abs() <= 2 * weights
       }

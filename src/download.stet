@@ -255,7 +255,7 @@ pub fn Download.finish(
       :lost_chunks(lost) => @damaged_copies == old @damaged_copies
         and every chunk in old @saved { @saved.has(chunk) != lost.has(chunk) }
       // An emergency, a stop or a busy server is no fault of the download's.
-      :interrupted =>
+      :interrupted | :turned_away =>
         @phase == old @phase and @failures == old @failures and identical(@setbacks, old @setbacks)
       :failed(reason) => if step.action is :fetch(chunk) {
         if next_setback((old @setbacks).get(chunk), now, max_attempts) is some(setback) {
@@ -311,7 +311,7 @@ pub fn Download.finish(
       @count_failure(chunk, reason, now, max_attempts)
     }
     :interrupted => if step.action is :fetch(chunk) { @cut_off.add(chunk) }
-    :map_missing | :map_ready => {}
+    :map_missing | :map_ready | :turned_away => {}
   }
 
   while @saved.has(@first_missing) { @first_missing += 1 }

@@ -569,8 +569,12 @@ pub fn Schedule.note_timeout(edit self, edition: Edition, chunk: Int) {
   @throttle.note_timeout()
 }
 
-// Returns true if the fetch is to end as if it had been cut off, and false if it has failed.
+// Returns false if the server's answer counts as a failure.
 pub fn Schedule.note_busy(edit self) -> Bool { @throttle.note_busy(@requests_in_flight() - 1) }
+
+pub fn Schedule.keeps_turn(self, edition: Edition, chunk: Int) -> Bool {
+  @throttle.is_in_line(Request { edition, chunk })
+}
 
 // Only the claims use these two, since they can't call a function that edits.
 fn finished_delivery(

@@ -227,6 +227,14 @@ test "while they have chunks to fetch, crews keep their shares through any scatt
 test "chunks that found the server busy go in the order of their turns, however they came back" {
   var schedule = Schedule(parallel: 12, max_attempts: 1)
   schedule.list([job("north", "a"), job("south", "b", weight: 2)])
+
+  // The server has been busy once, and has seemed to recover.
+  expect schedule.fill().size == 12 and schedule.note_busy()
+  for step in copy schedule.running {
+    schedule.note_arrival(step.edition)
+    schedule.finish(step, :saved_chunk(:rack), Clock.monotonic())
+  }
+
   turns = schedule.fill()
   expect turns.count("a") == 4
   for step in schedule.running.reversed() {

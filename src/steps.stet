@@ -23,6 +23,7 @@ pub type Outcome =
   | lost_chunks(Set<Int>)
   | failed(reason: Text)
   | interrupted  // It was cut off, or the server was busy with the run's other requests.
+  | turned_away  // The server was busy, but the chunk has to wait for another turn.
 
 // Something has failed this many times in a row, and isn't to be tried again before this time.
 pub data Setback { failures: Size, retry_at: MonotonicTime }

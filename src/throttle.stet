@@ -14,7 +14,10 @@ pub type Throttle {
   // The requests in flight have had company. If not, there's just one, which has been alone.
   pub readonly is_crowded: Bool = false,
 
-  // When each request that's in flight or owed was first sent, as a count of those before it.
+  // When each request that's in flight or owed was first sent, as a count of those before it. The
+  // line only forms once the server has been busy. The first crew to search the rack may take every
+  // worker, and all those refused requests would otherwise keep the other crews waiting.
+  has_been_busy: Bool = false,
   line: Map<Request, Size> = Map(),
   sent: Size = 0,
 }
@@ -32,7 +35,7 @@ pub fn Throttle.note_request(edit self, request: Request, others: Int) {
   claim @is_crowded == (others > 0) and @limit == old @limit and @parallel == old @parallel
 
   @is_crowded = others > 0
-  _ = @line.get_or_insert(request, @sent)
+  if @has_been_busy { _ = @line.get_or_insert(request, @sent) }
   @sent += 1
 }
 
@@ -43,6 +46,8 @@ pub fn Throttle.note_end(edit self, request: Request) {
   _ = @line.swap_remove(request)
 }
 
+pub fn Throttle.is_in_line(self, request: Request) -> Bool { @line.has(request) }
+
 pub fn Throttle.place_in_line(self, request: Request) -> Size { @line.get(request) else @sent }
 
 // The server has answered 503 or 429. Returns whether that may be the run's own doing.
@@ -52,8 +57,9 @@ pub fn Throttle.note_busy(edit self, others: Int) -> Bool {
   // Each answer that's excused brings the run closer to sending the request alone.
   claim if result { @limit == 1 or (@limit < old @limit and @limit <= others) }
 
-  if @is_crowded { (@limit, @arrivals) = (max(min(@limit - 1, others), 1), 0) }
-  @is_crowded
+  if not @is_crowded { return false }
+  (@limit, @arrivals, @has_been_busy) = (max(min(@limit - 1, others), 1), 0, true)
+  true
 }
 
 pub fn Throttle.note_arrival(edit self) {

@@ -31,6 +31,7 @@ shared port Work = Schedule {
   note_arrival,
   note_timeout,
   note_busy,
+  keeps_turn,
   finish,
   time_to_next_retry,
   is_finished,
@@ -198,7 +199,7 @@ fn work(maps: MapService, tablets: Rack) {
 fn describe(outcome: Outcome) -> Str? {
   match outcome {
     :map_missing | :found_copy(_) | :found_chunks(_) | :new_chunks => none
-    :saved_chunk(_) | :interrupted => none
+    :saved_chunk(_) | :interrupted | :turned_away => none
     :map_ready => "ready"
     :damaged => "its chunks don't match its checksum"
     :bad_copy => "another tablet's file couldn't be copied"
@@ -262,8 +263,8 @@ fn carry_out(step: Step, maps: MapService, tablets: Rack) -> Outcome {
 
       bytes = maps.chunk(step.target, chunk) catch failure {
         if failure.is_timeout { Work.note_timeout(step.edition, chunk) }
-        if failure.is_busy and Work.note_busy() { return :interrupted }
-        fail failure
+        if not (failure.is_busy and Work.note_busy()) { fail failure }
+        return if Work.keeps_turn(step.edition, chunk) { :interrupted } else { :turned_away }
       }
 
       Work.note_arrival(step.edition)

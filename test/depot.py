@@ -100,12 +100,16 @@ class Handler(BaseHTTPRequestHandler):
         pass
 
 
+class Server(ThreadingHTTPServer):
+    request_queue_size = 128  # Every worker may connect at once.
+
+
 def key(job):
     return hashlib.sha256("{map}/{revision}/{size}/{sha256}".format(**job).encode()).hexdigest()
 
 
 def start(depot, *arguments):
-    server = ThreadingHTTPServer(("127.0.0.1", 0), Handler)
+    server = Server(("127.0.0.1", 0), Handler)
     server.depot = depot
     threading.Thread(target=server.serve_forever, daemon=True).start()
     url = f"http://127.0.0.1:{server.server_port}"
@@ -174,12 +178,12 @@ def test_maps_that_stall_before_or_during_their_replies():
     depot.check_delivered("stalls")
 
 
-def test_a_busy_server(places):
+def test_a_busy_server(places, parallel):
     depot = Depot({"north": 3, "south": 1}, bytes_per_second=100 * CHUNK)
     depot.places = threading.Semaphore(places)
     depot.add("north", "oak", 200 * CHUNK)
     depot.add("south", "elm", 200 * CHUNK)
-    assert finish(start(depot, f"busy{places}", "--attempts", "1")) == 0
+    assert finish(start(depot, f"busy{places}", "--attempts", "1", "--parallel", parallel)) == 0
     assert len(depot.requests) <= 600 and 140 <= depot.served[:200].count("oak") <= 160
     depot.check_delivered(f"busy{places}")
 
@@ -272,8 +276,8 @@ def test_the_longest_list():
 
 test_an_evening_with_an_emergency_and_a_restart()
 test_maps_that_stall_before_or_during_their_replies()
-test_a_busy_server(places=1)
-test_a_busy_server(places=3)
+test_a_busy_server(places=1, parallel="4")
+test_a_busy_server(places=3, parallel="64")
 test_a_large_rack()
 test_a_large_map_for_many_tablets()
 test_pruning_a_full_rack()
