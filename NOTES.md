@@ -1,7 +1,7 @@
 # Notes
 
 ## Open questions about the spec
-None.
+- Should a stalled map be tried less often while the server is busy? Rule 7 is kept for workers, and for the server's places while it's sent two or more requests at once. But once the run is down to one, each try of a stalled map holds up the rest for a timeout, as it does with `--parallel 1`. Passing it over would cost a crew its share after a single lost request, against rule 15.
 
 ## Rules that must always hold
 1. A map in a tablet's folder is whole, and all from one revision.
@@ -40,7 +40,7 @@ None.
 - A crew doesn't get back a share that it lost in an outage.
 - Turns go to the crews that have searched the rack, so the first to do that may get up to `--parallel` chunks ahead of the rest. So the requests that are in flight when the server is first found busy don't keep their places in line if they're refused.
 - A 503 or 429 that a busy server excuses isn't a failure, and isn't logged. `Retry-After` is ignored. The same answers from the job service always count as failures.
-- While the server is busy, the limit on stalled maps is half of the requests that it's sent at once, but at least one.
+- While the server is busy, the limit on stalled maps is half of the requests that it's sent at once, rounded down but at least one.
 - A failed request still uses its crew's turn. Only the chunk that failed waits for its retry. But after eight failures in a row, a download tries only its first missing chunk until that succeeds.
 - The limit on stalled maps, which README.md gives, holds between crews whatever their weights, among one crew's maps and among emergencies. The listed order gives way to it, and a crew doesn't get back the share that it loses this way. It cuts off no request that has started.
 - That limit also holds while a healthy map only needs a worker for work on the disk. Paused maps don't count as waiting, so a stalled emergency may use every worker.

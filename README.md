@@ -87,14 +87,18 @@ Every rule below also relies on things that are only tested: reading the job lis
 
 **Pruning**
 - Proved: Only tablets with a job on the first list are picked for clearing, and none is if that list has a refused entry or there's no `--prune`. Only files on those tablets are picked, and never one whose name begins with a dot, or that the first list names for that tablet, ignoring ASCII case.
-- Only tested: The picked files are what's removed, and every other plain file is picked. Folders, links and a listed map under another name on its tablet stay. A tablet is cleared before it's given a map, and an emergency only waits for the emergencies' tablets. A file that can't be taken off holds up no job, and one that another tablet needs isn't downloaded again.
+- Only tested: The picked files are what's removed, and every other plain file is picked. Folders, links and a listed map under another name on its tablet stay. A tablet is cleared before it's given a map, and an emergency only waits for the emergencies' tablets. A file that can't be taken off holds up no job, and one that another tablet needs isn't downloaded again. A recent file is kept once, is found by later jobs, expires on time and makes way for listed maps.
 
 **Shares**
-- Proved: As long as two crews keep their weights and both have a chunk to fetch, each one's requests are in proportion to its weight, to within 76 KB. So neither is passed over forever. That counts requests that go on to fail, but not an emergency's, or the repeat of one that was cut off. A crew's chunk doesn't count as one to fetch while it's held back: by its wait for a retry, by eight failures in a row of its download, by the limit on stalled maps, or because its job is about to look at its tablet.
+- Proved: As long as two crews keep their weights and both have a chunk to fetch, each one's requests are in proportion to its weight, to within 76 KB. So neither is passed over forever. That counts requests that go on to fail, but not an emergency's, or the repeat of one that was cut off or kept its turn at a busy server. It holds however few requests are sent at once. A crew's chunk doesn't count as one to fetch while it's held back: by its wait for a retry, by eight failures in a row of its download, by the limit on stalled maps, or because its job is about to look at its tablet.
 - Only tested: The bytes arrive, scattered failures and stalls leave a crew with chunks to fetch, and a crew's own jobs go in order.
 
+**Busy servers**
+- Proved: No request starts beyond the number that the run allows itself at once, which is never less than one or more than `--parallel`. Each 503 or 429 that's excused lowers that number, unless it's one already.
+- Only tested: Those answers are excused just if the request had company, and then cost no attempt. The refused chunks arrive by weight. The number only falls for those answers, and returns to `--parallel`.
+
 **Stalled maps**
-- Proved: While a map that's neither stalled nor paused has a step to take, no step starts that would give stalled maps more than half of the workers (rounded down, but at least one), or the last of two or more. A timeout on record stalls a map just if none of its chunks has been recorded since the request, and recording one ends the stall.
+- Proved: While a map that's neither stalled nor paused has a step to take, no step starts that would give stalled maps more than half of the workers or of a busy server's number (rounded down, but at least one), or the last of two or more workers. A timeout on record stalls a map just if none of its chunks has been recorded since the request, and recording one ends the stall.
 - Only tested: Timeouts and chunks reach that record, and other failures aren't taken for timeouts. A new list ends a stall just if it has a new revision. Each stalling map costs the rest one timeout at most, and a crew doesn't get back the share that it loses.
 
 **Emergencies**
@@ -102,7 +106,7 @@ Every rule below also relies on things that are only tested: reading the job lis
 - Only tested: The list is read in time, a step that's cut off isn't taken for a failure, and emergencies go in order.
 
 **Progress**
-- Proved: A worker that asks gets a step whenever a job that isn't paused has one to take. The schedule only says to cut off a step for an emergency, or because no job needs it any more. Until every job is finished, a step is running, a retry is coming or a step can start.
+- Proved: A worker that asks gets a step whenever a job that isn't paused has one to take. Here and for stalled maps, a fetch doesn't count while the run has as many in flight as it allows itself. The schedule only says to cut off a step for an emergency, or because no job needs it any more. Until every job is finished, a step is running, a retry is coming or a step can start.
 - Only tested: Idle workers wake up, and the run ends.
 
 **Retries**
@@ -114,4 +118,4 @@ Every rule below also relies on things that are only tested: reading the job lis
 - Only tested: The run ends with a fresh list, or else chooses exit code 3. A good map is reported as ready, and a good run chooses 0. A tablet that has left isn't given a new folder or reported as ready. The lines are printed, and the program exits with the chosen code.
 - Not checked at all: That the folder holding a ready map is really a tablet. It may be an empty mount point, or one that the run made for a tablet that it never saw.
 
-The tests run the whole command against fakes of both services, with stalls, outages, wrong replies, revisions, signals, kills, power cuts and a failing disk. One of them generates evenings that mix revisions, emergencies, outages, stops and power cuts. Others generate racks to prune, racks of twins, with copies, old chunks and broken tablets, and lists in which twins come and go. test/depot.py runs the built program against real HTTP servers on a slow link.
+The tests run the whole command against fakes of both services, with stalls, outages, wrong replies, revisions, signals, kills, power cuts and a failing disk. One of them generates evenings that mix revisions, emergencies, outages, stops and power cuts. Others generate racks to prune, racks of twins, with copies, old chunks and broken tablets, lists in which twins come and go, busy servers, tablets that leave, late copies, revisions that change tablets, and nights of wrong lists. test/depot.py runs the built program against real HTTP servers on a slow link.
