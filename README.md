@@ -90,7 +90,7 @@ Every rule below also relies on things that are only tested: reading the job lis
 - Only tested: The picked files are what's removed, and every other plain file is picked. Folders, links and a listed map under another name on its tablet stay. A tablet is cleared before it's given a map, and an emergency only waits for the emergencies' tablets. A file that can't be taken off holds up no job, and one that another tablet needs isn't downloaded again. A recent file is kept once, is found by later jobs, expires on time and makes way for listed maps.
 
 **Shares**
-- Proved: As long as two crews keep their weights and both have a chunk to fetch, each one's requests are in proportion to its weight, to within 76 KB. So neither is passed over forever. That counts requests that go on to fail, but not an emergency's, or the repeat of one that was cut off or kept its turn at a busy server. It holds however few requests are sent at once. A crew's chunk doesn't count as one to fetch while it's held back: by its wait for a retry, by eight failures in a row of its download, by the limit on stalled maps, or because its job is about to look at its tablet.
+- Proved: As long as two crews keep their weights and both have a chunk to fetch, each one's requests are in proportion to its weight, to within 76 KB. So neither is passed over forever. That counts requests that go on to fail or be refused, but not an emergency's, or the repeat of one that was cut off or kept its turn at a busy server. It holds however few requests are sent at once. A crew's chunk doesn't count as one to fetch while it's held back: by its wait for a retry, by eight failures in a row of its download, by the limit on stalled maps, or because its job is about to look at its tablet.
 - Only tested: The bytes arrive, scattered failures and stalls leave a crew with chunks to fetch, and a crew's own jobs go in order.
 
 **Busy servers**

@@ -33,7 +33,8 @@ pub shared type Depot {
   pub corrupt: Set<(Text, Int)> = Set(),        // a map and a chunk whose last byte is always wrong
   pub must_not_fetch: Set<Text> = Set(),        // the headings of some chunks
   pub link: Link? = none,                       // if there is one, the replies take turns on it
-  // a map and a revision, and the only answer to them
+
+  // A map and a revision, and the only answer that they get.
   pub statuses: Map<(Text, Text), Int> = Map(),
   pub failure_status: Int = 503,  // of `failing_once`
   pub capacity: Capacity? = none,
