@@ -72,8 +72,8 @@ test "whenever tablets leave, just those are reported as not ready, and none is 
     // t9 stays, and keeps the run going.
     Peers.jobs = [job_on("t9", "oak"), job_on("t9", "elm", 4)]
     if are_chunks_on_tablets { write_file("rack/.partial", "not a folder") }
-    var gone = Set<Text>()
-    move_tablets(stays, :before_the_run, edit gone)
+    var gone = Set<Text>(), replaced = Set<Text>()
+    move_tablets(stays, :before_the_run, edit gone, edit replaced)
     set_peer("jobs", :down)
     preload = start_command(
       "rack --parallel 1 --attempts 2 --poll 100ms {if is_pruning { "--prune" } else { "" }}"
@@ -84,20 +84,31 @@ test "whenever tablets leave, just those are reported as not ready, and none is 
       (Stage.delivered, 3s),
     ] {
       wait(pause)
-      move_tablets(stays, stage, edit gone)
+      move_tablets(stays, stage, edit gone, edit replaced)
       set_peer("jobs", :ok)
     }
 
-    expect preload.wait_for_exit(1m) == if gone.is_empty() { 0 } else { 1 }
+    exit_code = preload.wait_for_exit(1m)
+    var is_all_ready = true
     for listed in Peers.jobs {
+      // An empty tablet that takes another's place may come too late to be given the map.
       is_here = not gone.has(listed.target.tablet)
-      expect preload.stdout().contains("ready      {listed.target.label()}") == is_here
+      is_ready = if replaced.has(listed.target.tablet) {
+        is_on_tablet(listed.target)
+      } else {
+        is_here
+      }
+
+      expect preload.stdout().contains("ready      {listed.target.label()}") == is_ready
       expect io.exists("rack/{listed.target.tablet}") == is_here
+      is_all_ready = is_all_ready and is_ready
     }
+
+    expect exit_code == if is_all_ready { 0 } else { 1 }
   })
 }
 
-fn move_tablets(stays: [Stay], stage: Stage, edit gone: Set<Text>) {
+fn move_tablets(stays: [Stay], stage: Stage, edit gone: Set<Text>, edit replaced: Set<Text>) {
   for index, stay in stays {
     tablet = "t{index}"
     if stay.leaves == stage and io.exists("rack/{tablet}") {
@@ -105,7 +116,11 @@ fn move_tablets(stays: [Stay], stage: Stage, edit gone: Set<Text>) {
       gone.add(tablet)
     }
 
-    if stay.arrives == stage { io.make_folders("rack/{tablet}") }
+    if stay.arrives == stage {
+      io.make_folders("rack/{tablet}")
+      if gone.swap_remove(tablet) { replaced.add(tablet) }
+    }
+
     if stage == if stay.is_listed_late { Stage.delivered } else { Stage.before_the_run } {
       Peers.jobs.insert(0, job_on(tablet, "oak"))
     }
