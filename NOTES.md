@@ -1,25 +1,16 @@
 # Notes
 
-## Open questions about the spec
-- Should a stalled map be tried less often while the server is busy? Rule 7 is kept for workers, and for the server's places while it's sent two or more requests at once. But once the run is down to one, each try of a stalled map holds up the rest for a timeout, as it does with `--parallel 1`. Passing it over would cost a crew its share after a single lost request, against rule 15.
-
 ## Rules that must always hold
-1. A map in a tablet's folder is whole, and all from one revision.
-2. A chunk that has been saved isn't fetched again, whether after an emergency, a failure, or a stop and restart. The exceptions are a map whose chunks turn out not to match its checksum, chunks that have expired, and chunks that are gone or are on another tablet that can't be read.
-3. Crews with work waiting get bytes in proportion to their weights, and even the lightest gets its turn. That holds through scattered failures, stalls among them, but gives way to the limit on stalled maps.
+1. A map in a tablet's folder is whole and all from one revision. Whatever its size, it's only ready if all of it matches its checksum.
+2. A good chunk that's in the rack, or on its way, isn't fetched again: not for another tablet, not after an emergency, a failure or a stop and restart, and not because its job was off the list. The exceptions are a map whose chunks turn out not to match its checksum, chunks that have expired, which takes at least 7 days, and chunks that are gone or are on another tablet that can't be read.
+3. Crews with work waiting get bytes in proportion to their weights, and even the lightest gets its turn. That holds through scattered failures, stalls among them, and however few requests the server takes at once. It gives way to the limit on stalled maps.
 4. While an emergency job is unfinished, no ordinary transfer runs.
 5. A stalled request can't hang the run. It times out, and is retried after growing waits.
-6. The dispatcher is never told that a map is ready when it isn't.
+6. The dispatcher is never told that a map is ready when it isn't, or when its tablet's folder has left the rack.
 7. Stalled maps never take the last of two or more workers from a healthy map that could use it.
-8. A chunk saved in the last 7 days isn't fetched again just because its job was off the list.
-9. A map of any size is only ready if all of it matches its checksum.
-10. A good chunk that's in the rack, or on its way, isn't fetched again for another tablet.
-11. Trouble with one tablet never keeps a map from another. The exception is a mount that has hung.
-12. Clearing never takes off a map that the list names for that tablet, and takes nothing off a tablet that has no job.
-13. A file that can't be taken off keeps no map from any tablet.
-14. A map is never reported as ready for a tablet whose folder has left the rack.
-15. Crews get their bytes by weight, however few requests the server takes at once.
-16. Keeping an unlisted file never costs a tablet a listed map.
+8. Trouble with one tablet never keeps a map from another, and a file that can't be taken off keeps no map from any tablet. The exception is a mount that has hung.
+9. Clearing never takes off a map that the list names for that tablet, and takes nothing off a tablet that has no job.
+10. Keeping an unlisted file never costs a tablet a listed map.
 
 ## Other rules that a user would notice
 - A run ends when its list is done. An emergency that's listed after that needs another run.

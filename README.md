@@ -27,7 +27,7 @@ Before a new revision replaces a file that's the very map that another tablet is
 
 A map is *stalled* once one of its requests times out, and none of its chunks has arrived since that request was sent. Twins are one map. It stays stalled until a chunk arrives, or it gets a new revision and no twin is left on the old one. While a healthy map is waiting, stalled maps together are given no more than half of `--parallel`, rounded down but at least one. Otherwise they may use every worker. So with two or more workers, each stalling map holds up the maps that are waiting for one timeout at most. A map that only comes to need a worker later, because it's newly listed or its retry is due, may have to wait for a stalled request to time out.
 
-If the map server answers 503 or 429 to a request that overlapped another, the run takes it to be busy. That costs no attempt and no share: the chunk is asked for again, in its turn. The run then acts as if `--parallel` were the number of requests still in flight, or one, though work on the disk goes on. From the eighth chunk after that, each one that arrives raises the number by one, as any timeout does, until it's back at `--parallel`. Those answers only count as failures for a request that was alone. The limit of this rule is that the run can't tell why it was refused. If other clients fill the server, or requests that the run has hung up on, lone requests fail and use attempts. And a map that's always refused slows the rest to one request at a time whenever it's tried, so that they may wait for a stalled request to time out.
+If the map server answers 503 or 429 to a request that overlapped another, the run takes it to be busy. That costs no attempt and no share: the chunk is asked for again, in its turn. The run then acts as if `--parallel` were the number of requests still in flight, or one, though work on the disk goes on. From the eighth chunk after that, each one that arrives raises the number by one, as any timeout does, until it's back at `--parallel`. Those answers only count as failures for a request that was alone. The limit of this rule is that the run can't tell why it was refused. If other clients fill the server, or requests that the run has hung up on, lone requests fail and use attempts. And a map that's always refused slows the rest to one request at a time whenever it's tried, so that they may wait for a stalled request to time out. Once a busy server is down to one request, each try of a stalled map holds up the rest for a timeout.
 
 Once a run has seen or made a tablet's folder, it never makes it again. While the folder is missing, its jobs fail and are retried, like those of a tablet that can't be written to. The run looks at the rack whenever it reads the job list. This has two limits. A tablet that the run never saw, such as one that left before it began, gets a new folder and is reported as ready. And a mount point that's left empty looks like a tablet with no maps, so a map that's delivered after the tablet has gone is written there, and is reported as ready.
 
