@@ -1,7 +1,8 @@
 // These tests run the whole command, against a map service that only takes a few requests at once.
-import server/scenarios { HostProcess, Peers, becomes_true, start_command, wait }
+import server/scenarios { HostProcess, Peers, becomes_true, run_command, start_command, wait }
 import ./depot { Capacity, Depot, Link, emergency, is_on_tablet, job, with_depot }
 import ./jobs { Job }
+import ./samples
 
 with scenarios
 with Peers = Depot {}
@@ -65,6 +66,19 @@ test "a map that's always refused is pressed once for each of its attempts, afte
 
     // After eight failures in a row, only the first chunk is tried.
     expect Peers.requests.size == 3 + 8 + 1
+  })
+}
+
+test "a refusal that's excused isn't logged" {
+  with_depot(() => {
+    Peers.jobs = [Job { target: samples.target("t1", "oak", 2_621_440), crew: "north", weight: 1 }]
+    Peers.capacity = Capacity { requests: 2, status: 429 }
+    run = run_command("rack --attempts 1")
+    expect run.exit_code == 0 and Peers.served.size == 40 and Peers.requests.size > 40
+    expect run.stderr.lines() == [
+      "t1/oak (revision r1): ready",
+      "preload: downloaded 2621440 bytes, delivered 2621440 bytes",
+    ]
   })
 }
 

@@ -8,6 +8,7 @@ import server/scenarios {
 import ./chunks { chunk_size }
 import ./depot { Depot, is_on_tablet, job_on, put_on_tablet, set_age, with_depot }
 import ./jobs { Job, Target }
+import ./samples
 
 with scenarios
 with Peers = Depot {}
@@ -162,6 +163,57 @@ test "a stop doesn't wait for a file to be kept, and leaves it on its tablet" {
     while traces_of("oak") == ["rack/t1/oak"] { wait(1ms) }
     preload.signal(:term)
     expect preload.wait_for_exit(1s) == 143 and traces_of("oak") == ["rack/t1/oak"]
+  })
+}
+
+// Returns the bytes of each file in the folder of kept files.
+fn kept_files() -> List<List<u8>> {
+  io.list_names("rack/.partial/cleared").map(name => io.read("rack/.partial/cleared/{name}"))
+}
+
+test "a kept file serves a map whose name has other capitals" {
+  with_depot(() => {
+    (fir, oak) = (job_on("t1", "fir"), job_on("t2", "oak"))
+    write_file("rack/t1/OAK", samples.bytes_of(oak.target))
+    set_age(job_on("t1", "OAK").target, day)
+    Peers.jobs = [fir]
+    expect run_command("rack --prune").stderr.starts_with("t1/OAK: removed\n")
+    expect deliver([fir, oak], "") == 0
+  })
+}
+
+test "a file whose time is in the future is kept, and an empty one isn't" {
+  with_depot(() => {
+    oak = job_on("t1", "oak")
+    put_map(oak, -30 * day)
+    write_file("rack/t1/blank", "")
+    set_age(job_on("t1", "blank").target, day)
+    Peers.jobs = [job_on("t1", "fir")]
+    run = run_command("rack --prune")
+    expect run.exit_code == 0 and run.stderr.starts_with("t1/blank: removed\nt1/oak: removed\n")
+    expect not io.exists("rack/t1/blank") and not io.exists("rack/t1/oak")
+    expect kept_files() == [samples.bytes_of(oak.target)]
+  })
+}
+
+test "two revisions of one name and size are both kept" {
+  with_depot(() => {
+    put_map(job_on("t1", "oak"))
+    put_map(job_on("t2", "oak", 3, "r2"))
+    expect deliver([job_on("t1", "fir"), job_on("t2", "fir")]) == 3
+    expect not io.exists("rack/t1/oak") and not io.exists("rack/t2/oak")
+    expect deliver([job_on("t1", "oak", 3, "r2"), job_on("t2", "oak")], "") == 0
+  })
+}
+
+test "someone else's file among the kept ones doesn't expire" {
+  with_depot(() => {
+    put_map(job_on("t1", "oak"), 0s)
+    expect deliver([job_on("t1", "fir")]) == 3 and kept_files().size == 1
+    write_file("rack/.partial/cleared/notes.txt", "mine")
+    wait(30 * day)
+    expect deliver([job_on("t1", "fir")], "") == 0
+    expect io.list_names("rack/.partial/cleared") == ["notes.txt"]
   })
 }
 

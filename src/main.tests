@@ -142,6 +142,15 @@ test "a refused job is reported, and the rest are done" {
   })
 }
 
+test "a list whose only entry is refused isn't called empty" {
+  with_depot(() => {
+    Peers.crewless = [job("north", "oak", 3)]
+    run = run_command("rack")
+    expect run.exit_code == 1 and run.stdout == "refused    job 1: its crew isn't listed\n"
+    expect run.stderr == "refused job 1: its crew isn't listed\n" and Peers.requests.is_empty()
+  })
+}
+
 test "a refusal is logged at once, and only once" {
   with_depot(() => {
     Peers.jobs = [job("north", "oak", 12), job("north", "oak", 1, revision: "r2")]
