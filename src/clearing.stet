@@ -253,11 +253,3 @@ fn take_back(added: [Path]) {
     io.remove(file, durable: false) catch _ {}
   }
 }
-
-// Once the work is cut off, files can seem to fail when nothing is wrong with them.
-fn log_trouble(what: Str, error: io.Error) {
-  if tasks.is_canceled() { fail error }
-  log("{what}: {error.unquoted()}")
-}
-
-fn log(message: Str) { Log.line("{system.unquoted_line(message)}") }

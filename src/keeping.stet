@@ -112,7 +112,7 @@ fn Rack.shares_disk_with_kept(self, shelf: Shelf) -> Bool {
 
 // Returns how many went.
 fn Rack.drop_oldest_kept(self, count: Int) -> Int {
-  spare = @spare_files(Needs.lacked()) catch _ { return 0 }
+  spare = @spare_files(Work.lacked()) catch _ { return 0 }
   var dropped = 0
   for entry in spare.sorted_by(entry => entry.stat.modified) {
     if dropped == count { break }

@@ -20,8 +20,9 @@ import system { FileTime }
 import tasks
 import ./chunks
 import ./jobs { Edition, Target }
-import ./needs { Needs }
+import ./logging { log, log_trouble }
 import ./searches { Searches }
+import ./shared_work { Work }
 import ./sightings { Sightings }
 
 pub type Rack { folder: Path }

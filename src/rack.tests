@@ -2,15 +2,10 @@ import file_details
 import system { FakeDisk }
 import ./chunks { chunk_size }
 import ./samples
+import ./schedule { Schedule }
 
 with Fs, Disk, FileInfo, FileControl = FakeDisk.new()
-with Needs = NoNeeds {}
-
-type NoNeeds {}
-
-NoNeeds is Needs {
-  fn lacked(self) -> List<Edition> { [] }
-}
+with Work = Schedule(parallel: 1, max_attempts: 1)
 
 fn oak(revision: Str = "r1") -> Target { samples.target("t1", "oak", 2 * chunk_size + 5, revision) }
 

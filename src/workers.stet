@@ -1,48 +1,18 @@
 // Carries out the schedule's steps, several at a time.
 import io
 import semaphore { Semaphore }
-import system
 import tasks
-import ./jobs { Edition, Target }
-import ./needs { Needs }
+import ./jobs { Target }
+import ./logging { log }
 import ./pruning { Plan, Pruning }
 import ./rack { Rack, Shelf }
 import ./retries
 import ./schedule { Report, Schedule }
 import ./searches { Searches }
 import ./services { JobService, MapService }
+import ./shared_work { Work, changed }
 import ./steps { Outcome, Step }
 import ./traffic { Traffic }
-
-// Woken whenever the schedule has changed.
-const changed = tasks.Notify.new()
-
-shared port Work = Schedule {
-  set_list,
-  start_next,
-  is_wanted,
-  are_twins_ready,
-  tablets_waiting_for,
-  urgent_tablets,
-  targets,
-  lacked,
-  other_revisions,
-  is_yet_to_begin,
-  note_arrival,
-  note_timeout,
-  note_busy,
-  keeps_turn,
-  finish,
-  time_to_next_retry,
-  is_finished,
-  report,
-}
-
-type ListedNeeds {}
-
-ListedNeeds is Needs {
-  fn lacked(self) -> List<Edition> { Work.lacked() }
-}
 
 // One worker at a time clears tablets.
 shared port Clearing = Semaphore
@@ -66,7 +36,6 @@ pub fn run(
   claim last follow_job_list returned ending and result.1 == ending
 
   with Work = Schedule(limits.parallel, limits.max_attempts),
-      Needs = ListedNeeds {},
       Pruning = Plan(limits.is_pruning),
       Clearing = Semaphore(1),
       Looking = Semaphore(1) {
@@ -207,8 +176,6 @@ fn describe(outcome: Outcome) -> Str? {
     :failed(reason) => reason
   }
 }
-
-fn log(message: Str) { Log.line("{system.unquoted_line(message)}") }
 
 fn attempt(step: Step, maps: MapService, tablets: Rack) -> Outcome {
   // A step only succeeds on the disk's own word, about this very map and chunk.

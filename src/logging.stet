@@ -1,0 +1,13 @@
+// Writes progress and trouble to standard error, a line at a time.
+import io
+import system
+import tasks
+
+pub fn log(message: Str) { Log.line("{system.unquoted_line(message)}") }
+
+// Once the work is cut off, files can seem to fail when nothing is wrong with them. So the error is
+// then passed on, and not logged.
+pub fn log_trouble(what: Str, error: io.Error) {
+  if tasks.is_canceled() { fail error }
+  log("{what}: {error.unquoted()}")
+}
