@@ -1,5 +1,4 @@
-// Takes the files that no job names off the tablets, for --prune, and sees to it that a file
-// doesn't take another tablet's map with it when it's taken off or replaced.
+// Takes the files that no job names off the tablets, for --prune.
 part of rack
 
 // A plain file, directly in a tablet's folder.
@@ -53,11 +52,15 @@ fn Rack.take_all_off(self, old_files: [OldFile], listed: [Target]) {
 
   by_name = listed.group_by(target => (target.map.lower_ascii(), Int(target.size)))
 
-  // The files that may have to be set aside go last, when there's the most room for that.
+  // The files that may have to be saved as chunks go last, when there's the most room for that.
   var secured = Set<Edition>()
   for file in old_files.sorted_by(file => by_name.has(file.name_and_size())) {
     @take_off(file, by_name.get(file.name_and_size()) else [], edit secured) catch e {
-      log_trouble("{file.tablet}/{file.name}: not removed", e)
+      what = "{file.tablet}/{file.name}: not removed"
+      match e {
+        handover.NowhereToSave(nowhere) => nowhere.log(what)
+        io.Error(error) => log_trouble(what, error)
+      }
     }
   }
 
@@ -147,12 +150,14 @@ fn Rack.take_off(self, file: OldFile, lookalikes: [Target], edit secured: Set<Ed
     // An empty map needs no request anyway.
     if file.size > 0 and is_recent(file.modified, Clock.now()) {
       @keep(file, edit added) catch _ {
-        tasks.uncanceled(forever, () => take_back(replace(edit added, [])))
+        tasks.uncanceled(forever, () => undo_saves(replace(edit added, [])))
       }
     }
 
     for edition, twins in lookalikes.group_by(target => target.edition()) {
-      if not secured.has(edition) and @secure(path, twins, edit added) { safe.push(edition) }
+      if secured.has(edition) or not handover.is_their_map(path, twins) { continue }
+      added.append(handover.save_as_chunks(self, path, twins))
+      safe.push(edition)
     }
 
     // If the removal were cut off, the file could go without a word.
@@ -160,96 +165,10 @@ fn Rack.take_off(self, file: OldFile, lookalikes: [Target], edit secured: Set<Ed
     tasks.uncanceled(forever, () => io.remove(path, durable: false))
   } catch e {
     // The file is still there to be copied, and the copy may need the room.
-    take_back(added)
+    undo_saves(added)
     fail e
   }
 
   secured.extend(safe)
   log("{file.tablet}/{file.name}: removed")
-}
-
-// The job's old file is about to be replaced. It goes even if it can't be set aside, so this only
-// fails if it's cut off.
-fn Rack.secure_old_revision(self, target: Target, others: [Target]) {
-  path = @map_file(target)
-  for _, twins in others.group_by(other => other.edition()) {
-    var added = List<Path>()
-    _ = @secure(path, twins, edit added) catch e {
-      log_trouble("{target.tablet}/{target.map}: the old revision isn't kept", e)
-      continue
-    }
-  }
-
-  // A file that was being read may seem wrong once the work is cut off.
-  let_others_run(path)
-}
-
-// Returns whether the file is the twins' map. If so, they can now get it without that file.
-fn Rack.secure(self, file: Path, twins: [Target], edit added: List<Path>) -> Bool {
-  if not is_copy(file, twins[0]) { return false }
-  is_elsewhere = is_copy(@whole_file(:rack, twins[0].edition()), twins[0])
-    or @has_good_chunks(twins)
-    or twins.any(twin => is_copy(@map_file(twin), twin))
-  if not is_elsewhere {
-    @set_aside(file, twins, edit added)
-    Searches.note_set_aside(twins[0].edition())
-  }
-
-  true
-}
-
-// An earlier file may have been set aside for these twins.
-fn Rack.has_good_chunks(self, twins: [Target]) -> Bool {
-  var hash = Sha256.new()
-  @add_chunks(twins[0], :chunks(shelves_for(twins)), edit hash, _ => {}) catch _ { return false }
-  codec.hex(hash.digest()) == twins[0].sha256
-}
-
-// Where a download would save its chunks, in order.
-fn shelves_for(twins: [Target]) -> List<Shelf> {
-  [Shelf.rack] + twins.map(twin => Shelf.tablet(twin.tablet))
-}
-
-// A file that can't be read is of no use as a source.
-fn is_copy(file: Path, target: Target) -> Bool {
-  has_contents(file, target) catch _ { false }
-}
-
-// Saves the file as the map's chunks, wherever a download would, for the twins' search to find.
-// `added` gets the chunks that weren't there before.
-fn Rack.set_aside(self, file: Path, twins: [Target], edit added: List<Path>) {
-  var trouble: io.Error? = none
-  for shelf in shelves_for(twins) {
-    var written = List<Path>()
-    @save_as_chunks(file, shelf, twins[0].edition(), edit written) catch e {
-      take_back(written)
-      trouble = e
-      continue
-    }
-
-    return added.append(written)
-  }
-
-  error = trouble else panic("there's at least one shelf")
-  fail io.Error { ..error, path: "another tablet needs it, and it can't be saved in {error.path}" }
-}
-
-fn Rack.save_as_chunks(self, file: Path, shelf: Shelf, edition: Edition, edit added: List<Path>) {
-  folder = @chunk_folder(shelf, edition)
-  had = Set.of(list_chunks(folder, edition))
-  opened = io.open(file)
-  for chunk in 0..chunks.count(edition.size) {
-    let_others_run(file)
-    span = chunks.span(edition.size, chunk)
-    bytes = opened.read_exact(span.offset, span.length) else fail opened.error(:changed)
-    if not had.has(chunk) { added.push("{folder}/{chunk}") }
-    @save_chunk(shelf, edition, chunk, bytes)
-  }
-}
-
-// Any chunk that stays is a good one, and goes when its map is finished. A kept file expires.
-fn take_back(added: [Path]) {
-  for file in added {
-    io.remove(file, durable: false) catch _ {}
-  }
 }

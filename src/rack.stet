@@ -19,6 +19,7 @@ import sha256 { Sha256 }
 import system { FileTime }
 import tasks
 import ./chunks
+import ./handover
 import ./jobs { Edition, Target }
 import ./logging { log, log_trouble }
 import ./searches { Searches }
@@ -61,8 +62,16 @@ pub fn Rack.lock(self) -> io.Lock {
 
 // Reading a large map takes a while, and neither an emergency nor a stop should have to wait for
 // it.
-fn let_others_run(file: Path) {
+pub fn let_others_run(file: Path) {
   if not tasks.yield_now() { fail io.error(file, :canceled) }
+}
+
+// Removes chunks or a kept file that have just been saved, and turn out not to be wanted. One that
+// stays does no harm: it goes when its map is finished, or expires.
+pub fn undo_saves(new_files: [Path]) {
+  for file in new_files {
+    io.remove(file, durable: false) catch _ {}
+  }
 }
 
 fn key(edition: Edition) -> Text {
@@ -71,9 +80,9 @@ fn key(edition: Edition) -> Text {
 
 fn Rack.file_on(self, tablet: Str, map: Str) -> Path { "{@folder}/{tablet}/{map}" }
 
-fn Rack.map_file(self, target: Target) -> Path { @file_on(target.tablet, target.map) }
+pub fn Rack.map_file(self, target: Target) -> Path { @file_on(target.tablet, target.map) }
 
-fn Rack.whole_file(self, shelf: Shelf, edition: Edition) -> Path {
+pub fn Rack.whole_file(self, shelf: Shelf, edition: Edition) -> Path {
   match shelf {
     :rack => "{@kept_folder()}/{kept_name_of(edition)}"
     :tablet(name) => @file_on(name, edition.map)
@@ -87,7 +96,7 @@ fn Rack.partial_folder(self, shelf: Shelf) -> Path {
   }
 }
 
-fn Rack.chunk_folder(self, shelf: Shelf, edition: Edition) -> Path {
+pub fn Rack.chunk_folder(self, shelf: Shelf, edition: Edition) -> Path {
   "{@partial_folder(shelf)}/{key(edition)}"
 }
 
@@ -218,7 +227,7 @@ pub fn Rack.find_chunks(self, target: Target) -> Stock {
   stock
 }
 
-fn list_chunks(folder: Path, edition: Edition) -> List<Int> {
+pub fn list_chunks(folder: Path, edition: Edition) -> List<Int> {
   if not io.exists(folder) { return [] }
   io.list(folder).filter_map(entry => chunk_number(entry, edition))
 }
@@ -228,7 +237,7 @@ spec fn is_map(bytes: [u8], target: Target) -> Bool {
   bytes.size == target.size and codec.hex_of(sha256.sha256_of(bytes)) == target.sha256
 }
 
-fn has_contents(file: Path, target: Target) -> Bool {
+pub fn has_contents(file: Path, target: Target) -> Bool {
   // Whatever its size, the whole file has to match, as long as nothing changes it meanwhile.
   claim never uses files except [files.read]
   claim every contents: List<u8> {
@@ -289,7 +298,10 @@ pub fn Rack.publish(self, target: Target, source: Source, others: [Target] = [])
       and durable
   }
 
-  claim before io.rename(_, _, _) { Rack.secure_old_revision(_, target, others) returned _ }
+  claim before io.rename(_, _, _) {
+    handover.save_old_revision_as_chunks(_, target, others) returned _
+  }
+
   claim if succeeds { io.rename returned _ }
 
   // The draft has to be on the tablet's own disk, to be renamed into place.
@@ -311,7 +323,7 @@ pub fn Rack.publish(self, target: Target, source: Source, others: [Target] = [])
   }
 
   // The new map has taken its room first.
-  @secure_old_revision(target, others) catch e {
+  handover.save_old_revision_as_chunks(self, target, others) catch e {
     tasks.uncanceled(forever, () => io.remove(draft))
     fail e
   }
@@ -332,7 +344,7 @@ fn Rack.join_chunks(self, target: Target, source: Source, draft: Path) -> Bool {
   codec.hex(hash.digest()) == target.sha256
 }
 
-fn Rack.add_chunks(
+pub fn Rack.add_chunks(
   self,
   target: Target,
   source: Source,

@@ -5,13 +5,13 @@ import ./rack { Lookalike }
 
 pub type Findings {
   useless: Map<Edition, List<Lookalike>> = Map(),
-  set_aside: Set<Edition> = Set(),  // maps that have been saved as chunks since their last search
+  new_chunks: Set<Edition> = Set(),  // maps that have been saved as chunks since their last search
 }
 
 pub shared port Searches = Findings {
   rule_out,
   untried,
-  note_set_aside,
+  note_new_chunks,
   forget_chunks,
   has_new_chunks,
 }
@@ -28,9 +28,9 @@ pub fn Findings.untried(self, edition: Edition, lookalikes: [Lookalike]) -> List
   lookalikes.filter(file => not useless.has(file))
 }
 
-pub fn Findings.note_set_aside(edit self, edition: Edition) { @set_aside.add(edition) }
+pub fn Findings.note_new_chunks(edit self, edition: Edition) { @new_chunks.add(edition) }
 
-// Any chunks that were set aside are about to be found, or have gone.
-pub fn Findings.forget_chunks(edit self, edition: Edition) { @set_aside.swap_remove(edition) }
+// Any new chunks are about to be found, or have gone.
+pub fn Findings.forget_chunks(edit self, edition: Edition) { @new_chunks.swap_remove(edition) }
 
-pub fn Findings.has_new_chunks(self, edition: Edition) -> Bool { @set_aside.has(edition) }
+pub fn Findings.has_new_chunks(self, edition: Edition) -> Bool { @new_chunks.has(edition) }

@@ -15,7 +15,7 @@ pub type Outcome =
   | map_missing
   | found_copy(Shelf)
   | found_chunks(Stock)
-  | new_chunks  // Some have been set aside since the search.
+  | new_chunks  // A file has been saved as chunks since the search.
   | saved_chunk(Shelf)
   | map_ready
   | damaged

@@ -2,6 +2,7 @@
 import io
 import semaphore { Semaphore }
 import tasks
+import ./chunk_files
 import ./jobs { Target }
 import ./logging { log }
 import ./pruning { Plan, Pruning }
@@ -342,24 +343,12 @@ fn find_late_copy(step: Step, tablets: Rack) -> Shelf? {
   found
 }
 
-// Chunks go in the rack's own folder, where no tablet can run out of room for them or take them
-// away. But that folder may be too small, or be nothing but a place to mount the tablets.
 fn save_chunk(step: Step, chunk: Int, bytes: [u8], tablets: Rack) -> Shelf {
-  var trouble = {
-    tablets.save_chunk(:rack, step.edition, chunk, bytes)
-    return :rack
-  } catch e {
-    e
-  }
-
-  for name in Work.tablets_waiting_for(step.edition) {
-    tablets.save_chunk(:tablet(name), step.edition, chunk, bytes) catch e {
-      trouble = e
-      continue
-    }
-
-    return :tablet(name)
-  }
-
-  fail trouble
+  chunk_files.on_first_shelf(
+    () => Work.tablets_waiting_for(step.edition),
+    shelf => {
+      tablets.save_chunk(shelf, step.edition, chunk, bytes)
+      shelf
+    },
+  )
 }
