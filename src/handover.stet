@@ -7,7 +7,7 @@ import ./chunk_files
 import ./chunks
 import ./jobs { Edition, Target }
 import ./logging { log, stop_if_cut_off }
-import ./rack { Rack, Shelf, has_contents, let_others_run, list_chunks, undo_saves }
+import ./rack { Rack, Shelf, is_copy, let_others_run, list_chunks, undo_saves }
 import ./searches { Searches }
 
 // No shelf could take the chunks. `cause` is what went wrong with the last.
@@ -17,8 +17,6 @@ pub fn NowhereToSave.log(self, what: Str) {
   stop_if_cut_off(@cause)
   log("{what}: another tablet needs it, and it can't be saved in {@cause.unquoted()}")
 }
-
-pub fn is_their_map(file: Path, twins: [Target]) -> Bool { is_copy(file, twins[0]) }
 
 // `file` is the twins' map. Unless they can get it without that file already, this saves it
 // wherever their download would, for their search to find. Returns the chunk files that are new.
@@ -41,7 +39,7 @@ pub fn save_as_chunks(rack: Rack, file: Path, twins: [Target]) -> List<Path> {
 pub fn save_old_revision_as_chunks(rack: Rack, target: Target, others: [Target]) {
   file = rack.map_file(target)
   for _, twins in others.group_by(other => other.edition()) {
-    if not is_their_map(file, twins) { continue }
+    if not is_copy(file, twins[0]) { continue }
     _ = save_as_chunks(rack, file, twins) catch nowhere {
       nowhere.log("{target.tablet}/{target.map}: the old revision isn't kept")
       continue
@@ -56,11 +54,6 @@ fn is_elsewhere(rack: Rack, twins: [Target]) -> Bool {
   is_copy(rack.whole_file(:rack, twins[0].edition()), twins[0])
     or has_good_chunks(rack, twins)
     or twins.any(twin => is_copy(rack.map_file(twin), twin))
-}
-
-// A file that can't be read is of no use as a source.
-fn is_copy(file: Path, target: Target) -> Bool {
-  has_contents(file, target) catch _ { false }
 }
 
 // An earlier file may have been saved for these twins.

@@ -1,4 +1,5 @@
-// Keeps the recent files that --prune takes off the tablets, in case the list was wrong.
+// Keeps whole copies of the recent files that --prune takes off the tablets, in case the list was
+// wrong.
 part of rack
 
 fn Rack.kept_folder(self) -> Path { "{@partial_folder(:rack)}/cleared" }
@@ -12,9 +13,9 @@ fn kept_name(map: Str, size: Int, checksum: Str) -> Text {
 
 fn kept_name_of(edition: Edition) -> Text { kept_name(edition.map, edition.size, edition.sha256) }
 
-// Puts the file in the rack's own folder, unless it's there already. `added` gets any new file,
-// even one that isn't finished. That does no harm, since a kept file is checked before it's used.
-fn Rack.keep(self, file: OldFile, edit added: List<Path>) {
+// Puts a copy of the file in the rack's own folder, and returns its path. Returns none if it was
+// there already. A kill may leave a copy unfinished, but it's checked before it's used.
+pub fn Rack.keep_whole_copy(self, file: OldFile) -> Path? {
   path = @file_on(file.tablet, file.name)
   @make_kept_folder()
   checksum = checksum_of(path)
@@ -25,14 +26,22 @@ fn Rack.keep(self, file: OldFile, edit added: List<Path>) {
       file_details.set_times(kept, file.modified, file.modified)
     }
 
-    return
+    return none
   }
 
   let_others_run(path)
   @remove_kept(name)
-  added.push(kept)
+  @link_or_copy(file, kept) catch e {
+    tasks.uncanceled(forever, () => undo_saves([kept]))
+    fail e
+  }
 
-  // On the rack's own disk a link takes no time or room, but any other name could change the file.
+  kept
+}
+
+// On the rack's own disk a link takes no time or room, but any other name could change the file.
+fn Rack.link_or_copy(self, file: OldFile, kept: Path) {
+  path = @file_on(file.tablet, file.name)
   if not (file.links == 1 and try_to_link(path, kept)) {
     copied = io.create_new(kept, replacing: none)
     read_in_pieces(path, piece => copied.add(piece))
@@ -106,7 +115,7 @@ pub fn Rack.with_room<E>(self, shelf: Shelf, write: fn() fails E | io.Error) {
 fn Rack.shares_disk_with_kept(self, shelf: Shelf) -> Bool {
   kept = (io.stat(@kept_folder()) catch _ { none }) else return false
   :tablet(name) = shelf else return true
-  tablet = (io.stat("{@folder}/{name}") catch _ { none }) else return true
+  tablet = (io.stat(@tablet_folder(name)) catch _ { none }) else return true
   tablet.device == kept.device
 }
 

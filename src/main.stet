@@ -10,6 +10,7 @@ import settings
 import sockets
 import system
 import tasks
+import ./clearing
 import ./delivery { Delivery }
 import ./rack { Rack }
 import ./services { JobService, MapService }
@@ -30,9 +31,9 @@ claim never uses io.remove_tree except [Rack.discard_chunks, rack.discard_if_exp
 
 // Apart from drafts and kept files, a single file is only removed for the tablets that --prune has
 // found due.
-claim never uses io.remove except [Rack.publish, Rack.take_off, Rack.remove_kept]
-claim never uses Rack.take_off except [Rack.clear]
-claim never uses Rack.clear except [workers.clear_due_tablets]
+claim never uses io.remove except [Rack.publish, clearing.take_off, Rack.remove_kept]
+claim never uses clearing.take_off except [clearing.clear]
+claim never uses clearing.clear except [workers.clear_due_tablets]
 
 // Downloads tomorrow's site maps for the crews' tablets. Set JOBS_URL and MAPS_URL to the two
 // services' addresses.

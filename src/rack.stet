@@ -10,7 +10,7 @@
 // KEY is different for each map and revision, so their chunks never meet. These files are the only
 // record of progress, and each appears whole or not at all. A chunk's modification time says when
 // it was saved.
-part clearing, keeping
+part keeping
 
 import codec
 import file_details
@@ -19,14 +19,14 @@ import sha256 { Sha256 }
 import system { FileTime }
 import tasks
 import ./chunks
+import ./clearing { OldFile }
 import ./handover
 import ./jobs { Edition, Target }
-import ./logging { log, log_trouble }
 import ./searches { Searches }
 import ./shared_work { Work }
 import ./sightings { Sightings }
 
-pub type Rack { folder: Path }
+pub type Rack { pub readonly folder: Path }
 
 pub fn at(folder: Path) -> Rack { Rack { folder } }
 
@@ -78,7 +78,9 @@ fn key(edition: Edition) -> Text {
   codec.hex(sha256.sha256("{edition.map}/{edition.revision}/{edition.size}/{edition.sha256}"))
 }
 
-fn Rack.file_on(self, tablet: Str, map: Str) -> Path { "{@folder}/{tablet}/{map}" }
+pub fn Rack.tablet_folder(self, tablet: Str) -> Path { "{@folder}/{tablet}" }
+
+pub fn Rack.file_on(self, tablet: Str, map: Str) -> Path { "{@folder}/{tablet}/{map}" }
 
 pub fn Rack.map_file(self, target: Target) -> Path { @file_on(target.tablet, target.map) }
 
@@ -116,7 +118,7 @@ pub fn Rack.note_tablets(self) {
 // A name that can't be looked up may be a tablet's too.
 pub fn Rack.note_tablet(self, name: Str) {
   if Sightings.has(name) { return }
-  stat = io.stat("{@folder}/{name}") catch _ {
+  stat = io.stat(@tablet_folder(name)) catch _ {
     if not tasks.is_canceled() { Sightings.note(name) }
     return
   }
@@ -125,7 +127,7 @@ pub fn Rack.note_tablet(self, name: Str) {
 }
 
 pub fn Rack.is_known_missing(self, tablet: Str) -> Bool {
-  not (io.exists("{@folder}/{tablet}") catch _ { true })
+  not (io.exists(@tablet_folder(tablet)) catch _ { true })
 }
 
 // A new folder in place of a tablet that has left would get the map that its crew is waiting for.
@@ -137,12 +139,12 @@ fn Rack.make_chunk_folder(self, shelf: Shelf, edition: Edition) -> Path {
   }
 
   if not Sightings.has(name) {
-    io.make_folders("{@folder}/{name}")
+    io.make_folders(@tablet_folder(name))
     Sightings.note(name)
   }
 
   make_one_folder(@partial_folder(shelf)) catch io.Error { reason: :missing, .. } {
-    fail io.error("{@folder}/{name}", :missing)
+    fail io.error(@tablet_folder(name), :missing)
   }
 
   make_one_folder(folder)
@@ -237,7 +239,7 @@ spec fn is_map(bytes: [u8], target: Target) -> Bool {
   bytes.size == target.size and codec.hex_of(sha256.sha256_of(bytes)) == target.sha256
 }
 
-pub fn has_contents(file: Path, target: Target) -> Bool {
+fn has_contents(file: Path, target: Target) -> Bool {
   // Whatever its size, the whole file has to match, as long as nothing changes it meanwhile.
   claim never uses files except [files.read]
   claim every contents: List<u8> {
@@ -272,6 +274,11 @@ pub fn has_contents(file: Path, target: Target) -> Bool {
 
   proof hash.digest_matches_spec(hashed)
   codec.hex(hash.digest()) == target.sha256
+}
+
+// A file that can't be read is of no use as a source.
+pub fn is_copy(file: Path, target: Target) -> Bool {
+  has_contents(file, target) catch _ { false }
 }
 
 // Returns none for anything but a complete chunk, such as what an interrupted save left behind.
@@ -458,7 +465,7 @@ pub fn Rack.leftovers(self) -> Leftovers {
 
 // A link that leads out of the rack isn't one.
 fn Rack.is_tablet(self, name: Str) -> Bool {
-  stat = io.stat("{@folder}/{name}") catch _ { return false }
+  stat = io.stat(@tablet_folder(name)) catch _ { return false }
   stat?.kind is some(:folder)
 }
 
@@ -484,7 +491,7 @@ pub fn Leftovers.has(self, edition: Edition) -> Bool { @by_key.has(key(edition))
 // So is a cleared file, after it was modified.
 const time_to_keep = 7 * 24h
 
-fn is_recent(modified: FileTime, now: Moment) -> Bool {
+pub fn is_recent(modified: FileTime, now: Moment) -> Bool {
   modified >= FileTime.of(now - time_to_keep)
 }
 

@@ -3,6 +3,7 @@ import io
 import semaphore { Semaphore }
 import tasks
 import ./chunk_files
+import ./clearing
 import ./jobs { Target }
 import ./logging { log }
 import ./pruning { Plan, Pruning }
@@ -268,7 +269,7 @@ fn make_room(own: Text?, tablets: Rack) -> Bool {
 }
 
 fn clear_due_tablets(own: Text?, tablets: Rack) {
-  claim before Rack.clear(_, cleared, spared) {
+  claim before clearing.clear(_, cleared, spared) {
     last Pruning.due returned chosen
       and cleared == chosen
       and last Pruning.first_targets returned first
@@ -284,7 +285,7 @@ fn clear_due_tablets(own: Text?, tablets: Rack) {
 
   // The step isn't cut off if its own job becomes an emergency, but the other tablets have to wait.
   missed = tasks.cancel_when(
-    () => tablets.clear(due, listed),
+    () => clearing.clear(tablets, due, listed),
     () => {
       _ = changed.wait_until(forever, () => {
         urgent = Work.urgent_tablets()
