@@ -3,10 +3,12 @@ import file_details
 import io
 import system { FileTime }
 import tasks
+import ./expiry
 import ./handover
 import ./jobs { Edition, Target }
+import ./keeping
 import ./logging { log, log_trouble }
-import ./rack { Rack, is_copy, is_recent, let_others_run, undo_saves }
+import ./rack { Rack, is_copy, let_others_run, undo_saves }
 
 // A plain file, directly in a tablet's folder.
 pub data OldFile { tablet: Text, name: Text, size: Int, id: FileId, links: Int, modified: FileTime }
@@ -183,8 +185,8 @@ fn take_off(rack: Rack, file: OldFile, at_risk: [Target]) -> Backup {
 // This is only in case the list is wrong, so the file goes even if it fails.
 fn Backup.add_whole_copy(edit self, rack: Rack, file: OldFile) {
   // An empty map needs no request anyway.
-  if file.size == 0 or not is_recent(file.modified, Clock.now()) { return }
-  kept = rack.keep_whole_copy(file) catch _ { return }
+  if file.size == 0 or not expiry.is_recent(file.modified, Clock.now()) { return }
+  kept = keeping.keep_whole_copy(rack, file) catch _ { return }
   if kept is some(new_file) { @new_files.push(new_file) }
 }
 

@@ -237,3 +237,8 @@ pub fn Delivery.lose_map(edit self, problem: Str) {
 
   @phase = :given_up("it was delivered, but {problem}")
 }
+
+// The maps that aren't ready for every tablet.
+pub fn lacked_maps(deliveries: [Delivery]) -> List<Edition> {
+  deliveries.filter(each => each.phase is not :ready).map(each => each.edition)
+}

@@ -1,26 +1,25 @@
-// Keeps whole copies of the recent files that --prune takes off the tablets, in case the list was
-// wrong.
-part of rack
+// Keeps whole copies of the recent files that --prune takes off, in case the list was wrong, and
+// drops them when a listed map needs the room.
+import codec
+import file_details
+import io
+import sha256 { Sha256 }
+import tasks
+import ./clearing { OldFile }
+import ./jobs { Edition }
+import ./rack { Rack, Shelf, kept_name, kept_name_of, let_others_run, undo_saves }
+import ./shared_work { Work }
 
-fn Rack.kept_folder(self) -> Path { "{@partial_folder(:rack)}/cleared" }
-
-fn Rack.make_kept_folder(self) { io.make_folders(@kept_folder()) }
-
-// A file doesn't say which revision it is.
-fn kept_name(map: Str, size: Int, checksum: Str) -> Text {
-  codec.hex(sha256.sha256("{map.lower_ascii()}/{size}/{checksum}"))
-}
-
-fn kept_name_of(edition: Edition) -> Text { kept_name(edition.map, edition.size, edition.sha256) }
+fn make_kept_folder(rack: Rack) { io.make_folders(rack.kept_folder()) }
 
 // Puts a copy of the file in the rack's own folder, and returns its path. Returns none if it was
 // there already. A kill may leave a copy unfinished, but it's checked before it's used.
-pub fn Rack.keep_whole_copy(self, file: OldFile) -> Path? {
-  path = @file_on(file.tablet, file.name)
-  @make_kept_folder()
+pub fn keep_whole_copy(rack: Rack, file: OldFile) -> Path? {
+  path = rack.file_on(file.tablet, file.name)
+  make_kept_folder(rack)
   checksum = checksum_of(path)
   name = kept_name(file.name, file.size, checksum)
-  kept: Path = "{@kept_folder()}/{name}"
+  kept: Path = "{rack.kept_folder()}/{name}"
   if io.stat(kept) is some(earlier) and (checksum_of(kept) catch _ { "" }) == checksum {
     if earlier.modified < file.modified {
       file_details.set_times(kept, file.modified, file.modified)
@@ -30,8 +29,8 @@ pub fn Rack.keep_whole_copy(self, file: OldFile) -> Path? {
   }
 
   let_others_run(path)
-  @remove_kept(name)
-  @link_or_copy(file, kept) catch e {
+  remove_kept(rack, name)
+  link_or_copy(rack, file, kept) catch e {
     tasks.uncanceled(forever, () => undo_saves([kept]))
     fail e
   }
@@ -40,15 +39,15 @@ pub fn Rack.keep_whole_copy(self, file: OldFile) -> Path? {
 }
 
 // On the rack's own disk a link takes no time or room, but any other name could change the file.
-fn Rack.link_or_copy(self, file: OldFile, kept: Path) {
-  path = @file_on(file.tablet, file.name)
+fn link_or_copy(rack: Rack, file: OldFile, kept: Path) {
+  path = rack.file_on(file.tablet, file.name)
   if not (file.links == 1 and try_to_link(path, kept)) {
     copied = io.create_new(kept, replacing: none)
     read_in_pieces(path, piece => copied.add(piece))
     file_details.set_times(kept, file.modified, file.modified)
   }
 
-  io.sync_all([kept, @kept_folder()])
+  io.sync_all([kept, rack.kept_folder()])
 }
 
 fn try_to_link(file: Path, at: Path) -> Bool {
@@ -69,10 +68,12 @@ fn read_in_pieces(file: Path, add: fn([u8]) fails io.Error) {
   })
 }
 
-fn Rack.remove_kept(self, name: Str) { io.remove("{@kept_folder()}/{name}", durable: false) }
+pub fn remove_kept(rack: Rack, name: Str) {
+  io.remove("{rack.kept_folder()}/{name}", durable: false)
+}
 
 // Returns the kept files that are none of these maps.
-fn Rack.spare_files(self, lacked: [Edition]) -> List<io.Entry> {
+pub fn spare_files(rack: Rack, lacked: [Edition]) -> List<io.Entry> {
   claim if succeeds {
     every entry in result {
       every edition in lacked { entry.name != kept_name_of(edition) }
@@ -80,52 +81,39 @@ fn Rack.spare_files(self, lacked: [Edition]) -> List<io.Entry> {
   }
 
   needed = Set.of(lacked.map(edition => kept_name_of(edition)))
-  io.list(@kept_folder())
+  io.list(rack.kept_folder())
     .filter(entry => jobs.is_checksum(entry.name) and not needed.has(entry.name))
-}
-
-// Like chunks, a file doesn't expire while a listed job lacks its map.
-pub fn Rack.discard_expired_files(self, lacked: [Edition], now: Moment) {
-  if not (io.exists(@kept_folder()) catch _ { false }) { return }
-  spare = @spare_files(lacked) catch e { return log_leftover(e) }
-  for entry in spare {
-    if not is_recent(entry.stat.modified, now) {
-      @remove_kept(entry.name) catch e { log_leftover(e) }
-    }
-  }
-
-  _ = io.remove_folder_if_empty(@kept_folder()) catch e { return log_leftover(e) }
 }
 
 // Calls `write` again for as long as the shelf is full and kept files can make way. Twice as many
 // go each time, since writing a large map is slow.
-pub fn Rack.with_room<E>(self, shelf: Shelf, write: fn() fails E | io.Error) {
+pub fn with_room<E>(rack: Rack, shelf: Shelf, write: fn() fails E | io.Error) {
   var count = 1
   loop {
     return write() catch io.Error(e) {
-      if e.reason is not :full or count == 0 or not @shares_disk_with_kept(shelf) { fail e }
+      if e.reason is not :full or count == 0 or not shares_disk_with_kept(rack, shelf) { fail e }
 
       // If none is left it's tried once more, since another worker may have just made the room.
-      count = 2 * @drop_oldest_kept(count)
+      count = 2 * drop_oldest_kept(rack, count)
       continue
     }
   }
 }
 
-fn Rack.shares_disk_with_kept(self, shelf: Shelf) -> Bool {
-  kept = (io.stat(@kept_folder()) catch _ { none }) else return false
+fn shares_disk_with_kept(rack: Rack, shelf: Shelf) -> Bool {
+  kept = (io.stat(rack.kept_folder()) catch _ { none }) else return false
   :tablet(name) = shelf else return true
-  tablet = (io.stat(@tablet_folder(name)) catch _ { none }) else return true
+  tablet = (io.stat(rack.tablet_folder(name)) catch _ { none }) else return true
   tablet.device == kept.device
 }
 
 // Returns how many went.
-fn Rack.drop_oldest_kept(self, count: Int) -> Int {
-  spare = @spare_files(Work.lacked()) catch _ { return 0 }
+fn drop_oldest_kept(rack: Rack, count: Int) -> Int {
+  spare = spare_files(rack, Work.lacked()) catch _ { return 0 }
   var dropped = 0
   for entry in spare.sorted_by(entry => entry.stat.modified) {
     if dropped == count { break }
-    @remove_kept(entry.name) catch _ { continue }
+    remove_kept(rack, entry.name) catch _ { continue }
     dropped += 1
   }
 

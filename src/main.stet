@@ -12,6 +12,8 @@ import system
 import tasks
 import ./clearing
 import ./delivery { Delivery }
+import ./expiry
+import ./keeping
 import ./rack { Rack }
 import ./services { JobService, MapService }
 import ./traffic { Totals, Traffic }
@@ -24,14 +26,18 @@ claim never uses MapService.chunk except [workers.attempt]
 claim never uses workers.attempt except [workers.work]
 
 // Only one function can make a tablet's folder.
-claim never uses io.make_folders except [Rack.lock, Rack.make_chunk_folder, Rack.make_kept_folder]
+claim never uses io.make_folders except [
+  Rack.lock,
+  Rack.make_chunk_folder,
+  keeping.make_kept_folder,
+]
 
 // Chunks are only removed if their map is damaged or finished, or they have expired.
-claim never uses io.remove_tree except [Rack.discard_chunks, rack.discard_if_expired]
+claim never uses io.remove_tree except [Rack.discard_chunks, expiry.discard_if_expired]
 
 // Apart from drafts and kept files, a single file is only removed for the tablets that --prune has
 // found due.
-claim never uses io.remove except [Rack.publish, clearing.take_off, Rack.remove_kept]
+claim never uses io.remove except [Rack.publish, clearing.take_off, keeping.remove_kept]
 claim never uses clearing.take_off except [clearing.clear]
 claim never uses clearing.clear except [workers.clear_due_tablets]
 
@@ -82,22 +88,6 @@ fn report_line(each: Delivery) -> Text {
   }
 }
 
-// Withdrawn jobs and replaced revisions leave chunks behind. So may a finished map, if the disk was
-// failing then, or the last twin that lacked it left the list.
-fn tidy(tablets: Rack, deliveries: [Delivery], is_list_whole: Bool) {
-  listed = Set.of(deliveries.map(each => each.edition))
-  lacked = Set.of(deliveries.filter(each => each.phase is not :ready).map(each => each.edition))
-  leftovers = tablets.leftovers() catch e { return Log.line("can't remove old chunks: {e}") }
-  for edition in listed.difference(lacked) {
-    if leftovers.has(edition) { tablets.discard_chunks(edition) }
-  }
-
-  // Without the whole of a fresh list, there's no knowing which other chunks are still needed.
-  if not is_list_whole { return }
-  tablets.discard_expired_files(lacked.keys(), Clock.now())
-  leftovers.discard_expired(listed.keys(), Clock.now())
-}
-
 fn run(options: Options) -> u8 {
   // Success means that the list was read, and that every job on it is ready.
   claim if result == 0 {
@@ -131,7 +121,7 @@ fn run(options: Options) -> u8 {
 
   is_list_whole = no_list is none and report.refusals.is_empty() and not tasks.is_canceled()
   if is_list_whole and report.deliveries.is_empty() { Log.line("preload: the job list is empty") }
-  as_cleanup(() => tidy(tablets, report.deliveries, is_list_whole))
+  as_cleanup(() => expiry.tidy(tablets, report.deliveries, is_list_whole))
   if no_list is some(problem) {
     reason = system.unquoted_line(problem.reason)
     return io.report(Ending.no_job_list.exit_code, "preload: can't get the job list: {reason}")

@@ -10,8 +10,6 @@
 // KEY is different for each map and revision, so their chunks never meet. These files are the only
 // record of progress, and each appears whole or not at all. A chunk's modification time says when
 // it was saved.
-part keeping
-
 import codec
 import file_details
 import io
@@ -19,11 +17,10 @@ import sha256 { Sha256 }
 import system { FileTime }
 import tasks
 import ./chunks
-import ./clearing { OldFile }
 import ./handover
 import ./jobs { Edition, Target }
+import ./keeping
 import ./searches { Searches }
-import ./shared_work { Work }
 import ./sightings { Sightings }
 
 pub type Rack { pub readonly folder: Path }
@@ -74,7 +71,7 @@ pub fn undo_saves(new_files: [Path]) {
   }
 }
 
-fn key(edition: Edition) -> Text {
+pub fn key(edition: Edition) -> Text {
   codec.hex(sha256.sha256("{edition.map}/{edition.revision}/{edition.size}/{edition.sha256}"))
 }
 
@@ -91,7 +88,7 @@ pub fn Rack.whole_file(self, shelf: Shelf, edition: Edition) -> Path {
   }
 }
 
-fn Rack.partial_folder(self, shelf: Shelf) -> Path {
+pub fn Rack.partial_folder(self, shelf: Shelf) -> Path {
   match shelf {
     :rack => "{@folder}/.partial"
     :tablet(name) => "{@folder}/{name}/.partial"
@@ -100,6 +97,17 @@ fn Rack.partial_folder(self, shelf: Shelf) -> Path {
 
 pub fn Rack.chunk_folder(self, shelf: Shelf, edition: Edition) -> Path {
   "{@partial_folder(shelf)}/{key(edition)}"
+}
+
+pub fn Rack.kept_folder(self) -> Path { "{@partial_folder(:rack)}/cleared" }
+
+// A file doesn't say which revision it is.
+pub fn kept_name(map: Str, size: Int, checksum: Str) -> Text {
+  codec.hex(sha256.sha256("{map.lower_ascii()}/{size}/{checksum}"))
+}
+
+pub fn kept_name_of(edition: Edition) -> Text {
+  kept_name(edition.map, edition.size, edition.sha256)
 }
 
 // Returns every name in the rack that may lead to a tablet, whether or not any job has it. One
@@ -158,7 +166,7 @@ fn make_one_folder(folder: Path) {
   }
 }
 
-fn Rack.shelves(self) -> List<Shelf> {
+pub fn Rack.shelves(self) -> List<Shelf> {
   var shelves: List<Shelf> = [:rack]
   for name in @tablets() { shelves.push(:tablet(name)) }
   shelves
@@ -289,7 +297,11 @@ fn chunk_number(entry: io.Entry, edition: Edition) -> Int? {
 }
 
 pub fn Rack.save_chunk(self, shelf: Shelf, edition: Edition, chunk: Int, bytes: [u8]) {
-  @with_room(shelf, () => io.save("{@make_chunk_folder(shelf, edition)}/{chunk}", bytes))
+  keeping.with_room(
+    self,
+    shelf,
+    () => io.save("{@make_chunk_folder(shelf, edition)}/{chunk}", bytes),
+  )
 }
 
 // Writes a new file from the source, and replaces the tablet's map with it in one step if it
@@ -448,86 +460,4 @@ pub fn Rack.discard_chunks(self, edition: Edition) {
   }
 }
 
-fn log_leftover(error: io.Error) { Log.line("can't remove old chunks: {error}") }
-
-// What's in the rack's .partial folders as a run ends.
-pub type Leftovers { partial_folders: List<Path> = [], by_key: Map<Text, List<Path>> = Map() }
-
-pub fn Rack.leftovers(self) -> Leftovers {
-  var found = Leftovers {}
-  for shelf in @shelves() {
-    if shelf is :tablet(name) and not @is_tablet(name) { continue }
-    found.add(@partial_folder(shelf)) catch e { log_leftover(e) }
-  }
-
-  found
-}
-
-// A link that leads out of the rack isn't one.
-fn Rack.is_tablet(self, name: Str) -> Bool {
-  stat = io.stat(@tablet_folder(name)) catch _ { return false }
-  stat?.kind is some(:folder)
-}
-
-fn Leftovers.add(edit self, partial: Path) {
-  if not io.exists(partial) { return }
-  for entry in io.list(partial) {
-    if is_chunk_folder(entry) {
-      @by_key.get_or_insert(entry.name, []).push("{partial}/{entry.name}")
-    }
-  }
-
-  @partial_folders.push(partial)
-}
-
-// Other programs keep files in folders named .partial too.
-fn is_chunk_folder(entry: io.Entry) -> Bool {
-  entry.stat.kind is :folder and jobs.is_checksum(entry.name)
-}
-
-pub fn Leftovers.has(self, edition: Edition) -> Bool { @by_key.has(key(edition)) }
-
-// A job may be off the list by mistake, so its chunks are kept this long after the last was saved.
-// So is a cleared file, after it was modified.
-const time_to_keep = 7 * 24h
-
-pub fn is_recent(modified: FileTime, now: Moment) -> Bool {
-  modified >= FileTime.of(now - time_to_keep)
-}
-
-// Removes the chunks of every map and revision but these, once they have expired.
-pub fn Leftovers.discard_expired(self, listed: [Edition], now: Moment) {
-  keep = Set.of(listed.map(edition => key(edition)))
-  for name, folders in @by_key {
-    if not keep.has(name) {
-      discard_if_expired(folders, now) catch e { log_leftover(e) }
-    }
-  }
-
-  for partial in @partial_folders {
-    _ = io.remove_folder_if_empty(partial) catch e {
-      log_leftover(e)
-      continue
-    }
-  }
-}
-
-// One map's chunks expire together, whichever tablets they're on.
-fn discard_if_expired(folders: [Path], now: Moment) {
-  claim before io.remove_tree(removed, _) {
-    last has_expired(checked, time) returned true and checked.has(removed) and time == now
-  }
-
-  if not has_expired(folders, now) { return }
-  for folder in folders {
-    io.remove_tree(folder) catch e { log_leftover(e) }
-  }
-}
-
-// Only the chunks' own times count, since a draft or a failed save changes a folder's.
-fn has_expired(folders: [Path], now: Moment) -> Bool {
-  folders.all(folder => {
-    io.list(folder)
-      .all(entry => entry.name.to_int() is none or not is_recent(entry.stat.modified, now))
-  })
-}
+pub fn log_leftover(error: io.Error) { Log.line("can't remove old chunks: {error}") }

@@ -1,8 +1,10 @@
 import file_details
 import system { FakeDisk }
 import ./chunks { chunk_size }
+import ./expiry
 import ./samples
 import ./schedule { Schedule }
+import ./shared_work { Work }
 
 with Fs, Disk, FileInfo, FileControl = FakeDisk.new()
 with Work = Schedule(parallel: 1, max_attempts: 1)
@@ -102,7 +104,7 @@ test "tidying keeps a listed job's chunks, whichever name leads to its tablet" {
   }
 
   next_month = Clock.now() + 30 * 24h
-  rack.leftovers().discard_expired([oak().edition()], next_month)
+  expiry.find_leftovers(rack).discard_expired([oak().edition()], next_month)
   expect rack.found(oak()) == Set.of([0])
   expect rack.found(oak("r0")) == Set() and rack.found(withdrawn) == Set()
 }
@@ -126,7 +128,7 @@ test "chunks expire just after seven days, and never while one's time is in the 
   )
   rack.set_time("1", time)
 
-  rack.leftovers().discard_expired([], now)
+  expiry.find_leftovers(rack).discard_expired([], now)
   expect rack.found(oak()) == if is_kept { Set.of([0, 1, 2]) } else { Set() }
 }
 
@@ -134,10 +136,10 @@ test "a map's chunks on several shelves are kept until the latest of them expire
   rack = at("rack")
   for shelf in [Shelf.rack, :tablet("t2")] { rack.save_chunks(oak(), [0], shelf) }
   rack.set_time("0", FileTime.of(Clock.now() - 30 * 24h))
-  rack.leftovers().discard_expired([], Clock.now() + 6 * 24h)
+  expiry.find_leftovers(rack).discard_expired([], Clock.now() + 6 * 24h)
   expect io.exists("{rack.oak_folder()}/0")
 
-  rack.leftovers().discard_expired([], Clock.now() + 8 * 24h)
+  expiry.find_leftovers(rack).discard_expired([], Clock.now() + 8 * 24h)
   expect io.list_names("rack") == ["t2"] and io.list_names("rack/t2").is_empty()
 }
 
@@ -146,7 +148,7 @@ test "a recent draft or failed save doesn't keep old chunks" {
   rack.save_chunks(oak(), [0])
   rack.set_time("0", FileTime.of(Clock.now() - 8 * 24h))
   io.save("{rack.oak_folder()}/{each("draft", ".1.tmp")}", "12345")
-  rack.leftovers().discard_expired([], Clock.now())
+  expiry.find_leftovers(rack).discard_expired([], Clock.now())
   expect not io.exists("rack/.partial")
 }
 

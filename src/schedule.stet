@@ -538,11 +538,10 @@ pub fn Schedule.urgent_tablets(self) -> Set<Text> {
 
 pub fn Schedule.targets(self) -> List<Target> { @deliveries.map(each => each.job.target) }
 
-// The maps that aren't ready for every tablet.
 pub fn Schedule.lacked(self) -> List<Edition> {
   claim every each in @deliveries { each.phase is :ready or result.has(each.edition) }
 
-  @deliveries.filter(each => each.phase is not :ready).map(each => each.edition)
+  delivery.lacked_maps(@deliveries)
 }
 
 // The jobs for other contents under the same name.

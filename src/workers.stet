@@ -5,6 +5,7 @@ import tasks
 import ./chunk_files
 import ./clearing
 import ./jobs { Target }
+import ./keeping
 import ./logging { log }
 import ./pruning { Plan, Pruning }
 import ./rack { Rack, Shelf }
@@ -245,7 +246,7 @@ fn carry_out(step: Step, maps: MapService, tablets: Rack) -> Outcome {
     :publish(source) => {
       // A copy that came late may be on this very tablet.
       if source is :chunks(_) or not tablets.has_map(step.target) {
-        tablets.with_room(:tablet(step.target.tablet), () => {
+        keeping.with_room(tablets, :tablet(step.target.tablet), () => {
           tablets.publish(step.target, source, Work.other_revisions(step.target))
         })
 
