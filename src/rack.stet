@@ -14,7 +14,6 @@ import codec
 import file_details
 import io
 import sha256 { Sha256 }
-import system { FileTime }
 import tasks
 import ./chunks
 import ./handover
@@ -35,9 +34,6 @@ pub data Stock {
   chunks: Set<Int> = Set(),
   shelves: List<Shelf> = [],  // that have those chunks
 }
-
-// A file with a map's name and size. It's another one once it has been replaced or written to.
-pub data Lookalike { shelf: Shelf, inode: Int, modified: FileTime, changed: FileTime }
 
 // What a map is made from: the chunks on these shelves, or the whole file on this one.
 pub type Source = chunks(List<Shelf>) | file(Shelf)
@@ -193,33 +189,6 @@ pub fn Rack.has_map(self, target: Target) -> Bool {
   true
 }
 
-// It's quick, as it reads none of them.
-pub fn Rack.lookalikes(self, edition: Edition) -> List<Lookalike> {
-  @shelves().filter_map(shelf => {
-    found = file_details.metadata(@whole_file(shelf, edition), follow: true) catch _ { none }
-    file = try found
-    if file.size != edition.size { return none }
-    Lookalike { shelf, inode: file.inode, modified: file.modified, changed: file.changed }
-  })
-}
-
-// Returns the first of these shelves whose file has the map's checksum too. That may be the job's
-// own, if the file has come since the job looked.
-pub fn Rack.find_copy(self, target: Target, among: [Shelf]) -> Shelf? {
-  claim never uses files except [files.read]
-
-  for shelf in among {
-    is_right = has_contents(@whole_file(shelf, target.edition()), target) catch e {
-      if tasks.is_canceled() { fail e }
-      continue
-    }
-
-    if is_right { return shelf }
-  }
-
-  none
-}
-
 pub fn Rack.find_chunks(self, target: Target) -> Stock {
   edition = target.edition()
   name = key(edition)
@@ -247,7 +216,7 @@ spec fn is_map(bytes: [u8], target: Target) -> Bool {
   bytes.size == target.size and codec.hex_of(sha256.sha256_of(bytes)) == target.sha256
 }
 
-fn has_contents(file: Path, target: Target) -> Bool {
+pub fn has_contents(file: Path, target: Target) -> Bool {
   // Whatever its size, the whole file has to match, as long as nothing changes it meanwhile.
   claim never uses files except [files.read]
   claim every contents: List<u8> {
@@ -337,6 +306,8 @@ pub fn Rack.publish(self, target: Target, source: Source, others: [Target] = [])
   }
 
   if not is_right {
+    // The second try mustn't go looking for chunks from before.
+    Searches.forget_new_chunks(target.edition())
     tasks.uncanceled(forever, () => @discard_chunks(target.edition()))
     fail Damaged {}
   }
@@ -449,7 +420,6 @@ pub fn Rack.has_own_chunks(self, target: Target) -> Bool {
 
 // Removes the map's chunks from all over the rack. A failure spoils no map, so it's only logged.
 pub fn Rack.discard_chunks(self, edition: Edition) {
-  Searches.forget_chunks(edition)
   shelves = @shelves() catch e { return log_leftover(e) }
   name = key(edition)
   for shelf in shelves {

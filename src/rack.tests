@@ -1,9 +1,10 @@
 import file_details
-import system { FakeDisk }
+import system { FakeDisk, FileTime }
 import ./chunks { chunk_size }
 import ./expiry
 import ./samples
 import ./schedule { Schedule }
+import ./searches { find_copy }
 import ./shared_work { Work }
 
 with Fs, Disk, FileInfo, FileControl = FakeDisk.new()
@@ -207,7 +208,7 @@ test "a file that's wrong, short, unreadable or gone isn't copied, and is left a
   if trouble == "unreadable" { Fs.denied = ["rack/t2/oak"] }
   rack.save_chunks(oak(), [1])
 
-  expect rack.find_copy(oak(), [:tablet("t2")]) is none
+  expect find_copy(rack, oak(), [:tablet("t2")]) is none
   expect rack.publish(oak(), :file(:tablet("t2"))) fails BadCopy {}
   expect not Fs.files.any((path, _) => path.starts_with("rack/t1/"))
   expect rack.found(oak()) == Set.of([1])
@@ -217,8 +218,8 @@ test "a file that's wrong, short, unreadable or gone isn't copied, and is left a
 test "a search that's cut off doesn't say that there's no copy" {
   io.make_folders("rack/t2")
   io.save("rack/t2/oak", samples.bytes_of(oak()))
-  expect at("rack").find_copy(oak(), [:tablet("t2")]) == :tablet("t2")
-  expect cut_off(() => { _ = at("rack").find_copy(oak(), [:tablet("t2")]) }) fails io.Error {
+  expect find_copy(at("rack"), oak(), [:tablet("t2")]) == :tablet("t2")
+  expect cut_off(() => { _ = find_copy(at("rack"), oak(), [:tablet("t2")]) }) fails io.Error {
     reason: :canceled,
     ..,
   }

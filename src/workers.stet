@@ -11,7 +11,7 @@ import ./pruning { Plan, Pruning }
 import ./rack { Rack, Shelf }
 import ./retries
 import ./schedule { Report, Schedule }
-import ./searches { Searches }
+import ./searches { Looking, Searches }
 import ./services { JobService, MapService }
 import ./shared_work { Work, changed }
 import ./steps { Outcome, Step }
@@ -19,9 +19,6 @@ import ./traffic { Traffic }
 
 // One worker at a time clears tablets.
 shared port Clearing = Semaphore
-
-// One worker at a time reads the files that have come late, so that each is read once.
-shared port Looking = Semaphore
 
 pub data Limits { parallel: Int, poll: Duration, max_attempts: Int, is_pruning: Bool }
 
@@ -225,9 +222,9 @@ fn carry_out(step: Step, maps: MapService, tablets: Rack) -> Outcome {
 
   match step.action {
     :inspect => if not tablets.has_map(step.target) { return :map_missing }
-    :search(passed_over) => return search(step, passed_over, tablets)
+    :search(passed_over) => return searches.search(step, passed_over, tablets)
     :fetch(chunk) => {
-      if Work.is_yet_to_begin(step.edition) and last_look(step, tablets) is some(news) {
+      if Work.is_yet_to_begin(step.edition) and searches.last_look(step, tablets) is some(news) {
         return news
       }
 
@@ -306,43 +303,9 @@ fn clean_up(step: Step, tablets: Rack) {
   // A map that was there already seldom has chunks, and any on other tablets go when the run ends.
   has_chunks = step.action is :publish(_) or tablets.has_own_chunks(step.target)
   if has_chunks and Work.are_twins_ready(step) {
+    Searches.forget_new_chunks(step.edition)
     tasks.uncanceled(forever, () => tablets.discard_chunks(step.edition))
   }
-}
-
-fn search(step: Step, passed_over: [Shelf], tablets: Rack) -> Outcome {
-  Searches.forget_chunks(step.edition)
-  lookalikes = tablets.lookalikes(step.edition)
-  untried = lookalikes.map(file => file.shelf).filter(shelf => not passed_over.has(shelf))
-  if tablets.find_copy(step.target, untried) is some(shelf) { return :found_copy(shelf) }
-  Searches.rule_out(step.edition, lookalikes)
-  :found_chunks(tablets.find_chunks(step.target))
-}
-
-// A download may wait hours for its first turn, while tablets are put in the rack. One of them
-// may have had its file turned into chunks since, so that comes last.
-fn last_look(step: Step, tablets: Rack) -> Outcome? {
-  if not Searches.untried(step.edition, tablets.lookalikes(step.edition)).is_empty() {
-    found = semaphore.with_permit(
-      Looking,
-      () => find_late_copy(step, tablets),
-    ) catch tasks.CancelReason(_) {
-      return :interrupted
-    }
-
-    if found is some(shelf) { return :found_copy(shelf) }
-  }
-
-  if Searches.has_new_chunks(step.edition) { :new_chunks } else { none }
-}
-
-// A wrong file doesn't lead to another search, or one that kept changing would stop the download.
-fn find_late_copy(step: Step, tablets: Rack) -> Shelf? {
-  lookalikes = tablets.lookalikes(step.edition)
-  untried = Searches.untried(step.edition, lookalikes)
-  found = tablets.find_copy(step.target, untried.map(file => file.shelf))
-  if found is none { Searches.rule_out(step.edition, lookalikes) }
-  found
 }
 
 fn save_chunk(step: Step, chunk: Int, bytes: [u8], tablets: Rack) -> Shelf {
