@@ -3,12 +3,13 @@ import file_details
 import io
 import system { FileTime }
 import tasks
+import ./checking { is_copy }
 import ./expiry
 import ./handover
 import ./jobs { Edition, Target }
 import ./keeping
 import ./logging { log, log_trouble }
-import ./rack { Rack, is_copy, let_others_run, undo_saves }
+import ./rack { Rack, let_others_run, undo_saves }
 
 // A plain file, directly in a tablet's folder.
 pub data OldFile { tablet: Text, name: Text, size: Int, id: FileId, links: Int, modified: FileTime }

@@ -1,13 +1,13 @@
 // A file that's about to be removed or replaced may be the very map that another tablet is waiting
 // for. This saves it as that map's chunks, so that it needn't be downloaded.
-import codec
 import io
-import sha256 { Sha256 }
+import ./checking { is_copy }
 import ./chunk_files
 import ./chunks
 import ./jobs { Edition, Target }
+import ./joining
 import ./logging { log, stop_if_cut_off }
-import ./rack { Rack, Shelf, is_copy, let_others_run, list_chunks, undo_saves }
+import ./rack { Rack, Shelf, let_others_run, list_chunks, undo_saves }
 import ./searches { Searches }
 
 // No shelf could take the chunks. `cause` is what went wrong with the last.
@@ -50,18 +50,12 @@ pub fn save_old_revision_as_chunks(rack: Rack, target: Target, others: [Target])
   let_others_run(file)
 }
 
+// The map may have been kept whole, saved as chunks from an earlier file, or be on a twin's tablet.
 fn is_elsewhere(rack: Rack, twins: [Target]) -> Bool {
-  is_copy(rack.whole_file(:rack, twins[0].edition()), twins[0])
-    or has_good_chunks(rack, twins)
-    or twins.any(twin => is_copy(rack.map_file(twin), twin))
-}
-
-// An earlier file may have been saved for these twins.
-fn has_good_chunks(rack: Rack, twins: [Target]) -> Bool {
   shelves = [Shelf.rack] + twins.map(twin => Shelf.tablet(twin.tablet))
-  var hash = Sha256.new()
-  rack.add_chunks(twins[0], :chunks(shelves), edit hash, _ => {}) catch _ { return false }
-  codec.hex(hash.digest()) == twins[0].sha256
+  is_copy(rack.whole_file(:rack, twins[0].edition()), twins[0])
+    or joining.chunks_add_up(rack, twins[0], shelves)
+    or twins.any(twin => is_copy(rack.map_file(twin), twin))
 }
 
 // Returns the chunk files that weren't there before. If it fails, it removes those.

@@ -14,6 +14,7 @@ import ./clearing
 import ./delivery { Delivery }
 import ./expiry
 import ./keeping
+import ./publishing
 import ./rack { Rack }
 import ./services { JobService, MapService }
 import ./traffic { Totals, Traffic }
@@ -21,7 +22,7 @@ import ./workers
 
 // Nothing is renamed into a tablet's folder without being checked, and no chunk is asked for unless
 // the schedule has chosen it.
-claim never uses io.rename except [Rack.publish]
+claim never uses io.rename except [publishing.publish]
 claim never uses MapService.chunk except [workers.attempt]
 claim never uses workers.attempt except [workers.work]
 
@@ -37,7 +38,7 @@ claim never uses io.remove_tree except [Rack.discard_chunks, expiry.discard_if_e
 
 // Apart from drafts and kept files, a single file is only removed for the tablets that --prune has
 // found due.
-claim never uses io.remove except [Rack.publish, clearing.take_off, keeping.remove_kept]
+claim never uses io.remove except [publishing.publish, clearing.take_off, keeping.remove_kept]
 claim never uses clearing.take_off except [clearing.clear]
 claim never uses clearing.clear except [workers.clear_due_tablets]
 

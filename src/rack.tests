@@ -1,7 +1,9 @@
 import file_details
 import system { FakeDisk, FileTime }
+import ./checking { has_map }
 import ./chunks { chunk_size }
 import ./expiry
+import ./publishing { BadCopy, Damaged, Lost, publish }
 import ./samples
 import ./schedule { Schedule }
 import ./searches { find_copy }
@@ -22,12 +24,12 @@ fn Rack.save_chunks(self, target: Target, numbers: [Int], shelf: Shelf = :rack) 
 
 fn Rack.found(self, target: Target) -> Set<Int> { @find_chunks(target).chunks }
 
-fn Rack.join(self, target: Target) { @publish(target, :chunks(@shelves())) }
+fn Rack.join(self, target: Target) { publish(self, target, :chunks(@shelves())) }
 
 test "chunks that were saved in any order become the map" {
   rack = at("rack")
   io.make_folders("rack")
-  expect not rack.has_map(oak()) and rack.found(oak()) == Set()
+  expect not has_map(rack, oak()) and rack.found(oak()) == Set()
   rack.save_chunks(oak(), [2, 0])
   expect rack.found(oak()) == Set.of([0, 2])
 
@@ -36,12 +38,12 @@ test "chunks that were saved in any order become the map" {
   rack.join(oak())
   rack.discard_chunks(oak().edition())
   expect io.read("rack/t1/oak") == samples.bytes_of(oak())
-  expect rack.has_map(oak())
+  expect has_map(rack, oak())
   expect io.list_names("rack/.partial").is_empty() and io.list_names("rack/t1/.partial").is_empty()
 }
 
 test "an empty map needs no chunks" {
-  at("rack").publish(samples.target("t1", "oak", 0), :chunks([]))
+  publish(at("rack"), samples.target("t1", "oak", 0), :chunks([]))
   expect io.read("rack/t1/oak").is_empty()
 }
 
@@ -49,7 +51,7 @@ test "neither the chunks nor the map of one revision count toward another" {
   rack = at("rack")
   rack.save_chunks(oak(), [0, 1, 2])
   rack.join(oak())
-  expect not rack.has_map(oak("r2")) and rack.found(oak("r2")) == Set()
+  expect not has_map(rack, oak("r2")) and rack.found(oak("r2")) == Set()
 }
 
 test "chunks don't count toward a map that differs in any one way" {
@@ -164,7 +166,7 @@ test "a map is lost once another job has replaced it by way of a link" {
     rack.join(target)
   }
 
-  expect rack.has_map(later) and rack.has_map(oak()) == (revision == "r1")
+  expect has_map(rack, later) and has_map(rack, oak()) == (revision == "r1")
 }
 
 test "chunks that can't be read for now aren't taken for missing or damaged" {
@@ -189,12 +191,12 @@ test "each chunk comes from any shelf that has it, and only those that none can 
   expect shelves == [:tablet("t2"), :tablet("t3")]
 
   if each(false, true) { io.remove_tree("rack/t2") } else { Fs.denied = ["rack/t2"] }
-  expect rack.publish(oak(), :chunks(shelves)) fails Lost { chunks: Set.of([0, 2]) }
+  expect publish(rack, oak(), :chunks(shelves)) fails Lost { chunks: Set.of([0, 2]) }
   expect rack.found(oak()) == Set.of([1])
 
   rack.save_chunks(oak(), [0, 2])
-  rack.publish(oak(), :chunks(shelves + [:rack]))
-  expect rack.has_map(oak())
+  publish(rack, oak(), :chunks(shelves + [:rack]))
+  expect has_map(rack, oak())
 }
 
 test "a file that's wrong, short, unreadable or gone isn't copied, and is left as it is" {
@@ -209,7 +211,7 @@ test "a file that's wrong, short, unreadable or gone isn't copied, and is left a
   rack.save_chunks(oak(), [1])
 
   expect find_copy(rack, oak(), [:tablet("t2")]) is none
-  expect rack.publish(oak(), :file(:tablet("t2"))) fails BadCopy {}
+  expect publish(rack, oak(), :file(:tablet("t2"))) fails BadCopy {}
   expect not Fs.files.any((path, _) => path.starts_with("rack/t1/"))
   expect rack.found(oak()) == Set.of([1])
     and (trouble == "gone" or Fs.files["rack/t2/oak"] == bytes)
@@ -237,5 +239,5 @@ test "joining a map and checking one can both be cut off, and that loses nothing
   expect rack.found(oak()) == Set.of([0, 1, 2])
 
   rack.join(oak())
-  expect cut_off(() => { _ = rack.has_map(oak()) }) fails io.Error { reason: :canceled, .. }
+  expect cut_off(() => { _ = has_map(rack, oak()) }) fails io.Error { reason: :canceled, .. }
 }

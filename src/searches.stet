@@ -3,8 +3,9 @@ import file_details
 import semaphore { Semaphore }
 import system { FileTime }
 import tasks
+import ./checking { has_contents }
 import ./jobs { Edition, Target }
-import ./rack { Rack, Shelf, has_contents }
+import ./rack { Rack, Shelf }
 import ./steps { Outcome, Step }
 
 // A file with a map's name and size. It's another one once it has been replaced or written to.

@@ -1,6 +1,7 @@
 // The pieces of work that the schedule hands out, and how they can end.
 import ./jobs { Edition, Target }
-import ./rack { Shelf, Source, Stock }
+import ./joining { Source }
+import ./rack { Shelf, Stock }
 import ./retries
 
 // A job looks at its own tablet. If that lacks the map, one twin searches the rack. Unless that

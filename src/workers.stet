@@ -2,12 +2,14 @@
 import io
 import semaphore { Semaphore }
 import tasks
+import ./checking { has_map }
 import ./chunk_files
 import ./clearing
 import ./jobs { Target }
 import ./keeping
 import ./logging { log }
 import ./pruning { Plan, Pruning }
+import ./publishing { publish }
 import ./rack { Rack, Shelf }
 import ./retries
 import ./schedule { Report, Schedule }
@@ -64,7 +66,7 @@ fn final_report(tablets: Rack) -> Report {
 
   // Whatever happened earlier, a map is only reported as ready if it passes its checksum now.
   claim every each in result.deliveries {
-    if each.phase is :ready { Rack.has_map(_, each.job.target) returned true }
+    if each.phase is :ready { has_map(_, each.job.target) returned true }
   }
 
   var report = Work.report()
@@ -87,7 +89,7 @@ fn final_report(tablets: Rack) -> Report {
 // Says what's wrong with a delivered map, if anything. After a stop, all the maps share the five
 // seconds that cleanups get.
 fn look_again(target: Target, tablets: Rack) -> Text? {
-  is_there = as_cleanup(() => tablets.has_map(target)) catch e {
+  is_there = as_cleanup(() => has_map(tablets, target)) catch e {
     return if e.reason is :canceled {
       "the run was stopped before its last check"
     } else {
@@ -180,7 +182,7 @@ fn describe(outcome: Outcome) -> Str? {
 fn attempt(step: Step, maps: MapService, tablets: Rack) -> Outcome {
   // A step only succeeds on the disk's own word, about this very map and chunk.
   claim if result is :map_ready {
-    Rack.publish(_, step.target, _, _) returned _ or Rack.has_map(_, step.target) returned true
+    publish(_, step.target, _, _) returned _ or has_map(_, step.target) returned true
   }
 
   claim if result is :saved_chunk(shelf) {
@@ -196,9 +198,9 @@ fn attempt(step: Step, maps: MapService, tablets: Rack) -> Outcome {
 
   carry_out(step, maps, tablets) catch e {
     outcome: Outcome = match e {
-      rack.Damaged(_) => :damaged
-      rack.BadCopy(_) => :bad_copy
-      rack.Lost(lost) => :lost_chunks(lost.chunks)
+      publishing.Damaged(_) => :damaged
+      publishing.BadCopy(_) => :bad_copy
+      publishing.Lost(lost) => :lost_chunks(lost.chunks)
       services.RequestFailed(failure) => :failed(failure.reason)
       io.Error(failure) => :failed(failure.unquoted())
     }
@@ -209,7 +211,7 @@ fn attempt(step: Step, maps: MapService, tablets: Rack) -> Outcome {
 }
 
 fn carry_out(step: Step, maps: MapService, tablets: Rack) -> Outcome {
-  claim before Rack.publish(_, target, _, _) {
+  claim before publish(_, target, _, _) {
     last make_room(own, _) returned true and own == target.tablet
   }
 
@@ -221,7 +223,7 @@ fn carry_out(step: Step, maps: MapService, tablets: Rack) -> Outcome {
   if needs_room and not make_room(step.target.tablet, tablets) { return :interrupted }
 
   match step.action {
-    :inspect => if not tablets.has_map(step.target) { return :map_missing }
+    :inspect => if not has_map(tablets, step.target) { return :map_missing }
     :search(passed_over) => return searches.search(step, passed_over, tablets)
     :fetch(chunk) => {
       if Work.is_yet_to_begin(step.edition) and searches.last_look(step, tablets) is some(news) {
@@ -242,9 +244,9 @@ fn carry_out(step: Step, maps: MapService, tablets: Rack) -> Outcome {
     }
     :publish(source) => {
       // A copy that came late may be on this very tablet.
-      if source is :chunks(_) or not tablets.has_map(step.target) {
+      if source is :chunks(_) or not has_map(tablets, step.target) {
         keeping.with_room(tablets, :tablet(step.target.tablet), () => {
-          tablets.publish(step.target, source, Work.other_revisions(step.target))
+          publish(tablets, step.target, source, Work.other_revisions(step.target))
         })
 
         Traffic.note_delivery(step.target.size)
