@@ -1,6 +1,6 @@
 import tasks
+import ./chunk_files { Stock }
 import ./chunks { chunk_size }
-import ./rack { Stock }
 import ./samples
 
 // A job that has no twins, and its download.

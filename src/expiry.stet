@@ -1,10 +1,12 @@
 // Removes the chunks and the kept files that are of no more use, as a run ends.
 import io
 import system { FileTime }
+import ./chunk_files { log_leftover }
 import ./delivery { Delivery }
 import ./jobs { Edition }
 import ./keeping
-import ./rack { Rack, key, log_leftover }
+import ./rack { Rack, key }
+import ./sightings
 
 // A job may be off the list by mistake, so its chunks are kept this long after the last was saved.
 // So is a cleared file, after it was modified.
@@ -23,7 +25,7 @@ pub fn tidy(rack: Rack, deliveries: [Delivery], is_list_whole: Bool) {
   // A finished map still has chunks if the disk was failing then, or the last twin that lacked it
   // left the list. Those go first, since they go however the run ended.
   for edition in listed.difference(lacked) {
-    if leftovers.has(edition) { rack.discard_chunks(edition) }
+    if leftovers.has(edition) { chunk_files.discard_chunks(rack, edition) }
   }
 
   // Without the whole of a fresh list, there's no knowing what else is still needed.
@@ -53,7 +55,7 @@ pub type Leftovers { partial_folders: List<Path> = [], by_key: Map<Text, List<Pa
 
 pub fn find_leftovers(rack: Rack) -> Leftovers {
   var found = Leftovers {}
-  for shelf in rack.shelves() {
+  for shelf in sightings.take_roll_call(rack) {
     if shelf is :tablet(name) and not is_tablet(rack, name) { continue }
     found.add(rack.partial_folder(shelf)) catch e { log_leftover(e) }
   }

@@ -7,7 +7,7 @@ import ./chunks
 import ./jobs { Edition, Target }
 import ./joining
 import ./logging { log, stop_if_cut_off }
-import ./rack { Rack, Shelf, let_others_run, list_chunks, undo_saves }
+import ./rack { Rack, Shelf, let_others_run, undo_saves }
 import ./searches { Searches }
 
 // No shelf could take the chunks. `cause` is what went wrong with the last.
@@ -61,7 +61,7 @@ fn is_elsewhere(rack: Rack, twins: [Target]) -> Bool {
 // Returns the chunk files that weren't there before. If it fails, it removes those.
 fn write_chunks(rack: Rack, file: Path, shelf: Shelf, edition: Edition) -> List<Path> {
   folder = rack.chunk_folder(shelf, edition)
-  had = Set.of(list_chunks(folder, edition))
+  had = Set.of(chunk_files.list_chunks(folder, edition))
   opened = io.open(file)
   var new_files = List<Path>()
   {
@@ -70,7 +70,7 @@ fn write_chunks(rack: Rack, file: Path, shelf: Shelf, edition: Edition) -> List<
       span = chunks.span(edition.size, chunk)
       bytes = opened.read_exact(span.offset, span.length) else fail opened.error(:changed)
       if not had.has(chunk) { new_files.push("{folder}/{chunk}") }
-      rack.save_chunk(shelf, edition, chunk, bytes)
+      chunk_files.save_chunk(rack, shelf, edition, chunk, bytes)
     }
   } catch e {
     undo_saves(new_files)

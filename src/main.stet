@@ -10,6 +10,7 @@ import settings
 import sockets
 import system
 import tasks
+import ./chunk_files
 import ./clearing
 import ./delivery { Delivery }
 import ./expiry
@@ -17,6 +18,7 @@ import ./keeping
 import ./publishing
 import ./rack { Rack }
 import ./services { JobService, MapService }
+import ./sightings
 import ./traffic { Totals, Traffic }
 import ./workers
 
@@ -26,19 +28,23 @@ claim never uses io.rename except [publishing.publish]
 claim never uses MapService.chunk except [workers.attempt]
 claim never uses workers.attempt except [workers.work]
 
-// Only one function can make a tablet's folder.
+// Of the three functions that make folders, only `make_chunk_folder` can make a tablet's. The
+// others make the rack itself and the folder of kept files.
 claim never uses io.make_folders except [
   Rack.lock,
-  Rack.make_chunk_folder,
+  sightings.make_chunk_folder,
   keeping.make_kept_folder,
 ]
 
-// Chunks are only removed if their map is damaged or finished, or they have expired.
-claim never uses io.remove_tree except [Rack.discard_chunks, expiry.discard_if_expired]
+// A whole folder of chunks is only removed if its map is damaged or finished, or it has expired.
+claim never uses io.remove_tree except [chunk_files.discard_chunks, expiry.discard_if_expired]
 
-// Apart from drafts and kept files, a single file is only removed for the tablets that --prune has
-// found due.
+// Single files are removed in three places. `publish` removes its draft, `take_off` a tablet's
+// file, and `remove_kept` a kept one. The first two also undo their own saving of a file that was
+// to go, which removes the chunks or the kept file that they've just added.
 claim never uses io.remove except [publishing.publish, clearing.take_off, keeping.remove_kept]
+
+// Files are only taken off the tablets that --prune has found due.
 claim never uses clearing.take_off except [clearing.clear]
 claim never uses clearing.clear except [workers.clear_due_tablets]
 

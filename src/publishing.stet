@@ -1,11 +1,13 @@
 // Puts a map on its tablet.
 import io
 import tasks
+import ./chunk_files
 import ./handover
 import ./jobs { Target }
 import ./joining { Missing, Source, join_chunks, missing_chunks }
 import ./rack { Rack }
 import ./searches { Searches }
+import ./sightings
 
 // The file that was to be copied is wrong, unreadable or gone.
 pub type BadCopy {}
@@ -36,7 +38,7 @@ pub fn publish(rack: Rack, target: Target, source: Source, others: [Target] = []
   claim if succeeds { io.rename returned _ }
 
   // The draft has to be on the tablet's own disk, to be renamed into place.
-  folder = rack.make_chunk_folder(:tablet(target.tablet), target.edition())
+  folder = sightings.make_chunk_folder(rack, :tablet(target.tablet), target.edition())
   draft: Path = "{folder}/draft"
   is_right = join_chunks(rack, target, source, draft) catch Missing(missing) {
     if source is :file(_) { fail BadCopy {} }
@@ -51,7 +53,7 @@ pub fn publish(rack: Rack, target: Target, source: Source, others: [Target] = []
   if not is_right {
     // The second try mustn't go looking for chunks from before.
     Searches.forget_new_chunks(target.edition())
-    tasks.uncanceled(forever, () => rack.discard_chunks(target.edition()))
+    tasks.uncanceled(forever, () => chunk_files.discard_chunks(rack, target.edition()))
     fail Damaged {}
   }
 

@@ -1,6 +1,8 @@
+// These tests try the modules that work on the rack's files, on a fake disk.
 import file_details
 import system { FakeDisk, FileTime }
 import ./checking { has_map }
+import ./chunk_files { discard_chunks, find_chunks, save_chunk }
 import ./chunks { chunk_size }
 import ./expiry
 import ./publishing { BadCopy, Damaged, Lost, publish }
@@ -8,6 +10,7 @@ import ./samples
 import ./schedule { Schedule }
 import ./searches { find_copy }
 import ./shared_work { Work }
+import ./sightings { take_roll_call }
 
 with Fs, Disk, FileInfo, FileControl = FakeDisk.new()
 with Work = Schedule(parallel: 1, max_attempts: 1)
@@ -18,13 +21,13 @@ fn Rack.save_chunks(self, target: Target, numbers: [Int], shelf: Shelf = :rack) 
   bytes = samples.bytes_of(target)
   for chunk in numbers {
     span = chunks.span(target.size, chunk)
-    @save_chunk(shelf, target.edition(), chunk, bytes[span.offset..span.offset + span.length])
+    save_chunk(self, shelf, target.edition(), chunk, bytes[span.offset..span.offset + span.length])
   }
 }
 
-fn Rack.found(self, target: Target) -> Set<Int> { @find_chunks(target).chunks }
+fn Rack.found(self, target: Target) -> Set<Int> { find_chunks(self, target).chunks }
 
-fn Rack.join(self, target: Target) { publish(self, target, :chunks(@shelves())) }
+fn Rack.join(self, target: Target) { publish(self, target, :chunks(take_roll_call(self))) }
 
 test "chunks that were saved in any order become the map" {
   rack = at("rack")
@@ -36,7 +39,7 @@ test "chunks that were saved in any order become the map" {
   rack.save_chunks(oak(), [1])
   expect not io.exists("rack/t1/oak")
   rack.join(oak())
-  rack.discard_chunks(oak().edition())
+  discard_chunks(rack, oak().edition())
   expect io.read("rack/t1/oak") == samples.bytes_of(oak())
   expect has_map(rack, oak())
   expect io.list_names("rack/.partial").is_empty() and io.list_names("rack/t1/.partial").is_empty()
@@ -65,7 +68,7 @@ test "chunks don't count toward a map that differs in any one way" {
   )
   expect rack.found(other) == Set()
 
-  rack.discard_chunks(other.edition())
+  discard_chunks(rack, other.edition())
   expect rack.found(oak()) == Set.of([0, 1])
 }
 
@@ -75,7 +78,7 @@ test "a wrong chunk leaves the old map in place, and the download starts over" {
   rack.join(oak())
 
   rack.save_chunks(oak("r2"), [1, 2])
-  rack.save_chunk(:rack, oak("r2").edition(), 0, samples.bytes_of(oak())[..chunk_size])
+  save_chunk(rack, :rack, oak("r2").edition(), 0, samples.bytes_of(oak())[..chunk_size])
   expect rack.join(oak("r2")) fails Damaged {}
   expect io.read("rack/t1/oak") == samples.bytes_of(oak())
   expect rack.found(oak("r2")) == Set()
@@ -84,7 +87,7 @@ test "a wrong chunk leaves the old map in place, and the download starts over" {
 test "a missing or short chunk stops the map from appearing, and the others are kept" {
   rack = at("rack")
   rack.save_chunks(oak(), [0, 2])
-  if each(false, true) { rack.save_chunk(:rack, oak().edition(), 1, "short") }
+  if each(false, true) { save_chunk(rack, :rack, oak().edition(), 1, "short") }
   expect rack.join(oak()) fails Lost { chunks: Set.of([1]) }
   expect not io.exists("rack/t1/oak")
   expect rack.found(oak()) == Set.of([0, 2])
@@ -92,7 +95,7 @@ test "a missing or short chunk stops the map from appearing, and the others are 
 
 test "a short chunk or a stray file isn't taken for a chunk" {
   rack = at("rack")
-  rack.save_chunk(:rack, oak().edition(), 0, "short")
+  save_chunk(rack, :rack, oak().edition(), 0, "short")
   for name in ["3", "-1", "02", "draft"] { io.save("{rack.oak_folder()}/{name}", "12345") }
   expect rack.found(oak()) == Set()
 }
@@ -187,7 +190,7 @@ test "each chunk comes from any shelf that has it, and only those that none can 
   rack = at("rack")
   rack.save_chunks(oak(), [0, 1, 2], :tablet("t2"))
   rack.save_chunks(oak(), [1], :tablet("t3"))
-  shelves = rack.find_chunks(oak()).shelves
+  shelves = find_chunks(rack, oak()).shelves
   expect shelves == [:tablet("t2"), :tablet("t3")]
 
   if each(false, true) { io.remove_tree("rack/t2") } else { Fs.denied = ["rack/t2"] }

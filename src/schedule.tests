@@ -1,7 +1,7 @@
 import tasks
+import ./chunk_files { Stock }
 import ./chunks { chunk_size }
 import ./jobs { Job, Target }
-import ./rack { Stock }
 import ./samples
 
 fn job(crew: Str, map: Str, size: Int = 100 * chunk_size, weight: Int = 1) -> Job {

@@ -4,8 +4,10 @@ import semaphore { Semaphore }
 import system { FileTime }
 import tasks
 import ./checking { has_contents }
+import ./chunk_files
 import ./jobs { Edition, Target }
 import ./rack { Rack, Shelf }
+import ./sightings
 import ./steps { Outcome, Step }
 
 // A file with a map's name and size. It's another one once it has been replaced or written to.
@@ -21,7 +23,7 @@ pub fn search(step: Step, passed_over: [Shelf], rack: Rack) -> Outcome {
   untried = candidates.map(file => file.shelf).filter(shelf => not passed_over.has(shelf))
   if find_copy(rack, step.target, untried) is some(shelf) { return :found_copy(shelf) }
   Searches.rule_out(step.edition, candidates)
-  :found_chunks(rack.find_chunks(step.target))
+  :found_chunks(chunk_files.find_chunks(rack, step.target))
 }
 
 // A download may wait hours for its first turn, while tablets are put in the rack. One of them
@@ -52,7 +54,7 @@ fn find_late_copy(step: Step, rack: Rack) -> Shelf? {
 
 // It's quick, as it reads none of them.
 fn candidates_for(rack: Rack, edition: Edition) -> List<Candidate> {
-  rack.shelves().filter_map(shelf => {
+  sightings.take_roll_call(rack).filter_map(shelf => {
     found = file_details.metadata(rack.whole_file(shelf, edition), follow: true) catch _ { none }
     file = try found
     if file.size != edition.size { return none }

@@ -1,7 +1,8 @@
 // The pieces of work that the schedule hands out, and how they can end.
+import ./chunk_files { Stock }
 import ./jobs { Edition, Target }
 import ./joining { Source }
-import ./rack { Shelf, Stock }
+import ./rack { Shelf }
 import ./retries
 
 // A job looks at its own tablet. If that lacks the map, one twin searches the rack. Unless that

@@ -16,6 +16,7 @@ import ./schedule { Report, Schedule }
 import ./searches { Looking, Searches }
 import ./services { JobService, MapService }
 import ./shared_work { Work, changed }
+import ./sightings
 import ./steps { Outcome, Step }
 import ./traffic { Traffic }
 
@@ -78,7 +79,7 @@ fn final_report(tablets: Rack) -> Report {
 
   // Reading all those maps takes long enough for a tablet to leave.
   names = Set.of(report.deliveries.map(each => each.job.target.tablet))
-  gone = names.filter(name => as_cleanup(() => tablets.is_known_missing(name)))
+  gone = names.filter(name => as_cleanup(() => sightings.is_known_missing(tablets, name)))
   for edit each in report.deliveries {
     if each.phase is :ready and gone.has(each.job.target.tablet) { each.lose_map(not_found) }
   }
@@ -105,7 +106,8 @@ fn look_again(target: Target, tablets: Rack) -> Text? {
 fn follow_job_list(edit job_service: JobService, tablets: Rack, limits: Limits) -> NoList? {
   var failures = 0, logged = Set<Text>()
   while not tasks.is_canceled() {
-    tablets.note_tablets()
+    // If the rack can't be listed, the jobs' own steps say so.
+    _ = sightings.take_roll_call(tablets) catch _ { [] }
     changed_list = job_service.changed_list() catch failure {
       if tasks.is_canceled() { break }
       failures += 1
@@ -186,7 +188,8 @@ fn attempt(step: Step, maps: MapService, tablets: Rack) -> Outcome {
   }
 
   claim if result is :saved_chunk(shelf) {
-    step.action is :fetch(chunk) and Rack.save_chunk(_, shelf, step.edition, chunk, _) returned _
+    step.action is :fetch(chunk)
+      and chunk_files.save_chunk(_, shelf, step.edition, chunk, _) returned _
   }
 
   // It asks for no chunk but the step's own, and only once.
@@ -215,7 +218,7 @@ fn carry_out(step: Step, maps: MapService, tablets: Rack) -> Outcome {
     last make_room(own, _) returned true and own == target.tablet
   }
 
-  if step.action is :inspect { tablets.note_tablet(step.target.tablet) }
+  if step.action is :inspect { sightings.note_tablet(tablets, step.target.tablet) }
 
   // A job doesn't even look at its tablet before that's cleared, or what it found might then go.
   // And a tablet that was missing then may be here by the time that its map is.
@@ -298,15 +301,15 @@ fn clear_due_tablets(own: Text?, tablets: Rack) {
 
 fn clean_up(step: Step, tablets: Rack) {
   // No twin loses a chunk because another has got the map.
-  claim before Rack.discard_chunks(_, edition) {
+  claim before chunk_files.discard_chunks(_, edition) {
     last Work.are_twins_ready(asked) returned true and asked == step and edition == step.edition
   }
 
   // A map that was there already seldom has chunks, and any on other tablets go when the run ends.
-  has_chunks = step.action is :publish(_) or tablets.has_own_chunks(step.target)
+  has_chunks = step.action is :publish(_) or chunk_files.has_own_chunks(tablets, step.target)
   if has_chunks and Work.are_twins_ready(step) {
     Searches.forget_new_chunks(step.edition)
-    tasks.uncanceled(forever, () => tablets.discard_chunks(step.edition))
+    tasks.uncanceled(forever, () => chunk_files.discard_chunks(tablets, step.edition))
   }
 }
 
@@ -314,7 +317,7 @@ fn save_chunk(step: Step, chunk: Int, bytes: [u8], tablets: Rack) -> Shelf {
   chunk_files.on_first_shelf(
     () => Work.tablets_waiting_for(step.edition),
     shelf => {
-      tablets.save_chunk(shelf, step.edition, chunk, bytes)
+      chunk_files.save_chunk(tablets, shelf, step.edition, chunk, bytes)
       shelf
     },
   )
