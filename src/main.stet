@@ -15,6 +15,7 @@ import ./clearing
 import ./delivery { Delivery }
 import ./expiry
 import ./keeping
+import ./pruning
 import ./publishing
 import ./rack { Rack }
 import ./services { JobService, MapService }
@@ -46,7 +47,7 @@ claim never uses io.remove except [publishing.publish, clearing.take_off, keepin
 
 // Files are only taken off the tablets that --prune has found due.
 claim never uses clearing.take_off except [clearing.clear]
-claim never uses clearing.clear except [workers.clear_due_tablets]
+claim never uses clearing.clear except [pruning.clear_due_tablets]
 
 // Downloads tomorrow's site maps for the crews' tablets. Set JOBS_URL and MAPS_URL to the two
 // services' addresses.

@@ -1,5 +1,10 @@
 // Decides which tablets --prune clears, and when. It goes by the first job list of the run.
+import semaphore { Semaphore }
+import tasks
+import ./clearing
 import ./jobs { JobList, Target }
+import ./rack { Rack }
+import ./shared_work { Work, changed }
 
 pub type Plan {
   is_waiting_for_list: Bool,
@@ -59,7 +64,7 @@ pub fn Plan.due(self, own: Text?, urgent: Set<Text>) -> List<Text> {
   })
 }
 
-pub fn is_paused(tablet: Text, urgent: Set<Text>) -> Bool {
+fn is_paused(tablet: Text, urgent: Set<Text>) -> Bool {
   not urgent.is_empty() and not urgent.has(tablet)
 }
 
@@ -76,4 +81,43 @@ pub fn Plan.note_cleared(edit self, tablets: [Text], missed: Set<Text>) {
   for tablet in tablets {
     if missed.has(tablet) { @missed.add(tablet) } else { @uncleared.swap_remove(tablet) }
   }
+}
+
+// One worker at a time clears tablets.
+pub shared port Clearing = Semaphore
+
+// Clears the tablets that are due before a job goes on with its `own`. Returns false if that was
+// cut off.
+pub fn clear_if_due(own: Text?, rack: Rack) -> Bool {
+  if Pruning.is_done() or Pruning.due(own, Work.urgent_tablets()).is_empty() { return true }
+  semaphore.with_permit(Clearing, () => clear_due_tablets(own, rack)) catch _ { return false }
+  true
+}
+
+fn clear_due_tablets(own: Text?, rack: Rack) {
+  claim before clearing.clear(_, cleared, spared) {
+    last Pruning.due returned chosen
+      and cleared == chosen
+      and last Pruning.first_targets returned first
+      and every target in first { spared.has(target) }
+  }
+
+  // Another worker may have seen to them during the wait.
+  due = Pruning.due(own, Work.urgent_tablets())
+  if due.is_empty() { return }
+
+  // This may have been put off for a while, so what the list wants by now is spared too.
+  listed = Pruning.first_targets() + Work.targets()
+
+  // The step isn't cut off if its own job becomes an emergency, but the other tablets have to wait.
+  missed = tasks.cancel_when(
+    () => clearing.clear(rack, due, listed),
+    () => {
+      _ = changed.wait_until(forever, () => {
+        urgent = Work.urgent_tablets()
+        due.any(tablet => is_paused(tablet, urgent))
+      })
+    },
+  )
+  Pruning.note_cleared(due, missed)
 }
