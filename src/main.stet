@@ -10,6 +10,7 @@ import settings
 import sockets
 import system
 import tasks
+import ./actions
 import ./chunk_files
 import ./clearing
 import ./delivery { Delivery }
@@ -26,8 +27,8 @@ import ./workers
 // Nothing is renamed into a tablet's folder without being checked, and no chunk is asked for unless
 // the schedule has chosen it.
 claim never uses io.rename except [publishing.publish]
-claim never uses MapService.chunk except [workers.attempt]
-claim never uses workers.attempt except [workers.work]
+claim never uses MapService.chunk except [actions.attempt]
+claim never uses actions.attempt except [workers.work]
 
 // Of the three functions that make folders, only `make_chunk_folder` can make a tablet's. The
 // others make the rack itself and the folder of kept files.
@@ -110,8 +111,8 @@ fn run(options: Options) -> u8 {
     return io.report(Ending.cannot_start.exit_code, "preload: {e}")
   }
 
-  tablets = rack.at(options.rack.path())
-  _lock = tablets.lock() catch e {
+  rack = Rack(options.rack.path())
+  _lock = rack.lock() catch e {
     message: LogLine = if e.reason is :busy { "another run is using this rack" } else { "{e}" }
     return io.report(Ending.cannot_start.exit_code, "preload: {message}")
   }
@@ -123,13 +124,13 @@ fn run(options: Options) -> u8 {
     is_pruning: options.prune,
   }
 
-  (report, no_list) = workers.run(job_service, maps, tablets, limits)
+  (report, no_list) = workers.run(job_service, maps, rack, limits)
   for each in report.deliveries { Console.print(report_line(each)) }
   for refusal in report.refusals { Console.print("refused    {refusal}") }
 
   is_list_whole = no_list is none and report.refusals.is_empty() and not tasks.is_canceled()
   if is_list_whole and report.deliveries.is_empty() { Log.line("preload: the job list is empty") }
-  as_cleanup(() => expiry.tidy(tablets, report.deliveries, is_list_whole))
+  as_cleanup(() => expiry.tidy(rack, report.deliveries, is_list_whole))
   if no_list is some(problem) {
     reason = system.unquoted_line(problem.reason)
     return io.report(Ending.no_job_list.exit_code, "preload: can't get the job list: {reason}")

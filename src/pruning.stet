@@ -18,7 +18,14 @@ pub type Plan {
   }
   claim if @is_waiting_for_list { @uncleared.is_empty() }
 
-pub shared port Pruning = Plan { note_list, is_done, due, first_targets, note_cleared }
+pub shared port Pruning = Plan {
+  note_list,
+  is_done,
+  due,
+  first_targets,
+  note_cleared,
+  note_delivery,
+}
 
 pub fn Plan.new(is_pruning: Bool) -> Plan {
   claim result.is_waiting_for_list == is_pruning and result.uncleared.is_empty()
@@ -81,6 +88,14 @@ pub fn Plan.note_cleared(edit self, tablets: [Text], missed: Set<Text>) {
   for tablet in tablets {
     if missed.has(tablet) { @missed.add(tablet) } else { @uncleared.swap_remove(tablet) }
   }
+}
+
+// Once a tablet has been given a map, it's too late to clear it, even if it was missed until then.
+pub fn Plan.note_delivery(edit self, tablet: Text) {
+  claim @first == old @first and @is_waiting_for_list == old @is_waiting_for_list
+  claim (old @uncleared).has_all(@uncleared) and not @uncleared.has(tablet)
+
+  @uncleared.swap_remove(tablet)
 }
 
 // One worker at a time clears tablets.

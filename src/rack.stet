@@ -18,7 +18,7 @@ import ./jobs { Edition, Target }
 
 pub type Rack { pub readonly folder: Path }
 
-pub fn at(folder: Path) -> Rack { Rack { folder } }
+pub fn Rack.new(folder: Path) -> Rack { Rack { folder } }
 
 // Where a chunk or a whole map is kept: in the rack's own folder, or on a tablet.
 pub type Shelf = rack | tablet(Text)

@@ -30,7 +30,7 @@ fn Rack.found(self, target: Target) -> Set<Int> { find_chunks(self, target).chun
 fn Rack.join(self, target: Target) { publish(self, target, :chunks(take_roll_call(self))) }
 
 test "chunks that were saved in any order become the map" {
-  rack = at("rack")
+  rack = Rack("rack")
   io.make_folders("rack")
   expect not has_map(rack, oak()) and rack.found(oak()) == Set()
   rack.save_chunks(oak(), [2, 0])
@@ -46,19 +46,19 @@ test "chunks that were saved in any order become the map" {
 }
 
 test "an empty map needs no chunks" {
-  publish(at("rack"), samples.target("t1", "oak", 0), :chunks([]))
+  publish(Rack("rack"), samples.target("t1", "oak", 0), :chunks([]))
   expect io.read("rack/t1/oak").is_empty()
 }
 
 test "neither the chunks nor the map of one revision count toward another" {
-  rack = at("rack")
+  rack = Rack("rack")
   rack.save_chunks(oak(), [0, 1, 2])
   rack.join(oak())
   expect not has_map(rack, oak("r2")) and rack.found(oak("r2")) == Set()
 }
 
 test "chunks don't count toward a map that differs in any one way" {
-  rack = at("rack")
+  rack = Rack("rack")
   rack.save_chunks(oak(), [0, 1])
   other = each(
     Target { ..oak(), map: "elm" },
@@ -73,7 +73,7 @@ test "chunks don't count toward a map that differs in any one way" {
 }
 
 test "a wrong chunk leaves the old map in place, and the download starts over" {
-  rack = at("rack")
+  rack = Rack("rack")
   rack.save_chunks(oak(), [0, 1, 2])
   rack.join(oak())
 
@@ -85,7 +85,7 @@ test "a wrong chunk leaves the old map in place, and the download starts over" {
 }
 
 test "a missing or short chunk stops the map from appearing, and the others are kept" {
-  rack = at("rack")
+  rack = Rack("rack")
   rack.save_chunks(oak(), [0, 2])
   if each(false, true) { save_chunk(rack, :rack, oak().edition(), 1, "short") }
   expect rack.join(oak()) fails Lost { chunks: Set.of([1]) }
@@ -94,14 +94,14 @@ test "a missing or short chunk stops the map from appearing, and the others are 
 }
 
 test "a short chunk or a stray file isn't taken for a chunk" {
-  rack = at("rack")
+  rack = Rack("rack")
   save_chunk(rack, :rack, oak().edition(), 0, "short")
   for name in ["3", "-1", "02", "draft"] { io.save("{rack.oak_folder()}/{name}", "12345") }
   expect rack.found(oak()) == Set()
 }
 
 test "tidying keeps a listed job's chunks, whichever name leads to its tablet" {
-  rack = at("rack")
+  rack = Rack("rack")
   io.make_folders("rack/serial-17")
   file_details.make_symlink("serial-17", "rack/t1")
   withdrawn = Target { ..oak(), tablet: "t2", map: "elm" }
@@ -122,7 +122,7 @@ fn Rack.set_time(self, name: Str, time: FileTime) {
 }
 
 test "chunks expire just after seven days, and never while one's time is in the future" {
-  rack = at("rack")
+  rack = Rack("rack")
   rack.save_chunks(oak(), [0, 1, 2])
   now = Clock.now()
   for name in ["0", "2"] { rack.set_time(name, FileTime.from_seconds(-1)) }
@@ -139,7 +139,7 @@ test "chunks expire just after seven days, and never while one's time is in the 
 }
 
 test "a map's chunks on several shelves are kept until the latest of them expires" {
-  rack = at("rack")
+  rack = Rack("rack")
   for shelf in [Shelf.rack, :tablet("t2")] { rack.save_chunks(oak(), [0], shelf) }
   rack.set_time("0", FileTime.of(Clock.now() - 30 * 24h))
   expiry.find_leftovers(rack).discard_expired([], Clock.now() + 6 * 24h)
@@ -150,7 +150,7 @@ test "a map's chunks on several shelves are kept until the latest of them expire
 }
 
 test "a recent draft or failed save doesn't keep old chunks" {
-  rack = at("rack")
+  rack = Rack("rack")
   rack.save_chunks(oak(), [0])
   rack.set_time("0", FileTime.of(Clock.now() - 8 * 24h))
   io.save("{rack.oak_folder()}/{each("draft", ".1.tmp")}", "12345")
@@ -159,7 +159,7 @@ test "a recent draft or failed save doesn't keep old chunks" {
 }
 
 test "a map is lost once another job has replaced it by way of a link" {
-  rack = at("rack")
+  rack = Rack("rack")
   io.make_folders("rack/t1")
   file_details.make_symlink("t1", "rack/alias")
   revision = each("r1", "r2")
@@ -173,7 +173,7 @@ test "a map is lost once another job has replaced it by way of a link" {
 }
 
 test "chunks that can't be read for now aren't taken for missing or damaged" {
-  rack = at("rack")
+  rack = Rack("rack")
   shelf = each(Shelf.rack, :tablet("t1"))
   rack.save_chunks(oak(), [0, 1, 2], shelf)
   folder = rack.chunk_folder(shelf, oak().edition()).display()
@@ -187,7 +187,7 @@ test "chunks that can't be read for now aren't taken for missing or damaged" {
 }
 
 test "each chunk comes from any shelf that has it, and only those that none can give are lost" {
-  rack = at("rack")
+  rack = Rack("rack")
   rack.save_chunks(oak(), [0, 1, 2], :tablet("t2"))
   rack.save_chunks(oak(), [1], :tablet("t3"))
   shelves = find_chunks(rack, oak()).shelves
@@ -203,7 +203,7 @@ test "each chunk comes from any shelf that has it, and only those that none can 
 }
 
 test "a file that's wrong, short, unreadable or gone isn't copied, and is left as it is" {
-  rack = at("rack")
+  rack = Rack("rack")
   var bytes = samples.bytes_of(oak())
   trouble = each("wrong", "short", "unreadable", "gone")
   if trouble == "wrong" { bytes[oak().size - 1] ^= 1 }
@@ -223,8 +223,8 @@ test "a file that's wrong, short, unreadable or gone isn't copied, and is left a
 test "a search that's cut off doesn't say that there's no copy" {
   io.make_folders("rack/t2")
   io.save("rack/t2/oak", samples.bytes_of(oak()))
-  expect find_copy(at("rack"), oak(), [:tablet("t2")]) == :tablet("t2")
-  expect cut_off(() => { _ = find_copy(at("rack"), oak(), [:tablet("t2")]) }) fails io.Error {
+  expect find_copy(Rack("rack"), oak(), [:tablet("t2")]) == :tablet("t2")
+  expect cut_off(() => { _ = find_copy(Rack("rack"), oak(), [:tablet("t2")]) }) fails io.Error {
     reason: :canceled,
     ..,
   }
@@ -236,7 +236,7 @@ fn cut_off<E>(work: fn() fails E) {
 }
 
 test "joining a map and checking one can both be cut off, and that loses nothing" {
-  rack = at("rack")
+  rack = Rack("rack")
   rack.save_chunks(oak(), [0, 1, 2])
   expect cut_off(() => rack.join(oak())) fails io.Error { reason: :canceled, .. }
   expect rack.found(oak()) == Set.of([0, 1, 2])
