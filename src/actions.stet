@@ -79,8 +79,8 @@ fn fetch(step: Step, chunk: Int, maps: MapService, rack: Rack) -> Outcome {
 
   bytes = maps.chunk(step.target, chunk) catch failure {
     if failure.is_timeout { Work.note_timeout(step.edition, chunk) }
-    if not (failure.is_busy and Work.note_busy()) { fail failure }
-    return if Work.keeps_turn(step.edition, chunk) { :interrupted } else { :turned_away }
+    if failure.is_busy and Work.note_busy() { return :server_busy }
+    fail failure
   }
 
   Work.note_arrival(step.edition)

@@ -24,10 +24,9 @@ pub type Download {
   pub readonly has_begun: Bool = false,  // It's too late to look for a copy.
   first_missing: Size = 0,
   damaged_copies: Size = 0,
-  losses: Size = 0,  // how often saved chunks have gone missing
-  pub readonly cut_off: Set<Int> = Set(),  // chunks that were interrupted, and are still owed
+  losses: Size = 0,                                  // how often saved chunks have gone missing
   pub readonly setbacks: Map<Int, Setback> = Map(),  // by chunk
-  failures: Size = 0,  // in a row, of any of its chunks
+  failures: Size = 0,                                // in a row, of any of its chunks
 }
   claim not @saved.has(@first_missing) and every chunk in 0..@first_missing { @saved.has(chunk) }
 
@@ -39,7 +38,7 @@ pub fn Download.new(edition: Edition) -> Download {
 
 // It knows nothing of the rack, and nothing has gone wrong for it.
 pub spec fn Download.is_fresh(self) -> Bool {
-  @phase is :unsearched and @saved.is_empty() and @cut_off.is_empty() and @has_all_attempts()
+  @phase is :unsearched and @saved.is_empty() and @has_all_attempts()
 }
 
 pub spec fn Download.has_all_attempts(self) -> Bool {
@@ -55,10 +54,7 @@ pub spec fn Download.is_revival_of(self, prior: Download) -> Bool {
     } else if prior.setbacks.is_empty() {
       identical(self, prior)
     } else {
-      @has_all_attempts()
-        and @phase == prior.phase
-        and identical(@saved, prior.saved)
-        and identical(@cut_off, prior.cut_off)
+      @has_all_attempts() and @phase == prior.phase and identical(@saved, prior.saved)
     }
 }
 
@@ -163,24 +159,6 @@ pub fn Download.disk_work(self) -> Action? {
   }
 }
 
-// The action fetches a chunk that has had its turn already.
-pub fn Download.is_owed(self, action: Action) -> Bool {
-  action is :fetch(chunk) and @cut_off.has(chunk)
-}
-
-// It's `prior`, except that the action's chunk isn't owed.
-pub spec fn Download.has_started(self, action: Action, prior: Download) -> Bool {
-  identical(self, Download { ..prior, cut_off: @cut_off }) and every chunk: Int {
-    @cut_off.has(chunk) == (prior.cut_off.has(chunk) and action != :fetch(chunk))
-  }
-}
-
-pub fn Download.note_start(edit self, action: Action) {
-  claim @has_started(action, old self)
-
-  if action is :fetch(chunk) { @cut_off.swap_remove(chunk) }
-}
-
 // A step may end after the download has moved on, and its outcome is then of no use.
 pub fn Download.is_waiting_for(self, step: Step) -> Bool {
   claim result
@@ -222,19 +200,11 @@ pub fn Download.finish(
   // Only the disk's own word makes it forget a chunk.
   claim outcome is :found_chunks(_) | :damaged | :lost_chunks(_) or @saved.has_all(old @saved)
 
-  // A chunk is only taken for saved once the disk has it, and only owed once it has been cut off.
+  // A chunk is only taken for saved once the disk has it.
   claim every chunk in @saved {
     (old @saved).has(chunk)
       or (outcome is :found_chunks(found) and found.chunks.has(chunk))
       or (outcome is :saved_chunk(_) and step.action == :fetch(chunk))
-  }
-
-  claim every chunk: Int {
-    @cut_off.has(chunk)
-      == ((old @cut_off).has(chunk)
-        or ((old self).is_waiting_for(step)
-          and outcome is :interrupted
-          and step.action == :fetch(chunk)))
   }
 
   claim if (old self).is_waiting_for(step) {
@@ -255,7 +225,7 @@ pub fn Download.finish(
       :lost_chunks(lost) => @damaged_copies == old @damaged_copies
         and every chunk in old @saved { @saved.has(chunk) != lost.has(chunk) }
       // An emergency, a stop or a busy server is no fault of the download's.
-      :interrupted | :turned_away =>
+      :interrupted | :server_busy =>
         @phase == old @phase and @failures == old @failures and identical(@setbacks, old @setbacks)
       :failed(reason) => if step.action is :fetch(chunk) {
         if next_setback((old @setbacks).get(chunk), now, max_attempts) is some(setback) {
@@ -310,8 +280,7 @@ pub fn Download.finish(
     :failed(reason) => if step.action is :fetch(chunk) {
       @count_failure(chunk, reason, now, max_attempts)
     }
-    :interrupted => if step.action is :fetch(chunk) { @cut_off.add(chunk) }
-    :map_missing | :map_ready | :turned_away => {}
+    :map_missing | :map_ready | :interrupted | :server_busy => {}
   }
 
   while @saved.has(@first_missing) { @first_missing += 1 }

@@ -5,10 +5,11 @@ import ./chunks { Length, chunk_size }
 import ./delivery { Delivery }
 import ./download { Download }
 import ./jobs { Edition, Job, JobList, Target, Weight }
+import ./line { Line }
 import ./shares { Share }
 import ./stalls { Stalls }
 import ./steps { Action, Outcome, Step }
-import ./throttle { Request, Throttle }
+import ./throttle { Throttle }
 
 pub type Schedule {
   throttle: Throttle,
@@ -18,6 +19,7 @@ pub type Schedule {
   refusals: List<Text> = [],
   crews: Map<Text, Share> = Map(),
   running: List<Step> = [],
+  line: Line = Line(),
   stalls: Stalls = Stalls(),
   rounds: ProofOnly<Rounds> = proof_only(Rounds { count: 0 }),
 }
@@ -83,12 +85,25 @@ pub fn Schedule.set_list(edit self, list: JobList) {
     )
   }
 
+  // A download is still owed its turns, unless it starts afresh.
+  claim every edition: Edition {
+    every chunk: Int {
+      @line.is_owed(edition, chunk)
+        == ((old @line).is_owed(edition, chunk)
+          and not starts_afresh(
+            (old @downloads).get(edition),
+            has_new_emergency(edition, list.jobs, old @deliveries),
+          ))
+    }
+  }
+
   claim every crew, share in @crews {
     share.lead == ((old @crews).get(crew)?.lead else 0)
       and any job in list.jobs { job.crew == crew and job.weight == share.weight }
   }
 
   revived = new_emergencies(list.jobs, @deliveries)
+  @write_off_turns(revived)
   @downloads = carry_over(replace(edit @downloads, Map()), list.jobs, revived)
 
   var earlier = Map<Text, Delivery>(), crews = Map<Text, Share>()
@@ -113,6 +128,26 @@ pub fn Schedule.set_list(edit self, list: JobList) {
 
   (@crews, @refusals) = (crews, list.refusals)
   @stalls.note_list(list.jobs)
+}
+
+// `is_revived` means that the list has a new emergency for the download's map.
+fn starts_afresh(prior: read Download?, is_revived: Bool) -> Bool {
+  earlier = prior else return true
+  is_revived and earlier.phase is :given_up(_)
+}
+
+fn Schedule.write_off_turns(edit self, revived: Set<Edition>) {
+  claim identical(self, Schedule { ..old self, line: @line })
+  claim every edition: Edition {
+    every chunk: Int {
+      @line.is_owed(edition, chunk)
+        == ((old @line).is_owed(edition, chunk)
+          and not starts_afresh(@downloads.get(edition), revived.has(edition)))
+    }
+  }
+
+  fresh = @line.editions().filter(each => starts_afresh(@downloads.get(each), revived.has(each)))
+  @line.write_off(fresh)
 }
 
 fn new_emergencies(listed: [Job], priors: [Delivery]) -> Set<Edition> {
@@ -237,16 +272,14 @@ spec fn Schedule.is_waiting(self, crew: Text, now: MonotonicTime) -> Bool {
 }
 
 // The bytes that the step takes out of the crew's share. That's all that it fetches in the crew's
-// own turn, unless it's for an emergency, or makes up for a fetch of the same chunk that was cut
-// off or found the server busy.
+// own turn, unless it's for an emergency, or the chunk is owed its turn.
 spec fn Schedule.cost(self, step: Step, crew: Text) -> Int {
   :fetch(chunk) = step.action else return 0
   is_charged = any each in @deliveries {
     each.place == step.place
       and each.job.crew == crew
       and not each.job.is_emergency
-      and @downloads.get(each.edition) is some(download)
-      and not download.cut_off.has(chunk)
+      and not @line.is_owed(each.edition, chunk)
   }
 
   if is_charged { min(chunk_size, step.target.size - chunk * chunk_size) } else { 0 }
@@ -306,16 +339,14 @@ pub fn Schedule.start_next(edit self, now: MonotonicTime) -> Step? {
 
   claim @running == if result is some(step) { old @running + [step] } else { old @running }
 
-  // Starting a step changes no job or download, except that a chunk that was cut off is no longer
-  // owed.
-  claim identical(@deliveries, old @deliveries)
-  claim every edition, prior in old @downloads {
-    @downloads.get(edition) is some(download)
-      and if result is some(step) and step.edition == edition {
-        download.has_started(step.action, prior)
-      } else {
-        identical(download, prior)
-      }
+  // Starting a step changes no job or download, and a chunk that was owed its turn has now had it.
+  claim identical(@deliveries, old @deliveries) and identical(@downloads, old @downloads)
+  claim every edition: Edition {
+    every chunk: Int {
+      @line.is_owed(edition, chunk)
+        == ((old @line).is_owed(edition, chunk)
+          and not (result is some(step) and step.fetches(edition, chunk)))
+    }
   }
 
   // Every waiting crew earns by its weight, and pays for just the bytes that it gets.
@@ -332,11 +363,10 @@ pub fn Schedule.start_next(edit self, now: MonotonicTime) -> Step? {
 
   offer = try @choose(@allowed_offers(now))
   step = @deliveries[offer.position].step(offer.action)
-  edit download = @downloads.get(step.edition) else panic("every job has a download")
-  download.note_start(offer.action)
   if step.action is :fetch(chunk) {
     @stalls.note_request(step.edition, chunk)
-    @throttle.note_request(Request { edition: step.edition, chunk }, @requests_in_flight())
+    @throttle.note_request(@requests_in_flight())
+    @line.note_request(step.edition, chunk)
   }
 
   @running.push(step)
@@ -360,18 +390,19 @@ fn Schedule.choose(edit self, offers: [Offer]) -> Offer? {
 // Chunks that have had their turns go in the order of those, since a busy server may leave many.
 fn Schedule.first_owed(self, offers: [Offer]) -> Offer? {
   claim if result is some(offer) {
-    offers.has(offer) and @download_of(@deliveries[offer.position]).is_owed(offer.action)
+    offers.has(offer) and @is_owed(offer)
   } else {
-    every offer in offers {
-      not @download_of(@deliveries[offer.position]).is_owed(offer.action)
-    }
+    every offer in offers { not @is_owed(offer) }
   }
 
-  owed = offers.filter(offer => @download_of(@deliveries[offer.position]).is_owed(offer.action))
-  owed.min_by(offer => {
+  offers.filter(offer => @is_owed(offer)).min_by(offer => {
     :fetch(chunk) = offer.action else panic("only a chunk can be owed")
-    @throttle.place_in_line(Request { edition: @deliveries[offer.position].edition, chunk })
+    @line.place_of(@deliveries[offer.position].edition, chunk)
   })
+}
+
+fn Schedule.is_owed(self, offer: Offer) -> Bool {
+  offer.action is :fetch(chunk) and @line.is_owed(@deliveries[offer.position].edition, chunk)
 }
 
 // A stalled request keeps its worker for a whole timeout, so taking turns isn't enough to stop a
@@ -569,10 +600,10 @@ pub fn Schedule.note_timeout(edit self, edition: Edition, chunk: Int) {
 }
 
 // Returns false if the server's answer counts as a failure.
-pub fn Schedule.note_busy(edit self) -> Bool { @throttle.note_busy(@requests_in_flight() - 1) }
-
-pub fn Schedule.keeps_turn(self, edition: Edition, chunk: Int) -> Bool {
-  @throttle.is_in_line(Request { edition, chunk })
+pub fn Schedule.note_busy(edit self) -> Bool {
+  is_excused = @throttle.note_busy(@requests_in_flight() - 1)
+  if is_excused { @line.note_busy() }
+  is_excused
 }
 
 // Only the claims use these two, since they can't call a function that edits.
@@ -607,10 +638,23 @@ pub fn Schedule.finish(edit self, step: Step, outcome: Outcome, now: MonotonicTi
     deliveries: @deliveries,
     downloads: @downloads,
     running: @running,
-    throttle: @throttle,
+    line: @line,
   })
 
-  claim @throttle.limit == old @throttle.limit and @throttle.is_crowded == old @throttle.is_crowded
+  // A chunk only comes to be owed if its own request kept its turn, and its download still wants
+  // it.
+  claim every edition: Edition {
+    every chunk: Int {
+      was_owed = (old @line).is_owed(edition, chunk)
+      @line.is_owed(edition, chunk)
+        == if step.fetches(edition, chunk) {
+          (old @line).keeps_turn(edition, chunk, outcome)
+            and (was_owed or (old self).has_download_waiting_for(step))
+        } else {
+          was_owed
+        }
+    }
+  }
 
   claim @deliveries.size == old @deliveries.size
   claim every position, prior in old @deliveries {
@@ -637,8 +681,12 @@ pub fn Schedule.finish(edit self, step: Step, outcome: Outcome, now: MonotonicTi
   }
 
   @running.retain(other => other != step)
-  if step.action is :fetch(chunk) and outcome is not :interrupted {
-    @throttle.note_end(Request { edition: step.edition, chunk })
+  if step.action is :fetch(chunk) {
+    if not @line.keeps_turn(step.edition, chunk, outcome) {
+      @line.end_turn(step.edition, chunk)
+    } else if @has_download_waiting_for(step) {
+      @line.owe(step.edition, chunk)
+    }
   }
 
   if edit @downloads.get(step.edition) is some(download) {
@@ -647,6 +695,10 @@ pub fn Schedule.finish(edit self, step: Step, outcome: Outcome, now: MonotonicTi
 
   edit owner = @deliveries.first_where(each => each.place == step.place) else return
   owner.finish(step, outcome, now, @max_attempts)
+}
+
+fn Schedule.has_download_waiting_for(self, step: Step) -> Bool {
+  @downloads.get(step.edition) is some(download) and download.is_waiting_for(step)
 }
 
 pub fn Schedule.time_to_next_retry(self, now: MonotonicTime) -> Duration {

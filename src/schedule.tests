@@ -239,16 +239,37 @@ test "chunks that found the server busy go in the order of their turns, however 
   expect turns.count("a") == 4
   for step in schedule.running.reversed() {
     expect schedule.note_busy()
-    schedule.finish(step, :interrupted, Clock.monotonic())
+    schedule.finish(step, :server_busy, Clock.monotonic())
   }
 
   expect schedule.fetch(24) == turns + turns
 }
 
+test "a refusal from before the server was known to be busy doesn't keep its turn" {
+  var schedule = schedule_of([job("north", "a")])
+  expect schedule.fill() == "aaaa" and schedule.note_busy()
+  (outcome, expected) = each((Outcome.server_busy, "ba"), (Outcome.interrupted, "aa"))
+  for step in copy schedule.running { schedule.finish(step, outcome, Clock.monotonic()) }
+  schedule.list([job("north", "a"), job("south", "b")])
+  expect schedule.fetch(2) == expected
+}
+
+test "a map that leaves the list and comes back is owed no turn" {
+  listed = [job("north", "a"), job("south", "b")]
+  var schedule = schedule_of(listed)
+  step = schedule.start_fetch() else panic("both crews are waiting")
+  schedule.finish(step, :interrupted, Clock.monotonic())
+
+  has_left = each(false, true)
+  if has_left { schedule.list([job("north", "c"), listed[1]]) }
+  schedule.list(listed)
+  expect schedule.fetch(2) == if has_left { "ba" } else { "ab" }
+}
+
 test "a busy server holds up no work on the disk" {
   var schedule = schedule_of([job("north", "a")])
   expect schedule.fill() == "aaaa" and schedule.note_busy()
-  schedule.finish(schedule.running[3], :interrupted, Clock.monotonic())
+  schedule.finish(schedule.running[3], :server_busy, Clock.monotonic())
   expect schedule.start_next(Clock.monotonic()) is none
 
   schedule.list([job("north", "a"), job("south", "b")])

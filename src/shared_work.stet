@@ -19,7 +19,6 @@ pub shared port Work = Schedule {
   note_arrival,
   note_timeout,
   note_busy,
-  keeps_turn,
   finish,
   time_to_next_retry,
   is_finished,

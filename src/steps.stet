@@ -13,6 +13,10 @@ pub type Action = inspect | search(passed_over: List<Shelf>) | fetch(chunk: Int)
 // is that job's own.
 pub data Step { target: Target, edition: Edition, place: Text, action: Action }
 
+pub spec fn Step.fetches(self, edition: Edition, chunk: Int) -> Bool {
+  @edition == edition and @action == :fetch(chunk)
+}
+
 pub type Outcome =
   | map_missing
   | found_copy(Shelf)
@@ -24,8 +28,9 @@ pub type Outcome =
   | bad_copy
   | lost_chunks(Set<Int>)
   | failed(reason: Text)
-  | interrupted  // It was cut off, or the server was busy with the run's other requests.
-  | turned_away  // The server was busy, but the chunk has to wait for another turn.
+  | interrupted  // It was cut off by an emergency, a change to the list or a stop.
+  // The server refused it, and may only have been busy with the run's other requests.
+  | server_busy
 
 // Something has failed this many times in a row, and isn't to be tried again before this time.
 pub data Setback { failures: Size, retry_at: MonotonicTime }

@@ -69,7 +69,7 @@ fn work(maps: MapService, rack: Rack) {
 fn describe(outcome: Outcome) -> Str? {
   match outcome {
     :map_missing | :found_copy(_) | :found_chunks(_) | :new_chunks => none
-    :saved_chunk(_) | :interrupted | :turned_away => none
+    :saved_chunk(_) | :interrupted | :server_busy => none
     :map_ready => "ready"
     :damaged => "its chunks don't match its checksum"
     :bad_copy => "another tablet's file couldn't be copied"
