@@ -43,7 +43,7 @@ test "once the server takes more, the run returns to --parallel" {
 test "a map that's refused even when it's alone is given up on, and costs another nothing" {
   with_depot(() => {
     oak = Job { ..job("north", "oak", 3), is_emergency: each(false, true) }
-    Peers.statuses[("oak", "r1")] = 503
+    Peers.fail_always(503, "oak", "r1")
     preload = start([oak, job("south", "elm", 200)], "--attempts 3")
     expect preload.wait_for_exit(5m) == 1 and Peers.requests_for("elm").size == 200
     expect preload.stdout().lines()
@@ -57,7 +57,7 @@ test "a map that's refused even when it's alone is given up on, and costs anothe
 
 test "a map that's always refused is pressed once for each of its attempts, after growing waits" {
   with_depot(() => {
-    Peers.statuses[("oak", "r1")] = each(503, 429)
+    Peers.fail_always(each(503, 429), "oak", "r1")
     expect start([job("north", "oak", 3)], "--attempts 4").wait_for_exit(1m) == 1
 
     // The first three had company.

@@ -25,20 +25,40 @@ pub shared type Depot {
   pub crewless: List<Job> = [],  // entries whose crew is left off the list
   pub requests: List<ChunkRequest> = [],
   pub lists_sent: Int = 0,
+  pub bad_replies: List<BadReply> = [],
   pub stalling: Set<(Text, Int)> = Set(),       // a map and a chunk whose reply takes an hour
-  pub failing_once: Set<(Text, Int)> = Set(),   // a map and a chunk whose next reply fails
   pub stalling_once: Set<(Text, Int)> = Set(),  // a map and a chunk whose next reply takes an hour
   pub reissued: Map<Text, List<u8>> = Map(),    // by checksum, bytes that reuse a revision's name
-  pub chunk_reply: FakeResponse? = none,        // sent in place of every chunk
   pub corrupt: Set<(Text, Int)> = Set(),        // a map and a chunk whose last byte is always wrong
   pub must_not_fetch: Set<Text> = Set(),        // the headings of some chunks
   pub link: Link? = none,                       // if there is one, the replies take turns on it
-
-  // A map and a revision, and the only answer that they get.
-  pub statuses: Map<(Text, Text), Int> = Map(),
-  pub failure_status: Int = 503,  // of `failing_once`
   pub capacity: Capacity? = none,
   pub served: List<Served> = [],
+}
+
+// What the map service sends in place of a chunk. A part that's none matches any request.
+pub data BadReply {
+  reply: FakeResponse,
+  map: Text? = none,
+  revision: Text? = none,
+  chunk: Int? = none,
+  is_once: Bool = false,
+}
+
+fn BadReply.is_for(self, request: ChunkRequest) -> Bool {
+  (@map is none or @map == request.map)
+    and (@revision is none or @revision == request.revision)
+    and (@chunk is none or @chunk == request.chunk)
+}
+
+// Every request gets this status, or just those for one map or revision do.
+pub fn Depot.fail_always(edit self, status: Int, map: Text? = none, revision: Text? = none) {
+  @bad_replies.push(BadReply { reply: FakeResponse { status }, map, revision })
+}
+
+// The next request for this chunk gets this status.
+pub fn Depot.fail_once(edit self, status: Int, map: Text, chunk: Int) {
+  @bad_replies.push(BadReply { reply: FakeResponse { status }, map, chunk, is_once: true })
 }
 
 // A connection that carries one chunk at a time.
@@ -71,16 +91,12 @@ fn Depot.list(edit self, request: PeerRequest) -> FakeResponse {
 
 fn Depot.serve(edit self, request: PeerRequest, map: Str, revision: Str) -> FakeResponse {
   (first, last) = range_of(request) else return FakeResponse { status: 400 }
-  @requests.push(ChunkRequest { map, revision, chunk: first / chunk_size, at: request.at })
-  if @chunk_reply is some(reply) { return reply }
-  if @statuses.get((map, revision)) is some(status) { return @refusal(status) }
+  asked = ChunkRequest { map, revision, chunk: first / chunk_size, at: request.at }
+  @requests.push(asked)
+  if @take_bad_reply(asked) is some(reply) { return @after_delay(reply) }
   at_once = 1 + @served.count(other => other.until > request.at)
   if @capacity is some(capacity) and at_once > capacity.requests {
-    return @refusal(capacity.status)
-  }
-
-  if @failing_once.swap_remove((map, first / chunk_size)) {
-    return FakeResponse { status: @failure_status }
+    return @after_delay(FakeResponse { status: capacity.status })
   }
 
   listed = @jobs.first_where(job => job.target.map == map and job.target.revision == revision)
@@ -106,8 +122,14 @@ fn Depot.serve(edit self, request: PeerRequest, map: Str, revision: Str) -> Fake
   }
 }
 
-fn Depot.refusal(self, status: Int) -> FakeResponse {
-  FakeResponse { status, delay_ms: (@link?.delay else 0s).ms() }
+fn Depot.take_bad_reply(edit self, request: ChunkRequest) -> FakeResponse? {
+  at = try @bad_replies.find_where(bad => bad.is_for(request))
+  if @bad_replies[at].is_once { @bad_replies.remove(at).reply } else { @bad_replies[at].reply }
+}
+
+// A reply with no chunk takes no turn on the link.
+fn Depot.after_delay(self, reply: FakeResponse) -> FakeResponse {
+  FakeResponse { ..reply, delay_ms: (@link?.delay else 0s).ms() }
 }
 
 fn Depot.time_to_send(edit self, now: Moment) -> Duration {

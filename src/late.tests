@@ -21,7 +21,7 @@ fn are_delivered() -> Bool { Peers.jobs.all(listed => is_on_tablet(listed.target
 
 test "a late tablet's own copy is used, for itself and for its twin" {
   with_depot(() => {
-    Peers.statuses[("oak", "r1")] = 404
+    Peers.fail_always(404, "oak", "r1")
     oak = each("t2 t4", "t4 t2", "t2").words().map(tablet => job_on(tablet, "oak", 40))
     preload = start_behind_elm(oak, 60, each("", "--prune"))
     put_on_tablet(job_on("t2", "oak", 40).target)

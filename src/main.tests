@@ -7,7 +7,7 @@ import server/scenarios {
   start_command, wait, write_file,
 }
 import ./depot {
-  Depot, Link, chunk_time, count_chunk_files, emergency, is_on_tablet, job, saved_chunks,
+  BadReply, Depot, Link, chunk_time, count_chunk_files, emergency, is_on_tablet, job, saved_chunks,
   with_depot,
 }
 import ./jobs { Job, Target }
@@ -204,7 +204,7 @@ test "the totals count chunks that were of no use, but not requests that failed"
   with_depot(() => {
     Peers.jobs = [job("north", "oak", 1), job("south", "elm", 2)]
     (oak, elm) = (Peers.jobs[0].target.size, Peers.jobs[1].target.size)
-    Peers.failing_once.add(("oak", 0))
+    Peers.fail_once(503, "oak", 0)
     Peers.corrupt.add(("elm", 1))
     expect run_command("rack").stderr.ends_with(totals(oak + 2 * elm, oak))
   })
@@ -252,12 +252,17 @@ test "all along, crews have had chunks in proportion to their weights" {
 test "crews keep their shares when one chunk in ten fails or stalls" {
   with_depot(() => {
     Peers.jobs = [job("north", "oak", 60, weight: 9), job("south", "elm", 30)]
-    var lost = Set<(Text, Int)>()
+    is_failing = each(true, false)
     for map in ["oak", "elm"] {
-      for chunk in 9..60 by 10 { lost.add((map, chunk)) }
+      for chunk in 9..60 by 10 {
+        if is_failing {
+          Peers.fail_once(503, map, chunk)
+        } else {
+          Peers.stalling_once.add((map, chunk))
+        }
+      }
     }
 
-    if each(true, false) { Peers.failing_once = lost } else { Peers.stalling_once = lost }
     expect run_command("rack").exit_code == 0
     expect Peers.requests[..50].count(request => request.map == "elm") == 5
   })
@@ -336,7 +341,7 @@ test "a stalled map that's alone still gets every worker" {
 test "a map whose requests fail without timing out keeps its place in the order" {
   with_depot(() => {
     Peers.jobs = [job("north", "oak", 8), job("north", "elm", 8)]
-    for chunk in 0..4 { Peers.failing_once.add(("oak", chunk)) }
+    for chunk in 0..4 { Peers.fail_once(503, "oak", chunk) }
     expect run_command("rack").exit_code == 0
     expect Peers.requests[..8].all(request => request.map == "oak")
   })
@@ -791,9 +796,9 @@ test "whatever the lists leave out, chunks last for a week after their map's lat
       move_clock(1h * night.gap.hours)
       hour += night.gap.hours
       Peers.jobs = if night.listed is some(slot) { [maps[slot]] } else { [] }
-      Peers.chunk_reply = FakeResponse { status: 500 }
+      Peers.fail_always(500)
       expect run_command("rack --attempts 1").exit_code == Peers.jobs.size
-      Peers.chunk_reply = none
+      Peers.bad_replies = []
 
       for slot, listed in maps {
         is_old = hours_saved[slot].all(saved => hour - saved >= 7 * 24)
@@ -1001,7 +1006,8 @@ test "a reply is only saved if it's a 206 for the very range of a map of the lis
     Peers.jobs = [Job { target: samples.target("north", "oak", 5), crew: "north", weight: 1 }]
     (status, range) =
       each((200, "bytes 0-4/5"), (206, "bytes 0-4/6"), (206, "bytes 1-5/5"), (206, ""))
-    Peers.chunk_reply = FakeResponse { status, headers: [("content-range", range)], body: "oak r" }
+    reply = FakeResponse { status, headers: [("content-range", range)], body: "oak r" }
+    Peers.bad_replies = [BadReply { reply }]
     run = run_command("rack --attempts 1")
     expect run.exit_code == 1 and count_chunk_files() == 0
     expect run.stdout
@@ -1012,7 +1018,8 @@ test "a reply is only saved if it's a 206 for the very range of a map of the lis
 test "a server that ignores the range isn't left to send the whole map" {
   with_depot(() => {
     Peers.jobs = [job("north", "oak", 2)]
-    Peers.chunk_reply = FakeResponse { binary_body: samples.bytes_of(Peers.jobs[0].target) }
+    reply = FakeResponse { binary_body: samples.bytes_of(Peers.jobs[0].target) }
+    Peers.bad_replies = [BadReply { reply }]
     run = run_command("rack --parallel 1 --attempts 1")
     expect run.exit_code == 1 and run.stdout.contains("max_body")
   })
@@ -1032,7 +1039,7 @@ test "by default, a job gets 20 attempts, with waits that level off at a minute"
 test "an outage costs a large map only a few more requests than a small one" {
   with_depot(() => {
     Peers.jobs = [job("north", "oak", 40)]
-    Peers.chunk_reply = FakeResponse { status: 503 }
+    Peers.fail_always(503)
     expect run_command("rack --parallel 1 --poll 1h").exit_code == 1
     expect Peers.requests.map(request => request.chunk)
       == [0, 1, 2, 3, 4, 5, 6, 7] + List.filled(19, 0)

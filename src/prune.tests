@@ -2,8 +2,8 @@
 import file_details
 import io
 import server/scenarios {
-  CommandResult, FakeResponse, HostProcess, Peers, becomes_true, day, main_host, power_loss,
-  read_file, run_command, set_disk_fault, set_peer, start_command, wait, write_file,
+  CommandResult, HostProcess, Peers, becomes_true, day, main_host, power_loss, read_file,
+  run_command, set_disk_fault, set_peer, start_command, wait, write_file,
 }
 import ./chunks { chunk_size }
 import ./depot { Depot, count_chunk_files, is_on_tablet, saved_chunks, with_depot }
@@ -98,7 +98,7 @@ test "a listed map's older revision stays, however its name is capitalized" {
     name = each("oak.pdf", "OAK.PDF")
     leave(["t1/elm.pdf", "t1/{name}"])
     Peers.jobs = [job("t1", "oak.pdf", "r2")]
-    Peers.chunk_reply = FakeResponse { status: 500 }
+    Peers.fail_always(500)
     run = run_command("rack --prune --attempts 1")
     expect run.exit_code == 1 and run.stdout.starts_with("not ready  t1/oak.pdf")
     expect names_on("t1") == [name] and are_left(["t1/{name}"])
@@ -277,7 +277,7 @@ test "a file isn't set aside if it's another revision, or if a listed tablet has
     put_map(job("t1", "elm.pdf", revision))
     if revision == "r1" { put_map(job("t2", "elm.pdf")) }
     Peers.jobs = [job("t1", "oak.pdf"), job("t2", "elm.pdf")]
-    Peers.chunk_reply = FakeResponse { status: 500 }
+    Peers.fail_always(500)
 
     // Setting it aside would fail.
     main_host().edit_disk(disk => { disk.free_bytes = 0 })

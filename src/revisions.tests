@@ -14,7 +14,7 @@ with Peers = Depot {}
 // t1 has the only copy of r1, which t2 needs, and is to get r2.
 fn set_up(chunks: Int, is_emergency: Bool = true) {
   put_on_tablet(job_on("t1", "oak", chunks).target)
-  Peers.statuses[("oak", "r1")] = 404
+  Peers.fail_always(404, "oak", "r1")
   Peers.jobs = [Job { ..job_on("t1", "oak", 3, "r2"), is_emergency }, job_on("t2", "oak", chunks)]
 }
 
@@ -117,11 +117,13 @@ test "whichever revisions the tablets have and need, none that was in the rack i
 ) {
   set_time_limit(120s)
   with_depot(() => {
+    var in_rack = Set<Text>()
     for index, tablet in rack {
       io.make_folders("rack/t{index}")
       if tablet.has is some(had) {
         put_on_tablet(job_on("t{index}", "oak", had.chunks, had.name).target)
-        Peers.statuses[("oak", had.name)] = 404
+        Peers.fail_always(404, "oak", had.name)
+        in_rack.add(had.name)
       }
 
       needed = tablet.needs else continue
@@ -141,7 +143,7 @@ test "whichever revisions the tablets have and need, none that was in the rack i
     }
 
     expect run_command(command).exit_code == 0 and are_delivered()
-    expect requested().all(revision => not Peers.statuses.has(("oak", revision)))
+    expect requested().all(revision => not in_rack.has(revision))
     expect depot.saved_chunks().is_empty()
   })
 }

@@ -4,8 +4,8 @@ import file_details
 import io
 import sha256
 import server/scenarios {
-  FakeResponse, HostProcess, Peers, becomes_true, checkpoint, day, main_host, power_loss,
-  run_command, read_file_bytes, start_command, wait, write_file,
+  HostProcess, Peers, becomes_true, checkpoint, day, main_host, power_loss, run_command,
+  read_file_bytes, start_command, wait, write_file,
 }
 import ./chunks { chunk_size }
 import ./depot { Depot, Link, count_chunk_files, is_on_tablet, saved_chunks, with_depot }
@@ -137,8 +137,7 @@ test "a tablet that's put in the rack while a download waits for its first turn 
 test "a twin that arrives with the map supplies those that were given up on" {
   with_depot(() => {
     oak = twins("oak", 1, [1, 2])
-    Peers.failing_once.add(("oak", 0))
-    Peers.failure_status = 500
+    Peers.fail_once(500, "oak", 0)
     preload = start([oak[0]] + twins("elm", 40, [3]), "--poll 100ms --attempts 1")
     wait(1s)
     _ = put_map(oak[1])
@@ -272,7 +271,7 @@ test "an emergency whose tablet is failing pauses ordinary work until it's given
 
 test "twins count their failed requests together, and are all given up on with the reason" {
   with_depot(() => {
-    Peers.chunk_reply = FakeResponse { status: 500 }
+    Peers.fail_always(500)
     preload = start(twins("oak", 1, numbers(1, 12)), "--attempts 3")
     expect preload.wait_for_exit(1m) == 1 and Peers.requests.size == 3
     lines = preload.stdout().lines()
@@ -293,7 +292,7 @@ test "twins have two tries at the checksum between them" {
 test "a later twin joins a download that was given up on, and only an emergency revives it" {
   with_depot(() => {
     (oak, elm) = (twins("oak", 3, [1, 2]), twins("elm", 100, [3], "b"))
-    Peers.failing_once.add(("oak", 2))
+    Peers.fail_once(503, "oak", 2)
     preload = start([oak[0]] + elm, "--attempts 1 --poll 1s --parallel 1")
     wait(2s)
 
@@ -313,8 +312,7 @@ test "each new emergency twin ends a retry's wait, and cuts off no request" {
   with_depot(() => {
     oak = twins("oak", 2, [1, 2])
     Peers.stalling.add(("oak", 1))
-    Peers.failing_once.add(("oak", 0))
-    Peers.failure_status = 500
+    Peers.fail_once(500, "oak", 0)
     _ = start([Job { ..oak[0], is_emergency: each(false, true) }], "--poll 100ms")
     wait(300ms)
     expect requested("oak").sorted() == [0, 1]
@@ -468,7 +466,7 @@ test "an unlisted tablet's chunks never expire while a listed twin lacks the map
     oak = twins("oak", 3, [1, 2])
     leave_chunks(oak[0], 0, 1)
     wait(30 * day)
-    Peers.chunk_reply = FakeResponse { status: 500 }
+    Peers.fail_always(500)
     expect start([oak[1]], "--attempts 1").wait_for_exit(1m) == 1 and count_chunk_files() == 2
     expect start([]).wait_for_exit(1m) == 0 and count_chunk_files() == 0
   })
