@@ -4,7 +4,7 @@ import server/scenarios {
   HostProcess, Peers, becomes_true, run_command, set_disk_fault, set_peer, start_command, wait,
   write_file,
 }
-import ./depot { Depot, chunk_time, is_on_tablet, job_on, with_depot }
+import ./depot { Depot, are_delivered, chunk_time, is_on_tablet, job_on, with_depot }
 
 with scenarios
 with Peers = Depot {}
@@ -38,7 +38,7 @@ test "a tablet that leaves during its download isn't ready, and later needs no r
 
     put_back("t1")
     expect run_command(command).exit_code == 0 and Peers.requests.size == 40
-    expect Peers.jobs.all(listed => is_on_tablet(listed.target))
+    expect are_delivered()
   })
 }
 
@@ -49,7 +49,7 @@ test "a tablet that comes back before its attempts run out gets its map" {
     wait(chunk_time + 500ms)
     put_back("t1")
     expect preload.wait_for_exit(1m) == 0 and Peers.requests.size == 40
-    expect Peers.jobs.all(listed => is_on_tablet(listed.target))
+    expect are_delivered()
   })
 }
 
@@ -131,7 +131,7 @@ test "a tablet that leaves while the other maps get their last check isn't repor
   with_depot(() => {
     Peers.jobs = List.filled_by(8, number => job_on("t{number}", "oak", 1))
     Peers.jobs.push(job_on("t9", "elm", 1))
-    Peers.stall(["elm"])
+    Peers.stall([Peers.jobs[8]])
     preload = start_command("rack --poll 100ms")
     wait(5s)
     set_disk_fault(:slow(1s))

@@ -1,19 +1,16 @@
 // These tests run the whole command, against a map service that only takes a few requests at once.
-import server/scenarios { HostProcess, Peers, becomes_true, run_command, start_command, wait }
-import ./depot { Capacity, Depot, Link, emergency, is_on_tablet, job, with_depot }
+import server/scenarios { Peers, becomes_true, run_command, wait }
+import ./depot {
+  Capacity, Depot, Link, are_delivered, emergency, is_on_tablet, job, start_on_link, with_depot,
+}
 import ./jobs { Job }
 import ./samples
 
 with scenarios
 with Peers = Depot {}
 
-// Starts a run on a link of eight chunks a second.
-fn start(listed: [Job], options: Str) -> HostProcess {
-  (Peers.jobs, Peers.link) = (listed, Link { chunk_time: 125ms, delay: 20ms })
-  start_command("rack {options}")
-}
-
-fn are_delivered() -> Bool { Peers.jobs.all(listed => is_on_tablet(listed.target)) }
+// It carries eight chunks a second.
+const slow_link = Link { chunk_time: 125ms, delay: 20ms }
 
 fn share_of(map: Str, first: Int) -> Int { Peers.served[..first].count(each => each.map == map) }
 
@@ -23,7 +20,11 @@ test "a busy server costs two crews no map and no share, and is pressed less" {
     (requests, status, weight) =
       each((3, 503, 1), (2, 503, 1), (1, 503, 1), (3, 429, 1), (3, 503, 3))
     Peers.capacity = Capacity { requests, status }
-    preload = start([job("north", "oak", 200, weight), job("south", "elm", 200)], "--attempts 5")
+    preload = start_on_link(
+      [job("north", "oak", 200, weight), job("south", "elm", 200)],
+      "--attempts 5",
+      slow_link,
+    )
     expect preload.wait_for_exit(5m) == 0 and are_delivered() and Peers.requests.size <= 600
     expect (share_of("oak", 200) - 200 * weight / (weight + 1)).abs() <= 10
   })
@@ -32,7 +33,8 @@ test "a busy server costs two crews no map and no share, and is pressed less" {
 test "once the server takes more, the run returns to --parallel" {
   with_depot(() => {
     Peers.capacity = Capacity { requests: each(1, 3) }
-    preload = start([job("north", "oak", 200), job("south", "elm", 200)], "--attempts 5")
+    preload =
+      start_on_link([job("north", "oak", 200), job("south", "elm", 200)], "--attempts 5", slow_link)
     expect becomes_true(1m, () => Peers.served.size >= 50)
     Peers.capacity = none
     expect preload.wait_for_exit(5m) == 0 and are_delivered()
@@ -44,7 +46,7 @@ test "a map that's refused even when it's alone is given up on, and costs anothe
   with_depot(() => {
     oak = Job { ..job("north", "oak", 3), is_emergency: each(false, true) }
     Peers.fail_always(503, "oak", "r1")
-    preload = start([oak, job("south", "elm", 200)], "--attempts 3")
+    preload = start_on_link([oak, job("south", "elm", 200)], "--attempts 3", slow_link)
     expect preload.wait_for_exit(5m) == 1 and Peers.requests_for("elm").size == 200
     expect preload.stdout().lines()
       == ["not ready  north/oak (revision r1): answered 503", "ready      south/elm (revision r1)"]
@@ -58,7 +60,7 @@ test "a map that's refused even when it's alone is given up on, and costs anothe
 test "a map that's always refused is pressed once for each of its attempts, after growing waits" {
   with_depot(() => {
     Peers.fail_always(each(503, 429), "oak", "r1")
-    expect start([job("north", "oak", 3)], "--attempts 4").wait_for_exit(1m) == 1
+    expect start_on_link([job("north", "oak", 3)], "--attempts 4", slow_link).wait_for_exit(1m) == 1
 
     // The first three had company.
     tries = Peers.requests[3..].filter(request => request.chunk == 0)
@@ -85,14 +87,15 @@ test "a refusal that's excused isn't logged" {
 test "any other failure uses an attempt, even in company" {
   with_depot(() => {
     Peers.capacity = Capacity { requests: 3, status: each(500, 502, 404) }
-    expect start([job("north", "oak", 8)], "--attempts 1").wait_for_exit(1m) == 1
+    expect start_on_link([job("north", "oak", 8)], "--attempts 1", slow_link).wait_for_exit(1m) == 1
   })
 }
 
 test "an emergency goes ahead of the chunks that a busy server has left waiting" {
   with_depot(() => {
     Peers.capacity = Capacity { requests: 2 }
-    preload = start([job("north", "oak", 40)], "--parallel 30 --poll 500ms --attempts 2")
+    preload =
+      start_on_link([job("north", "oak", 40)], "--parallel 30 --poll 500ms --attempts 2", slow_link)
     wait(200ms)
     Peers.jobs.push(emergency("east", "fire", 8))
     wait(3s)
@@ -104,9 +107,9 @@ test "an emergency goes ahead of the chunks that a busy server has left waiting"
 test "a stalled map leaves a healthy one a place at a busy server" {
   with_depot(() => {
     Peers.jobs = [job("north", "oak", 40, weight: 10), job("south", "elm", 40)]
-    Peers.stall(["oak"])
+    Peers.stall([Peers.jobs[0]])
     Peers.capacity = Capacity { requests: each(2, 3), hung_up_after: 2990ms }
-    _ = start(Peers.jobs, "--timeout 3s")
+    _ = start_on_link(Peers.jobs, "--timeout 3s", slow_link)
 
     // The link takes five seconds over the healthy map, and less than seven with one place.
     wait(3s * 2 + 7s)
@@ -141,7 +144,7 @@ test "however few requests the server takes, bytes arrive by weight and no attem
     }
 
     Peers.capacity = Capacity { requests, status: if is_429 { 429 } else { 503 } }
-    preload = start(listed, "--attempts 1 --parallel {parallel}")
+    preload = start_on_link(listed, "--attempts 1 --parallel {parallel}", slow_link)
     expect preload.wait_for_exit(1m) == 0 and are_delivered()
     expect Peers.served.size == 24 * crews.size
     expect Peers.requests.size <= Peers.served.size * 3 / 2 + parallel

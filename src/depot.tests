@@ -1,4 +1,5 @@
-// Fakes of the two services, for the tests that run the whole command.
+// Fakes of the two services, and the helpers of the tests that run the whole command. The helpers
+// spell out the rack's layout for themselves, so that a change to it is noticed.
 import codec
 import file_details
 import net
@@ -6,13 +7,18 @@ import sha256
 import system { FileTime }
 import tasks
 import server/scenarios {
-  FakeResponse, PeerRequest, Peers, checkpoint, main_host, peer_address, read_file_bytes,
-  write_file,
+  FakeResponse, HostProcess, PeerRequest, Peers, checkpoint, main_host, peer_address,
+  read_file_bytes, start_command, write_file,
 }
 import ./chunks { chunk_size }
 import ./jobs { Job, Target }
 import ./main
 import ./samples
+
+with scenarios
+with Peers = Depot {}
+
+// ## The services
 
 // The map service takes this long over each chunk.
 pub const chunk_time = 1s
@@ -138,9 +144,9 @@ fn Depot.time_to_send(edit self, now: Moment) -> Duration {
   link.free_at - now
 }
 
-// No request for these listed maps gets an answer.
-pub fn Depot.stall(edit self, maps: [Text]) {
-  for listed in @jobs.filter(listed => maps.has(listed.target.map)) {
+// No request for these jobs' maps gets an answer.
+pub fn Depot.stall(edit self, stalled: [Job]) {
+  for listed in stalled {
     for chunk in 0..chunks.count(listed.target.size) { @stalling.add((listed.target.map, chunk)) }
   }
 }
@@ -162,20 +168,6 @@ pub fn Depot.requests_for(self, map: Str) -> List<ChunkRequest> {
   @requests.filter(request => request.map == map)
 }
 
-// A job for the crew's one tablet, which has the crew's name. The map's last chunk is a short one.
-pub fn job(crew: Str, map: Str, chunks: Int, weight: Int = 1, revision: Str = "r1") -> Job {
-  Job { target: samples.target(crew, map, chunks * chunk_size - 7, revision), crew, weight }
-}
-
-// The same, where one crew has all the tablets.
-pub fn job_on(tablet: Str, map: Str, chunks: Int = 3, revision: Str = "r1") -> Job {
-  Job { ..job(tablet, map, chunks, 1, revision), crew: "north" }
-}
-
-pub fn emergency(crew: Str, map: Str, chunks: Int) -> Job {
-  Job { ..job(crew, map, chunks), is_emergency: true }
-}
-
 // Whether a chunk was asked for again after its reply had been sent. Replies that were still on
 // their way at `cut_off` are let off.
 pub fn Depot.has_refetched(self, cut_off: Moment) -> Bool {
@@ -187,12 +179,53 @@ pub fn Depot.has_refetched(self, cut_off: Moment) -> Bool {
   })
 }
 
+// Each of these returns one thing about every request, in the order that they came.
+pub fn requested_maps() -> List<Text> { Peers.requests.map(request => request.map) }
+
+pub fn requested_revisions() -> List<Text> { Peers.requests.map(request => request.revision) }
+
+pub fn requested_chunks(map: Str) -> List<Int> {
+  Peers.requests_for(map).map(request => request.chunk)
+}
+
+// ## Jobs
+
+// A job for the crew's one tablet, which has the crew's name. The map's last chunk is a short one.
+pub fn job(crew: Str, map: Str, chunks: Int = 3, weight: Int = 1, revision: Str = "r1") -> Job {
+  Job { target: samples.target(crew, map, chunks * chunk_size - 7, revision), crew, weight }
+}
+
+// The same, where one crew has all the tablets.
+pub fn job_on(tablet: Str, map: Str, chunks: Int = 3, revision: Str = "r1") -> Job {
+  Job { ..job(tablet, map, chunks, 1, revision), crew: "north" }
+}
+
+pub fn urgent(listed: Job) -> Job { Job { ..listed, is_emergency: true } }
+
+pub fn emergency(crew: Str, map: Str, chunks: Int) -> Job { urgent(job(crew, map, chunks)) }
+
+// ## The rack
+
 pub fn is_on_tablet(target: Target) -> Bool {
   read_file_bytes("rack/{target.tablet}/{target.map}") == samples.bytes_of(target)
 }
 
-pub fn put_on_tablet(target: Target) {
+pub fn are_on_tablets(listed: [Job]) -> Bool { listed.all(each => is_on_tablet(each.target)) }
+
+// Every job that's on the list now has its map.
+pub fn are_delivered() -> Bool { are_on_tablets(Peers.jobs) }
+
+// With an `age`, the file was last modified that long ago.
+pub fn put_on_tablet(target: Target, age: Duration? = none) {
   write_file("rack/{target.tablet}/{target.map}", samples.bytes_of(target))
+  if age is some(ago) { set_age(target, ago) }
+}
+
+// One byte is wrong, which by default is in the middle.
+pub fn put_damaged_on_tablet(target: Target, wrong_byte: Int? = none) {
+  var bytes = samples.bytes_of(target)
+  bytes[wrong_byte else (target.size / 2)] ^= 1
+  write_file("rack/{target.tablet}/{target.map}", bytes)
 }
 
 pub fn set_age(target: Target, age: Duration) {
@@ -200,11 +233,18 @@ pub fn set_age(target: Target, age: Duration) {
   file_details.set_times("rack/{target.tablet}/{target.map}", time, time)
 }
 
+// The name of the folder that holds a map's chunks.
+pub fn chunk_key(target: Target) -> Text {
+  codec.hex(sha256.sha256("{target.map}/{target.revision}/{target.size}/{target.sha256}"))
+}
+
 // Puts all of a map's chunks in the rack's own folder, with the right lengths and the wrong bytes.
 pub fn leave_wrong_chunks(target: Target) {
-  key = codec.hex(sha256.sha256("{target.map}/{target.revision}/{target.size}/{target.sha256}"))
   for chunk in 0..chunks.count(target.size) {
-    write_file("rack/.partial/{key}/{chunk}", "x".repeat(chunks.span(target.size, chunk).length))
+    write_file(
+      "rack/.partial/{chunk_key(target)}/{chunk}",
+      "x".repeat(chunks.span(target.size, chunk).length),
+    )
   }
 }
 
@@ -221,6 +261,18 @@ pub fn saved_chunks() -> Set<Text> {
       none
     }
   })))
+}
+
+// ## Running the command
+
+// By default, the link carries 20 chunks a second.
+pub fn start_on_link(
+  listed: [Job],
+  options: Str = "",
+  link: Link = Link { chunk_time: 50ms },
+) -> HostProcess {
+  (Peers.jobs, Peers.link) = (listed, link)
+  start_command("rack {options}")
 }
 
 const trickle_port = 8200

@@ -6,14 +6,12 @@ import server/scenarios {
   start_command, wait, write_file,
 }
 import ./chunks { chunk_size }
-import ./depot { Depot, is_on_tablet, job_on, put_on_tablet, set_age, with_depot }
+import ./depot { Depot, are_delivered, is_on_tablet, job_on, put_on_tablet, set_age, with_depot }
 import ./jobs { Job, Target }
 import ./samples
 
 with scenarios
 with Peers = Depot {}
-
-fn are_delivered() -> Bool { Peers.jobs.all(listed => is_on_tablet(listed.target)) }
 
 // Returns every file that has this map, or its first chunk.
 fn traces_of(map: Str) -> List<Text> {
@@ -98,11 +96,6 @@ test "a recent file goes for good if the rack's own folder can't take it" {
   })
 }
 
-fn put_map(listed: Job, age: Duration = day) {
-  put_on_tablet(listed.target)
-  set_age(listed.target, age)
-}
-
 fn mount(tablet: Str) { main_host().edit_disk(disk => disk.mount("rack/{tablet}")) }
 
 test "a file that several tablets had is kept once, until the latest of them expires" {
@@ -110,7 +103,7 @@ test "a file that several tablets had is kept once, until the latest of them exp
     latest = each("t1", "t2", "t3")
     tablets: [Str] = ["t1", "t2", "t3"]
     for tablet in tablets {
-      put_map(job_on(tablet, "oak"), if tablet == latest { day } else { 6 * day })
+      put_on_tablet(job_on(tablet, "oak").target, if tablet == latest { day } else { 6 * day })
     }
 
     mount("t2")
@@ -128,7 +121,7 @@ test "a damaged file is replaced when the map is cleared again" {
     drop_oak()
     oak = job_on("t1", "oak", 64)
     write_file(traces_of("oak")[0], "x".repeat(oak.target.size))
-    put_map(oak)
+    put_on_tablet(oak.target, day)
     expect deliver(Peers.jobs) == 0 and deliver([oak]) == 0
   })
 }
@@ -156,7 +149,7 @@ test "a kept file doesn't expire while a listed job lacks its map, or if the lis
 test "a stop doesn't wait for a file to be kept, and leaves it on its tablet" {
   with_depot(() => {
     oak = job_on("t1", "oak", 100)
-    put_map(oak)
+    put_on_tablet(oak.target, day)
     mount("t1")
     Peers.jobs = [job_on("t1", "fir")]
     preload = start_command("rack --prune")
@@ -185,7 +178,7 @@ test "a kept file serves a map whose name has other capitals" {
 test "a file whose time is in the future is kept, and an empty one isn't" {
   with_depot(() => {
     oak = job_on("t1", "oak")
-    put_map(oak, -30 * day)
+    put_on_tablet(oak.target, -30 * day)
     write_file("rack/t1/blank", "")
     set_age(job_on("t1", "blank").target, day)
     Peers.jobs = [job_on("t1", "fir")]
@@ -198,8 +191,8 @@ test "a file whose time is in the future is kept, and an empty one isn't" {
 
 test "two revisions of one name and size are both kept" {
   with_depot(() => {
-    put_map(job_on("t1", "oak"))
-    put_map(job_on("t2", "oak", 3, "r2"))
+    put_on_tablet(job_on("t1", "oak").target, day)
+    put_on_tablet(job_on("t2", "oak", 3, "r2").target, day)
     expect deliver([job_on("t1", "fir"), job_on("t2", "fir")]) == 3
     expect not io.exists("rack/t1/oak") and not io.exists("rack/t2/oak")
     expect deliver([job_on("t1", "oak", 3, "r2"), job_on("t2", "oak")], "") == 0
@@ -208,7 +201,7 @@ test "two revisions of one name and size are both kept" {
 
 test "someone else's file among the kept ones doesn't expire" {
   with_depot(() => {
-    put_map(job_on("t1", "oak"), 0s)
+    put_on_tablet(job_on("t1", "oak").target, 0s)
     expect deliver([job_on("t1", "fir")]) == 3 and kept_files().size == 1
     write_file("rack/.partial/cleared/notes.txt", "mine")
     wait(30 * day)
@@ -220,8 +213,8 @@ test "someone else's file among the kept ones doesn't expire" {
 // t1 has to give a recent oak to t2, and may be on a disk of its own.
 fn set_up_handover() {
   Peers.jobs = [job_on("t1", "fir", 1), job_on("t2", "oak", 2)]
-  put_map(Peers.jobs[0])
-  put_map(job_on("t1", "oak", 2))
+  put_on_tablet(Peers.jobs[0].target, day)
+  put_on_tablet(job_on("t1", "oak", 2).target, day)
   if each(false, true) { mount("t1") }
 }
 
@@ -304,10 +297,10 @@ test "whatever the lists leave out, a cleared map lasts for a week after it came
 
 // Keeps three files of three chunks, of which ash is the oldest and yew the latest.
 fn keep_three(free_chunks: Int) {
-  put_map(job_on("t1", "fir"))
-  put_map(job_on("t1", "elm"), 2 * day)
-  put_map(job_on("t1", "ash"), 3 * day)
-  put_map(job_on("t1", "yew"))
+  put_on_tablet(job_on("t1", "fir").target, day)
+  put_on_tablet(job_on("t1", "elm").target, 2 * day)
+  put_on_tablet(job_on("t1", "ash").target, 3 * day)
+  put_on_tablet(job_on("t1", "yew").target, day)
   expect deliver([job_on("t1", "fir")]) == 0
   main_host().edit_disk(disk => { disk.free_bytes = free_chunks * chunk_size })
 }
@@ -362,8 +355,7 @@ test "however many files are kept, the listed maps only need the room that they 
     // t1 may have maps for t2, which are too old to be kept and have to be saved as chunks.
     if is_on_t1 {
       for each in listed[1..] {
-        put_on_tablet(Target { ..each.target, tablet: "t1" })
-        set_age(Target { ..each.target, tablet: "t1" }, 30 * day)
+        put_on_tablet(Target { ..each.target, tablet: "t1" }, 30 * day)
       }
     }
 

@@ -2,7 +2,9 @@
 import file_details
 import io
 import server/scenarios { HostProcess, Peers, becomes_true, start_command, wait }
-import ./depot { Depot, is_on_tablet, job_on, put_on_tablet, with_depot }
+import ./depot {
+  Depot, are_delivered, is_on_tablet, job_on, leave_wrong_chunks, put_on_tablet, with_depot,
+}
 import ./jobs { Job }
 import ./samples
 
@@ -16,8 +18,6 @@ fn start_behind_elm(listed: [Job], elm_chunks: Int, options: Str = "") -> HostPr
   expect becomes_true(1m, () => Peers.requests.size >= elm_chunks / 6)
   preload
 }
-
-fn are_delivered() -> Bool { Peers.jobs.all(listed => is_on_tablet(listed.target)) }
 
 test "a late tablet's own copy is used, for itself and for its twin" {
   with_depot(() => {
@@ -97,7 +97,7 @@ test "whatever the tablets held before, a map that's on one at its first turn is
     }
 
     listed.push(job_on("t2", "oak"))
-    if has_wrong_chunks { depot.leave_wrong_chunks(job_on("t2", "oak").target) }
+    if has_wrong_chunks { leave_wrong_chunks(job_on("t2", "oak").target) }
     preload = start_behind_elm(listed, 12, "--parallel {parallel}")
     wait(500ms)
     for index, tablet in rack {

@@ -1,16 +1,17 @@
 // These tests run the real main against fakes of the two services, on a simulated machine.
 import tasks
 import server/scenarios {
-  Behavior, CommandResult, FakeResponse, HostProcess, OutgoingCall, PeerResponse, Peers,
-  becomes_true, checkpoint, consistently, day, main_host, move_clock, power_loss, read_file,
-  read_file_bytes, remove_file, run_command, set_disk_fault, set_peer, set_peer_behavior,
-  start_command, wait, write_file,
+  Behavior, CommandResult, FakeResponse, OutgoingCall, PeerResponse, Peers, becomes_true,
+  checkpoint, consistently, day, main_host, move_clock, power_loss, read_file, read_file_bytes,
+  remove_file, run_command, set_disk_fault, set_peer, set_peer_behavior, start_command, wait,
+  write_file,
 }
 import ./depot {
-  BadReply, Depot, Link, chunk_time, count_chunk_files, emergency, is_on_tablet, job, saved_chunks,
-  with_depot,
+  BadReply, Depot, are_delivered, are_on_tablets, chunk_time, count_chunk_files, emergency,
+  is_on_tablet, job, put_damaged_on_tablet, requested_chunks, requested_maps, saved_chunks,
+  start_on_link, trickle_url, with_depot,
 }
-import ./jobs { Job, Target }
+import ./jobs { Job }
 import ./samples
 
 with scenarios
@@ -25,7 +26,7 @@ test "each map ends up in its tablet's folder" {
     expect run.exit_code == 0
     expect run.stdout
       == "ready      north/oak (revision r1)\nready      south/elm st #2? (revision r1)\n"
-    expect Peers.jobs.all(listed => is_on_tablet(listed.target))
+    expect are_delivered()
     expect Peers.requests.size == 4
   })
 }
@@ -38,7 +39,7 @@ test "a second run fetches only a map that has been spoiled since" {
     write_file("rack/south/elm", "x".repeat(Peers.jobs[1].target.size))
     Peers.requests = []
     expect run_command("rack").exit_code == 0
-    expect Peers.requests.map(request => request.map) == ["elm"]
+    expect requested_maps() == ["elm"]
     expect is_on_tablet(Peers.jobs[1].target)
   })
 }
@@ -270,18 +271,12 @@ test "crews keep their shares when one chunk in ten fails or stalls" {
 
 // ## Maps that stall
 
-// Starts a run with four workers, on a link of 20 chunks a second.
-fn start_on_link(listed: [Job], stalling: [Text], options: Str = "") -> HostProcess {
-  (Peers.jobs, Peers.link) = (listed, Link { chunk_time: 50ms })
-  Peers.stall(stalling)
-  start_command("rack --timeout 3s {options}")
-}
-
 test "three crews with two stalling maps each hold up a fourth for six timeouts at most" {
   with_depot(() => {
     stalling = ["a1", "a2", "b1", "b2", "c1", "c2"].map(map => job(map[..1], map, 40))
     healthy = job("d", "oak", 40)
-    _ = start_on_link(stalling + [healthy], stalling.map(listed => listed.target.map))
+    Peers.stall(stalling)
+    _ = start_on_link(stalling + [healthy], "--timeout 3s")
     wait(21s)
     expect is_on_tablet(healthy.target)
   })
@@ -291,7 +286,8 @@ test "a heavy crew's eight stalling maps hold up a light crew for eight timeouts
   with_depot(() => {
     stalling = List.filled_by(8, number => job("a", "a{number}", 40, weight: 10))
     healthy = job("d", "oak", 40)
-    _ = start_on_link(stalling + [healthy], stalling.map(listed => listed.target.map))
+    Peers.stall(stalling)
+    _ = start_on_link(stalling + [healthy], "--timeout 3s")
     wait(27s)
     expect is_on_tablet(healthy.target)
   })
@@ -299,7 +295,9 @@ test "a heavy crew's eight stalling maps hold up a light crew for eight timeouts
 
 test "a crew's healthy map passes its stalled one, which finishes once its server recovers" {
   with_depot(() => {
-    preload = start_on_link([job("north", "oak", 40), job("north", "elm", 40)], ["oak"])
+    oak = job("north", "oak", 40)
+    Peers.stall([oak])
+    preload = start_on_link([oak, job("north", "elm", 40)], "--timeout 3s")
     wait(6s)
     expect is_on_tablet(Peers.jobs[1].target)
 
@@ -318,7 +316,8 @@ test "a healthy emergency passes a stalled one, which still pauses ordinary work
       emergency("west", "flood", 40),
       job("north", "oak", 40),
     ]
-    preload = start_on_link(listed, ["fire"], "--attempts 3")
+    Peers.stall([listed[0]])
+    preload = start_on_link(listed, "--timeout 3s --attempts 3")
     wait(6s)
     expect is_on_tablet(listed[1].target)
 
@@ -330,7 +329,9 @@ test "a healthy emergency passes a stalled one, which still pauses ordinary work
 
 test "a stalled map that's alone still gets every worker" {
   with_depot(() => {
-    _ = start_on_link([job("north", "oak", 40)], ["oak"])
+    oak = job("north", "oak", 40)
+    Peers.stall([oak])
+    _ = start_on_link([oak], "--timeout 3s")
     wait(2900ms)
     expect Peers.requests.size == 4
     wait(200ms)
@@ -390,14 +391,15 @@ test "one stalling map costs several healthy ones a single timeout between them"
 
 fn check_hold_ups(orders: [Order], parallel: Int) {
   with_depot(() => {
-    var listed = List<Job>(), stalling = List<Text>()
+    var listed = List<Job>(), stalling = List<Job>()
     for number, order in orders {
       ordinary = job(order.crew.name, "map{number}", 10, order.crew.weight)
       listed.push(Job { ..ordinary, is_emergency: order.is_emergency })
-      if order.is_stalling { stalling.push(ordinary.target.map) }
+      if order.is_stalling { stalling.push(ordinary) }
     }
 
-    preload = start_on_link(listed, stalling, "--parallel {parallel}")
+    Peers.stall(stalling)
+    preload = start_on_link(listed, "--timeout 3s --parallel {parallel}")
 
     // A healthy map takes half a second of the link. If the healthy maps are left just one worker,
     // the link is also idle while that saves each chunk and publishes.
@@ -410,7 +412,7 @@ fn check_hold_ups(orders: [Order], parallel: Int) {
     }
 
     Peers.stalling = Set()
-    expect preload.wait_for_exit(1m) == 0 and listed.all(each => is_on_tablet(each.target))
+    expect preload.wait_for_exit(1m) == 0 and are_on_tablets(listed)
   })
 }
 
@@ -475,7 +477,7 @@ test "a map that's reissued under the same revision name is fetched afresh, just
     Peers.reissue(0, bytes)
     Peers.requests = []
     expect preload.wait_for_exit(1m) == 0 and read_file_bytes("rack/north/oak") == bytes
-    expect Peers.requests_for("oak").map(request => request.chunk) == [0, 1, 2]
+    expect requested_chunks("oak") == [0, 1, 2]
   })
 }
 
@@ -487,7 +489,7 @@ test "an emergency pauses the others, which resume with the chunks that they had
     preload = start_command("rack --poll 2500ms")
     wait(2s)
     Peers.jobs.push(emergency("east", "fire", 9))
-    expect preload.wait_for_exit(1m) == 0 and Peers.jobs.all(listed => is_on_tablet(listed.target))
+    expect preload.wait_for_exit(1m) == 0 and are_delivered()
 
     // The four chunks that were in flight were cut off. Nothing else began until the last reply.
     urgent = Peers.requests_for("fire")
@@ -542,7 +544,7 @@ test "a job that stops being an emergency no longer keeps the others paused" {
     wait(1s)
     Peers.jobs[1].is_emergency = false
     expect preload.wait_for_exit(1m) == 0
-    expect Peers.requests.map(request => request.map)
+    expect requested_maps()
       == ["fire", "fire", "oak", "fire", "oak", "fire", "fire", "fire", "fire", "fire"]
   })
 }
@@ -559,8 +561,7 @@ test "after a stop, the next run fetches no completed chunk again" {
     expect preload.wait_for_exit(1s) == 143 and read_file("rack/north/oak") is none
     expect not preload.stdout().lines().any(line => line.starts_with("ready"))
 
-    expect run_command("rack").exit_code == 0
-      and Peers.jobs.all(listed => is_on_tablet(listed.target))
+    expect run_command("rack").exit_code == 0 and are_delivered()
     expect not Peers.has_refetched(cut_off: stopped_at)
   })
 }
@@ -592,12 +593,10 @@ test "paused transfers resume after a stop in the middle of an emergency" {
     expect preload.wait_for_exit(1s) == 143
 
     Peers.requests = []
-    expect run_command("rack").exit_code == 0
-      and Peers.jobs.all(listed => is_on_tablet(listed.target))
+    expect run_command("rack").exit_code == 0 and are_delivered()
     expect Peers.requests[..2].all(request => request.map == "fire")
-    expect Peers.requests_for("fire").map(request => request.chunk).sorted() == [4, 5]
-    expect Peers.requests_for("oak").map(request => request.chunk).sorted()
-      == [4, 5, 6, 7, 8, 9, 10, 11]
+    expect requested_chunks("fire").sorted() == [4, 5]
+    expect requested_chunks("oak").sorted() == [4, 5, 6, 7, 8, 9, 10, 11]
   })
 }
 
@@ -938,8 +937,7 @@ test "whatever fails, a tablet has the old map or the new one, and the next run 
       }
     }
 
-    expect run_command("rack").exit_code == 0
-      and Peers.jobs.all(listed => is_on_tablet(listed.target))
+    expect run_command("rack").exit_code == 0 and are_delivered()
   })
 }
 
@@ -960,8 +958,7 @@ test "flaky services only slow it down" {
   with_depot(() => {
     Peers.jobs = [job("north", "oak", 6), job("south", "elm", 6), emergency("east", "fire", 3)]
     for service in ["jobs", "maps"] { set_peer(service, :flaky(30)) }
-    expect run_command("rack").exit_code == 0
-      and Peers.jobs.all(listed => is_on_tablet(listed.target))
+    expect run_command("rack").exit_code == 0 and are_delivered()
   })
 }
 
@@ -1088,7 +1085,7 @@ test "a reply that trickles in without end times out, and is retried" {
     Peers.jobs = [job("north", "oak", 1)]
     (setting, exit_code) = each(("MAPS_URL", 1), ("JOBS_URL", 3))
     since = checkpoint()
-    preload = start_command("{setting}={depot.trickle_url} rack --timeout 10s --attempts 2")
+    preload = start_command("{setting}={trickle_url} rack --timeout 10s --attempts 2")
     expect preload.wait_for_exit(10m) == exit_code
 
     // Both attempts got their full time, so it wasn't a silence that ended them.
@@ -1166,12 +1163,6 @@ fn large_job() -> Job {
   Job { target: samples.target("north", "county", 5 << 20), crew: "north", weight: 1 }
 }
 
-fn write_with_last_byte_wrong(target: Target) {
-  var bytes = samples.bytes_of(target)
-  bytes[target.size - 1] ^= 1
-  write_file("rack/{target.tablet}/{target.map}", bytes)
-}
-
 test "a large map that's served with one wrong byte is fetched twice, and never delivered" {
   with_depot(() => {
     Peers.jobs = [large_job()]
@@ -1187,14 +1178,14 @@ test "a large map that's served with one wrong byte is fetched twice, and never 
 test "a large map whose last byte is wrong is replaced, and isn't ready if that happens again" {
   with_depot(() => {
     county = large_job()
-    write_with_last_byte_wrong(county.target)
+    put_damaged_on_tablet(county.target, county.target.size - 1)
     Peers.jobs = [county, job("north", "elm", 40)]
     preload = start_command("rack")
     wait(25s)
     expect is_on_tablet(county.target) and Peers.requests_for("county").size == 80
 
     is_spoiled = each(false, true)
-    if is_spoiled { write_with_last_byte_wrong(county.target) }
+    if is_spoiled { put_damaged_on_tablet(county.target, county.target.size - 1) }
     expect preload.wait_for_exit(1m) == if is_spoiled { 1 } else { 0 }
     expect preload.stdout().lines()[0]
       == if is_spoiled {

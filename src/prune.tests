@@ -6,27 +6,23 @@ import server/scenarios {
   run_command, set_disk_fault, set_peer, start_command, wait, write_file,
 }
 import ./chunks { chunk_size }
-import ./depot { Depot, count_chunk_files, is_on_tablet, saved_chunks, with_depot }
+import ./depot {
+  Depot, are_delivered, count_chunk_files, is_on_tablet, job, put_on_tablet, requested_maps,
+  saved_chunks, urgent, with_depot,
+}
 import ./jobs { Job }
 import ./samples
 
 with scenarios
 with Peers = Depot {}
 
-fn job(tablet: Str, map: Str, revision: Str = "r1") -> Job {
-  depot.job(tablet, map, 3, 1, revision)
-}
-
 // kept.tests has the files that are recent enough to be kept.
-fn put_map(listed: Job, age: Duration = 30 * day) {
-  depot.put_on_tablet(listed.target)
-  depot.set_age(listed.target, age)
-}
+const month = 30 * day
 
 // Leaves these files in the rack. They're a month old afterward, as is all that was there before.
 fn leave(paths: [Str]) {
   for path in paths { write_file("rack/{path}", "old") }
-  wait(30 * day)
+  wait(month)
 }
 
 fn are_left(paths: [Str]) -> Bool { paths.all(path => read_file("rack/{path}") == "old") }
@@ -35,22 +31,20 @@ fn names_on(tablet: Str) -> List<Text> {
   io.list_names("rack/{tablet}").filter(name => name != ".partial")
 }
 
-fn requested() -> List<Text> { Peers.requests.map(request => request.map) }
-
 // ## What goes and what stays
 
 test "a tablet's unlisted files go before it gets a map, and only with --prune" {
   with_depot(() => {
     Peers.jobs = [job("t1", "oak.pdf"), job("t1", "fir.pdf")]
-    put_map(Peers.jobs[0])
+    put_on_tablet(Peers.jobs[0].target, month)
     leave(["t1/elm.pdf", "t1/ash.pdf"])
 
     is_pruning = each(true, false)
     run = run_command(if is_pruning { "rack --prune" } else { "rack" })
-    expect run.exit_code == 0 and Peers.jobs.all(listed => is_on_tablet(listed.target))
+    expect run.exit_code == 0 and are_delivered()
     expect run.stdout
       == "ready      t1/oak.pdf (revision r1)\nready      t1/fir.pdf (revision r1)\n"
-    expect requested() == ["fir.pdf", "fir.pdf", "fir.pdf"]
+    expect requested_maps() == ["fir.pdf", "fir.pdf", "fir.pdf"]
     if is_pruning {
       expect names_on("t1") == ["fir.pdf", "oak.pdf"]
       expect run.stderr.lines()[..2] == ["t1/ash.pdf: removed", "t1/elm.pdf: removed"]
@@ -65,7 +59,7 @@ test "a tablet's unlisted files go before it gets a map, and only with --prune" 
 test "a tablet that needs no map is cleared too, but for its folders, links and dot files" {
   with_depot(() => {
     Peers.jobs = [job("t1", "oak.pdf")]
-    put_map(Peers.jobs[0])
+    put_on_tablet(Peers.jobs[0].target, month)
     leave(["t1/elm.pdf", "t1/.settings", "t1/photos/pole.jpg"])
     file_details.make_symlink("photos/pole.jpg", "rack/t1/latest")
     io.make_folders("rack/t1/empty")
@@ -97,7 +91,7 @@ test "a listed map's older revision stays, however its name is capitalized" {
   with_depot(() => {
     name = each("oak.pdf", "OAK.PDF")
     leave(["t1/elm.pdf", "t1/{name}"])
-    Peers.jobs = [job("t1", "oak.pdf", "r2")]
+    Peers.jobs = [job("t1", "oak.pdf", revision: "r2")]
     Peers.fail_always(500)
     run = run_command("rack --prune --attempts 1")
     expect run.exit_code == 1 and run.stdout.starts_with("not ready  t1/oak.pdf")
@@ -173,7 +167,7 @@ test "nothing is removed until a list can be read" {
 test "a later list removes nothing" {
   with_depot(() => {
     Peers.jobs = [job("t1", "oak.pdf"), job("t1", "fir.pdf")]
-    put_map(Peers.jobs[0])
+    put_on_tablet(Peers.jobs[0].target, month)
     leave(["t2/elm.pdf"])
     preload = start_command("rack --prune --poll 100ms")
     expect becomes_true(1s, () => not Peers.requests.is_empty())
@@ -199,7 +193,7 @@ test "a tablet whose folder is a link isn't cleared, wherever it leads" {
 test "a tablet that's listed under two names keeps the maps of both" {
   with_depot(() => {
     Peers.jobs = [job("t1", "oak.pdf"), job("spare", "fir.pdf")]
-    put_map(job("t1", "fir.pdf"))
+    put_on_tablet(job("t1", "fir.pdf").target, month)
     leave(["t1/elm.pdf"])
     file_details.make_symlink("t1", "rack/spare")
     if each(false, true) {
@@ -207,7 +201,7 @@ test "a tablet that's listed under two names keeps the maps of both" {
     }
 
     expect run_command("rack --prune").exit_code == 0 and names_on("t1") == ["fir.pdf", "oak.pdf"]
-    expect not requested().has("fir.pdf")
+    expect not requested_maps().has("fir.pdf")
   })
 }
 
@@ -239,12 +233,10 @@ test "a listed map stays on a disk that spells its name another way" {
 
 // ## Old files that another tablet needs
 
-fn are_delivered() -> Bool { Peers.jobs.all(listed => is_on_tablet(listed.target)) }
-
 test "two tablets swap their maps with no download, and each is cleared before it gets one" {
   with_depot(() => {
-    put_map(job("t1", "elm.pdf"))
-    put_map(job("t2", "oak.pdf"))
+    put_on_tablet(job("t1", "elm.pdf").target, month)
+    put_on_tablet(job("t2", "oak.pdf").target, month)
     Peers.jobs = [job("t1", "oak.pdf"), job("t2", "elm.pdf")]
 
     // The rack's own folder may be nothing but a place to mount the tablets.
@@ -259,7 +251,7 @@ test "two tablets swap their maps with no download, and each is cleared before i
 
 test "a map that was taken off one tablet waits for another, even through a power cut" {
   with_depot(() => {
-    put_map(job("t1", "elm.pdf"), each(day, 30 * day))
+    put_on_tablet(job("t1", "elm.pdf").target, each(day, month))
     write_file("rack/t2", "not a folder")
     Peers.jobs = [job("t1", "oak.pdf"), job("t2", "elm.pdf")]
     expect run_command("rack --prune --attempts 1").exit_code == 1 and names_on("t1") == ["oak.pdf"]
@@ -267,30 +259,30 @@ test "a map that was taken off one tablet waits for another, even through a powe
     power_loss()
     io.remove("rack/t2")
     expect run_command("rack").exit_code == 0 and are_delivered() and names_on("t1") == ["oak.pdf"]
-    expect not requested().has("elm.pdf")
+    expect not requested_maps().has("elm.pdf")
   })
 }
 
-test "a file isn't set aside if it's another revision, or if a listed tablet has the map" {
+test "a file isn't saved as chunks if it's another revision, or if a listed tablet has the map" {
   with_depot(() => {
     revision = each("r0", "r1")
-    put_map(job("t1", "elm.pdf", revision))
-    if revision == "r1" { put_map(job("t2", "elm.pdf")) }
+    put_on_tablet(job("t1", "elm.pdf", revision: revision).target, month)
+    if revision == "r1" { put_on_tablet(job("t2", "elm.pdf").target, month) }
     Peers.jobs = [job("t1", "oak.pdf"), job("t2", "elm.pdf")]
     Peers.fail_always(500)
 
-    // Setting it aside would fail.
+    // Saving it would fail.
     main_host().edit_disk(disk => { disk.free_bytes = 0 })
     expect run_command("rack --prune --attempts 1").stderr.starts_with("t1/elm.pdf: removed\n")
     expect names_on("t1").is_empty()
   })
 }
 
-test "a needed map that can't be set aside stays to be copied, and goes in the next run" {
+test "a needed map that can't be saved as chunks stays to be copied, and goes in the next run" {
   with_depot(() => {
     Peers.jobs = [job("t1", "oak.pdf"), job("t2", "elm.pdf")]
-    put_map(Peers.jobs[0])
-    put_map(job("t1", "elm.pdf"))
+    put_on_tablet(Peers.jobs[0].target, month)
+    put_on_tablet(job("t1", "elm.pdf").target, month)
     leave(["t1/yew.pdf"])
     main_host().edit_disk(disk => { disk.free_bytes = 2 * chunk_size })
     preload = start_command("rack --prune")
@@ -309,8 +301,8 @@ test "a needed map that can't be set aside stays to be copied, and goes in the n
 test "a needed map that can't be taken off is copied, and leaves no chunks in the copy's way" {
   with_depot(() => {
     Peers.jobs = [job("t1", "oak.pdf"), job("t2", "elm.pdf")]
-    put_map(Peers.jobs[0])
-    put_map(job("t1", "elm.pdf"), each(day, 30 * day))
+    put_on_tablet(Peers.jobs[0].target, month)
+    put_on_tablet(job("t1", "elm.pdf").target, each(day, month))
     file_details.chmod("rack/t1", 0o555)
     main_host().edit_disk(disk => { disk.free_bytes = 4 * chunk_size })
     run = run_command("rack --prune --attempts 1")
@@ -320,8 +312,6 @@ test "a needed map that can't be taken off is copied, and leaves no chunks in th
 }
 
 // ## Emergencies and stops
-
-fn urgent(listed: Job) -> Job { Job { ..listed, is_emergency: true } }
 
 test "an emergency's tablet is cleared first, and the others wait until it's done" {
   with_depot(() => {
@@ -342,21 +332,21 @@ test "an emergency's tablet is cleared first, and the others wait until it's don
 test "a tablet that has had to wait loses nothing that has been listed meanwhile" {
   with_depot(() => {
     Peers.jobs = [job("t1", "oak.pdf"), urgent(job("t2", "fire.pdf"))]
-    put_map(job("t1", "elm.pdf"))
-    put_map(job("t1", "yew.pdf"))
+    put_on_tablet(job("t1", "elm.pdf").target, month)
+    put_on_tablet(job("t1", "yew.pdf").target, month)
     preload = start_command("rack --prune --poll 100ms")
     wait(500ms)
     Peers.jobs += [job("t1", "elm.pdf"), job("t3", "yew.pdf")]
     expect preload.wait_for_exit(1m) == 0 and are_delivered()
-    expect Set.of(requested()) == Set.of(["fire.pdf", "oak.pdf"])
+    expect Set.of(requested_maps()) == Set.of(["fire.pdf", "oak.pdf"])
     expect preload.stderr().count("removed") == 1 and names_on("t1") == ["elm.pdf", "oak.pdf"]
   })
 }
 
-// Starts a run that takes many seconds to set t2's elm.pdf aside for t3.
+// Starts a run that takes many seconds to save t2's elm.pdf as chunks for t3.
 fn start_slow_clearing() -> HostProcess {
-  Peers.jobs = [job("t1", "oak.pdf"), job("t2", "fir.pdf"), depot.job("t3", "elm.pdf", 100)]
-  put_map(depot.job("t2", "elm.pdf", 100))
+  Peers.jobs = [job("t1", "oak.pdf"), job("t2", "fir.pdf"), job("t3", "elm.pdf", 100)]
+  put_on_tablet(job("t2", "elm.pdf", 100).target, month)
   set_disk_fault(:slow(50ms))
   preload = start_command("rack --prune --poll 100ms")
   wait(1s)
@@ -376,7 +366,7 @@ test "an emergency cuts off the clearing of other tablets, even if its job had b
     expect becomes_true(4s, () => is_on_tablet(Peers.jobs[0].target))
     expect names_on("t2") == ["elm.pdf"]
     expect preload.wait_for_exit(2m) == 0 and are_delivered() and names_on("t2") == ["fir.pdf"]
-    expect not requested().has("elm.pdf") and preload.stderr().count("removed") == 1
+    expect not requested_maps().has("elm.pdf") and preload.stderr().count("removed") == 1
   })
 }
 
@@ -386,7 +376,7 @@ test "a stop ends the clearing at once, and the next run finishes it" {
     preload.signal(:term)
     expect preload.wait_for_exit(1s) == 143 and preload.stderr() == ""
     expect run_command("rack --prune").exit_code == 0 and are_delivered()
-    expect names_on("t2") == ["fir.pdf"] and not requested().has("elm.pdf")
+    expect names_on("t2") == ["fir.pdf"] and not requested_maps().has("elm.pdf")
   })
 }
 
@@ -409,7 +399,7 @@ test "a tablet that's put in the rack late, or can't be read at first, is cleare
 test "a tablet that can't be cleared holds up no other, and costs its own job no attempt" {
   with_depot(() => {
     Peers.jobs = [job("t1", "oak.pdf"), job("t2", "fir.pdf")]
-    put_map(Peers.jobs[0])
+    put_on_tablet(Peers.jobs[0].target, month)
     leave(["t1/elm.pdf", "t2/elm.pdf"])
     is_listable = each(true, false)
     file_details.chmod("rack/t1", if is_listable { 0o555 } else { 0o333 })
@@ -429,15 +419,15 @@ test "a late tablet's old map still spares a download that's waiting for its fir
     Peers.jobs = [job("t1", "oak.pdf"), Job { ..job("t2", "elm.pdf"), crew: "t1" }]
     preload = start_command("rack --prune --parallel 1")
     wait(500ms)
-    put_map(job("t1", "elm.pdf"), each(day, 30 * day))
+    put_on_tablet(job("t1", "elm.pdf").target, each(day, month))
     expect preload.wait_for_exit(1m) == 0 and are_delivered() and names_on("t1") == ["oak.pdf"]
-    expect not requested().has("elm.pdf")
+    expect not requested_maps().has("elm.pdf")
   })
 }
 
 test "a map that this run put on a new tablet stays, even if it's only on the list for a while" {
   with_depot(() => {
-    Peers.jobs = [depot.job("t1", "oak.pdf", 8)]
+    Peers.jobs = [job("t1", "oak.pdf", 8)]
     preload = start_command("rack --prune --parallel 1 --poll 100ms")
     wait(500ms)
     Peers.jobs.push(urgent(job("t1", "fire.pdf")))
@@ -477,7 +467,10 @@ test "whatever the tablets hold, just the unnamed files go, and no map in the ra
         if slot.holding is not :nothing {
           name = if slot.holding is :old_in_capitals { map.upper_ascii() } else { copy map }
           revision = if slot.holding is :right_map { "r1" } else { "r0" }
-          put_map(job("t{index}", name, revision), if slot.is_recent { day } else { 30 * day })
+          put_on_tablet(
+            job("t{index}", name, revision: revision).target,
+            if slot.is_recent { day } else { month },
+          )
           goes = has_job and slot.listing is :unlisted and tablet.is_writable
           if goes { removed.push("t{index}/{name}: removed") } else { names.add(name) }
         }
@@ -497,7 +490,7 @@ test "whatever the tablets hold, just the unnamed files go, and no map in the ra
     run = run_command("rack --prune --attempts 2 --parallel {parallel}")
     expect run.exit_code == if is_all_ready { 0 } else { 1 }
     for index, names in expected { expect names_on("t{index}") == names }
-    expect requested().sorted()
+    expect requested_maps().sorted()
       == lacked.difference(in_rack).keys().sorted().flat_map(map => { List.filled(3, map) })
 
     lines = run.stderr.lines().map(line => copy line)
@@ -513,9 +506,9 @@ test "whatever the tablets hold, just the unnamed files go, and no map in the ra
 
 // t1 has to give elm.pdf to t2, and t3 has no job.
 fn set_up_handover() {
-  Peers.jobs = [depot.job("t1", "oak.pdf", 1), depot.job("t2", "elm.pdf", 2)]
-  put_map(Peers.jobs[0])
-  put_map(depot.job("t1", "elm.pdf", 2))
+  Peers.jobs = [job("t1", "oak.pdf", 1), job("t2", "elm.pdf", 2)]
+  put_on_tablet(Peers.jobs[0].target, month)
+  put_on_tablet(job("t1", "elm.pdf", 2).target, month)
   leave(["t1/ash.pdf", "t2/ash.pdf", "t3/ash.pdf"])
 }
 

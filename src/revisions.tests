@@ -5,7 +5,10 @@ import server/scenarios {
   Peers, becomes_true, main_host, power_loss, run_command, set_disk_fault, start_command, wait,
 }
 import ./chunks { chunk_size }
-import ./depot { Depot, count_chunk_files, is_on_tablet, job_on, put_on_tablet, with_depot }
+import ./depot {
+  Depot, are_delivered, count_chunk_files, is_on_tablet, job_on, put_on_tablet, requested_revisions,
+  saved_chunks, with_depot,
+}
 import ./jobs { Job }
 
 with scenarios
@@ -18,15 +21,13 @@ fn set_up(chunks: Int, is_emergency: Bool = true) {
   Peers.jobs = [Job { ..job_on("t1", "oak", 3, "r2"), is_emergency }, job_on("t2", "oak", chunks)]
 }
 
-fn are_delivered() -> Bool { Peers.jobs.all(listed => is_on_tablet(listed.target)) }
-
-fn requested() -> List<Text> { Peers.requests.map(request => request.revision) }
-
 test "an emergency's new revision doesn't destroy the map that another tablet is waiting for" {
   with_depot(() => {
     set_up(300)
     expect run_command("rack --attempts 1 {each("", "--prune")}").exit_code == 0
-    expect are_delivered() and requested() == ["r2", "r2", "r2"] and count_chunk_files() == 0
+    expect are_delivered()
+      and requested_revisions() == ["r2", "r2", "r2"]
+      and count_chunk_files() == 0
   })
 }
 
@@ -38,7 +39,7 @@ test "nor does a stop as soon as the new revision is in place" {
     preload.signal(:term)
     expect preload.wait_for_exit(10s) == 143 and not is_on_tablet(Peers.jobs[1].target)
     expect run_command("rack --attempts 1").exit_code == 0
-    expect are_delivered() and requested() == ["r2", "r2", "r2"]
+    expect are_delivered() and requested_revisions() == ["r2", "r2", "r2"]
   })
 }
 
@@ -47,7 +48,7 @@ test "nor does a new revision that's copied from another tablet" {
     set_up(300, is_emergency: false)
     put_on_tablet(job_on("t3", "oak", 3, "r2").target)
     expect run_command("rack --attempts 1").exit_code == 0
-    expect are_delivered() and requested().is_empty() and count_chunk_files() == 0
+    expect are_delivered() and requested_revisions().is_empty() and count_chunk_files() == 0
   })
 }
 
@@ -69,13 +70,13 @@ test "the emergency's requests don't wait for the old revision to be saved, and 
     set_disk_fault(:slow(20ms))
     preload = start_command("rack {each("", "--prune")}")
     wait(1s)
-    expect requested() == ["r2", "r2", "r2"]
+    expect requested_revisions() == ["r2", "r2", "r2"]
 
     wait(2s)
-    expect depot.saved_chunks().any(heading => heading.starts_with("oak r1"))
+    expect saved_chunks().any(heading => heading.starts_with("oak r1"))
     preload.signal(:term)
     expect preload.wait_for_exit(1s) == 143 and is_on_tablet(job_on("t1", "oak", 300).target)
-    expect count_chunk_files() == depot.saved_chunks().size
+    expect count_chunk_files() == saved_chunks().size
 
     set_disk_fault(:ok)
     expect run_command("rack").exit_code == 0 and are_delivered() and Peers.requests.size == 3
@@ -143,7 +144,7 @@ test "whichever revisions the tablets have and need, none that was in the rack i
     }
 
     expect run_command(command).exit_code == 0 and are_delivered()
-    expect requested().all(revision => not in_rack.has(revision))
-    expect depot.saved_chunks().is_empty()
+    expect requested_revisions().all(revision => not in_rack.has(revision))
+    expect saved_chunks().is_empty()
   })
 }

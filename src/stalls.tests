@@ -1,14 +1,14 @@
 import ./samples
 
-fn oak(revision: Str = "r1") -> Edition { job_on("t1", revision).target.edition() }
+fn oak(revision: Str = "r1") -> Edition { oak_job("t1", revision).target.edition() }
 
-fn job_on(tablet: Str, revision: Str = "r1") -> Job {
+fn oak_job(tablet: Str, revision: Str = "r1") -> Job {
   Job { target: samples.target(tablet, "oak", 1, revision), crew: "north", weight: 1 }
 }
 
 fn stalled_oak() -> Stalls {
   var stalls = Stalls()
-  stalls.note_list([job_on("t1")])
+  stalls.note_list([oak_job("t1")])
   stalls.note_request(oak(), 0)
   stalls.note_timeout(oak(), 0)
   stalls
@@ -37,16 +37,16 @@ test "a map is stalled until one of its own chunks arrives" {
 test "of the changes to the list, only a new revision ends a stall" {
   var stalls = stalled_oak()
   stalls.note_list([])
-  stalls.note_list([Job { ..job_on("t1"), is_emergency: true }])
+  stalls.note_list([Job { ..oak_job("t1"), is_emergency: true }])
   expect stalls.maps.has(oak())
 
-  for revision in ["r2", "r1"] { stalls.note_list([job_on("t1", revision)]) }
+  for revision in ["r2", "r1"] { stalls.note_list([oak_job("t1", revision)]) }
   expect stalls.maps.is_empty()
 }
 
 test "a new revision for one tablet doesn't end the stall of another's" {
   var stalls = stalled_oak()
-  stalls.note_list([job_on("t2", "r2")])
-  stalls.note_list([job_on("t1", "r2"), job_on("t3")])
+  stalls.note_list([oak_job("t2", "r2")])
+  stalls.note_list([oak_job("t1", "r2"), oak_job("t3")])
   expect stalls.maps.has(oak())
 }

@@ -1,14 +1,16 @@
 // These tests run the whole command, on racks in which several tablets need the same map.
-import codec
 import file_details
 import io
-import sha256
 import server/scenarios {
-  HostProcess, Peers, becomes_true, checkpoint, day, main_host, power_loss, run_command,
-  read_file_bytes, start_command, wait, write_file,
+  Peers, becomes_true, day, main_host, power_loss, read_file_bytes, run_command, start_command,
+  wait, write_file,
 }
 import ./chunks { chunk_size }
-import ./depot { Depot, Link, count_chunk_files, is_on_tablet, saved_chunks, with_depot }
+import ./depot {
+  Depot, are_delivered, are_on_tablets, chunk_key, count_chunk_files, is_on_tablet,
+  put_damaged_on_tablet, put_on_tablet, requested_chunks, saved_chunks, start_on_link, urgent,
+  with_depot,
+}
 import ./jobs { Job, Target }
 import ./samples
 
@@ -31,30 +33,15 @@ fn numbers(first: Int, last: Int) -> List<Int> {
   List.filled_by(last + 1 - first, index => first + index)
 }
 
-// Starts a run with four workers, on a link of 20 chunks a second.
-fn start(listed: [Job], options: Str = "") -> HostProcess {
-  (Peers.jobs, Peers.link) = (listed, Link { chunk_time: 50ms })
-  start_command("rack {options}")
-}
-
-// Where the program kept a job's chunks when each tablet had its own download.
-fn old_folder(target: Target) -> Path {
-  key = codec.hex(sha256.sha256("{target.map}/{target.revision}/{target.size}/{target.sha256}"))
-  "rack/{target.tablet}/.partial/{key}"
-}
-
+// Leaves chunks on the job's own tablet, where older releases saved them all.
 fn leave_chunks(listed: Job, first: Int, last: Int, wrong: Int? = none) {
   target = listed.target
   for chunk in first..=last {
     var bytes = samples.contents(target.map, target.revision, chunk_size, chunk)
     if wrong == chunk { bytes[100] ^= 1 }
-    write_file("{old_folder(target).display()}/{chunk}", bytes)
+    write_file("rack/{target.tablet}/.partial/{chunk_key(target)}/{chunk}", bytes)
   }
 }
-
-fn requested(map: Str) -> List<Int> { Peers.requests_for(map).map(request => request.chunk) }
-
-fn are_on_tablets(listed: [Job]) -> Bool { listed.all(each => is_on_tablet(each.target)) }
 
 fn deny(path: Str) { main_host().edit_disk(disk => disk.denied.push(path)) }
 
@@ -67,13 +54,13 @@ fn ready_lines(listed: [Job]) -> Text {
 test "twelve tablets share one download, and each gets a file of its own" {
   with_depot(() => {
     oak = twins("oak", 64, numbers(1, 6)) + twins("oak", 64, numbers(7, 12), "b")
-    preload = start(oak)
+    preload = start_on_link(oak)
     expect preload.wait_for_exit(1m) == 0 and preload.stdout() == ready_lines(oak)
-    expect requested("oak").sorted() == numbers(0, 63) and count_chunk_files() == 0
+    expect requested_chunks("oak").sorted() == numbers(0, 63) and count_chunk_files() == 0
     expect preload.stderr()
       .ends_with("preload: downloaded 4194304 bytes, delivered 50331648 bytes\n")
 
-    again = start(oak)
+    again = start_on_link(oak)
     expect again.wait_for_exit(1m) == 0 and not again.stderr().contains("downloaded")
 
     io.open_to_write("rack/t1/oak").write_at(100, "!")
@@ -81,23 +68,24 @@ test "twelve tablets share one download, and each gets a file of its own" {
   })
 }
 
-fn put_map(listed: Job, is_right: Bool = true) -> List<u8> {
-  var bytes = samples.bytes_of(listed.target)
-  if not is_right { bytes[bytes.size / 2] ^= 1 }
-  write_file("rack/{listed.target.tablet}/{listed.target.map}", bytes)
-  bytes
-}
-
 test "an emergency gets a copy of the one right file among twelve, and otherwise downloads" {
   with_depot(() => {
     oak = twins("oak", 64, numbers(1, 13))
     right = each("t7", "none")
-    files = oak[..12].map(listed => put_map(listed, listed.target.tablet == right))
-    preload = start([urgent(oak[12])])
+    for listed in oak[..12] {
+      if listed.target.tablet == right {
+        put_on_tablet(listed.target)
+      } else {
+        put_damaged_on_tablet(listed.target)
+      }
+    }
+
+    files = numbers(1, 12).map(number => io.read("rack/t{number}/oak"))
+    preload = start_on_link([urgent(oak[12])])
     expect preload.wait_for_exit(1m) == 0 and is_on_tablet(oak[12].target)
     for index, bytes in files { expect read_file_bytes("rack/t{index + 1}/oak") == bytes }
 
-    expect requested("oak").sorted() == if right == "t7" { [] } else { numbers(0, 63) }
+    expect requested_chunks("oak").sorted() == if right == "t7" { [] } else { numbers(0, 63) }
     downloaded = if right == "t7" { 0 } else { 4194304 }
     expect preload.stderr().ends_with("downloaded {downloaded} bytes, delivered 4194304 bytes\n")
   })
@@ -107,30 +95,30 @@ test "a later twin copies the map, and downloads it only if no tablet can give i
   with_depot(() => {
     oak = twins("oak", 4, [1, 2, 3])
     Peers.stalling.add(("elm", 0))
-    _ = start(oak[..2] + twins("elm", 1, [4]), "--poll 100ms --attempts 1")
+    _ = start_on_link(oak[..2] + twins("elm", 1, [4]), "--poll 100ms --attempts 1")
     wait(1s)
     expect are_on_tablets(oak[..2]) and count_chunk_files() == 0
 
     (is_t1_spoiled, is_t2_denied) = (each(false, true), each(false, true))
-    if is_t1_spoiled { _ = put_map(oak[0], is_right: false) }
+    if is_t1_spoiled { put_damaged_on_tablet(oak[0].target) }
     if is_t2_denied { deny("rack/t2") }
     Peers.jobs.push(oak[2])
     wait(1s)
     expect is_on_tablet(oak[2].target) and count_chunk_files() == 0
-    expect requested("oak").size == if is_t1_spoiled and is_t2_denied { 8 } else { 4 }
+    expect requested_chunks("oak").size == if is_t1_spoiled and is_t2_denied { 8 } else { 4 }
   })
 }
 
 test "a tablet that's put in the rack while a download waits for its first turn is searched too" {
   with_depot(() => {
     oak = twins("oak", 4, [1, 2, 3])
-    _ = put_map(oak[0], is_right: false)
-    preload = start(twins("elm", 40, [1]) + oak[..2], "--attempts 1")
+    put_damaged_on_tablet(oak[0].target)
+    preload = start_on_link(twins("elm", 40, [1]) + oak[..2], "--attempts 1")
     wait(1s)
     is_right = each(true, false)
-    _ = put_map(oak[2], is_right)
+    if is_right { put_on_tablet(oak[2].target) } else { put_damaged_on_tablet(oak[2].target) }
     expect preload.wait_for_exit(1m) == 0 and are_on_tablets(oak[..2])
-    expect requested("oak").sorted() == if is_right { [] } else { [0, 1, 2, 3] }
+    expect requested_chunks("oak").sorted() == if is_right { [] } else { [0, 1, 2, 3] }
   })
 }
 
@@ -138,11 +126,11 @@ test "a twin that arrives with the map supplies those that were given up on" {
   with_depot(() => {
     oak = twins("oak", 1, [1, 2])
     Peers.fail_once(500, "oak", 0)
-    preload = start([oak[0]] + twins("elm", 40, [3]), "--poll 100ms --attempts 1")
+    preload = start_on_link([oak[0]] + twins("elm", 40, [3]), "--poll 100ms --attempts 1")
     wait(1s)
-    _ = put_map(oak[1])
+    put_on_tablet(oak[1].target)
     Peers.jobs.push(oak[1])
-    expect preload.wait_for_exit(1m) == 0 and are_on_tablets(oak) and requested("oak") == [0]
+    expect preload.wait_for_exit(1m) == 0 and are_on_tablets(oak) and requested_chunks("oak") == [0]
   })
 }
 
@@ -155,9 +143,10 @@ test "chunks that were saved on different tablets add up, however old, listed or
     leave_chunks(oak[1], 30, 59, wrong)
     wait(day)
 
-    expect start([oak[0], oak[2]]).wait_for_exit(1m) == 0 and are_on_tablets([oak[0], oak[2]])
-    expect requested("oak")[..40].sorted() == numbers(60, 99) and count_chunk_files() == 0
-    expect requested("oak")[40..].sorted() == if wrong is none { [] } else { numbers(0, 99) }
+    expect start_on_link([oak[0], oak[2]]).wait_for_exit(1m) == 0
+      and are_on_tablets([oak[0], oak[2]])
+    expect requested_chunks("oak")[..40].sorted() == numbers(60, 99) and count_chunk_files() == 0
+    expect requested_chunks("oak")[40..].sorted() == if wrong is none { [] } else { numbers(0, 99) }
   })
 }
 
@@ -165,9 +154,9 @@ test "an unlisted tablet that won't let go of a wrong chunk doesn't spoil the se
   with_depot(() => {
     oak = twins("oak", 3, [1, 2])
     leave_chunks(oak[0], 0, 1, wrong: 1)
-    file_details.chmod(old_folder(oak[0].target), 0o555)
-    expect start([oak[1]]).wait_for_exit(1m) == 0 and is_on_tablet(oak[1].target)
-    expect requested("oak").sorted() == [0, 1, 2, 2] and count_chunk_files() == 2
+    file_details.chmod("rack/t1/.partial/{chunk_key(oak[0].target)}", 0o555)
+    expect start_on_link([oak[1]]).wait_for_exit(1m) == 0 and is_on_tablet(oak[1].target)
+    expect requested_chunks("oak").sorted() == [0, 1, 2, 2] and count_chunk_files() == 2
   })
 }
 
@@ -176,11 +165,11 @@ test "only the chunks that a tablet takes away or can't give are fetched again" 
     oak = twins("oak", 60, [1, 2, 3])
     leave_chunks(oak[0], 0, 19)
     leave_chunks(oak[1], 10, 29)
-    preload = start([oak[2]], "--attempts 1")
+    preload = start_on_link([oak[2]], "--attempts 1")
     wait(500ms)
     if each(true, false) { io.remove_tree("rack/t1") } else { deny("rack/t1") }
     expect preload.wait_for_exit(1m) == 0 and is_on_tablet(oak[2].target)
-    expect requested("oak").sorted() == numbers(0, 9) + numbers(30, 59)
+    expect requested_chunks("oak").sorted() == numbers(0, 9) + numbers(30, 59)
   })
 }
 
@@ -188,7 +177,7 @@ test "only the chunks that a tablet takes away or can't give are fetched again" 
 
 // Runs these jobs, and counts each map's share of the first 160 requests.
 fn first_requests(listed: [Job]) -> Map<Text, Int> {
-  preload = start(listed)
+  preload = start_on_link(listed)
   wait(9s)
   preload.signal(:term)
   expect preload.wait_for_exit(1s) == 143
@@ -222,23 +211,21 @@ test "a crew's turns go to its own jobs in order, and more tablets earn it no mo
 
 // ## Emergencies
 
-fn urgent(listed: Job) -> Job { Job { ..listed, is_emergency: true } }
-
 test "an emergency twin speeds up the download without cutting it off, and gets the map first" {
   with_depot(() => {
     oak = twins("oak", 60, [1, 2])
-    preload = start([oak[0]] + twins("elm", 400, [3], "b"), "--poll 100ms")
-    expect becomes_true(3s, () => requested("oak").size >= 22)
+    preload = start_on_link([oak[0]] + twins("elm", 400, [3], "b"), "--poll 100ms")
+    expect becomes_true(3s, () => requested_chunks("oak").size >= 22)
     Peers.jobs.push(urgent(oak[1]))
     wait(150ms)
 
     noticed = Peers.requests.size
     expect becomes_true(3s, () => is_on_tablet(oak[1].target))
-    expect requested("oak").sorted() == numbers(0, 59)
+    expect requested_chunks("oak").sorted() == numbers(0, 59)
     last = Peers.requests.find_last_where(request => request.map == "oak") else panic("it has some")
     expect Peers.requests[noticed..last].all(request => request.map == "oak")
 
-    expect preload.wait_for_exit(1m) == 0 and are_on_tablets(Peers.jobs)
+    expect preload.wait_for_exit(1m) == 0 and are_delivered()
     expect preload.stderr().lines()[..2]
       == ["t2/oak (revision r1): ready", "t1/oak (revision r1): ready"]
   })
@@ -247,7 +234,7 @@ test "an emergency twin speeds up the download without cutting it off, and gets 
 test "a shared emergency has its first twin's place, and ordinary copies wait for every emergency" {
   with_depot(() => {
     (oak, elm) = (twins("oak", 20, [1, 2, 3]), twins("elm", 20, [4]))
-    preload = start([oak[0], urgent(oak[1]), urgent(elm[0]), urgent(oak[2])])
+    preload = start_on_link([oak[0], urgent(oak[1]), urgent(elm[0]), urgent(oak[2])])
     wait(1500ms)
     expect are_on_tablets(oak[1..]) and not is_on_tablet(oak[0].target)
     expect Peers.requests[..20].all(request => request.map == "oak")
@@ -259,7 +246,7 @@ test "an emergency whose tablet is failing pauses ordinary work until it's given
   with_depot(() => {
     oak = twins("oak", 4, [1, 2])
     write_file("rack/t1", "not a folder")
-    preload = start([urgent(oak[0]), oak[1]] + twins("elm", 1, [3]), "--attempts 3")
+    preload = start_on_link([urgent(oak[0]), oak[1]] + twins("elm", 1, [3]), "--attempts 3")
     wait(3s)
     expect Peers.requests.size == 4 and not is_on_tablet(oak[1].target)
     expect preload.wait_for_exit(1s) == 1 and are_on_tablets(Peers.jobs[1..])
@@ -272,7 +259,7 @@ test "an emergency whose tablet is failing pauses ordinary work until it's given
 test "twins count their failed requests together, and are all given up on with the reason" {
   with_depot(() => {
     Peers.fail_always(500)
-    preload = start(twins("oak", 1, numbers(1, 12)), "--attempts 3")
+    preload = start_on_link(twins("oak", 1, numbers(1, 12)), "--attempts 3")
     expect preload.wait_for_exit(1m) == 1 and Peers.requests.size == 3
     lines = preload.stdout().lines()
     expect lines.size == 12
@@ -283,7 +270,7 @@ test "twins count their failed requests together, and are all given up on with t
 test "twins have two tries at the checksum between them" {
   with_depot(() => {
     Peers.corrupt.add(("oak", 1))
-    preload = start(twins("oak", 3, numbers(1, 5)))
+    preload = start_on_link(twins("oak", 3, numbers(1, 5)))
     expect preload.wait_for_exit(1m) == 1 and Peers.requests.size == 6 and count_chunk_files() == 0
     expect preload.stdout().count("its chunks don't match its checksum") == 5
   })
@@ -293,16 +280,16 @@ test "a later twin joins a download that was given up on, and only an emergency 
   with_depot(() => {
     (oak, elm) = (twins("oak", 3, [1, 2]), twins("elm", 100, [3], "b"))
     Peers.fail_once(503, "oak", 2)
-    preload = start([oak[0]] + elm, "--attempts 1 --poll 1s --parallel 1")
+    preload = start_on_link([oak[0]] + elm, "--attempts 1 --poll 1s --parallel 1")
     wait(2s)
 
     is_emergency = each(false, true)
     Peers.jobs.push(Job { ..oak[1], is_emergency })
     exit_code = preload.wait_for_exit(1m)
     if is_emergency {
-      expect exit_code == 0 and are_on_tablets(oak) and requested("oak") == [0, 1, 2, 2]
+      expect exit_code == 0 and are_on_tablets(oak) and requested_chunks("oak") == [0, 1, 2, 2]
     } else {
-      expect exit_code == 1 and requested("oak") == [0, 1, 2]
+      expect exit_code == 1 and requested_chunks("oak") == [0, 1, 2]
       expect preload.stdout().count("answered 503") == 2
     }
   })
@@ -313,13 +300,13 @@ test "each new emergency twin ends a retry's wait, and cuts off no request" {
     oak = twins("oak", 2, [1, 2])
     Peers.stalling.add(("oak", 1))
     Peers.fail_once(500, "oak", 0)
-    _ = start([Job { ..oak[0], is_emergency: each(false, true) }], "--poll 100ms")
+    _ = start_on_link([Job { ..oak[0], is_emergency: each(false, true) }], "--poll 100ms")
     wait(300ms)
-    expect requested("oak").sorted() == [0, 1]
+    expect requested_chunks("oak").sorted() == [0, 1]
 
     Peers.jobs.push(urgent(oak[1]))
     wait(200ms)
-    expect requested("oak").sorted() == [0, 0, 1]
+    expect requested_chunks("oak").sorted() == [0, 0, 1]
   })
 }
 
@@ -330,7 +317,7 @@ test "a tablet in trouble fails alone, wherever it is in the list" {
     oak = twins("oak", 40, each([1, 2, 3], [2, 3, 1]))
     trouble = each(Trouble.all)
     if trouble is :plain_file { write_file("rack/t1", "") } else { io.make_folders("rack/t1") }
-    preload = start(oak, "--attempts 2")
+    preload = start_on_link(oak, "--attempts 2")
 
     // Half of the chunks have arrived by now.
     wait(1s)
@@ -344,7 +331,7 @@ test "a tablet in trouble fails alone, wherever it is in the list" {
       }
     }
 
-    expect preload.wait_for_exit(1m) == 1 and requested("oak").sorted() == numbers(0, 39)
+    expect preload.wait_for_exit(1m) == 1 and requested_chunks("oak").sorted() == numbers(0, 39)
     others = oak.filter(listed => listed.target.tablet != "t1")
     expect are_on_tablets(others) and preload.stdout().contains(ready_lines(others))
     expect preload.stdout().contains("not ready  t1/oak")
@@ -355,14 +342,14 @@ test "a tablet in trouble fails alone, wherever it is in the list" {
 test "a full tablet uses up only its own attempts" {
   with_depot(() => {
     oak = twins("oak", 40, [1, 2, 3])
-    preload = start([urgent(oak[0]), oak[1], oak[2]], "--attempts 2")
+    preload = start_on_link([urgent(oak[0]), oak[1], oak[2]], "--attempts 2")
 
     // The fake has just one disk. It has room for the chunks and no map, while t1 has its turn.
     main_host().edit_disk(disk => { disk.free_bytes = 60 * chunk_size })
     expect becomes_true(5s, () => preload.stderr().count("t1/oak (") == 2)
     main_host().edit_disk(disk => { disk.free_bytes = 1000 * chunk_size })
 
-    expect preload.wait_for_exit(1m) == 1 and requested("oak").sorted() == numbers(0, 39)
+    expect preload.wait_for_exit(1m) == 1 and requested_chunks("oak").sorted() == numbers(0, 39)
     expect preload.stdout().starts_with("not ready  t1/oak")
       and preload.stdout().ends_with(ready_lines(oak[1..]))
   })
@@ -374,8 +361,8 @@ test "if neither the rack's folder nor the first tablet can take chunks, the nex
     for tablet in ["t1", "t2", "t3"] { io.make_folders("rack/{tablet}") }
     file_details.chmod("rack/t1", 0o555)
     file_details.chmod("rack", 0o555)
-    expect start(oak, "--attempts 1").wait_for_exit(1m) == 1 and are_on_tablets(oak[1..])
-    expect requested("oak").sorted() == numbers(0, 7)
+    expect start_on_link(oak, "--attempts 1").wait_for_exit(1m) == 1 and are_on_tablets(oak[1..])
+    expect requested_chunks("oak").sorted() == numbers(0, 7)
   })
 }
 
@@ -384,15 +371,15 @@ test "if the rack's own folder can't take chunks, they're kept on the tablet" {
     oak = twins("oak", 40, [1])
     io.make_folders("rack/t1")
     file_details.chmod("rack", 0o555)
-    preload = start(oak)
+    preload = start_on_link(oak)
     wait(1s)
     preload.signal(:term)
     expect preload.wait_for_exit(1s) == 143 and count_chunk_files() > 15
 
     saved = count_chunk_files()
     Peers.requests = []
-    expect start(oak).wait_for_exit(1m) == 0 and are_on_tablets(oak)
-    expect requested("oak").size == 40 - saved and count_chunk_files() == 0
+    expect start_on_link(oak).wait_for_exit(1m) == 0 and are_on_tablets(oak)
+    expect requested_chunks("oak").size == 40 - saved and count_chunk_files() == 0
   })
 }
 
@@ -400,7 +387,7 @@ test "a map that stalls for twelve tablets holds up a healthy one for a single t
   with_depot(() => {
     healthy = twins("elm", 40, [13], "b")
     for chunk in 0..40 { Peers.stalling.add(("oak", chunk)) }
-    _ = start(twins("oak", 40, numbers(1, 12), weight: 10) + healthy, "--timeout 3s")
+    _ = start_on_link(twins("oak", 40, numbers(1, 12), weight: 10) + healthy, "--timeout 3s")
     wait(6s)
     expect is_on_tablet(healthy[0].target)
   })
@@ -412,7 +399,7 @@ test "if a chunk can't be saved anywhere, the reason is the tablet's, and it cou
     for tablet in ["t1", "t2"] { io.make_folders("rack/{tablet}") }
     file_details.chmod("rack/t1", 0o555)
     file_details.chmod("rack", 0o555)
-    preload = start(oak + elm, "--attempts 2")
+    preload = start_on_link(oak + elm, "--attempts 2")
     expect preload.wait_for_exit(1m) == 1
     expect preload.stdout().starts_with("not ready  t1/oak (revision r1): rack/t1/")
     expect preload.stderr().ends_with("downloaded {3 * chunk_size} bytes, delivered 65536 bytes\n")
@@ -424,7 +411,7 @@ test "if a chunk can't be saved anywhere, the reason is the tablet's, and it cou
 test "a twin's new revision costs the other no chunk, even across a stop" {
   with_depot(() => {
     oak = twins("oak", 100, [1, 2])
-    preload = start(oak, "--poll 100ms")
+    preload = start_on_link(oak, "--poll 100ms")
     wait(2550ms)
     Peers.jobs[0].target = samples.target("t1", "oak", 100 * chunk_size, "r2")
     wait(500ms)
@@ -433,18 +420,18 @@ test "a twin's new revision costs the other no chunk, even across a stop" {
 
     Peers.must_not_fetch = saved_chunks()
     expect Peers.must_not_fetch.count(heading => heading.starts_with("oak r1")) >= 50
-    expect start(Peers.jobs).wait_for_exit(1m) == 0 and are_on_tablets(Peers.jobs)
+    expect start_on_link(Peers.jobs).wait_for_exit(1m) == 0 and are_delivered()
   })
 }
 
 test "a request goes on when the twin whose turn it was leaves the list" {
   with_depot(() => {
     oak = twins("oak", 40, [1, 2])
-    preload = start([oak[0]], "--poll 100ms")
+    preload = start_on_link([oak[0]], "--poll 100ms")
     wait(1s)
     Peers.jobs = [oak[1]]
     expect preload.wait_for_exit(1m) == 0 and preload.stdout() == ready_lines(oak[1..])
-    expect requested("oak").sorted() == numbers(0, 39)
+    expect requested_chunks("oak").sorted() == numbers(0, 39)
   })
 }
 
@@ -452,7 +439,7 @@ test "jobs whose checksums differ aren't twins" {
   with_depot(() => {
     var oak = twins("oak", 10, [1, 2])
     oak[1].target.sha256 = "0".repeat(64)
-    preload = start(oak)
+    preload = start_on_link(oak)
     expect preload.wait_for_exit(1m) == 1 and is_on_tablet(oak[0].target)
     expect read_file_bytes("rack/t2/oak") is none
     expect preload.stdout()
@@ -467,8 +454,9 @@ test "an unlisted tablet's chunks never expire while a listed twin lacks the map
     leave_chunks(oak[0], 0, 1)
     wait(30 * day)
     Peers.fail_always(500)
-    expect start([oak[1]], "--attempts 1").wait_for_exit(1m) == 1 and count_chunk_files() == 2
-    expect start([]).wait_for_exit(1m) == 0 and count_chunk_files() == 0
+    expect start_on_link([oak[1]], "--attempts 1").wait_for_exit(1m) == 1
+      and count_chunk_files() == 2
+    expect start_on_link([]).wait_for_exit(1m) == 0 and count_chunk_files() == 0
   })
 }
 
@@ -476,10 +464,10 @@ test "a map that's found on its tablet loses its chunks, at once if they're that
   with_depot(() => {
     oak = twins("oak", 3, [1, 2])
     holder = each(0, 1)
-    _ = put_map(oak[0])
+    put_on_tablet(oak[0].target)
     leave_chunks(oak[holder], 0, 1)
     Peers.stalling_once.add(("elm", 0))
-    preload = start([oak[0]] + twins("elm", 1, [3]))
+    preload = start_on_link([oak[0]] + twins("elm", 1, [3]))
     wait(1s)
     if holder == 0 { expect count_chunk_files() == 0 }
     expect preload.wait_for_exit(1m) == 0 and count_chunk_files() == 0
@@ -491,7 +479,7 @@ test "no chunk is left if the last twin that lacks the map leaves the list, even
     (oak, elm) = (twins("oak", 3, [1, 2]), twins("elm", 1, [3], "b"))
     write_file("rack/t1", "not a folder")
     Peers.stalling.add(("elm", 0))
-    preload = start(oak + elm)
+    preload = start_on_link(oak + elm)
     wait(2s)
     expect is_on_tablet(oak[1].target) and count_chunk_files() == 3
 
@@ -530,10 +518,10 @@ test "whatever the tablets hold, just what's missing is fetched, once, and only 
       match tablet.holding {
         :nothing => {}
         :right_map => {
-          _ = put_map(oak[index])
+          put_on_tablet(oak[index].target)
           if is_readable { missing = Set() }
         }
-        :wrong_map => _ = put_map(oak[index], is_right: false)
+        :wrong_map => put_damaged_on_tablet(oak[index].target)
         :chunks(first, last) => {
           leave_chunks(oak[index], first, last)
           if is_readable { missing.retain(chunk => not (first <= chunk <= last)) }
@@ -552,11 +540,11 @@ test "whatever the tablets hold, just what's missing is fetched, once, and only 
       if not has_map and tablet.health is :good { delivered += 4 * chunk_size }
     }
 
-    preload = start(listed, "--attempts 2 --parallel {parallel}")
+    preload = start_on_link(listed, "--attempts 2 --parallel {parallel}")
     expect preload.wait_for_exit(1m) == if expected.has(false) { 1 } else { 0 }
     expect preload.stdout().lines().map(line => line.starts_with("ready")) == expected
     for index, is_ready in expected { expect not is_ready or is_on_tablet(listed[index].target) }
-    expect requested("oak").sorted() == if is_needed { missing.keys().sorted() } else { [] }
+    expect requested_chunks("oak").sorted() == if is_needed { missing.keys().sorted() } else { [] }
 
     totals = "downloaded {Peers.requests.size * chunk_size} bytes, delivered {delivered} bytes"
     expect preload.stderr().contains(totals) == (delivered > 0)
@@ -602,7 +590,7 @@ test "however twins come and go, no saved chunk is fetched again, and none outla
 
     // The run may have ended before the last change to the list.
     expect preload.wait_for_exit(1m) == 0 and run_command(command).exit_code == 0
-    expect are_on_tablets(Peers.jobs) and saved_chunks().all(heading => {
+    expect are_delivered() and saved_chunks().all(heading => {
       not Peers.jobs.any(listed => heading.starts_with("oak {listed.target.revision} "))
     })
   })
@@ -623,7 +611,7 @@ test "whatever fails, each twin has the whole map or none, and the next run fini
         or (is_absent and not run.stdout.contains(ready_lines([listed])))
     }
 
-    expect run_command("rack").exit_code == 0 and are_on_tablets(Peers.jobs)
+    expect run_command("rack").exit_code == 0 and are_delivered()
     expect count_chunk_files() == 0
   })
 }
