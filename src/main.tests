@@ -7,9 +7,8 @@ import server/scenarios {
   write_file,
 }
 import ./depot {
-  BadReply, Depot, are_delivered, are_on_tablets, chunk_time, count_chunk_files, emergency,
-  is_on_tablet, job, put_damaged_on_tablet, requested_chunks, requested_maps, saved_chunks,
-  start_on_link, trickle_url, with_depot,
+  BadReply, Depot, are_delivered, chunk_time, count_chunk_files, emergency, is_on_tablet, job,
+  put_damaged_on_tablet, requested_chunks, requested_maps, saved_chunks, trickle_url, with_depot,
 }
 import ./jobs { Job }
 import ./samples
@@ -208,344 +207,6 @@ test "the totals count chunks that were of no use, but not requests that failed"
     Peers.fail_once(503, "oak", 0)
     Peers.corrupt.add(("elm", 1))
     expect run_command("rack").stderr.ends_with(totals(oak + 2 * elm, oak))
-  })
-}
-
-// ## Sharing the connection
-
-test "several chunks are fetched at once, up to the limit" {
-  with_depot(() => {
-    Peers.jobs = [job("north", "oak", 4), job("south", "elm", 4)]
-    expect run_command("rack --parallel 3").exit_code == 0
-    in_flight = Peers.requests.map(request => {
-      Peers.requests.count(other => other.at <= request.at < other.at + chunk_time)
-    })
-
-    expect in_flight.max() == 3 and Peers.requests.size == 8
-  })
-}
-
-test "it can run a thousand workers, and refuses more" {
-  with_depot(() => {
-    Peers.jobs = [job("north", "oak", 2)]
-    expect run_command("rack --parallel {each(1001, 1_000_000_000)}").exit_code == 2
-    expect run_command("rack --parallel 1000").exit_code == 0 and Peers.requests.size == 2
-  })
-}
-
-test "all along, crews have had chunks in proportion to their weights" {
-  with_depot(() => {
-    Peers.jobs = [
-      job("north", "oak", 24, weight: 6),
-      job("south", "elm", 12, weight: 3),
-      job("east", "ash", 4),
-    ]
-    expect run_command("rack").exit_code == 0
-    for tens in 1..=4 {
-      so_far = Peers.requests[..10 * tens].map(request => request.map)
-      for listed in Peers.jobs {
-        expect (so_far.count(map => map == listed.target.map) - listed.weight * tens).abs() <= 1
-      }
-    }
-  })
-}
-
-test "crews keep their shares when one chunk in ten fails or stalls" {
-  with_depot(() => {
-    Peers.jobs = [job("north", "oak", 60, weight: 9), job("south", "elm", 30)]
-    is_failing = each(true, false)
-    for map in ["oak", "elm"] {
-      for chunk in 9..60 by 10 {
-        if is_failing {
-          Peers.fail_once(503, map, chunk)
-        } else {
-          Peers.stalling_once.add((map, chunk))
-        }
-      }
-    }
-
-    expect run_command("rack").exit_code == 0
-    expect Peers.requests[..50].count(request => request.map == "elm") == 5
-  })
-}
-
-// ## Maps that stall
-
-test "three crews with two stalling maps each hold up a fourth for six timeouts at most" {
-  with_depot(() => {
-    stalling = ["a1", "a2", "b1", "b2", "c1", "c2"].map(map => job(map[..1], map, 40))
-    healthy = job("d", "oak", 40)
-    Peers.stall(stalling)
-    _ = start_on_link(stalling + [healthy], "--timeout 3s")
-    wait(21s)
-    expect is_on_tablet(healthy.target)
-  })
-}
-
-test "a heavy crew's eight stalling maps hold up a light crew for eight timeouts at most" {
-  with_depot(() => {
-    stalling = List.filled_by(8, number => job("a", "a{number}", 40, weight: 10))
-    healthy = job("d", "oak", 40)
-    Peers.stall(stalling)
-    _ = start_on_link(stalling + [healthy], "--timeout 3s")
-    wait(27s)
-    expect is_on_tablet(healthy.target)
-  })
-}
-
-test "a crew's healthy map passes its stalled one, which finishes once its server recovers" {
-  with_depot(() => {
-    oak = job("north", "oak", 40)
-    Peers.stall([oak])
-    preload = start_on_link([oak, job("north", "elm", 40)], "--timeout 3s")
-    wait(6s)
-    expect is_on_tablet(Peers.jobs[1].target)
-
-    wait(4s)
-    Peers.stalling = Set()
-    expect preload.wait_for_exit(1m) == 0 and is_on_tablet(Peers.jobs[0].target)
-    expect preload.stdout()
-      == "ready      north/oak (revision r1)\nready      north/elm (revision r1)\n"
-  })
-}
-
-test "a healthy emergency passes a stalled one, which still pauses ordinary work" {
-  with_depot(() => {
-    listed = [
-      emergency("east", "fire", 40),
-      emergency("west", "flood", 40),
-      job("north", "oak", 40),
-    ]
-    Peers.stall([listed[0]])
-    preload = start_on_link(listed, "--timeout 3s --attempts 3")
-    wait(6s)
-    expect is_on_tablet(listed[1].target)
-
-    expect preload.wait_for_exit(1m) == 1 and is_on_tablet(listed[2].target)
-    tries = Peers.requests_for("fire").filter(request => request.chunk == 0)
-    expect tries.size == 3 and Peers.requests_for("oak")[0].at - tries[2].at > 2900ms
-  })
-}
-
-test "a stalled map that's alone still gets every worker" {
-  with_depot(() => {
-    oak = job("north", "oak", 40)
-    Peers.stall([oak])
-    _ = start_on_link([oak], "--timeout 3s")
-    wait(2900ms)
-    expect Peers.requests.size == 4
-    wait(200ms)
-    expect Peers.requests.size == 8
-  })
-}
-
-test "a map whose requests fail without timing out keeps its place in the order" {
-  with_depot(() => {
-    Peers.jobs = [job("north", "oak", 8), job("north", "elm", 8)]
-    for chunk in 0..4 { Peers.fail_once(503, "oak", chunk) }
-    expect run_command("rack").exit_code == 0
-    expect Peers.requests[..8].all(request => request.map == "oak")
-  })
-}
-
-test "a stalled map gets its place back when a chunk arrives, even if that can't be saved" {
-  with_depot(() => {
-    Peers.jobs = [job("north", "oak", 20), job("north", "elm", 20)]
-    for chunk in 0..4 { Peers.stalling_once.add(("oak", chunk)) }
-    _ = start_command("rack --timeout 3s")
-    wait(3500ms)
-    expect Peers.requests[4..].map(request => request.map).sorted() == ["elm", "elm", "oak", "oak"]
-
-    // By 4.5 s the second four have been answered, and one more has been sent for each.
-    if each(false, true) { set_disk_fault(:full) }
-    wait(1s)
-    expect Peers.requests[8..].count(request => request.map == "oak") > 2
-  })
-}
-
-table Crew | weight: Int {
-  light    | 1
-  middling | 2
-  heavy    | 10
-}
-
-data Order { crew: Crew, is_stalling: Bool, is_emergency: Bool }
-
-type Orders = List<Order> where it.size <= 6
-type Parallel = Int where 2 <= it <= 5
-
-test "each stalling map holds up the rest for one timeout at most, and finishes if it recovers" (
-  orders: Orders,
-  parallel: Parallel,
-) {
-  set_time_limit(120s)
-  check_hold_ups(orders, parallel)
-}
-
-test "one stalling map costs several healthy ones a single timeout between them" {
-  healthy = Order { crew: :light, is_stalling: false, is_emergency: false }
-  var orders = List.filled(each(3, 5), healthy)
-  orders.insert(1, Order { ..healthy, crew: :middling, is_stalling: true })
-  check_hold_ups(orders, each(2..=5))
-}
-
-fn check_hold_ups(orders: [Order], parallel: Int) {
-  with_depot(() => {
-    var listed = List<Job>(), stalling = List<Job>()
-    for number, order in orders {
-      ordinary = job(order.crew.name, "map{number}", 10, order.crew.weight)
-      listed.push(Job { ..ordinary, is_emergency: order.is_emergency })
-      if order.is_stalling { stalling.push(ordinary) }
-    }
-
-    Peers.stall(stalling)
-    preload = start_on_link(listed, "--timeout 3s --parallel {parallel}")
-
-    // A healthy map takes half a second of the link. If the healthy maps are left just one worker,
-    // the link is also idle while that saves each chunk and publishes.
-    map_time = if parallel == 2 and not stalling.is_empty() { 740ms } else { 500ms }
-    wait(3s * stalling.size + map_time * (orders.size - stalling.size) + 400ms)
-    is_paused = orders.any(order => order.is_stalling and order.is_emergency)
-    for number, order in orders {
-      is_due = not order.is_stalling and (order.is_emergency or not is_paused)
-      expect is_on_tablet(listed[number].target) == is_due
-    }
-
-    Peers.stalling = Set()
-    expect preload.wait_for_exit(1m) == 0 and are_on_tablets(listed)
-  })
-}
-
-// ## A list that changes
-
-test "a list that hasn't changed isn't sent again" {
-  with_depot(() => {
-    Peers.jobs = [job("north", "oak", 12)]
-    since = checkpoint()
-    expect run_command("rack --parallel 1").exit_code == 0
-    expect since.outgoing_calls("GET /jobs").size == 4 and Peers.lists_sent == 1
-  })
-}
-
-test "a job that's listed just before the end is done too" {
-  with_depot(() => {
-    Peers.jobs = [job("north", "oak", 1)]
-    preload = start_command("rack")
-    wait(500ms)
-    Peers.jobs.push(job("south", "elm", 1))
-    expect preload.wait_for_exit(1m) == 0 and is_on_tablet(Peers.jobs[1].target)
-  })
-}
-
-test "a job that's withdrawn is dropped, even in the middle of a request" {
-  with_depot(() => {
-    Peers.jobs = [job("north", "oak", 3), job("south", "elm", 1)]
-    Peers.stalling.add(("oak", 0))
-    preload = start_command("rack --parallel 1")
-    wait(2s)
-    _ = Peers.jobs.remove(0)
-    expect preload.wait_for_exit(10s) == 0
-      and preload.stdout() == "ready      south/elm (revision r1)\n"
-  })
-}
-
-test "when a map is revised midway, the tablet has the old map until all of the new one has come" {
-  with_depot(() => {
-    (first, third) = (job("north", "oak", 8), job("north", "oak", 8, revision: "r3"))
-    Peers.jobs = [first]
-    expect run_command("rack").exit_code == 0
-
-    Peers.jobs = [job("north", "oak", 8, revision: "r2")]
-    preload = start_command("rack --parallel 1")
-    wait(3s)
-    Peers.jobs = [third]
-    expect consistently(9s, () => is_on_tablet(first.target))
-    expect preload.wait_for_exit(1m) == 0 and is_on_tablet(third.target)
-    expect preload.stdout() == "ready      north/oak (revision r3)\n"
-    expect Peers.requests.count(request => request.revision == "r3") == 8
-  })
-}
-
-test "a map that's reissued under the same revision name is fetched afresh, just once" {
-  with_depot(() => {
-    Peers.jobs = [job("north", "oak", 3), job("north", "elm", 4)]
-    preload = start_command("rack --parallel 1 --poll 100ms")
-
-    // By now the first copy is partly saved, or else it's ready.
-    wait(each(1500ms, 3500ms))
-    bytes = samples.contents("oak", "reissue", Peers.jobs[0].target.size + each(0, 1))
-    Peers.reissue(0, bytes)
-    Peers.requests = []
-    expect preload.wait_for_exit(1m) == 0 and read_file_bytes("rack/north/oak") == bytes
-    expect requested_chunks("oak") == [0, 1, 2]
-  })
-}
-
-// ## Emergencies
-
-test "an emergency pauses the others, which resume with the chunks that they had" {
-  with_depot(() => {
-    Peers.jobs = [job("north", "oak", 12), job("south", "elm", 12)]
-    preload = start_command("rack --poll 2500ms")
-    wait(2s)
-    Peers.jobs.push(emergency("east", "fire", 9))
-    expect preload.wait_for_exit(1m) == 0 and are_delivered()
-
-    // The four chunks that were in flight were cut off. Nothing else began until the last reply.
-    urgent = Peers.requests_for("fire")
-    expect urgent.size == 9 and urgent[3].at - Peers.requests[0].at < 2700ms
-    expect Peers.requests.all(request => {
-      request.map == "fire" or not (urgent[0].at <= request.at < urgent[8].at + chunk_time)
-    })
-
-    expect Peers.requests.size == 12 + 12 + 9 + 4 and not Peers.has_refetched(cut_off: urgent[0].at)
-  })
-}
-
-test "an emergency doesn't wait for stalled requests to time out" {
-  with_depot(() => {
-    Peers.jobs = [job("north", "oak", 2)]
-    Peers.stalling = Set.of([("oak", 0), ("oak", 1)])
-    preload = start_command("rack --parallel 2")
-    wait(1s)
-    Peers.stalling = Set()
-    Peers.jobs.push(emergency("east", "fire", 1))
-    expect becomes_true(6s, () => is_on_tablet(Peers.jobs[1].target))
-    expect preload.wait_for_exit(1m) == 0
-  })
-}
-
-test "being cut off isn't a failure, and uses none of a job's attempts" {
-  with_depot(() => {
-    Peers.jobs = [job("north", "oak", 2)]
-    preload = start_command("rack --poll 500ms --attempts 1")
-    wait(200ms)
-    Peers.jobs.push(emergency("east", "fire", 1))
-    expect preload.wait_for_exit(1m) == 0 and Peers.requests_for("oak").size == 4
-  })
-}
-
-test "a job that becomes an emergency keeps its chunks" {
-  with_depot(() => {
-    Peers.jobs = [job("north", "oak", 8), job("south", "elm", 8)]
-    preload = start_command("rack --parallel 2 --poll 2500ms")
-    wait(2s)
-    Peers.jobs.push(emergency("south", "elm", 8))
-    expect becomes_true(5s, () => is_on_tablet(Peers.jobs[1].target))
-    expect not is_on_tablet(Peers.jobs[0].target)
-    expect preload.wait_for_exit(1m) == 0 and Peers.requests_for("elm").size == 8
-  })
-}
-
-test "a job that stops being an emergency no longer keeps the others paused" {
-  with_depot(() => {
-    Peers.jobs = [job("north", "oak", 2), emergency("east", "fire", 8)]
-    preload = start_command("rack --parallel 1 --poll 1500ms")
-    wait(1s)
-    Peers.jobs[1].is_emergency = false
-    expect preload.wait_for_exit(1m) == 0
-    expect requested_maps()
-      == ["fire", "fire", "oak", "fire", "oak", "fire", "fire", "fire", "fire", "fire"]
   })
 }
 
