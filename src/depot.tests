@@ -263,6 +263,15 @@ pub fn saved_chunks() -> Set<Text> {
   })))
 }
 
+pub fn count_chunks_of(listed: Job) -> Int {
+  saved_chunks()
+    .count(heading => heading.starts_with("{listed.target.map} {listed.target.revision} "))
+}
+
+pub fn files_in_rack() -> Set<Text> {
+  main_host().edit_disk(disk => Set.of(disk.files.keys().filter(path => path.starts_with("rack/"))))
+}
+
 // ## Running the command
 
 // By default, the link carries 20 chunks a second.

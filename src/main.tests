@@ -1,14 +1,12 @@
 // These tests run the real main against fakes of the two services, on a simulated machine.
-import tasks
 import server/scenarios {
   Behavior, CommandResult, FakeResponse, OutgoingCall, PeerResponse, Peers, becomes_true,
-  checkpoint, consistently, day, main_host, move_clock, power_loss, read_file, read_file_bytes,
-  remove_file, run_command, set_disk_fault, set_peer, set_peer_behavior, start_command, wait,
-  write_file,
+  checkpoint, consistently, main_host, power_loss, read_file, read_file_bytes, remove_file,
+  run_command, set_disk_fault, set_peer, set_peer_behavior, start_command, wait, write_file,
 }
 import ./depot {
-  BadReply, Depot, are_delivered, chunk_time, count_chunk_files, emergency, is_on_tablet, job,
-  put_damaged_on_tablet, requested_chunks, requested_maps, saved_chunks, trickle_url, with_depot,
+  BadReply, Depot, are_delivered, count_chunk_files, emergency, files_in_rack, is_on_tablet, job,
+  put_damaged_on_tablet, requested_maps, trickle_url, with_depot,
 }
 import ./jobs { Job }
 import ./samples
@@ -207,374 +205,6 @@ test "the totals count chunks that were of no use, but not requests that failed"
     Peers.fail_once(503, "oak", 0)
     Peers.corrupt.add(("elm", 1))
     expect run_command("rack").stderr.ends_with(totals(oak + 2 * elm, oak))
-  })
-}
-
-// ## Stopping and starting again
-
-test "after a stop, the next run fetches no completed chunk again" {
-  with_depot(() => {
-    Peers.jobs = [job("north", "oak", 8), job("south", "elm", 8)]
-    preload = start_command("rack")
-    wait(each(0ms, 500ms, 1500ms, 2500ms))
-    stopped_at = Moment.from_ms(checkpoint().at)
-    preload.signal(:term)
-    expect preload.wait_for_exit(1s) == 143 and read_file("rack/north/oak") is none
-    expect not preload.stdout().lines().any(line => line.starts_with("ready"))
-
-    expect run_command("rack").exit_code == 0 and are_delivered()
-    expect not Peers.has_refetched(cut_off: stopped_at)
-  })
-}
-
-test "a stop waits for the chunks that a slow disk is still saving" {
-  with_depot(() => {
-    Peers.jobs = [job("north", "oak", 4)]
-    preload = start_command("rack")
-    wait(500ms)
-    set_disk_fault(:slow(1s))
-    wait(1s)
-    preload.signal(:int)
-    expect preload.wait_for_exit(30s) == 130
-    expect preload.stdout() == "not ready  north/oak (revision r1): it's unfinished\n"
-
-    set_disk_fault(:ok)
-    expect run_command("rack").exit_code == 0 and Peers.requests.size == 4
-  })
-}
-
-test "paused transfers resume after a stop in the middle of an emergency" {
-  with_depot(() => {
-    Peers.jobs = [job("north", "oak", 12)]
-    preload = start_command("rack --poll 1500ms")
-    wait(1s)
-    Peers.jobs.push(emergency("east", "fire", 6))
-    wait(2s)
-    preload.signal(:term)
-    expect preload.wait_for_exit(1s) == 143
-
-    Peers.requests = []
-    expect run_command("rack").exit_code == 0 and are_delivered()
-    expect Peers.requests[..2].all(request => request.map == "fire")
-    expect requested_chunks("fire").sorted() == [4, 5]
-    expect requested_chunks("oak").sorted() == [4, 5, 6, 7, 8, 9, 10, 11]
-  })
-}
-
-test "chunks from before a restart aren't mixed into a newer revision" {
-  with_depot(() => {
-    Peers.jobs = [job("north", "oak", 6)]
-    preload = start_command("rack")
-    wait(1500ms)
-    preload.signal(:term)
-    expect preload.wait_for_exit(1s) == 143
-
-    Peers.jobs = [job("north", "oak", 6, revision: "r2")]
-    expect run_command("rack").exit_code == 0 and is_on_tablet(Peers.jobs[0].target)
-    expect Peers.requests.count(request => request.revision == "r2") == 6
-  })
-}
-
-test "of two runs at once on one rack, one does the work and the other says why it can't" {
-  with_depot(() => {
-    Peers.jobs = [job("north", "oak", 2)]
-
-    // The simulation can hold a run back for some seconds, and the two have to overlap.
-    set_peer("maps", :slow(20s))
-    runs = simulate(only: [], () => tasks.map_index(2, _ => run_command("rack")))
-    expect runs.map(run => run.exit_code).sorted() == [0, 2] and Peers.requests.size == 2
-    expect runs.any(run => run.stderr == "preload: another run is using this rack\n")
-  })
-}
-
-// ## Any evening
-
-type Slot = Int where 0 <= it < 3
-type Happening = revise(Slot) | toggle_emergency(Slot) | map_outage | stop | power_cut
-type Evening = List<Happening> where it.size <= 6
-
-test "whatever happens, maps are whole, emergencies go alone and no saved chunk is fetched again" (
-  evening: Evening,
-) {
-  set_time_limit(120s)
-  with_depot(() => {
-    Peers.jobs = [job("north", "oak", 6, weight: 3), job("south", "elm", 5), job("east", "ash", 2)]
-    command = "rack --parallel 2 --poll 300ms"
-    var preload = start_command(command), revisions = Peers.jobs.map(listed => listed.target)
-    for index, happening in evening {
-      Peers.must_not_fetch.add_all(saved_chunks())
-      match happening {
-        :revise(slot) => {
-          target = Peers.jobs[slot].target
-          Peers.jobs[slot].target =
-            samples.target(target.tablet, target.map, target.size, "v{index}")
-          revisions.push(Peers.jobs[slot].target)
-        }
-        :toggle_emergency(slot) => Peers.jobs[slot].is_emergency = not Peers.jobs[slot].is_emergency
-        :map_outage => set_peer("maps", :status(503), optional: true)
-        :stop => {
-          preload.signal(:term)
-          _ = preload.wait_for_exit(1s)
-          preload = start_command(command)
-        }
-        :power_cut => {
-          power_loss()
-          preload = start_command(command)
-        }
-      }
-
-      // By now it has read the list. An emergency that outlasts the next wait has all its requests.
-      wait(400ms)
-      set_peer("maps", :ok)
-      Peers.requests = []
-      wait(1s)
-      urgent = Peers.jobs.filter(listed => listed.is_emergency).map(listed => listed.target)
-      if not urgent.all(target => is_on_tablet(target)) {
-        expect Peers.requests.all(request => urgent.any(target => target.map == request.map))
-      }
-
-      for listed in Peers.jobs {
-        expect read_file_bytes("rack/{listed.target.tablet}/{listed.target.map}") is none
-          or revisions.any(target => target.map == listed.target.map and is_on_tablet(target))
-      }
-    }
-
-    // The run may have ended before the last change to the list.
-    expect preload.wait_for_exit(1m) == 0 and run_command(command).exit_code == 0
-    expect Peers.jobs.all(listed => is_on_tablet(listed.target) and count_chunks_of(listed) == 0)
-
-    wait(8 * day)
-    expect run_command(command).exit_code == 0 and count_chunk_files() == 0
-  })
-}
-
-// ## Leftover chunks
-
-// Leaves two chunks of each of two maps on the disk, until they're old enough to be tidied away.
-fn leave_old_chunks() {
-  Peers.jobs = [job("north", "oak", 3), job("south", "elm", 3)]
-  preload = start_command("rack")
-  wait(1500ms)
-  preload.signal(:term)
-  expect preload.wait_for_exit(1s) == 143 and count_chunk_files() == 4
-  wait(8 * day)
-}
-
-test "a run removes the old chunks that no listed job needs, and nothing else" {
-  with_depot(() => {
-    write_file("rack/south/last week's map", "kept")
-    leave_old_chunks()
-    Peers.jobs = [job("north", "oak", 3, revision: "r2")]
-    expect run_command("rack").exit_code == 0 and count_chunk_files() == 0
-    expect read_file("rack/south/last week's map") == "kept"
-  })
-}
-
-test "a list that's empty by mistake costs no chunks, and the dispatcher is told" {
-  with_depot(() => {
-    oak = job("north", "oak", 100)
-    Peers.jobs = [oak]
-    for chunk in 50..100 { Peers.stalling.add(("oak", chunk)) }
-    preload = start_command("rack")
-    wait(20s)
-    expect count_chunk_files() == 50
-
-    (Peers.jobs, Peers.stalling) = ([], Set())
-    expect preload.wait_for_exit(10s) == 0 and preload.stdout() == ""
-    expect count_chunk_files() == 50
-    expect preload.stderr() == "preload: the job list is empty\n"
-
-    wait(day)
-    (Peers.jobs, Peers.requests) = ([oak], [])
-    expect run_command("rack").exit_code == 0 and is_on_tablet(oak.target)
-    expect Peers.requests.map(request => request.chunk).sorted()
-      == List.filled_by(50, index => 50 + index)
-  })
-}
-
-// Has a run save this many more of a map's chunks, and stops it before it can tidy.
-fn save_chunks(listed: Job, count: Int) {
-  Peers.jobs = [listed]
-  preload = start_command("rack --parallel 1")
-  wait(chunk_time * count + 500ms)
-  preload.signal(:term)
-  expect preload.wait_for_exit(1s) == 143
-}
-
-fn count_chunks_of(listed: Job) -> Int {
-  saved_chunks()
-    .count(heading => heading.starts_with("{listed.target.map} {listed.target.revision} "))
-}
-
-test "an unlisted job's chunks go a week after the last was saved, and a listed job's stay" {
-  with_depot(() => {
-    (a, b) = (job("north", "a", 3), job("north", "b", 3))
-    (c, d) = (job("south", "c", 3), job("south", "d", 3))
-    save_chunks(d, 2)
-    wait(22 * day)
-    save_chunks(a, 2)
-    save_chunks(c, 1)
-    wait(2 * day)
-    save_chunks(b, 2)
-    wait(5 * day)
-    save_chunks(c, 1)
-    wait(day)
-
-    Peers.jobs = [d]
-    set_peer("maps", :status(500))
-    expect run_command("rack --attempts 2").exit_code == 1
-    expect [a, b, c, d].map(listed => count_chunks_of(listed)) == [0, 2, 2, 2]
-  })
-}
-
-table Gap        | hours: Int {
-  hour           | 1
-  three_days     | 72
-  almost_a_week  | 167
-  week           | 168
-  clock_set_back | -240
-}
-
-// Each night, a run may save one more chunk of a map. Later, a run ends on a list of at most one.
-data Night { saved: Slot?, gap: Gap, listed: Slot? }
-
-type Nights = List<Night> where it.size <= 6
-
-test "whatever the lists leave out, chunks last for a week after their map's latest, and no longer" (
-  nights: Nights,
-) {
-  set_time_limit(120s)
-  with_depot(() => {
-    maps = [job("north", "oak", 8), job("north", "oak", 8, revision: "r2"), job("south", "elm", 8)]
-    var hour = 0, hours_saved = List.filled(maps.size, List<Int>())
-    for night in nights {
-      if night.saved is some(slot) {
-        save_chunks(maps[slot], 1)
-        hours_saved[slot].push(hour)
-      }
-
-      move_clock(1h * night.gap.hours)
-      hour += night.gap.hours
-      Peers.jobs = if night.listed is some(slot) { [maps[slot]] } else { [] }
-      Peers.fail_always(500)
-      expect run_command("rack --attempts 1").exit_code == Peers.jobs.size
-      Peers.bad_replies = []
-
-      for slot, listed in maps {
-        is_old = hours_saved[slot].all(saved => hour - saved >= 7 * 24)
-        if is_old and night.listed != slot { hours_saved[slot].clear() }
-        expect count_chunks_of(listed) == hours_saved[slot].size
-      }
-
-      Peers.must_not_fetch = saved_chunks()
-    }
-  })
-}
-
-test "another program's unfinished files are left alone" {
-  with_depot(() => {
-    write_file("rack/south/.partial/survey.csv", "kept")
-    Peers.jobs = [job("north", "oak", 1)]
-    expect run_command("rack").exit_code == 0
-    expect read_file("rack/south/.partial/survey.csv") == "kept"
-  })
-}
-
-table Folder    | path: Str {
-  top           | "rack"
-  listed        | "rack/north"
-  listed_chunks | "rack/north/.partial"
-  other         | "rack/west"
-  other_chunks  | "rack/west/.partial"
-  nested        | "rack/west/.partial/photos"
-}
-
-// Some are names that this program gives to its own files and folders.
-table Stray | file_name: Str {
-  plain     | "survey.csv"
-  hidden    | ".survey.csv.tmp"
-  number    | "0"
-  draft     | "draft"
-  checksum  | "2cf24dba5fb0a30e26e83b2ac5b9e29e1b161e5c1fa7425e73043362938b9824"
-}
-
-fn files_in_rack() -> Set<Text> {
-  main_host().edit_disk(disk => Set.of(disk.files.keys().filter(path => path.starts_with("rack/"))))
-}
-
-test "in the end, the rack has its listed maps and whatever others put there, and no more" (
-  strays: List<(Folder, Stray)>,
-) {
-  with_depot(() => {
-    paths = strays.map(((folder, stray)) => "{folder.path}/{stray.file_name}")
-    leave_old_chunks()
-    for path in paths { write_file(path, "kept") }
-    Peers.jobs = [job("north", "oak", 1, revision: "r2")]
-    expect run_command("rack").exit_code == 0
-    expect files_in_rack() == Set.of(paths + ["rack/north/oak"])
-    expect paths.all(path => read_file(path) == "kept")
-  })
-}
-
-test "a map's chunks are removed as soon as it's ready" {
-  with_depot(() => {
-    Peers.jobs = [job("north", "oak", 2), job("north", "elm", 1)]
-    preload = start_command("rack --parallel 1")
-    wait(2500ms)
-    expect is_on_tablet(Peers.jobs[0].target) and count_chunk_files() == 0
-    expect preload.wait_for_exit(1m) == 0
-  })
-}
-
-test "a finished map's chunks that couldn't be removed at first go when the run ends" {
-  with_depot(() => {
-    Peers.jobs = [job("north", "oak", 2), job("north", "elm", 2)]
-    preload = start_command("rack --parallel 1")
-    wait(1500ms)
-    [chunk_file] = files_in_rack().keys() else panic("one chunk has come")
-    wait(1s)
-    expect is_on_tablet(Peers.jobs[0].target)
-
-    write_file(chunk_file, "left behind")
-    expect preload.wait_for_exit(1m) == 0 and count_chunk_files() == 0
-  })
-}
-
-test "a finished map takes an unlisted twin's chunks along" {
-  with_depot(() => {
-    save_chunks(job("north", "oak", 3), 2)
-    Peers.jobs = [job(each("south", "North"), "oak", 3)]
-    expect run_command("rack").exit_code == 0 and count_chunk_files() == 0
-  })
-}
-
-test "a 304 to the first reading isn't taken for an empty list" {
-  with_depot(() => {
-    leave_old_chunks()
-    set_peer("jobs", :status(304))
-    expect run_command("rack --attempts 1").exit_code == 3 and count_chunk_files() == 4
-  })
-}
-
-test "chunks are kept when the list can't be read, or has a mistake in it" {
-  with_depot(() => {
-    leave_old_chunks()
-    mistake = `{"crews": {}, "jobs": [{"tablet": "north"}]}`
-    set_peer_behavior("jobs", each(Behavior { response: :down }, Behavior { body: mistake }))
-    expect not run_command("rack --attempts 1").stderr.contains("the job list is empty")
-    expect count_chunk_files() == 4
-  })
-}
-
-test "chunks are kept when it's stopped before the list has come" {
-  with_depot(() => {
-    leave_old_chunks()
-    set_peer("jobs", :stall)
-    preload = start_command("rack")
-    wait(1s)
-    preload.signal(:term)
-    expect preload.wait_for_exit(1s) == 143 and count_chunk_files() == 4
-    expect not preload.stderr().contains("the job list is empty")
   })
 }
 
